@@ -1,0 +1,24 @@
+# Notes
+
+## Open questions
+SPEC.md gives no numbers, so these are my choices. The caller can change each threshold.
+- **What is early?** Out before half of the bed's water volume has flowed. So the caller has to
+  give that volume.
+- **How much early water is a shortcut?** More than 10%.
+- **How little salt is too little?** Less than 80% of what the inlet probe saw. The amount that was
+  poured isn't asked for.
+- **Is too little salt the only reason to give no verdict?** I also give none if over 120% came
+  out, or if no spread of delays explains the outlet curve. Both mean that a probe or the
+  background is wrong, and a verdict could then pass a bad bed.
+- **Is one flow enough?** SPEC.md speaks of "the flow", so both ends are taken to have the same
+  one, and the bed to hold a steady volume. That's only roughly so in a bed that drains between
+  batches.
+
+## Rules that must always hold
+1. No delay gets a negative share.
+2. Water never leaves before it enters.
+3. I get no verdict on shortcuts when too little salt was recovered.
+4. Timestamps that fail to increase are refused, and I'm told the first bad index.
+5. The spread of delays is the one that best turns my inlet curve into my outlet curve.
+6. The same bed gets the same answer, whatever the background and however the flow changed.
+7. No log, however bad, crashes or hangs the C program.
