@@ -1,0 +1,49 @@
+// The technician's log, and what makes one fit to use.
+
+import ./problem { Problem, Column, BadReading }
+
+// One entry in each array for each moment that was logged. Any units will do, if the flow is
+// volume per unit of `time`, and both ends use the same unit of concentration.
+pub data Readings { time: [F64], inlet: [F64], outlet: [F64], flow: [F64] }
+
+// Says whether a timestamp is a finite number that's later than the one before it.
+pub spec fn advances(time: [F64], index: Int) -> Bool {
+  0 <= index < time.size
+    and time[index].is_finite()
+    and (index == 0 or time[index - 1] < time[index])
+}
+
+pub spec fn is_first_bad_time(time: [F64], index: Int) -> Bool {
+  0 <= index < time.size and not advances(time, index) and every i in 0..index { advances(time, i) }
+}
+
+pub fn Readings.has_equal_sizes(self) -> Bool {
+  @inlet.size == @time.size and @outlet.size == @time.size and @flow.size == @time.size
+}
+
+// Fails with the log's first fault. The timestamps are looked at before anything else.
+pub fn Readings.check(self) fails Problem {
+  claim (fails :time_not_increasing(_)) == any i in 0..@time.size { not advances(@time, i) }
+  claim if fails :time_not_increasing(index) { is_first_bad_time(@time, index) }
+  claim if succeeds { @has_equal_sizes() }
+
+  for i, time in @time {
+    if not (time.is_finite() and (i == 0 or time > @time[i - 1])) { fail :time_not_increasing(i) }
+  }
+
+  check_column(:inlet, @inlet, @time.size)
+  check_column(:outlet, @outlet, @time.size)
+  check_column(:flow, @flow, @time.size)
+}
+
+fn check_column(column: Column, values: [F64], size: Size) fails Problem {
+  if values.size != size { fail :wrong_size(column) }
+  if values.find_where(value => not is_possible(column, value)) is some(index) {
+    fail :bad_reading(BadReading { column, index })
+  }
+}
+
+// A concentration may be negative, since a probe's offset is removed with the background.
+fn is_possible(column: Column, value: F64) -> Bool {
+  value.is_finite() and (column != :flow or value >= 0.0)
+}
