@@ -3,7 +3,21 @@
 pub type Column = inlet | outlet | flow
 
 // An index counts from 0, as in the caller's arrays.
-pub type Problem = time_not_increasing(Size) | wrong_size(Column) | bad_reading(BadReading)
+pub type Problem =
+  // The first timestamp that isn't a finite number later than the one before it.
+  | time_not_increasing(Size)
+  // An array isn't as long as the timestamps'.
+  | wrong_size(Column)
+  // A reading isn't finite, or a flow is negative.
+  | bad_reading(BadReading)
+  // Nothing was logged before the pour while water flowed.
+  | no_background
+  // No water flowed after the pour.
+  | no_flow
+  // Taken as a whole, the inlet wasn't above its background after the pour.
+  | no_salt_at_inlet
+  // A total is too large or too small for a double.
+  | out_of_range
 
 pub data BadReading { column: Column, index: Size }
 
@@ -13,6 +27,10 @@ Problem is Shown {
       :time_not_increasing(index) => "the timestamps fail to increase at index {index}"
       :wrong_size(column) => "the {column.name} readings don't match the timestamps in number"
       :bad_reading(bad) => "the {bad.column.name} reading at index {bad.index} is impossible"
+      :no_background => "no flowing water was logged before the pour, so the background is unknown"
+      :no_flow => "no water flowed after the pour"
+      :no_salt_at_inlet => "the inlet shows no salt above its background"
+      :out_of_range => "the numbers are too large or too small to work with"
     }
   }
 }

@@ -1,0 +1,77 @@
+// Turns a log into the water and the added salt that passed each end after the pour.
+
+import ./problem { Problem }
+import ./readings { Readings }
+
+// The water that one reading stands for, and the amount of added salt in it at each end. Noise
+// makes some amounts negative. They're kept, since dropping them would turn noise into salt.
+pub data Parcel { volume: F64, salt_in: F64, salt_out: F64 }
+
+pub data Tracer {
+  inlet_background: F64,
+  outlet_background: F64,
+  parcels: List<Parcel>,
+  total: Parcel,
+  mean_flow: F64,
+}
+
+pub fn Tracer.of(log: Readings, poured_at: F64) -> Tracer fails Problem {
+  require log.has_equal_sizes()
+
+  first = log.time.partition_point(time => time < poured_at)
+  inlet_background = background(log.inlet[..first], log.flow[..first])
+  outlet_background = background(log.outlet[..first], log.flow[..first])
+
+  var parcels = List<Parcel>(), duration = 0.0
+  var total = Parcel { volume: 0.0, salt_in: 0.0, salt_out: 0.0 }
+  for i in first..log.time.size {
+    span = span_of(log.time, i, first)
+    duration += span
+    volume = log.flow[i] * span
+    if volume == 0.0 { continue }
+
+    salt_in = volume * (log.inlet[i] - inlet_background)
+    salt_out = volume * (log.outlet[i] - outlet_background)
+    parcels.push(Parcel { volume, salt_in, salt_out })
+    total.volume += volume
+    total.salt_in += salt_in
+    total.salt_out += salt_out
+  }
+
+  if parcels.is_empty() { fail :no_flow }
+  mean_flow = total.volume / duration
+  if not (mean_flow > 0.0 and [mean_flow, total.salt_in, total.salt_out].all(x => x.is_finite())) {
+    fail :out_of_range
+  }
+
+  if total.salt_in <= 0.0 { fail :no_salt_at_inlet }
+  Tracer { inlet_background, outlet_background, parcels, total, mean_flow }
+}
+
+// Returns the median, so that a stray spike doesn't move it. A reading with no flow is left out,
+// since the probe may have been dry.
+fn background(values: [F64], flow: [F64]) -> F64 fails Problem {
+  require values.size == flow.size
+
+  var wet = List<F64>()
+  for i, value in values {
+    if flow[i] > 0.0 { wet.push(value) }
+  }
+
+  if wet.is_empty() { fail :no_background }
+
+  wet.sort()
+  wet[(wet.size - 1) / 2] / 2.0 + wet[wet.size / 2] / 2.0
+}
+
+// Returns how long a reading stands for, which is halfway to each of its neighbors. The background
+// may have been logged long before the pour, so the first reading after it reaches no further back
+// than forward.
+fn span_of(time: [F64], index: Int, first: Int) -> F64 {
+  require 0 < index < time.size
+
+  before = time[index] - time[index - 1]
+  after = if index + 1 < time.size { time[index + 1] - time[index] } else { 0.0 }
+  back = if index == first { min(before, after) } else { before }
+  (back + after) / 2.0
+}

@@ -1,0 +1,45 @@
+const log = Readings {
+  time: [0.0, 1.0, 2.0, 3.0, 4.0, 6.0, 8.0],
+  inlet: [5.0, 90.0, 4.0, 15.0, 5.0, 5.0, 5.0],
+  outlet: [7.0, 7.0, 7.0, 7.0, 8.0, 10.0, 6.0],
+  flow: [1.0, 1.0, 1.0, 2.0, 4.0, 2.0, 1.0],
+}
+
+test "each end loses its own background, which a spike doesn't move" {
+  tracer = Tracer.of(log, 3.0)
+  expect tracer.inlet_background == 5.0 and tracer.outlet_background == 7.0
+  expect background([9.0, 1.0, 2.0, 4.0], [1.0; 4]) == 3.0
+}
+
+test "salt is weighed by the flow that carried it, and by how long that lasted" {
+  tracer = Tracer.of(log, 3.0)
+  expect tracer.parcels.map(p => (p.volume, p.salt_in, p.salt_out))
+    == [(2.0, 20.0, 0.0), (6.0, 0.0, 6.0), (4.0, 0.0, 12.0), (1.0, 0.0, -1.0)]
+  expect tracer.total == Parcel { volume: 13.0, salt_in: 20.0, salt_out: 17.0 }
+  expect tracer.mean_flow == 13.0 / 5.5
+}
+
+test "a wait between the background and the pour adds no salt" {
+  early = Readings { ..log, time: [-900.0, -899.0, -898.0, 3.0, 4.0, 6.0, 8.0] }
+  expect Tracer.of(early, 3.0) == Tracer.of(log, 3.0)
+}
+
+test "a reading with no flow counts for nothing" {
+  tracer = Tracer.of(Readings { ..log, flow: [0.0, 0.0, 1.0, 2.0, 4.0, 0.0, 1.0] }, 3.0)
+  expect tracer.inlet_background == 4.0 and tracer.total.salt_out == 5.0
+}
+
+test "a log with no background, no flow or no salt is refused" {
+  expect Tracer.of(Readings { time: [], inlet: [], outlet: [], flow: [] }, 0.0) fails :no_background
+  expect Tracer.of(log, 0.0) fails :no_background
+  expect Tracer.of(log, each(8.0, 9.0)) fails :no_flow
+  expect Tracer.of(
+    Readings { ..log, flow: [1.0, 1.0, 1.0, 0.0, 0.0, 0.0, 0.0] },
+    3.0,
+  ) fails :no_flow
+  expect Tracer.of(Readings { ..log, inlet: [0.1; 7] }, 3.0) fails :no_salt_at_inlet
+}
+
+test "totals that overflow are refused" {
+  expect Tracer.of(Readings { ..log, flow: [1e308; 7] }, 3.0) fails :out_of_range
+}
