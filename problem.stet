@@ -1,5 +1,9 @@
 // The reasons that a log is refused.
 
+// The fit's time and memory grow with the bed volumes that flowed after the pour, so they have a
+// limit. A real test takes fewer than ten.
+export const max_bed_volumes = 1000
+
 pub type Column = inlet | outlet | flow
 
 // An index counts from 0, as in the caller's arrays.
@@ -16,6 +20,8 @@ pub type Problem =
   | no_flow
   // Taken as a whole, the inlet wasn't above its background after the pour.
   | no_salt_at_inlet
+  // More than max_bed_volumes flowed after the pour, which suggests a mix-up of units.
+  | log_too_long
   // A total is too large or too small for a double.
   | out_of_range
 
@@ -30,6 +36,7 @@ Problem is Shown {
       :no_background => "no flowing water was logged before the pour, so the background is unknown"
       :no_flow => "no water flowed after the pour"
       :no_salt_at_inlet => "the inlet shows no salt above its background"
+      :log_too_long => "over {max_bed_volumes} bed volumes flowed: are the units the same?"
       :out_of_range => "the numbers are too large or too small to work with"
     }
   }

@@ -1,0 +1,86 @@
+// Lays the salt out by how much water had flowed, in place of by time.
+//
+// Water crosses the bed twice as fast when the flow doubles, so its delay in time keeps changing.
+// Its delay in volume doesn't, and on that scale the outlet is a plain convolution of the inlet.
+
+import ./problem { Problem, max_bed_volumes }
+import ./tracer { Parcel }
+
+// The curves have this many points for each bed volume of flow.
+pub const steps_per_bed = 50
+
+// The salt that passed each end, at even steps of volume from the pour.
+pub data Curves { inlet: List<F64>, outlet: List<F64> } where inlet.size == outlet.size
+
+pub fn Curves.of(parcels: [Parcel], bed_volume: F64) -> Curves fails Problem {
+  var curves = Curves { inlet: [], outlet: [] }, flowed = 0.0, from = 0.0
+  for parcel in parcels {
+    flowed += parcel.volume
+    to = flowed / bed_volume * F64(steps_per_bed)
+    curves.spread(parcel, from, to)
+    from = to
+  }
+
+  curves
+}
+
+// Adds a parcel that lies between two positions. Each piece of it is split between the points on
+// either side, so that the salt's amount and its center both stay as they were.
+fn Curves.spread(edit self, parcel: Parcel, from: F64, to: F64) fails Problem {
+  first = point_before(from)
+  last = point_before(to)
+  @inlet.grow_to(last + 2, 0.0)
+  @outlet.grow_to(last + 2, 0.0)
+
+  for point in first..=last {
+    low = max(from, F64(point))
+    high = min(to, F64(point + 1))
+    piece = if first == last { 1.0 } else { (high - low) / (to - from) }
+    ahead = piece * ((low + high) / 2.0 - F64(point))
+    @add(point, parcel, piece - ahead)
+    @add(point + 1, parcel, ahead)
+  }
+}
+
+fn point_before(position: F64) -> Size fails Problem {
+  position.floor().to_int(0, max_bed_volumes * steps_per_bed) else fail :log_too_long
+}
+
+fn Curves.add(edit self, point: Size, parcel: Parcel, part: F64) {
+  require point < @inlet.size
+
+  @inlet[point] += part * parcel.salt_in
+  @outlet[point] += part * parcel.salt_out
+}
+
+// Returns the curves as the fit wants them. Neither change alters the delays between them.
+pub fn Curves.shapes(self) -> Curves fails Problem {
+  Curves { inlet: scaled(blurred(@inlet)), outlet: scaled(blurred(@outlet)) }
+}
+
+// A sharp peak looks different on a point than between two, and the fit would take that for a
+// change in its size. This hides the difference. It only looks back, so no salt moves earlier.
+fn blurred(curve: [F64]) -> List<F64> {
+  claim result.size == curve.size
+
+  var out = List.filled(curve.size, 0.0)
+  for lag, weight in [0.125, 0.375, 0.375, 0.125] {
+    for i in lag..curve.size { out[i] += weight * curve[i - lag] }
+  }
+
+  out
+}
+
+// Makes the value that's furthest from zero 1 or -1, so that no choice of units can overflow the
+// fit.
+fn scaled(curve: [F64]) -> List<F64> fails Problem {
+  claim if succeeds { result.size == curve.size }
+
+  var peak = 0.0
+  for value in curve {
+    if not value.is_finite() { fail :out_of_range }
+    peak = max(peak, value.abs())
+  }
+
+  curve.map(value => if peak > 0.0 { value / peak } else { 0.0 })
+}

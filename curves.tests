@@ -1,0 +1,46 @@
+import math
+
+// In this bed, one unit of volume is one step.
+const bed = 50.0
+
+test "a parcel is shared among the points that it lies across" {
+  curves = Curves.of([Parcel { volume: 2.0, salt_in: 8.0, salt_out: -4.0 }], bed)
+  expect curves.inlet == [2.0, 4.0, 2.0, 0.0] and curves.outlet == [-1.0, -2.0, -1.0, 0.0]
+}
+
+test "a parcel too small to move the position still brings its salt" {
+  parcels = [
+    Parcel { volume: 1.0, salt_in: 0.0, salt_out: 0.0 },
+    Parcel { volume: 1e-30, salt_in: 3.0, salt_out: 0.0 },
+  ]
+
+  expect Curves.of(parcels, bed).inlet == [0.0, 3.0, 0.0]
+}
+
+test "the salt keeps its amount and its center" (pieces: List<(u8, u8)>) {
+  var parcels = List<Parcel>(), flowed = 0.0, salt = 0.0, moment = 0.0
+  for (size, amount) in pieces {
+    volume = F64(size) / 37.0
+    parcels.push(Parcel { volume, salt_in: F64(amount), salt_out: 0.0 })
+    salt += F64(amount)
+    moment += F64(amount) * (flowed + volume / 2.0)
+    flowed += volume
+  }
+
+  inlet = Curves.of(parcels, bed).inlet
+  expect (math.sum(inlet) - salt).abs() < 1e-6
+  expect (math.dot(inlet, List.filled_by(inlet.size, i => F64(i))) - moment).abs() < 1e-4
+}
+
+test "a log may be as long as the limit, and no longer" {
+  parcel = Parcel { volume: 1000.0, salt_in: 1.0, salt_out: 1.0 }
+  expect Curves.of([parcel], 1.0).inlet.size == 50_002
+  expect Curves.of([parcel], each(0.999, 1e-308)) fails :log_too_long
+}
+
+test "shapes are blurred forward and scaled" {
+  shapes = Curves { inlet: [0.0, 8e300, 0.0, 0.0, 0.0, 0.0], outlet: List.filled(6, 0.0) }.shapes()
+  expect shapes.inlet.map(x => (3.0 * x).round_to(9)) == [0.0, 1.0, 3.0, 3.0, 1.0, 0.0]
+  expect shapes.outlet.all(x => x == 0.0)
+  expect Curves { inlet: [F64.infinity()], outlet: [0.0] }.shapes() fails :out_of_range
+}
