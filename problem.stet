@@ -24,6 +24,8 @@ pub type Problem =
   | log_too_long
   // A total is too large or too small for a double.
   | out_of_range
+  // Rounding kept the search for the best fit from ending.
+  | unsettled
 
 pub data BadReading { column: Column, index: Size }
 
@@ -38,6 +40,7 @@ Problem is Shown {
       :no_salt_at_inlet => "the inlet shows no salt above its background"
       :log_too_long => "over {max_bed_volumes} bed volumes flowed: are the units the same?"
       :out_of_range => "the numbers are too large or too small to work with"
+      :unsettled => "the search for the best fit didn't settle"
     }
   }
 }

@@ -1,0 +1,89 @@
+// Finds the mix of delays that best turns the inlet curve into the outlet curve.
+
+import math
+import ./curves { Curves, steps_per_bed }
+import ./fit/nnls { Equations, Weight }
+import ./problem { Problem }
+
+// A run of delays that share one weight, in whole steps. It includes `first` and not `end`.
+pub data Lags { first: Size, end: Size } where first < end
+
+// The outlet is fitted by the inlet delayed by each lag, times the weight of that lag's run.
+// `misfit` is the length of what that leaves unexplained, as a part of the outlet curve's length.
+pub data Fit { runs: List<Lags>, weights: List<Weight>, misfit: F64 }
+  where weights.size == runs.size
+
+pub fn Fit.of(curves: Curves) -> Fit fails Problem {
+  runs = runs_before(observed_lags(curves.inlet))
+  columns = runs.map(lags => delayed(curves.inlet, lags))
+
+  var equations = Equations.of(columns, curves.outlet)
+  penalize_jumps(edit equations, smoothing * math.dot(curves.inlet, curves.inlet))
+  weights = nnls.solve(equations) else fail :unsettled
+  Fit { runs, weights, misfit: misfit(columns, weights, curves.outlet) }
+}
+
+// Returns how many lags the log can measure, which is those at which at least half of the salt
+// would be out before it ends. Longer ones would turn a little noise into a huge share.
+fn observed_lags(inlet: [F64]) -> Size {
+  half = math.sum(inlet) / 2.0
+  var entered = 0.0
+  for i, salt in inlet {
+    entered += salt
+    if entered >= half { return inlet.size - i }
+  }
+
+  inlet.size
+}
+
+// A run is a single step for delays of up to a bed volume, and then at most 4% of its delay. Wide
+// runs keep a long log quick to fit, and average out the noise in its tail.
+fn runs_before(end: Size) -> List<Lags> {
+  var runs = List<Lags>(), first: Size = 0
+  while first < end {
+    next = min(first + max(1, first / (steps_per_bed / 2)), end)
+    runs.push(Lags { first, end: next })
+    first = next
+  }
+
+  runs
+}
+
+// Returns the sum of the inlet curve delayed by each of the lags.
+fn delayed(inlet: [F64], lags: Lags) -> List<F64> {
+  claim result.size == inlet.size
+
+  var outlet = List.filled(inlet.size, 0.0)
+  for lag in lags.first..lags.end {
+    for i in lag..inlet.size { outlet[i] += inlet[i - lag] }
+  }
+
+  outlet
+}
+
+// When the pour is slow, many jagged mixes fit about equally well, and noise would choose among
+// them. A small cost on each jump between neighboring weights chooses the smooth one.
+const smoothing = 0.02
+
+fn penalize_jumps(edit equations: Equations, cost: F64) {
+  claim equations.right.size == old equations.right.size
+
+  for i in 1..equations.right.size {
+    equations.gram[i - 1][i - 1] += cost
+    equations.gram[i][i] += cost
+    equations.gram[i - 1][i] -= cost
+    equations.gram[i][i - 1] -= cost
+  }
+}
+
+fn misfit(columns: [List<F64>], weights: [Weight], outlet: [F64]) -> F64 {
+  require weights.size == columns.size, every column in columns { column.size == outlet.size }
+
+  var left = copy outlet
+  for k, column in columns {
+    for i, value in column { left[i] -= weights[k] * value }
+  }
+
+  whole = math.dot(outlet, outlet)
+  if whole == 0.0 { 0.0 } else { (math.dot(left, left) / whole).sqrt() }
+}
