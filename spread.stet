@@ -1,0 +1,51 @@
+// The spread of delays, in the log's own time, and the figures that are read from it.
+
+import ./curves { steps_per_bed }
+import ./deconvolve { Fit, Lags }
+
+// The share of the water that stays for between `from` and `to`, at the mean flow. Later bands are
+// wider, so divide a share by its band's width before you plot it.
+pub data Band { from: F64, to: F64, share: F64 }
+
+// Returns shares that add up to 1, or are all 0 if the fit found no salt at the outlet.
+// `nominal_stay` is how long one bed volume takes to flow.
+pub fn bands_of(fit: Fit, nominal_stay: F64) -> List<Band> {
+  amounts = List.filled_by(fit.runs.size, k => {
+    fit.weights[k] * F64(fit.runs[k].end - fit.runs[k].first)
+  })
+
+  var total = 0.0
+  for amount in amounts { total += amount }
+
+  List.filled_by(fit.runs.size, k => Band {
+    from: edge_before(fit.runs[k].first) * nominal_stay,
+    to: edge_before(fit.runs[k].end) * nominal_stay,
+    share: if total > 0.0 { amounts[k] / total } else { 0.0 },
+  })
+}
+
+// A lag stands for the delays within half a step of it, apart from the negative ones. Returns where
+// those begin, in bed volumes.
+fn edge_before(lag: Size) -> F64 {
+  if lag == 0 { 0.0 } else { (F64(lag) - 0.5) / F64(steps_per_bed) }
+}
+
+// Returns the share that's out by a time. A band's water is taken to be even across it.
+pub fn share_before(bands: [Band], time: F64) -> F64 {
+  var share = 0.0
+  for band in bands {
+    if band.to <= time {
+      share += band.share
+    } else if band.from < time {
+      share += band.share * ((time - band.from) / (band.to - band.from))
+    }
+  }
+
+  min(share, 1.0)  // Rounding can take the sum of all the shares just past 1.
+}
+
+pub fn mean_stay(bands: [Band]) -> F64 {
+  var mean = 0.0
+  for band in bands { mean += band.share * (band.from / 2.0 + band.to / 2.0) }
+  mean
+}

@@ -1,0 +1,22 @@
+const runs: List<Lags> = [
+  Lags { first: 0, end: 1 },
+  Lags { first: 1, end: 2 },
+  Lags { first: 2, end: 5 },
+]
+
+test "a band's share counts every lag in it, and the first band starts at zero" {
+  bands = bands_of(Fit { runs, weights: [2.0, 3.0, 1.0], misfit: 0.0 }, 100.0)
+  expect bands.map(band => (band.from, band.to, band.share))
+    == [(0.0, 1.0, 0.25), (1.0, 3.0, 0.375), (3.0, 9.0, 0.375)]
+  expect mean_stay(bands) == 3.125
+}
+
+test "with no salt at the outlet, every share is zero" {
+  expect bands_of(Fit { runs, weights: [0.0, 0.0, 0.0], misfit: 0.0 }, 1.0).all(b => b.share == 0.0)
+}
+
+test "a band that a time falls in counts in proportion" {
+  bands = [Band { from: 0.0, to: 2.0, share: 0.25 }, Band { from: 2.0, to: 6.0, share: 0.75 }]
+  expect [0.0, 1.0, 2.0, 4.0, 9.0].map(time => share_before(bands, time))
+    == [0.0, 0.125, 0.25, 0.625, 1.0]
+}
