@@ -1,0 +1,40 @@
+// Decides whether there's a shortcut, or whether the test can't tell.
+
+// Only the last two are verdicts on the bed. The others say why there's none.
+pub type Verdict = too_little_salt | too_much_salt | poor_fit | shortcut | no_shortcut
+
+Verdict is Shown {
+  fn text(self) -> Text {
+    match self {
+      :too_little_salt => "no verdict: too little salt was recovered"
+      :too_much_salt => "no verdict: more salt came out than went in"
+      :poor_fit => "no verdict: no spread of delays explains the outlet"
+      :shortcut => "the water has found a shortcut"
+      :no_shortcut => "no shortcut was found"
+    }
+  }
+}
+
+// Start from `default_thresholds`, since C leaves a field that isn't named at zero.
+pub data Thresholds {
+  // Water is early if it's out within this part of the nominal stay. Above 0, and at most 1.
+  early_fraction: F64 = 0.5,
+  // A larger early share than this is a shortcut. Above 0, and below 1.
+  max_early_share: F64 = 0.1,
+  // The least salt out, as a part of the salt in, that allows a verdict. Above 0, and at most 1.
+  min_recovery: F64 = 0.8,
+  // The most that allows one. At least 1.
+  max_recovery: F64 = 1.2,
+  // The largest misfit that allows one. Above 0, and below 1.
+  max_misfit: F64 = 0.5,
+}
+
+export fn default_thresholds() -> Thresholds { Thresholds {} }
+
+pub fn Thresholds.verdict(self, recovery: F64, misfit: F64, early_share: F64) -> Verdict {
+  // Each test is written so that a NaN fails it.
+  if not (recovery >= @min_recovery) { return :too_little_salt }
+  if not (recovery <= @max_recovery) { return :too_much_salt }
+  if not (misfit <= @max_misfit) { return :poor_fit }
+  if early_share <= @max_early_share { :no_shortcut } else { :shortcut }
+}

@@ -1,0 +1,17 @@
+fn by_default(recovery: F64, misfit: F64, early_share: F64) -> Verdict {
+  default_thresholds().verdict(recovery, misfit, early_share)
+}
+
+test by_default {
+  1.0, 0.0, 0.1       => :no_shortcut
+  1.0, 0.0, 0.101     => :shortcut
+  0.8, 0.5, 0.0       => :no_shortcut
+  1.2, 0.5, 1.0       => :shortcut
+  0.799, 0.0, 0.0     => :too_little_salt
+  0.799, 0.9, 1.0     => :too_little_salt
+  -1.0, 0.0, 1.0      => :too_little_salt
+  F64.nan(), 0.0, 0.0 => :too_little_salt
+  1.201, 0.0, 0.0     => :too_much_salt
+  1.0, 0.501, 0.0     => :poor_fit
+  1.0, F64.nan(), 0.0 => :poor_fit
+}
