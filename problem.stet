@@ -6,6 +6,15 @@ export const max_bed_volumes = 1000
 
 pub type Column = inlet | outlet | flow
 
+pub type Setting =
+  | bed_volume
+  | poured_at
+  | early_fraction
+  | max_early_share
+  | min_recovery
+  | max_recovery
+  | max_misfit
+
 // An index counts from 0, as in the caller's arrays.
 pub type Problem =
   // The first timestamp that isn't a finite number later than the one before it.
@@ -14,6 +23,8 @@ pub type Problem =
   | wrong_size(Column)
   // A reading isn't finite, or a flow is negative.
   | bad_reading(BadReading)
+  // A setting is outside the range that its comment gives.
+  | bad_setting(Setting)
   // Nothing was logged before the pour while water flowed.
   | no_background
   // No water flowed after the pour.
@@ -35,6 +46,7 @@ Problem is Shown {
       :time_not_increasing(index) => "the timestamps fail to increase at index {index}"
       :wrong_size(column) => "the {column.name} readings don't match the timestamps in number"
       :bad_reading(bad) => "the {bad.column.name} reading at index {bad.index} is impossible"
+      :bad_setting(setting) => "{setting.name} is out of range"
       :no_background => "no flowing water was logged before the pour, so the background is unknown"
       :no_flow => "no water flowed after the pour"
       :no_salt_at_inlet => "the inlet shows no salt above its background"

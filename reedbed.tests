@@ -1,0 +1,136 @@
+import ./simulated { Trial, Flow, Logged, Route, healthy, with_shortcut, true_share_before }
+
+const settings = Settings { bed_volume: simulated.bed_volume, poured_at: 0.0 }
+
+fn report_of(logged: Logged) -> Report { analyze(logged.readings(), settings) }
+
+// Returns the most that the reported share out by any time differs from the true one.
+fn worst_error(report: Report, routes: [Route]) -> F64 {
+  var out = 0.0, worst = 0.0
+  for band in report.bands {
+    out += band.share
+    worst = max(worst, (out - true_share_before(routes, band.to * report.mean_flow)).abs())
+  }
+
+  worst
+}
+
+test "a bed's true delays are found, however the flow changes and the salt is poured" {
+  (routes, wanted) = each((healthy, Verdict.no_shortcut), (with_shortcut(0.25), Verdict.shortcut))
+  report = report_of(Trial { routes, flow: each(Flow.all), pour_hours: each(0.25, 30.0) }.run())
+
+  expect report.verdict == wanted
+  expect worst_error(report, routes) < 0.003
+  expect (report.early_share - true_share_before(routes, 25.0)).abs() < 0.001
+  expect (report.recovery - 1.0).abs() < 0.001 and report.misfit < 0.005
+  expect (report.mean_stay * report.mean_flow - 50.0).abs() < 0.1
+  expect report.inlet_background == 40.0 and report.outlet_background == 55.0
+}
+
+test "times are in the log's unit" {
+  report = report_of(Trial { routes: healthy }.run())
+  expect report.mean_flow == 1.0 and report.nominal_stay == 50.0 and report.early_before == 25.0
+}
+
+test "noise of 3% of the peak moves the early share by little" (seed: u16) {
+  routes = with_shortcut(0.25)
+  report = report_of(Trial { routes, flow: :daily, noise: 1.0, seed }.run())
+  expect report.verdict == :shortcut
+  expect (report.early_share - true_share_before(routes, 25.0)).abs() < 0.04
+}
+
+test "the units, the clock's zero and the backgrounds don't change the shares" {
+  log = Trial { routes: with_shortcut(0.25), flow: :storm }.run()
+  scale = each(1e-200, 1e200)
+  other = Logged {
+    time: log.time.map(hour => 1.8e9 + hour * 3600.0),
+    flow: log.flow.map(flow => flow / 3.6),
+    inlet: log.inlet.map(value => (value + 900.0) * scale),
+    outlet: log.outlet.map(value => (value - 70.0) * scale),
+  }
+
+  usual = report_of(log)
+  report = analyze(other.readings(), Settings { bed_volume: 50_000.0, poured_at: 1.8e9 })
+  expect (report.early_share - usual.early_share).abs() < 1e-6
+  expect (report.mean_stay / 3600.0 - usual.mean_stay).abs() < 1e-4
+}
+
+test "a sharp peak is measured wherever it falls between two steps" {
+  // A narrow pulse comes out unchanged, 30% of it about 10 hours later and the rest much later.
+  // Past one bed volume the bands are wider than this pulse, which then counts for a bit too much.
+  (delay, tolerance) = each((450, 0.01), (500, 0.025))
+  poured = each(0, 3, 5, 8)
+  late = each(0, 2, 5, 7)
+  time = List.filled_by(1000, i => F64(i - 10) / 10.0)
+  var inlet = List.filled(1000, 0.0), outlet = List.filled(1000, 0.0)
+  inlet[10 + poured] = 1.0
+  outlet[110 + poured + late] = 0.3
+  outlet[10 + poured + delay] = 0.7
+
+  report = report_of(Logged { time, inlet, outlet, flow: List.filled(1000, 1.0) })
+  expect report.verdict == :shortcut and (report.early_share - 0.3).abs() < tolerance
+}
+
+test "a log that stops too soon gets no verdict, even with a shortcut in plain sight" {
+  report = report_of(Trial { routes: with_shortcut(0.25), hours: each(0.5, 20.0, 60.0) }.run())
+  expect report.verdict == :too_little_salt
+}
+
+test "an outlet that loses salt gets a verdict only down to the threshold" {
+  log = Trial { routes: healthy }.run()
+  (kept, wanted) = each(
+    (0.0, Verdict.too_little_salt),
+    (0.79, Verdict.too_little_salt),
+    (0.81, Verdict.no_shortcut),
+    (1.3, Verdict.too_much_salt),
+  )
+
+  report = report_of(Logged { ..log, outlet: log.outlet.map(value => value * kept) })
+  expect report.verdict == wanted and (report.recovery - kept).abs() < 0.001
+}
+
+test "swapped probes get no verdict, since water can't leave before it enters" {
+  log = Trial { routes: each(healthy, with_shortcut(0.25)) }.run()
+  expect report_of(Logged { ..log, inlet: log.outlet, outlet: log.inlet }).verdict == :poor_fit
+}
+
+test "noise alone gets no verdict" {
+  log = Trial { routes: healthy, pour_hours: 0.0, noise: 1.0, seed: each(0..40) }.run()
+  report = report_of(log) catch :no_salt_at_inlet { return }
+  expect report.verdict is not :shortcut | :no_shortcut
+}
+
+test "the caller's thresholds are the ones that count" {
+  log = Trial { routes: healthy }.run()
+  thresholds = Thresholds { early_fraction: 0.8, max_early_share: 0.2 }
+  report = analyze(log.readings(), Settings { ..settings, thresholds })
+  expect report.verdict == :shortcut
+  expect (report.early_share - true_share_before(healthy, 40.0)).abs() < 0.001
+}
+
+test "a setting that's out of range is named" {
+  log = Readings { time: [], inlet: [], outlet: [], flow: [] }
+  bad = each(0.0, -1.0, F64.nan())
+  expect analyze(log, Settings { ..settings, bed_volume: bad }) fails :bad_setting(:bed_volume)
+  expect analyze(log, Settings { ..settings, poured_at: F64.nan() }) fails :bad_setting(:poured_at)
+
+  (thresholds, wanted) = each(
+    (Thresholds { early_fraction: bad }, Setting.early_fraction),
+    (Thresholds { early_fraction: 50.0 }, Setting.early_fraction),
+    (Thresholds { max_early_share: bad }, Setting.max_early_share),
+    (Thresholds { max_early_share: 10.0 }, Setting.max_early_share),
+    (Thresholds { min_recovery: bad }, Setting.min_recovery),
+    (Thresholds { min_recovery: 80.0 }, Setting.min_recovery),
+    (Thresholds { max_recovery: bad }, Setting.max_recovery),
+    (Thresholds { max_misfit: bad }, Setting.max_misfit),
+    (Thresholds { max_misfit: 1.0 }, Setting.max_misfit),
+  )
+
+  expect analyze(log, Settings { ..settings, thresholds }) fails :bad_setting(named)
+    and named == wanted
+}
+
+test "a flow in liters with a bed in cubic meters is refused" {
+  log = Trial { routes: healthy }.run()
+  expect report_of(Logged { ..log, flow: log.flow.map(flow => flow * 1000.0) }) fails :log_too_long
+}

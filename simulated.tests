@@ -1,0 +1,109 @@
+// A bed whose true delays are known. It's stepped through time as chains of stirred tanks, and
+// shares no code or method with the library.
+
+import random
+import ./readings { Readings }
+
+// A part of the flow, and the tanks that it goes through.
+pub data Route { part: F64, volume: F64, tanks: Size }
+
+// `batches` is an hour at four times the mean, and then three with none.
+pub type Flow = steady | daily | storm | batches
+
+// Times are in hours. The flow is about 1 an hour, and the salt goes in at hour 0.
+pub data Trial {
+  routes: List<Route>,
+  flow: Flow = :steady,
+  pour_hours: F64 = 1.0,
+  hours: F64 = 200.0,
+  noise: F64 = 0.0,
+  seed: Int = 1,
+}
+
+pub const bed_volume = 50.0
+pub const healthy: List<Route> = [Route { part: 1.0, volume: 50.0, tanks: 14 }]
+
+pub fn with_shortcut(part: F64) -> List<Route> {
+  [
+    Route { part, volume: 8.0 * part, tanks: 6 },
+    Route { part: 1.0 - part, volume: 50.0 - 8.0 * part, tanks: 14 },
+  ]
+}
+
+fn flow_at(flow: Flow, hour: F64) -> F64 {
+  match flow {
+    :steady => 1.0
+    :daily => 1.0 + 0.7 * (hour / 24.0 * 6.283).sin()
+    :storm => if 3.0 <= hour < 20.0 { 3.5 } else { 0.8 }
+    :batches => if hour.floor_mod(4.0) < 1.0 { 4.0 } else { 0.0 }
+  }
+}
+
+pub data Logged { time: List<F64>, inlet: List<F64>, outlet: List<F64>, flow: List<F64> }
+
+pub fn Logged.readings(self) -> Readings {
+  Readings { time: @time, inlet: @inlet, outlet: @outlet, flow: @flow }
+}
+
+const hours_per_reading = 0.25
+const ticks_per_reading = 25
+
+// The backgrounds are 40 and 55, and a healthy bed's outlet peaks at about 30 above its own.
+pub fn Trial.run(self) -> Logged {
+  var rng = random.new(@seed), log = Logged { time: [], inlet: [], outlet: [], flow: [] }
+  var tanks = @routes.map(route => List.filled(route.tanks, 0.0))
+  var start = -24.0
+  while start < @hours {
+    hour = start + hours_per_reading / 2.0
+    flow = flow_at(@flow, hour)
+    inlet = if 0.0 <= hour < @pour_hours { 1000.0 / @pour_hours } else { 0.0 }
+
+    var outlet = 0.0
+    for k, route in @routes {
+      volume = route.part * flow * hours_per_reading
+      outlet += route.part * pass(edit tanks[k], inlet, volume * F64(route.tanks) / route.volume)
+    }
+
+    log.time.push(hour)
+    log.flow.push(flow)
+    log.inlet.push(40.0 + inlet + @noise * rng.normal())
+    log.outlet.push(55.0 + outlet + @noise * rng.normal())
+    start += hours_per_reading
+  }
+
+  log
+}
+
+// Sends some tankfuls of water down a chain, and returns the mean concentration of what came out.
+fn pass(edit tanks: [F64], inlet: F64, tankfuls: F64) -> F64 {
+  var outlet = 0.0
+  for _ in 0..ticks_per_reading {
+    var incoming = inlet
+    for edit tank in tanks {
+      outgoing = copy tank
+      tank += (incoming - outgoing) * tankfuls / F64(ticks_per_reading)
+      incoming = outgoing
+    }
+
+    outlet += incoming / F64(ticks_per_reading)
+  }
+
+  outlet
+}
+
+// Returns the exact share that's out by the time a volume has flowed, by Erlang's formula.
+pub fn true_share_before(routes: [Route], volume: F64) -> F64 {
+  var share = 0.0
+  for route in routes {
+    tankfuls = route.part * volume * F64(route.tanks) / route.volume
+    var term = (-tankfuls).exp(), still_inside = 0.0
+    for n in 1..=route.tanks {
+      still_inside += term
+      term *= tankfuls / F64(n)
+    }
+
+    share += route.part * (1.0 - still_inside)
+  }
+
+  share
+}
