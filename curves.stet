@@ -53,9 +53,15 @@ fn Curves.add(edit self, point: Size, parcel: Parcel, part: F64) {
   @outlet[point] += part * parcel.salt_out
 }
 
-// Returns the curves as the fit wants them. Neither change alters the delays between them.
+// Returns the curves blurred, and scaled so that no choice of units can overflow the fit. Both get
+// the same treatment, so what turns one into the other is unchanged.
 pub fn Curves.shapes(self) -> Curves fails Problem {
-  Curves { inlet: scaled(blurred(@inlet)), outlet: scaled(blurred(@outlet)) }
+  peak = max(peak_of(@inlet), peak_of(@outlet))
+  if peak == 0.0 { fail :out_of_range }
+  Curves {
+    inlet: blurred(@inlet.map(salt => salt / peak)),
+    outlet: blurred(@outlet.map(salt => salt / peak)),
+  }
 }
 
 // A sharp peak looks different on a point than between two, and the fit would take that for a
@@ -71,16 +77,12 @@ fn blurred(curve: [F64]) -> List<F64> {
   out
 }
 
-// Makes the value that's furthest from zero 1 or -1, so that no choice of units can overflow the
-// fit.
-fn scaled(curve: [F64]) -> List<F64> fails Problem {
-  claim if succeeds { result.size == curve.size }
-
+fn peak_of(curve: [F64]) -> F64 fails Problem {
   var peak = 0.0
   for value in curve {
     if not value.is_finite() { fail :out_of_range }
     peak = max(peak, value.abs())
   }
 
-  curve.map(value => if peak > 0.0 { value / peak } else { 0.0 })
+  peak
 }

@@ -38,9 +38,10 @@ test "a log may be as long as the limit, and no longer" {
   expect Curves.of([parcel], each(0.999, 1e-308)) fails :log_too_long
 }
 
-test "shapes are blurred forward and scaled" {
-  shapes = Curves { inlet: [0.0, 8e300, 0.0, 0.0, 0.0, 0.0], outlet: List.filled(6, 0.0) }.shapes()
-  expect shapes.inlet.map(x => (3.0 * x).round_to(9)) == [0.0, 1.0, 3.0, 3.0, 1.0, 0.0]
-  expect shapes.outlet.all(x => x == 0.0)
-  expect Curves { inlet: [F64.infinity()], outlet: [0.0] }.shapes() fails :out_of_range
+test "shapes are blurred forward, and scaled alike" {
+  shapes =
+    Curves { inlet: [0.0, 8e300, 0.0, 0.0, 0.0], outlet: [0.0, 0.0, 0.0, 4e300, 0.0] }.shapes()
+  expect shapes.inlet == [0.0, 0.125, 0.375, 0.375, 0.125]
+  expect shapes.outlet == [0.0, 0.0, 0.0, 0.0625, 0.1875]
+  expect Curves { inlet: [each(F64.infinity(), 0.0)], outlet: [0.0] }.shapes() fails :out_of_range
 }

@@ -23,6 +23,20 @@ pub fn Fit.of(curves: Curves) -> Fit fails Problem {
   Fit { runs, weights, misfit: misfit(columns, weights, curves.outlet) }
 }
 
+// Returns the part of the inlet's salt that the fit sends through one run of lags.
+pub fn Fit.amount(self, run: Int) -> F64 {
+  require 0 <= run < @runs.size
+
+  @weights[run] * F64(@runs[run].end - @runs[run].first)
+}
+
+// Returns the part that it sends through them all.
+pub fn Fit.recovery(self) -> F64 {
+  var total = 0.0
+  for run in 0..@runs.size { total += @amount(run) }
+  total
+}
+
 // Returns how many lags the log can measure, which is those at which at least half of the salt
 // would be out before it ends. Longer ones would turn a little noise into a huge share.
 fn observed_lags(inlet: [F64]) -> Size {

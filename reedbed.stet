@@ -6,7 +6,7 @@ import ./problem { Problem, Setting }
 import ./readings { Readings }
 import ./spread { Band }
 import ./tracer { Tracer }
-import ./verdict { Thresholds, Verdict }
+import ./verdict { Evidence, Thresholds, Verdict }
 
 pub data Settings {
   // The volume of water that the bed should hold, without its gravel. Finite, and above 0.
@@ -26,6 +26,8 @@ pub data Report {
   early_before: F64,
   // The salt that came out, as a part of what went in.
   recovery: F64,
+  // The same, by the fitted delays.
+  fitted_recovery: F64,
   // How much of the outlet curve is unexplained, from 0 for none to 1 for all.
   misfit: F64,
   mean_stay: F64,
@@ -49,15 +51,20 @@ export fn analyze(log: Readings, settings: Settings) -> Report fails Problem {
   if not (recovery.is_finite() and 1e-300 <= nominal_stay <= 1e300) { fail :out_of_range }
 
   fit = Fit.of(Curves.of(tracer.parcels, settings.bed_volume).shapes())
+  fitted_recovery = fit.recovery()
+  if not fitted_recovery.is_finite() { fail :out_of_range }
+
   bands = spread.bands_of(fit, nominal_stay)
   early_before = settings.thresholds.early_fraction * nominal_stay
   early_share = spread.share_before(bands, early_before)
+  evidence = Evidence { recovery, fitted_recovery, misfit: fit.misfit, early_share }
 
   Report {
-    verdict: settings.thresholds.verdict(recovery, fit.misfit, early_share),
+    verdict: settings.thresholds.verdict(evidence),
     early_share,
     early_before,
     recovery,
+    fitted_recovery,
     misfit: fit.misfit,
     mean_stay: spread.mean_stay(bands),
     nominal_stay,

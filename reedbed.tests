@@ -23,6 +23,7 @@ test "a bed's true delays are found, however the flow changes and the salt is po
   expect worst_error(report, routes) < 0.003
   expect (report.early_share - true_share_before(routes, 25.0)).abs() < 0.001
   expect (report.recovery - 1.0).abs() < 0.001 and report.misfit < 0.005
+  expect (report.fitted_recovery - 1.0).abs() < 0.001
   expect (report.mean_stay * report.mean_flow - 50.0).abs() < 0.1
   expect report.inlet_background == 40.0 and report.outlet_background == 55.0
 }
@@ -133,4 +134,14 @@ test "a setting that's out of range is named" {
 test "a flow in liters with a bed in cubic meters is refused" {
   log = Trial { routes: healthy }.run()
   expect report_of(Logged { ..log, flow: log.flow.map(flow => flow * 1000.0) }) fails :log_too_long
+}
+
+test "a swinging background in a long log doesn't hide a shortcut" {
+  log = Trial { routes: with_shortcut(0.12), hours: 1200.0 }.run()
+  swing = each(0.5, 1.0, 1.5, 2.0, 3.0)
+  outlet = List.filled_by(log.time.size, i => {
+    log.outlet[i] + swing * (log.time[i] / 24.0 * 6.283).sin()
+  })
+
+  expect report_of(Logged { ..log, outlet }).verdict != :no_shortcut
 }

@@ -10,17 +10,11 @@ pub data Band { from: F64, to: F64, share: F64 }
 // Returns shares that add up to 1, or are all 0 if the fit found no salt at the outlet.
 // `nominal_stay` is how long one bed volume takes to flow.
 pub fn bands_of(fit: Fit, nominal_stay: F64) -> List<Band> {
-  amounts = List.filled_by(fit.runs.size, k => {
-    fit.weights[k] * F64(fit.runs[k].end - fit.runs[k].first)
-  })
-
-  var total = 0.0
-  for amount in amounts { total += amount }
-
+  total = fit.recovery()
   List.filled_by(fit.runs.size, k => Band {
     from: edge_before(fit.runs[k].first) * nominal_stay,
     to: edge_before(fit.runs[k].end) * nominal_stay,
-    share: if total > 0.0 { amounts[k] / total } else { 0.0 },
+    share: if total > 0.0 { fit.amount(k) / total } else { 0.0 },
   })
 }
 

@@ -31,10 +31,18 @@ pub data Thresholds {
 
 export fn default_thresholds() -> Thresholds { Thresholds {} }
 
-pub fn Thresholds.verdict(self, recovery: F64, misfit: F64, early_share: F64) -> Verdict {
+// What a verdict rests on. Report describes each figure.
+pub data Evidence { recovery: F64, fitted_recovery: F64, misfit: F64, early_share: F64 }
+
+pub fn Thresholds.verdict(self, evidence: Evidence) -> Verdict {
   // Each test is written so that a NaN fails it.
-  if not (recovery >= @min_recovery) { return :too_little_salt }
-  if not (recovery <= @max_recovery) { return :too_much_salt }
-  if not (misfit <= @max_misfit) { return :poor_fit }
-  if early_share <= @max_early_share { :no_shortcut } else { :shortcut }
+  if not (evidence.recovery >= @min_recovery) { return :too_little_salt }
+  if not (evidence.recovery <= @max_recovery) { return :too_much_salt }
+  if not (evidence.misfit <= @max_misfit) { return :poor_fit }
+
+  // A fit can follow the background's rises but not its dips. The salt that it makes up that way
+  // would water down the early share.
+  if not (@min_recovery <= evidence.fitted_recovery <= @max_recovery) { return :poor_fit }
+
+  if evidence.early_share <= @max_early_share { :no_shortcut } else { :shortcut }
 }

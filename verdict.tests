@@ -1,5 +1,5 @@
 fn by_default(recovery: F64, misfit: F64, early_share: F64) -> Verdict {
-  default_thresholds().verdict(recovery, misfit, early_share)
+  default_thresholds().verdict(Evidence { recovery, fitted_recovery: 1.0, misfit, early_share })
 }
 
 test by_default {
@@ -14,4 +14,10 @@ test by_default {
   1.201, 0.0, 0.0     => :too_much_salt
   1.0, 0.501, 0.0     => :poor_fit
   1.0, F64.nan(), 0.0 => :poor_fit
+}
+
+test "a fit that makes up salt, or loses it, gives no verdict" {
+  fitted_recovery = each(0.799, 1.201, F64.nan())
+  evidence = Evidence { recovery: 1.0, fitted_recovery, misfit: 0.0, early_share: 0.0 }
+  expect default_thresholds().verdict(evidence) == :poor_fit
 }
