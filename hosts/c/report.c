@@ -1,0 +1,124 @@
+// Prints the travel times of a bed, from a log on standard input. The log has a line of headings,
+// and then lines of "hour,inlet,outlet,flow", with the flow in volume per hour.
+#include <stdio.h>
+#include <stdlib.h>
+#include <string.h>
+#include "reedbed.h"
+
+enum { TIME, INLET, OUTLET, FLOW, COLUMNS };
+
+typedef struct {
+  double *columns[COLUMNS];
+  size_t size, capacity;
+} Log;
+
+static bool append(Log *log, const double row[COLUMNS]) {
+  if (log->size == log->capacity) {
+    log->capacity = 2 * log->capacity + 256;
+    for (int c = 0; c < COLUMNS; c++) {
+      double *grown = realloc(log->columns[c], log->capacity * sizeof *grown);
+      if (!grown) return false;
+      log->columns[c] = grown;
+    }
+  }
+  for (int c = 0; c < COLUMNS; c++) log->columns[c][log->size] = row[c];
+  log->size++;
+  return true;
+}
+
+// Returns false, after saying why, if the log can't be read.
+static bool read_log(Log *log) {
+  char *line = NULL, extra;
+  size_t capacity = 0;
+  const char *error = NULL;
+  for (size_t number = 1; !error && getline(&line, &capacity, stdin) >= 0; number++) {
+    if (number == 1 || line[strspn(line, " \t\r\n")] == '\0') continue;
+    double row[COLUMNS];
+    int count = sscanf(line, "%lf ,%lf ,%lf ,%lf %c", &row[TIME], &row[INLET], &row[OUTLET], &row[FLOW], &extra);
+    if (count != COLUMNS) error = "expected four numbers";
+    else if (!append(log, row)) error = "out of memory";
+    if (error) fprintf(stderr, "line %zu: %s\n", number, error);
+  }
+  free(line);
+  if (!error && !feof(stdin)) {
+    perror("can't read the log");
+    return false;
+  }
+  return !error;
+}
+
+static bool parse_number(const char *text, double *number) {
+  char *end;
+  *number = strtod(text, &end);
+  return end != text && *end == '\0';
+}
+
+static void print_and_drop(FILE *out, reedbed_Text text) {
+  fprintf(out, "%.*s\n", (int)text.size, text.data);
+  reedbed_drop_Text(&text);
+}
+
+static double share_before(reedbed_BandList bands, double time) {
+  double share = 0;
+  for (size_t i = 0; i < bands.size && bands.data[i].from < time; i++) {
+    reedbed_Band band = bands.data[i];
+    share += band.to <= time ? band.share : band.share * (time - band.from) / (band.to - band.from);
+  }
+  return share;
+}
+
+static void print_bar(double share) {
+  printf(" %5.1f%%%s", 100 * share, share >= 0.005 ? " " : "");
+  for (double percent = 0.5; percent <= 100 * share; percent++) putchar('#');
+  putchar('\n');
+}
+
+static void print_report(const reedbed_Report *report) {
+  print_and_drop(stdout, reedbed_verdict_text(report->verdict));
+  printf("salt recovered: %.0f%%\n", 100 * report->recovery);
+  if (report->verdict != reedbed_Verdict_shortcut && report->verdict != reedbed_Verdict_no_shortcut) return;
+
+  printf("out within %.1f h: %.0f%%\n", report->early_before, 100 * report->early_share);
+  printf("mean stay: %.1f h, against a nominal %.1f h\n\n", report->mean_stay, report->nominal_stay);
+
+  // The chart goes up to twice the nominal stay.
+  double step = report->nominal_stay / 8, before = 0;
+  for (int row = 1; row <= 16; row++) {
+    double out = share_before(report->bands, row * step);
+    printf("%6.1f to %6.1f h", (row - 1) * step, row * step);
+    print_bar(out - before);
+    before = out;
+  }
+  printf("%18s", "later");
+  print_bar(before < 1 ? 1 - before : 0);
+}
+
+static int analyze(const Log *log, const reedbed_Settings *settings) {
+  reedbed_Readings readings = {
+    .time = {log->columns[TIME], log->size},
+    .inlet = {log->columns[INLET], log->size},
+    .outlet = {log->columns[OUTLET], log->size},
+    .flow = {log->columns[FLOW], log->size},
+  };
+  reedbed_ReportOrProblem result = reedbed_analyze(&readings, settings);
+  if (result.kind == reedbed_ReportOrProblem_failed) {
+    print_and_drop(stderr, reedbed_problem_text(&result.failed));
+    return 1;
+  }
+  print_report(&result.ok);
+  reedbed_drop_Report(&result.ok);
+  return 0;
+}
+
+int main(int argc, char **argv) {
+  reedbed_Settings settings = {.thresholds = reedbed_default_thresholds()};
+  if (argc != 3 || !parse_number(argv[1], &settings.bed_volume) || !parse_number(argv[2], &settings.poured_at)) {
+    fputs("usage: report BED_VOLUME POURED_AT < log.csv\n", stderr);
+    return 2;
+  }
+
+  Log log = {0};
+  int status = read_log(&log) ? analyze(&log, &settings) : 1;
+  for (int c = 0; c < COLUMNS; c++) free(log.columns[c]);
+  return status;
+}
