@@ -7,6 +7,9 @@ compile() {
   cc -O2 -Wall -Wextra -Werror -iquote dist/c "hosts/c/$1.c" dist/c/libreedbed.a -lm -o "dist/$1"
 }
 
+compile tests
+dist/tests
+
 compile report
 dist/report 60 0 < examples/shortcut.csv | diff examples/shortcut.txt -
 

@@ -1,0 +1,96 @@
+// Tries the built library as a C program sees it, up to the longest log that it takes.
+#include <math.h>
+#include <stdio.h>
+#include <stdlib.h>
+#include <string.h>
+#include <time.h>
+#include "reedbed.h"
+
+#define EXPECT(condition) \
+  do { \
+    if (!(condition)) { \
+      fprintf(stderr, "%s:%d: failed: %s\n", __FILE__, __LINE__, #condition); \
+      exit(1); \
+    } \
+  } while (0)
+
+static reedbed_ReportOrProblem analyze(size_t size, const double *time, const double *inlet, const double *outlet,
+                                       const double *flow, double bed_volume) {
+  reedbed_Readings log = {.time = {time, size}, .inlet = {inlet, size}, .outlet = {outlet, size}, .flow = {flow, size}};
+  reedbed_Settings settings = {.bed_volume = bed_volume, .poured_at = 0, .thresholds = reedbed_default_thresholds()};
+  return reedbed_analyze(&log, &settings);
+}
+
+static bool is_refused(reedbed_ReportOrProblem result, int kind, const char *message) {
+  if (result.kind != reedbed_ReportOrProblem_failed || result.failed.kind != kind) return false;
+  reedbed_Text text = reedbed_problem_text(&result.failed);
+  bool matches = text.size == strlen(message) && memcmp(text.data, message, text.size) == 0;
+  reedbed_drop_Text(&text);
+  return matches;
+}
+
+static void test_refusals(void) {
+  double time[] = {-1, 0, 1, 2}, stuck[] = {-1, 0, 0, 0}, salt[] = {0, 1, 0, 0}, flow[] = {1, 1, 1, 1};
+  double broken[] = {0, 0, 0, NAN};
+
+  reedbed_ReportOrProblem result = analyze(4, stuck, salt, broken, flow, 1);
+  EXPECT(is_refused(result, reedbed_Problem_time_not_increasing, "the timestamps fail to increase at index 2"));
+  EXPECT(result.failed.time_not_increasing == 2);
+
+  result = analyze(4, time, salt, broken, flow, 1);
+  EXPECT(is_refused(result, reedbed_Problem_bad_reading, "the outlet reading at index 3 is impossible"));
+
+  result = analyze(0, NULL, NULL, NULL, NULL, 1);
+  EXPECT(result.kind == reedbed_ReportOrProblem_failed && result.failed.kind == reedbed_Problem_no_background);
+
+  reedbed_Readings log = {.time = {time, 4}, .inlet = {salt, 4}, .outlet = {salt, 4}, .flow = {flow, 4}};
+  reedbed_Settings no_thresholds = {.bed_volume = 1};
+  EXPECT(is_refused(reedbed_analyze(&log, &no_thresholds), reedbed_Problem_bad_setting, "early_fraction is out of range"));
+}
+
+static double bell(double x, double middle, double width) {
+  return exp(-pow((x - middle) / width, 2) / 2) / width;
+}
+
+// Two months at one reading a second, through a bed so small that it's flushed almost 1000 times.
+// The flow swings each day, and 30% of the salt takes a shortcut.
+static void test_longest_log(void) {
+  enum { SIZE = 5000000, BEFORE = 10000 };
+  double bed = 5020, flowed = -BEFORE;
+  double *time = malloc(4 * sizeof(double) * SIZE);
+  EXPECT(time);
+  double *inlet = time + SIZE, *outlet = inlet + SIZE, *flow = outlet + SIZE;
+  for (int i = 0; i < SIZE; i++) {
+    time[i] = i - BEFORE;
+    flow[i] = i < BEFORE ? 1 : 1 + 0.5 * sin(time[i] * 2 * M_PI / 86400);
+    flowed += flow[i];
+    double beds = flowed / bed;
+    inlet[i] = 800 + bell(beds, 0.2, 0.03);
+    outlet[i] = 700 + 0.3 * bell(beds, 0.4, 0.05) + 0.7 * bell(beds, 1.5, 0.2) + 1e-4 * sin(i * 1e-3);
+  }
+
+  clock_t start = clock();
+  reedbed_ReportOrProblem result = analyze(SIZE, time, inlet, outlet, flow, bed);
+  printf("The longest log took %.1f s.\n", (double)(clock() - start) / CLOCKS_PER_SEC);
+  EXPECT(result.kind == reedbed_ReportOrProblem_ok && result.ok.verdict == reedbed_Verdict_shortcut);
+  EXPECT(fabs(result.ok.early_share - 0.3) < 0.005);
+
+  double total = 0, edge = 0;
+  for (size_t i = 0; i < result.ok.bands.size; i++) {
+    reedbed_Band band = result.ok.bands.data[i];
+    EXPECT(band.share >= 0 && band.from == edge && band.to > band.from);
+    total += band.share;
+    edge = band.to;
+  }
+  EXPECT(fabs(total - 1) < 1e-9 && edge > 990 * result.ok.nominal_stay);
+  reedbed_drop_Report(&result.ok);
+
+  result = analyze(SIZE, time, inlet, outlet, flow, 0.99 * bed);
+  EXPECT(result.kind == reedbed_ReportOrProblem_failed && result.failed.kind == reedbed_Problem_log_too_long);
+  free(time);
+}
+
+int main(void) {
+  test_refusals();
+  test_longest_log();
+}
