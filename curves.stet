@@ -56,8 +56,12 @@ fn Curves.add(edit self, point: Size, parcel: Parcel, part: F64) {
 // Returns the curves blurred, and scaled so that no choice of units can overflow the fit. Both get
 // the same treatment, so what turns one into the other is unchanged.
 pub fn Curves.shapes(self) -> Curves fails Problem {
-  peak = max(peak_of(@inlet), peak_of(@outlet))
-  if peak == 0.0 { fail :out_of_range }
+  inlet_peak = peak_of(@inlet)
+  peak = max(inlet_peak, peak_of(@outlet))
+
+  // The fit squares the inlet, which would underflow if it were much fainter than this.
+  if not (inlet_peak / peak > 1e-100) { fail :out_of_range }
+
   Curves {
     inlet: blurred(@inlet.map(salt => salt / peak)),
     outlet: blurred(@outlet.map(salt => salt / peak)),

@@ -44,4 +44,5 @@ test "shapes are blurred forward, and scaled alike" {
   expect shapes.inlet == [0.0, 0.125, 0.375, 0.375, 0.125]
   expect shapes.outlet == [0.0, 0.0, 0.0, 0.0625, 0.1875]
   expect Curves { inlet: [each(F64.infinity(), 0.0)], outlet: [0.0] }.shapes() fails :out_of_range
+  expect Curves { inlet: [1e-160], outlet: [1.0] }.shapes() fails :out_of_range
 }

@@ -98,6 +98,13 @@ fn misfit(columns: [List<F64>], weights: [Weight], outlet: [F64]) -> F64 {
     for i, value in column { left[i] -= weights[k] * value }
   }
 
-  whole = math.dot(outlet, outlet)
-  if whole == 0.0 { 0.0 } else { (math.dot(left, left) / whole).sqrt() }
+  whole = length(outlet)
+  if whole == 0.0 { 0.0 } else { length(left) / whole }
+}
+
+// A plain sum of squares would underflow on a faint outlet.
+fn length(curve: [F64]) -> F64 {
+  var total = 0.0
+  for value in curve { total = total.hypot(value) }
+  total
 }

@@ -24,6 +24,14 @@ test "salt that leaves before any has entered is left unexplained" {
   expect fit.weights.all(weight => weight == 0.0) and fit.misfit == 1.0
 }
 
+test "a faint outlet has the same misfit as a strong one" {
+  inlet = spikes([(10, 1.0)])
+  faint = each(1e-161, 1e-200)
+  fit = Fit.of(Curves { inlet, outlet: spikes([(5, faint), (20, faint)]) })
+  usual = Fit.of(Curves { inlet, outlet: spikes([(5, 1.0), (20, 1.0)]) })
+  expect (fit.misfit - usual.misfit).abs() < 1e-9
+}
+
 test "a dip at the outlet gets no weight" {
   fit = Fit.of(Curves { inlet: spikes([(0, 1.0)]), outlet: spikes([(5, 1.0), (9, -1.0)]) })
   expect fit.weights[5] > 0.9 and fit.weights[9] == 0.0

@@ -1,3 +1,5 @@
+import math
+import random
 import ./simulated { Trial, Flow, Logged, Route, healthy, with_shortcut, true_share_before }
 
 const settings = Settings { bed_volume: simulated.bed_volume, poured_at: 0.0 }
@@ -144,4 +146,53 @@ test "a swinging background in a long log doesn't hide a shortcut" {
   })
 
   expect report_of(Logged { ..log, outlet }).verdict != :no_shortcut
+}
+
+// Expects what has to hold of any report, whatever the log.
+fn expect_sound(report: Report) {
+  var total = 0.0, edge = 0.0
+  for band in report.bands {
+    expect band.share >= 0.0 and band.from == edge and band.to > band.from
+    total += band.share
+    edge = band.to
+  }
+
+  expect total == 0.0 or (total - 1.0).abs() < 1e-9
+  expect 0.0 <= report.early_share <= 1.0 and 0.0 <= report.misfit <= 1.0 + 1e-9
+  expect report.mean_stay.is_finite() and report.recovery.is_finite()
+  if report.verdict is :shortcut | :no_shortcut { expect report.recovery >= 0.8 and total > 0.0 }
+}
+
+const odd_sizes = [0.0, 1.0, 1e-308, 1e-160, 1e-20, 1e20, 1e160, 1e308]
+
+// Returns numbers of one size, with now and then one of another.
+fn odd_column(edit rng: random.Rng, size: Size, least: F64) -> List<F64> {
+  usual = if rng.chance(0.7) { 1.0 } else { odd_sizes[rng.below(odd_sizes.size)] }
+  List.filled_by(size, _ => {
+    scale = if rng.chance(0.9) { usual } else { odd_sizes[rng.below(odd_sizes.size)] }
+    scale * (least + rng.float())
+  })
+}
+
+test "a log of absurd numbers gets a sound report or a fitting refusal" (seed: u32) {
+  var rng = random.new(seed)
+  for _ in 0..20 {
+    size = rng.between(2, 12)
+    tick = odd_column(edit rng, 1, 0.1)[0]
+    log = Logged {
+      time: List.filled_by(size, i => F64(i - 1) * tick),
+      inlet: odd_column(edit rng, size, -0.3),
+      outlet: odd_column(edit rng, size, -0.3),
+      flow: odd_column(edit rng, size, 0.0),
+    }
+
+    // The bed is sized to the flow, so that most logs get as far as the fit.
+    bed_volume = math.sum(log.flow) * tick * (0.2 + 3.0 * rng.float())
+    report = analyze(log.readings(), Settings { bed_volume, poured_at: 0.0 }) catch problem {
+      expect problem is not :unsettled
+      continue
+    }
+
+    expect_sound(report)
+  }
 }
