@@ -72,6 +72,9 @@ pub fn Curves.shapes(self) -> Curves fails Problem {
 // change in its size. This hides the difference. It only looks back, so no salt moves earlier.
 fn blurred(curve: [F64]) -> List<F64> {
   claim result.size == curve.size
+  claim every i in 0..curve.size {
+    if every j in 0..=i { curve[j] == 0.0 } { result[i] == 0.0 }
+  }
 
   var out = List.filled(curve.size, 0.0)
   for lag, weight in [0.125, 0.375, 0.375, 0.125] {

@@ -27,6 +27,8 @@ pub fn Fit.of(curves: Curves) -> Fit fails Problem {
 pub fn Fit.amount(self, run: Int) -> F64 {
   require 0 <= run < @runs.size
 
+  claim result >= 0.0
+
   @weights[run] * F64(@runs[run].end - @runs[run].first)
 }
 
@@ -66,6 +68,11 @@ fn runs_before(end: Size) -> List<Lags> {
 // Returns the sum of the inlet curve delayed by each of the lags.
 fn delayed(inlet: [F64], lags: Lags) -> List<F64> {
   claim result.size == inlet.size
+
+  // No salt leaves until some has entered.
+  claim every i in 0..inlet.size {
+    if every j in 0..=i { inlet[j] == 0.0 } { result[i] == 0.0 }
+  }
 
   var outlet = List.filled(inlet.size, 0.0)
   for lag in lags.first..lags.end {

@@ -3,7 +3,7 @@
 import ./curves { Curves }
 import ./deconvolve { Fit }
 import ./problem { Problem, Setting }
-import ./readings { Readings }
+import ./readings { Readings, advances, is_first_bad_time }
 import ./spread { Band }
 import ./tracer { Tracer }
 import ./verdict { Evidence, Thresholds, Verdict }
@@ -42,6 +42,30 @@ pub data Report {
 
 // Analyzes one pour of salt. It keeps nothing, and doesn't change the arrays.
 export fn analyze(log: Readings, settings: Settings) -> Report fails Problem {
+  // Timestamps that fail to increase are always refused, with the first bad index named.
+  claim (fails :time_not_increasing(_)) == any i in 0..log.time.size { not advances(log.time, i) }
+  claim if fails :time_not_increasing(index) { is_first_bad_time(log.time, index) }
+
+  // No delay is negative, or gets a negative share.
+  claim if succeeds {
+    every band in result.bands { band.from >= 0.0 and band.to >= 0.0 and band.share >= 0.0 }
+  }
+
+  // There's no verdict when too little salt was recovered.
+  claim if succeeds {
+    (result.verdict is :too_little_salt) == (result.recovery < settings.thresholds.min_recovery)
+  }
+
+  // Whatever the thresholds, a bed is never judged by a test in which no salt came out.
+  claim if succeeds and result.verdict is :shortcut | :no_shortcut {
+    result.recovery > 0.0 and result.fitted_recovery > 0.0
+  }
+
+  // A verdict never contradicts the early share beside it.
+  claim if succeeds and result.verdict is :shortcut | :no_shortcut {
+    (result.verdict is :no_shortcut) == (result.early_share <= settings.thresholds.max_early_share)
+  }
+
   log.check()
   if settings.first_bad() is some(setting) { fail :bad_setting(setting) }
 

@@ -10,18 +10,37 @@ pub data Band { from: F64, to: F64, share: F64 }
 // Returns shares that add up to 1, or are all 0 if the fit found no salt at the outlet.
 // `nominal_stay` is how long one bed volume takes to flow.
 pub fn bands_of(fit: Fit, nominal_stay: F64) -> List<Band> {
+  require fit.recovery().is_finite(), nominal_stay > 0.0
+
+  claim every band in result { band.from >= 0.0 and band.to >= 0.0 and band.share >= 0.0 }
+
   total = fit.recovery()
   List.filled_by(fit.runs.size, k => Band {
-    from: edge_before(fit.runs[k].first) * nominal_stay,
-    to: edge_before(fit.runs[k].end) * nominal_stay,
-    share: if total > 0.0 { fit.amount(k) / total } else { 0.0 },
+    from: edge_before(fit.runs[k].first, nominal_stay),
+    to: edge_before(fit.runs[k].end, nominal_stay),
+    share: share_of(fit.amount(k), total),
   })
 }
 
-// A lag stands for the delays within half a step of it, apart from the negative ones. Returns where
-// those begin, in bed volumes.
-fn edge_before(lag: Size) -> F64 {
-  if lag == 0 { 0.0 } else { (F64(lag) - 0.5) / F64(steps_per_bed) }
+fn share_of(amount: F64, total: F64) -> F64 {
+  require amount >= 0.0, total.is_finite()
+
+  claim result >= 0.0
+
+  if total > 0.0 { amount / total } else { 0.0 }
+}
+
+// A lag stands for the delays within half a step of it, apart from the negative ones. Returns the
+// time at which those begin.
+fn edge_before(lag: Size, nominal_stay: F64) -> F64 {
+  require nominal_stay > 0.0
+
+  claim result >= 0.0
+
+  if lag == 0 { return 0.0 }
+  bed_volumes = (F64(lag) - 0.5) / F64(steps_per_bed)
+  prove bed_volumes > 0.0
+  bed_volumes * nominal_stay
 }
 
 // Returns the share that's out by a time. A band's water is taken to be even across it.
