@@ -1,5 +1,8 @@
 // Finds how long water stays in a treatment bed, from a log of salt at its inlet and its outlet.
 
+// A panic would abort the C program, and its unsaved logs with it.
+must not panic
+
 import ./curves { Curves }
 import ./deconvolve { Fit }
 import ./problem { Problem, Setting }
@@ -42,6 +45,8 @@ pub data Report {
 
 // Analyzes one pour of salt. It keeps nothing, and doesn't change the arrays.
 export fn analyze(log: Readings, settings: Settings) -> Report fails Problem {
+  claim terminates
+
   // Timestamps that fail to increase are always refused, with the first bad index named.
   claim (fails :time_not_increasing(_)) == any i in 0..log.time.size { not advances(log.time, i) }
   claim if fails :time_not_increasing(index) { is_first_bad_time(log.time, index) }

@@ -10,8 +10,9 @@ pub data Band { from: F64, to: F64, share: F64 }
 // Returns shares that add up to 1, or are all 0 if the fit found no salt at the outlet.
 // `nominal_stay` is how long one bed volume takes to flow.
 pub fn bands_of(fit: Fit, nominal_stay: F64) -> List<Band> {
-  require fit.recovery().is_finite(), nominal_stay > 0.0
+  proved require fit.recovery().is_finite(), nominal_stay > 0.0
 
+  claim result.size == fit.runs.size
   claim every band in result { band.from >= 0.0 and band.to >= 0.0 and band.share >= 0.0 }
 
   total = fit.recovery()

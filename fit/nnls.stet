@@ -28,17 +28,17 @@ const slope_tolerance = 1e-11
 const max_rounds_per_unknown = 30
 
 // Returns the best x that has no negative entry, or none if the search doesn't settle.
-pub fn solve(equations: Equations) -> List<Weight>? {
-  claim if result is some(x) { x.size == equations.right.size }
+pub fn solve(take equations: Equations) -> List<Weight>? {
+  claim if result is some(x) { x.size == old equations.right.size }
 
   size = equations.right.size
   var steepest = 0.0
   for slope in equations.right { steepest = max(steepest, slope.abs()) }
 
-  var search = Search { x: List.filled(size, 0.0), free: [], factor: Factor.new() }
+  var search = Search { equations, x: List.filled(size, 0.0), free: [], factor: Factor.new() }
   for _ in 0..=size * max_rounds_per_unknown {
-    if not search.free_steepest(equations, slope_tolerance * steepest) { return search.x }
-    search.descend(equations)
+    if not search.free_steepest(slope_tolerance * steepest) { return search.x }
+    search.descend()
   }
 
   none
@@ -46,19 +46,21 @@ pub fn solve(equations: Equations) -> List<Weight>? {
 
 // The unknowns in `free` may move, and the rest are held at zero. `factor` is of the free ones'
 // equations, in that order.
-type Search { x: List<Weight>, free: List<Size>, factor: Factor }
+type Search { equations: Equations, x: List<Weight>, free: List<Size>, factor: Factor }
+  claim @x.size == @equations.right.size and @factor.rows.size == @free.size
+  claim every i in @free { i < @x.size }
 
 // Frees the held unknown that would improve the fit fastest. Returns false if none would.
-fn Search.free_steepest(edit self, equations: Equations, tolerance: F64) -> Bool {
-  var slopes = List.filled_by(@x.size, i => equations.right[i] - math.dot(equations.gram[i], @x))
+fn Search.free_steepest(edit self, tolerance: F64) -> Bool {
+  var slopes = List.filled_by(@x.size, i => @equations.right[i] - math.dot(@equations.gram[i], @x))
   for i in @free { slopes[i] = 0.0 }
 
   for i in List.filled_by(slopes.size, i => i).sorted_by(i => -slopes[i]) {
     if not (slopes[i] > tolerance) { break }
-    if not @try_free(equations, i) { continue }
+    if not @try_free(i) { continue }
 
     // Rounding can make an unknown look useful that would at once be held again, forever.
-    if @target(equations).last() is some(value) and value > 0.0 { return true }
+    if @target().last() is some(value) and value > 0.0 { return true }
     _ = @hold_from(@free.size - 1)
   }
 
@@ -66,9 +68,11 @@ fn Search.free_steepest(edit self, equations: Equations, tolerance: F64) -> Bool
 }
 
 // Moves to the best fit of the free unknowns, and holds each that reaches zero on the way.
-fn Search.descend(edit self, equations: Equations) {
+fn Search.descend(edit self) {
   loop {
-    target = @target(equations)
+    decreases @free.size
+
+    target = @target()
     blocker = @first_to_reach_zero(target)
     for at, i in @free {
       moved = if blocker is some((_, part)) {
@@ -82,20 +86,22 @@ fn Search.descend(edit self, equations: Equations) {
 
     (position, _) = blocker else return
     @x[@free[position]] = 0.0
-    for i in @hold_from(position) {
-      if not (@x[i] > 0.0 and @try_free(equations, i)) { @x[i] = 0.0 }
+    for i in @hold_from(position)[1..] {
+      if not (@x[i] > 0.0 and @try_free(i)) { @x[i] = 0.0 }
     }
   }
 }
 
 // Returns the free unknowns' best values, were they allowed to be negative.
-fn Search.target(self, equations: Equations) -> List<F64> {
-  @factor.solve(@free.map(i => equations.right[i]))
-}
+fn Search.target(self) -> List<F64> { @factor.solve(@free.map(i => @equations.right[i])) }
 
 // Returns the position in `free` of the first unknown to reach zero on the way to `target`, and
 // the part of the way at which it does.
 fn Search.first_to_reach_zero(self, target: [F64]) -> (Size, F64)? {
+  require target.size == @free.size
+
+  claim if result is some((position, _)) { position < @free.size }
+
   var first: (Size, F64)? = none
   for at, i in @free {
     if target[at] >= 0.0 { continue }
@@ -108,8 +114,10 @@ fn Search.first_to_reach_zero(self, target: [F64]) -> (Size, F64)? {
 }
 
 // Returns false if the unknown adds nothing to those that are already free.
-fn Search.try_free(edit self, equations: Equations, unknown: Size) -> Bool {
-  row = equations.gram[unknown]
+fn Search.try_free(edit self, unknown: Size) -> Bool {
+  require unknown < @x.size
+
+  row = @equations.gram[unknown]
   if not @factor.push(@free.map(i => row[i]), row[unknown]) { return false }
   @free.push(unknown)
   true
@@ -117,6 +125,8 @@ fn Search.try_free(edit self, equations: Equations, unknown: Size) -> Bool {
 
 // Takes the unknowns from a position on out of `free`, and returns them.
 fn Search.hold_from(edit self, position: Size) -> List<Size> {
+  require position <= @free.size
+
   @factor.truncate(position)
   @free.split_off(position)
 }
