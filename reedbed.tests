@@ -30,6 +30,24 @@ test "a bed's true delays are found, however the flow changes and the salt is po
   expect report.inlet_background == 40.0 and report.outlet_background == 55.0
 }
 
+test "samples taken by hand, ever further apart, still show the shortcut" {
+  routes = with_shortcut(0.25)
+  full = Trial { routes, flow: :daily }.run()
+  var log = Logged { time: [], inlet: [], outlet: [], flow: [] }, due = -2.0
+  for i, hour in full.time {
+    if hour < due { continue }
+    due = hour + min(hour / 8.0, 6.0)
+    log.time.push(hour)
+    log.inlet.push(full.inlet[i])
+    log.outlet.push(full.outlet[i])
+    log.flow.push(full.flow[i])
+  }
+
+  report = report_of(log)
+  expect log.time.size < 80 and report.verdict == :shortcut
+  expect (report.early_share - true_share_before(routes, 25.0)).abs() < 0.01
+}
+
 test "times are in the log's unit" {
   report = report_of(Trial { routes: healthy }.run())
   expect report.mean_flow == 1.0 and report.nominal_stay == 50.0 and report.early_before == 25.0
@@ -131,6 +149,11 @@ test "a setting that's out of range is named" {
 
   expect analyze(log, Settings { ..settings, thresholds }) fails :bad_setting(named)
     and named == wanted
+}
+
+test "timestamps are refused ahead of any other fault" {
+  log = Readings { time: [0.0, 1.0, 1.0, 0.0], inlet: [], outlet: [F64.nan()], flow: [] }
+  expect analyze(log, Settings { ..settings, bed_volume: 0.0 }) fails :time_not_increasing(2)
 }
 
 test "a flow in liters with a bed in cubic meters is refused" {
