@@ -21,4 +21,23 @@ SPEC.md gives no numbers, so these are my choices. The caller can change each th
 4. Timestamps that fail to increase are refused, and I'm told the first bad index.
 5. The spread of delays is the one that best turns my inlet curve into my outlet curve.
 6. The same bed gets the same answer, whatever the background and however the flow changed.
-7. No log, however bad, crashes or hangs the C program.
+7. No log, however bad, crashes or hangs my C program.
+
+## Other rules
+- Shares are of the salt that came out. So if a log stops with 20% still inside, the early share is
+  a quarter too high.
+- Reported times are at the mean flow from the pour to the end of the log.
+- Each end's background is the median of its readings before the pour. With none, the log is refused.
+- A reading with no flow counts for nothing, even toward the background, since the probe may be dry.
+- A reading stands for the time halfway to each neighbor, however long the gap. The first one after
+  the pour reaches no further back than forward.
+- A reading that isn't finite, or a negative flow, is refused by column and index. A negative
+  concentration is accepted. Bad timestamps are named ahead of any other fault.
+- A log whose inlet shows no salt is refused. One whose outlet shows none gets a report with no verdict.
+- A report with no verdict still has its figures, for finding what went wrong. The sample caller
+  prints only the recovery.
+- Delays are resolved to a fiftieth of the nominal stay, and past that stay to about 4% of the delay.
+  Neighboring shares are lightly smoothed.
+- Delays are only fitted up to the longest at which half of the salt would be out by the log's end.
+- A log is refused if over 1,000 bed volumes flowed after the pour. That bounds the fit's memory,
+  and catches liters mixed with cubic meters.
