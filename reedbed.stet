@@ -61,6 +61,15 @@ export fn analyze(log: Readings, settings: Settings) -> Report fails Problem {
     (result.verdict is :too_little_salt) == (result.recovery < settings.thresholds.min_recovery)
   }
 
+  // The other reasons to give none go by the caller's thresholds too, and by the reported figures.
+  claim if succeeds {
+    (result.verdict is :too_much_salt) == (result.recovery > settings.thresholds.max_recovery)
+  }
+
+  claim if succeeds {
+    (result.verdict is :shortcut | :no_shortcut) == is_within(result, settings.thresholds)
+  }
+
   // Whatever the thresholds, a bed is never judged by a test in which no salt came out.
   claim if succeeds and result.verdict is :shortcut | :no_shortcut {
     result.recovery > 0.0 and result.fitted_recovery > 0.0
@@ -102,6 +111,12 @@ export fn analyze(log: Readings, settings: Settings) -> Report fails Problem {
     outlet_background: tracer.outlet_background,
     bands,
   }
+}
+
+spec fn is_within(report: Report, thresholds: Thresholds) -> Bool {
+  thresholds.min_recovery <= report.recovery <= thresholds.max_recovery
+    and thresholds.min_recovery <= report.fitted_recovery <= thresholds.max_recovery
+    and report.misfit <= thresholds.max_misfit
 }
 
 // These aren't conditions on the types, because breaking one of those would abort a C caller.

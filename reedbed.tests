@@ -129,6 +129,49 @@ test "the caller's thresholds are the ones that count" {
   expect (report.early_share - true_share_before(healthy, 40.0)).abs() < 0.001
 }
 
+test "the caller's limits on the recovery count, whether they're tighter or looser" {
+  log = Trial { routes: healthy }.run()
+  (kept, thresholds, wanted) = each(
+    (0.9, Thresholds { min_recovery: 0.95 }, Verdict.too_little_salt),
+    (0.6, Thresholds { min_recovery: 0.5 }, Verdict.no_shortcut),
+    (1.1, Thresholds { max_recovery: 1.05 }, Verdict.too_much_salt),
+    (1.5, Thresholds { max_recovery: 2.0 }, Verdict.no_shortcut),
+    (40.0, Thresholds { max_recovery: F64.infinity() }, Verdict.no_shortcut),
+  )
+
+  scaled = Logged { ..log, outlet: log.outlet.map(value => value * kept) }
+  report = analyze(scaled.readings(), Settings { ..settings, thresholds })
+  expect report.verdict == wanted
+  expect (report.recovery / kept - 1.0).abs() < 0.001
+  expect (report.fitted_recovery / kept - 1.0).abs() < 0.001
+}
+
+test "the misfit is what no delay explains, and the caller's limit on it counts" {
+  (stray, max_misfit, wanted) = each(
+    (0.25, 0.5, Verdict.no_shortcut),
+    (0.25, 0.3, Verdict.poor_fit),
+    (1.0, 0.5, Verdict.poor_fit),
+    (1.0, 0.9, Verdict.no_shortcut),
+  )
+
+  // A bell of salt takes 40 hours to cross. Before it enters, the outlet has a rise and a dip of
+  // the same shape. They cancel in the recovery, so only the misfit shows them.
+  time = List.filled_by(200, i => F64(i - 1))
+  log = Logged {
+    time,
+    inlet: time.map(hour => bell(hour - 80.0)),
+    outlet: time.map(hour => bell(hour - 120.0) + stray * (bell(hour - 20.0) - bell(hour - 50.0))),
+    flow: List.filled(200, 1.0),
+  }
+
+  report = analyze(log.readings(), Settings { ..settings, thresholds: Thresholds { max_misfit } })
+  unexplained = 2.0 * stray * stray
+  expect (report.misfit - (unexplained / (1.0 + unexplained)).sqrt()).abs() < 0.005
+  expect report.verdict == wanted
+}
+
+fn bell(hours: F64) -> F64 { (-hours * hours / 18.0).exp() }
+
 test "a setting that's out of range is named" {
   log = Readings { time: [], inlet: [], outlet: [], flow: [] }
   bad = each(0.0, -1.0, F64.nan())
