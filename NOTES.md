@@ -26,9 +26,9 @@ SPEC.md gives no numbers, so these are my choices. The caller can change each th
 ## Other rules
 - Shares are of the salt that came out. So if a log stops with 20% still inside, the early share is
   a quarter too high.
-- Reported times are at the mean flow from the pour to the end of the log.
+- Reported times are at the mean flow over the readings after the pour, hours with no flow included.
 - Each end's background is the median of its readings before the pour. With none, the log is refused.
-- A reading with no flow counts for nothing, even toward the background, since the probe may be dry.
+- A reading with no flow adds no salt, and is left out of the background, since the probe may be dry.
 - A reading stands for the time halfway to each neighbor, however long the gap. The first one after
   the pour reaches no further back than forward.
 - A reading that isn't finite, or a negative flow, is refused by column and index. A negative

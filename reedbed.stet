@@ -5,6 +5,7 @@ must not panic
 
 import ./curves { Curves }
 import ./deconvolve { Fit }
+import ./measured
 import ./problem { Problem, Setting }
 import ./readings { Readings, advances, is_first_bad_time }
 import ./spread { Band }
@@ -54,6 +55,19 @@ export fn analyze(log: Readings, settings: Settings) -> Report fails Problem {
   // No delay is negative, or gets a negative share.
   claim if succeeds {
     every band in result.bands { band.from >= 0.0 and band.to >= 0.0 and band.share >= 0.0 }
+  }
+
+  // The recovery is the log's own, and so is the flow that the times are given at.
+  claim if succeeds {
+    result.recovery == measured.recovery(
+      log, settings.poured_at, result.inlet_background, result.outlet_background,
+    )
+  }
+
+  claim if succeeds {
+    result.mean_flow == measured.mean_flow(log, settings.poured_at)
+      and result.nominal_stay == settings.bed_volume / result.mean_flow
+      and result.early_before == settings.thresholds.early_fraction * result.nominal_stay
   }
 
   // There's no verdict when too little salt was recovered.

@@ -53,6 +53,14 @@ test "times are in the log's unit" {
   expect report.mean_flow == 1.0 and report.nominal_stay == 50.0 and report.early_before == 25.0
 }
 
+test "the hours with no flow count toward the reported times" {
+  // This bed is fed one hour in four, and gets as much water as a steady one.
+  report = report_of(Trial { routes: healthy, flow: :batches }.run())
+  expect (report.mean_flow - 1.0).abs() < 0.001
+  expect (report.nominal_stay - 50.0).abs() < 0.05 and (report.early_before - 25.0).abs() < 0.05
+  expect (report.mean_stay - 50.0).abs() < 0.1
+}
+
 test "noise of 3% of the peak moves the early share by little" (seed: u16) {
   routes = with_shortcut(0.25)
   report = report_of(Trial { routes, flow: :daily, noise: 1.0, seed }.run())

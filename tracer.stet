@@ -1,7 +1,8 @@
 // Turns a log into the water and the added salt that passed each end after the pour.
 
+import ./measured
 import ./problem { Problem }
-import ./readings { Readings }
+import ./readings { Readings, advances }
 
 // The water that one reading stands for, and the amount of added salt in it at each end. Noise
 // makes some amounts negative. They're kept, since dropping them would turn noise into salt.
@@ -17,14 +18,29 @@ pub data Tracer {
 
 pub fn Tracer.of(log: Readings, poured_at: F64) -> Tracer fails Problem {
   require log.has_equal_sizes()
+  proved require every i in 0..log.time.size { advances(log.time, i) }
+
+  claim if succeeds { result.mean_flow == measured.mean_flow(log, poured_at) }
+  claim if succeeds {
+    identical(
+      result.total.salt_out / result.total.salt_in,
+      measured.recovery(log, poured_at, result.inlet_background, result.outlet_background),
+    )
+  }
 
   first = log.time.partition_point(time => time < poured_at)
+  prove first == measured.first_after(log.time, poured_at)
   inlet_background = background(log.inlet[..first], log.flow[..first])
   outlet_background = background(log.outlet[..first], log.flow[..first])
 
   var parcels = List<Parcel>(), duration = 0.0
   var total = Parcel { volume: 0.0, salt_in: 0.0, salt_out: 0.0 }
   for i in first..log.time.size {
+    invariant identical(duration, measured.duration(log.time, first, i))
+    invariant identical(total.volume, measured.volume(log, first, i))
+    invariant identical(total.salt_in, measured.salt(log, log.inlet, inlet_background, first, i))
+    invariant identical(total.salt_out, measured.salt(log, log.outlet, outlet_background, first, i))
+
     span = span_of(log.time, i, first)
     duration += span
     volume = log.flow[i] * span

@@ -24,9 +24,10 @@ test "a wait between the background and the pour adds no salt" {
   expect Tracer.of(early, 3.0) == Tracer.of(log, 3.0)
 }
 
-test "a reading with no flow counts for nothing" {
+test "a reading with no flow counts for nothing but its time" {
   tracer = Tracer.of(Readings { ..log, flow: [0.0, 0.0, 1.0, 2.0, 4.0, 0.0, 1.0] }, 3.0)
   expect tracer.inlet_background == 4.0 and tracer.total.salt_out == 5.0
+  expect tracer.mean_flow == 9.0 / 5.5
 }
 
 test "a log with no background, no flow or no salt is refused" {

@@ -1,0 +1,71 @@
+// What the log says, for claims to compare a report with. Nothing here is built, and it has to
+// stay apart from the code in tracer.stet that it checks.
+
+import ./readings { Readings }
+
+// The index of the first reading that isn't from before the pour.
+pub spec fn first_after(time: [F64], poured_at: F64) -> Int {
+  claim 0 <= result <= time.size
+
+  time.find_where(moment => not (moment < poured_at)) else time.size
+}
+
+// How long a reading stands for: halfway to each neighbor, though the first after the pour reaches
+// no further back than forward.
+pub spec fn time_at(time: [F64], first: Int, i: Int) -> F64 {
+  if not (0 < i < time.size) { return 0.0 }
+  back = time[i] - time[i - 1]
+  forward = if i == time.size - 1 { 0.0 } else { time[i + 1] - time[i] }
+  ((if i == first { min(back, forward) } else { back }) + forward) / 2.0
+}
+
+pub spec fn volume_at(log: Readings, first: Int, i: Int) -> F64 {
+  if 0 <= i < log.flow.size { log.flow[i] * time_at(log.time, first, i) } else { 0.0 }
+}
+
+// The time that the readings in `first..end` stand for, whether or not any water flowed.
+pub spec fn duration(time: [F64], first: Int, end: Int) -> F64 {
+  decreases end - first
+
+  if end <= first {
+    0.0
+  } else {
+    duration(time, first, end - 1) + time_at(time, first, end - 1)
+  }
+}
+
+pub spec fn volume(log: Readings, first: Int, end: Int) -> F64 {
+  decreases end - first
+
+  if end <= first { return 0.0 }
+  before = volume(log, first, end - 1)
+  added = volume_at(log, first, end - 1)
+  if added == 0.0 { before } else { before + added }
+}
+
+// The salt above a background that those readings carried past one probe.
+pub spec fn salt(log: Readings, probe: [F64], background: F64, first: Int, end: Int) -> F64 {
+  decreases end - first
+
+  if end <= first or not (0 < end <= probe.size) { return 0.0 }
+  before = salt(log, probe, background, first, end - 1)
+  water = volume_at(log, first, end - 1)
+  if water == 0.0 { before } else { before + water * (probe[end - 1] - background) }
+}
+
+// The salt that came out after the pour, as a part of what went in.
+pub spec fn recovery(
+  log: Readings,
+  poured_at: F64,
+  inlet_background: F64,
+  outlet_background: F64,
+) -> F64 {
+  first = first_after(log.time, poured_at)
+  salt(log, log.outlet, outlet_background, first, log.time.size)
+    / salt(log, log.inlet, inlet_background, first, log.time.size)
+}
+
+pub spec fn mean_flow(log: Readings, poured_at: F64) -> F64 {
+  first = first_after(log.time, poured_at)
+  volume(log, first, log.time.size) / duration(log.time, first, log.time.size)
+}
