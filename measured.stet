@@ -10,6 +10,29 @@ pub spec fn first_after(time: [F64], poured_at: F64) -> Int {
   time.find_where(moment => not (moment < poured_at)) else time.size
 }
 
+// One probe's readings before an index, without those at which no water flowed.
+pub spec fn wet_readings(probe: [F64], flow: [F64], end: Int) -> [F64] {
+  decreases end
+
+  if not (0 < end <= min(probe.size, flow.size)) { return [] }
+  before = wet_readings(probe, flow, end - 1)
+  if flow[end - 1] > 0.0 { before + [probe[end - 1]] } else { before }
+}
+
+// Says whether a number is halfway between the two middle values, which may be the same one.
+pub spec fn is_median(median: F64, values: [F64]) -> Bool {
+  any ordered: List<F64> {
+    is_permutation(ordered, values)
+      and ordered.size > 0
+      and ordered.sorted((a, b) => a < b)
+      and identical(median, ordered[(ordered.size - 1) / 2] / 2.0 + ordered[ordered.size / 2] / 2.0)
+  }
+}
+
+pub spec fn is_background(level: F64, log: Readings, probe: [F64], poured_at: F64) -> Bool {
+  is_median(level, wet_readings(probe, log.flow, first_after(log.time, poured_at)))
+}
+
 // How long a reading stands for: halfway to each neighbor, though the first after the pour reaches
 // no further back than forward.
 pub spec fn time_at(time: [F64], first: Int, i: Int) -> F64 {

@@ -17,6 +17,16 @@ pub spec fn is_first_bad_time(time: [F64], index: Int) -> Bool {
   0 <= index < time.size and not advances(time, index) and every i in 0..index { advances(time, i) }
 }
 
+// Says whether the timestamps increase, each has a finite reading of every kind, and no flow is
+// negative.
+pub spec fn Readings.is_usable(self) -> Bool {
+  @has_equal_sizes()
+    and every i in 0..@time.size { advances(@time, i) }
+    and every value in @inlet { value.is_finite() }
+    and every value in @outlet { value.is_finite() }
+    and every value in @flow { value.is_finite() and value >= 0.0 }
+}
+
 pub fn Readings.has_equal_sizes(self) -> Bool {
   @inlet.size == @time.size and @outlet.size == @time.size and @flow.size == @time.size
 }
@@ -26,6 +36,7 @@ pub fn Readings.check(self) fails Problem {
   claim (fails :time_not_increasing(_)) == any i in 0..@time.size { not advances(@time, i) }
   claim if fails :time_not_increasing(index) { is_first_bad_time(@time, index) }
   claim if succeeds { @has_equal_sizes() }
+  claim succeeds == @is_usable()
 
   for i, time in @time {
     if not (time.is_finite() and (i == 0 or time > @time[i - 1])) { fail :time_not_increasing(i) }

@@ -57,6 +57,15 @@ export fn analyze(log: Readings, settings: Settings) -> Report fails Problem {
     every band in result.bands { band.from >= 0.0 and band.to >= 0.0 and band.share >= 0.0 }
   }
 
+  // No report comes from a log with a missing or impossible reading.
+  claim if succeeds { log.is_usable() }
+
+  // Each end's background is the median of its own readings before the pour, while water flowed.
+  claim if succeeds {
+    measured.is_background(result.inlet_background, log, log.inlet, settings.poured_at)
+      and measured.is_background(result.outlet_background, log, log.outlet, settings.poured_at)
+  }
+
   // The recovery is the log's own, and so is the flow that the times are given at.
   claim if succeeds {
     result.recovery == measured.recovery(

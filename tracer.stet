@@ -2,7 +2,7 @@
 
 import ./measured
 import ./problem { Problem }
-import ./readings { Readings, advances }
+import ./readings { Readings }
 
 // The water that one reading stands for, and the amount of added salt in it at each end. Noise
 // makes some amounts negative. They're kept, since dropping them would turn noise into salt.
@@ -18,7 +18,12 @@ pub data Tracer {
 
 pub fn Tracer.of(log: Readings, poured_at: F64) -> Tracer fails Problem {
   require log.has_equal_sizes()
-  proved require every i in 0..log.time.size { advances(log.time, i) }
+  proved require log.is_usable()
+
+  claim if succeeds {
+    measured.is_background(result.inlet_background, log, log.inlet, poured_at)
+      and measured.is_background(result.outlet_background, log, log.outlet, poured_at)
+  }
 
   claim if succeeds { result.mean_flow == measured.mean_flow(log, poured_at) }
   claim if succeeds {
@@ -69,14 +74,26 @@ pub fn Tracer.of(log: Readings, poured_at: F64) -> Tracer fails Problem {
 fn background(values: [F64], flow: [F64]) -> F64 fails Problem {
   require values.size == flow.size
 
+  proved require every value in values { value.is_finite() }
+  claim if succeeds {
+    measured.is_median(result, measured.wet_readings(values, flow, values.size))
+  }
+
   var wet = List<F64>()
   for i, value in values {
+    invariant identical(wet, measured.wet_readings(values, flow, i))
+    invariant every x in wet { x.is_finite() }
+
     if flow[i] > 0.0 { wet.push(value) }
   }
 
   if wet.is_empty() { fail :no_background }
 
+  spec unsorted = wet
   wet.sort()
+  prove is_permutation(wet, unsorted)
+  prove every i in 1..wet.size { wet[i - 1] <= wet[i] }
+  prove wet.sorted((a, b) => a < b)
   wet[(wet.size - 1) / 2] / 2.0 + wet[wet.size / 2] / 2.0
 }
 
