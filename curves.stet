@@ -8,11 +8,16 @@ import ./tracer { Parcel }
 
 // The curves have this many points for each bed volume of flow.
 pub const steps_per_bed = 50
+pub const max_points = max_bed_volumes * steps_per_bed + 2
 
 // The salt that passed each end, at even steps of volume from the pour.
 pub data Curves { inlet: List<F64>, outlet: List<F64> } where inlet.size == outlet.size
 
 pub fn Curves.of(parcels: [Parcel], bed_volume: F64) -> Curves fails Problem {
+  claim if succeeds {
+    result.inlet.size <= max_points and (result.inlet.size > 0) == (parcels.size > 0)
+  }
+
   var curves = Curves { inlet: [], outlet: [] }, flowed = 0.0, from = 0.0
   for parcel in parcels {
     flowed += parcel.volume

@@ -8,12 +8,25 @@ import ./problem { Problem }
 // A run of delays that share one weight, in whole steps. It includes `first` and not `end`.
 pub data Lags { first: Size, end: Size } where first < end
 
+// Says whether the runs start at a lag of zero, and each begins where the last one ended.
+pub spec fn are_gapless(runs: [Lags]) -> Bool {
+  every k in 0..runs.size {
+    runs[k].first == if k == 0 { 0 } else { runs[k - 1].end }
+  }
+}
+
 // The outlet is fitted by the inlet delayed by each lag, times the weight of that lag's run.
 // `misfit` is the length of what that leaves unexplained, as a part of the outlet curve's length.
 pub data Fit { runs: List<Lags>, weights: List<Weight>, misfit: F64 }
   where weights.size == runs.size
 
 pub fn Fit.of(curves: Curves) -> Fit fails Problem {
+  claim if succeeds { are_gapless(result.runs) }
+  claim if succeeds and curves.inlet.size > 0 { result.runs.size > 0 }
+  claim if succeeds {
+    every lags in result.runs { lags.end <= curves.inlet.size }
+  }
+
   runs = runs_before(observed_lags(curves.inlet))
   columns = runs.map(lags => delayed(curves.inlet, lags))
 
@@ -34,8 +47,15 @@ pub fn Fit.amount(self, run: Int) -> F64 {
 
 // Returns the part that it sends through them all.
 pub fn Fit.recovery(self) -> F64 {
+  claim every run in 0..@runs.size { @amount(run) <= result }
+
   var total = 0.0
-  for run in 0..@runs.size { total += @amount(run) }
+  for run in 0..@runs.size {
+    invariant total >= 0.0 and every earlier in 0..run { @amount(earlier) <= total }
+
+    total += @amount(run)
+  }
+
   total
 }
 
@@ -55,8 +75,13 @@ fn observed_lags(inlet: [F64]) -> Size {
 // A run is a single step for delays of up to a bed volume, and then at most 4% of its delay. Wide
 // runs keep a long log quick to fit, and average out the noise in its tail.
 fn runs_before(end: Size) -> List<Lags> {
+  claim are_gapless(result) and (result.size > 0) == (end > 0)
+  claim every lags in result { lags.end <= end }
+
   var runs = List<Lags>(), first: Size = 0
   while first < end {
+    invariant first == if runs.size == 0 { 0 } else { runs[runs.size - 1].end }
+
     next = min(first + max(1, first / (steps_per_bed / 2)), end)
     runs.push(Lags { first, end: next })
     first = next

@@ -57,6 +57,25 @@ export fn analyze(log: Readings, settings: Settings) -> Report fails Problem {
     every band in result.bands { band.from >= 0.0 and band.to >= 0.0 and band.share >= 0.0 }
   }
 
+  // The bands run from zero upward with no gaps, and no share is more than all of the water.
+  claim if succeeds { spread.run_from_zero(result.bands) }
+  claim if succeeds {
+    every band in result.bands { band.to.is_finite() and band.share <= 1.0 }
+  }
+
+  claim if succeeds { 0.0 <= result.early_share <= 1.0 }
+
+  // Each band has some width. The prover can't follow rounding at more extreme scales than these.
+  claim if succeeds and 1e-50 <= result.nominal_stay <= 1e50 {
+    every band in result.bands { band.from < band.to }
+  }
+
+  // The early share has all of each band that's early, and nothing from one that's late.
+  claim if succeeds {
+    min(spread.share_ended(result.bands, result.early_before), 1.0) <= result.early_share
+      and result.early_share <= spread.share_begun(result.bands, result.early_before)
+  }
+
   // No report comes from a log with a missing or impossible reading.
   claim if succeeds { log.is_usable() }
 

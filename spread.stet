@@ -1,19 +1,55 @@
 // The spread of delays, in the log's own time, and the figures that are read from it.
 
-import ./curves { steps_per_bed }
-import ./deconvolve { Fit, Lags }
+part proofs/spread
+
+import ./curves { steps_per_bed, max_points }
+import ./deconvolve { Fit, Lags, are_gapless }
 
 // The share of the water that stays for between `from` and `to`, at the mean flow. Later bands are
 // wider, so divide a share by its band's width before you plot it.
 pub data Band { from: F64, to: F64, share: F64 }
 
+// Says whether the bands run from a delay of zero upward, with no gap or overlap.
+pub spec fn run_from_zero(bands: [Band]) -> Bool {
+  bands.size > 0 and every k in 0..bands.size {
+    bands[k].from == (if k == 0 { 0.0 } else { bands[k - 1].to }) and bands[k].from <= bands[k].to
+  }
+}
+
+// The shares of the bands that end by a time, added up.
+pub spec fn share_ended(bands: [Band], time: F64) -> F64 {
+  last = bands.last() else return 0.0
+  before = share_ended(bands[..bands.size - 1], time)
+  if last.to <= time { before + last.share } else { before }
+}
+
+// The same, along with the band that the time falls in.
+pub spec fn share_begun(bands: [Band], time: F64) -> F64 {
+  last = bands.last() else return 0.0
+  before = share_begun(bands[..bands.size - 1], time)
+  if last.to <= time or last.from < time { before + last.share } else { before }
+}
+
 // Returns shares that add up to 1, or are all 0 if the fit found no salt at the outlet.
 // `nominal_stay` is how long one bed volume takes to flow.
 pub fn bands_of(fit: Fit, nominal_stay: F64) -> List<Band> {
-  proved require fit.recovery().is_finite(), nominal_stay > 0.0
+  proved require fit.recovery().is_finite(), 1e-300 <= nominal_stay <= 1e300
+  proved require fit.runs.size > 0,
+    are_gapless(fit.runs),
+    every lags in fit.runs { lags.end <= max_points }
 
   claim result.size == fit.runs.size
   claim every band in result { band.from >= 0.0 and band.to >= 0.0 and band.share >= 0.0 }
+  claim run_from_zero(result)
+  claim if 1e-50 <= nominal_stay <= 1e50 {
+    every band in result { band.from < band.to }
+  }
+
+  claim every band in result { band.to.is_finite() and band.share <= 1.0 }
+
+  prove every lags in fit.runs { edges_rise(lags, nominal_stay) } by {
+    later_lags_take_longer(lags, nominal_stay)
+  }
 
   total = fit.recovery()
   List.filled_by(fit.runs.size, k => Band {
@@ -27,6 +63,7 @@ fn share_of(amount: F64, total: F64) -> F64 {
   require amount >= 0.0, total.is_finite()
 
   claim result >= 0.0
+  claim if amount <= total { result <= 1.0 }
 
   if total > 0.0 { amount / total } else { 0.0 }
 }
@@ -37,17 +74,28 @@ fn edge_before(lag: Size, nominal_stay: F64) -> F64 {
   require nominal_stay > 0.0
 
   claim result >= 0.0
+  claim if lag <= max_points and nominal_stay <= 1e300 { result.is_finite() }
 
   if lag == 0 { return 0.0 }
   bed_volumes = (F64(lag) - 0.5) / F64(steps_per_bed)
   prove bed_volumes > 0.0
+  proof product_is_finite(bed_volumes, nominal_stay)
   bed_volumes * nominal_stay
 }
 
 // Returns the share that's out by a time. A band's water is taken to be even across it.
 pub fn share_before(bands: [Band], time: F64) -> F64 {
+  proved require every band in bands {
+    band.from >= 0.0 and band.to.is_finite() and 0.0 <= band.share <= 1.0
+  }
+
+  claim 0.0 <= result <= 1.0
+  claim min(share_ended(bands, time), 1.0) <= result <= share_begun(bands, time)
+
   var share = 0.0
-  for band in bands {
+  for k, band in bands {
+    invariant 0.0 <= share_ended(bands[..k], time) <= share <= share_begun(bands[..k], time)
+
     if band.to <= time {
       share += band.share
     } else if band.from < time {

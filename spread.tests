@@ -15,6 +15,13 @@ test "with no salt at the outlet, every share is zero" {
   expect bands_of(Fit { runs, weights: [0.0, 0.0, 0.0], misfit: 0.0 }, 1.0).all(b => b.share == 0.0)
 }
 
+test "each band has some width at the most extreme scales" {
+  longest =
+    runs + [Lags { first: 5, end: max_points - 1 }, Lags { first: max_points - 1, end: max_points }]
+  fit = Fit { runs: longest, weights: [1.0, 1.0, 1.0, 1.0, 1.0], misfit: 0.0 }
+  expect bands_of(fit, each(1e-300, 1e300)).all(band => band.from < band.to)
+}
+
 test "a band that a time falls in counts in proportion" {
   bands = [Band { from: 0.0, to: 2.0, share: 0.25 }, Band { from: 2.0, to: 6.0, share: 0.75 }]
   expect [0.0, 1.0, 2.0, 4.0, 9.0].map(time => share_before(bands, time))
