@@ -13,6 +13,13 @@ pub const max_points = max_bed_volumes * steps_per_bed + 2
 // The salt that passed each end, at even steps of volume from the pour.
 pub data Curves { inlet: List<F64>, outlet: List<F64> } where inlet.size == outlet.size
 
+// Says whether the outlet's salt is all before a point, and the inlet's is all from that point on.
+pub spec fn Curves.leave_before_entering(self, point: Int) -> Bool {
+  every i in 0..@inlet.size {
+    if i < point { @inlet[i] == 0.0 } else { @outlet[i] == 0.0 }
+  }
+}
+
 pub fn Curves.of(parcels: [Parcel], bed_volume: F64) -> Curves fails Problem {
   claim if succeeds {
     result.inlet.size <= max_points and (result.inlet.size > 0) == (parcels.size > 0)

@@ -27,6 +27,13 @@ pub fn Fit.of(curves: Curves) -> Fit fails Problem {
     every lags in result.runs { lags.end <= curves.inlet.size }
   }
 
+  // No delay can explain salt that left before any had entered.
+  claim every point: Int {
+    if curves.leave_before_entering(point) {
+      succeeds and every weight in result.weights { weight == 0.0 }
+    }
+  }
+
   runs = runs_before(observed_lags(curves.inlet))
   columns = runs.map(lags => delayed(curves.inlet, lags))
 
@@ -112,7 +119,7 @@ fn delayed(inlet: [F64], lags: Lags) -> List<F64> {
 const smoothing = 0.02
 
 fn penalize_jumps(edit equations: Equations, cost: F64) {
-  claim equations.right.size == old equations.right.size
+  claim identical(equations.right, old equations.right)
 
   for i in 1..equations.right.size {
     equations.gram[i - 1][i - 1] += cost

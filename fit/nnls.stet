@@ -12,9 +12,34 @@ pub fn Equations.of(columns: [List<F64>], wanted: [F64]) -> Equations {
   require every column in columns { column.size == wanted.size }
 
   claim result.right.size == columns.size
+  claim every k, column in columns {
+    if are_apart(column, wanted) { not (result.right[k] > 0.0) }
+  }
 
   gram = columns.map(a => columns.map(b => math.dot(a, b)))
-  Equations { gram, right: columns.map(column => math.dot(column, wanted)) }
+  Equations { gram, right: columns.map(column => overlap(column, wanted)) }
+}
+
+// Says whether one of two curves is zero at every point.
+pub spec fn are_apart(a: [F64], b: [F64]) -> Bool {
+  a.size == b.size and every i in 0..a.size { a[i] == 0.0 or b[i] == 0.0 }
+}
+
+// A dot product that the prover can follow, as it can't math.dot. It's slower, so the many products
+// in `gram` don't use it.
+fn overlap(a: [F64], b: [F64]) -> F64 {
+  require a.size == b.size
+
+  claim if are_apart(a, b) { not (result > 0.0) }
+
+  var total = 0.0
+  for i, value in a {
+    invariant if are_apart(a, b) { not (total > 0.0) }
+
+    total += value * b[i]
+  }
+
+  total
 }
 
 // An unknown's value, which can't be negative or NaN.
@@ -30,8 +55,13 @@ const max_rounds_per_unknown = 30
 // Returns the best x that has no negative entry, or none if the search doesn't settle.
 pub fn solve(take equations: Equations) -> List<Weight>? {
   claim if result is some(x) { x.size == old equations.right.size }
+  claim if every slope in old equations.right { not (slope > 0.0) } {
+    result is some(x) and every weight in x { weight == 0.0 }
+  }
 
   size = equations.right.size
+  if not equations.right.any(slope => slope > 0.0) { return List.filled(size, 0.0) }
+
   var steepest = 0.0
   for slope in equations.right { steepest = max(steepest, slope.abs()) }
 
