@@ -3,8 +3,11 @@
 // Water crosses the bed twice as fast when the flow doubles, so its delay in time keeps changing.
 // Its delay in volume doesn't, and on that scale the outlet is a plain convolution of the inlet.
 
+part proofs/curves
+
+import ./measured { Gap }
 import ./problem { Problem, max_bed_volumes }
-import ./tracer { Parcel }
+import ./tracer { Parcel, is_salt, volume_of }
 
 // The curves have this many points for each bed volume of flow.
 pub const steps_per_bed = 50
@@ -20,13 +23,38 @@ pub spec fn Curves.leave_before_entering(self, point: Int) -> Bool {
   }
 }
 
+// Says whether the outlet's salt is all up to a point, and the inlet's is all at least four later.
+// That leaves room for the blur.
+pub spec fn Curves.are_apart_at(self, point: Int) -> Bool {
+  every i in 0..@inlet.size {
+    (i <= point or not is_salt(@outlet[i])) and (i >= point + 4 or not is_salt(@inlet[i]))
+  }
+}
+
 pub fn Curves.of(parcels: [Parcel], bed_volume: F64) -> Curves fails Problem {
+  claim succeeds or fails :log_too_long
   claim if succeeds {
     result.inlet.size <= max_points and (result.inlet.size > 0) == (parcels.size > 0)
   }
 
+  claim if succeeds {
+    every gap: Gap {
+      if identical(gap.bed_volume, bed_volume) and tracer.leave_before_entering(parcels, gap) {
+        result.are_apart_at(gap.start)
+      }
+    }
+  }
+
   var curves = Curves { inlet: [], outlet: [] }, flowed = 0.0, from = 0.0
-  for parcel in parcels {
+  for k, parcel in parcels {
+    invariant identical(flowed, volume_of(parcels[..k]))
+    invariant k == 0 and from == 0.0 or identical(from, flowed / bed_volume * 50.0)
+    invariant every gap: Gap {
+      if identical(gap.bed_volume, bed_volume) and tracer.leave_before_entering(parcels[..k], gap) {
+        curves.are_apart_at(gap.start)
+      }
+    }
+
     flowed += parcel.volume
     to = flowed / bed_volume * F64(steps_per_bed)
     curves.spread(parcel, from, to)
@@ -39,12 +67,18 @@ pub fn Curves.of(parcels: [Parcel], bed_volume: F64) -> Curves fails Problem {
 // Adds a parcel that lies between two positions. Each piece of it is split between the points on
 // either side, so that the salt's amount and its center both stay as they were.
 fn Curves.spread(edit self, parcel: Parcel, from: F64, to: F64) fails Problem {
+  claim if succeeds and point_before(from) returns start and point_before(to) returns end {
+    stay_apart(old self, self, parcel, start, end + 1)
+  }
+
   first = point_before(from)
   last = point_before(to)
   @inlet.grow_to(last + 2, 0.0)
   @outlet.grow_to(last + 2, 0.0)
 
   for point in first..=last {
+    invariant stay_apart(old self, self, parcel, first, last + 1)
+
     low = max(from, F64(point))
     high = min(to, F64(point + 1))
     piece = if first == last { 1.0 } else { (high - low) / (to - from) }
@@ -55,11 +89,19 @@ fn Curves.spread(edit self, parcel: Parcel, from: F64, to: F64) fails Problem {
 }
 
 fn point_before(position: F64) -> Size fails Problem {
+  claim if succeeds {
+    every cut: u16 {
+      (position >= F64(cut) or result < cut) and (position < F64(cut) + 4.0 or result >= cut + 4)
+    }
+  }
+
   position.floor().to_int(0, max_bed_volumes * steps_per_bed) else fail :log_too_long
 }
 
 fn Curves.add(edit self, point: Size, parcel: Parcel, part: F64) {
   require point < @inlet.size
+
+  claim stay_apart(old self, self, parcel, point, point)
 
   @inlet[point] += part * parcel.salt_in
   @outlet[point] += part * parcel.salt_out
@@ -68,6 +110,13 @@ fn Curves.add(edit self, point: Size, parcel: Parcel, part: F64) {
 // Returns the curves blurred, and scaled so that no choice of units can overflow the fit. Both get
 // the same treatment, so what turns one into the other is unchanged.
 pub fn Curves.shapes(self) -> Curves fails Problem {
+  claim succeeds or fails :out_of_range
+  claim if succeeds {
+    every point: u16 {
+      if @are_apart_at(point) { result.leave_before_entering(point + 4) }
+    }
+  }
+
   inlet_peak = peak_of(@inlet)
   peak = max(inlet_peak, peak_of(@outlet))
 
@@ -85,7 +134,7 @@ pub fn Curves.shapes(self) -> Curves fails Problem {
 fn blurred(curve: [F64]) -> List<F64> {
   claim result.size == curve.size
   claim every i in 0..curve.size {
-    if every j in 0..=i { curve[j] == 0.0 } { result[i] == 0.0 }
+    if every j in max(i - 3, 0)..=i { curve[j] == 0.0 } { result[i] == 0.0 }
   }
 
   var out = List.filled(curve.size, 0.0)
@@ -97,6 +146,8 @@ fn blurred(curve: [F64]) -> List<F64> {
 }
 
 fn peak_of(curve: [F64]) -> F64 fails Problem {
+  claim if succeeds { curve.all(value => value.is_finite()) and result >= 0.0 }
+
   var peak = 0.0
   for value in curve {
     if not value.is_finite() { fail :out_of_range }

@@ -55,10 +55,12 @@ pub fn Fit.amount(self, run: Int) -> F64 {
 // Returns the part that it sends through them all.
 pub fn Fit.recovery(self) -> F64 {
   claim every run in 0..@runs.size { @amount(run) <= result }
+  claim if every weight in @weights { weight == 0.0 } { result == 0.0 }
 
   var total = 0.0
   for run in 0..@runs.size {
     invariant total >= 0.0 and every earlier in 0..run { @amount(earlier) <= total }
+    invariant if every weight in @weights { weight == 0.0 } { total == 0.0 }
 
     total += @amount(run)
   }

@@ -24,6 +24,15 @@ test "salt that leaves before any has entered is left unexplained" {
   expect fit.weights.all(weight => weight == 0.0) and fit.misfit == 1.0
 }
 
+test "what leaves before any salt has entered changes no weight" (seed: u32) {
+  var rng = random.new(seed)
+  pour = rng.between(1, 30)
+  inlet = List.filled_by(70, i => if i < pour { 0.0 } else { rng.float() })
+  outlet = List.filled_by(70, _ => rng.float() - 0.2)
+  other = List.filled_by(70, i => if i < pour { rng.normal() } else { outlet[i] })
+  expect Fit.of(Curves { inlet, outlet }).weights == Fit.of(Curves { inlet, outlet: other }).weights
+}
+
 test "a faint outlet has the same misfit as a strong one" {
   inlet = spikes([(10, 1.0)])
   faint = each(1e-161, 1e-200)

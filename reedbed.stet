@@ -5,7 +5,7 @@ must not panic
 
 import ./curves { Curves }
 import ./deconvolve { Fit }
-import ./measured
+import ./measured { Gap }
 import ./problem { Problem, Setting }
 import ./readings { Readings, advances, is_first_bad_time }
 import ./spread { Band }
@@ -74,6 +74,20 @@ export fn analyze(log: Readings, settings: Settings) -> Report fails Problem {
   claim if succeeds {
     min(spread.share_ended(result.bands, result.early_before), 1.0) <= result.early_share
       and result.early_share <= spread.share_begun(result.bands, result.early_before)
+  }
+
+  // Water never leaves before it enters. If all of the outlet's salt had gone by before the inlet
+  // saw any, no delay is said to explain it, and there's no verdict.
+  claim if succeeds {
+    every gap: Gap {
+      if identical(gap.bed_volume, settings.bed_volume)
+          and measured.leaves_before_entering(
+            log, settings.poured_at, result.inlet_background, result.outlet_background, gap,
+          ) {
+        result.verdict is not :shortcut | :no_shortcut
+          and every band in result.bands { band.share == 0.0 }
+      }
+    }
   }
 
   // No report comes from a log with a missing or impossible reading.

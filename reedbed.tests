@@ -123,6 +123,18 @@ test "swapped probes get no verdict, since water can't leave before it enters" {
   expect report_of(Logged { ..log, inlet: log.outlet, outlet: log.inlet }).verdict == :poor_fit
 }
 
+test "salt that has all left before any enters gets no share and no verdict" {
+  // The two peaks are from a tenth of a bed volume apart to nearly two, and the recovery is 100%.
+  time = List.filled_by(200, i => F64(i - 1))
+  var inlet = List.filled(200, 40.0), outlet = List.filled(200, 55.0)
+  inlet[100] += 8.0
+  outlet[each(2, 50, 94)] += 8.0
+
+  report = report_of(Logged { time, inlet, outlet, flow: List.filled(200, 1.0) })
+  expect report.recovery == 1.0 and report.misfit == 1.0 and report.verdict == :poor_fit
+  expect report.bands.all(band => band.share == 0.0)
+}
+
 test "noise alone gets no verdict" {
   log = Trial { routes: healthy, pour_hours: 0.0, noise: 1.0, seed: each(0..40) }.run()
   report = report_of(log) catch :no_salt_at_inlet { return }

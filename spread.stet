@@ -47,6 +47,10 @@ pub fn bands_of(fit: Fit, nominal_stay: F64) -> List<Band> {
 
   claim every band in result { band.to.is_finite() and band.share <= 1.0 }
 
+  claim if every weight in fit.weights { weight == 0.0 } {
+    every band in result { band.share == 0.0 }
+  }
+
   prove every lags in fit.runs { edges_rise(lags, nominal_stay) } by {
     later_lags_take_longer(lags, nominal_stay)
   }

@@ -1,12 +1,29 @@
 // Turns a log into the water and the added salt that passed each end after the pour.
 
-import ./measured
+import ./measured { Gap }
 import ./problem { Problem }
 import ./readings { Readings }
 
 // The water that one reading stands for, and the amount of added salt in it at each end. Noise
 // makes some amounts negative. They're kept, since dropping them would turn noise into salt.
 pub data Parcel { volume: F64, salt_in: F64, salt_out: F64 }
+
+pub spec fn volume_of(parcels: [Parcel]) -> F64 {
+  last = parcels.last() else return 0.0
+  volume_of(parcels[..parcels.size - 1]) + last.volume
+}
+
+// A NaN doesn't count, since curves that have one are refused.
+pub spec fn is_salt(amount: F64) -> Bool { amount < 0.0 or amount > 0.0 }
+
+// Says whether the outlet's salt is all before a gap, and the inlet's is all after it.
+pub spec fn leave_before_entering(parcels: [Parcel], gap: Gap) -> Bool {
+  last = parcels.last() else return true
+  before = parcels[..parcels.size - 1]
+  leave_before_entering(before, gap)
+    and (not is_salt(last.salt_out) or gap.starts_after(volume_of(parcels)))
+    and (not is_salt(last.salt_in) or gap.ends_by(volume_of(before)))
+}
 
 pub data Tracer {
   inlet_background: F64,
@@ -20,6 +37,7 @@ pub fn Tracer.of(log: Readings, poured_at: F64) -> Tracer fails Problem {
   require log.has_equal_sizes()
   proved require log.is_usable()
 
+  claim never fails :time_not_increasing(_)
   claim if succeeds {
     measured.is_background(result.inlet_background, log, log.inlet, poured_at)
       and measured.is_background(result.outlet_background, log, log.outlet, poured_at)
@@ -31,6 +49,16 @@ pub fn Tracer.of(log: Readings, poured_at: F64) -> Tracer fails Problem {
       result.total.salt_out / result.total.salt_in,
       measured.recovery(log, poured_at, result.inlet_background, result.outlet_background),
     )
+  }
+
+  claim if succeeds {
+    every gap: Gap {
+      if measured.leaves_before_entering(
+        log, poured_at, result.inlet_background, result.outlet_background, gap,
+      ) {
+        leave_before_entering(result.parcels, gap)
+      }
+    }
   }
 
   first = log.time.partition_point(time => time < poured_at)
@@ -45,6 +73,12 @@ pub fn Tracer.of(log: Readings, poured_at: F64) -> Tracer fails Problem {
     invariant identical(total.volume, measured.volume(log, first, i))
     invariant identical(total.salt_in, measured.salt(log, log.inlet, inlet_background, first, i))
     invariant identical(total.salt_out, measured.salt(log, log.outlet, outlet_background, first, i))
+    invariant identical(total.volume, volume_of(parcels))
+    invariant every gap: Gap {
+      if measured.leaves_before_entering(log, poured_at, inlet_background, outlet_background, gap) {
+        leave_before_entering(parcels, gap)
+      }
+    }
 
     span = span_of(log.time, i, first)
     duration += span
@@ -53,7 +87,12 @@ pub fn Tracer.of(log: Readings, poured_at: F64) -> Tracer fails Problem {
 
     salt_in = volume * (log.inlet[i] - inlet_background)
     salt_out = volume * (log.outlet[i] - outlet_background)
+    prove if log.inlet[i] == inlet_background { not is_salt(salt_in) }
+    prove if log.outlet[i] == outlet_background { not is_salt(salt_out) }
+    spec before = parcels
     parcels.push(Parcel { volume, salt_in, salt_out })
+    prove identical(parcels[..parcels.size - 1], before)
+    prove identical(volume_of(parcels), measured.volume(log, first, i + 1))
     total.volume += volume
     total.salt_in += salt_in
     total.salt_out += salt_out
