@@ -107,3 +107,42 @@ pub fn true_share_before(routes: [Route], volume: F64) -> F64 {
 
   share
 }
+
+// A bed of any size, with a shortcut that carries `part` of the flow and takes `stay` of the
+// nominal stay on average. The more tanks it has, the sharper its peak.
+pub fn bed_with(volume: F64, part: F64, stay: F64, tanks: Size) -> List<Route> {
+  [
+    Route { part, volume: volume * part * stay, tanks },
+    Route { part: 1.0 - part, volume: volume * (1.0 - part * stay), tanks: 14 },
+  ]
+}
+
+// A logger that reads the probes and the flow at single instants, and so can't tell when between
+// two readings the pour began or ended. Its first reading after the pour is `late` minutes after.
+pub data Logger { minutes_apart: Int, late: Int } where 0 <= late < minutes_apart
+
+// The outlet comes from Erlang's formula and not from stepping the tanks, so that even a sharp
+// shortcut in a small bed is exact.
+pub fn Trial.read_by(self, logger: Logger) -> Logged {
+  var rng = random.new(@seed), log = Logged { time: [], inlet: [], outlet: [], flow: [] }
+  var flowed = 0.0, flowed_since_pour_ended = 0.0, minute = -24 * 60
+  while F64(minute) < @hours * 60.0 {
+    hour = F64(minute) / 60.0
+    if minute.floor_mod(logger.minutes_apart) == logger.late {
+      inlet = if 0.0 <= hour < @pour_hours { 1.0 } else { 0.0 }
+      outlet =
+        true_share_before(@routes, flowed) - true_share_before(@routes, flowed_since_pour_ended)
+      log.time.push(hour)
+      log.flow.push(flow_at(@flow, hour))
+      log.inlet.push(40.0 + inlet * 1000.0 / @pour_hours + @noise * rng.normal())
+      log.outlet.push(55.0 + outlet * 1000.0 / @pour_hours + @noise * rng.normal())
+    }
+
+    volume = flow_at(@flow, hour + 0.5 / 60.0) / 60.0
+    if hour >= 0.0 { flowed += volume }
+    if hour >= @pour_hours { flowed_since_pour_ended += volume }
+    minute += 1
+  }
+
+  log
+}

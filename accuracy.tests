@@ -1,0 +1,97 @@
+// How close the report comes to the truth when the probes read at single instants. README.md
+// quotes these figures.
+
+import random
+import ./reedbed { Report, Settings, analyze }
+import ./simulated { Trial, Flow, Logger, bed_with, true_share_before }
+import ./verdict { Verdict }
+
+fn report_of(trial: Trial, logger: Logger, bed_volume: F64) -> Report {
+  log = Trial { ..trial, hours: 5.0 * bed_volume + trial.pour_hours }.read_by(logger)
+  analyze(log.readings(), Settings { bed_volume, poured_at: 0.0 })
+}
+
+const peak_flow = 4.0
+
+test "the early share's error, by the bed's size and where its shortcut comes out" {
+  // The bed's volume, and the error for a shortcut that's well before the limit for early water,
+  // one that's across it, and a sharp one that's just before it.
+  (volume, clear, across, sharp) =
+    each((12.0, 0.035, 0.05, 0.1), (50.0, 0.002, 0.012, 0.03), (200.0, 0.003, 0.003, 0.01))
+
+  (stay, tanks, tolerance) = each(
+    (0.16, 6, clear),
+    (0.45, 30, across),
+    (0.5, 30, across),
+    (0.55, 30, across),
+    (0.47, 200, sharp),
+  )
+  routes = bed_with(volume, 0.25, stay, tanks)
+  trial = Trial { routes, flow: each(Flow.all), pour_hours: each(1.0, 30.0) }
+  report = report_of(trial, Logger { minutes_apart: 15, late: each(0, 7, 14) }, volume)
+
+  expect report.verdict is :shortcut | :no_shortcut
+  expect (report.early_share - true_share_before(routes, volume / 2.0)).abs() < tolerance
+
+  // The pour's ends are only known to half a reading.
+  expect (report.mean_stay * report.mean_flow - volume).abs() < 1.01 * peak_flow * 0.25 / 2.0
+}
+
+test "a bed that's a point and a half from the threshold gets the right verdict" {
+  // About half of this shortcut's water is early.
+  (part, truth, wanted) =
+    each((0.152, 0.085, Verdict.no_shortcut), (0.213, 0.115, Verdict.shortcut))
+  routes = bed_with(50.0, part, 0.5, 30)
+  expect (true_share_before(routes, 25.0) - truth).abs() < 0.001
+
+  trial = Trial { routes, flow: each(Flow.all), pour_hours: each(1.0, 30.0) }
+  expect report_of(trial, Logger { minutes_apart: 15, late: each(0, 7, 14) }, 50.0).verdict
+    == wanted
+}
+
+test "any bed's delays are right to within the water between two readings" (seed: u32, flow: Flow) {
+  var rng = random.new(seed)
+  volume = 10.0 + 90.0 * rng.float()
+  routes = bed_with(volume, 0.01 + 0.4 * rng.float(), 0.1 + 0.7 * rng.float(), rng.between(2, 60))
+  minutes_apart = rng.between(3, 10)
+  trial = Trial { routes, flow, pour_hours: 1.0 + 10.0 * rng.float() }
+  logger = Logger { minutes_apart, late: rng.below(minutes_apart) }
+  report = report_of(trial, logger, volume)
+
+  slack = peak_flow * F64(minutes_apart) / 60.0 + volume / 50.0
+  expect report.early_share > true_share_before(routes, volume / 2.0 - slack) - 0.02
+  expect report.early_share < true_share_before(routes, volume / 2.0 + slack) + 0.02
+
+  // If the readings miss much of the pour, the salt rightly doesn't add up.
+  if (part_of_pour_seen(trial, logger) - 1.0).abs() < 0.08 {
+    expect report.verdict is :shortcut | :no_shortcut
+  }
+}
+
+fn part_of_pour_seen(trial: Trial, logger: Logger) -> F64 {
+  poured_water(trial, logger) / poured_water(trial, Logger { minutes_apart: 1, late: 0 })
+}
+
+fn poured_water(trial: Trial, logger: Logger) -> F64 {
+  log = Trial { ..trial, hours: trial.pour_hours }.read_by(logger)
+  var water = 0.0
+  for i, hour in log.time {
+    if hour >= 0.0 { water += log.flow[i] * F64(logger.minutes_apart) / 60.0 }
+  }
+
+  water
+}
+
+test "a pour whose end falls between two readings, as a storm begins, gets no verdict" {
+  trial = Trial { routes: bed_with(35.0, 0.25, 0.16, 6), flow: :storm, pour_hours: 3.14 }
+  logger = Logger { minutes_apart: 10, late: 9 }
+  report = report_of(trial, logger, 35.0)
+  expect report.verdict == :too_much_salt
+  expect (report.recovery * part_of_pour_seen(trial, logger) - 1.0).abs() < 0.001
+}
+
+test "a pour that's too quick for the logger gets no verdict" {
+  trial = Trial { routes: bed_with(50.0, 0.25, 0.16, 6), pour_hours: 0.1 }
+  expect report_of(trial, Logger { minutes_apart: 15, late: 3 }, 50.0).verdict == :too_little_salt
+  expect report_of(trial, Logger { minutes_apart: 15, late: 10 }, 50.0) fails :no_salt_at_inlet
+}
