@@ -76,6 +76,10 @@ pub spec fn salt(log: Readings, probe: [F64], background: F64, first: Int, end: 
   if water == 0.0 { before } else { before + water * (probe[end - 1] - background) }
 }
 
+pub spec fn salt_after(log: Readings, poured_at: F64, probe: [F64], background: F64) -> F64 {
+  salt(log, probe, background, first_after(log.time, poured_at), log.time.size)
+}
+
 // The salt that came out after the pour, as a part of what went in.
 pub spec fn recovery(
   log: Readings,
@@ -83,9 +87,8 @@ pub spec fn recovery(
   inlet_background: F64,
   outlet_background: F64,
 ) -> F64 {
-  first = first_after(log.time, poured_at)
-  salt(log, log.outlet, outlet_background, first, log.time.size)
-    / salt(log, log.inlet, inlet_background, first, log.time.size)
+  salt_after(log, poured_at, log.outlet, outlet_background)
+    / salt_after(log, poured_at, log.inlet, inlet_background)
 }
 
 pub spec fn mean_flow(log: Readings, poured_at: F64) -> F64 {

@@ -93,6 +93,11 @@ export fn analyze(log: Readings, settings: Settings) -> Report fails Problem {
   // No report comes from a log with a missing or impossible reading.
   claim if succeeds { log.is_usable() }
 
+  // Nor does one come from a log whose inlet shows no salt.
+  claim if succeeds {
+    measured.salt_after(log, settings.poured_at, log.inlet, result.inlet_background) > 0.0
+  }
+
   // Each end's background is the median of its own readings before the pour, while water flowed.
   claim if succeeds {
     measured.is_background(result.inlet_background, log, log.inlet, settings.poured_at)

@@ -1,5 +1,6 @@
 import math
 import random
+import ./problem { BadReading }
 import ./simulated { Trial, Flow, Logged, Route, healthy, with_shortcut, true_share_before }
 
 const settings = Settings { bed_volume: simulated.bed_volume, poured_at: 0.0 }
@@ -212,6 +213,87 @@ test "a setting that's out of range is named" {
 
   expect analyze(log, Settings { ..settings, thresholds }) fails :bad_setting(named)
     and named == wanted
+}
+
+test "a setting that's only just out of range is named too" {
+  log = Readings { time: [], inlet: [], outlet: [], flow: [] }
+  (changed, wanted) = each(
+    (Settings { ..settings, bed_volume: F64.infinity() }, Setting.bed_volume),
+    (Settings { ..settings, poured_at: -F64.infinity() }, Setting.poured_at),
+    (
+      Settings { ..settings, thresholds: Thresholds { early_fraction: 1.001 } },
+      Setting.early_fraction,
+    ),
+    (
+      Settings { ..settings, thresholds: Thresholds { max_early_share: 1.0 } },
+      Setting.max_early_share,
+    ),
+    (Settings { ..settings, thresholds: Thresholds { min_recovery: 1.001 } }, Setting.min_recovery),
+    (Settings { ..settings, thresholds: Thresholds { max_recovery: 0.999 } }, Setting.max_recovery),
+  )
+
+  expect analyze(log, changed) fails :bad_setting(named) and named == wanted
+}
+
+test "a threshold at the end of its range is accepted" {
+  thresholds = each(
+    Thresholds {
+      early_fraction: 1.0,
+      max_early_share: 0.999,
+      min_recovery: 1.0,
+      max_recovery: 1.0,
+      max_misfit: 0.999,
+    },
+    Thresholds {
+      early_fraction: 1e-9,
+      max_early_share: 1e-9,
+      min_recovery: 1e-9,
+      max_misfit: 1e-9,
+    },
+  )
+
+  expect analyze(Trial { routes: healthy }.run().readings(), Settings {
+    ..settings,
+    thresholds,
+  }) succeeds
+}
+
+test "a log isn't refused for the size of its units" {
+  log = Trial { routes: with_shortcut(0.25) }.run()
+  hour = each(1e-200, 1.0, 1e200)
+  volume = each(1e-50, 1e50)
+  other = Logged {
+    ..log,
+    time: log.time.map(time => time * hour),
+    flow: log.flow.map(flow => flow * volume / hour),
+  }
+
+  report = analyze(other.readings(), Settings { ..settings, bed_volume: 50.0 * volume })
+  expect report.verdict == :shortcut and (report.mean_stay / hour - 50.0).abs() < 0.1
+}
+
+test "an outlet probe in a far smaller unit gets a report that shows it" {
+  log = Trial { routes: healthy }.run()
+  report = report_of(Logged { ..log, outlet: log.outlet.map(value => value * 1e9) })
+  expect report.verdict == :too_much_salt and (report.recovery / 1e9 - 1.0).abs() < 0.001
+}
+
+test "a dip at both ends isn't taken for salt" {
+  log = Trial { routes: healthy }.run()
+  dips = Logged {
+    ..log,
+    inlet: log.inlet.map(value => -value),
+    outlet: log.outlet.map(value => -value),
+  }
+
+  expect report_of(dips) fails :no_salt_at_inlet
+}
+
+test "an impossible reading is named, however late in the log" {
+  var log = Trial { routes: healthy }.run()
+  index = each(0, 500, log.time.size - 1)
+  log.flow[index] = -1e-300
+  expect report_of(log) fails :bad_reading(bad) and bad == BadReading { column: :flow, index }
 }
 
 test "timestamps are refused ahead of any other fault" {

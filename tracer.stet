@@ -43,6 +43,10 @@ pub fn Tracer.of(log: Readings, poured_at: F64) -> Tracer fails Problem {
       and measured.is_background(result.outlet_background, log, log.outlet, poured_at)
   }
 
+  claim if succeeds {
+    measured.salt_after(log, poured_at, log.inlet, result.inlet_background) > 0.0
+  }
+
   claim if succeeds { result.mean_flow == measured.mean_flow(log, poured_at) }
   claim if succeeds {
     identical(
