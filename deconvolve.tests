@@ -52,6 +52,14 @@ test "a trace of salt at the inlet isn't blown up to explain noise at the log's 
   expect fit.runs.size == 35
 }
 
+test "delays are fitted up to the longest at which half of the salt would be out" {
+  expect observed_lags(spikes([(2, 0.49), (10, 0.02), (30, 0.49)])) == 30
+}
+
+test "an outlet with no salt leaves nothing unexplained" {
+  expect Fit.of(Curves { inlet: spikes([(2, 1.0)]), outlet: spikes([]) }).misfit == 0.0
+}
+
 test "the runs cover each lag once, and stay few" {
   end = each(0, 1, 50, 51, 777, 50_002)
   var next = 0

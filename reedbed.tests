@@ -364,3 +364,24 @@ test "a log of absurd numbers gets a sound report or a fitting refusal" (seed: u
     expect_sound(report)
   }
 }
+
+// The technician reads these words, and may never see the verdict itself.
+test verdict_text {
+  :too_little_salt => "no verdict: too little salt was recovered"
+  :too_much_salt   => "no verdict: more salt came out than went in"
+  :poor_fit        => "no verdict: no spread of delays explains the outlet"
+  :shortcut        => "the water has found a shortcut"
+  :no_shortcut     => "no shortcut was found"
+}
+
+test problem_text {
+  :time_not_increasing(7)   => "the timestamps fail to increase at index 7"
+  :wrong_size(:flow)        => "the flow readings don't match the timestamps in number"
+  :bad_setting(:max_misfit) => "max_misfit is out of range"
+  :no_background            => "no flowing water was logged before the pour, so the background is unknown"
+  :no_flow                  => "no water flowed after the pour"
+  :no_salt_at_inlet         => "the inlet shows no salt above its background"
+  :log_too_long             => "over 1000 bed volumes flowed: are the units the same?"
+  :out_of_range             => "the numbers are too large or too small to work with"
+  :unsettled                => "the search for the best fit didn't settle"
+}
