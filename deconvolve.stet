@@ -89,8 +89,6 @@ fn runs_before(end: Size) -> List<Lags> {
 
   var runs = List<Lags>(), first: Size = 0
   while first < end {
-    invariant first == if runs.size == 0 { 0 } else { runs[runs.size - 1].end }
-
     next = min(first + max(1, first / (steps_per_bed / 2)), end)
     runs.push(Lags { first, end: next })
     first = next

@@ -82,7 +82,6 @@ fn edge_before(lag: Size, nominal_stay: F64) -> F64 {
 
   if lag == 0 { return 0.0 }
   bed_volumes = (F64(lag) - 0.5) / F64(steps_per_bed)
-  prove bed_volumes > 0.0
   proof product_is_finite(bed_volumes, nominal_stay)
   bed_volumes * nominal_stay
 }

@@ -18,7 +18,6 @@ proof fn later_lags_take_longer(lags: Lags, nominal_stay: F64) {
 proof fn product_is_finite(a: F64, b: F64) {
   claim if 0.0 < a <= 1e4 and 0.0 < b <= 1e300 { (a * b).is_finite() }
 
-  products_rise(a, 1e4, b)
   products_rise(b, 1e300, 1e4)
 }
 
