@@ -124,6 +124,13 @@ test "swapped probes get no verdict, since water can't leave before it enters" {
   expect report_of(Logged { ..log, inlet: log.outlet, outlet: log.inlet }).verdict == :poor_fit
 }
 
+test "swapped probes get no verdict in a noisy log either" {
+  routes = each(healthy, with_shortcut(0.25))
+  log = Trial { routes, flow: :daily, noise: 1.0, seed: each(0..10) }.run()
+  report = report_of(Logged { ..log, inlet: log.outlet, outlet: log.inlet })
+  expect report.verdict is not :shortcut | :no_shortcut and report.misfit > 0.99
+}
+
 test "salt that has all left before any enters gets no share and no verdict" {
   // The two peaks are from a tenth of a bed volume apart to nearly two, and the recovery is 100%.
   time = List.filled_by(200, i => F64(i - 1))
