@@ -10,6 +10,9 @@ SPEC.md gives no numbers, so these are my choices. The caller can change each th
 - **Is too little salt the only reason to give no verdict?** I also give none if over 120% came
   out, or if no spread of delays explains the outlet curve. Both mean that a probe or the
   background is wrong, and a verdict could then pass a bad bed.
+- **Should a close call get a verdict?** It does today. If the readings are far apart and a shortcut
+  comes out near the limit for early water, the early share can be off by enough to give the wrong
+  one (README.md has figures). Withholding it would take a rule for how close is too close.
 - **Is one flow enough?** SPEC.md speaks of "the flow", so both ends are taken to have the same
   one, and the bed to hold a steady volume. That's only roughly so in a bed that drains between
   batches.

@@ -66,24 +66,59 @@ This prints `shortcut: 30% early`. reedbed.h describes every field and every ref
 The sample takes a few milliseconds. Five million readings over 1,000 bed volumes, the most flow
 that's accepted, take about 4 seconds and 200 MB.
 
+## How accurate it is
+These figures come from tests on simulated beds. No log from a real bed has been tried.
+
+A probe that reads at an instant can't tell when between two readings the pour began or ended, so
+every delay may be off by half of that gap. That matters most when a shortcut comes out near the
+limit for early water. The table has the early share's worst error, in points, for a reading every
+15 minutes with no noise, a shortcut that carries a quarter of the flow, pours of 1 and 30 hours,
+and steady, daily, storm and batch flows.
+
+| Nominal stay | Shortcut well before the limit | Across the limit | Sharp, and just before it |
+|-|-|-|-|
+| 12 h | 3.5 | 5 | 10 |
+| 50 h | 0.2 | 1.2 | 3 |
+| 200 h | 0.3 | 0.3 | 1 |
+
+**A verdict can be wrong when the early share is that close to your threshold,** and the report
+doesn't warn of it. Aim for at least 200 readings in each nominal stay, and ten during the pour.
+
+If each reading is the mean over its 15 minutes, a 50 h bed with no shortcut near the limit is
+within 0.1 points. With daily swings and noise of 3% of the peak, it's within 4.
+
 ## What's proved
 For every call of `reedbed_analyze`:
-- No delay in a report is negative, and none has a negative share.
 - Timestamps that aren't finite and increasing are always refused, with the first bad index named.
   No other log gets that refusal.
-- There's no verdict when the reported recovery is under your threshold. Measuring the recovery is
-  only tested.
-- A verdict agrees with the reported early share and your threshold for it.
+- No report comes from a log with a missing or impossible reading, or with no salt at its inlet.
+- The bands of delay start at zero, and run upward with no gap or overlap. Each has some width, if
+  the nominal stay is between 1e-50 and 1e50.
+- Each band's share is between 0 and 1, and so is the early share. That has all of each band that's
+  early, and nothing from one that's late. The part taken from the band at the limit is only tested.
+- Water never leaves before it enters. If the outlet is back at its background for good at least a
+  tenth of a bed volume before the inlet leaves its own, every share is 0 and there's no verdict.
+  This proof stops at readings that are exactly at the background, so it says nothing of a noisy
+  log, or of one in which only some of the salt leaves too soon. Those are only tested.
+- Each end's background is the median of its readings before the pour, while water flowed.
+- The recovery is the log's salt out over its salt in, each above its background and weighed by the
+  flow. The mean flow is the log's volume over its time, hours with no flow included, and the nominal
+  stay and the limit for early water follow from it. measured.stet defines these sums. The proofs
+  don't bound their rounding.
+- There's no verdict when that recovery is under your threshold, and that's the reason given.
+- There's a verdict just when the reported recovery, fitted recovery and misfit are all within your
+  thresholds. It then agrees with the reported early share and your threshold for that.
 - The call ends, and doesn't panic. Running out of memory still aborts the program, unless you make
   the call inside `reedbed_TRY`.
 
-The fit's model of the outlet is a sum of delayed copies of the inlet. Each copy is proved to have no
-salt until the inlet has had some. Laying the readings out as curves is only tested.
+The proofs assume that Stet's own libraries work as they say.
 
 ## What's only tested
-- That the spread is the best fit, and that its shares add up to 1, or are all 0 if no salt was found.
-- That a good log is accepted and gets a verdict, and that swapped probes or mere noise get none.
-- Removing the background and allowing for the flow. On simulated beds with steady, daily, storm and
-  batch flows, the early share is within 0.1 points of the truth. With daily swings and noise of 3%
-  of the peak, it's within 4. No log from a real bed has been tried.
-- The other refusals, and the C callers.
+- That the spread is the best fit, that its shares add up to 1 or are all 0, and that its delays are
+  in the log's unit of time.
+- That the misfit, the fitted recovery and the mean stay are measured rightly.
+- That the same bed gets the same answer whatever the background and the flow, and the accuracy above.
+- That a good log is accepted and gets a verdict. The proofs would allow it to be refused.
+- That swapped probes or mere noise get no verdict, and that what the outlet shows before any salt
+  has entered doesn't change the fit's delays.
+- Which of the other refusals is given, the messages, and the C callers.
