@@ -323,6 +323,28 @@ test "a swinging background in a long log doesn't hide a shortcut" {
   expect report_of(Logged { ..log, outlet }).verdict != :no_shortcut
 }
 
+test "a bypass of 11% isn't passed when the rest of the water comes out all at once" {
+  time = List.filled_by(500, i => F64(i - 10) / 4.0)
+  var inlet = List.filled(500, 0.0), outlet = List.filled(500, 0.0)
+  inlet[10] = 1.0
+  outlet[10] = 0.11
+  outlet[290] = 0.89
+
+  report = report_of(Logged { time, inlet, outlet, flow: List.filled(500, 1.0) })
+  expect report.verdict != :no_shortcut
+}
+
+test "a shortcut of 11.5% isn't passed when the outlet's background swings each day" {
+  routes = with_shortcut(0.11)
+  expect true_share_before(routes, 25.0) > 0.115
+
+  log = Trial { routes, hours: 480.0 }.run()
+  outlet =
+    List.filled_by(log.time.size, i => { log.outlet[i] - 2.0 * (log.time[i] / 24.0 * 6.283).sin() })
+
+  expect report_of(Logged { ..log, outlet }).verdict != :no_shortcut
+}
+
 // Expects what has to hold of any report, whatever the log.
 fn expect_sound(report: Report) {
   var total = 0.0, edge = 0.0
