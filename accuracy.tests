@@ -3,7 +3,7 @@
 
 import random
 import ./reedbed { Report, Settings, analyze }
-import ./simulated { Trial, Flow, Logger, bed_with, true_share_before }
+import ./simulated { Trial, Flow, Logged, Logger, Route, bed_with, true_share_before }
 import ./verdict { Verdict }
 
 fn report_of(trial: Trial, logger: Logger, bed_volume: F64) -> Report {
@@ -94,4 +94,25 @@ test "a pour that's too quick for the logger gets no verdict" {
   trial = Trial { routes: bed_with(50.0, 0.25, 0.16, 6), pour_hours: 0.1 }
   expect report_of(trial, Logger { minutes_apart: 15, late: 3 }, 50.0).verdict == :too_little_salt
   expect report_of(trial, Logger { minutes_apart: 15, late: 10 }, 50.0) fails :no_salt_at_inlet
+}
+
+test "no bed with 11% of its water well before the limit is passed" (seed: u32) {
+  var rng = random.new(seed)
+
+  // A sharp main peak and a swinging background each lead the fit to make up salt.
+  routes: List<Route> = [
+    Route { part: 0.11, volume: 0.11 * (2.0 + 6.0 * rng.float()), tanks: rng.between(6, 30) },
+    Route { part: 0.89, volume: 0.89 * (50.0 + 50.0 * rng.float()), tanks: rng.between(30, 200) },
+  ]
+
+  hours = 24.0 * F64(rng.between(8, 30))
+  log = Trial { routes, hours }.read_by(Logger { minutes_apart: 15, late: 7 })
+  swing = 3.0 * rng.float()
+  phase = 6.283 * rng.float()
+  outlet = List.filled_by(log.time.size, i => {
+    log.outlet[i] + swing * (log.time[i] / 24.0 * 6.283 + phase).sin()
+  })
+
+  settings = Settings { bed_volume: 50.0, poured_at: 0.0 }
+  expect analyze(Logged { ..log, outlet }.readings(), settings).verdict != :no_shortcut
 }

@@ -141,6 +141,11 @@ export fn analyze(log: Readings, settings: Settings) -> Report fails Problem {
     (result.verdict is :no_shortcut) == (result.early_share <= settings.thresholds.max_early_share)
   }
 
+  // A bed never passes if the salt that left early is too large a part of what really came out.
+  claim if succeeds and result.verdict is :no_shortcut {
+    has_little_early_salt(result, settings.thresholds)
+  }
+
   log.check()
   if settings.first_bad() is some(setting) { fail :bad_setting(setting) }
 
@@ -178,6 +183,11 @@ spec fn is_within(report: Report, thresholds: Thresholds) -> Bool {
   thresholds.min_recovery <= report.recovery <= thresholds.max_recovery
     and thresholds.min_recovery <= report.fitted_recovery <= thresholds.max_recovery
     and report.misfit <= thresholds.max_misfit
+}
+
+// Both sides are parts of the salt that went in.
+spec fn has_little_early_salt(report: Report, thresholds: Thresholds) -> Bool {
+  report.early_share * report.fitted_recovery <= thresholds.max_early_share * report.recovery
 }
 
 // These aren't conditions on the types, because breaking one of those would abort a C caller.
