@@ -27,8 +27,8 @@ SPEC.md gives no numbers, so these are my choices. The caller can change each th
 7. No log, however bad, crashes or hangs my C program.
 
 ## Other rules
-- Shares are of the salt that came out. So if a log stops with 20% still inside, the early share is
-  a quarter too high.
+- Shares are of the salt that came out, as the fit has it. So if a log stops with 20% still inside,
+  the early share is a quarter too high.
 - Reported times are at the mean flow over the readings after the pour, hours with no flow included.
 - Each end's background is the median of its readings before the pour. With none, the log is refused.
 - A reading with no flow adds no salt, and is left out of the background, since the probe may be dry.

@@ -59,7 +59,7 @@ This prints `shortcut: 30% early`. reedbed.h describes every field and every ref
 |-|-|
 | `too_little_salt` (no verdict) | Under 80% of the salt came out |
 | `too_much_salt` (no verdict) | Over 120% came out |
-| `poor_fit` (no verdict) | The fit misses over half of the outlet curve, or its own salt is outside 80 to 120% |
+| `poor_fit` (no verdict) | The fit misses over half of the outlet curve, its own salt is outside 80 to 120%, or the bed would only pass because the fit has more salt than came out |
 | `shortcut` | Over 10% of the recovered salt was out before half a bed volume had flowed |
 | `no_shortcut` | Otherwise |
 
@@ -107,7 +107,10 @@ For every call of `reedbed_analyze`:
   don't bound their rounding.
 - There's no verdict when that recovery is under your threshold, and that's the reason given.
 - There's a verdict just when the reported recovery, fitted recovery and misfit are all within your
-  thresholds. It then agrees with the reported early share and your threshold for that.
+  thresholds, unless the next rule withholds it. It agrees with the reported early share and your
+  threshold for that.
+- A bed only passes if the fit's early salt is within that threshold as a part of the salt that
+  really came out, too.
 - The call ends, and doesn't panic. Running out of memory still aborts the program, unless you make
   the call inside `reedbed_TRY`.
 

@@ -21,8 +21,8 @@ pub data Settings {
 }
 
 // Times are in the log's unit, and are what they'd be if the flow stayed at `mean_flow`. Shares are
-// of the salt that came out. Unless there's a verdict, the figures only help to find what went
-// wrong.
+// of the salt that came out, as the fit has it. Unless there's a verdict, the figures only help to
+// find what went wrong.
 pub data Report {
   verdict: Verdict,
   // The share that's out by the time `early_before`.
@@ -128,7 +128,9 @@ export fn analyze(log: Readings, settings: Settings) -> Report fails Problem {
   }
 
   claim if succeeds {
-    (result.verdict is :shortcut | :no_shortcut) == is_within(result, settings.thresholds)
+    (result.verdict is :shortcut | :no_shortcut)
+      == (is_within(result, settings.thresholds)
+        and not is_watered_down(result, settings.thresholds))
   }
 
   // Whatever the thresholds, a bed is never judged by a test in which no salt came out.
@@ -188,6 +190,11 @@ spec fn is_within(report: Report, thresholds: Thresholds) -> Bool {
 // Both sides are parts of the salt that went in.
 spec fn has_little_early_salt(report: Report, thresholds: Thresholds) -> Bool {
   report.early_share * report.fitted_recovery <= thresholds.max_early_share * report.recovery
+}
+
+// Says whether the early share is only low enough because the fit has more salt than came out.
+spec fn is_watered_down(report: Report, thresholds: Thresholds) -> Bool {
+  report.early_share <= thresholds.max_early_share and not has_little_early_salt(report, thresholds)
 }
 
 // These aren't conditions on the types, because breaking one of those would abort a C caller.

@@ -44,5 +44,9 @@ pub fn Thresholds.verdict(self, evidence: Evidence) -> Verdict {
   // would water down the early share.
   if not (@min_recovery <= evidence.fitted_recovery <= @max_recovery) { return :poor_fit }
 
-  if evidence.early_share <= @max_early_share { :no_shortcut } else { :shortcut }
+  if not (evidence.early_share <= @max_early_share) { return :shortcut }
+
+  // Even a little of it could tip the verdict, so a bed has to pass by the measured salt too.
+  early_salt = evidence.early_share * evidence.fitted_recovery
+  if early_salt <= @max_early_share * evidence.recovery { :no_shortcut } else { :poor_fit }
 }

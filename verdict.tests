@@ -21,3 +21,17 @@ test "a fit that makes up salt, or loses it, gives no verdict" {
   evidence = Evidence { recovery: 1.0, fitted_recovery, misfit: 0.0, early_share: 0.0 }
   expect default_thresholds().verdict(evidence) == :poor_fit
 }
+
+test "salt that the fit made up can cost a bed its pass, and changes no other verdict" {
+  (recovery, fitted_recovery, early_share, wanted) = each(
+    (1.0, 1.15, 0.086, Verdict.no_shortcut),
+    (1.0, 1.15, 0.088, Verdict.poor_fit),
+    (0.85, 1.0, 0.086, Verdict.poor_fit),
+    (1.0, 1.15, 0.101, Verdict.shortcut),
+    (1.0, 0.85, 0.1, Verdict.no_shortcut),
+    (1.0, 0.85, 0.101, Verdict.shortcut),
+  )
+
+  evidence = Evidence { recovery, fitted_recovery, misfit: 0.0, early_share }
+  expect default_thresholds().verdict(evidence) == wanted
+}
