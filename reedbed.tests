@@ -131,6 +131,15 @@ test "swapped probes get no verdict in a noisy log either" {
   expect report.verdict is not :shortcut | :no_shortcut and report.misfit > 0.99
 }
 
+test "swapped probes get no verdict when the salt is dripped in for three days" {
+  log = Trial { routes: [Route { part: 1.0, volume: 8.0, tanks: 14 }], pour_hours: 72.0 }.run()
+  small_bed = Settings { ..settings, bed_volume: 8.0 }
+  expect analyze(log.readings(), small_bed).verdict == :no_shortcut
+
+  swapped = Logged { ..log, inlet: log.outlet, outlet: log.inlet }
+  expect analyze(swapped.readings(), small_bed).verdict == :poor_fit
+}
+
 test "salt that has all left before any enters gets no share and no verdict" {
   // The two peaks are from a tenth of a bed volume apart to nearly two, and the recovery is 100%.
   time = List.filled_by(200, i => F64(i - 1))
