@@ -116,3 +116,26 @@ test "no bed with 11% of its water well before the limit is passed" (seed: u32) 
   settings = Settings { bed_volume: 50.0, poured_at: 0.0 }
   expect analyze(Logged { ..log, outlet }.readings(), settings).verdict != :no_shortcut
 }
+
+test "any bed gets a verdict with its probes the right way round, and none with them swapped" (
+  seed: u32,
+  flow: Flow,
+) {
+  var rng = random.new(seed)
+  settings = Settings { bed_volume: 12.0, poured_at: 0.0 }
+
+  // As little as a third of the bed is in use, and the pour lasts for up to 20 bed volumes.
+  in_use = 4.0 + 8.0 * rng.float()
+  routes = bed_with(in_use, 0.01 + 0.6 * rng.float(), 0.1 + 0.7 * rng.float(), rng.between(1, 30))
+  pour_hours = 4.0 + 236.0 * rng.float().powi(2)
+  trial = Trial { routes, flow, pour_hours, hours: pour_hours + 100.0, noise: 0.1, seed }
+  read = trial.read_by(Logger { minutes_apart: 5, late: 2 })
+
+  // The probes may be calibrated differently.
+  gain = 0.88 + 0.24 * rng.float()
+  log = Logged { ..read, outlet: read.outlet.map(value => value * gain) }
+  expect analyze(log.readings(), settings).verdict is :shortcut | :no_shortcut
+
+  swapped = Logged { ..log, inlet: log.outlet, outlet: log.inlet }
+  expect analyze(swapped.readings(), settings).verdict is not :shortcut | :no_shortcut
+}
