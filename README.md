@@ -59,7 +59,7 @@ This prints `shortcut: 30% early`. reedbed.h describes every field and every ref
 |-|-|
 | `too_little_salt` (no verdict) | Under 80% of the salt came out |
 | `too_much_salt` (no verdict) | Over 120% came out |
-| `poor_fit` (no verdict) | The fit misses over half of the outlet curve, its own salt is outside 80 to 120%, or the bed would only pass because the fit has more salt than came out |
+| `poor_fit` (no verdict) | The outlet's salt is ahead of the inlet's, as with swapped probes. Or the fit misses over half of the outlet curve, its own salt is outside 80 to 120%, or the bed would only pass because the fit has more salt than came out |
 | `shortcut` | Over 10% of the recovered salt was out before half a bed volume had flowed |
 | `no_shortcut` | Otherwise |
 
@@ -107,8 +107,8 @@ For every call of `reedbed_analyze`:
   don't bound their rounding.
 - There's no verdict when that recovery is under your threshold, and that's the reason given.
 - There's a verdict just when the reported recovery, fitted recovery and misfit are all within your
-  thresholds, unless the next rule withholds it. It agrees with the reported early share and your
-  threshold for that.
+  thresholds and the reported `outlet_lead` isn't above 0, unless the next rule withholds it. It
+  agrees with the reported early share and your threshold for that.
 - A bed only passes if the fit's early salt is within that threshold as a part of the salt that
   really came out, too.
 - The call ends, and doesn't panic. Running out of memory still aborts the program, unless you make
@@ -119,7 +119,7 @@ The proofs assume that Stet's own libraries work as they say.
 ## What's only tested
 - That the spread is the best fit, that its shares add up to 1 or are all 0, and that its delays are
   in the log's unit of time.
-- That the misfit, the fitted recovery and the mean stay are measured rightly.
+- That the misfit, the fitted recovery, the outlet's lead and the mean stay are measured rightly.
 - That the same bed gets the same answer whatever the background and the flow, and the accuracy above.
 - That a good log is accepted and gets a verdict. The proofs would allow it to be refused.
 - That swapped probes or mere noise get no verdict, and that what the outlet shows before any salt

@@ -5,6 +5,7 @@
 
 part proofs/curves
 
+import math
 import ./measured { Gap }
 import ./problem { Problem, max_bed_volumes }
 import ./tracer { Parcel, is_salt, volume_of }
@@ -105,6 +106,26 @@ fn Curves.add(edit self, point: Size, parcel: Parcel, part: F64) {
 
   @inlet[point] += part * parcel.salt_in
   @outlet[point] += part * parcel.salt_out
+}
+
+// Returns how far the outlet's salt is ahead of the inlet's. That's the part of it that has left
+// less the part that has entered, averaged over the salt as it enters. It's above 0 if the salt
+// leaves, on the whole, before it enters.
+pub fn Curves.outlet_lead(self) -> F64 {
+  total_in = math.sum(@inlet)
+  total_out = math.sum(@outlet)
+  if not (total_in > 0.0 and total_out > 0.0) { return 0.0 }
+
+  // Within a point, salt enters before any leaves. So a pipe across the bed still has no lead.
+  var entered = 0.0, left = 0.0, lead = 0.0
+  for i, salt in @inlet {
+    entering = salt / total_in
+    entered += entering
+    lead += entering * (left - entered)
+    left += @outlet[i] / total_out
+  }
+
+  lead
 }
 
 // Returns the curves blurred, and scaled so that no choice of units can overflow the fit. Both get

@@ -46,3 +46,17 @@ test "shapes are blurred forward, and scaled alike" {
   expect Curves { inlet: [each(F64.infinity(), 0.0)], outlet: [0.0] }.shapes() fails :out_of_range
   expect Curves { inlet: [1e-160], outlet: [1.0] }.shapes() fails :out_of_range
 }
+
+test "the outlet only leads if its salt comes first, however much of it there is" {
+  gain = each(0.5, 1.0, 4.0)
+  first: List<F64> = [2.0, 2.0, 0.0, 0.0]
+  later: List<F64> = [0.0, 0.0, 2.0, 2.0]
+  scaled = first.map(salt => salt * gain)
+  expect Curves { inlet: later, outlet: scaled }.outlet_lead() == 0.25
+  expect Curves { inlet: first, outlet: scaled }.outlet_lead() == -0.5
+  expect Curves { inlet: scaled, outlet: later }.outlet_lead() == -0.75
+}
+
+test "an outlet with no salt has no lead" {
+  expect Curves { inlet: [0.0, 1.0], outlet: [each(0.0, -1.0), 0.0] }.outlet_lead() == 0.0
+}

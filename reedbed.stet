@@ -34,6 +34,8 @@ pub data Report {
   fitted_recovery: F64,
   // How much of the outlet curve is unexplained, from 0 for none to 1 for all.
   misfit: F64,
+  // Above 0 if the salt left, on the whole, before it entered, as when the probes are swapped.
+  outlet_lead: F64,
   mean_stay: F64,
   // How long water would stay if it used the whole bed.
   nominal_stay: F64,
@@ -156,14 +158,16 @@ export fn analyze(log: Readings, settings: Settings) -> Report fails Problem {
   nominal_stay = settings.bed_volume / tracer.mean_flow
   if not (recovery.is_finite() and 1e-300 <= nominal_stay <= 1e300) { fail :out_of_range }
 
-  fit = Fit.of(Curves.of(tracer.parcels, settings.bed_volume).shapes())
+  by_volume = Curves.of(tracer.parcels, settings.bed_volume)
+  outlet_lead = by_volume.outlet_lead()
+  fit = Fit.of(by_volume.shapes())
   fitted_recovery = fit.recovery()
   if not fitted_recovery.is_finite() { fail :out_of_range }
 
   bands = spread.bands_of(fit, nominal_stay)
   early_before = settings.thresholds.early_fraction * nominal_stay
   early_share = spread.share_before(bands, early_before)
-  evidence = Evidence { recovery, fitted_recovery, misfit: fit.misfit, early_share }
+  evidence = Evidence { recovery, fitted_recovery, misfit: fit.misfit, outlet_lead, early_share }
 
   Report {
     verdict: settings.thresholds.verdict(evidence),
@@ -172,6 +176,7 @@ export fn analyze(log: Readings, settings: Settings) -> Report fails Problem {
     recovery,
     fitted_recovery,
     misfit: fit.misfit,
+    outlet_lead,
     mean_stay: spread.mean_stay(bands),
     nominal_stay,
     mean_flow: tracer.mean_flow,
@@ -185,6 +190,7 @@ spec fn is_within(report: Report, thresholds: Thresholds) -> Bool {
   thresholds.min_recovery <= report.recovery <= thresholds.max_recovery
     and thresholds.min_recovery <= report.fitted_recovery <= thresholds.max_recovery
     and report.misfit <= thresholds.max_misfit
+    and report.outlet_lead <= 0.0
 }
 
 // Both sides are parts of the salt that went in.

@@ -140,6 +140,31 @@ test "swapped probes get no verdict when the salt is dripped in for three days" 
   expect analyze(swapped.readings(), small_bed).verdict == :poor_fit
 }
 
+test "a pipe straight across the bed is a shortcut, and isn't taken for swapped probes" {
+  trial = Trial { routes: healthy, flow: each(Flow.all), pour_hours: each(1.0, 30.0, 150.0) }
+  outlet = Trial { ..trial, noise: 0.1, seed: each(0..5) }.run().inlet
+  report = report_of(Logged { ..trial.run(), outlet })
+  expect report.verdict == :shortcut and report.early_share > 0.99
+}
+
+test "nor is a first dose that has left before a second one enters" {
+  log = Trial { routes: healthy, hours: 300.0 }.run()
+  size = each(0.25, 1.0, 4.0)
+  twice = Logged {
+    ..log,
+    inlet: with_second_dose(log.inlet, size),
+    outlet: with_second_dose(log.outlet, size),
+  }
+
+  report = report_of(twice)
+  expect report.verdict == :no_shortcut and worst_error(report, healthy) < 0.003
+}
+
+// Repeats a probe's curve 150 hours later.
+fn with_second_dose(probe: [F64], size: F64) -> List<F64> {
+  List.filled_by(probe.size, i => probe[i] + size * (probe[max(i - 600, 0)] - probe[0]))
+}
+
 test "salt that has all left before any enters gets no share and no verdict" {
   // The two peaks are from a tenth of a bed volume apart to nearly two, and the recovery is 100%.
   time = List.filled_by(200, i => F64(i - 1))

@@ -32,13 +32,23 @@ pub data Thresholds {
 export fn default_thresholds() -> Thresholds { Thresholds {} }
 
 // What a verdict rests on. Report describes each figure.
-pub data Evidence { recovery: F64, fitted_recovery: F64, misfit: F64, early_share: F64 }
+pub data Evidence {
+  recovery: F64,
+  fitted_recovery: F64,
+  misfit: F64,
+  outlet_lead: F64,
+  early_share: F64,
+}
 
 pub fn Thresholds.verdict(self, evidence: Evidence) -> Verdict {
   // Each test is written so that a NaN fails it.
   if not (evidence.recovery >= @min_recovery) { return :too_little_salt }
   if not (evidence.recovery <= @max_recovery) { return :too_much_salt }
   if not (evidence.misfit <= @max_misfit) { return :poor_fit }
+
+  // After a slow pour the curves mostly overlap, so the misfit is small even if the outlet is
+  // ahead.
+  if not (evidence.outlet_lead <= 0.0) { return :poor_fit }
 
   // A fit can follow the background's rises but not its dips. The salt that it makes up that way
   // would water down the early share.

@@ -1,5 +1,6 @@
 fn by_default(recovery: F64, misfit: F64, early_share: F64) -> Verdict {
-  default_thresholds().verdict(Evidence { recovery, fitted_recovery: 1.0, misfit, early_share })
+  default_thresholds()
+    .verdict(Evidence { recovery, fitted_recovery: 1.0, misfit, outlet_lead: -0.5, early_share })
 }
 
 test by_default {
@@ -18,7 +19,14 @@ test by_default {
 
 test "a fit that makes up salt, or loses it, gives no verdict" {
   fitted_recovery = each(0.799, 1.201, F64.nan())
-  evidence = Evidence { recovery: 1.0, fitted_recovery, misfit: 0.0, early_share: 0.0 }
+  evidence = Evidence {
+    recovery: 1.0,
+    fitted_recovery,
+    misfit: 0.0,
+    outlet_lead: -0.5,
+    early_share: 0.0,
+  }
+
   expect default_thresholds().verdict(evidence) == :poor_fit
 }
 
@@ -32,6 +40,6 @@ test "salt that the fit made up can cost a bed its pass, and changes no other ve
     (1.0, 0.85, 0.101, Verdict.shortcut),
   )
 
-  evidence = Evidence { recovery, fitted_recovery, misfit: 0.0, early_share }
+  evidence = Evidence { recovery, fitted_recovery, misfit: 0.0, outlet_lead: -0.5, early_share }
   expect default_thresholds().verdict(evidence) == wanted
 }
