@@ -27,3 +27,9 @@ refused() {
 
 sed '50p;90p' examples/shortcut.csv | refused 'the timestamps fail to increase at index 49'
 printf 'hour,inlet,outlet,flow\n0,1,2\n' | refused 'line 2: expected four numbers'
+
+# A log without headings keeps its first reading, so this repeat is seen.
+sed '1d;2p' examples/shortcut.csv | refused 'the timestamps fail to increase at index 1'
+
+# A logger that loses power may leave zero bytes in front of its next reading.
+sed '50s/^/@@/' examples/shortcut.csv | tr @ '\000' | refused 'line 50: expected four numbers'
