@@ -33,3 +33,24 @@ sed '1d;2p' examples/shortcut.csv | refused 'the timestamps fail to increase at 
 
 # A logger that loses power may leave zero bytes in front of its next reading.
 sed '50s/^/@@/' examples/shortcut.csv | tr @ '\000' | refused 'line 50: expected four numbers'
+
+# No reading is passed over, wherever it is and whatever the layout. So a repeat of it is named, and
+# so is any damage to its line.
+head -6 examples/shortcut.csv > dist/headed.csv
+sed 1d dist/headed.csv > dist/bare.csv
+{ printf '\357\273\277'; cat dist/bare.csv; } > dist/marked.csv
+awk '{ printf "%s\r\n", $0 }' dist/bare.csv > dist/crlf.csv
+for layout in headed bare marked crlf; do
+  log=dist/$layout.csv
+  headings=$(($(wc -l < "$log") - 5))
+  for index in 1 2 3 4 5; do
+    line=$((index + headings))
+    sed -n "1,${line}p" "$log" > dist/repeated.csv
+    sed -n "${index}p" dist/bare.csv >> dist/repeated.csv
+    refused "the timestamps fail to increase at index $index" < dist/repeated.csv
+
+    for damage in 's/^/@/' 's/,/@,/' 's/$/@7/' 's/$/,7/'; do
+      sed "$line$damage" "$log" | tr @ '\000' | refused "line $line: expected four numbers"
+    done
+  done
+done
