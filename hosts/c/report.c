@@ -1,5 +1,5 @@
-// Prints the travel times of a bed, from a log on standard input. The log has a line of headings,
-// and then lines of "hour,inlet,outlet,flow", with the flow in volume per hour.
+// Prints the travel times of a bed, from a log on standard input. The log may have a line of
+// headings, and then has lines of "hour,inlet,outlet,flow", with the flow in volume per hour.
 #include <stdio.h>
 #include <stdlib.h>
 #include <string.h>
@@ -26,17 +26,29 @@ static bool append(Log *log, const double row[COLUMNS]) {
   return true;
 }
 
+// Adds the reading on a line, if it has one. Returns what's wrong, or NULL.
+static const char *read_line(Log *log, const char *line, size_t size, bool is_first) {
+  const char *malformed = "expected four numbers";
+  if (strlen(line) != size) return malformed;  // A zero byte would hide the rest of the line.
+  if (is_first && strncmp(line, "\xEF\xBB\xBF", 3) == 0) line += 3;  // A spreadsheet's byte order mark.
+  if (line[strspn(line, " \t\r\n")] == '\0') return NULL;
+
+  double row[COLUMNS];
+  char extra;
+  int count = sscanf(line, "%lf ,%lf ,%lf ,%lf %c", &row[TIME], &row[INLET], &row[OUTLET], &row[FLOW], &extra);
+  if (is_first && count < 2) return NULL;  // These are headings.
+  if (count != COLUMNS) return malformed;
+  return append(log, row) ? NULL : "out of memory";
+}
+
 // Returns false, after saying why, if the log can't be read.
 static bool read_log(Log *log) {
-  char *line = NULL, extra;
+  char *line = NULL;
   size_t capacity = 0;
+  ssize_t size;
   const char *error = NULL;
-  for (size_t number = 1; !error && getline(&line, &capacity, stdin) >= 0; number++) {
-    if (number == 1 || line[strspn(line, " \t\r\n")] == '\0') continue;
-    double row[COLUMNS];
-    int count = sscanf(line, "%lf ,%lf ,%lf ,%lf %c", &row[TIME], &row[INLET], &row[OUTLET], &row[FLOW], &extra);
-    if (count != COLUMNS) error = "expected four numbers";
-    else if (!append(log, row)) error = "out of memory";
+  for (size_t number = 1; !error && (size = getline(&line, &capacity, stdin)) >= 0; number++) {
+    error = read_line(log, line, (size_t)size, number == 1);
     if (error) fprintf(stderr, "line %zu: %s\n", number, error);
   }
   free(line);
