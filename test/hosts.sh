@@ -54,3 +54,11 @@ for layout in headed bare marked crlf; do
     done
   done
 done
+
+# A report that couldn't be written isn't a success.
+if [ -w /dev/full ]; then
+  status=0
+  dist/report 60 0 < examples/shortcut.csv > /dev/full 2> dist/output || status=$?
+  test "$status" = 1
+  grep -q "^can't write the report" dist/output
+fi
