@@ -119,6 +119,10 @@ static int analyze(const Log *log, const reedbed_Settings *settings) {
   }
   print_report(&result.ok);
   reedbed_drop_Report(&result.ok);
+  if (fflush(stdout) != 0 || ferror(stdout)) {
+    perror("can't write the report");
+    return 1;
+  }
   return 0;
 }
 
