@@ -16,6 +16,12 @@ test "empty, zero and repeated columns are harmless" {
   expect solved([[0.0], [2.0], [2.0]], [4.0]) == [0.0, 2.0, 0.0]
 }
 
+test "a column that nearly repeats another doesn't stop the search" {
+  // Once the first is free, the second is the steepest, but it's lost in rounding.
+  x = solved([[2.0, 0.0, 0.0], [1.0, 1e-7, 0.0], [0.0, 0.0, 1e-8]], [1.0, 1.0, 1.0])
+  expect (x[2] * 1e-8 - 1.0).abs() < 1e-9
+}
+
 fn residual(columns: [List<F64>], wanted: [F64], x: [F64]) -> List<F64> {
   var left = copy wanted
   for k, column in columns {
