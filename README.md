@@ -85,7 +85,11 @@ and steady, daily, storm and batch flows.
 doesn't warn of it. Aim for at least 200 readings in each nominal stay, and ten during the pour.
 
 If each reading is the mean over its 15 minutes, a 50 h bed with no shortcut near the limit is
-within 0.1 points. With daily swings and noise of 3% of the peak, it's within 4.
+within 0.1 points. With daily swings in the flow and noise of 3% of the peak, it's within 4.
+
+**The mean stay is too long if a noisy log goes on after the salt is out,** since the fit takes noise
+for late salt. With that same noise, it can be 10% too long in a log of 4 nominal stays, 60% in one
+of 10, and over twice the truth in one of 24. The report doesn't warn of that either.
 
 ## What's proved
 For every call of `reedbed_analyze`:

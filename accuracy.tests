@@ -96,6 +96,20 @@ test "a pour that's too quick for the logger gets no verdict" {
   expect report_of(trial, Logger { minutes_apart: 15, late: 10 }, 50.0) fails :no_salt_at_inlet
 }
 
+test "the mean stay's error in a noisy log, by the log's length" {
+  (hours, tolerance) = each((200.0, 0.12), (500.0, 0.65), (1200.0, 2.0))
+  var worst = 0.0
+  for seed in 0..40 {
+    log = Trial { routes: bed_with(50.0, 0.25, 0.16, 6), hours, noise: 1.0, seed }.run()
+    report = analyze(log.readings(), Settings { bed_volume: 50.0, poured_at: 0.0 })
+    if report.verdict is :shortcut | :no_shortcut {
+      worst = max(worst, (report.mean_stay / 50.0 - 1.0).abs())
+    }
+  }
+
+  expect 0.0 < worst < tolerance
+}
+
 test "no bed with 11% of its water well before the limit is passed" (seed: u32) {
   var rng = random.new(seed)
 
