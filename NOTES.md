@@ -8,11 +8,24 @@ SPEC.md gives no numbers, so these are my choices. The caller can change each th
 - **How little salt is too little?** Less than 80% of what the inlet probe saw. The amount that was
   poured isn't asked for.
 - **Is too little salt the only reason to give no verdict?** I also give none if over 120% came
-  out, or if no spread of delays explains the outlet curve. Both mean that a probe or the
-  background is wrong, and a verdict could then pass a bad bed.
+  out, if the outlet's salt is ahead of the inlet's, or if no spread of delays explains the outlet
+  curve. Each means that a probe or the background is wrong, and a verdict could then be wrong too.
+- **Should a bed pass when its missing salt could be the shortcut?** It does today, since 20% may be
+  missing and 10% is a shortcut. A 50 h bed with an 18% shortcut passes, at 0.4% early, if the logger
+  was off from hour 3 to hour 15. So does a bed where 18% of the outlet's salt came before any had
+  entered. A limit on gaps in the log would stop the first. Counting missing salt as early would
+  stop both, but a healthy bed would then need over 90% recovered.
+- **Where should the spread's tail end?** It runs to the log's end, so noise adds to the mean stay
+  (README.md has figures). Cutting it where the outlet sinks into the noise would mend that, but
+  would also hide the slow release from a stagnant corner.
+- **Is a trickle a flow?** Any flow above 0 counts as a wet probe. If the probes are dry between
+  batches and the meter shows 0.1% of the mean flow, the background is taken from the dry readings,
+  and a healthy bed gets a shortcut of 53%. The median could be weighed by the flow instead.
 - **Should a close call get a verdict?** It does today. If the readings are far apart and a shortcut
   comes out near the limit for early water, the early share can be off by enough to give the wrong
-  one (README.md has figures). Withholding it would take a rule for how close is too close.
+  one (README.md has figures). A 12 h bed with 12.5% early passed that way, and a 50 h bed with 8.7%
+  failed because its log stopped with 15% still inside. Withholding the verdict would take a rule
+  for how close is too close.
 - **Is one flow enough?** SPEC.md speaks of "the flow", so both ends are taken to have the same
   one, and the bed to hold a steady volume. That's only roughly so in a bed that drains between
   batches.
@@ -39,6 +52,7 @@ SPEC.md gives no numbers, so these are my choices. The caller can change each th
 - A log whose inlet shows no salt is refused. One whose outlet shows none gets a report with no verdict.
 - A report with no verdict still has its figures, for finding what went wrong. The sample caller
   prints only the recovery.
+- The sample caller takes its first line for headings, unless that starts with two numbers.
 - Delays are resolved to a fiftieth of the nominal stay, and past that stay to about 4% of the delay.
   Neighboring shares are lightly smoothed.
 - Delays are only fitted up to the longest at which half of the salt would be out by the log's end.

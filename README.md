@@ -51,7 +51,9 @@ int main(void) {
 This prints `shortcut: 30% early`. reedbed.h describes every field and every refusal.
 
 - **Start logging before the pour.** Those readings give the background, which is taken to be steady.
-- **Log often enough to trace each peak.** The times needn't be even.
+- **Log often enough to trace each peak.** The times needn't be even, but a gap in the log can hide
+  a shortcut, with no warning.
+- **Pass a flow of exactly 0 whenever a probe may be dry,** or its reading is believed.
 - **Use any units,** as long as the flow is in `bed_volume`'s unit for each unit of time.
   `bed_volume` is the water that the bed should hold, without its gravel.
 
@@ -60,7 +62,7 @@ This prints `shortcut: 30% early`. reedbed.h describes every field and every ref
 | `too_little_salt` (no verdict) | Under 80% of the salt came out |
 | `too_much_salt` (no verdict) | Over 120% came out |
 | `poor_fit` (no verdict) | The outlet's salt is ahead of the inlet's, as with swapped probes. Or the fit misses over half of the outlet curve, its own salt is outside 80 to 120%, or the bed would only pass because the fit has more salt than came out |
-| `shortcut` | Over 10% of the recovered salt was out before half a bed volume had flowed |
+| `shortcut` | Over 10% of the fit's salt was out before half a bed volume had flowed |
 | `no_shortcut` | Otherwise |
 
 The sample takes a few milliseconds. Five million readings over 1,000 bed volumes, the most flow
@@ -103,7 +105,8 @@ For every call of `reedbed_analyze`:
 - Water never leaves before it enters. If the outlet is back at its background for good at least a
   tenth of a bed volume before the inlet leaves its own, every share is 0 and there's no verdict.
   This proof stops at readings that are exactly at the background, so it says nothing of a noisy
-  log, or of one in which only some of the salt leaves too soon. Those are only tested.
+  log, or of one in which only some of the salt leaves too soon. Those are only tested, and if
+  under 20% leaves too soon, the rest can still get a verdict.
 - Each end's background is the median of its readings before the pour, while water flowed.
 - The recovery is the log's salt out over its salt in, each above its background and weighed by the
   flow. The mean flow is the log's volume over its time, hours with no flow included, and the nominal
@@ -126,6 +129,7 @@ The proofs assume that Stet's own libraries work as they say.
 - That the misfit, the fitted recovery, the outlet's lead and the mean stay are measured rightly.
 - That the same bed gets the same answer whatever the background and the flow, and the accuracy above.
 - That a good log is accepted and gets a verdict. The proofs would allow it to be refused.
-- That swapped probes or mere noise get no verdict, and that what the outlet shows before any salt
-  has entered doesn't change the fit's delays.
+- That swapped probes or mere noise get no verdict. If nearly all of the water takes a shortcut, the
+  two curves can be too alike to tell, and swapped probes then still give `shortcut`.
+- That what the outlet shows before any salt has entered doesn't change the fit's delays.
 - Which of the other refusals is given, the messages, and the C callers.
