@@ -6,7 +6,7 @@
 part proofs/curves
 
 import math
-import ./measured { Gap }
+import ./measured { Stretch }
 import ./problem { Problem, max_bed_volumes }
 import ./tracer { Parcel, is_salt, volume_of }
 
@@ -39,9 +39,10 @@ pub fn Curves.of(parcels: [Parcel], bed_volume: F64) -> Curves fails Problem {
   }
 
   claim if succeeds {
-    every gap: Gap {
-      if identical(gap.bed_volume, bed_volume) and tracer.leave_before_entering(parcels, gap) {
-        result.are_apart_at(gap.start)
+    every stretch: Stretch {
+      if identical(stretch.bed_volume, bed_volume)
+          and tracer.leave_before_entering(parcels, stretch) {
+        result.are_apart_at(stretch.start)
       }
     }
   }
@@ -50,9 +51,10 @@ pub fn Curves.of(parcels: [Parcel], bed_volume: F64) -> Curves fails Problem {
   for k, parcel in parcels {
     invariant identical(flowed, volume_of(parcels[..k]))
     invariant k == 0 and from == 0.0 or identical(from, flowed / bed_volume * 50.0)
-    invariant every gap: Gap {
-      if identical(gap.bed_volume, bed_volume) and tracer.leave_before_entering(parcels[..k], gap) {
-        curves.are_apart_at(gap.start)
+    invariant every stretch: Stretch {
+      if identical(stretch.bed_volume, bed_volume)
+          and tracer.leave_before_entering(parcels[..k], stretch) {
+        curves.are_apart_at(stretch.start)
       }
     }
 

@@ -98,28 +98,28 @@ pub spec fn mean_flow(log: Readings, poured_at: F64) -> F64 {
 
 // A stretch of the flow after the pour. It starts after a whole number of fiftieths of a bed
 // volume, and lasts for four more, so any tenth of a bed volume has one in it.
-pub data Gap { bed_volume: F64, start: u16 }
+pub data Stretch { bed_volume: F64, start: u16 }
 
-pub spec fn Gap.starts_after(self, flowed: F64) -> Bool {
+pub spec fn Stretch.starts_after(self, flowed: F64) -> Bool {
   flowed / @bed_volume * 50.0 < F64(@start)
 }
 
-pub spec fn Gap.ends_by(self, flowed: F64) -> Bool {
+pub spec fn Stretch.ends_by(self, flowed: F64) -> Bool {
   flowed / @bed_volume * 50.0 >= F64(@start) + 4.0
 }
 
-// Says whether the outlet was back at its background for good before a gap, and the inlet didn't
-// leave its own until after it.
+// Says whether the outlet was back at its background for good before a stretch, and the inlet
+// didn't leave its own until after it.
 pub spec fn leaves_before_entering(
   log: Readings,
   poured_at: F64,
   inlet_background: F64,
   outlet_background: F64,
-  gap: Gap,
+  stretch: Stretch,
 ) -> Bool {
   first = first_after(log.time, poured_at)
   log.has_equal_sizes() and every i in first..log.time.size {
-    (log.outlet[i] == outlet_background or gap.starts_after(volume(log, first, i + 1)))
-      and (log.inlet[i] == inlet_background or gap.ends_by(volume(log, first, i)))
+    (log.outlet[i] == outlet_background or stretch.starts_after(volume(log, first, i + 1)))
+      and (log.inlet[i] == inlet_background or stretch.ends_by(volume(log, first, i)))
   }
 }

@@ -5,7 +5,7 @@ must not panic
 
 import ./curves { Curves }
 import ./deconvolve { Fit }
-import ./measured { Gap }
+import ./measured { Stretch }
 import ./problem { Problem, Setting }
 import ./readings { Readings, advances, is_first_bad_time }
 import ./spread { Band }
@@ -81,10 +81,10 @@ export fn analyze(log: Readings, settings: Settings) -> Report fails Problem {
   // Water never leaves before it enters. If all of the outlet's salt had gone by before the inlet
   // saw any, no delay is said to explain it, and there's no verdict.
   claim if succeeds {
-    every gap: Gap {
-      if identical(gap.bed_volume, settings.bed_volume)
+    every stretch: Stretch {
+      if identical(stretch.bed_volume, settings.bed_volume)
           and measured.leaves_before_entering(
-            log, settings.poured_at, result.inlet_background, result.outlet_background, gap,
+            log, settings.poured_at, result.inlet_background, result.outlet_background, stretch,
           ) {
         result.verdict is not :shortcut | :no_shortcut
           and every band in result.bands { band.share == 0.0 }

@@ -1,6 +1,6 @@
 // Turns a log into the water and the added salt that passed each end after the pour.
 
-import ./measured { Gap }
+import ./measured { Stretch }
 import ./problem { Problem }
 import ./readings { Readings }
 
@@ -16,13 +16,13 @@ pub spec fn volume_of(parcels: [Parcel]) -> F64 {
 // A NaN doesn't count, since curves that have one are refused.
 pub spec fn is_salt(amount: F64) -> Bool { amount < 0.0 or amount > 0.0 }
 
-// Says whether the outlet's salt is all before a gap, and the inlet's is all after it.
-pub spec fn leave_before_entering(parcels: [Parcel], gap: Gap) -> Bool {
+// Says whether the outlet's salt is all before a stretch, and the inlet's is all after it.
+pub spec fn leave_before_entering(parcels: [Parcel], stretch: Stretch) -> Bool {
   last = parcels.last() else return true
   before = parcels[..parcels.size - 1]
-  leave_before_entering(before, gap)
-    and (not is_salt(last.salt_out) or gap.starts_after(volume_of(parcels)))
-    and (not is_salt(last.salt_in) or gap.ends_by(volume_of(before)))
+  leave_before_entering(before, stretch)
+    and (not is_salt(last.salt_out) or stretch.starts_after(volume_of(parcels)))
+    and (not is_salt(last.salt_in) or stretch.ends_by(volume_of(before)))
 }
 
 pub data Tracer {
@@ -56,11 +56,11 @@ pub fn Tracer.of(log: Readings, poured_at: F64) -> Tracer fails Problem {
   }
 
   claim if succeeds {
-    every gap: Gap {
+    every stretch: Stretch {
       if measured.leaves_before_entering(
-        log, poured_at, result.inlet_background, result.outlet_background, gap,
+        log, poured_at, result.inlet_background, result.outlet_background, stretch,
       ) {
-        leave_before_entering(result.parcels, gap)
+        leave_before_entering(result.parcels, stretch)
       }
     }
   }
@@ -78,9 +78,11 @@ pub fn Tracer.of(log: Readings, poured_at: F64) -> Tracer fails Problem {
     invariant identical(total.salt_in, measured.salt(log, log.inlet, inlet_background, first, i))
     invariant identical(total.salt_out, measured.salt(log, log.outlet, outlet_background, first, i))
     invariant identical(total.volume, volume_of(parcels))
-    invariant every gap: Gap {
-      if measured.leaves_before_entering(log, poured_at, inlet_background, outlet_background, gap) {
-        leave_before_entering(parcels, gap)
+    invariant every stretch: Stretch {
+      if measured.leaves_before_entering(
+        log, poured_at, inlet_background, outlet_background, stretch,
+      ) {
+        leave_before_entering(parcels, stretch)
       }
     }
 
