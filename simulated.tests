@@ -45,6 +45,18 @@ pub fn Logged.readings(self) -> Readings {
   Readings { time: @time, inlet: @inlet, outlet: @outlet, flow: @flow }
 }
 
+// Returns the log as it would be if the logger had been off from one time to another, inclusive.
+pub fn Logged.without(self, from: F64, to: F64) -> Logged {
+  start = @time.partition_point(time => time < from)
+  end = @time.partition_point(time => time <= to)
+  Logged {
+    time: @time[..start] + @time[end..],
+    inlet: @inlet[..start] + @inlet[end..],
+    outlet: @outlet[..start] + @outlet[end..],
+    flow: @flow[..start] + @flow[end..],
+  }
+}
+
 const hours_per_reading = 0.25
 const ticks_per_reading = 25
 
