@@ -153,3 +153,18 @@ test "any bed gets a verdict with its probes the right way round, and none with 
   swapped = Logged { ..log, inlet: log.outlet, outlet: log.inlet }
   expect analyze(swapped.readings(), settings).verdict is not :shortcut | :no_shortcut
 }
+
+test "no bed is judged if the logger was off for long while much of the salt was still inside" (
+  seed: u32,
+  flow: Flow,
+) {
+  var rng = random.new(seed)
+  routes = bed_with(50.0, 0.01 + 0.3 * rng.float(), 0.1 + 0.5 * rng.float(), rng.between(2, 30))
+  whole = Trial { routes, flow }.read_by(Logger { minutes_apart: 5, late: 2 })
+
+  // Even in a storm, much of the salt is still inside at hour 16.
+  off_from = 1.5 + 14.5 * rng.float()
+  log = whole.without(off_from, off_from + 6.5 + 20.0 * rng.float())
+  report = analyze(log.readings(), Settings { bed_volume: 50.0, poured_at: 0.0 })
+  expect report.verdict is not :shortcut | :no_shortcut
+}
