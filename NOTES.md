@@ -10,11 +10,6 @@ SPEC.md gives no numbers, so these are my choices. The caller can change each th
 - **Is too little salt the only reason to give no verdict?** I also give none if over 120% came
   out, if the outlet's salt is ahead of the inlet's, or if no spread of delays explains the outlet
   curve. Each means that a probe or the background is wrong, and a verdict could then be wrong too.
-- **Should a bed pass when its missing salt could be the shortcut?** It does today, since 20% may be
-  missing and 10% is a shortcut. A 50 h bed with an 18% shortcut passes, at 0.4% early, if the logger
-  was off from hour 3 to hour 15. So does a bed where 18% of the outlet's salt came before any had
-  entered. A limit on gaps in the log would stop the first. Counting missing salt as early would
-  stop both, but a healthy bed would then need over 90% recovered.
 - **Where should the spread's tail end?** It runs to the log's end, so noise adds to the mean stay
   (README.md has figures). Cutting it where the outlet sinks into the noise would mend that, but
   would also hide the slow release from a stagnant corner.
@@ -29,6 +24,9 @@ SPEC.md gives no numbers, so these are my choices. The caller can change each th
 - **Is one flow enough?** SPEC.md speaks of "the flow", so both ends are taken to have the same
   one, and the bed to hold a steady volume. That's only roughly so in a bed that drains between
   batches.
+- **Can a log whose outlet shows no salt have a gap?** Nine tenths of nothing is there from the
+  start, which would excuse every step. I name the gap, since it may be where all of the salt went.
+  The verdict is "too little salt" either way.
 
 ## Rules that must always hold
 1. No delay gets a negative share.
@@ -38,6 +36,7 @@ SPEC.md gives no numbers, so these are my choices. The caller can change each th
 5. The spread of delays is the one that best turns my inlet curve into my outlet curve.
 6. The same bed gets the same answer, whatever the background and however the flow changed.
 7. No log, however bad, crashes or hangs my C program.
+8. I get no verdict from a log with a gap, and I'm told where the first one ends.
 
 ## Other rules
 - Shares are of the salt that came out, as the fit has it. So if a log stops with 20% still inside,
@@ -45,13 +44,15 @@ SPEC.md gives no numbers, so these are my choices. The caller can change each th
 - Reported times are at the mean flow over the readings after the pour, hours with no flow included.
 - Each end's background is the median of its readings before the pour. With none, the log is refused.
 - A reading with no flow adds no salt, and is left out of the background, since the probe may be dry.
-- A reading stands for the time halfway to each neighbor, however long the gap. The first one after
+- A reading stands for the time halfway to each neighbor, however far off that is. The first one after
   the pour reaches no further back than forward.
 - A reading that isn't finite, or a negative flow, is refused by column and index. A negative
   concentration is accepted. Bad timestamps are named ahead of any other fault.
 - A log whose inlet shows no salt is refused. One whose outlet shows none gets a report with no verdict.
 - A report with no verdict still has its figures, for finding what went wrong. The sample caller
-  prints only the recovery.
+  prints only the recovery and where any gap ends.
+- A step is a gap whatever the flows at its ends, even if both are 0.
+- Missing salt isn't counted as early.
 - The sample caller takes its first line for headings, unless that starts with two numbers.
 - Delays are resolved to a fiftieth of the nominal stay, and past that stay to about 4% of the delay.
   Neighboring shares are lightly smoothed.

@@ -25,12 +25,12 @@ That's a simulated bed holding 60 m³, with salt poured at hour 0. It prints thi
 #include "reedbed.h"
 
 int main(void) {
-  double hour[]   = {-1, 0, 1, 2, 3, 4, 5, 6, 7};
-  double inlet[]  = { 5, 5, 15, 5, 5, 5, 5, 5, 5};
-  double outlet[] = { 7, 7, 7, 10, 7, 7, 14, 7, 7};
-  double flow[]   = { 2, 2, 2, 2, 2, 2, 2, 2, 2};
-  reedbed_Readings log = {.time = {hour, 9}, .inlet = {inlet, 9}, .outlet = {outlet, 9}, .flow = {flow, 9}};
-  reedbed_Settings settings = {.bed_volume = 8, .poured_at = 0, .thresholds = reedbed_default_thresholds()};
+  double hour[]   = {-1, 0,  1, 2, 3,  4, 5, 6, 7, 8, 9, 10, 11, 12, 13, 14, 15};
+  double inlet[]  = { 5, 5, 15, 5, 5,  5, 5, 5, 5, 5, 5,  5,  5,  5,  5,  5,  5};
+  double outlet[] = { 7, 7,  7, 7, 7, 10, 7, 7, 7, 7, 7,  7,  7, 14,  7,  7,  7};
+  double flow[]   = { 2, 2,  2, 2, 2,  2, 2, 2, 2, 2, 2,  2,  2,  2,  2,  2,  2};
+  reedbed_Readings log = {.time = {hour, 17}, .inlet = {inlet, 17}, .outlet = {outlet, 17}, .flow = {flow, 17}};
+  reedbed_Settings settings = {.bed_volume = 24, .poured_at = 0, .thresholds = reedbed_default_thresholds()};
 
   reedbed_ReportOrProblem result = reedbed_analyze(&log, &settings);
   if (result.kind == reedbed_ReportOrProblem_failed) {
@@ -51,16 +51,19 @@ int main(void) {
 This prints `shortcut: 30% early`. reedbed.h describes every field and every refusal.
 
 - **Start logging before the pour.** Those readings give the background, which is taken to be steady.
-- **Log often enough to trace each peak.** The times needn't be even, but a gap in the log can hide
-  a shortcut, with no warning.
+- **Log often enough to trace each peak.** The times needn't be even, but a log with a gap gets no
+  verdict, and `first_gap` has the index of the reading that ends the first one. A step of up to a
+  tenth of the nominal stay is no gap, so a shortcut whose whole peak falls in one can still be
+  missed. So can salt that passed in a long step, after nine tenths of the salt that was logged.
 - **Pass a flow of exactly 0 whenever a probe may be dry,** or its reading is believed.
 - **Use any units,** as long as the flow is in `bed_volume`'s unit for each unit of time.
   `bed_volume` is the water that the bed should hold, without its gravel.
 
-| Verdict | When, with the default thresholds |
+| Verdict | When, with the default thresholds. The first that applies is given |
 |-|-|
 | `too_little_salt` (no verdict) | Under 80% of the salt came out |
 | `too_much_salt` (no verdict) | Over 120% came out |
+| `gap_in_log` (no verdict) | Two neighboring readings are over a tenth of the nominal stay apart (`max_gap`), counting only time after the pour, and those before them hold under nine tenths of the outlet's salt |
 | `poor_fit` (no verdict) | The outlet's salt is ahead of the inlet's, as with swapped probes. Or the fit misses over half of the outlet curve, its own salt is outside 80 to 120%, or the bed would only pass because the fit has more salt than came out |
 | `shortcut` | Over 10% of the fit's salt was out before half a bed volume had flowed |
 | `no_shortcut` | Otherwise |
@@ -113,9 +116,11 @@ For every call of `reedbed_analyze`:
   stay and the limit for early water follow from it. measured.stet defines these sums. The proofs
   don't bound their rounding.
 - There's no verdict when that recovery is under your threshold, and that's the reason given.
+- A log with a gap gets no verdict, and that's the reason given unless the recovery is out of range.
+  The report names the reading that ends the first gap, and names none if there's no gap.
 - There's a verdict just when the reported recovery, fitted recovery and misfit are all within your
-  thresholds and the reported `outlet_lead` isn't above 0, unless the next rule withholds it. It
-  agrees with the reported early share and your threshold for that.
+  thresholds, the log has no gap and the reported `outlet_lead` isn't above 0, unless the next rule
+  withholds it. It agrees with the reported early share and your threshold for that.
 - A bed only passes if the fit's early salt is within that threshold as a part of the salt that
   really came out, too.
 - The call ends, and doesn't panic. Running out of memory still aborts the program, unless you make

@@ -167,4 +167,5 @@ test "no bed is judged if the logger was off for long while much of the salt was
   log = whole.without(off_from, off_from + 6.5 + 20.0 * rng.float())
   report = analyze(log.readings(), Settings { bed_volume: 50.0, poured_at: 0.0 })
   expect report.verdict is not :shortcut | :no_shortcut
+  expect report.first_gap == log.time.find_where(hour => hour > off_from)
 }

@@ -96,6 +96,23 @@ pub spec fn mean_flow(log: Readings, poured_at: F64) -> F64 {
   volume(log, first, log.time.size) / duration(log.time, first, log.time.size)
 }
 
+// Says whether a reading is too long after the one before it, counting only time after the pour,
+// while the readings before those two hold under nine tenths of the outlet's salt, or it has none.
+pub spec fn ends_gap(
+  log: Readings,
+  poured_at: F64,
+  outlet_background: F64,
+  longest_step: F64,
+  i: Int,
+) -> Bool {
+  first = first_after(log.time, poured_at)
+  if not (0 < i < log.time.size and i >= first) { return false }
+  step = log.time[i] - (if i == first { poured_at } else { log.time[i - 1] })
+  all = salt_after(log, poured_at, log.outlet, outlet_background)
+  step > longest_step
+    and not (all > 0.0 and salt(log, log.outlet, outlet_background, first, i - 1) / all >= 0.9)
+}
+
 // A stretch of the flow after the pour. It starts after a whole number of fiftieths of a bed
 // volume, and lasts for four more, so any tenth of a bed volume has one in it.
 pub data Stretch { bed_volume: F64, start: u16 }

@@ -14,6 +14,7 @@ pub type Setting =
   | min_recovery
   | max_recovery
   | max_misfit
+  | max_gap
 
 // An index counts from 0, as in the caller's arrays.
 pub type Problem =

@@ -36,6 +36,8 @@ pub data Report {
   misfit: F64,
   // Above 0 if the salt left, on the whole, before it entered, as when the probes are swapped.
   outlet_lead: F64,
+  // The index, counting from 0, of the reading that ends the log's first gap, whatever the verdict.
+  first_gap: Size?,
   mean_stay: F64,
   // How long water would stay if it used the whole bed.
   nominal_stay: F64,
@@ -129,6 +131,21 @@ export fn analyze(log: Readings, settings: Settings) -> Report fails Problem {
     (result.verdict is :too_much_salt) == (result.recovery > settings.thresholds.max_recovery)
   }
 
+  // No verdict comes from a log with a gap, and the report says where the first one ends.
+  claim if succeeds and result.verdict is :shortcut | :no_shortcut {
+    every i in 0..log.time.size { not ends_gap(log, settings, result, i) }
+  }
+
+  claim if succeeds and result.first_gap is some(index) { ends_gap(log, settings, result, index) }
+  claim if succeeds {
+    every i in 0..(result.first_gap else log.time.size) { not ends_gap(log, settings, result, i) }
+  }
+
+  // Only the wrong amount of salt is named ahead of a gap.
+  claim if succeeds and result.verdict is not :too_little_salt | :too_much_salt {
+    (result.verdict is :gap_in_log) == (result.first_gap is not none)
+  }
+
   claim if succeeds {
     (result.verdict is :shortcut | :no_shortcut)
       == (is_within(result, settings.thresholds)
@@ -167,7 +184,15 @@ export fn analyze(log: Readings, settings: Settings) -> Report fails Problem {
   bands = spread.bands_of(fit, nominal_stay)
   early_before = settings.thresholds.early_fraction * nominal_stay
   early_share = spread.share_before(bands, early_before)
-  evidence = Evidence { recovery, fitted_recovery, misfit: fit.misfit, outlet_lead, early_share }
+  first_gap = tracer.first_gap(log, settings.poured_at, settings.thresholds.max_gap * nominal_stay)
+  evidence = Evidence {
+    recovery,
+    fitted_recovery,
+    misfit: fit.misfit,
+    outlet_lead,
+    early_share,
+    first_gap,
+  }
 
   Report {
     verdict: settings.thresholds.verdict(evidence),
@@ -177,6 +202,7 @@ export fn analyze(log: Readings, settings: Settings) -> Report fails Problem {
     fitted_recovery,
     misfit: fit.misfit,
     outlet_lead,
+    first_gap,
     mean_stay: spread.mean_stay(bands),
     nominal_stay,
     mean_flow: tracer.mean_flow,
@@ -186,11 +212,17 @@ export fn analyze(log: Readings, settings: Settings) -> Report fails Problem {
   }
 }
 
+spec fn ends_gap(log: Readings, settings: Settings, report: Report, index: Int) -> Bool {
+  longest_step = settings.thresholds.max_gap * report.nominal_stay
+  measured.ends_gap(log, settings.poured_at, report.outlet_background, longest_step, index)
+}
+
 spec fn is_within(report: Report, thresholds: Thresholds) -> Bool {
   thresholds.min_recovery <= report.recovery <= thresholds.max_recovery
     and thresholds.min_recovery <= report.fitted_recovery <= thresholds.max_recovery
     and report.misfit <= thresholds.max_misfit
     and report.outlet_lead <= 0.0
+    and report.first_gap is none
 }
 
 // Both sides are parts of the salt that went in.
@@ -212,6 +244,7 @@ fn Settings.first_bad(self) -> Setting? {
   if not (0.0 < @thresholds.min_recovery <= 1.0) { return :min_recovery }
   if not (@thresholds.max_recovery >= 1.0) { return :max_recovery }
   if not (0.0 < @thresholds.max_misfit < 1.0) { return :max_misfit }
+  if not (@thresholds.max_gap > 0.0) { return :max_gap }
   none
 }
 

@@ -44,7 +44,11 @@ test "samples taken by hand, ever further apart, still show the shortcut" {
     log.flow.push(full.flow[i])
   }
 
-  report = report_of(log)
+  // These get to be 6 hours apart, which is a gap by default.
+  expect report_of(log).verdict == :gap_in_log
+
+  report =
+    analyze(log.readings(), Settings { ..settings, thresholds: Thresholds { max_gap: 0.125 } })
   expect log.time.size < 80 and report.verdict == :shortcut
   expect (report.early_share - true_share_before(routes, 25.0)).abs() < 0.01
 }
@@ -250,6 +254,7 @@ test "a setting that's out of range is named" {
     (Thresholds { max_recovery: bad }, Setting.max_recovery),
     (Thresholds { max_misfit: bad }, Setting.max_misfit),
     (Thresholds { max_misfit: 1.0 }, Setting.max_misfit),
+    (Thresholds { max_gap: bad }, Setting.max_gap),
   )
 
   expect analyze(log, Settings { ..settings, thresholds }) fails :bad_setting(named)
@@ -284,12 +289,14 @@ test "a threshold at the end of its range is accepted" {
       min_recovery: 1.0,
       max_recovery: 1.0,
       max_misfit: 0.999,
+      max_gap: F64.infinity(),
     },
     Thresholds {
       early_fraction: 1e-9,
       max_early_share: 1e-9,
       min_recovery: 1e-9,
       max_misfit: 1e-9,
+      max_gap: 1e-9,
     },
   )
 
@@ -432,6 +439,7 @@ test "a log of absurd numbers gets a sound report or a fitting refusal" (seed: u
 test verdict_text {
   :too_little_salt => "no verdict: too little salt was recovered"
   :too_much_salt   => "no verdict: more salt came out than went in"
+  :gap_in_log      => "no verdict: the log has a gap"
   :poor_fit        => "no verdict: no spread of delays explains the outlet"
   :shortcut        => "the water has found a shortcut"
   :no_shortcut     => "no shortcut was found"

@@ -47,6 +47,14 @@ pub fn Tracer.of(log: Readings, poured_at: F64) -> Tracer fails Problem {
     measured.salt_after(log, poured_at, log.inlet, result.inlet_background) > 0.0
   }
 
+  claim if succeeds {
+    identical(
+      result.total.salt_out,
+      measured.salt_after(log, poured_at, log.outlet, result.outlet_background),
+    )
+  }
+
+  claim if succeeds { measured.first_after(log.time, poured_at) > 0 }
   claim if succeeds { result.mean_flow == measured.mean_flow(log, poured_at) }
   claim if succeeds {
     identical(
@@ -112,6 +120,52 @@ pub fn Tracer.of(log: Readings, poured_at: F64) -> Tracer fails Problem {
 
   if total.salt_in <= 0.0 { fail :no_salt_at_inlet }
   Tracer { inlet_background, outlet_background, parcels, total, mean_flow }
+}
+
+// Returns the index of the reading that ends the log's first gap. The flows don't matter, since
+// batches may have passed unlogged.
+pub fn Tracer.first_gap(self, log: Readings, poured_at: F64, longest_step: F64) -> Size? {
+  proved require log.is_usable(), measured.first_after(log.time, poured_at) > 0
+  proved require identical(
+    @total.salt_out,
+    measured.salt_after(log, poured_at, log.outlet, @outlet_background),
+  )
+
+  claim if result is some(index) {
+    measured.ends_gap(log, poured_at, @outlet_background, longest_step, index)
+  }
+
+  claim every i in 0..(result else log.time.size) {
+    not measured.ends_gap(log, poured_at, @outlet_background, longest_step, i)
+  }
+
+  first = log.time.partition_point(time => time < poured_at)
+  prove first == measured.first_after(log.time, poured_at)
+
+  // The two readings around a gap stand for all of it, so their salt is a guess and isn't counted.
+  var salt_before = 0.0
+  for i in first..log.time.size {
+    invariant identical(
+      salt_before,
+      measured.salt(log, log.outlet, @outlet_background, first, i - 1),
+    )
+    invariant every j in 0..i {
+      not measured.ends_gap(log, poured_at, @outlet_background, longest_step, j)
+    }
+
+    since = if i == first { poured_at } else { log.time[i - 1] }
+    is_in_tail = @total.salt_out > 0.0 and salt_before / @total.salt_out >= 0.9
+    if log.time[i] - since > longest_step and not is_in_tail { return i }
+
+    if i > first {
+      volume = log.flow[i - 1] * span_of(log.time, i - 1, first)
+      if volume != 0.0 {
+        salt_before += volume * (log.outlet[i - 1] - @outlet_background)
+      }
+    }
+  }
+
+  none
 }
 
 // Returns the median, so that a stray spike doesn't move it. A reading with no flow is left out,

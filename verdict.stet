@@ -1,13 +1,14 @@
 // Decides whether there's a shortcut, or whether the test can't tell.
 
 // Only the last two are verdicts on the bed. The others say why there's none.
-pub type Verdict = too_little_salt | too_much_salt | poor_fit | shortcut | no_shortcut
+pub type Verdict = too_little_salt | too_much_salt | gap_in_log | poor_fit | shortcut | no_shortcut
 
 Verdict is Shown {
   fn text(self) -> Text {
     match self {
       :too_little_salt => "no verdict: too little salt was recovered"
       :too_much_salt => "no verdict: more salt came out than went in"
+      :gap_in_log => "no verdict: the log has a gap"
       :poor_fit => "no verdict: no spread of delays explains the outlet"
       :shortcut => "the water has found a shortcut"
       :no_shortcut => "no shortcut was found"
@@ -27,6 +28,9 @@ pub data Thresholds {
   max_recovery: F64 = 1.2,
   // The largest misfit that allows one. Above 0, and below 1.
   max_misfit: F64 = 0.5,
+  // Neighboring readings that are further apart than this part of the nominal stay are a gap, which
+  // allows none. Above 0, and infinity turns it off.
+  max_gap: F64 = 0.1,
 }
 
 export fn default_thresholds() -> Thresholds { Thresholds {} }
@@ -38,12 +42,14 @@ pub data Evidence {
   misfit: F64,
   outlet_lead: F64,
   early_share: F64,
+  first_gap: Size? = none,
 }
 
 pub fn Thresholds.verdict(self, evidence: Evidence) -> Verdict {
   // Each test is written so that a NaN fails it.
   if not (evidence.recovery >= @min_recovery) { return :too_little_salt }
   if not (evidence.recovery <= @max_recovery) { return :too_much_salt }
+  if evidence.first_gap is not none { return :gap_in_log }
   if not (evidence.misfit <= @max_misfit) { return :poor_fit }
 
   // After a slow pour the curves mostly overlap, so the misfit is small even if the outlet is

@@ -2,10 +2,13 @@
 
 import ./reedbed { Report, Settings, analyze }
 import ./simulated { Logged }
+import ./verdict { Thresholds }
 
 const settings = Settings { bed_volume: 50.0, poured_at: 0.0 }
 
-fn report_of(log: Logged) -> Report { analyze(log.readings(), settings) }
+fn report_of(log: Logged, thresholds: Thresholds = Thresholds {}) -> Report {
+  analyze(log.readings(), Settings { ..settings, thresholds })
+}
 
 // A reading every hour. `early` percent of the salt is out by hour 14, and the rest by hour 80.
 fn plain_log(early: F64 = 18.0) -> Logged {
@@ -21,16 +24,88 @@ fn plain_log(early: F64 = 18.0) -> Logged {
   }
 }
 
+// Returns a column of the plain log, with another value from one hour to another, inclusive.
+fn during(column: [F64], from: Int, to: Int, value: F64) -> List<F64> {
+  List.filled_by(column.size, i => if from <= i - 4 <= to { value } else { column[i] })
+}
+
 fn is_about(share: F64, wanted: F64) -> Bool { (share - wanted).abs() < 0.005 }
 
 test "the plain log has a shortcut" {
   report = report_of(plain_log())
-  expect report.verdict == :shortcut
+  expect report.verdict == :shortcut and report.first_gap is none
   expect is_about(report.early_share, 0.18) and is_about(report.recovery, 1.0)
 }
 
 test "a log that's missing the hours of its shortcut gets no verdict" {
   report = report_of(plain_log().without(5.0, 14.0))
-  expect report.verdict is not :shortcut | :no_shortcut
+  expect report.verdict == :gap_in_log and report.first_gap == 9
   expect is_about(report.recovery, 0.82)
+}
+
+test "the caller's limit on gaps counts, and infinity turns it off" {
+  thresholds = Thresholds { max_gap: each(0.25, F64.infinity()) }
+  report = report_of(plain_log().without(5.0, 14.0), thresholds)
+  expect report.verdict == :no_shortcut and report.first_gap is none
+}
+
+test "the wrong amount of salt is named ahead of a gap, which is still reported" {
+  log = plain_log().without(5.0, 14.0)
+  cut_off = report_of(log.without(71.0, 200.0))
+  expect cut_off.verdict == :too_little_salt and cut_off.first_gap == 9
+
+  doubled = report_of(Logged { ..log, outlet: log.outlet.map(value => 2.0 * value) })
+  expect doubled.verdict == :too_much_salt and doubled.first_gap == 9
+}
+
+test "a gap is named ahead of a poor fit" {
+  log = plain_log()
+  strict = Thresholds { max_misfit: 1e-9 }
+  expect report_of(log, strict).verdict == :poor_fit
+  expect report_of(log.without(21.0, 25.0), strict).verdict == :gap_in_log
+}
+
+test "a step of just a tenth of the nominal stay is no gap, and a longer one is at any flow" {
+  log = plain_log()
+  expect report_of(log.without(21.0, 24.0)).verdict == :shortcut
+
+  flow = each(1.0, 0.0)
+  changed = Logged { ..log, flow: during(during(log.flow, 20, 20, flow), 26, 26, flow) }
+  report = report_of(changed.without(21.0, 25.0))
+  expect report.verdict == :gap_in_log and report.first_gap == 25
+}
+
+test "only the first of two gaps is named" {
+  expect report_of(plain_log().without(21.0, 25.0).without(31.0, 38.0)).first_gap == 25
+}
+
+test "a sparse tail is no gap" {
+  report = report_of(plain_log().without(101.0, 150.0))
+  expect report.verdict == :shortcut and report.first_gap is none
+}
+
+test "the tail begins once the readings before a step's two hold nine tenths of the salt" {
+  // This log has 90 of its 100 out by hour 75. The salt from the step's first reading on is moved
+  // to hour 90.
+  log = plain_log(20.0)
+  (last, wanted) = each((76, none), (75, some(80)))
+  outlet = during(during(log.outlet, last, 80, 7.0), 90, 90, 7.0 + F64(81 - last) * 2.0)
+  report = report_of(Logged { ..log, outlet }.without(F64(last + 1), F64(last + 6)))
+  expect report.recovery == 1.0 and report.first_gap == wanted
+}
+
+test "only time after the pour counts toward a gap" {
+  log = plain_log()
+  (poured_at, wanted) = each((-5.0, none), (-5.5, some(4)))
+  waited = Logged {
+    ..log,
+    time: log.time.map(hour => if hour < 0.0 { 100.0 * hour } else { hour }),
+  }
+
+  expect analyze(waited.readings(), Settings { ..settings, poured_at }).first_gap == wanted
+}
+
+test "a gap that hides all of the outlet's salt is named too" {
+  report = report_of(plain_log().without(5.0, 80.0))
+  expect report.verdict == :too_little_salt and report.first_gap == 9
 }

@@ -13,9 +13,23 @@ dist/tests
 compile report
 dist/report 60 0 < examples/shortcut.csv | diff examples/shortcut.txt -
 
+# README.md's example in C prints what it says there.
+sed -n '/^```c$/,/^```$/p' README.md | grep -v '^```' > dist/readme.c
+cc -Wall -Wextra -Werror -iquote dist/c dist/readme.c dist/c/libreedbed.a -lm -o dist/readme
+grep -qF "This prints \`$(dist/readme)\`" README.md
+
 # A log that stops early gets no verdict, and no figures that could be taken for one.
 head -60 examples/shortcut.csv | dist/report 60 0 > dist/output
 printf 'no verdict: too little salt was recovered\nsalt recovered: 26%%\n' | diff - dist/output
+
+# Nor does one with a gap, whose end is named whatever the reason for giving no verdict.
+sed 46,52d examples/shortcut.csv > dist/gap.csv
+dist/report 60 0 < dist/gap.csv > dist/output
+printf 'no verdict: the log has a gap\nsalt recovered: 101%%\nthe first gap ends at index 44\n' |
+  diff - dist/output
+head -53 dist/gap.csv | dist/report 60 0 > dist/output
+printf 'no verdict: too little salt was recovered\nsalt recovered: 26%%\nthe first gap ends at index 44\n' |
+  diff - dist/output
 
 # Expects the log on standard input to be refused with a message.
 refused() {

@@ -88,6 +88,7 @@ static void print_bar(double share) {
 static void print_report(const reedbed_Report *report) {
   print_and_drop(stdout, reedbed_verdict_text(report->verdict));
   printf("salt recovered: %.0f%%\n", 100 * report->recovery);
+  if (report->first_gap.is_some) printf("the first gap ends at index %lld\n", (long long)report->first_gap.value);
   if (report->verdict != reedbed_Verdict_shortcut && report->verdict != reedbed_Verdict_no_shortcut) return;
 
   printf("out within %.1f h: %.0f%%\n", report->early_before, 100 * report->early_share);
