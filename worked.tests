@@ -109,3 +109,9 @@ test "a gap that hides all of the outlet's salt is named too" {
   report = report_of(plain_log().without(5.0, 80.0))
   expect report.verdict == :too_little_salt and report.first_gap == 9
 }
+
+test "a bed with 9% early isn't told that it has a shortcut because its log stopped early" {
+  report = report_of(plain_log(9.0).without(75.0, 200.0))
+  expect report.verdict is not :shortcut | :no_shortcut
+  expect is_about(report.early_share, 0.106)
+}
