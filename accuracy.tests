@@ -169,3 +169,23 @@ test "no bed is judged if the logger was off for long while much of the salt was
   expect report.verdict is not :shortcut | :no_shortcut
   expect report.first_gap == log.time.find_where(hour => hour > off_from)
 }
+
+test "no bed near the threshold gets the wrong verdict, wherever its log stops" (
+  seed: u32,
+  flow: Flow,
+) {
+  var rng = random.new(seed)
+  routes = bed_with(50.0, 0.07 + 0.05 * rng.float(), 0.1 + 0.2 * rng.float(), rng.between(6, 30))
+  log = Trial { routes, flow, hours: 100.0 }.run()
+  wrong: Verdict = if true_share_before(routes, 25.0) > 0.1 { :no_shortcut } else { :shortcut }
+
+  // The log stops once 60 to 80 have flowed, with up to a quarter of the salt still inside.
+  var to_flow = 60.0 + 20.0 * rng.float(), end = log.time.partition_point(hour => hour < 0.0)
+  while to_flow > 0.0 {
+    to_flow -= log.flow[end] * 0.25
+    end += 1
+  }
+
+  stopped = log.without(log.time[end], 100.0)
+  expect analyze(stopped.readings(), Settings { bed_volume: 50.0, poured_at: 0.0 }).verdict != wrong
+}
