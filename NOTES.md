@@ -16,17 +16,15 @@ SPEC.md gives no numbers, so these are my choices. The caller can change each th
 - **Is a trickle a flow?** Any flow above 0 counts as a wet probe. If the probes are dry between
   batches and the meter shows 0.1% of the mean flow, the background is taken from the dry readings,
   and a healthy bed gets a shortcut of 53%. The median could be weighed by the flow instead.
-- **Should a close call get a verdict?** It does today. If the readings are far apart and a shortcut
-  comes out near the limit for early water, the early share can be off by enough to give the wrong
-  one (README.md has figures). A 12 h bed with 12.5% early passed that way, and a 50 h bed with 8.7%
-  failed because its log stopped with 15% still inside. Withholding the verdict would take a rule
-  for how close is too close.
 - **Is one flow enough?** SPEC.md speaks of "the flow", so both ends are taken to have the same
   one, and the bed to hold a steady volume. That's only roughly so in a bed that drains between
   batches.
 - **Can a log whose outlet shows no salt have a gap?** Nine tenths of nothing is there from the
   start, which would excuse every step. I name the gap, since it may be where all of the salt went.
   The verdict is "too little salt" either way.
+- **Should the margin also apply to the early share of the measured salt?** A fit with more salt than
+  came out waters the share down. I still hold the measured share to the 10% threshold itself, so a
+  bed that's reported at 7% passes even if that's 8% of the measured salt.
 
 ## Rules that must always hold
 1. No delay gets a negative share.
@@ -37,6 +35,7 @@ SPEC.md gives no numbers, so these are my choices. The caller can change each th
 6. The same bed gets the same answer, whatever the background and however the flow changed.
 7. No log, however bad, crashes or hangs my C program.
 8. I get no verdict from a log with a gap, and I'm told where the first one ends.
+9. I get no verdict on an early share that's inside my margin.
 
 ## Other rules
 - Shares are of the salt that came out, as the fit has it. So if a log stops with 20% still inside,
@@ -50,7 +49,7 @@ SPEC.md gives no numbers, so these are my choices. The caller can change each th
   concentration is accepted. Bad timestamps are named ahead of any other fault.
 - A log whose inlet shows no salt is refused. One whose outlet shows none gets a report with no verdict.
 - A report with no verdict still has its figures, for finding what went wrong. The sample caller
-  prints only the recovery and where any gap ends.
+  prints only the recovery and where any gap ends, except that a close call gets its figures and chart.
 - A step is a gap whatever the flows at its ends, even if both are 0.
 - Missing salt isn't counted as early.
 - The sample caller takes its first line for headings, unless that starts with two numbers.

@@ -64,9 +64,12 @@ This prints `shortcut: 30% early`. reedbed.h describes every field and every ref
 | `too_little_salt` (no verdict) | Under 80% of the salt came out |
 | `too_much_salt` (no verdict) | Over 120% came out |
 | `gap_in_log` (no verdict) | Two neighboring readings are over a tenth of the nominal stay apart (`max_gap`), counting only time after the pour, and those before them hold under nine tenths of the outlet's salt |
-| `poor_fit` (no verdict) | The outlet's salt is ahead of the inlet's, as with swapped probes. Or the fit misses over half of the outlet curve, its own salt is outside 80 to 120%, or the bed would only pass because the fit has more salt than came out |
-| `shortcut` | Over 10% of the fit's salt was out before half a bed volume had flowed |
-| `no_shortcut` | Otherwise |
+| `poor_fit` (no verdict) | The outlet's salt is ahead of the inlet's, as with swapped probes. Or the fit misses over half of the outlet curve, its own salt is outside 80 to 120%, or the early share is only 10% or less because the fit has more salt than came out |
+| `too_close` (no verdict) | The early share is over 7.5% and at most 12.5%, which is within a quarter (`margin`) of the 10% threshold. The report's figures are sound |
+| `shortcut` | It's over 12.5% |
+| `no_shortcut` | It's 7.5% or less |
+
+The early share is the part of the fit's salt that was out before half a bed volume had flowed.
 
 The sample takes a few milliseconds. Five million readings over 1,000 bed volumes, the most flow
 that's accepted, take about 4 seconds and 200 MB.
@@ -86,8 +89,9 @@ and steady, daily, storm and batch flows.
 | 50 h | 0.2 | 1.2 | 3 |
 | 200 h | 0.3 | 0.3 | 1 |
 
-**A verdict can be wrong when the early share is that close to your threshold,** and the report
-doesn't warn of it. Aim for at least 200 readings in each nominal stay, and ten during the pour.
+**The margin only covers an error of 2.5 points,** by default. That's what a log that stops with 20%
+still inside adds to a share of 10%. A larger error, as in a small bed or a noisy log, can still give
+the wrong verdict, so widen the margin there. Aim for at least 200 readings in each nominal stay, and ten during the pour.
 
 If each reading is the mean over its 15 minutes, a 50 h bed with no shortcut near the limit is
 within 0.1 points. With daily swings in the flow and noise of 3% of the peak, it's within 4.
@@ -118,11 +122,12 @@ For every call of `reedbed_analyze`:
 - There's no verdict when that recovery is under your threshold, and that's the reason given.
 - A log with a gap gets no verdict, and that's the reason given unless the recovery is out of range.
   The report names the reading that ends the first gap, and names none if there's no gap.
-- There's a verdict just when the reported recovery, fitted recovery and misfit are all within your
-  thresholds, the log has no gap and the reported `outlet_lead` isn't above 0, unless the next rule
-  withholds it. It agrees with the reported early share and your threshold for that.
-- A bed only passes if the fit's early salt is within that threshold as a part of the salt that
-  really came out, too.
+- There's a verdict or a close call just when the reported recovery, fitted recovery and misfit are
+  all within your thresholds, the log has no gap and the reported `outlet_lead` isn't above 0, with one
+  exception. An early share that's within its threshold gets neither, if the fit's early salt is over
+  that threshold as a part of the salt that really came out.
+- Of those, it's a close call just when the reported early share is inside your margin. A verdict
+  agrees with that share and your threshold for it.
 - The call ends, and doesn't panic. Running out of memory still aborts the program, unless you make
   the call inside `reedbed_TRY`.
 

@@ -4,11 +4,14 @@
 import random
 import ./reedbed { Report, Settings, analyze }
 import ./simulated { Trial, Flow, Logged, Logger, Route, bed_with, true_share_before }
-import ./verdict { Verdict }
+import ./verdict { Thresholds, Verdict }
+
+// A margin would hide errors near the threshold, which most of these tests are there to find.
+const no_margin = Thresholds { margin: 0.0 }
 
 fn report_of(trial: Trial, logger: Logger, bed_volume: F64) -> Report {
   log = Trial { ..trial, hours: 5.0 * bed_volume + trial.pour_hours }.read_by(logger)
-  analyze(log.readings(), Settings { bed_volume, poured_at: 0.0 })
+  analyze(log.readings(), Settings { bed_volume, poured_at: 0.0, thresholds: no_margin })
 }
 
 const peak_flow = 4.0
@@ -37,7 +40,7 @@ test "the early share's error, by the bed's size and where its shortcut comes ou
   expect (report.mean_stay * report.mean_flow - volume).abs() < 1.01 * peak_flow * 0.25 / 2.0
 }
 
-test "a bed that's a point and a half from the threshold gets the right verdict" {
+test "a bed that's a point and a half from the threshold gets the right verdict with no margin" {
   // About half of this shortcut's water is early.
   (part, truth, wanted) =
     each((0.152, 0.085, Verdict.no_shortcut), (0.213, 0.115, Verdict.shortcut))
@@ -127,7 +130,7 @@ test "no bed with 11% of its water well before the limit is passed" (seed: u32) 
     log.outlet[i] + swing * (log.time[i] / 24.0 * 6.283 + phase).sin()
   })
 
-  settings = Settings { bed_volume: 50.0, poured_at: 0.0 }
+  settings = Settings { bed_volume: 50.0, poured_at: 0.0, thresholds: no_margin }
   expect analyze(Logged { ..log, outlet }.readings(), settings).verdict != :no_shortcut
 }
 
@@ -136,7 +139,7 @@ test "any bed gets a verdict with its probes the right way round, and none with 
   flow: Flow,
 ) {
   var rng = random.new(seed)
-  settings = Settings { bed_volume: 12.0, poured_at: 0.0 }
+  settings = Settings { bed_volume: 12.0, poured_at: 0.0, thresholds: no_margin }
 
   // As little as a third of the bed is in use, and the pour lasts for up to 20 bed volumes.
   in_use = 4.0 + 8.0 * rng.float()

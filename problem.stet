@@ -15,6 +15,7 @@ pub type Setting =
   | max_recovery
   | max_misfit
   | max_gap
+  | margin
 
 // An index counts from 0, as in the caller's arrays.
 pub type Problem =

@@ -21,8 +21,8 @@ pub data Settings {
 }
 
 // Times are in the log's unit, and are what they'd be if the flow stayed at `mean_flow`. Shares are
-// of the salt that came out, as the fit has it. Unless there's a verdict, the figures only help to
-// find what went wrong.
+// of the salt that came out, as the fit has it. Unless there's a verdict or it's too close to call,
+// the figures only help to find what went wrong.
 pub data Report {
   verdict: Verdict,
   // The share that's out by the time `early_before`.
@@ -88,7 +88,7 @@ export fn analyze(log: Readings, settings: Settings) -> Report fails Problem {
           and measured.leaves_before_entering(
             log, settings.poured_at, result.inlet_background, result.outlet_background, stretch,
           ) {
-        result.verdict is not :shortcut | :no_shortcut
+        result.verdict is not :too_close | :shortcut | :no_shortcut
           and every band in result.bands { band.share == 0.0 }
       }
     }
@@ -146,14 +146,20 @@ export fn analyze(log: Readings, settings: Settings) -> Report fails Problem {
     (result.verdict is :gap_in_log) == (result.first_gap is not none)
   }
 
+  // Every other reason comes before a close call.
   claim if succeeds {
-    (result.verdict is :shortcut | :no_shortcut)
+    (result.verdict is :too_close | :shortcut | :no_shortcut)
       == (is_within(result, settings.thresholds)
         and not is_watered_down(result, settings.thresholds))
   }
 
+  // An early share that's inside the margin gets no verdict, and no other is too close to call.
+  claim if succeeds and result.verdict is :too_close | :shortcut | :no_shortcut {
+    (result.verdict is :too_close) == is_in_margin(result.early_share, settings.thresholds)
+  }
+
   // Whatever the thresholds, a bed is never judged by a test in which no salt came out.
-  claim if succeeds and result.verdict is :shortcut | :no_shortcut {
+  claim if succeeds and result.verdict is :too_close | :shortcut | :no_shortcut {
     result.recovery > 0.0 and result.fitted_recovery > 0.0
   }
 
@@ -225,6 +231,11 @@ spec fn is_within(report: Report, thresholds: Thresholds) -> Bool {
     and report.first_gap is none
 }
 
+spec fn is_in_margin(early_share: F64, thresholds: Thresholds) -> Bool {
+  early_share > thresholds.max_early_share * (1.0 - thresholds.margin)
+    and early_share <= thresholds.max_early_share * (1.0 + thresholds.margin)
+}
+
 // Both sides are parts of the salt that went in.
 spec fn has_little_early_salt(report: Report, thresholds: Thresholds) -> Bool {
   report.early_share * report.fitted_recovery <= thresholds.max_early_share * report.recovery
@@ -245,6 +256,7 @@ fn Settings.first_bad(self) -> Setting? {
   if not (@thresholds.max_recovery >= 1.0) { return :max_recovery }
   if not (0.0 < @thresholds.max_misfit < 1.0) { return :max_misfit }
   if not (@thresholds.max_gap > 0.0) { return :max_gap }
+  if not (0.0 <= @thresholds.margin < 1.0) { return :margin }
   none
 }
 

@@ -132,7 +132,7 @@ test "swapped probes get no verdict in a noisy log either" {
   routes = each(healthy, with_shortcut(0.25))
   log = Trial { routes, flow: :daily, noise: 1.0, seed: each(0..10) }.run()
   report = report_of(Logged { ..log, inlet: log.outlet, outlet: log.inlet })
-  expect report.verdict is not :shortcut | :no_shortcut and report.misfit > 0.99
+  expect report.verdict is not :too_close | :shortcut | :no_shortcut and report.misfit > 0.99
 }
 
 test "swapped probes get no verdict when the salt is dripped in for three days" {
@@ -184,12 +184,12 @@ test "salt that has all left before any enters gets no share and no verdict" {
 test "noise alone gets no verdict" {
   log = Trial { routes: healthy, pour_hours: 0.0, noise: 1.0, seed: each(0..40) }.run()
   report = report_of(log) catch :no_salt_at_inlet { return }
-  expect report.verdict is not :shortcut | :no_shortcut
+  expect report.verdict is not :too_close | :shortcut | :no_shortcut
 }
 
 test "the caller's thresholds are the ones that count" {
   log = Trial { routes: healthy }.run()
-  thresholds = Thresholds { early_fraction: 0.8, max_early_share: 0.2 }
+  thresholds = Thresholds { early_fraction: 0.8, max_early_share: 0.2, margin: 0.0 }
   report = analyze(log.readings(), Settings { ..settings, thresholds })
   expect report.verdict == :shortcut
   expect (report.early_share - true_share_before(healthy, 40.0)).abs() < 0.001
@@ -255,6 +255,9 @@ test "a setting that's out of range is named" {
     (Thresholds { max_misfit: bad }, Setting.max_misfit),
     (Thresholds { max_misfit: 1.0 }, Setting.max_misfit),
     (Thresholds { max_gap: bad }, Setting.max_gap),
+    (Thresholds { margin: -0.1 }, Setting.margin),
+    (Thresholds { margin: 1.0 }, Setting.margin),
+    (Thresholds { margin: F64.nan() }, Setting.margin),
   )
 
   expect analyze(log, Settings { ..settings, thresholds }) fails :bad_setting(named)
@@ -290,6 +293,7 @@ test "a threshold at the end of its range is accepted" {
       max_recovery: 1.0,
       max_misfit: 0.999,
       max_gap: F64.infinity(),
+      margin: 0.999,
     },
     Thresholds {
       early_fraction: 1e-9,
@@ -297,6 +301,7 @@ test "a threshold at the end of its range is accepted" {
       min_recovery: 1e-9,
       max_misfit: 1e-9,
       max_gap: 1e-9,
+      margin: 0.0,
     },
   )
 
@@ -354,6 +359,12 @@ test "a flow in liters with a bed in cubic meters is refused" {
   expect report_of(Logged { ..log, flow: log.flow.map(flow => flow * 1000.0) }) fails :log_too_long
 }
 
+// A bed passes most easily with no margin.
+fn can_pass(log: Logged) -> Bool {
+  thresholds = Thresholds { margin: 0.0 }
+  analyze(log.readings(), Settings { ..settings, thresholds }).verdict == :no_shortcut
+}
+
 test "a swinging background in a long log doesn't hide a shortcut" {
   log = Trial { routes: with_shortcut(0.12), hours: 1200.0 }.run()
   swing = each(0.5, 1.0, 1.5, 2.0, 3.0)
@@ -361,7 +372,7 @@ test "a swinging background in a long log doesn't hide a shortcut" {
     log.outlet[i] + swing * (log.time[i] / 24.0 * 6.283).sin()
   })
 
-  expect report_of(Logged { ..log, outlet }).verdict != :no_shortcut
+  expect not can_pass(Logged { ..log, outlet })
 }
 
 test "a bypass of 11% isn't passed when the rest of the water comes out all at once" {
@@ -371,8 +382,7 @@ test "a bypass of 11% isn't passed when the rest of the water comes out all at o
   outlet[10] = 0.11
   outlet[290] = 0.89
 
-  report = report_of(Logged { time, inlet, outlet, flow: List.filled(500, 1.0) })
-  expect report.verdict != :no_shortcut
+  expect not can_pass(Logged { time, inlet, outlet, flow: List.filled(500, 1.0) })
 }
 
 test "a shortcut of 11.5% isn't passed when the outlet's background swings each day" {
@@ -383,7 +393,7 @@ test "a shortcut of 11.5% isn't passed when the outlet's background swings each 
   outlet =
     List.filled_by(log.time.size, i => { log.outlet[i] - 2.0 * (log.time[i] / 24.0 * 6.283).sin() })
 
-  expect report_of(Logged { ..log, outlet }).verdict != :no_shortcut
+  expect not can_pass(Logged { ..log, outlet })
 }
 
 // Expects what has to hold of any report, whatever the log.
@@ -398,7 +408,9 @@ fn expect_sound(report: Report) {
   expect total == 0.0 or (total - 1.0).abs() < 1e-9
   expect 0.0 <= report.early_share <= 1.0 and 0.0 <= report.misfit <= 1.0 + 1e-9
   expect report.mean_stay.is_finite() and report.recovery.is_finite()
-  if report.verdict is :shortcut | :no_shortcut { expect report.recovery >= 0.8 and total > 0.0 }
+  if report.verdict is :too_close | :shortcut | :no_shortcut {
+    expect report.recovery >= 0.8 and total > 0.0
+  }
 }
 
 const odd_sizes = [0.0, 1.0, 1e-308, 1e-160, 1e-20, 1e20, 1e160, 1e308]
@@ -441,6 +453,7 @@ test verdict_text {
   :too_much_salt   => "no verdict: more salt came out than went in"
   :gap_in_log      => "no verdict: the log has a gap"
   :poor_fit        => "no verdict: no spread of delays explains the outlet"
+  :too_close       => "no verdict: too close to call"
   :shortcut        => "the water has found a shortcut"
   :no_shortcut     => "no shortcut was found"
 }
@@ -449,6 +462,8 @@ test problem_text {
   :time_not_increasing(7)   => "the timestamps fail to increase at index 7"
   :wrong_size(:flow)        => "the flow readings don't match the timestamps in number"
   :bad_setting(:max_misfit) => "max_misfit is out of range"
+  :bad_setting(:max_gap)    => "max_gap is out of range"
+  :bad_setting(:margin)     => "margin is out of range"
   :no_background            => "no flowing water was logged before the pour, so the background is unknown"
   :no_flow                  => "no water flowed after the pour"
   :no_salt_at_inlet         => "the inlet shows no salt above its background"

@@ -1,7 +1,16 @@
 // Decides whether there's a shortcut, or whether the test can't tell.
 
+part proofs/verdict
+
 // Only the last two are verdicts on the bed. The others say why there's none.
-pub type Verdict = too_little_salt | too_much_salt | gap_in_log | poor_fit | shortcut | no_shortcut
+pub type Verdict =
+  | too_little_salt
+  | too_much_salt
+  | gap_in_log
+  | poor_fit
+  | too_close
+  | shortcut
+  | no_shortcut
 
 Verdict is Shown {
   fn text(self) -> Text {
@@ -10,6 +19,7 @@ Verdict is Shown {
       :too_much_salt => "no verdict: more salt came out than went in"
       :gap_in_log => "no verdict: the log has a gap"
       :poor_fit => "no verdict: no spread of delays explains the outlet"
+      :too_close => "no verdict: too close to call"
       :shortcut => "the water has found a shortcut"
       :no_shortcut => "no shortcut was found"
     }
@@ -20,7 +30,8 @@ Verdict is Shown {
 pub data Thresholds {
   // Water is early if it's out within this part of the nominal stay. Above 0, and at most 1.
   early_fraction: F64 = 0.5,
-  // A larger early share than this is a shortcut. Above 0, and below 1.
+  // A larger early share than this is a shortcut, unless it's within the margin. Above 0, and
+  // below 1.
   max_early_share: F64 = 0.1,
   // The least salt out, as a part of the salt in, that allows a verdict. Above 0, and at most 1.
   min_recovery: F64 = 0.8,
@@ -31,6 +42,9 @@ pub data Thresholds {
   // Neighboring readings that are further apart than this part of the nominal stay are a gap, which
   // allows none. Above 0, and infinity turns it off.
   max_gap: F64 = 0.1,
+  // An early share that's within this part of `max_early_share`, on either side of it, is too close
+  // to call. At least 0, and below 1.
+  margin: F64 = 0.25,
 }
 
 export fn default_thresholds() -> Thresholds { Thresholds {} }
@@ -46,6 +60,15 @@ pub data Evidence {
 }
 
 pub fn Thresholds.verdict(self, evidence: Evidence) -> Verdict {
+  claim if 0.0 < @max_early_share < 1.0
+      and 0.0 <= @margin < 1.0
+      and result is :shortcut | :no_shortcut {
+    (result is :no_shortcut) == (evidence.early_share <= @max_early_share)
+  }
+
+  proof products_rise(1.0 - @margin, 1.0, @max_early_share)
+  proof products_rise(1.0, 1.0 + @margin, @max_early_share)
+
   // Each test is written so that a NaN fails it.
   if not (evidence.recovery >= @min_recovery) { return :too_little_salt }
   if not (evidence.recovery <= @max_recovery) { return :too_much_salt }
@@ -60,9 +83,12 @@ pub fn Thresholds.verdict(self, evidence: Evidence) -> Verdict {
   // would water down the early share.
   if not (@min_recovery <= evidence.fitted_recovery <= @max_recovery) { return :poor_fit }
 
-  if not (evidence.early_share <= @max_early_share) { return :shortcut }
-
-  // Even a little of it could tip the verdict, so a bed has to pass by the measured salt too.
+  // Even a little of it could tip the verdict, so a share that's within the threshold has to be so
+  // by the measured salt too.
   early_salt = evidence.early_share * evidence.fitted_recovery
-  if early_salt <= @max_early_share * evidence.recovery { :no_shortcut } else { :poor_fit }
+  is_little = early_salt <= @max_early_share * evidence.recovery
+  if evidence.early_share <= @max_early_share and not is_little { return :poor_fit }
+
+  if evidence.early_share <= @max_early_share * (1.0 - @margin) { return :no_shortcut }
+  if evidence.early_share <= @max_early_share * (1.0 + @margin) { :too_close } else { :shortcut }
 }

@@ -2,7 +2,7 @@
 
 import ./reedbed { Report, Settings, analyze }
 import ./simulated { Logged }
-import ./verdict { Thresholds }
+import ./verdict { Thresholds, Verdict }
 
 const settings = Settings { bed_volume: 50.0, poured_at: 0.0 }
 
@@ -112,6 +112,28 @@ test "a gap that hides all of the outlet's salt is named too" {
 
 test "a bed with 9% early isn't told that it has a shortcut because its log stopped early" {
   report = report_of(plain_log(9.0).without(75.0, 200.0))
-  expect report.verdict is not :shortcut | :no_shortcut
+  expect report.verdict == :too_close
   expect is_about(report.early_share, 0.106)
+}
+
+test "an early share that's inside the caller's margin is too close to call" {
+  (early, thresholds, wanted) = each(
+    (7.0, Thresholds {}, Verdict.no_shortcut),
+    (9.0, Thresholds {}, Verdict.too_close),
+    (12.0, Thresholds {}, Verdict.too_close),
+    (13.0, Thresholds {}, Verdict.shortcut),
+    (9.0, Thresholds { margin: 0.0 }, Verdict.no_shortcut),
+    (12.0, Thresholds { margin: 0.0 }, Verdict.shortcut),
+    (9.0, Thresholds { max_early_share: 0.2, margin: 0.5 }, Verdict.no_shortcut),
+    (11.0, Thresholds { max_early_share: 0.2, margin: 0.5 }, Verdict.too_close),
+    (29.0, Thresholds { max_early_share: 0.2, margin: 0.5 }, Verdict.too_close),
+    (31.0, Thresholds { max_early_share: 0.2, margin: 0.5 }, Verdict.shortcut),
+  )
+
+  report = report_of(plain_log(early), thresholds)
+  expect report.verdict == wanted and is_about(report.early_share, early / 100.0)
+}
+
+test "a gap is named ahead of a close call" {
+  expect report_of(plain_log(9.0).without(21.0, 25.0)).verdict == :gap_in_log
 }

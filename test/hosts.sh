@@ -31,6 +31,18 @@ head -53 dist/gap.csv | dist/report 60 0 > dist/output
 printf 'no verdict: too little salt was recovered\nsalt recovered: 26%%\nthe first gap ends at index 44\n' |
   diff - dist/output
 
+# A close call's figures are sound, so they're printed, with the chart's 17 rows. In a bed of this
+# size, only half of the shortcut's water is early.
+dist/report 19 0 < examples/shortcut.csv > dist/output
+head -4 dist/output > dist/figures
+diff - dist/figures <<END
+no verdict: too close to call
+salt recovered: 101%
+out within 7.4 h: 12%
+mean stay: 47.5 h, against a nominal 14.8 h
+END
+test "$(grep -c -e ' to .* h ' -e ' later ' dist/output)" = 17
+
 # Expects the log on standard input to be refused with a message.
 refused() {
   status=0

@@ -85,11 +85,16 @@ static void print_bar(double share) {
   putchar('\n');
 }
 
+static bool has_sound_figures(reedbed_Verdict verdict) {
+  return verdict == reedbed_Verdict_shortcut || verdict == reedbed_Verdict_no_shortcut ||
+         verdict == reedbed_Verdict_too_close;
+}
+
 static void print_report(const reedbed_Report *report) {
   print_and_drop(stdout, reedbed_verdict_text(report->verdict));
   printf("salt recovered: %.0f%%\n", 100 * report->recovery);
   if (report->first_gap.is_some) printf("the first gap ends at index %lld\n", (long long)report->first_gap.value);
-  if (report->verdict != reedbed_Verdict_shortcut && report->verdict != reedbed_Verdict_no_shortcut) return;
+  if (!has_sound_figures(report->verdict)) return;
 
   printf("out within %.1f h: %.0f%%\n", report->early_before, 100 * report->early_share);
   printf("mean stay: %.1f h, against a nominal %.1f h\n\n", report->mean_stay, report->nominal_stay);
