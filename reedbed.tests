@@ -471,3 +471,18 @@ test problem_text {
   :out_of_range             => "the numbers are too large or too small to work with"
   :unsettled                => "the search for the best fit didn't settle"
 }
+
+test "a healthy bed passes though its probes are dry, and its meter trickles, between batches" {
+  log = Trial { routes: healthy, flow: :batches }.run()
+
+  // Both ends have the same background, so the salt adds up even if that's taken to be 0.
+  var dry = Logged { ..log, outlet: log.outlet.map(value => value - 15.0) }
+  for i, flow in log.flow {
+    if flow > 0.0 { continue }
+    dry.inlet[i] = 0.0
+    dry.outlet[i] = 0.0
+    dry.flow[i] = 0.001
+  }
+
+  expect report_of(dry).verdict == :no_shortcut
+}

@@ -137,3 +137,20 @@ test "an early share that's inside the caller's margin is too close to call" {
 test "a gap is named ahead of a close call" {
   expect report_of(plain_log(9.0).without(21.0, 25.0)).verdict == :gap_in_log
 }
+
+// Returns the plain log with dry probes at hours -4 to -2, while the meter shows a flow.
+fn dry_at(flow: F64) -> Logged {
+  log = plain_log()
+  Logged {
+    ..log,
+    inlet: during(log.inlet, -4, -2, 0.0),
+    outlet: during(log.outlet, -4, -2, 0.0),
+    flow: during(log.flow, -4, -2, flow),
+  }
+}
+
+test "dry probes aren't the background when the meter shows a trickle" {
+  report = report_of(dry_at(0.04))
+  expect report.inlet_background == 5.0 and report.outlet_background == 7.0
+  expect report == report_of(plain_log())
+}
