@@ -10,13 +10,14 @@ pub spec fn first_after(time: [F64], poured_at: F64) -> Int {
   time.find_where(moment => not (moment < poured_at)) else time.size
 }
 
-// One probe's readings before an index, without those at which no water flowed.
-pub spec fn wet_readings(probe: [F64], flow: [F64], end: Int) -> [F64] {
+// One probe's readings before an index, without those at which the flow was 0 or a trickle, which
+// is under a twentieth of the mean.
+pub spec fn wet_readings(probe: [F64], flow: [F64], mean: F64, end: Int) -> [F64] {
   decreases end
 
   if not (0 < end <= min(probe.size, flow.size)) { return [] }
-  before = wet_readings(probe, flow, end - 1)
-  if flow[end - 1] > 0.0 { before + [probe[end - 1]] } else { before }
+  before = wet_readings(probe, flow, mean, end - 1)
+  if flow[end - 1] > 0.0 and flow[end - 1] >= mean / 20.0 { before + [probe[end - 1]] } else { before }
 }
 
 // Says whether a number is halfway between the two middle values, which may be the same one.
@@ -30,7 +31,8 @@ pub spec fn is_median(median: F64, values: [F64]) -> Bool {
 }
 
 pub spec fn is_background(level: F64, log: Readings, probe: [F64], poured_at: F64) -> Bool {
-  is_median(level, wet_readings(probe, log.flow, first_after(log.time, poured_at)))
+  first = first_after(log.time, poured_at)
+  is_median(level, wet_readings(probe, log.flow, mean_flow(log, poured_at), first))
 }
 
 // How long a reading stands for: halfway to each neighbor, though the first after the pour reaches

@@ -102,7 +102,8 @@ export fn analyze(log: Readings, settings: Settings) -> Report fails Problem {
     measured.salt_after(log, settings.poured_at, log.inlet, result.inlet_background) > 0.0
   }
 
-  // Each end's background is the median of its own readings before the pour, while water flowed.
+  // Each end's background is the median of its own readings before the pour, while more than a
+  // trickle flowed.
   claim if succeeds {
     measured.is_background(result.inlet_background, log, log.inlet, settings.poured_at)
       and measured.is_background(result.outlet_background, log, log.outlet, settings.poured_at)

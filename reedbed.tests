@@ -486,3 +486,21 @@ test "a healthy bed passes though its probes are dry, and its meter trickles, be
 
   expect report_of(dry).verdict == :no_shortcut
 }
+
+test "what a probe shows during a trickle before the pour changes nothing" (seed: u32, flow: Flow) {
+  var rng = random.new(seed)
+  log = Trial { routes: healthy, flow, hours: 100.0, noise: 0.1, seed }.run()
+  trickle = report_of(log).mean_flow / 20.0
+
+  // The first reading is left wet, and the other 95 before the pour may each be dry.
+  var stopped = copy log, trickling = copy log
+  for i in 1..96 {
+    if rng.chance(0.3) { continue }
+    stopped.flow[i] = 0.0
+    trickling.flow[i] = 0.999 * trickle * rng.float()
+    trickling.inlet[i] = 100.0 * rng.normal()
+    trickling.outlet[i] = 100.0 * rng.normal()
+  }
+
+  expect report_of(trickling) == report_of(stopped)
+}

@@ -175,12 +175,12 @@ fn background(values: [F64], flow: [F64]) -> F64 fails Problem {
 
   proved require every value in values { value.is_finite() }
   claim if succeeds {
-    measured.is_median(result, measured.wet_readings(values, flow, values.size))
+    measured.is_median(result, measured.wet_readings(values, flow, 0.0, values.size))
   }
 
   var wet = List<F64>()
   for i, value in values {
-    invariant identical(wet, measured.wet_readings(values, flow, i))
+    invariant identical(wet, measured.wet_readings(values, flow, 0.0, i))
     invariant every x in wet { x.is_finite() }
 
     if flow[i] > 0.0 { wet.push(value) }
