@@ -13,9 +13,6 @@ SPEC.md gives no numbers, so these are my choices. The caller can change each th
 - **Where should the spread's tail end?** It runs to the log's end, so noise adds to the mean stay
   (README.md has figures). Cutting it where the outlet sinks into the noise would mend that, but
   would also hide the slow release from a stagnant corner.
-- **Is a trickle a flow?** Any flow above 0 counts as a wet probe. If the probes are dry between
-  batches and the meter shows 0.1% of the mean flow, the background is taken from the dry readings,
-  and a healthy bed gets a shortcut of 53%. The median could be weighed by the flow instead.
 - **Is one flow enough?** SPEC.md speaks of "the flow", so both ends are taken to have the same
   one, and the bed to hold a steady volume. That's only roughly so in a bed that drains between
   batches.
@@ -36,13 +33,15 @@ SPEC.md gives no numbers, so these are my choices. The caller can change each th
 7. No log, however bad, crashes or hangs my C program.
 8. I get no verdict from a log with a gap, and I'm told where the first one ends.
 9. I get no verdict on an early share that's inside my margin.
+10. What a probe shows during a trickle never changes the background.
 
 ## Other rules
 - Shares are of the salt that came out, as the fit has it. So if a log stops with 20% still inside,
   the early share is a quarter too high.
 - Reported times are at the mean flow over the readings after the pour, hours with no flow included.
 - Each end's background is the median of its readings before the pour. With none, the log is refused.
-- A reading with no flow adds no salt, and is left out of the background, since the probe may be dry.
+- A reading with no flow adds no salt, since the probe may be dry. Such a reading is left out of both
+  backgrounds, and so is one in a trickle, whose flow is under a twentieth of the mean.
 - A reading stands for the time halfway to each neighbor, however far off that is. The first one after
   the pour reaches no further back than forward.
 - A reading that isn't finite, or a negative flow, is refused by column and index. A negative

@@ -55,7 +55,9 @@ This prints `shortcut: 30% early`. reedbed.h describes every field and every ref
   verdict, and `first_gap` has the index of the reading that ends the first one. A step of up to a
   tenth of the nominal stay is no gap, so a shortcut whose whole peak falls in one can still be
   missed. So can salt that passed in a long step, after nine tenths of the salt that was logged.
-- **Pass a flow of exactly 0 whenever a probe may be dry,** or its reading is believed.
+- **Pass a flow of exactly 0 whenever a probe may be dry.** A trickle, which is under a twentieth of
+  the mean flow, is left out of the background too. But a dry probe is believed at any greater flow,
+  and after the pour at any flow above 0.
 - **Use any units,** as long as the flow is in `bed_volume`'s unit for each unit of time.
   `bed_volume` is the water that the bed should hold, without its gravel.
 
@@ -114,7 +116,8 @@ For every call of `reedbed_analyze`:
   This proof stops at readings that are exactly at the background, so it says nothing of a noisy
   log, or of one in which only some of the salt leaves too soon. Those are only tested, and if
   under 20% leaves too soon, the rest can still get a verdict.
-- Each end's background is the median of its readings before the pour, while water flowed.
+- Each end's background is the median of its readings before the pour, without those at which the
+  flow was 0 or under a twentieth of the reported mean flow.
 - The recovery is the log's salt out over its salt in, each above its background and weighed by the
   flow. The mean flow is the log's volume over its time, hours with no flow included, and the nominal
   stay and the limit for early water follow from it. measured.stet defines these sums. The proofs

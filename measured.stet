@@ -17,7 +17,11 @@ pub spec fn wet_readings(probe: [F64], flow: [F64], mean: F64, end: Int) -> [F64
 
   if not (0 < end <= min(probe.size, flow.size)) { return [] }
   before = wet_readings(probe, flow, mean, end - 1)
-  if flow[end - 1] > 0.0 and flow[end - 1] >= mean / 20.0 { before + [probe[end - 1]] } else { before }
+  if flow[end - 1] > 0.0 and flow[end - 1] >= mean / 20.0 {
+    before + [probe[end - 1]]
+  } else {
+    before
+  }
 }
 
 // Says whether a number is halfway between the two middle values, which may be the same one.

@@ -27,7 +27,7 @@ pub type Problem =
   | bad_reading(BadReading)
   // A setting is outside the range that its comment gives.
   | bad_setting(Setting)
-  // Nothing was logged before the pour while water flowed.
+  // Nothing was logged before the pour while water flowed at a twentieth of the mean flow or more.
   | no_background
   // No water flowed after the pour.
   | no_flow

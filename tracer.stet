@@ -54,7 +54,10 @@ pub fn Tracer.of(log: Readings, poured_at: F64) -> Tracer fails Problem {
     )
   }
 
-  claim if succeeds { measured.first_after(log.time, poured_at) > 0 }
+  claim if succeeds {
+    measured.first_after(log.time, poured_at) > 0 and result.parcels.size > 0
+  }
+
   claim if succeeds { result.mean_flow == measured.mean_flow(log, poured_at) }
   claim if succeeds {
     identical(
@@ -75,13 +78,16 @@ pub fn Tracer.of(log: Readings, poured_at: F64) -> Tracer fails Problem {
 
   first = log.time.partition_point(time => time < poured_at)
   prove first == measured.first_after(log.time, poured_at)
-  inlet_background = background(log.inlet[..first], log.flow[..first])
-  outlet_background = background(log.outlet[..first], log.flow[..first])
 
-  var parcels = List<Parcel>(), duration = 0.0
+  // The background depends on the mean flow, but the lack of one is named first.
+  if log.flow[..first].all(flow => flow == 0.0) { fail :no_background }
+  mean_flow = mean_flow_from(log, first)
+  inlet_background = background(log.inlet[..first], log.flow[..first], mean_flow)
+  outlet_background = background(log.outlet[..first], log.flow[..first], mean_flow)
+
+  var parcels = List<Parcel>()
   var total = Parcel { volume: 0.0, salt_in: 0.0, salt_out: 0.0 }
   for i in first..log.time.size {
-    invariant identical(duration, measured.duration(log.time, first, i))
     invariant identical(total.volume, measured.volume(log, first, i))
     invariant identical(total.salt_in, measured.salt(log, log.inlet, inlet_background, first, i))
     invariant identical(total.salt_out, measured.salt(log, log.outlet, outlet_background, first, i))
@@ -94,9 +100,7 @@ pub fn Tracer.of(log: Readings, poured_at: F64) -> Tracer fails Problem {
       }
     }
 
-    span = span_of(log.time, i, first)
-    duration += span
-    volume = log.flow[i] * span
+    volume = log.flow[i] * span_of(log.time, i, first)
     if volume == 0.0 { continue }
 
     salt_in = volume * (log.inlet[i] - inlet_background)
@@ -112,12 +116,7 @@ pub fn Tracer.of(log: Readings, poured_at: F64) -> Tracer fails Problem {
     total.salt_out += salt_out
   }
 
-  if parcels.is_empty() { fail :no_flow }
-  mean_flow = total.volume / duration
-  if not (mean_flow > 0.0 and [mean_flow, total.salt_in, total.salt_out].all(x => x.is_finite())) {
-    fail :out_of_range
-  }
-
+  if not (total.salt_in.is_finite() and total.salt_out.is_finite()) { fail :out_of_range }
   if total.salt_in <= 0.0 { fail :no_salt_at_inlet }
   Tracer { inlet_background, outlet_background, parcels, total, mean_flow }
 }
@@ -168,22 +167,53 @@ pub fn Tracer.first_gap(self, log: Readings, poured_at: F64, longest_step: F64) 
   none
 }
 
-// Returns the median, so that a stray spike doesn't move it. A reading with no flow is left out,
-// since the probe may have been dry.
-fn background(values: [F64], flow: [F64]) -> F64 fails Problem {
+// Returns the mean flow over the readings from an index on, hours with no flow included.
+fn mean_flow_from(log: Readings, first: Int) -> F64 fails Problem {
+  require log.has_equal_sizes(), 0 < first <= log.time.size
+
+  claim succeeds or fails :no_flow | :out_of_range
+  claim if succeeds { measured.volume(log, first, log.time.size) != 0.0 }
+  claim if succeeds {
+    result > 0.0
+      and identical(
+        result,
+        measured.volume(log, first, log.time.size)
+          / measured.duration(log.time, first, log.time.size),
+      )
+  }
+
+  var volume = 0.0, duration = 0.0
+  for i in first..log.time.size {
+    invariant identical(duration, measured.duration(log.time, first, i))
+    invariant identical(volume, measured.volume(log, first, i))
+
+    span = span_of(log.time, i, first)
+    duration += span
+    if log.flow[i] * span != 0.0 { volume += log.flow[i] * span }
+  }
+
+  if volume == 0.0 { fail :no_flow }
+  mean = volume / duration
+  if not (mean > 0.0 and mean.is_finite()) { fail :out_of_range }
+  mean
+}
+
+// Returns the median, so that a stray spike doesn't move it. A reading with no flow or just a
+// trickle is left out, since the probe may have been dry.
+fn background(values: [F64], flow: [F64], mean_flow: F64) -> F64 fails Problem {
   require values.size == flow.size
 
   proved require every value in values { value.is_finite() }
   claim if succeeds {
-    measured.is_median(result, measured.wet_readings(values, flow, 0.0, values.size))
+    measured.is_median(result, measured.wet_readings(values, flow, mean_flow, values.size))
   }
 
   var wet = List<F64>()
   for i, value in values {
-    invariant identical(wet, measured.wet_readings(values, flow, 0.0, i))
+    invariant identical(wet, measured.wet_readings(values, flow, mean_flow, i))
     invariant every x in wet { x.is_finite() }
 
-    if flow[i] > 0.0 { wet.push(value) }
+    if flow[i] > 0.0 and flow[i] >= mean_flow / 20.0 { wet.push(value) }
   }
 
   if wet.is_empty() { fail :no_background }

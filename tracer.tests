@@ -8,7 +8,7 @@ const log = Readings {
 test "each end loses its own background, which a spike doesn't move" {
   tracer = Tracer.of(log, 3.0)
   expect tracer.inlet_background == 5.0 and tracer.outlet_background == 7.0
-  expect background([9.0, 1.0, 2.0, 4.0], [1.0; 4]) == 3.0
+  expect background([9.0, 1.0, 2.0, 4.0], [1.0; 4], 1.0) == 3.0
 }
 
 test "salt is weighed by the flow that carried it, and by how long that lasted" {
@@ -39,6 +39,10 @@ test "a log with no background, no flow or no salt is refused" {
     3.0,
   ) fails :no_flow
   expect Tracer.of(Readings { ..log, inlet: [0.1; 7] }, 3.0) fails :no_salt_at_inlet
+}
+
+test "a missing background is named ahead of a lack of flow after the pour" {
+  expect Tracer.of(Readings { ..log, flow: [0.0; 7] }, 3.0) fails :no_background
 }
 
 test "totals that overflow are refused" {

@@ -154,3 +154,13 @@ test "dry probes aren't the background when the meter shows a trickle" {
   expect report.inlet_background == 5.0 and report.outlet_background == 7.0
   expect report == report_of(plain_log())
 }
+
+test "a twentieth of the mean flow is no trickle" {
+  report = report_of(dry_at(0.05))
+  expect report.inlet_background == 0.0 and report.outlet_background == 0.0
+}
+
+test "a log with only a trickle before the pour has no background" {
+  log = plain_log()
+  expect report_of(Logged { ..log, flow: during(log.flow, -4, -1, 0.04) }) fails :no_background
+}
