@@ -2,6 +2,7 @@
 
 import ./reedbed { Report, Settings, analyze }
 import ./simulated { Logged }
+import ./spread
 import ./verdict { Thresholds, Verdict }
 
 const settings = Settings { bed_volume: 50.0, poured_at: 0.0 }
@@ -163,4 +164,12 @@ test "a twentieth of the mean flow is no trickle" {
 test "a log with only a trickle before the pour has no background" {
   log = plain_log()
   expect report_of(Logged { ..log, flow: during(log.flow, -4, -1, 0.04) }) fails :no_background
+}
+
+test "a late rise at the outlet stays in the spread, and out of the mean stay" {
+  log = plain_log()
+  report = report_of(Logged { ..log, outlet: during(log.outlet, 181, 195, 7.4) })
+  expect (report.mean_stay - 50.4).abs() < 1.0 and (report_of(log).mean_stay - 50.4).abs() < 1.0
+  expect is_about(report.recovery, 1.06)
+  expect is_about(1.0 - spread.share_before(report.bands, 150.0), 0.057)
 }
