@@ -192,3 +192,17 @@ test "no bed near the threshold gets the wrong verdict, wherever its log stops" 
   stopped = log.without(log.time[end], 100.0)
   expect analyze(stopped.readings(), Settings { bed_volume: 50.0, poured_at: 0.0 }).verdict != wrong
 }
+
+test "any bed's mean stay is right to a tenth, however long its noisy log goes on" (
+  seed: u32,
+  flow: Flow,
+) {
+  var rng = random.new(seed)
+
+  // The water stays for between half of the nominal stay and twice it.
+  volume = 25.0 + 75.0 * rng.float()
+  routes = bed_with(volume, 0.01 + 0.3 * rng.float(), 0.1 + 0.5 * rng.float(), rng.between(2, 30))
+  log = Trial { routes, flow, hours: 300.0 + 900.0 * rng.float(), noise: 0.3, seed }.run()
+  report = analyze(log.readings(), Settings { bed_volume: 50.0, poured_at: 0.0 })
+  expect (report.mean_stay * report.mean_flow / volume - 1.0).abs() < 0.1
+}
