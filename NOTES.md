@@ -10,9 +10,6 @@ SPEC.md gives no numbers, so these are my choices. The caller can change each th
 - **Is too little salt the only reason to give no verdict?** I also give none if over 120% came
   out, if the outlet's salt is ahead of the inlet's, or if no spread of delays explains the outlet
   curve. Each means that a probe or the background is wrong, and a verdict could then be wrong too.
-- **Where should the spread's tail end?** It runs to the log's end, so noise adds to the mean stay
-  (README.md has figures). Cutting it where the outlet sinks into the noise would mend that, but
-  would also hide the slow release from a stagnant corner.
 - **Is one flow enough?** SPEC.md speaks of "the flow", so both ends are taken to have the same
   one, and the bed to hold a steady volume. That's only roughly so in a bed that drains between
   batches.
@@ -54,6 +51,8 @@ SPEC.md gives no numbers, so these are my choices. The caller can change each th
 - The sample caller takes its first line for headings, unless that starts with two numbers.
 - Delays are resolved to a fiftieth of the nominal stay, and past that stay to about 4% of the delay.
   Neighboring shares are lightly smoothed.
+- A band across the mean stay's limit counts in proportion. If half of the water is out before a pause,
+  the median delay is the start of that pause.
 - Delays are only fitted up to the longest at which half of the salt would be out by the log's end.
 - A log is refused if over 1,000 bed volumes flowed after the pour. That bounds the fit's memory,
   and catches liters mixed with cubic meters.

@@ -17,7 +17,7 @@ That's a simulated bed holding 60 m³, with salt poured at hour 0. It prints thi
     the water has found a shortcut
     salt recovered: 101%
     out within 23.4 h: 22%
-    mean stay: 47.5 h, against a nominal 46.8 h
+    mean stay: 47.2 h, against a nominal 46.8 h
 
 ## Call it
 ```c
@@ -98,9 +98,11 @@ the wrong verdict, so widen the margin there. Aim for at least 200 readings in e
 If each reading is the mean over its 15 minutes, a 50 h bed with no shortcut near the limit is
 within 0.1 points. With daily swings in the flow and noise of 3% of the peak, it's within 4.
 
-**The mean stay is too long if a noisy log goes on after the salt is out,** since the fit takes noise
-for late salt. With that same noise, it can be 10% too long in a log of 4 nominal stays, 60% in one
-of 10, and over twice the truth in one of 24. The report doesn't warn of that either.
+**The mean stay leaves out the far tail,** since the fit takes noise there for late salt. It's over
+the delays up to three times the nominal stay or the median delay, whichever is longer. With that
+same noise and a steady flow, it's within 5% in logs of 4 to 24 nominal stays. But water that really
+is slower, as from a stagnant corner, is left out too, so a bed that's mixed like a single tank reads
+16% short. The bands keep the whole tail, noise and all.
 
 ## What's proved
 For every call of `reedbed_analyze`:

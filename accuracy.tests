@@ -100,7 +100,7 @@ test "a pour that's too quick for the logger gets no verdict" {
 }
 
 test "the mean stay's error in a noisy log, by the log's length" {
-  (hours, tolerance) = each((200.0, 0.12), (500.0, 0.65), (1200.0, 2.0))
+  hours = each(200.0, 500.0, 1200.0)
   var worst = 0.0
   for seed in 0..40 {
     log = Trial { routes: bed_with(50.0, 0.25, 0.16, 6), hours, noise: 1.0, seed }.run()
@@ -110,7 +110,13 @@ test "the mean stay's error in a noisy log, by the log's length" {
     }
   }
 
-  expect 0.0 < worst < tolerance
+  expect 0.0 < worst < 0.05
+}
+
+test "a bed that's mixed like one tank has a long tail, so its mean stay is 16% short" {
+  routes = [Route { part: 1.0, volume: 50.0, tanks: 1 }]
+  report = report_of(Trial { routes }, Logger { minutes_apart: 15, late: 7 }, 50.0)
+  expect (report.mean_stay / 50.0 - 0.84).abs() < 0.005
 }
 
 test "no bed with 11% of its water well before the limit is passed" (seed: u32) {

@@ -38,6 +38,7 @@ pub data Report {
   outlet_lead: F64,
   // The index, counting from 0, of the reading that ends the log's first gap, whatever the verdict.
   first_gap: Size?,
+  // Over the delays up to three times the nominal stay or the median delay, whichever is longer.
   mean_stay: F64,
   // How long water would stay if it used the whole bed.
   nominal_stay: F64,
@@ -210,7 +211,7 @@ export fn analyze(log: Readings, settings: Settings) -> Report fails Problem {
     misfit: fit.misfit,
     outlet_lead,
     first_gap,
-    mean_stay: spread.mean_stay(bands),
+    mean_stay: spread.mean_stay(bands, nominal_stay),
     nominal_stay,
     mean_flow: tracer.mean_flow,
     inlet_background: tracer.inlet_background,

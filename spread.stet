@@ -109,8 +109,32 @@ pub fn share_before(bands: [Band], time: F64) -> F64 {
   min(share, 1.0)  // Rounding can take the sum of all the shares just past 1.
 }
 
-pub fn mean_stay(bands: [Band]) -> F64 {
-  var mean = 0.0
-  for band in bands { mean += band.share * (band.from / 2.0 + band.to / 2.0) }
-  mean
+// Returns the mean of the delays up to a limit, since the fit takes noise in a long log for late
+// salt. The limit follows the median too, in case the bed holds more water than it was said to.
+pub fn mean_stay(bands: [Band], nominal_stay: F64) -> F64 {
+  limit = 3.0 * max(nominal_stay, median_delay(bands))
+  var counted = 0.0, sum = 0.0
+  for band in bands {
+    if band.from >= limit { break }
+    to = min(band.to, limit)
+    share = band.share * ((to - band.from) / (band.to - band.from))
+    counted += share
+    sum += share * (band.from / 2.0 + to / 2.0)
+  }
+
+  if counted == 0.0 { 0.0 } else { sum / counted }
+}
+
+// Returns the first time by which half of the water is out, or 0 if every share is 0.
+fn median_delay(bands: [Band]) -> F64 {
+  var out = 0.0
+  for band in bands {
+    if out + band.share >= 0.5 {
+      return band.from + (band.to - band.from) * ((0.5 - out) / band.share)
+    }
+
+    out += band.share
+  }
+
+  0.0
 }

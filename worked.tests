@@ -173,3 +173,8 @@ test "a late rise at the outlet stays in the spread, and out of the mean stay" {
   expect is_about(report.recovery, 1.06)
   expect is_about(1.0 - spread.share_before(report.bands, 150.0), 0.057)
 }
+
+test "a bed that holds five times what it was said to keeps its mean stay" {
+  report = analyze(plain_log().readings(), Settings { ..settings, bed_volume: 10.0 })
+  expect (report.mean_stay - 50.4).abs() < 1.0
+}

@@ -1,7 +1,7 @@
 the water has found a shortcut
 salt recovered: 101%
 out within 23.4 h: 22%
-mean stay: 47.5 h, against a nominal 46.8 h
+mean stay: 47.2 h, against a nominal 46.8 h
 
    0.0 to    5.9 h   7.1% #######
    5.9 to   11.7 h  12.0% ############

@@ -39,7 +39,7 @@ diff - dist/figures <<END
 no verdict: too close to call
 salt recovered: 101%
 out within 7.4 h: 12%
-mean stay: 47.5 h, against a nominal 14.8 h
+mean stay: 47.2 h, against a nominal 14.8 h
 END
 test "$(grep -c -e ' to .* h ' -e ' later ' dist/output)" = 17
 
