@@ -178,3 +178,9 @@ test "a bed that holds five times what it was said to keeps its mean stay" {
   report = analyze(plain_log().readings(), Settings { ..settings, bed_volume: 10.0 })
   expect (report.mean_stay - 50.4).abs() < 1.0
 }
+
+test "a log that ends at the pour, or before it, has too few readings" {
+  log = plain_log().without(each(1.0, 0.0), 200.0)
+  expect report_of(log) fails problem
+    and "{problem}" == "too few readings were logged after the pour"
+}
