@@ -39,6 +39,12 @@ pub spec fn is_background(level: F64, log: Readings, probe: [F64], poured_at: F6
   is_median(level, wet_readings(probe, log.flow, mean_flow(log, poured_at), first))
 }
 
+// Says whether there are at least two readings from the pour onward, and each has a flow of 0.
+pub spec fn shows_no_flow(log: Readings, poured_at: F64) -> Bool {
+  first = first_after(log.time, poured_at)
+  log.time.size - first >= 2 and every i in first..log.flow.size { log.flow[i] == 0.0 }
+}
+
 // How long a reading stands for: halfway to each neighbor, though the first after the pour reaches
 // no further back than forward.
 pub spec fn time_at(time: [F64], first: Int, i: Int) -> F64 {

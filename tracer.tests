@@ -48,3 +48,13 @@ test "a missing background is named ahead of a lack of flow after the pour" {
 test "totals that overflow are refused" {
   expect Tracer.of(Readings { ..log, flow: [1e308; 7] }, 3.0) fails :out_of_range
 }
+
+test "a flow that's too faint to add up isn't taken for none" {
+  faint = Readings {
+    ..log,
+    time: [-1e-200, 0.0, 1e-200, 2e-200, 3e-200, 4e-200, 5e-200],
+    flow: [1e-200; 7],
+  }
+
+  expect Tracer.of(faint, 0.0) fails :out_of_range
+}
