@@ -43,6 +43,8 @@ SPEC.md gives no numbers, so these are my choices. The caller can change each th
   the pour reaches no further back than forward.
 - A reading that isn't finite, or a negative flow, is refused by column and index. A negative
   concentration is accepted. Bad timestamps are named ahead of any other fault.
+- A log with under two readings from the pour onward is refused. A missing background is named first.
+  Such a log has no mean flow to tell a trickle by, so there any flow above 0 counts as a background.
 - A log whose inlet shows no salt is refused. One whose outlet shows none gets a report with no verdict.
 - A report with no verdict still has its figures, for finding what went wrong. The sample caller
   prints only the recovery and where any gap ends, except that a close call gets its figures and chart.

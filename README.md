@@ -109,6 +109,8 @@ For every call of `reedbed_analyze`:
 - Timestamps that aren't finite and increasing are always refused, with the first bad index named.
   No other log gets that refusal.
 - No report comes from a log with a missing or impossible reading, or with no salt at its inlet.
+- A log is only told that no water flowed if it has two or more readings from the pour onward, and
+  each has a flow of 0.
 - The bands of delay start at zero, and run upward with no gap or overlap. Each has some width, if
   the nominal stay is between 1e-50 and 1e50.
 - Each band's share is between 0 and 1, and so is the early share. That has all of each band that's

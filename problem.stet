@@ -29,6 +29,8 @@ pub type Problem =
   | bad_setting(Setting)
   // Nothing was logged before the pour while water flowed at a twentieth of the mean flow or more.
   | no_background
+  // There are under two readings from the pour onward.
+  | too_few_readings
   // No water flowed after the pour.
   | no_flow
   // Taken as a whole, the inlet wasn't above its background after the pour.
@@ -50,6 +52,7 @@ Problem is Shown {
       :bad_reading(bad) => "the {bad.column.name} reading at index {bad.index} is impossible"
       :bad_setting(setting) => "{setting.name} is out of range"
       :no_background => "no flowing water was logged before the pour, so the background is unknown"
+      :too_few_readings => "too few readings were logged after the pour"
       :no_flow => "no water flowed after the pour"
       :no_salt_at_inlet => "the inlet shows no salt above its background"
       :log_too_long => "over {max_bed_volumes} bed volumes flowed: are the units the same?"

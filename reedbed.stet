@@ -95,7 +95,8 @@ export fn analyze(log: Readings, settings: Settings) -> Report fails Problem {
     }
   }
 
-  // A log is only told that no water flowed if its meter was read after the pour, and always showed 0.
+  // A log is only told that no water flowed if its meter was read after the pour, and always
+  // showed 0.
   claim if fails :no_flow { measured.shows_no_flow(log, settings.poured_at) }
 
   // No report comes from a log with a missing or impossible reading.

@@ -465,6 +465,7 @@ test problem_text {
   :bad_setting(:max_gap)    => "max_gap is out of range"
   :bad_setting(:margin)     => "margin is out of range"
   :no_background            => "no flowing water was logged before the pour, so the background is unknown"
+  :too_few_readings         => "too few readings were logged after the pour"
   :no_flow                  => "no water flowed after the pour"
   :no_salt_at_inlet         => "the inlet shows no salt above its background"
   :log_too_long             => "over 1000 bed volumes flowed: are the units the same?"

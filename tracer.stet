@@ -38,6 +38,7 @@ pub fn Tracer.of(log: Readings, poured_at: F64) -> Tracer fails Problem {
   proved require log.is_usable()
 
   claim never fails :time_not_increasing(_)
+  claim if fails :no_flow { measured.shows_no_flow(log, poured_at) }
   claim if succeeds {
     measured.is_background(result.inlet_background, log, log.inlet, poured_at)
       and measured.is_background(result.outlet_background, log, log.outlet, poured_at)
@@ -81,6 +82,9 @@ pub fn Tracer.of(log: Readings, poured_at: F64) -> Tracer fails Problem {
 
   // The background depends on the mean flow, but the lack of one is named first.
   if log.flow[..first].all(flow => flow == 0.0) { fail :no_background }
+  if log.time.size - first < 2 { fail :too_few_readings }
+  if log.flow[first..].all(flow => flow == 0.0) { fail :no_flow }
+
   mean_flow = mean_flow_from(log, first)
   inlet_background = background(log.inlet[..first], log.flow[..first], mean_flow)
   outlet_background = background(log.outlet[..first], log.flow[..first], mean_flow)
@@ -171,7 +175,7 @@ pub fn Tracer.first_gap(self, log: Readings, poured_at: F64, longest_step: F64) 
 fn mean_flow_from(log: Readings, first: Int) -> F64 fails Problem {
   require log.has_equal_sizes(), 0 < first <= log.time.size
 
-  claim succeeds or fails :no_flow | :out_of_range
+  claim succeeds or fails :out_of_range
   claim if succeeds { measured.volume(log, first, log.time.size) != 0.0 }
   claim if succeeds {
     result > 0.0
@@ -192,7 +196,6 @@ fn mean_flow_from(log: Readings, first: Int) -> F64 fails Problem {
     if log.flow[i] * span != 0.0 { volume += log.flow[i] * span }
   }
 
-  if volume == 0.0 { fail :no_flow }
   mean = volume / duration
   if not (mean > 0.0 and mean.is_finite()) { fail :out_of_range }
   mean

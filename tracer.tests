@@ -33,7 +33,7 @@ test "a reading with no flow counts for nothing but its time" {
 test "a log with no background, no flow or no salt is refused" {
   expect Tracer.of(Readings { time: [], inlet: [], outlet: [], flow: [] }, 0.0) fails :no_background
   expect Tracer.of(log, 0.0) fails :no_background
-  expect Tracer.of(log, each(8.0, 9.0)) fails :no_flow
+  expect Tracer.of(log, each(8.0, 9.0)) fails :too_few_readings
   expect Tracer.of(
     Readings { ..log, flow: [1.0, 1.0, 1.0, 0.0, 0.0, 0.0, 0.0] },
     3.0,
@@ -41,8 +41,12 @@ test "a log with no background, no flow or no salt is refused" {
   expect Tracer.of(Readings { ..log, inlet: [0.1; 7] }, 3.0) fails :no_salt_at_inlet
 }
 
-test "a missing background is named ahead of a lack of flow after the pour" {
-  expect Tracer.of(Readings { ..log, flow: [0.0; 7] }, 3.0) fails :no_background
+test "two readings from the pour onward are enough" {
+  expect Tracer.of(Readings { ..log, inlet: [5.0, 5.0, 5.0, 5.0, 5.0, 9.0, 5.0] }, 6.0) succeeds
+}
+
+test "a missing background is named ahead of a lack of flow or of readings after the pour" {
+  expect Tracer.of(Readings { ..log, flow: [0.0; 7] }, each(3.0, 8.0, 9.0)) fails :no_background
 }
 
 test "totals that overflow are refused" {

@@ -181,6 +181,10 @@ test "a bed that holds five times what it was said to keeps its mean stay" {
 
 test "a log that ends at the pour, or before it, has too few readings" {
   log = plain_log().without(each(1.0, 0.0), 200.0)
-  expect report_of(log) fails problem
-    and "{problem}" == "too few readings were logged after the pour"
+  expect report_of(log) fails :too_few_readings
+}
+
+test "a whole log whose meter shows 0 from the pour onward has no flow" {
+  log = plain_log()
+  expect report_of(Logged { ..log, flow: during(log.flow, 0, 200, 0.0) }) fails :no_flow
 }
