@@ -1,18 +1,6 @@
 # Notes
 
 ## Open questions
-SPEC.md gives no numbers, so these are my choices. The caller can change each threshold.
-- **What is early?** Out before half of the bed's water volume has flowed. So the caller has to
-  give that volume.
-- **How much early water is a shortcut?** More than 10%.
-- **How little salt is too little?** Less than 80% of what the inlet probe saw. The amount that was
-  poured isn't asked for.
-- **Is too little salt the only reason to give no verdict?** I also give none if over 120% came
-  out, if the outlet's salt is ahead of the inlet's, or if no spread of delays explains the outlet
-  curve. Each means that a probe or the background is wrong, and a verdict could then be wrong too.
-- **Is one flow enough?** SPEC.md speaks of "the flow", so both ends are taken to have the same
-  one, and the bed to hold a steady volume. That's only roughly so in a bed that drains between
-  batches.
 - **Can a log whose outlet shows no salt have a gap?** Nine tenths of nothing is there from the
   start, which would excuse every step. I name the gap, since it may be where all of the salt went.
   The verdict is "too little salt" either way.
@@ -34,13 +22,17 @@ SPEC.md gives no numbers, so these are my choices. The caller can change each th
 
 ## Other rules
 - Shares are of the salt that came out, as the fit has it. So if a log stops with 20% still inside,
-  the early share is a quarter too high.
+  the early share is a quarter too high. Missing salt isn't counted as early.
+- One flow serves both ends, and the bed is taken to hold a steady volume. That's only roughly so in
+  a bed that drains between batches.
+- The recovery is a part of the salt that the inlet probe saw. The amount that was poured isn't asked for.
 - Reported times are at the mean flow over the readings after the pour, hours with no flow included.
 - Each end's background is the median of its readings before the pour. With none, the log is refused.
 - A reading with no flow adds no salt, since the probe may be dry. Such a reading is left out of both
   backgrounds, and so is one in a trickle, whose flow is under a twentieth of the mean.
 - A reading stands for the time halfway to each neighbor, however far off that is. The first one after
   the pour reaches no further back than forward.
+- A long step is a gap whatever the flows at its ends, even if both are 0.
 - A reading that isn't finite, or a negative flow, is refused by column and index. A negative
   concentration is accepted. Bad timestamps are named ahead of any other fault.
 - A log with under two readings from the pour onward is refused. A missing background is named first.
@@ -48,8 +40,6 @@ SPEC.md gives no numbers, so these are my choices. The caller can change each th
 - A log whose inlet shows no salt is refused. One whose outlet shows none gets a report with no verdict.
 - A report with no verdict still has its figures, for finding what went wrong. The sample caller
   prints only the recovery and where any gap ends, except that a close call gets its figures and chart.
-- A step is a gap whatever the flows at its ends, even if both are 0.
-- Missing salt isn't counted as early.
 - The sample caller takes its first line for headings, unless that starts with two numbers.
 - Delays are resolved to a fiftieth of the nominal stay, and past that stay to about 4% of the delay.
   Neighboring shares are lightly smoothed.

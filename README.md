@@ -72,6 +72,7 @@ This prints `shortcut: 30% early`. reedbed.h describes every field and every ref
 | `no_shortcut` | It's 7.5% or less |
 
 The early share is the part of the fit's salt that was out before half a bed volume had flowed.
+Missing salt isn't counted as early, though up to 20% may be missing.
 
 The sample takes a few milliseconds. Five million readings over 1,000 bed volumes, the most flow
 that's accepted, take about 4 seconds and 200 MB.
@@ -80,7 +81,7 @@ that's accepted, take about 4 seconds and 200 MB.
 These figures come from tests on simulated beds. No log from a real bed has been tried.
 
 A probe that reads at an instant can't tell when between two readings the pour began or ended, so
-every delay may be off by half of that gap. That matters most when a shortcut comes out near the
+every delay may be off by half of that step. That matters most when a shortcut comes out near the
 limit for early water. The table has the early share's worst error, in points, for a reading every
 15 minutes with no noise, a shortcut that carries a quarter of the flow, pours of 1 and 30 hours,
 and steady, daily, storm and batch flows.
@@ -93,7 +94,8 @@ and steady, daily, storm and batch flows.
 
 **The margin only covers an error of 2.5 points,** by default. That's what a log that stops with 20%
 still inside adds to a share of 10%. A larger error, as in a small bed or a noisy log, can still give
-the wrong verdict, so widen the margin there. Aim for at least 200 readings in each nominal stay, and ten during the pour.
+the wrong verdict, so widen the margin there. Aim for at least 200 readings in each nominal stay, and
+ten during the pour.
 
 If each reading is the mean over its 15 minutes, a 50 h bed with no shortcut near the limit is
 within 0.1 points. With daily swings in the flow and noise of 3% of the peak, it's within 4.
@@ -130,11 +132,11 @@ For every call of `reedbed_analyze`:
 - A log with a gap gets no verdict, and that's the reason given unless the recovery is out of range.
   The report names the reading that ends the first gap, and names none if there's no gap.
 - There's a verdict or a close call just when the reported recovery, fitted recovery and misfit are
-  all within your thresholds, the log has no gap and the reported `outlet_lead` isn't above 0, with one
-  exception. An early share that's within its threshold gets neither, if the fit's early salt is over
-  that threshold as a part of the salt that really came out.
-- Of those, it's a close call just when the reported early share is inside your margin. A verdict
-  agrees with that share and your threshold for it.
+  all within your thresholds, the log has no gap and the reported `outlet_lead` isn't above 0, with
+  one exception. An early share that's within its threshold gets neither, if the fit's early salt is
+  over that threshold as a part of the salt that really came out.
+- Such a report is a close call just when its early share is inside your margin, so a share in there
+  never gets a verdict. A verdict agrees with that share and your threshold for it.
 - The call ends, and doesn't panic. Running out of memory still aborts the program, unless you make
   the call inside `reedbed_TRY`.
 
