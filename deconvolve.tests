@@ -106,7 +106,10 @@ test "no nudge to a weight improves the fit" (seed: u32) {
     for nudge in [-1e-5, 1e-5] {
       var other = copy best
       other[k] = max(other[k] + nudge, 0.0)
-      expect plain_cost(curves, fit.runs, other) >= least
+
+      // A nudge that zero cuts short can change the cost by less than plain_cost's own rounding.
+      rounding = if 0.0 < best[k] < -nudge { 1e-13 } else { 0.0 }
+      expect plain_cost(curves, fit.runs, other) >= least - rounding
     }
   }
 }
