@@ -505,3 +505,15 @@ test "what a probe shows during a trickle before the pour changes nothing" (seed
 
   expect report_of(trickling) == report_of(stopped)
 }
+
+test "the misfit is at most 1 when the outlet is so faint that its digits run out" {
+  log = Logged {
+    time: [-0.64, 0.0, 0.64, 1.28, 1.92],
+    inlet: [0.0, 0.0, 5.2e159, 0.0, 0.0],
+    outlet: [2.3e-161, -1.2e-161, 8.2e-162, -1.6e-161, 6.5e-161],
+    flow: [0.73, 0.39, 0.34, 0.31, 0.19],
+  }
+
+  bed_volume = F64(each(50..100)) / 100.0
+  expect_sound(analyze(log.readings(), Settings { bed_volume, poured_at: 0.0 }))
+}
