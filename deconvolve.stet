@@ -138,7 +138,11 @@ fn misfit(columns: [List<F64>], weights: [Weight], outlet: [F64]) -> F64 {
   }
 
   whole = length(outlet)
-  if whole == 0.0 { 0.0 } else { length(left) / whole }
+  if whole == 0.0 { return 0.0 }
+
+  // The best fit is no worse than none, but so faint an outlet has too few digits to show that.
+  part = length(left) / whole
+  if whole < 1e-300 { min(part, 1.0) } else { part }
 }
 
 // A plain sum of squares would underflow on a faint outlet.
