@@ -1,12 +1,11 @@
 # Notes
 
 ## Open questions
-- **Can a log whose outlet shows no salt have a gap?** Nine tenths of nothing is there from the
-  start, which would excuse every step. I name the gap, since it may be where all of the salt went.
-  The verdict is "too little salt" either way.
-- **Should the margin also apply to the early share of the measured salt?** A fit with more salt than
-  came out waters the share down. I still hold the measured share to the 10% threshold itself, so a
-  bed that's reported at 7% passes even if that's 8% of the measured salt.
+- **What if the outlet shows salt that can't have entered?** Say that 30% of the doses went in after
+  the flow stopped for good, and yet the outlet shows 100% of their total. The ticket makes that a
+  recovery of 100%, but also counts the 30% as not recovered. I report 100%, and keep rule 11 by
+  giving no verdict whenever the part that entered is under `min_recovery`. Unless another reason
+  comes first, it's "no spread of delays explains the outlet".
 
 ## Rules that must always hold
 1. No delay gets a negative share.
@@ -19,13 +18,19 @@
 8. I get no verdict from a log with a gap, and I'm told where the first one ends.
 9. I get no verdict on an early share that's inside my margin.
 10. What a probe shows during a trickle never changes the background.
+11. I get no verdict when too little of the weighed salt came out, whatever the inlet probe shows.
+12. With doses, what the inlet probe shows never changes a share or the recovery.
+13. No salt leaves before its dose goes in.
 
 ## Other rules
 - Shares are of the salt that came out, as the fit has it. So if a log stops with 20% still inside,
   the early share is a quarter too high. Missing salt isn't counted as early.
 - One flow serves both ends, and the bed is taken to hold a steady volume. That's only roughly so in
   a bed that drains between batches.
-- The recovery is a part of the salt that the inlet probe saw. The amount that was poured isn't asked for.
+- The recovery and the fitted recovery are parts of the doses' total, or with no doses, of the salt
+  that the inlet probe saw.
+- The margin doesn't apply to the early share of the measured salt, which is held to the threshold
+  itself. So a bed that's reported at 7% passes even if that's 8% of the measured salt.
 - Reported times are at the mean flow over the readings after the pour, hours with no flow included.
 - Each end's background is the median of its readings before the pour. With none, the log is refused.
 - A reading with no flow adds no salt, since the probe may be dry. Such a reading is left out of both
@@ -33,13 +38,16 @@
 - A reading stands for the time halfway to each neighbor, however far off that is. The first one after
   the pour reaches no further back than forward.
 - A long step is a gap whatever the flows at its ends, even if both are 0.
+- A log whose outlet shows no salt can have a gap, since that may be where all of the salt went.
 - A reading that isn't finite, or a negative flow, is refused by column and index. A negative
   concentration is accepted. Bad timestamps are named ahead of any other fault.
 - A log with under two readings from the pour onward is refused. A missing background is named first.
   Such a log has no mean flow to tell a trickle by, so there any flow above 0 counts as a background.
-- A log whose inlet shows no salt is refused. One whose outlet shows none gets a report with no verdict.
+- With no doses, a log whose inlet shows no salt is refused. One whose outlet shows none gets a report
+  with no verdict.
 - A report with no verdict still has its figures, for finding what went wrong. The sample caller
-  prints only the recovery and where any gap ends, except that a close call gets its figures and chart.
+  prints only the recovery, what the inlet probe saw of any doses and where any gap ends, except that
+  a close call gets its figures and chart.
 - The sample caller takes its first line for headings, unless that starts with two numbers.
 - Delays are resolved to a fiftieth of the nominal stay, and past that stay to about 4% of the delay.
   Neighboring shares are lightly smoothed.
@@ -48,3 +56,18 @@
 - Delays are only fitted up to the longest at which half of the salt would be out by the log's end.
 - A log is refused if over 1,000 bed volumes flowed after the pour. That bounds the fit's memory,
   and catches liters mixed with cubic meters.
+
+### With doses
+- The inlet curve is the doses added together. Each goes in evenly over its time, or all at once.
+- The flow at a moment is that of the nearest reading from the pour onward. Halfway between two, it's
+  the later one's.
+- Water that flows between a dose and the time that the first reading stands for counts toward the
+  delays and the 1,000 bed volumes. It adds nothing to the mean flow or to the outlet's salt.
+- Salt that's poured while nothing flows enters all at once with the next water. If none comes, it
+  stays in the total and is left out of the fit. If that's all of it, every share is 0.
+- The inlet readings may be empty. Any that are given are checked as without doses, so a total that
+  overflows is refused, but they needn't show salt. What the probe saw can be below 0.
+- If the probe saw at least half of the total, the outlet's lead is the greater of its two leads.
+- The first impossible dose is refused by its index, after bad timestamps, readings and settings, and
+  ahead of every other refusal.
+- The sample caller says "expected four numbers" of a first reading that has neither three nor four.
