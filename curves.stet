@@ -6,6 +6,7 @@
 part proofs/curves
 
 import math
+import ./doses { Slug }
 import ./measured { Stretch }
 import ./problem { Problem, max_bed_volumes }
 import ./tracer { Parcel, is_salt, volume_of }
@@ -59,13 +60,37 @@ pub fn Curves.of(parcels: [Parcel], bed_volume: F64) -> Curves fails Problem {
     }
 
     flowed += parcel.volume
-    to = flowed / bed_volume * F64(steps_per_bed)
+    to = position_of(flowed, bed_volume)
     curves.spread(parcel, from, to)
     from = to
   }
 
   curves
 }
+
+// Returns the curves with weighed salt in place of the inlet's. If some went in before they begin,
+// they begin that much earlier.
+pub fn Curves.with_inlet(self, slugs: [Slug], bed_volume: F64) -> Curves fails Problem {
+  var earliest = 0.0
+  for slug in slugs { earliest = min(earliest, position_of(slug.from, bed_volume)) }
+
+  shift = point_before((-earliest).ceil())
+  if shift + @outlet.size > max_points { fail :log_too_long }
+
+  outlet = List.filled(shift, 0.0) + @outlet
+  var curves = Curves { inlet: List.filled(outlet.size, 0.0), outlet }
+  for slug in slugs {
+    curves.spread(
+      Parcel { volume: slug.to - slug.from, salt_in: slug.salt, salt_out: 0.0 },
+      position_of(slug.from, bed_volume) + F64(shift),
+      position_of(slug.to, bed_volume) + F64(shift),
+    )
+  }
+
+  curves
+}
+
+fn position_of(flowed: F64, bed_volume: F64) -> F64 { flowed / bed_volume * F64(steps_per_bed) }
 
 // Adds a parcel that lies between two positions. Each piece of it is split between the points on
 // either side, so that the salt's amount and its center both stay as they were.

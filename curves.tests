@@ -60,3 +60,23 @@ test "the outlet only leads if its salt comes first, however much of it there is
 test "an outlet with no salt has no lead" {
   expect Curves { inlet: [0.0, 1.0], outlet: [each(0.0, -1.0), 0.0] }.outlet_lead() == 0.0
 }
+
+test "weighed salt takes the place of the inlet's, and leaves the outlet alone" {
+  curves = Curves { inlet: [9.0, 9.0, 9.0, 9.0], outlet: [0.0, 0.0, 1.0, 2.0] }
+  slugs = [Slug { salt: 4.0, from: 0.25, to: 0.25 }, Slug { salt: 2.0, from: 1.0, to: 2.0 }]
+  expect curves.with_inlet(slugs, bed) == Curves { ..curves, inlet: [3.0, 2.0, 1.0, 0.0] }
+}
+
+test "salt that went in before the curves begin moves their start back" {
+  curves = Curves { inlet: [9.0, 9.0], outlet: [1.0, 2.0] }
+  expect curves.with_inlet([Slug { salt: 4.0, from: -1.5, to: -1.5 }], bed)
+    == Curves { inlet: [2.0, 2.0, 0.0, 0.0], outlet: [0.0, 0.0, 1.0, 2.0] }
+}
+
+test "the water before the curves begin counts toward the limit" {
+  curves = Curves.of([Parcel { volume: 999.0, salt_in: 0.0, salt_out: 1.0 }], 1.0)
+  expect curves.with_inlet([Slug { salt: 1.0, from: -1.0, to: 0.0 }], 1.0).inlet.size == 50_002
+
+  from = each(-1.1, -1e300)
+  expect curves.with_inlet([Slug { salt: 1.0, from, to: 0.0 }], 1.0) fails :log_too_long
+}

@@ -232,7 +232,7 @@ fn background(values: [F64], flow: [F64], mean_flow: F64) -> F64 fails Problem {
 // Returns how long a reading stands for, which is halfway to each of its neighbors. The background
 // may have been logged long before the pour, so the first reading after it reaches no further back
 // than forward.
-fn span_of(time: [F64], index: Int, first: Int) -> F64 {
+pub fn span_of(time: [F64], index: Int, first: Int) -> F64 {
   require 0 < index < time.size
 
   before = time[index] - time[index - 1]
