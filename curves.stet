@@ -70,7 +70,7 @@ pub fn Curves.of(parcels: [Parcel], bed_volume: F64) -> Curves fails Problem {
 
 // Returns the curves with weighed salt in place of the inlet's. If some went in before they begin,
 // they begin that much earlier.
-pub fn Curves.with_inlet(self, slugs: [Slug], bed_volume: F64) -> Curves fails Problem {
+pub fn Curves.with_inlet(take self, slugs: [Slug], bed_volume: F64) -> Curves fails Problem {
   var earliest = 0.0
   for slug in slugs { earliest = min(earliest, position_of(slug.from, bed_volume)) }
 
@@ -156,8 +156,9 @@ pub fn Curves.outlet_lead(self) -> F64 {
 }
 
 // Returns the curves blurred, and scaled so that no choice of units can overflow the fit. Both get
-// the same treatment, so what turns one into the other is unchanged.
-pub fn Curves.shapes(self) -> Curves fails Problem {
+// the same treatment, so what turns one into the other is unchanged. `has_entered` is false if the
+// inlet is known to have no salt.
+pub fn Curves.shapes(self, has_entered: Bool = true) -> Curves fails Problem {
   claim succeeds or fails :out_of_range
   claim if succeeds {
     every point: u16 {
@@ -169,7 +170,8 @@ pub fn Curves.shapes(self) -> Curves fails Problem {
   peak = max(inlet_peak, peak_of(@outlet))
 
   // The fit squares the inlet, which would underflow if it were much fainter than this.
-  if not (inlet_peak / peak > 1e-100) { fail :out_of_range }
+  if has_entered and not (inlet_peak / peak > 1e-100) { fail :out_of_range }
+  if peak == 0.0 { return self }
 
   Curves {
     inlet: blurred(@inlet.map(salt => salt / peak)),

@@ -1,6 +1,7 @@
 // The salt that the technician weighed, and the water that it went in with.
 
 import ./measured
+import ./problem { Problem }
 import ./readings { Readings }
 import ./sums { Sums }
 import ./tracer { span_of }
@@ -12,6 +13,14 @@ pub data Dose {
   amount: F64,
   start: F64,
   end: F64,
+}
+
+// Fails with the first dose that's impossible. The pour and the timestamps have to be finite.
+pub fn check(doses: [Dose], time: [F64], poured_at: F64) fails Problem {
+  for i, dose in doses {
+    is_in_log = time.last() is some(last) and poured_at <= dose.start <= dose.end <= last
+    if not (is_in_log and dose.amount > 0.0 and dose.amount.is_finite()) { fail :bad_dose(i) }
+  }
 }
 
 pub fn total(doses: [Dose]) -> F64 {

@@ -1,6 +1,7 @@
 // What the log says, for claims to compare a report with. Nothing here is built, and it has to
 // stay apart from the code in tracer.stet that it checks.
 
+import ./doses { Dose }
 import ./readings { Readings }
 
 // The index of the first reading that isn't from before the pour.
@@ -37,6 +38,10 @@ pub spec fn is_median(median: F64, values: [F64]) -> Bool {
 pub spec fn is_background(level: F64, log: Readings, probe: [F64], poured_at: F64) -> Bool {
   first = first_after(log.time, poured_at)
   is_median(level, wet_readings(probe, log.flow, mean_flow(log, poured_at), first))
+}
+
+pub spec fn is_inlet_background(level: F64, log: Readings, poured_at: F64) -> Bool {
+  if log.inlet.size == 0 { level == 0.0 } else { is_background(level, log, log.inlet, poured_at) }
 }
 
 // Says whether there are at least two readings from the pour onward, and each has a flow of 0.
@@ -103,6 +108,11 @@ pub spec fn recovery(
     / salt_after(log, poured_at, log.inlet, inlet_background)
 }
 
+pub spec fn weighed(doses: [Dose]) -> F64 {
+  last = doses.last() else return 0.0
+  weighed(doses[..doses.size - 1]) + last.amount
+}
+
 pub spec fn mean_flow(log: Readings, poured_at: F64) -> F64 {
   first = first_after(log.time, poured_at)
   volume(log, first, log.time.size) / duration(log.time, first, log.time.size)
@@ -147,7 +157,7 @@ pub spec fn leaves_before_entering(
   stretch: Stretch,
 ) -> Bool {
   first = first_after(log.time, poured_at)
-  log.has_equal_sizes() and every i in first..log.time.size {
+  log.has_equal_sizes() and log.inlet.size > 0 and every i in first..log.time.size {
     (log.outlet[i] == outlet_background or stretch.starts_after(volume(log, first, i + 1)))
       and (log.inlet[i] == inlet_background or stretch.ends_by(volume(log, first, i)))
   }

@@ -33,7 +33,7 @@ pub type Problem =
   | too_few_readings
   // No water flowed after the pour.
   | no_flow
-  // Taken as a whole, the inlet wasn't above its background after the pour.
+  // There are no doses, and taken as a whole, the inlet wasn't above its background after the pour.
   | no_salt_at_inlet
   // More than max_bed_volumes flowed after the pour, which suggests a mix-up of units.
   | log_too_long
@@ -41,6 +41,8 @@ pub type Problem =
   | out_of_range
   // Rounding kept the search for the best fit from ending.
   | unsettled
+  // The first dose that breaks a rule in Dose's comments. It's named ahead of no_background.
+  | bad_dose(Size)
 
 pub data BadReading { column: Column, index: Size }
 
@@ -58,6 +60,7 @@ Problem is Shown {
       :log_too_long => "over {max_bed_volumes} bed volumes flowed: are the units the same?"
       :out_of_range => "the numbers are too large or too small to work with"
       :unsettled => "the search for the best fit didn't settle"
+      :bad_dose(index) => "the dose at index {index} is impossible"
     }
   }
 }

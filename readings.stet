@@ -3,7 +3,8 @@
 import ./problem { Problem, Column, BadReading }
 
 // One entry in each array for each moment that was logged. Any units will do, if the flow is
-// volume per unit of `time`, and both ends use the same unit of concentration.
+// volume per unit of `time`, and both ends use the same unit of concentration. With doses, `inlet`
+// may be empty.
 pub data Readings { time: [F64], inlet: [F64], outlet: [F64], flow: [F64] }
 
 // Says whether a timestamp is a finite number that's later than the one before it.
@@ -17,8 +18,8 @@ pub spec fn is_first_bad_time(time: [F64], index: Int) -> Bool {
   0 <= index < time.size and not advances(time, index) and every i in 0..index { advances(time, i) }
 }
 
-// Says whether the timestamps increase, each has a finite reading of every kind, and no flow is
-// negative.
+// Says whether the timestamps increase, each has a finite reading from every instrument that was
+// used, and no flow is negative.
 pub spec fn Readings.is_usable(self) -> Bool {
   @has_equal_sizes()
     and every i in 0..@time.size { advances(@time, i) }
@@ -27,22 +28,25 @@ pub spec fn Readings.is_usable(self) -> Bool {
     and every value in @flow { value.is_finite() and value >= 0.0 }
 }
 
+// An inlet with no probe doesn't count.
 pub fn Readings.has_equal_sizes(self) -> Bool {
-  @inlet.size == @time.size and @outlet.size == @time.size and @flow.size == @time.size
+  (@inlet.is_empty() or @inlet.size == @time.size)
+    and @outlet.size == @time.size
+    and @flow.size == @time.size
 }
 
 // Fails with the log's first fault. The timestamps are looked at before anything else.
-pub fn Readings.check(self) fails Problem {
+pub fn Readings.check(self, needs_inlet: Bool = true) fails Problem {
   claim (fails :time_not_increasing(_)) == any i in 0..@time.size { not advances(@time, i) }
   claim if fails :time_not_increasing(index) { is_first_bad_time(@time, index) }
   claim if succeeds { @has_equal_sizes() }
-  claim succeeds == @is_usable()
+  claim succeeds == (@is_usable() and (@inlet.size == @time.size or not needs_inlet))
 
   for i, time in @time {
     if not (time.is_finite() and (i == 0 or time > @time[i - 1])) { fail :time_not_increasing(i) }
   }
 
-  check_column(:inlet, @inlet, @time.size)
+  if needs_inlet or not @inlet.is_empty() { check_column(:inlet, @inlet, @time.size) }
   check_column(:outlet, @outlet, @time.size)
   check_column(:flow, @flow, @time.size)
 }

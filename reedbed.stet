@@ -5,6 +5,7 @@ must not panic
 
 import ./curves { Curves }
 import ./deconvolve { Fit }
+import ./doses { Dose }
 import ./measured { Stretch }
 import ./problem { Problem, Setting }
 import ./readings { Readings, advances, is_first_bad_time }
@@ -18,6 +19,9 @@ pub data Settings {
   // When the salt went in, on the log's clock. Earlier readings give the background. Finite.
   poured_at: F64,
   thresholds: Thresholds = Thresholds {},
+  // The salt that was weighed, in any order. If there are any, they're believed in place of the
+  // inlet probe.
+  doses: [Dose] = [],
 }
 
 // Times are in the log's unit, and are what they'd be if the flow stayed at `mean_flow`. Shares are
@@ -28,7 +32,7 @@ pub data Report {
   // The share that's out by the time `early_before`.
   early_share: F64,
   early_before: F64,
-  // The salt that came out, as a part of what went in.
+  // The salt that came out, as a part of the doses' total, or else of what the inlet probe saw.
   recovery: F64,
   // The same, by the fitted delays.
   fitted_recovery: F64,
@@ -43,6 +47,7 @@ pub data Report {
   // How long water would stay if it used the whole bed.
   nominal_stay: F64,
   mean_flow: F64,
+  // It's 0 if there are no inlet readings.
   inlet_background: F64,
   outlet_background: F64,
   // The spread of delays, from zero upward with no gaps.
@@ -83,7 +88,7 @@ export fn analyze(log: Readings, settings: Settings) -> Report fails Problem {
 
   // Water never leaves before it enters. If all of the outlet's salt had gone by before the inlet
   // saw any, no delay is said to explain it, and there's no verdict.
-  claim if succeeds {
+  claim if succeeds and settings.doses.is_empty() {
     every stretch: Stretch {
       if identical(stretch.bed_volume, settings.bed_volume)
           and measured.leaves_before_entering(
@@ -102,23 +107,30 @@ export fn analyze(log: Readings, settings: Settings) -> Report fails Problem {
   // No report comes from a log with a missing or impossible reading.
   claim if succeeds { log.is_usable() }
 
-  // Nor does one come from a log whose inlet shows no salt.
-  claim if succeeds {
-    measured.salt_after(log, settings.poured_at, log.inlet, result.inlet_background) > 0.0
+  // Nor, without doses, does one come from a log whose inlet is missing or shows no salt.
+  claim if succeeds and settings.doses.is_empty() {
+    log.inlet.size == log.time.size
+      and measured.salt_after(log, settings.poured_at, log.inlet, result.inlet_background) > 0.0
   }
 
   // Each end's background is the median of its own readings before the pour, while more than a
   // trickle flowed.
   claim if succeeds {
-    measured.is_background(result.inlet_background, log, log.inlet, settings.poured_at)
+    measured.is_inlet_background(result.inlet_background, log, settings.poured_at)
       and measured.is_background(result.outlet_background, log, log.outlet, settings.poured_at)
   }
 
   // The recovery is the log's own, and so is the flow that the times are given at.
-  claim if succeeds {
+  claim if succeeds and settings.doses.is_empty() {
     result.recovery == measured.recovery(
       log, settings.poured_at, result.inlet_background, result.outlet_background,
     )
+  }
+
+  claim if succeeds and not settings.doses.is_empty() {
+    result.recovery
+      == measured.salt_after(log, settings.poured_at, log.outlet, result.outlet_background)
+        / measured.weighed(settings.doses)
   }
 
   claim if succeeds {
@@ -179,18 +191,31 @@ export fn analyze(log: Readings, settings: Settings) -> Report fails Problem {
     has_little_early_salt(result, settings.thresholds)
   }
 
-  log.check()
+  is_weighed = not settings.doses.is_empty()
+  log.check(needs_inlet: not is_weighed)
   if settings.first_bad() is some(setting) { fail :bad_setting(setting) }
+  doses.check(settings.doses, log.time, settings.poured_at)
 
-  tracer = Tracer.of(log, settings.poured_at)
-  recovery = tracer.total.salt_out / tracer.total.salt_in
+  tracer = Tracer.of(log, settings.poured_at, needs_inlet: not is_weighed)
+  salt_in = if is_weighed { doses.total(settings.doses) } else { tracer.total.salt_in }
+  recovery = tracer.total.salt_out / salt_in
   nominal_stay = settings.bed_volume / tracer.mean_flow
-  if not (recovery.is_finite() and 1e-300 <= nominal_stay <= 1e300) { fail :out_of_range }
+  if not (salt_in.is_finite() and recovery.is_finite() and 1e-300 <= nominal_stay <= 1e300) {
+    fail :out_of_range
+  }
 
-  by_volume = Curves.of(tracer.parcels, settings.bed_volume)
+  // `entered` is the part of the salt that's in the inlet curve.
+  var by_volume = Curves.of(tracer.parcels, settings.bed_volume), entered = 1.0
+  if is_weighed {
+    entering = doses.entering(settings.doses, log)
+    slugs = doses.slugs_of(entering, log, settings.poured_at)
+    by_volume = by_volume.with_inlet(slugs, settings.bed_volume)
+    entered = doses.total(entering) / salt_in
+  }
+
   outlet_lead = by_volume.outlet_lead()
-  fit = Fit.of(by_volume.shapes())
-  fitted_recovery = fit.recovery()
+  fit = Fit.of(by_volume.shapes(has_entered: entered > 0.0))
+  fitted_recovery = fit.recovery() * entered
   if not fitted_recovery.is_finite() { fail :out_of_range }
 
   bands = spread.bands_of(fit, nominal_stay)

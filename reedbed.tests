@@ -471,6 +471,7 @@ test problem_text {
   :log_too_long             => "over 1000 bed volumes flowed: are the units the same?"
   :out_of_range             => "the numbers are too large or too small to work with"
   :unsettled                => "the search for the best fit didn't settle"
+  :bad_dose(1)              => "the dose at index 1 is impossible"
 }
 
 test "a healthy bed passes though its probes are dry, and its meter trickles, between batches" {

@@ -33,19 +33,24 @@ pub data Tracer {
   mean_flow: F64,
 }
 
-pub fn Tracer.of(log: Readings, poured_at: F64) -> Tracer fails Problem {
+// If the inlet has no readings, its background and its salt are 0.
+pub fn Tracer.of(log: Readings, poured_at: F64, needs_inlet: Bool = true) -> Tracer fails Problem {
   require log.has_equal_sizes()
   proved require log.is_usable()
 
   claim never fails :time_not_increasing(_)
   claim if fails :no_flow { measured.shows_no_flow(log, poured_at) }
   claim if succeeds {
-    measured.is_background(result.inlet_background, log, log.inlet, poured_at)
+    measured.is_inlet_background(result.inlet_background, log, poured_at)
       and measured.is_background(result.outlet_background, log, log.outlet, poured_at)
   }
 
+  claim if succeeds and needs_inlet { result.total.salt_in > 0.0 }
   claim if succeeds {
-    measured.salt_after(log, poured_at, log.inlet, result.inlet_background) > 0.0
+    identical(
+      result.total.salt_in,
+      measured.salt_after(log, poured_at, log.inlet, result.inlet_background),
+    )
   }
 
   claim if succeeds {
@@ -86,7 +91,13 @@ pub fn Tracer.of(log: Readings, poured_at: F64) -> Tracer fails Problem {
   if log.flow[first..].all(flow => flow == 0.0) { fail :no_flow }
 
   mean_flow = mean_flow_from(log, first)
-  inlet_background = background(log.inlet[..first], log.flow[..first], mean_flow)
+  has_inlet = not log.inlet.is_empty()
+  inlet_background = if has_inlet {
+    background(log.inlet[..first], log.flow[..first], mean_flow)
+  } else {
+    0.0
+  }
+
   outlet_background = background(log.outlet[..first], log.flow[..first], mean_flow)
 
   var parcels = List<Parcel>()
@@ -107,9 +118,9 @@ pub fn Tracer.of(log: Readings, poured_at: F64) -> Tracer fails Problem {
     volume = log.flow[i] * span_of(log.time, i, first)
     if volume == 0.0 { continue }
 
-    salt_in = volume * (log.inlet[i] - inlet_background)
+    salt_in = if has_inlet { volume * (log.inlet[i] - inlet_background) } else { 0.0 }
     salt_out = volume * (log.outlet[i] - outlet_background)
-    prove if log.inlet[i] == inlet_background { not is_salt(salt_in) }
+    prove if has_inlet and log.inlet[i] == inlet_background { not is_salt(salt_in) }
     prove if log.outlet[i] == outlet_background { not is_salt(salt_out) }
     spec before = parcels
     parcels.push(Parcel { volume, salt_in, salt_out })
@@ -121,7 +132,7 @@ pub fn Tracer.of(log: Readings, poured_at: F64) -> Tracer fails Problem {
   }
 
   if not (total.salt_in.is_finite() and total.salt_out.is_finite()) { fail :out_of_range }
-  if total.salt_in <= 0.0 { fail :no_salt_at_inlet }
+  if needs_inlet and total.salt_in <= 0.0 { fail :no_salt_at_inlet }
   Tracer { inlet_background, outlet_background, parcels, total, mean_flow }
 }
 

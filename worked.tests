@@ -1,5 +1,6 @@
 // The owner's worked cases. Each is a change to one plain log, whose figures can be found by hand.
 
+import ./doses { Dose }
 import ./reedbed { Report, Settings, analyze }
 import ./simulated { Logged }
 import ./spread
@@ -187,4 +188,146 @@ test "a log that ends at the pour, or before it, has too few readings" {
 test "a whole log whose meter shows 0 from the pour onward has no flow" {
   log = plain_log()
   expect report_of(Logged { ..log, flow: during(log.flow, 0, 200, 0.0) }) fails :no_flow
+}
+
+// The rest have weighed doses.
+
+fn dose_of(amount: F64, start: F64, end: F64) -> Dose { Dose { amount, start, end } }
+
+fn at_once(amount: F64, hour: F64) -> Dose { dose_of(amount, hour, hour) }
+
+const usual = Dose { amount: 100.0, start: 0.5, end: 1.5 }
+
+fn one_probe() -> Logged { Logged { ..plain_log(), inlet: [] } }
+
+fn dosed(log: Logged, doses: [Dose]) -> Report {
+  analyze(log.readings(), Settings { ..settings, doses })
+}
+
+fn expect_plain(report: Report, mean_stay: F64 = 50.3) {
+  expect report.verdict == :shortcut and is_about(report.early_share, 0.18)
+  expect is_about(report.recovery, 1.0) and (report.mean_stay - mean_stay).abs() < 1.0
+}
+
+test "a weighed dose needs no inlet probe, however it's poured" {
+  doses: List<Dose> =
+    each([usual], [at_once(100.0, 1.0)], [dose_of(50.0, 1.0, 1.5), dose_of(50.0, 0.5, 1.0)])
+  report = dosed(one_probe(), doses)
+  expect_plain(report)
+  expect report.inlet_background == 0.0 and report.outlet_background == 7.0
+}
+
+test "both recoveries are parts of the doses' total" {
+  (amount, wanted, recovery) = each(
+    (110.0, Verdict.shortcut, 0.91),
+    (130.0, Verdict.too_little_salt, 0.77),
+    (80.0, Verdict.too_much_salt, 1.25),
+  )
+
+  report = dosed(one_probe(), [Dose { ..usual, amount }])
+  expect report.verdict == wanted and is_about(report.early_share, 0.18)
+  expect is_about(report.recovery, recovery) and (report.fitted_recovery - recovery).abs() < 0.01
+}
+
+test "a second dose's delays count from its own time" {
+  log = one_probe()
+  outlet = List.filled_by(205, i => log.outlet[i] + (log.outlet[max(i - 30, 0)] - 7.0) / 2.0)
+  expect_plain(dosed(Logged { ..log, outlet }, [at_once(100.0, 1.0), at_once(50.0, 31.0)]))
+}
+
+test "salt that's poured before a batch enters with it" {
+  log = one_probe()
+  outlet = List.filled_by(205, i => log.outlet[max(i - 10, 0)])
+  dose = each(at_once(100.0, 3.0), at_once(100.0, 9.5), dose_of(100.0, 0.0, 9.0))
+  expect_plain(dosed(Logged { ..log, outlet, flow: during(log.flow, 0, 9, 0.0) }, [dose]), 54.5)
+}
+
+// Returns the log with one probe, and no flow from hour 190 onward.
+fn stopping() -> Logged {
+  log = one_probe()
+  Logged { ..log, flow: during(log.flow, 190, 200, 0.0) }
+}
+
+test "salt that no water follows isn't recovered, by the fit either" {
+  (left, wanted, recovery) =
+    each((30.0, Verdict.too_little_salt, 0.77), (10.0, Verdict.shortcut, 0.91))
+  report = dosed(stopping(), [usual, at_once(left, 195.0)])
+  expect report.verdict == wanted and is_about(report.early_share, 0.18)
+  expect is_about(report.recovery, recovery) and (report.fitted_recovery - recovery).abs() < 0.01
+}
+
+test "if no water follows any of the salt, there's a report with no share and no verdict" {
+  (outlet, wanted) =
+    each((List.filled(205, 7.0), Verdict.too_little_salt), (plain_log().outlet, Verdict.poor_fit))
+  report = dosed(Logged { ..stopping(), outlet }, [at_once(100.0, 195.0)])
+  expect report.verdict == wanted and report.fitted_recovery == 0.0
+  expect report.bands.all(band => band.share == 0.0)
+}
+
+test "a slow dose is thinner while the flow is high" {
+  log = one_probe()
+  outlet = during(during(List.filled(205, 7.0), 41, 50, 13.0), 51, 80, 9.0)
+  stormy = Logged { ..log, outlet, flow: during(log.flow, 11, 20, 3.0) }
+  report = dosed(stormy, [dose_of(120.0, 0.5, 20.5)])
+  expect report.verdict == :no_shortcut and is_about(report.early_share, 0.0)
+  expect is_about(report.recovery, 1.0) and (report.mean_stay - 54.6).abs() < 1.0
+  expect report.misfit < 0.1
+}
+
+test "delays count from a dose that went in before the first reading" {
+  log = Logged { ..plain_log().without(0.0, 3.0), inlet: [] }
+  report = dosed(log, [at_once(100.0, 0.0)])
+  expect_plain(report, 51.3)
+  expect report.mean_flow == 1.0
+}
+
+test "no salt leaves before its dose goes in" {
+  report = dosed(one_probe(), [at_once(100.0, each(100.0, 200.0))])
+  expect report.verdict == :poor_fit and report.bands.all(band => band.share == 0.0)
+}
+
+test "a gap is still a gap with a dose" {
+  report = dosed(Logged { ..plain_log().without(5.0, 14.0), inlet: [] }, [usual])
+  expect report.verdict == :gap_in_log and report.first_gap == 9
+}
+
+test "the first impossible dose is named" {
+  odd = each(F64.nan(), F64.infinity(), -F64.infinity())
+  bad = each(
+    Dose { ..usual, amount: 0.0 },
+    Dose { ..usual, amount: -1.0 },
+    Dose { ..usual, amount: odd },
+    Dose { ..usual, start: odd },
+    Dose { ..usual, end: odd },
+    dose_of(100.0, -1.0, 1.0),
+    dose_of(100.0, 2.0, 1.0),
+    dose_of(100.0, 1.0, 201.0),
+  )
+
+  expect dosed(one_probe(), [usual, bad, bad]) fails :bad_dose(1)
+}
+
+test "a bad dose is named after bad timestamps, readings and settings, and before the rest" {
+  log = one_probe()
+  doses = [usual, Dose { ..usual, amount: 0.0 }]
+  repeated = Logged { ..log, time: during(log.time, 3, 3, 2.0) }
+  expect dosed(repeated, doses) fails :time_not_increasing(7)
+  expect dosed(Logged { ..log, inlet: [5.0] }, doses) fails :wrong_size(:inlet)
+  expect dosed(Logged { ..log, inlet: List.filled(205, F64.nan()) }, doses) fails :bad_reading(_)
+  expect analyze(log.readings(), Settings {
+    ..settings,
+    doses,
+    bed_volume: 0.0,
+  }) fails :bad_setting(_)
+
+  expect dosed(Logged { ..log, flow: List.filled(205, 0.0) }, doses) fails :bad_dose(1)
+  expect dosed(Logged { time: [], inlet: [], outlet: [], flow: [] }, doses) fails :bad_dose(0)
+}
+
+test "doses whose total overflows are refused" {
+  expect dosed(one_probe(), [at_once(1e308, 1.0), at_once(1e308, 2.0)]) fails :out_of_range
+}
+
+test "without doses, the inlet readings are still needed" {
+  expect dosed(one_probe(), []) fails :wrong_size(:inlet)
 }
