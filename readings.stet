@@ -35,6 +35,8 @@ pub fn Readings.has_equal_sizes(self) -> Bool {
     and @flow.size == @time.size
 }
 
+pub fn Readings.without_inlet(self) -> Readings { Readings { ..self, inlet: [] } }
+
 // Fails with the log's first fault. The timestamps are looked at before anything else.
 pub fn Readings.check(self, needs_inlet: Bool = true) fails Problem {
   claim (fails :time_not_increasing(_)) == any i in 0..@time.size { not advances(@time, i) }

@@ -7,6 +7,7 @@ import ./curves { Curves }
 import ./deconvolve { Fit }
 import ./doses { Dose }
 import ./measured { Stretch }
+import ./probe { Probe }
 import ./problem { Problem, Setting }
 import ./readings { Readings, advances, is_first_bad_time }
 import ./spread { Band }
@@ -39,6 +40,8 @@ pub data Report {
   // How much of the outlet curve is unexplained, from 0 for none to 1 for all.
   misfit: F64,
   // Above 0 if the salt left, on the whole, before it entered, as when the probes are swapped.
+  // With doses it's the lead over them, or over the inlet probe's curve if that's greater and
+  // `seen_at_inlet` is at least 0.5.
   outlet_lead: F64,
   // The index, counting from 0, of the reading that ends the log's first gap, whatever the verdict.
   first_gap: Size?,
@@ -52,6 +55,9 @@ pub data Report {
   outlet_background: F64,
   // The spread of delays, from zero upward with no gaps.
   bands: List<Band>,
+  // The salt that the inlet probe saw, as a part of the doses' total. It's absent unless there are
+  // both doses and inlet readings.
+  seen_at_inlet: F64?,
 }
 
 // Analyzes one pour of salt. It keeps nothing, and doesn't change the arrays.
@@ -196,7 +202,9 @@ export fn analyze(log: Readings, settings: Settings) -> Report fails Problem {
   if settings.first_bad() is some(setting) { fail :bad_setting(setting) }
   doses.check(settings.doses, log.time, settings.poured_at)
 
-  tracer = Tracer.of(log, settings.poured_at, needs_inlet: not is_weighed)
+  // With doses, nothing that gives a share or the recovery is shown the inlet's readings.
+  believed = if is_weighed { log.without_inlet() } else { log }
+  tracer = Tracer.of(believed, settings.poured_at, needs_inlet: not is_weighed)
   salt_in = if is_weighed { doses.total(settings.doses) } else { tracer.total.salt_in }
   recovery = tracer.total.salt_out / salt_in
   nominal_stay = settings.bed_volume / tracer.mean_flow
@@ -207,13 +215,21 @@ export fn analyze(log: Readings, settings: Settings) -> Report fails Problem {
   // `entered` is the part of the salt that's in the inlet curve.
   var by_volume = Curves.of(tracer.parcels, settings.bed_volume), entered = 1.0
   if is_weighed {
-    entering = doses.entering(settings.doses, log)
-    slugs = doses.slugs_of(entering, log, settings.poured_at)
+    entering = doses.entering(settings.doses, believed)
+    slugs = doses.slugs_of(entering, believed, settings.poured_at)
     by_volume = by_volume.with_inlet(slugs, settings.bed_volume)
     entered = doses.total(entering) / salt_in
   }
 
-  outlet_lead = by_volume.outlet_lead()
+  var outlet_lead = by_volume.outlet_lead(), inlet_background = tracer.inlet_background
+  var seen_at_inlet: F64? = none
+  if is_weighed and not log.inlet.is_empty() {
+    probe = Probe.of(log, settings.poured_at, settings.bed_volume, salt_in)
+    outlet_lead = probe.greater_lead(outlet_lead)
+    inlet_background = probe.background
+    seen_at_inlet = probe.seen
+  }
+
   fit = Fit.of(by_volume.shapes(has_entered: entered > 0.0))
   fitted_recovery = fit.recovery() * entered
   if not fitted_recovery.is_finite() { fail :out_of_range }
@@ -221,7 +237,8 @@ export fn analyze(log: Readings, settings: Settings) -> Report fails Problem {
   bands = spread.bands_of(fit, nominal_stay)
   early_before = settings.thresholds.early_fraction * nominal_stay
   early_share = spread.share_before(bands, early_before)
-  first_gap = tracer.first_gap(log, settings.poured_at, settings.thresholds.max_gap * nominal_stay)
+  first_gap =
+    tracer.first_gap(believed, settings.poured_at, settings.thresholds.max_gap * nominal_stay)
   evidence = Evidence {
     recovery,
     fitted_recovery,
@@ -243,9 +260,10 @@ export fn analyze(log: Readings, settings: Settings) -> Report fails Problem {
     mean_stay: spread.mean_stay(bands, nominal_stay),
     nominal_stay,
     mean_flow: tracer.mean_flow,
-    inlet_background: tracer.inlet_background,
+    inlet_background,
     outlet_background: tracer.outlet_background,
     bands,
+    seen_at_inlet,
   }
 }
 

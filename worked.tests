@@ -1,5 +1,6 @@
 // The owner's worked cases. Each is a change to one plain log, whose figures can be found by hand.
 
+import random
 import ./doses { Dose }
 import ./reedbed { Report, Settings, analyze }
 import ./simulated { Logged }
@@ -215,6 +216,7 @@ test "a weighed dose needs no inlet probe, however it's poured" {
   report = dosed(one_probe(), doses)
   expect_plain(report)
   expect report.inlet_background == 0.0 and report.outlet_background == 7.0
+  expect report.seen_at_inlet is none
 }
 
 test "both recoveries are parts of the doses' total" {
@@ -330,4 +332,72 @@ test "doses whose total overflows are refused" {
 
 test "without doses, the inlet readings are still needed" {
   expect dosed(one_probe(), []) fails :wrong_size(:inlet)
+}
+
+test "what the inlet probe saw is reported, and isn't believed over the dose" {
+  log = plain_log()
+  (inlet, wanted) = each(
+    (log.inlet, 1.0),
+    (during(log.inlet, 101, 160, 5.5), 1.3),
+    (List.filled(205, 5.0), 0.0),
+    (during(log.inlet, 1, 1, 0.0), -0.05),
+  )
+
+  report = dosed(Logged { ..log, inlet }, [usual])
+  expect_plain(report)
+  expect report.seen_at_inlet is some(seen) and is_about(seen, wanted)
+  expect report.inlet_background == 5.0
+}
+
+test "without doses, the inlet probe is still believed" {
+  log = plain_log()
+  report = report_of(Logged { ..log, inlet: during(log.inlet, 101, 160, 5.5) })
+  expect report.verdict == :too_little_salt and is_about(report.recovery, 0.77)
+  expect report.seen_at_inlet is none
+  expect report_of(Logged { ..log, inlet: List.filled(205, 5.0) }) fails :no_salt_at_inlet
+}
+
+test "swapped probes get no verdict with a dose either" {
+  log = plain_log()
+  inlet = log.outlet.map(value => value - 2.0)
+  report = dosed(Logged { ..log, inlet, outlet: log.inlet.map(value => value + 2.0) }, [usual])
+  expect report.verdict == :poor_fit and report.outlet_lead > 0.0
+}
+
+test "a probe that's behind the outlet only counts if it saw at least half of the dose" {
+  (salt, wanted) = each((50.0, Verdict.poor_fit), (49.9, Verdict.shortcut))
+  inlet = during(List.filled(205, 5.0), 150, 150, 5.0 + salt)
+  expect dosed(Logged { ..plain_log(), inlet }, [usual]).verdict == wanted
+}
+
+test "a probe that's ahead of the outlet doesn't excuse a dose that's behind it" {
+  late = [at_once(100.0, 100.0)]
+  report = dosed(plain_log(), late)
+  expect report.verdict == :poor_fit and report.bands.all(band => band.share == 0.0)
+  expect report.outlet_lead == dosed(one_probe(), late).outlet_lead
+}
+
+test "an inlet whose salt overflows is refused with a dose too" {
+  log = plain_log()
+  expect dosed(Logged { ..log, inlet: during(log.inlet, 1, 2, 1e308) }, [usual]) fails :out_of_range
+}
+
+test "with doses, an inlet probe can only change its own figures and the lead" (seed: u32) {
+  var rng = random.new(seed)
+  doses = [dose_of(70.0 + 70.0 * rng.float(), rng.float(), 1.0 + 3.0 * rng.float())]
+  swing = [0.0, 1e-200, 1.0, 10.0, 1e200][rng.below(5)]
+  log = plain_log(20.0 * rng.float())
+  inlet = log.inlet.map(value => value + swing * rng.normal())
+
+  report = dosed(Logged { ..log, inlet }, doses)
+  alone = dosed(Logged { ..log, inlet: [] }, doses)
+  expect alone == Report {
+    ..report,
+    verdict: alone.verdict,
+    outlet_lead: alone.outlet_lead,
+    inlet_background: 0.0,
+    seen_at_inlet: none,
+  }
+
+  expect report.verdict == alone.verdict or report.verdict == :poor_fit and report.outlet_lead > 0.0
 }

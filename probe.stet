@@ -1,0 +1,30 @@
+// What the inlet probe saw of salt that was weighed. It's a check on the probes, and is kept out
+// of the fit.
+
+import ./curves { Curves }
+import ./measured
+import ./problem { Problem }
+import ./readings { Readings }
+import ./tracer { Tracer }
+
+// `seen` is a part of the doses' total, and `outlet_lead` is over the probe's own curve.
+pub data Probe { background: F64, seen: F64, outlet_lead: F64 }
+
+pub fn Probe.of(log: Readings, poured_at: F64, bed_volume: F64, weighed: F64) -> Probe
+    fails Problem {
+  require log.has_equal_sizes()
+  proved require log.is_usable()
+
+  tracer = Tracer.of(log, poured_at, needs_inlet: false)
+  seen = tracer.total.salt_in / weighed
+  if not seen.is_finite() { fail :out_of_range }
+
+  outlet_lead = Curves.of(tracer.parcels, bed_volume).outlet_lead()
+  Probe { background: tracer.inlet_background, seen, outlet_lead }
+}
+
+// Returns the outlet's lead, given the one over the doses. Swapped probes show in the probe's
+// curve, but that's only noise if it missed most of the salt.
+pub fn Probe.greater_lead(self, over_doses: F64) -> F64 {
+  if @seen >= 0.5 { max(over_doses, @outlet_lead) } else { over_doses }
+}
