@@ -113,6 +113,26 @@ pub spec fn weighed(doses: [Dose]) -> F64 {
   weighed(doses[..doses.size - 1]) + last.amount
 }
 
+// When a reading stops being the nearest one. The last never does.
+pub spec fn nearest_until(time: [F64], i: Int) -> F64 {
+  if 0 <= i < time.size - 1 { time[i] / 2.0 + time[i + 1] / 2.0 } else { F64.infinity() }
+}
+
+// When the flow stops for good, which is never if the last reading has any.
+pub spec fn flow_stops(log: Readings) -> F64 {
+  last_wet = log.flow.find_last_where(flow => flow > 0.0) else return -F64.infinity()
+  nearest_until(log.time, last_wet)
+}
+
+// The weighed salt that went in before a moment.
+pub spec fn poured_before(doses: [Dose], moment: F64) -> F64 {
+  last = doses.last() else return 0.0
+  before = poured_before(doses[..doses.size - 1], moment)
+  if last.start >= moment { return before }
+  if last.end <= moment { return before + last.amount }
+  before + last.amount * ((moment - last.start) / (last.end - last.start))
+}
+
 pub spec fn mean_flow(log: Readings, poured_at: F64) -> F64 {
   first = first_after(log.time, poured_at)
   volume(log, first, log.time.size) / duration(log.time, first, log.time.size)

@@ -174,6 +174,7 @@ export fn analyze(log: Readings, settings: Settings) -> Report fails Problem {
   claim if succeeds {
     (result.verdict is :too_close | :shortcut | :no_shortcut)
       == (is_within(result, settings.thresholds)
+        and has_entered(log, settings)
         and not is_watered_down(result, settings.thresholds))
   }
 
@@ -246,6 +247,7 @@ export fn analyze(log: Readings, settings: Settings) -> Report fails Problem {
     outlet_lead,
     early_share,
     first_gap,
+    entered,
   }
 
   Report {
@@ -278,6 +280,14 @@ spec fn is_within(report: Report, thresholds: Thresholds) -> Bool {
     and report.misfit <= thresholds.max_misfit
     and report.outlet_lead <= 0.0
     and report.first_gap is none
+}
+
+// Says whether enough of any weighed salt went in before the flow stopped for good.
+spec fn has_entered(log: Readings, settings: Settings) -> Bool {
+  settings.doses.size == 0
+    or measured.poured_before(settings.doses, measured.flow_stops(log))
+        / measured.weighed(settings.doses)
+      >= settings.thresholds.min_recovery
 }
 
 spec fn is_in_margin(early_share: F64, thresholds: Thresholds) -> Bool {

@@ -57,6 +57,8 @@ pub data Evidence {
   outlet_lead: F64,
   early_share: F64,
   first_gap: Size? = none,
+  // The part of the salt that any water took into the bed.
+  entered: F64 = 1.0,
 }
 
 pub fn Thresholds.verdict(self, evidence: Evidence) -> Verdict {
@@ -74,6 +76,9 @@ pub fn Thresholds.verdict(self, evidence: Evidence) -> Verdict {
   if not (evidence.recovery <= @max_recovery) { return :too_much_salt }
   if evidence.first_gap is not none { return :gap_in_log }
   if not (evidence.misfit <= @max_misfit) { return :poor_fit }
+
+  // Salt that never entered can't have come out, so the outlet's is from something else.
+  if not (evidence.entered >= @min_recovery) { return :poor_fit }
 
   // After a slow pour the curves mostly overlap, so the misfit is small even if the outlet is
   // ahead.

@@ -258,6 +258,12 @@ test "salt that no water follows isn't recovered, by the fit either" {
   expect is_about(report.recovery, recovery) and (report.fitted_recovery - recovery).abs() < 0.01
 }
 
+test "there's no verdict if too little salt entered, however much the outlet shows" {
+  (left, wanted) = each((20.0, Verdict.shortcut), (21.0, Verdict.poor_fit))
+  report = dosed(stopping(), [Dose { ..usual, amount: 100.0 - left }, at_once(left, 195.0)])
+  expect report.verdict == wanted and is_about(report.recovery, 1.0)
+}
+
 test "if no water follows any of the salt, there's a report with no share and no verdict" {
   (outlet, wanted) =
     each((List.filled(205, 7.0), Verdict.too_little_salt), (plain_log().outlet, Verdict.poor_fit))
