@@ -43,11 +43,13 @@ mean stay: 47.2 h, against a nominal 14.8 h
 END
 test "$(grep -c -e ' to .* h ' -e ' later ' dist/output)" = 17
 
-# Expects the log on standard input to be refused with a message.
+# Expects the log on standard input to be refused with a message, given any doses that follow that.
 refused() {
+  message=$1
+  shift
   status=0
-  dist/report 60 0 > dist/output 2>&1 || status=$?
-  echo "$1" | diff - dist/output
+  dist/report 60 0 "$@" > dist/output 2>&1 || status=$?
+  echo "$message" | diff - dist/output
   test "$status" = 1
 }
 
@@ -79,6 +81,49 @@ for layout in headed bare marked crlf; do
       sed "$line$damage" "$log" | tr @ '\000' | refused "line $line: expected four numbers"
     done
   done
+done
+
+# With a dose, the inlet column only adds a line.
+dist/report 60 0 10000,0,4 < examples/shortcut.csv > dist/dosed
+head -4 dist/dosed > dist/figures
+diff - dist/figures <<END
+the water has found a shortcut
+salt recovered: 100%
+the inlet probe saw 99% of the dose
+out within 23.4 h: 22%
+END
+sed -n 5p dist/dosed | grep -q '^mean stay: '
+test "$(grep -c -e ' to .* h ' -e ' later ' dist/dosed)" = 17
+
+cut -d, -f1,3,4 examples/shortcut.csv > dist/three.csv
+sed 3d dist/dosed > dist/wanted
+dist/report 60 0 10000,0,4 < dist/three.csv | diff dist/wanted -
+sed 1d dist/three.csv | dist/report 60 0 7500,1,4 2500,0,1 | diff dist/wanted -
+
+# That line comes just after the recovery, whatever the verdict.
+dist/report 60 0 20000,0,4 < dist/gap.csv > dist/output
+diff - dist/output <<END
+no verdict: too little salt was recovered
+salt recovered: 50%
+the inlet probe saw 49% of the dose
+the first gap ends at index 44
+END
+
+# Three columns need a dose, and the first reading settles how many there are.
+refused 'line 2: expected four numbers' < dist/three.csv
+sed '50s/,[^,]*$//' examples/shortcut.csv | refused 'line 50: expected four numbers' 10000,0,4
+for damage in 's/$/,7/' 's/$/,/' 's/$/x/' 's/,[^,]*$//' 's/^/@/'; do
+  sed "50$damage" dist/three.csv | tr @ '\000' | refused 'line 50: expected three numbers' 10000,0,4
+done
+sed '2s/$/,/' dist/three.csv | refused 'line 2: expected four numbers' 10000,0,4
+sed '1d;2p' dist/three.csv | refused 'the timestamps fail to increase at index 1' 10000,0,4
+refused 'the dose at index 1 is impossible' 10000,0,4 5,2,1 < dist/three.csv
+
+for dose in 10000,0 10000 10000,0, 10000,,4 ,0,4 10000,0,4, 10000,0,4,5 10000,0,4h ''; do
+  status=0
+  dist/report 60 0 1,0,4 "$dose" < examples/shortcut.csv 2> dist/output || status=$?
+  test "$status" = 2
+  echo 'usage: report BED_VOLUME POURED_AT [AMOUNT,START,END ...] < log.csv' | diff - dist/output
 done
 
 # A report that couldn't be written isn't a success.

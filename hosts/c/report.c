@@ -1,5 +1,6 @@
 // Prints the travel times of a bed, from a log on standard input. The log may have a line of
 // headings, and then has lines of "hour,inlet,outlet,flow", with the flow in volume per hour.
+// If doses are given, the inlet column may be left out.
 #include <stdio.h>
 #include <stdlib.h>
 #include <string.h>
@@ -10,6 +11,7 @@ enum { TIME, INLET, OUTLET, FLOW, COLUMNS };
 typedef struct {
   double *columns[COLUMNS];
   size_t size, capacity;
+  bool needs_inlet, lacks_inlet;
 } Log;
 
 static bool append(Log *log, const double row[COLUMNS]) {
@@ -28,16 +30,23 @@ static bool append(Log *log, const double row[COLUMNS]) {
 
 // Adds the reading on a line, if it has one. Returns what's wrong, or NULL.
 static const char *read_line(Log *log, const char *line, size_t size, bool is_first) {
-  const char *malformed = "expected four numbers";
+  const char *malformed = log->lacks_inlet ? "expected three numbers" : "expected four numbers";
   if (strlen(line) != size) return malformed;  // A zero byte would hide the rest of the line.
   if (is_first && strncmp(line, "\xEF\xBB\xBF", 3) == 0) line += 3;  // A spreadsheet's byte order mark.
   if (line[strspn(line, " \t\r\n")] == '\0') return NULL;
 
-  double row[COLUMNS];
+  double row[COLUMNS] = {0};
   char extra;
-  int count = sscanf(line, "%lf ,%lf ,%lf ,%lf %c", &row[TIME], &row[INLET], &row[OUTLET], &row[FLOW], &extra);
-  if (is_first && count < 2) return NULL;  // These are headings.
-  if (count != COLUMNS) return malformed;
+  if (!log->needs_inlet && (log->size == 0 || log->lacks_inlet)) {
+    bool has_three = sscanf(line, "%lf ,%lf ,%lf %c", &row[TIME], &row[OUTLET], &row[FLOW], &extra) == 3;
+    if (log->size == 0) log->lacks_inlet = has_three;  // The first reading settles it.
+    if (log->lacks_inlet && !has_three) return malformed;
+  }
+  if (!log->lacks_inlet) {
+    int count = sscanf(line, "%lf ,%lf ,%lf ,%lf %c", &row[TIME], &row[INLET], &row[OUTLET], &row[FLOW], &extra);
+    if (is_first && count < 2) return NULL;  // These are headings.
+    if (count != COLUMNS) return malformed;
+  }
   return append(log, row) ? NULL : "out of memory";
 }
 
@@ -59,10 +68,16 @@ static bool read_log(Log *log) {
   return !error;
 }
 
-static bool parse_number(const char *text, double *number) {
+// Reads a number that has to be followed by `ending`. Returns what comes after that, or NULL.
+static const char *parse_number(const char *text, char ending, double *number) {
   char *end;
   *number = strtod(text, &end);
-  return end != text && *end == '\0';
+  return end != text && *end == ending ? end + 1 : NULL;
+}
+
+static bool parse_dose(const char *text, reedbed_Dose *dose) {
+  return (text = parse_number(text, ',', &dose->amount)) && (text = parse_number(text, ',', &dose->start)) &&
+         parse_number(text, '\0', &dose->end);
 }
 
 static void print_and_drop(FILE *out, reedbed_Text text) {
@@ -93,6 +108,7 @@ static bool has_sound_figures(reedbed_Verdict verdict) {
 static void print_report(const reedbed_Report *report) {
   print_and_drop(stdout, reedbed_verdict_text(report->verdict));
   printf("salt recovered: %.0f%%\n", 100 * report->recovery);
+  if (report->seen_at_inlet.is_some) printf("the inlet probe saw %.0f%% of the dose\n", 100 * report->seen_at_inlet.value);
   if (report->first_gap.is_some) printf("the first gap ends at index %lld\n", (long long)report->first_gap.value);
   if (!has_sound_figures(report->verdict)) return;
 
@@ -114,7 +130,7 @@ static void print_report(const reedbed_Report *report) {
 static int analyze(const Log *log, const reedbed_Settings *settings) {
   reedbed_Readings readings = {
     .time = {log->columns[TIME], log->size},
-    .inlet = {log->columns[INLET], log->size},
+    .inlet = {log->columns[INLET], log->lacks_inlet ? 0 : log->size},
     .outlet = {log->columns[OUTLET], log->size},
     .flow = {log->columns[FLOW], log->size},
   };
@@ -133,14 +149,26 @@ static int analyze(const Log *log, const reedbed_Settings *settings) {
 }
 
 int main(int argc, char **argv) {
-  reedbed_Settings settings = {.thresholds = reedbed_default_thresholds()};
-  if (argc != 3 || !parse_number(argv[1], &settings.bed_volume) || !parse_number(argv[2], &settings.poured_at)) {
-    fputs("usage: report BED_VOLUME POURED_AT < log.csv\n", stderr);
+  size_t count = argc > 3 ? (size_t)argc - 3 : 0;
+  reedbed_Dose *doses = calloc(count + 1, sizeof *doses);
+  if (!doses) {
+    fputs("out of memory\n", stderr);
+    return 1;
+  }
+
+  reedbed_Settings settings = {.thresholds = reedbed_default_thresholds(), .doses = {doses, count}};
+  bool is_valid =
+    argc >= 3 && parse_number(argv[1], '\0', &settings.bed_volume) && parse_number(argv[2], '\0', &settings.poured_at);
+  for (size_t i = 0; is_valid && i < count; i++) is_valid = parse_dose(argv[3 + i], &doses[i]);
+  if (!is_valid) {
+    fputs("usage: report BED_VOLUME POURED_AT [AMOUNT,START,END ...] < log.csv\n", stderr);
+    free(doses);
     return 2;
   }
 
-  Log log = {0};
+  Log log = {.needs_inlet = count == 0};
   int status = read_log(&log) ? analyze(&log, &settings) : 1;
   for (int c = 0; c < COLUMNS; c++) free(log.columns[c]);
+  free(doses);
   return status;
 }
