@@ -2,6 +2,7 @@
 // quotes these figures.
 
 import random
+import ./doses { Dose }
 import ./reedbed { Report, Settings, analyze }
 import ./simulated { Trial, Flow, Logged, Logger, Route, bed_with, true_share_before }
 import ./verdict { Thresholds, Verdict }
@@ -211,4 +212,33 @@ test "any bed's mean stay is right to a tenth, however long its noisy log goes o
   log = Trial { routes, flow, hours: 300.0 + 900.0 * rng.float(), noise: 0.3, seed }.run()
   report = analyze(log.readings(), Settings { bed_volume: 50.0, poured_at: 0.0 })
   expect (report.mean_stay * report.mean_flow / volume - 1.0).abs() < 0.1
+}
+
+// Returns the salt that a trial pours, as one dose for each minute.
+fn doses_of(trial: Trial) -> List<Dose> {
+  log = Trial { ..trial, hours: trial.pour_hours }.read_by(Logger { minutes_apart: 1, late: 0 })
+  var doses = List<Dose>()
+  for i, start in log.time {
+    amount = log.flow[i] / 60.0 * 1000.0 / trial.pour_hours
+    if start >= 0.0 and amount > 0.0 { doses.push(Dose { amount, start, end: start + 1.0 / 60.0 }) }
+  }
+
+  doses
+}
+
+test "a weighed dose needs no inlet probe, even if it's tipped in between two readings" {
+  (part, wanted) = each((0.01, Verdict.no_shortcut), (0.25, Verdict.shortcut))
+  routes = bed_with(50.0, part, 0.16, 6)
+  pour_hours = each(5.0 / 60.0, 1.0, 30.0)
+  trial = Trial { routes, flow: each(Flow.all), pour_hours, hours: 280.0 }
+  log = Logged { ..trial.read_by(Logger { minutes_apart: 15, late: each(0, 7, 14) }), inlet: [] }
+
+  report =
+    analyze(log.readings(), Settings { bed_volume: 50.0, poured_at: 0.0, doses: doses_of(trial) })
+  expect report.verdict == wanted
+  expect (report.early_share - true_share_before(routes, 25.0)).abs() < 0.003
+
+  // The storm's end is only known to half a reading, and the outlet is near its peak then.
+  expect (report.recovery - 1.0).abs() < if trial.flow == :storm { 0.01 } else { 0.002 }
+  expect (report.mean_stay * report.mean_flow - 50.0).abs() < 1.01 * peak_flow * 0.25 / 2.0
 }

@@ -447,6 +447,33 @@ test "a log of absurd numbers gets a sound report or a fitting refusal" (seed: u
   }
 }
 
+test "absurd doses get a sound report or a fitting refusal" (seed: u32) {
+  var rng = random.new(seed)
+  for _ in 0..20 {
+    size = rng.between(3, 12)
+    tick = odd_column(edit rng, 1, 0.1)[0]
+    log = Logged {
+      time: List.filled_by(size, i => F64(i - 1) * tick),
+      inlet: odd_column(edit rng, if rng.chance(0.5) { size } else { 0 }, -0.3),
+      outlet: odd_column(edit rng, size, -0.3),
+      flow: odd_column(edit rng, size, 0.0),
+    }
+
+    doses = odd_column(edit rng, rng.between(1, 4), 0.1).map(amount => {
+      moments = odd_column(edit rng, 2, 0.0).map(part => min(part, 1.0) * log.time[size - 1])
+      Dose { amount, start: min(moments[0], moments[1]), end: moments[1] }
+    })
+
+    bed_volume = math.sum(log.flow) * tick * (0.2 + 3.0 * rng.float())
+    report = analyze(log.readings(), Settings { bed_volume, poured_at: 0.0, doses }) catch problem {
+      expect problem is not :unsettled | :no_salt_at_inlet
+      continue
+    }
+
+    expect_sound(report)
+  }
+}
+
 // The technician reads these words, and may never see the verdict itself.
 test verdict_text {
   :too_little_salt => "no verdict: too little salt was recovered"

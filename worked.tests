@@ -294,6 +294,20 @@ test "no salt leaves before its dose goes in" {
   expect report.verdict == :poor_fit and report.bands.all(band => band.share == 0.0)
 }
 
+test "a dose that's noted at the wrong time shifts every delay, and can change the verdict" {
+  // This bed's shortcut takes from 3.5 to 13.5 hours. Its log is moved 20 hours later here.
+  log = one_probe()
+  later = Logged { ..log, outlet: List.filled_by(205, i => log.outlet[max(i - 20, 0)]) }
+  expect_plain(dosed(later, [at_once(100.0, 21.0)]))
+
+  too_early = dosed(later, [at_once(100.0, 0.0)])
+  expect too_early.verdict == :no_shortcut and (too_early.mean_stay - 71.3).abs() < 1.0
+
+  // The shortcut's salt is now out before the dose is in, so no delay accounts for it.
+  too_late = dosed(later, [at_once(100.0, 38.0)])
+  expect too_late.verdict == :no_shortcut and is_about(too_late.fitted_recovery, 0.82)
+}
+
 test "a gap is still a gap with a dose" {
   report = dosed(Logged { ..plain_log().without(5.0, 14.0), inlet: [] }, [usual])
   expect report.verdict == :gap_in_log and report.first_gap == 9

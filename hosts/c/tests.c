@@ -46,10 +46,40 @@ static void test_refusals(void) {
   reedbed_Readings log = {.time = {time, 4}, .inlet = {salt, 4}, .outlet = {salt, 4}, .flow = {flow, 4}};
   reedbed_Settings no_thresholds = {.bed_volume = 1};
   EXPECT(is_refused(reedbed_analyze(&log, &no_thresholds), reedbed_Problem_bad_setting, "early_fraction is out of range"));
+
+  reedbed_Dose doses[] = {{.amount = 1, .start = 0, .end = 1}, {.amount = NAN, .start = 0, .end = 1}};
+  reedbed_Settings dosed = {.bed_volume = 1, .thresholds = reedbed_default_thresholds(), .doses = {doses, 2}};
+  result = reedbed_analyze(&log, &dosed);
+  EXPECT(is_refused(result, reedbed_Problem_bad_dose, "the dose at index 1 is impossible"));
+  EXPECT(result.failed.bad_dose == 1);
 }
 
 static double bell(double x, double middle, double width) {
   return exp(-pow((x - middle) / width, 2) / 2) / width;
+}
+
+// Gives the longest log a million doses. Half of them make up its pour, and the rest are traces that
+// overlap each other for most of the two months.
+static void test_many_doses(const reedbed_Readings *log, double bed) {
+  enum { COUNT = 1000000 };
+  reedbed_Dose *doses = malloc(COUNT * sizeof *doses);
+  EXPECT(doses);
+  double last = log->time.data[log->time.size - 1];
+  for (int i = 0; i < COUNT; i += 2) {
+    double start = 850 + 250.0 * i / COUNT;
+    doses[i] = (reedbed_Dose){.amount = bed * sqrt(2 * M_PI) / (COUNT / 2), .start = start, .end = start + 1};
+    doses[i + 1] = (reedbed_Dose){.amount = 1e-9, .start = i, .end = last - i};
+  }
+
+  reedbed_Settings settings = {.bed_volume = bed, .thresholds = reedbed_default_thresholds(), .doses = {doses, COUNT}};
+  clock_t start = clock();
+  reedbed_ReportOrProblem result = reedbed_analyze(log, &settings);
+  printf("With a million doses, it took %.1f s.\n", (double)(clock() - start) / CLOCKS_PER_SEC);
+  EXPECT(result.kind == reedbed_ReportOrProblem_ok && result.ok.verdict == reedbed_Verdict_shortcut);
+  EXPECT(fabs(result.ok.early_share - 0.3) < 0.005);
+  EXPECT(result.ok.seen_at_inlet.is_some && fabs(result.ok.seen_at_inlet.value - 1) < 0.005);
+  reedbed_drop_Report(&result.ok);
+  free(doses);
 }
 
 // Two months at one reading a second, through a bed so small that it's flushed almost 1000 times.
@@ -87,6 +117,9 @@ static void test_longest_log(void) {
 
   result = analyze(SIZE, time, inlet, outlet, flow, 0.99 * bed);
   EXPECT(result.kind == reedbed_ReportOrProblem_failed && result.failed.kind == reedbed_Problem_log_too_long);
+
+  reedbed_Readings log = {.time = {time, SIZE}, .inlet = {inlet, SIZE}, .outlet = {outlet, SIZE}, .flow = {flow, SIZE}};
+  test_many_doses(&log, bed);
   free(time);
 }
 
