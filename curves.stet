@@ -70,16 +70,45 @@ pub fn Curves.of(parcels: [Parcel], bed_volume: F64) -> Curves fails Problem {
 
 // Returns the curves with weighed salt in place of the inlet's. If some went in before they begin,
 // they begin that much earlier.
-pub fn Curves.with_inlet(take self, slugs: [Slug], bed_volume: F64) -> Curves fails Problem {
+pub fn Curves.with_inlet(self, slugs: [Slug], bed_volume: F64) -> Curves fails Problem {
+  claim succeeds or fails :log_too_long
+  claim if succeeds { @inlet.size <= result.inlet.size <= max_points }
+  claim if succeeds {
+    every stretch: Stretch {
+      if identical(stretch.bed_volume, bed_volume)
+          and @are_apart_at(stretch.start)
+          and doses.enter_after(slugs, stretch) {
+        result.are_apart_at(stretch.start)
+      }
+    }
+  }
+
   var earliest = 0.0
-  for slug in slugs { earliest = min(earliest, position_of(slug.from, bed_volume)) }
+  for slug in slugs {
+    invariant every stretch: Stretch {
+      if identical(stretch.bed_volume, bed_volume) and doses.enter_after(slugs, stretch) {
+        earliest == 0.0 or earliest.is_nan()
+      }
+    }
+
+    earliest = min(earliest, position_of(slug.from, bed_volume))
+  }
 
   shift = point_before((-earliest).ceil())
   if shift + @outlet.size > max_points { fail :log_too_long }
 
-  outlet = List.filled(shift, 0.0) + @outlet
+  outlet = List.filled(shift, 0.0) + copy @outlet
   var curves = Curves { inlet: List.filled(outlet.size, 0.0), outlet }
   for slug in slugs {
+    invariant @inlet.size <= curves.inlet.size <= max_points
+    invariant every stretch: Stretch {
+      if identical(stretch.bed_volume, bed_volume)
+          and @are_apart_at(stretch.start)
+          and doses.enter_after(slugs, stretch) {
+        curves.are_apart_at(stretch.start)
+      }
+    }
+
     curves.spread(
       Parcel { volume: slug.to - slug.from, salt_in: slug.salt, salt_out: 0.0 },
       position_of(slug.from, bed_volume) + F64(shift),

@@ -21,6 +21,7 @@ pub data Fit { runs: List<Lags>, weights: List<Weight>, misfit: F64 }
   where weights.size == runs.size
 
 pub fn Fit.of(curves: Curves) -> Fit fails Problem {
+  claim succeeds or fails :unsettled
   claim if succeeds { are_gapless(result.runs) }
   claim if succeeds and curves.inlet.size > 0 { result.runs.size > 0 }
   claim if succeeds {

@@ -168,7 +168,7 @@ pub spec fn Stretch.ends_by(self, flowed: F64) -> Bool {
 }
 
 // Says whether the outlet was back at its background for good before a stretch, and the inlet
-// didn't leave its own until after it.
+// didn't leave its own until after it, or has no readings.
 pub spec fn leaves_before_entering(
   log: Readings,
   poured_at: F64,
@@ -177,8 +177,19 @@ pub spec fn leaves_before_entering(
   stretch: Stretch,
 ) -> Bool {
   first = first_after(log.time, poured_at)
-  log.has_equal_sizes() and log.inlet.size > 0 and every i in first..log.time.size {
+  log.has_equal_sizes() and every i in first..log.time.size {
     (log.outlet[i] == outlet_background or stretch.starts_after(volume(log, first, i + 1)))
-      and (log.inlet[i] == inlet_background or stretch.ends_by(volume(log, first, i)))
+      and (log.inlet.size == 0
+        or log.inlet[i] == inlet_background
+        or stretch.ends_by(volume(log, first, i)))
+  }
+}
+
+// Says whether a stretch is over before any of the water of the readings from a moment on, starting
+// with the nearest one.
+pub spec fn is_over_by(log: Readings, poured_at: F64, stretch: Stretch, moment: F64) -> Bool {
+  first = first_after(log.time, poured_at)
+  every i in first..log.time.size {
+    nearest_until(log.time, i) <= moment or stretch.ends_by(volume(log, first, i))
   }
 }

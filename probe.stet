@@ -15,6 +15,13 @@ pub fn Probe.of(log: Readings, poured_at: F64, bed_volume: F64, weighed: F64) ->
   require log.has_equal_sizes()
   proved require log.is_usable()
 
+  claim never fails :time_not_increasing(_) | :bad_dose(_)
+  claim if fails :no_flow { measured.shows_no_flow(log, poured_at) }
+  claim if succeeds {
+    measured.is_inlet_background(result.background, log, poured_at)
+      and result.seen == measured.salt_after(log, poured_at, log.inlet, result.background) / weighed
+  }
+
   tracer = Tracer.of(log, poured_at, needs_inlet: false)
   seen = tracer.total.salt_in / weighed
   if not seen.is_finite() { fail :out_of_range }

@@ -35,7 +35,15 @@ pub fn Readings.has_equal_sizes(self) -> Bool {
     and @flow.size == @time.size
 }
 
-pub fn Readings.without_inlet(self) -> Readings { Readings { ..self, inlet: [] } }
+pub fn Readings.without_inlet(self) -> Readings {
+  // Claims call this too, so a slip here mustn't be able to empty them.
+  claim result.inlet.size == 0
+    and identical(result.time, @time)
+    and identical(result.outlet, @outlet)
+    and identical(result.flow, @flow)
+
+  Readings { ..self, inlet: [] }
+}
 
 // Fails with the log's first fault. The timestamps are looked at before anything else.
 pub fn Readings.check(self, needs_inlet: Bool = true) fails Problem {

@@ -3,6 +3,8 @@
 // A panic would abort the C program, and its unsaved logs with it.
 must not panic
 
+part proofs/reedbed
+
 import ./curves { Curves }
 import ./deconvolve { Fit }
 import ./doses { Dose }
@@ -106,6 +108,39 @@ export fn analyze(log: Readings, settings: Settings) -> Report fails Problem {
     }
   }
 
+  // Nor does any salt leave before its dose goes in, whatever the inlet probe shows.
+  claim if succeeds and not settings.doses.is_empty() {
+    every stretch: Stretch, moment: F64 {
+      if identical(stretch.bed_volume, settings.bed_volume)
+          and measured.leaves_before_entering(
+            log.without_inlet(),
+            settings.poured_at,
+            0.0,
+            result.outlet_background,
+            stretch,
+          )
+          and measured.is_over_by(log.without_inlet(), settings.poured_at, stretch, moment)
+          and doses.start_from(settings.doses, moment) {
+        result.verdict is not :too_close | :shortcut | :no_shortcut
+          and every band in result.bands { band.share == 0.0 }
+      }
+    }
+  }
+
+  // An impossible dose is always refused, and the first is named unless the log or a setting is
+  // bad.
+  claim (fails :bad_dose(_))
+    == (log.is_usable()
+      and settings.first_bad() is none
+      and any dose in settings.doses { not doses.is_possible(dose, log.time, settings.poured_at) })
+  claim if fails :bad_dose(index) {
+    doses.is_first_bad(settings.doses, log.time, settings.poured_at, index)
+  }
+
+  claim if succeeds {
+    every dose in settings.doses { doses.is_possible(dose, log.time, settings.poured_at) }
+  }
+
   // A log is only told that no water flowed if its meter was read after the pour, and always
   // showed 0.
   claim if fails :no_flow { measured.shows_no_flow(log, settings.poured_at) }
@@ -136,6 +171,17 @@ export fn analyze(log: Readings, settings: Settings) -> Report fails Problem {
   claim if succeeds and not settings.doses.is_empty() {
     result.recovery
       == measured.salt_after(log, settings.poured_at, log.outlet, result.outlet_background)
+        / measured.weighed(settings.doses)
+  }
+
+  // What the inlet probe saw is reported just when there's a probe and doses to compare it with.
+  claim if succeeds {
+    (result.seen_at_inlet is none) == (settings.doses.is_empty() or log.inlet.is_empty())
+  }
+
+  claim if succeeds and result.seen_at_inlet is some(seen) {
+    seen
+      == measured.salt_after(log, settings.poured_at, log.inlet, result.inlet_background)
         / measured.weighed(settings.doses)
   }
 
@@ -205,6 +251,7 @@ export fn analyze(log: Readings, settings: Settings) -> Report fails Problem {
 
   // With doses, nothing that gives a share or the recovery is shown the inlet's readings.
   believed = if is_weighed { log.without_inlet() } else { log }
+  proof inlet_is_not_summed(log, believed)
   tracer = Tracer.of(believed, settings.poured_at, needs_inlet: not is_weighed)
   salt_in = if is_weighed { doses.total(settings.doses) } else { tracer.total.salt_in }
   recovery = tracer.total.salt_out / salt_in
@@ -266,6 +313,29 @@ export fn analyze(log: Readings, settings: Settings) -> Report fails Problem {
     outlet_background: tracer.outlet_background,
     bands,
     seen_at_inlet,
+  }
+}
+
+// With doses, what the inlet probe shows never changes a share or the recovery, and nor does
+// leaving it out. It only changes the verdict by showing that the outlet is ahead of it.
+pub proof fn probe_changes_no_share(log: Readings, settings: Settings) {
+  require not settings.doses.is_empty()
+
+  claim if analyze(log, settings) returns report
+      and analyze(log.without_inlet(), settings) returns alone {
+    identical(report.bands, alone.bands)
+      and identical(report.early_share, alone.early_share)
+      and identical(report.recovery, alone.recovery)
+      and identical(report.fitted_recovery, alone.fitted_recovery)
+  }
+
+  claim if analyze(log, settings) returns report
+      and analyze(log.without_inlet(), settings) returns alone {
+    report.verdict == alone.verdict
+      or report.verdict is :poor_fit
+        and not (report.outlet_lead <= 0.0)
+        and report.seen_at_inlet is some(seen)
+        and seen >= 0.5
   }
 }
 

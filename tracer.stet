@@ -38,7 +38,7 @@ pub fn Tracer.of(log: Readings, poured_at: F64, needs_inlet: Bool = true) -> Tra
   require log.has_equal_sizes()
   proved require log.is_usable()
 
-  claim never fails :time_not_increasing(_)
+  claim never fails :time_not_increasing(_) | :bad_dose(_)
   claim if fails :no_flow { measured.shows_no_flow(log, poured_at) }
   claim if succeeds {
     measured.is_inlet_background(result.inlet_background, log, poured_at)
@@ -120,7 +120,7 @@ pub fn Tracer.of(log: Readings, poured_at: F64, needs_inlet: Bool = true) -> Tra
 
     salt_in = if has_inlet { volume * (log.inlet[i] - inlet_background) } else { 0.0 }
     salt_out = volume * (log.outlet[i] - outlet_background)
-    prove if has_inlet and log.inlet[i] == inlet_background { not is_salt(salt_in) }
+    prove if not has_inlet or log.inlet[i] == inlet_background { not is_salt(salt_in) }
     prove if log.outlet[i] == outlet_background { not is_salt(salt_out) }
     spec before = parcels
     parcels.push(Parcel { volume, salt_in, salt_out })
