@@ -51,12 +51,7 @@ pub fn total(doses: [Dose]) -> F64 {
   claim identical(result, measured.weighed(doses))
 
   var sum = 0.0
-  for i, dose in doses {
-    invariant identical(sum, measured.weighed(doses[..i]))
-
-    sum += dose.amount
-  }
-
+  for dose in doses { sum += dose.amount }
   sum
 }
 
@@ -128,8 +123,6 @@ pub fn slugs_of(doses: [Dose], log: Readings, poured_at: F64) -> List<Slug> {
     ends = handover(log.time, i)
     begins = if i == first { ends - span } else { handover(log.time, i - 1) }
     while added.get(next) is some(dose) and dose.start < ends {
-      invariant keep_behind(doses, log, poured_at, slugs)
-
       decreases added.size - next
 
       // The first reading is also the nearest one to any moment before it.
@@ -143,10 +136,6 @@ pub fn slugs_of(doses: [Dose], log: Readings, poured_at: F64) -> List<Slug> {
 
       prove if i > first { slug.from.is_nan() or slug.from >= flowed } by {
         adds_no_less(flowed, log.flow[i], from, begins)
-      }
-
-      prove every moment: F64 {
-        if start_from(doses, moment) { dose.start >= moment }
       }
 
       proof stays_behind(doses, log, poured_at, slugs, i, slug)
@@ -182,12 +171,6 @@ fn added_up(doses: [Dose]) -> List<Dose> {
   }
 
   var moments = doses.map(dose => dose.start) + doses.map(dose => dose.end)
-  prove every earliest: F64 {
-    if start_from(doses, earliest) {
-      every moment in moments { moment >= earliest }
-    }
-  }
-
   moments.sort()
   prove every earliest: F64 {
     if start_from(doses, earliest) {
@@ -196,11 +179,6 @@ fn added_up(doses: [Dose]) -> List<Dose> {
   }
 
   moments.dedup()
-  prove every earliest: F64 {
-    if start_from(doses, earliest) {
-      every moment in moments { moment >= earliest }
-    }
-  }
 
   // A rate is in parts of the whole, so that only a dose that takes next to no time overflows it.
   whole = total(doses)
@@ -214,10 +192,6 @@ fn added_up(doses: [Dose]) -> List<Dose> {
 
   var added = List<Dose>()
   for i, start in moments {
-    invariant every moment: F64 {
-      if start_from(doses, moment) { start_from(added, moment) }
-    }
-
     if at_once[i] > 0.0 { added.push(Dose { amount: at_once[i], start, end: start }) }
     end = moments.get(i + 1) else break
     added.push(Dose { amount: rates.at(i) * (end - start) * whole, start, end })

@@ -16,4 +16,9 @@ proof fn inlet_is_not_summed(log: Readings, other: Readings) {
       measured.salt(other, other.outlet, level, first, end),
     )
   }
+
+  claim every poured_at: F64, level: F64, longest_step: F64, i: Int {
+    measured.ends_gap(log, poured_at, level, longest_step, i)
+      == measured.ends_gap(other, poured_at, level, longest_step, i)
+  }
 }
