@@ -1,6 +1,7 @@
 # Reed bed travel times
 A library for C that finds how long water stays in a treatment bed, and whether it takes a shortcut.
-Pour in salt, log its concentration at both ends along with the flow, and pass the arrays.
+Pour in salt, log its concentration at both ends along with the flow, and pass the arrays. If you
+weigh the salt and note when it goes in, you only need a probe at the outlet.
 
 It removes each end's background, lays the curves out by the volume that has flowed so that a
 changing flow doesn't matter, and finds by nonnegative least squares the spread of delays that best
@@ -63,10 +64,10 @@ This prints `shortcut: 30% early`. reedbed.h describes every field and every ref
 
 | Verdict | When, with the default thresholds. The first that applies is given |
 |-|-|
-| `too_little_salt` (no verdict) | Under 80% of the salt came out |
+| `too_little_salt` (no verdict) | Under 80% of the salt came out. That's of the doses' total, or with none, of what the inlet probe saw |
 | `too_much_salt` (no verdict) | Over 120% came out |
 | `gap_in_log` (no verdict) | Two neighboring readings are over a tenth of the nominal stay apart (`max_gap`), counting only time after the pour, and those before them hold under nine tenths of the outlet's salt |
-| `poor_fit` (no verdict) | The outlet's salt is ahead of the inlet's, as with swapped probes. Or the fit misses over half of the outlet curve, its own salt is outside 80 to 120%, or the early share is only 10% or less because the fit has more salt than came out |
+| `poor_fit` (no verdict) | The outlet's salt is ahead of the inlet's, as with swapped probes. Or under 80% of the doses went in before the flow stopped for good. Or the fit misses over half of the outlet curve, its own salt is outside 80 to 120%, or the early share is only 10% or less because the fit has more salt than came out |
 | `too_close` (no verdict) | The early share is over 7.5% and at most 12.5%, which is within a quarter (`margin`) of the 10% threshold. The report's figures are sound |
 | `shortcut` | It's over 12.5% |
 | `no_shortcut` | It's 7.5% or less |
@@ -75,7 +76,42 @@ The early share is the part of the fit's salt that was out before half a bed vol
 Missing salt isn't counted as early, though up to 20% may be missing.
 
 The sample takes a few milliseconds. Five million readings over 1,000 bed volumes, the most flow
-that's accepted, take about 4 seconds and 200 MB.
+that's accepted, take about 4 seconds and 200 MB, or 400 MB with a million doses.
+
+## Weigh the salt
+Raw sewage swings the inlet's background, and a probe there misses a bucket that's tipped in between
+two readings. So give the doses that you poured, and they're believed in its place. Here's the same
+test with one probe, in a log of hour, outlet and flow. A dose of 10,000 went in from hour 0 to 4:
+
+    cut -d, -f1,3,4 examples/shortcut.csv | out/report 60 0 10000,0,4
+
+It prints this, and then a chart:
+
+    the water has found a shortcut
+    salt recovered: 100%
+    out within 23.4 h: 22%
+    mean stay: 48.1 h, against a nominal 46.8 h
+
+In the C example, leave out `.inlet`, and add this before the call:
+
+    reedbed_Dose doses[] = {{.amount = 20, .start = 0.5, .end = 1.5}};
+    settings.doses = (reedbed_DoseSlice){doses, 1};
+
+- **An amount is a concentration times a volume,** in the units of the outlet's readings and of
+  `bed_volume`. With mg/L and m³ that's grams, so 10 kg of salt is 10000. If the probe reads
+  conductivity, multiply the grams by what 1 mg/L of your salt adds to its reading.
+- **A dose goes in evenly from its start to its end,** or all at once if they're the same. Both are on
+  the log's clock, from the pour to the last reading. Doses may overlap, and come in any order.
+- **Salt that's poured while nothing flows enters with the next water.** If none comes, it isn't recovered.
+- **A wrong amount changes the recovery, and not the shares.** Note 110 for 100, and 91% is recovered.
+  Note 130 or 80, and there's no verdict. An amount that's too low can also hide missing salt. With
+  several doses, one wrong amount changes the inlet curve's shape, and so the shares too.
+- **A wrong time shifts every delay, and can give the wrong verdict with no warning.** Noted too early,
+  it makes the water look slow, which can hide a shortcut. Noted too late, it makes the water look
+  fast, and salt that was out by then gets no share, which can hide one too.
+- **An inlet probe is then only a check.** `seen_at_inlet` is the part of the doses' total that it saw,
+  and if that's far from 1, suspect the amount or the probe. If it saw at least half, it's also used
+  to catch swapped probes.
 
 ## How accurate it is
 These figures come from tests on simulated beds. No log from a real bed has been tried.
@@ -100,6 +136,9 @@ ten during the pour.
 If each reading is the mean over its 15 minutes, a 50 h bed with no shortcut near the limit is
 within 0.1 points. With daily swings in the flow and noise of 3% of the peak, it's within 4.
 
+With doses and only the outlet's probe, the same 50 h bed is within 0.3 points with a reading at an
+instant every 15 minutes and no noise, even if the pour takes five minutes.
+
 **The mean stay leaves out the far tail,** since the fit takes noise there for late salt. It's over
 the delays up to three times the nominal stay or the median delay, whichever is longer. With that
 same noise and a steady flow, it's within 5% in logs of 4 to 24 nominal stays. But water that really
@@ -110,31 +149,42 @@ is slower, as from a stagnant corner, is left out too, so a bed that's mixed lik
 For every call of `reedbed_analyze`:
 - Timestamps that aren't finite and increasing are always refused, with the first bad index named.
   No other log gets that refusal.
-- No report comes from a log with a missing or impossible reading, or with no salt at its inlet.
+- No report comes from a log with a missing or impossible reading. Without doses, none comes from one
+  with no inlet readings, or no salt at its inlet.
+- An impossible dose is always refused, and the first is named unless a timestamp, a reading or a
+  setting is bad. No other call gets that refusal.
 - A log is only told that no water flowed if it has two or more readings from the pour onward, and
   each has a flow of 0.
 - The bands of delay start at zero, and run upward with no gap or overlap. Each has some width, if
   the nominal stay is between 1e-50 and 1e50.
 - Each band's share is between 0 and 1, and so is the early share. That has all of each band that's
   early, and nothing from one that's late. The part taken from the band at the limit is only tested.
-- Water never leaves before it enters. If the outlet is back at its background for good at least a
-  tenth of a bed volume before the inlet leaves its own, every share is 0 and there's no verdict.
-  This proof stops at readings that are exactly at the background, so it says nothing of a noisy
+- Water never leaves before it enters. Without doses, if the outlet is back at its background for
+  good at least a tenth of a bed volume before the inlet leaves its own, every share is 0 and there's
+  no verdict. With doses, the same holds if that's so before the water of the reading that's nearest
+  to the first dose's start, whatever the inlet probe shows.
+  These proofs stop at readings that are exactly at the background, so they say nothing of a noisy
   log, or of one in which only some of the salt leaves too soon. Those are only tested, and if
   under 20% leaves too soon, the rest can still get a verdict.
 - Each end's background is the median of its readings before the pour, without those at which the
-  flow was 0 or under a twentieth of the reported mean flow.
+  flow was 0 or under a twentieth of the reported mean flow. An inlet with no readings has one of 0.
 - The recovery is the log's salt out over its salt in, each above its background and weighed by the
   flow. The mean flow is the log's volume over its time, hours with no flow included, and the nominal
   stay and the limit for early water follow from it. measured.stet defines these sums. The proofs
   don't bound their rounding.
-- There's no verdict when that recovery is under your threshold, and that's the reason given.
+- With doses, the recovery is the salt out over their total. `seen_at_inlet` is the inlet probe's salt
+  over that total, and is there just when there are both doses and inlet readings.
+- With doses, a report has exactly the same bands, early share, recovery and fitted recovery as one
+  made without the inlet readings. It has the same verdict too, unless the probe saw at least half of
+  the total and the outlet has a lead, which gives `poor_fit`.
+- There's no verdict when the recovery is under your threshold, and that's the reason given.
 - A log with a gap gets no verdict, and that's the reason given unless the recovery is out of range.
   The report names the reading that ends the first gap, and names none if there's no gap.
 - There's a verdict or a close call just when the reported recovery, fitted recovery and misfit are
   all within your thresholds, the log has no gap and the reported `outlet_lead` isn't above 0, with
-  one exception. An early share that's within its threshold gets neither, if the fit's early salt is
-  over that threshold as a part of the salt that really came out.
+  two exceptions. An early share that's within its threshold gets neither, if the fit's early salt is
+  over that threshold as a part of the salt that really came out. Nor does a test in which the part
+  of the doses that went in before the flow stopped for good is under `min_recovery`.
 - Such a report is a close call just when its early share is inside your margin, so a share in there
   never gets a verdict. A verdict agrees with that share and your threshold for it.
 - The call ends, and doesn't panic. Running out of memory still aborts the program, unless you make
@@ -145,10 +195,12 @@ The proofs assume that Stet's own libraries work as they say.
 ## What's only tested
 - That the spread is the best fit, that its shares add up to 1 or are all 0, and that its delays are
   in the log's unit of time.
+- That each dose enters with the right water, so that its delays count from when it went in.
 - That the misfit, the fitted recovery, the outlet's lead and the mean stay are measured rightly.
 - That the same bed gets the same answer whatever the background and the flow, and the accuracy above.
 - That a good log is accepted and gets a verdict. The proofs would allow it to be refused.
 - That swapped probes or mere noise get no verdict. If nearly all of the water takes a shortcut, the
-  two curves can be too alike to tell, and swapped probes then still give `shortcut`.
+  two curves can be too alike to tell, and swapped probes then still give `shortcut`. With doses, the
+  inlet probe can only show a swap if it saw at least half of their total.
 - That what the outlet shows before any salt has entered doesn't change the fit's delays.
 - Which of the other refusals is given, the messages, and the C callers.

@@ -1,5 +1,5 @@
 // What the log says, for claims to compare a report with. Nothing here is built, and it has to
-// stay apart from the code in tracer.stet that it checks.
+// stay apart from the code in tracer.stet and doses.stet that it checks.
 
 import ./doses { Dose }
 import ./readings { Readings }

@@ -100,7 +100,15 @@ sed 3d dist/dosed > dist/wanted
 dist/report 60 0 10000,0,4 < dist/three.csv | diff dist/wanted -
 sed 1d dist/three.csv | dist/report 60 0 7500,1,4 2500,0,1 | diff dist/wanted -
 
-# That line comes just after the recovery, whatever the verdict.
+# README.md's tests with one probe run as they're shown, in the shell and in C.
+sed -n 's/^    \(cut .*\)out\/report/\1dist\/report/p' README.md | sh | head -4 > dist/figures
+sed -n '/^    cut /,/^In the C/s/^    //p' README.md | sed 1d | diff - dist/figures
+sed -n '/^In the C/,/^- /s/^    //p' README.md > dist/doses.c
+sed -e 's/ .inlet = {inlet, 17},//' -e '/double inlet/d' -e '/reedbed_Settings/r dist/doses.c' dist/readme.c > dist/dosed.c
+cc -Wall -Wextra -Werror -iquote dist/c dist/dosed.c dist/c/libreedbed.a -lm -o dist/readme
+test "$(dist/readme)" = 'shortcut: 30% early'
+
+# The inlet probe's line comes just after the recovery, whatever the verdict.
 dist/report 60 0 20000,0,4 < dist/gap.csv > dist/output
 diff - dist/output <<END
 no verdict: too little salt was recovered
