@@ -49,6 +49,7 @@ pub fn Readings.without_inlet(self) -> Readings {
 pub fn Readings.check(self, needs_inlet: Bool = true) fails Problem {
   claim (fails :time_not_increasing(_)) == any i in 0..@time.size { not advances(@time, i) }
   claim if fails :time_not_increasing(index) { is_first_bad_time(@time, index) }
+  claim succeeds or fails :time_not_increasing(_) | :wrong_size(_) | :bad_reading(_)
   claim if succeeds { @has_equal_sizes() }
   claim succeeds == (@is_usable() and (@inlet.size == @time.size or not needs_inlet))
 

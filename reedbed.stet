@@ -269,6 +269,9 @@ export fn analyze(log: Readings, settings: Settings) -> Report fails Problem {
     entered = doses.total(entering) / salt_in
   }
 
+  // This step keeps the proof of when there's a verdict short.
+  prove (entered >= settings.thresholds.min_recovery) == has_entered(log, settings)
+
   var outlet_lead = by_volume.outlet_lead(), inlet_background = tracer.inlet_background
   var seen_at_inlet: F64? = none
   if is_weighed and not log.inlet.is_empty() {
@@ -279,8 +282,8 @@ export fn analyze(log: Readings, settings: Settings) -> Report fails Problem {
   }
 
   fit = Fit.of(by_volume.shapes(has_entered: entered > 0.0))
+  if not fit.recovery().is_finite() { fail :out_of_range }
   fitted_recovery = fit.recovery() * entered
-  if not fitted_recovery.is_finite() { fail :out_of_range }
 
   bands = spread.bands_of(fit, nominal_stay)
   early_before = settings.thresholds.early_fraction * nominal_stay
