@@ -1,11 +1,11 @@
 # Notes
 
 ## Open questions
-- **What if the outlet shows salt that can't have entered?** Say that 30% of the doses went in after
-  the flow stopped for good, and yet the outlet shows 100% of their total. The ticket makes that a
-  recovery of 100%, but also counts the 30% as not recovered. I report 100%, and keep rule 11 by
-  giving no verdict whenever the part that entered is under `min_recovery`. Unless another reason
-  comes first, it's "no spread of delays explains the outlet".
+- **With doses, should a mark in the inlet alone leave the whole line out?** The ticket says so, but
+  that drops a good outlet reading, so the inlet probe would change the shares and the recovery. I
+  keep rule 12. The line is only left out of the inlet probe's own figures, and isn't counted.
+- **Should a marked line's timestamp still have to increase?** The ticket judges the log as if that
+  line had never been written. I keep rule 4, so a bad timestamp is refused on any line.
 
 ## Rules that must always hold
 1. No delay gets a negative share.
@@ -21,6 +21,8 @@
 11. I get no verdict when too little of the weighed salt came out, whatever the inlet probe shows.
 12. With doses, what the inlet probe shows never changes a share or the recovery.
 13. No salt leaves before its dose goes in.
+14. A marked reading never counts as salt, flow or background.
+15. My answer is the same whichever mark my logger uses.
 
 ## Other rules
 - Shares are of the salt that came out, as the fit has it. So if a log stops with 20% still inside,
@@ -39,15 +41,15 @@
   the pour reaches no further back than forward.
 - A long step is a gap whatever the flows at its ends, even if both are 0.
 - A log whose outlet shows no salt can have a gap, since that may be where all of the salt went.
-- A reading that isn't finite, or a negative flow, is refused by column and index. A negative
-  concentration is accepted. Bad timestamps are named ahead of any other fault.
+- A reading that isn't finite, or a negative flow, is refused by column and index, unless its line is
+  left out. A negative concentration is accepted. Bad timestamps are named ahead of any other fault.
 - A log with under two readings from the pour onward is refused. A missing background is named first.
   Such a log has no mean flow to tell a trickle by, so there any flow above 0 counts as a background.
 - With no doses, a log whose inlet shows no salt is refused. One whose outlet shows none gets a report
   with no verdict.
 - A report with no verdict still has its figures, for finding what went wrong. The sample caller
-  prints only the recovery, what the inlet probe saw of any doses and where any gap ends, except that
-  a close call gets its figures and chart.
+  prints only the recovery, how many lines were left out if any were, what the inlet probe saw of any
+  doses and where any gap ends, in that order, except that a close call gets its figures and chart.
 - The sample caller takes its first line for headings, unless that starts with two numbers.
 - Delays are resolved to a fiftieth of the nominal stay, and past that stay to about 4% of the delay.
   Neighboring shares are lightly smoothed.
@@ -65,9 +67,24 @@
   delays and the 1,000 bed volumes. It adds nothing to the mean flow or to the outlet's salt.
 - Salt that's poured while nothing flows enters all at once with the next water. If none comes, it
   stays in the total and is left out of the fit. If that's all of it, every share is 0.
+- If the part of the doses that entered is under `min_recovery`, there's no verdict, whatever the outlet
+  shows. The recovery is still the outlet's salt over the whole total. Unless another reason comes
+  first, it's "no spread of delays explains the outlet".
 - The inlet readings may be empty. Any that are given are checked as without doses, so a total that
   overflows is refused, but they needn't show salt. What the probe saw can be below 0.
 - If the probe saw at least half of the total, the outlet's lead is the greater of its two leads.
 - The first impossible dose is refused by its index, after bad timestamps, readings and settings, and
   ahead of every other refusal.
 - The sample caller says "expected four numbers" of a first reading that has neither three nor four.
+
+### With a mark for missing readings
+- A line whose inlet, outlet or flow reading is the mark is left out, and counted once. The log is
+  judged as if it had never been written, apart from the two open questions above.
+- A reading is the mark if it's exactly equal to it, or if both are NaN. A timestamp never is.
+- A mark of 0 or -0 is a setting that's out of range. Any other will do, even an infinite one.
+- An index in a refusal or in `first_gap` is into the caller's arrays, so it counts the lines left out.
+- Lines that are left out can make a gap, and a dose has to end by the last line that's kept.
+- A line's flow goes with it, even if only a probe was marked. So the mean flow, and with it what
+  counts as a trickle, is that of the lines that are kept.
+- With doses, the inlet probe's figures come from the lines that have no mark at all. If those have no
+  background, too few readings or no flow, the report is the one for a log with no inlet readings.
