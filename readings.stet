@@ -45,6 +45,17 @@ pub fn Readings.without_inlet(self) -> Readings {
   Readings { ..self, inlet: [] }
 }
 
+// Says whether a line's inlet, outlet or flow reading is the logger's mark for a missing one. The
+// arrays may differ in size, since this is also asked while they're being checked.
+pub fn Readings.is_marked(self, index: Int, missing_mark: F64?) -> Bool {
+  mark = missing_mark else return false
+  has_mark(@inlet, index, mark) or has_mark(@outlet, index, mark) or has_mark(@flow, index, mark)
+}
+
+fn has_mark(values: [F64], index: Int, mark: F64) -> Bool {
+  values.get(index) is some(value) and (value == mark or value.is_nan() and mark.is_nan())
+}
+
 // Fails with the log's first fault. The timestamps are looked at before anything else.
 pub fn Readings.check(self, needs_inlet: Bool = true) fails Problem {
   claim (fails :time_not_increasing(_)) == any i in 0..@time.size { not advances(@time, i) }

@@ -1,0 +1,48 @@
+// Leaves out the lines of a log that its logger marked as missing.
+
+import ./readings { Readings }
+
+// The lines of a log that have no mark. They're only copied if some others do.
+pub type Unmarked { log: Readings, copied: Lines? }
+
+// `indexes` says where each line is in the log.
+type Lines {
+  indexes: List<Size>,
+  time: List<F64>,
+  inlet: List<F64>,
+  outlet: List<F64>,
+  flow: List<F64>,
+}
+
+pub fn Unmarked.of(log: Readings, mark: F64?) -> Unmarked {
+  require log.has_equal_sizes()
+
+  if mark is none { return Unmarked { log, copied: none } }
+
+  var indexes = List<Size>()
+  for i in 0..log.time.size {
+    if not log.is_marked(i, mark) { indexes.push(i) }
+  }
+
+  if indexes.size == log.time.size { return Unmarked { log, copied: none } }
+
+  copied = Lines {
+    time: indexes.map(i => log.time[i]),
+    inlet: if log.inlet.is_empty() { [] } else { indexes.map(i => log.inlet[i]) },
+    outlet: indexes.map(i => log.outlet[i]),
+    flow: indexes.map(i => log.flow[i]),
+    indexes,
+  }
+
+  Unmarked { log, copied }
+}
+
+pub fn Unmarked.readings(self) -> Readings {
+  lines = @copied else return @log
+  Readings { time: lines.time, inlet: lines.inlet, outlet: lines.outlet, flow: lines.flow }
+}
+
+// Returns where one of these lines is in the whole log.
+pub fn Unmarked.index_in_log(self, index: Size) -> Size {
+  if @copied is some(lines) { lines.indexes[index] } else { index }
+}
