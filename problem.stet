@@ -16,14 +16,15 @@ pub type Setting =
   | max_misfit
   | max_gap
   | margin
+  | missing_mark
 
-// An index counts from 0, as in the caller's arrays.
+// An index counts from 0, as in the caller's arrays, so it includes any lines that are left out.
 pub type Problem =
   // The first timestamp that isn't a finite number later than the one before it.
   | time_not_increasing(Size)
   // An array isn't as long as the timestamps'.
   | wrong_size(Column)
-  // A reading isn't finite, or a flow is negative.
+  // A reading isn't finite, or a flow is negative, on a line that isn't left out.
   | bad_reading(BadReading)
   // A setting is outside the range that its comment gives.
   | bad_setting(Setting)

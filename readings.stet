@@ -56,8 +56,9 @@ fn has_mark(values: [F64], index: Int, mark: F64) -> Bool {
   values.get(index) is some(value) and (value == mark or value.is_nan() and mark.is_nan())
 }
 
-// Fails with the log's first fault. The timestamps are looked at before anything else.
-pub fn Readings.check(self, needs_inlet: Bool = true) fails Problem {
+// Fails with the log's first fault. The timestamps are looked at before anything else, and on every
+// line. Nothing else is asked of a line that will be left out.
+pub fn Readings.check(self, needs_inlet: Bool = true, mark: F64? = none) fails Problem {
   claim (fails :time_not_increasing(_)) == any i in 0..@time.size { not advances(@time, i) }
   claim if fails :time_not_increasing(index) { is_first_bad_time(@time, index) }
   claim succeeds or fails :time_not_increasing(_) | :wrong_size(_) | :bad_reading(_)
@@ -68,15 +69,20 @@ pub fn Readings.check(self, needs_inlet: Bool = true) fails Problem {
     if not (time.is_finite() and (i == 0 or time > @time[i - 1])) { fail :time_not_increasing(i) }
   }
 
-  if needs_inlet or not @inlet.is_empty() { check_column(:inlet, @inlet, @time.size) }
-  check_column(:outlet, @outlet, @time.size)
-  check_column(:flow, @flow, @time.size)
+  if needs_inlet or not @inlet.is_empty() { @check_column(:inlet, @inlet, mark) }
+
+  // If the inlet isn't needed, a mark there leaves the line's other readings in use.
+  believed = if needs_inlet { self } else { @without_inlet() }
+  believed.check_column(:outlet, @outlet, mark)
+  believed.check_column(:flow, @flow, mark)
 }
 
-fn check_column(column: Column, values: [F64], size: Size) fails Problem {
-  if values.size != size { fail :wrong_size(column) }
-  if values.find_where(value => not is_possible(column, value)) is some(index) {
-    fail :bad_reading(BadReading { column, index })
+fn Readings.check_column(self, column: Column, values: [F64], mark: F64?) fails Problem {
+  if values.size != @time.size { fail :wrong_size(column) }
+  for index, value in values {
+    if not (is_possible(column, value) or @is_marked(index, mark)) {
+      fail :bad_reading(BadReading { column, index })
+    }
   }
 }
 

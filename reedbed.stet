@@ -8,6 +8,7 @@ part proofs/reedbed
 import ./curves { Curves }
 import ./deconvolve { Fit }
 import ./doses { Dose }
+import ./marks { Unmarked }
 import ./measured { Stretch }
 import ./probe { Probe }
 import ./problem { Problem, Setting }
@@ -25,6 +26,11 @@ pub data Settings {
   // The salt that was weighed, in any order. If there are any, they're believed in place of the
   // inlet probe.
   doses: [Dose] = [],
+  // What the logger writes in place of a reading that's missing, such as 9999 or NaN. Anything
+  // but 0. A line with it in its inlet, outlet or flow is left out, though its timestamp has to
+  // increase. With doses, one that has it only in its inlet is just left out of the inlet probe's
+  // figures.
+  missing_mark: F64? = none,
 }
 
 // Times are in the log's unit, and are what they'd be if the flow stayed at `mean_flow`. Shares are
@@ -46,6 +52,7 @@ pub data Report {
   // `seen_at_inlet` is at least 0.5.
   outlet_lead: F64,
   // The index, counting from 0, of the reading that ends the log's first gap, whatever the verdict.
+  // It's into the caller's arrays, so it includes any lines that were left out.
   first_gap: Size?,
   // Over the delays up to three times the nominal stay or the median delay, whichever is longer.
   mean_stay: F64,
@@ -60,6 +67,9 @@ pub data Report {
   // The salt that the inlet probe saw, as a part of the doses' total. It's absent unless there are
   // both doses and inlet readings.
   seen_at_inlet: F64?,
+  // How many lines were left out for having `missing_mark`. With doses, the inlet's marks don't
+  // count.
+  lines_left_out: Size,
 }
 
 // Analyzes one pour of salt. It keeps nothing, and doesn't change the arrays.
@@ -245,12 +255,14 @@ export fn analyze(log: Readings, settings: Settings) -> Report fails Problem {
   }
 
   is_weighed = not settings.doses.is_empty()
-  log.check(needs_inlet: not is_weighed)
+  log.check(needs_inlet: not is_weighed, mark: settings.missing_mark)
   if settings.first_bad() is some(setting) { fail :bad_setting(setting) }
-  doses.check(settings.doses, log.time, settings.poured_at)
 
-  // With doses, nothing that gives a share or the recovery is shown the inlet's readings.
-  believed = if is_weighed { log.without_inlet() } else { log }
+  // With doses, nothing that gives a share or the recovery is shown the inlet's readings, or even
+  // its marks.
+  kept = Unmarked.of(if is_weighed { log.without_inlet() } else { log }, settings.missing_mark)
+  believed = kept.readings()
+  doses.check(settings.doses, believed.time, settings.poured_at)
   proof inlet_is_not_summed(log, believed)
   tracer = Tracer.of(believed, settings.poured_at, needs_inlet: not is_weighed)
   salt_in = if is_weighed { doses.total(settings.doses) } else { tracer.total.salt_in }
@@ -275,7 +287,8 @@ export fn analyze(log: Readings, settings: Settings) -> Report fails Problem {
   var outlet_lead = by_volume.outlet_lead(), inlet_background = tracer.inlet_background
   var seen_at_inlet: F64? = none
   if is_weighed and not log.inlet.is_empty() {
-    probe = Probe.of(log, settings.poured_at, settings.bed_volume, salt_in)
+    probed = Unmarked.of(log, settings.missing_mark)
+    probe = Probe.of(probed.readings(), settings.poured_at, settings.bed_volume, salt_in)
     outlet_lead = probe.greater_lead(outlet_lead)
     inlet_background = probe.background
     seen_at_inlet = probe.seen
@@ -308,7 +321,7 @@ export fn analyze(log: Readings, settings: Settings) -> Report fails Problem {
     fitted_recovery,
     misfit: fit.misfit,
     outlet_lead,
-    first_gap,
+    first_gap: first_gap.map(index => kept.index_in_log(index)),
     mean_stay: spread.mean_stay(bands, nominal_stay),
     nominal_stay,
     mean_flow: tracer.mean_flow,
@@ -316,6 +329,7 @@ export fn analyze(log: Readings, settings: Settings) -> Report fails Problem {
     outlet_background: tracer.outlet_background,
     bands,
     seen_at_inlet,
+    lines_left_out: log.time.size - believed.time.size,
   }
 }
 
@@ -389,6 +403,7 @@ fn Settings.first_bad(self) -> Setting? {
   if not (0.0 < @thresholds.max_misfit < 1.0) { return :max_misfit }
   if not (@thresholds.max_gap > 0.0) { return :max_gap }
   if not (0.0 <= @thresholds.margin < 1.0) { return :margin }
+  if @missing_mark is some(mark) and mark == 0.0 { return :missing_mark }
   none
 }
 

@@ -486,19 +486,20 @@ test verdict_text {
 }
 
 test problem_text {
-  :time_not_increasing(7)   => "the timestamps fail to increase at index 7"
-  :wrong_size(:flow)        => "the flow readings don't match the timestamps in number"
-  :bad_setting(:max_misfit) => "max_misfit is out of range"
-  :bad_setting(:max_gap)    => "max_gap is out of range"
-  :bad_setting(:margin)     => "margin is out of range"
-  :no_background            => "no flowing water was logged before the pour, so the background is unknown"
-  :too_few_readings         => "too few readings were logged after the pour"
-  :no_flow                  => "no water flowed after the pour"
-  :no_salt_at_inlet         => "the inlet shows no salt above its background"
-  :log_too_long             => "over 1000 bed volumes flowed: are the units the same?"
-  :out_of_range             => "the numbers are too large or too small to work with"
-  :unsettled                => "the search for the best fit didn't settle"
-  :bad_dose(1)              => "the dose at index 1 is impossible"
+  :time_not_increasing(7)     => "the timestamps fail to increase at index 7"
+  :wrong_size(:flow)          => "the flow readings don't match the timestamps in number"
+  :bad_setting(:max_misfit)   => "max_misfit is out of range"
+  :bad_setting(:max_gap)      => "max_gap is out of range"
+  :bad_setting(:margin)       => "margin is out of range"
+  :bad_setting(:missing_mark) => "missing_mark is out of range"
+  :no_background              => "no flowing water was logged before the pour, so the background is unknown"
+  :too_few_readings           => "too few readings were logged after the pour"
+  :no_flow                    => "no water flowed after the pour"
+  :no_salt_at_inlet           => "the inlet shows no salt above its background"
+  :log_too_long               => "over 1000 bed volumes flowed: are the units the same?"
+  :out_of_range               => "the numbers are too large or too small to work with"
+  :unsettled                  => "the search for the best fit didn't settle"
+  :bad_dose(1)                => "the dose at index 1 is impossible"
 }
 
 test "a healthy bed passes though its probes are dry, and its meter trickles, between batches" {

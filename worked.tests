@@ -2,6 +2,7 @@
 
 import random
 import ./doses { Dose }
+import ./problem { BadReading }
 import ./reedbed { Report, Settings, analyze }
 import ./simulated { Logged }
 import ./spread
@@ -420,4 +421,138 @@ test "with doses, an inlet probe can only change its own figures and the lead" (
   }
 
   expect report.verdict == alone.verdict or report.verdict == :poor_fit and report.outlet_lead > 0.0
+}
+
+// The rest have lines that the logger marked as missing.
+
+fn marked(log: Logged, missing_mark: F64?, doses: [Dose] = []) -> Report {
+  analyze(log.readings(), Settings { ..settings, doses, missing_mark })
+}
+
+fn at(column: [F64], hour: Int, value: F64) -> List<F64> { during(column, hour, hour, value) }
+
+fn with_two_marks() -> Logged {
+  log = plain_log()
+  Logged { ..log, outlet: at(at(log.outlet, 20, 9999.0), 60, 9999.0) }
+}
+
+test "marked outlet readings are left out, but only if that's the mark that's named" {
+  report = marked(with_two_marks(), 9999.0)
+  expect_plain(report)
+  expect report.lines_left_out == 2
+
+  believed = marked(with_two_marks(), each(none, some(9998.0)))
+  expect believed.verdict == :too_much_salt and believed.lines_left_out == 0
+}
+
+test "a mark counts in any column, and a line counts once" {
+  plain = plain_log()
+  log = Logged {
+    ..plain,
+    inlet: at(plain.inlet, 30, -9999.0),
+    outlet: at(plain.outlet, 100, -9999.0),
+    flow: at(at(plain.flow, 50, -9999.0), 100, -9999.0),
+  }
+
+  report = marked(log, -9999.0)
+  expect_plain(report)
+  expect report.lines_left_out == 3
+  expect marked(log, none) fails :bad_reading(BadReading { column: :flow, index: 54 })
+}
+
+test "a log is judged as if its marked line had never been written" {
+  log = plain_log()
+  report = marked(Logged { ..log, outlet: at(log.outlet, 5, 9999.0) }, 9999.0)
+  expect report.verdict == :shortcut
+  expect is_about(report.early_share, 0.173) and is_about(report.recovery, 0.991)
+  expect report == Report { ..report_of(log.without(5.0, 5.0)), lines_left_out: 1 }
+}
+
+test "a marked reading is no background" {
+  log = plain_log()
+  report = marked(Logged { ..log, outlet: during(log.outlet, -4, -2, 9999.0) }, 9999.0)
+  expect_plain(report)
+  expect report.outlet_background == 7.0 and report.lines_left_out == 3
+
+  all_marked = Logged { ..log, outlet: during(log.outlet, -4, -1, 9999.0) }
+  expect marked(all_marked, 9999.0) fails :no_background
+}
+
+test "a NaN is left out if it's the mark, and refused if it isn't" {
+  log = Logged { ..plain_log(), outlet: at(plain_log().outlet, 60, F64.nan()) }
+  report = marked(log, F64.nan())
+  expect_plain(report)
+  expect report.lines_left_out == 1
+  expect marked(log, 9999.0) fails :bad_reading(BadReading { column: :outlet, index: 64 })
+}
+
+test "a mark that no reading has changes nothing, even if a timestamp has it" {
+  report = marked(plain_log(), each(9999.0, 100.0, 5e-324, F64.infinity()))
+  expect report == report_of(plain_log()) and report.lines_left_out == 0
+}
+
+test "a mark of 0 is out of range" {
+  expect marked(plain_log(), each(0.0, -0.0)) fails :bad_setting(:missing_mark)
+}
+
+test "marked lines are left out of a log with one probe too" {
+  report = marked(Logged { ..with_two_marks(), inlet: [] }, 9999.0, [usual])
+  expect_plain(report)
+  expect report.lines_left_out == 2
+}
+
+test "an impossible reading is named by the caller's index, unless its line is left out" {
+  log = with_two_marks()
+  report = marked(Logged { ..log, inlet: at(log.inlet, 20, F64.nan()) }, 9999.0)
+  expect report == marked(log, 9999.0)
+
+  backward = Logged { ..log, flow: at(at(log.flow, 20, -1.0), 70, -1.0) }
+  expect marked(backward, 9999.0) fails :bad_reading(BadReading { column: :flow, index: 74 })
+}
+
+test "marked lines can make a gap, whose end is named by the caller's index" {
+  log = with_two_marks()
+  report = marked(Logged { ..log, outlet: during(log.outlet, 30, 34, 9999.0) }, 9999.0)
+  expect report.verdict == :gap_in_log and report.first_gap == 39 and report.lines_left_out == 7
+}
+
+test "a bad timestamp is refused on a marked line too, and so is one that's behind it" {
+  log = with_two_marks()
+  (time, wanted) = each((19.0, 24), (F64.nan(), 24), (9999.0, 25))
+  expect marked(Logged { ..log, time: at(log.time, 20, time) }, 9999.0) fails :time_not_increasing(
+    index
+  ) and index == wanted
+}
+
+test "a short array is named, and not the marks ahead of it" {
+  log = plain_log()
+  short = Logged { ..log, inlet: at(log.inlet, 100, F64.nan()), flow: log.flow[..50] }
+  expect marked(short, F64.nan()) fails :wrong_size(:flow)
+}
+
+test "a log whose lines are all marked is refused as an empty one is" {
+  expect marked(plain_log(), 1.0) fails :no_background
+}
+
+test "a dose has to end by the last line that's kept" {
+  log = Logged { ..one_probe(), outlet: at(plain_log().outlet, 200, 9999.0) }
+  expect marked(log, 9999.0, [usual, at_once(1.0, 199.0)]) succeeds
+  expect marked(log, 9999.0, [usual, at_once(1.0, 199.5)]) fails :bad_dose(1)
+}
+
+test "with doses, a mark in the inlet alone is no salt, and changes no share or recovery" {
+  // Leaving these lines out would lose the whole shortcut, and make a gap.
+  log = plain_log()
+  mark = each(9999.0, F64.nan())
+  inlet = during(during(log.inlet, -4, -2, mark), 5, 14, mark)
+  report = marked(Logged { ..log, inlet }, mark, [usual])
+  expect report
+    == Report { ..dosed(one_probe(), [usual]), inlet_background: 5.0, seen_at_inlet: 1.0 }
+}
+
+test "with doses, a mark in the inlet doesn't excuse an impossible reading beside it" {
+  plain = plain_log()
+  log = Logged { ..plain, inlet: at(plain.inlet, 60, 9999.0), flow: at(plain.flow, 60, -1.0) }
+  expect marked(log, 9999.0).lines_left_out == 1
+  expect marked(log, 9999.0, [usual]) fails :bad_reading(BadReading { column: :flow, index: 64 })
 }
