@@ -59,13 +59,13 @@ pub data Report {
   // How long water would stay if it used the whole bed.
   nominal_stay: F64,
   mean_flow: F64,
-  // It's 0 if there are no inlet readings.
+  // It's 0 if there are doses and no `seen_at_inlet`.
   inlet_background: F64,
   outlet_background: F64,
   // The spread of delays, from zero upward with no gaps.
   bands: List<Band>,
   // The salt that the inlet probe saw, as a part of the doses' total. It's absent unless there are
-  // both doses and inlet readings.
+  // both doses and inlet readings, or if the inlet's marks leave too few lines to tell.
   seen_at_inlet: F64?,
   // How many lines were left out for having `missing_mark`. With doses, the inlet's marks don't
   // count.
@@ -288,10 +288,12 @@ export fn analyze(log: Readings, settings: Settings) -> Report fails Problem {
   var seen_at_inlet: F64? = none
   if is_weighed and not log.inlet.is_empty() {
     probed = Unmarked.of(log, settings.missing_mark)
-    probe = Probe.of(probed.readings(), settings.poured_at, settings.bed_volume, salt_in)
-    outlet_lead = probe.greater_lead(outlet_lead)
-    inlet_background = probe.background
-    seen_at_inlet = probe.seen
+    if Probe.of(probed.readings(), settings.poured_at, settings.bed_volume, salt_in)
+        is some(probe) {
+      outlet_lead = probe.greater_lead(outlet_lead)
+      inlet_background = probe.background
+      seen_at_inlet = probe.seen
+    }
   }
 
   fit = Fit.of(by_volume.shapes(has_entered: entered > 0.0))

@@ -556,3 +556,13 @@ test "with doses, a mark in the inlet doesn't excuse an impossible reading besid
   expect marked(log, 9999.0).lines_left_out == 1
   expect marked(log, 9999.0, [usual]) fails :bad_reading(BadReading { column: :flow, index: 64 })
 }
+
+test "with doses, an inlet probe that's marked too often to tell anything is done without" {
+  // These leave it no lines, no background, one reading from the pour onward, and two with no flow.
+  (from, to) = each((-4, 200), (-4, -1), (1, 200), (0, 198))
+  plain = plain_log()
+  log = Logged { ..plain, flow: during(plain.flow, 199, 200, 0.0) }
+  report = marked(Logged { ..log, inlet: during(log.inlet, from, to, 9999.0) }, 9999.0, [usual])
+  expect_plain(report)
+  expect report == dosed(Logged { ..log, inlet: [] }, [usual])
+}
