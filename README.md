@@ -113,6 +113,28 @@ In the C example, leave out `.inlet`, and add this before the call:
   and if that's far from 1, suspect the amount or the probe. If it saw at least half, it's also used
   to catch swapped probes.
 
+## Leave out missing readings
+If your logger writes a mark such as 9999, -9999 or NaN when an instrument fails to answer, name it.
+A line that has it as its inlet, outlet or flow is then left out, and the log is judged as if that
+line had never been written. The sample caller takes the mark first, as `--missing=9999` or
+`--missing=nan`:
+
+    out/report --missing=9999 60 0 < log.csv
+
+If any lines were left out, it prints `lines left out: N` after the recovery. A C caller finds that
+number in the report's `lines_left_out`, and names the mark before the call:
+
+    settings.missing_mark = (reedbed_F64OrNone){.is_some = true, .value = 9999};
+
+- **A reading has to be exactly the mark,** and a mark of NaN matches any NaN. A mark of 0 is refused,
+  since a flow of 0 is a real reading.
+- **Timestamps still have to increase on every line.** The mark is never looked for among them.
+- **A run of marked lines can be a gap.** `first_gap`, and the index in a refusal, are into your own
+  arrays, marked lines and all.
+- **With doses, a mark in the inlet alone doesn't cost you the line,** since that probe is only a
+  check. The line is left out of what the probe saw, and isn't counted. If that leaves the probe too
+  little to go on, you get the report for one probe, with no `seen_at_inlet`.
+
 ## How accurate it is
 These figures come from tests on simulated beds. No log from a real bed has been tried.
 

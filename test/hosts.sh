@@ -108,7 +108,7 @@ sed -e 's/ .inlet = {inlet, 17},//' -e '/double inlet/d' -e '/reedbed_Settings/r
 cc -Wall -Wextra -Werror -iquote dist/c dist/dosed.c dist/c/libreedbed.a -lm -o dist/readme
 test "$(dist/readme)" = 'shortcut: 30% early'
 
-# The inlet probe's line comes just after the recovery, whatever the verdict.
+# With no lines left out, the inlet probe's line comes just after the recovery, whatever the verdict.
 dist/report 60 0 20000,0,4 < dist/gap.csv > dist/output
 diff - dist/output <<END
 no verdict: too little salt was recovered
@@ -127,12 +127,67 @@ sed '2s/$/,/' dist/three.csv | refused 'line 2: expected four numbers' 10000,0,4
 sed '1d;2p' dist/three.csv | refused 'the timestamps fail to increase at index 1' 10000,0,4
 refused 'the dose at index 1 is impossible' 10000,0,4 5,2,1 < dist/three.csv
 
-for dose in 10000,0 10000 10000,0, 10000,,4 ,0,4 10000,0,4, 10000,0,4,5 10000,0,4h ''; do
+# Expects some arguments to get the usage line.
+misused() {
   status=0
-  dist/report 60 0 1,0,4 "$dose" < examples/shortcut.csv 2> dist/output || status=$?
+  dist/report "$@" < examples/shortcut.csv 2> dist/output || status=$?
   test "$status" = 2
-  echo 'usage: report BED_VOLUME POURED_AT [AMOUNT,START,END ...] < log.csv' | diff - dist/output
+  echo 'usage: report [--missing=MARK] BED_VOLUME POURED_AT [AMOUNT,START,END ...] < log.csv' | diff - dist/output
+}
+
+for dose in 10000,0 10000 10000,0, 10000,,4 ,0,4 10000,0,4, 10000,0,4,5 10000,0,4h ''; do
+  misused 60 0 1,0,4 "$dose"
 done
+
+# Puts a mark in the outlet at hours 30 and 31 of the log on standard input.
+with_mark() {
+  sed -E "/^3[01],/s/[^,]*(,[^,]*)\$/$1\1/"
+}
+
+with_mark 9999 < examples/shortcut.csv | dist/report --missing=9999 60 0 > dist/wanted
+head -5 dist/wanted > dist/figures
+diff - dist/figures <<END
+the water has found a shortcut
+salt recovered: 101%
+lines left out: 2
+out within 23.4 h: 22%
+mean stay: 47.1 h, against a nominal 46.8 h
+END
+sed '/^3[01],/d' examples/shortcut.csv | dist/report 60 0 > dist/output
+sed 3d dist/wanted | diff - dist/output
+
+for mark in nan NaN -9999; do
+  with_mark $mark < examples/shortcut.csv | dist/report --missing=$mark 60 0 | diff dist/wanted -
+done
+dist/report --missing=9999 60 0 < examples/shortcut.csv | diff examples/shortcut.txt -
+with_mark 9999 < dist/three.csv | dist/report --missing=9999 60 0 10000,0,4 | sed -n 3p | grep -qx 'lines left out: 2'
+
+# The count comes just after the recovery, whatever the verdict.
+with_mark 9999 < dist/gap.csv | dist/report --missing=9999 60 0 20000,0,4 > dist/output
+diff - dist/output <<END
+no verdict: too little salt was recovered
+salt recovered: 50%
+lines left out: 2
+the inlet probe saw 49% of the dose
+the first gap ends at index 44
+END
+
+for mark in none '' 9999x 1,2; do misused "--missing=$mark" 60 0; done
+misused --missing=9999
+misused --missing=9999 60
+misused 60 0 --missing=9999
+
+status=0
+dist/report --missing=0 60 0 < examples/shortcut.csv > dist/output 2>&1 || status=$?
+test "$status" = 1
+echo 'missing_mark is out of range' | diff - dist/output
+
+# README.md's line that names a mark in C works in its example.
+sed -n 's/^    \(settings.missing_mark.*\)/\1/p' README.md > dist/mark.c
+sed -e '/double outlet/s/7};/9999};/' -e '/reedbed_Settings/r dist/mark.c' dist/readme.c > dist/marked.c
+grep -q 'double outlet.*9999' dist/marked.c
+cc -Wall -Wextra -Werror -iquote dist/c dist/marked.c dist/c/libreedbed.a -lm -o dist/readme
+test "$(dist/readme)" = 'shortcut: 30% early'
 
 # A report that couldn't be written isn't a success.
 if [ -w /dev/full ]; then

@@ -1,6 +1,7 @@
 // Prints the travel times of a bed, from a log on standard input. The log may have a line of
 // headings, and then has lines of "hour,inlet,outlet,flow", with the flow in volume per hour.
-// If doses are given, the inlet column may be left out.
+// If doses are given, the inlet column may be left out. --missing=MARK names what the logger writes
+// in place of a missing reading.
 #include <stdio.h>
 #include <stdlib.h>
 #include <string.h>
@@ -108,6 +109,7 @@ static bool has_sound_figures(reedbed_Verdict verdict) {
 static void print_report(const reedbed_Report *report) {
   print_and_drop(stdout, reedbed_verdict_text(report->verdict));
   printf("salt recovered: %.0f%%\n", 100 * report->recovery);
+  if (report->lines_left_out > 0) printf("lines left out: %lld\n", (long long)report->lines_left_out);
   if (report->seen_at_inlet.is_some) printf("the inlet probe saw %.0f%% of the dose\n", 100 * report->seen_at_inlet.value);
   if (report->first_gap.is_some) printf("the first gap ends at index %lld\n", (long long)report->first_gap.value);
   if (!has_sound_figures(report->verdict)) return;
@@ -149,6 +151,14 @@ static int analyze(const Log *log, const reedbed_Settings *settings) {
 }
 
 int main(int argc, char **argv) {
+  static const char option[] = "--missing=";
+  const char *mark = NULL;
+  if (argc > 1 && strncmp(argv[1], option, strlen(option)) == 0) {
+    mark = argv[1] + strlen(option);
+    argc--;
+    argv++;
+  }
+
   size_t count = argc > 3 ? (size_t)argc - 3 : 0;
   reedbed_Dose *doses = calloc(count + 1, sizeof *doses);
   if (!doses) {
@@ -159,9 +169,11 @@ int main(int argc, char **argv) {
   reedbed_Settings settings = {.thresholds = reedbed_default_thresholds(), .doses = {doses, count}};
   bool is_valid =
     argc >= 3 && parse_number(argv[1], '\0', &settings.bed_volume) && parse_number(argv[2], '\0', &settings.poured_at);
+  settings.missing_mark.is_some = mark != NULL;
+  if (is_valid && mark) is_valid = parse_number(mark, '\0', &settings.missing_mark.value);
   for (size_t i = 0; is_valid && i < count; i++) is_valid = parse_dose(argv[3 + i], &doses[i]);
   if (!is_valid) {
-    fputs("usage: report BED_VOLUME POURED_AT [AMOUNT,START,END ...] < log.csv\n", stderr);
+    fputs("usage: report [--missing=MARK] BED_VOLUME POURED_AT [AMOUNT,START,END ...] < log.csv\n", stderr);
     free(doses);
     return 2;
   }
