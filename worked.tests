@@ -566,3 +566,83 @@ test "with doses, an inlet probe that's marked too often to tell anything is don
   expect_plain(report)
   expect report == dosed(Logged { ..log, inlet: [] }, [usual])
 }
+
+// A log's marks, as the indexes of the lines on which each instrument failed to answer.
+data Failures { inlet: List<Int>, outlet: List<Int>, flow: List<Int> }
+
+// Returns a few runs of lines, some of which are long enough to be a gap.
+fn failing_lines(edit rng: random.Rng) -> List<Int> {
+  var lines = List<Int>()
+  for _ in 0..rng.below(4) {
+    start = rng.below(if rng.chance(0.3) { 16 } else { 205 })
+    for line in start..(start + rng.between(1, 7)) { lines.push(line) }
+  }
+
+  lines
+}
+
+fn Failures.written(self, log: Logged, mark: F64) -> Logged {
+  Logged {
+    time: log.time,
+    inlet: List.filled_by(205, i => if @inlet.has(i) { mark } else { log.inlet[i] }),
+    outlet: List.filled_by(205, i => if @outlet.has(i) { mark } else { log.outlet[i] }),
+    flow: List.filled_by(205, i => if @flow.has(i) { mark } else { log.flow[i] }),
+  }
+}
+
+// What the technician used to do by hand.
+fn deleted(log: Logged, lines: [Int]) -> Logged {
+  var rest = copy log
+  for line in lines { rest = rest.without(F64(line - 4), F64(line - 4)) }
+  rest
+}
+
+test "whichever the mark, the answer is that of deleting its lines by hand" (seed: u32) {
+  var rng = random.new(seed)
+  plain = plain_log(20.0 * rng.float())
+  log = Logged {
+    ..plain,
+    inlet: plain.inlet.map(value => value + 0.1 * rng.normal()),
+    outlet: plain.outlet.map(value => value + 0.1 * rng.normal()),
+    flow: plain.flow.map(flow => flow * (0.5 + rng.float())),
+  }
+
+  failures = Failures {
+    inlet: failing_lines(edit rng),
+    outlet: failing_lines(edit rng),
+    flow: failing_lines(edit rng),
+  }
+
+  mark = each(9999.0, -9999.0, F64.nan())
+  written = failures.written(log, mark)
+  by_hand = deleted(log, failures.inlet + failures.outlet + failures.flow)
+  wanted = report_of(by_hand) catch problem {
+    expect marked(written, mark) fails refusal and refusal == problem
+    return
+  }
+
+  expect marked(written, mark) == with_lines_restored(wanted, by_hand)
+
+  // With doses, the inlet's marks only take lines out of what its probe saw.
+  outlet_only = deleted(log, failures.outlet + failures.flow)
+  alone = dosed(Logged { ..outlet_only, inlet: [] }, [usual])
+  report = marked(written, mark, [usual])
+  expect report == Report {
+    ..with_lines_restored(alone, outlet_only),
+    verdict: report.verdict,
+    outlet_lead: report.outlet_lead,
+    inlet_background: wanted.inlet_background,
+    seen_at_inlet: dosed(by_hand, [usual]).seen_at_inlet,
+  }
+
+  expect report.verdict == alone.verdict or report.verdict == :poor_fit and report.outlet_lead > 0.0
+}
+
+// Gives the report of a shortened plain log the count and the index that go with the whole one.
+fn with_lines_restored(report: Report, shortened: Logged) -> Report {
+  Report {
+    ..report,
+    first_gap: report.first_gap.map(index => shortened.time[index].to_int_clamped(-4, 200) + 4),
+    lines_left_out: 205 - shortened.time.size,
+  }
+}

@@ -82,6 +82,28 @@ static void test_many_doses(const reedbed_Readings *log, double bed) {
   free(doses);
 }
 
+// Has each instrument of the longest log fail on one line in a thousand, and tries it with and without
+// a dose.
+static void test_many_marks(const reedbed_Readings *log, double *inlet, double *outlet, double *flow, double bed) {
+  int64_t count = 0;
+  for (size_t i = 0; i + 2 < log->time.size; i += 1000, count++) inlet[i] = outlet[i + 1] = flow[i + 2] = NAN;
+
+  reedbed_Dose dose = {.amount = bed * sqrt(2 * M_PI), .start = 850, .end = 1100};
+  for (size_t doses = 0; doses <= 1; doses++) {
+    reedbed_Settings settings = {.bed_volume = bed,
+                                 .thresholds = reedbed_default_thresholds(),
+                                 .doses = {&dose, doses},
+                                 .missing_mark = {.is_some = true, .value = NAN}};
+    clock_t start = clock();
+    reedbed_ReportOrProblem result = reedbed_analyze(log, &settings);
+    printf("With marks%s, it took %.1f s.\n", doses ? " and a dose" : "", (double)(clock() - start) / CLOCKS_PER_SEC);
+    EXPECT(result.kind == reedbed_ReportOrProblem_ok && result.ok.verdict == reedbed_Verdict_shortcut);
+    EXPECT(fabs(result.ok.early_share - 0.3) < 0.005);
+    EXPECT(result.ok.lines_left_out == (doses ? 2 : 3) * count);
+    reedbed_drop_Report(&result.ok);
+  }
+}
+
 // Two months at one reading a second, through a bed so small that it's flushed almost 1000 times.
 // The flow swings each day, and 30% of the salt takes a shortcut.
 static void test_longest_log(void) {
@@ -120,6 +142,7 @@ static void test_longest_log(void) {
 
   reedbed_Readings log = {.time = {time, SIZE}, .inlet = {inlet, SIZE}, .outlet = {outlet, SIZE}, .flow = {flow, SIZE}};
   test_many_doses(&log, bed);
+  test_many_marks(&log, inlet, outlet, flow, bed);
   free(time);
 }
 
