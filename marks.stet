@@ -1,6 +1,9 @@
 // Leaves out the lines of a log that its logger marked as missing.
 
-import ./readings { Readings }
+part proofs/marks
+
+import ./measured
+import ./readings { Readings, advances }
 
 // The lines of a log that have no mark. They're only copied if some others do.
 pub type Unmarked { log: Readings, copied: Lines? }
@@ -13,14 +16,30 @@ type Lines {
   outlet: List<F64>,
   flow: List<F64>,
 }
+  claim @indexes.size == @time.size
 
 pub fn Unmarked.of(log: Readings, mark: F64?) -> Unmarked {
   require log.has_equal_sizes()
+
+  proved require measured.is_usable_where_unmarked(log, mark)
+
+  spec lines = measured.unmarked_lines(log, mark, log.time.size)
+
+  claim identical(result.readings(), measured.unmarked(log, mark))
+  claim result.readings().is_usable() and result.readings().time.size == lines.size
+  claim every i in 0..lines.size { result.index_in_log(i) == lines[i] }
+
+  proof leaves_usable(log, mark)
+  prove if lines.size == log.time.size { identical(measured.unmarked(log, mark), log) } by {
+    leaves_all(log, mark)
+  }
 
   if mark is none { return Unmarked { log, copied: none } }
 
   var indexes = List<Size>()
   for i in 0..log.time.size {
+    invariant indexes == measured.unmarked_lines(log, mark, i)
+
     if not log.is_marked(i, mark) { indexes.push(i) }
   }
 
@@ -44,5 +63,7 @@ pub fn Unmarked.readings(self) -> Readings {
 
 // Returns where one of these lines is in the whole log.
 pub fn Unmarked.index_in_log(self, index: Size) -> Size {
+  proved require index < @readings().time.size
+
   if @copied is some(lines) { lines.indexes[index] } else { index }
 }

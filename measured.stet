@@ -1,8 +1,85 @@
 // What the log says, for claims to compare a report with. Nothing here is built, and it has to
-// stay apart from the code in tracer.stet and doses.stet that it checks.
+// stay apart from the code in marks.stet, tracer.stet and doses.stet that it checks.
 
 import ./doses { Dose }
-import ./readings { Readings }
+import ./readings { Readings, advances }
+
+pub spec fn is_mark(values: [F64], i: Int, missing_mark: F64?) -> Bool {
+  missing_mark is some(mark)
+    and 0 <= i < values.size
+    and (if mark.is_nan() { values[i].is_nan() } else { values[i] == mark })
+}
+
+pub spec fn is_marked(log: Readings, i: Int, mark: F64?) -> Bool {
+  is_mark(log.inlet, i, mark) or is_mark(log.outlet, i, mark) or is_mark(log.flow, i, mark)
+}
+
+// The indexes of the lines before `end` that have no mark.
+pub spec fn unmarked_lines(log: Readings, mark: F64?, end: Int) -> [Int] {
+  decreases end
+
+  claim result.size == max(end, 0) - range_list(0, end).count(i => is_marked(log, i, mark))
+  claim result.size <= max(end, 0)
+  claim every i in result { 0 <= i < end and not is_marked(log, i, mark) }
+  claim every k in 1..result.size { result[k - 1] < result[k] }
+  claim if result.size == end {
+    every k in 0..end { result[k] == k }
+  }
+
+  claim if every i in 0..end { not is_marked(log, i, mark) } { result.size == max(end, 0) }
+
+  if end <= 0 { return [] }
+  before = unmarked_lines(log, mark, end - 1)
+  if is_marked(log, end - 1, mark) { before } else { before + [end - 1] }
+}
+
+spec fn picked(values: [F64], lines: [Int]) -> [F64] {
+  if values.size == 0 { [] } else { lines.map(i => values.get(i) else 0.0) }
+}
+
+// The log as it would be if its marked lines had never been written.
+pub spec fn unmarked(log: Readings, mark: F64?) -> Readings {
+  lines = unmarked_lines(log, mark, log.time.size)
+  Readings {
+    time: picked(log.time, lines),
+    inlet: picked(log.inlet, lines),
+    outlet: picked(log.outlet, lines),
+    flow: picked(log.flow, lines),
+  }
+}
+
+// Says whether two logs are the same, except that one has its mark just where the other has its
+// own.
+pub spec fn differ_only_in_mark(
+  log: Readings,
+  mark: F64,
+  other: Readings,
+  other_mark: F64,
+) -> Bool {
+  identical(log.time, other.time)
+    and is_remarked(log.inlet, mark, other.inlet, other_mark)
+    and is_remarked(log.outlet, mark, other.outlet, other_mark)
+    and is_remarked(log.flow, mark, other.flow, other_mark)
+}
+
+spec fn is_remarked(values: [F64], mark: F64, others: [F64], other_mark: F64) -> Bool {
+  values.size == others.size and every i in 0..values.size {
+    is_mark(values, i, mark) == is_mark(others, i, other_mark)
+      and (is_mark(values, i, mark) or identical(values[i], others[i]))
+  }
+}
+
+// Says whether all of the timestamps increase, and each line with no mark has a finite reading from
+// every instrument that was used, and a flow that isn't negative.
+pub spec fn is_usable_where_unmarked(log: Readings, mark: F64?) -> Bool {
+  log.has_equal_sizes()
+    and every i in 0..log.time.size { advances(log.time, i) }
+    and every i in 0..log.inlet.size { is_marked(log, i, mark) or log.inlet[i].is_finite() }
+    and every i in 0..log.outlet.size { is_marked(log, i, mark) or log.outlet[i].is_finite() }
+    and every i in 0..log.flow.size {
+      is_marked(log, i, mark) or log.flow[i].is_finite() and log.flow[i] >= 0.0
+    }
+}
 
 // The index of the first reading that isn't from before the pour.
 pub spec fn first_after(time: [F64], poured_at: F64) -> Int {
@@ -48,6 +125,19 @@ pub spec fn is_inlet_background(level: F64, log: Readings, poured_at: F64) -> Bo
 pub spec fn shows_no_flow(log: Readings, poured_at: F64) -> Bool {
   first = first_after(log.time, poured_at)
   log.time.size - first >= 2 and every i in first..log.flow.size { log.flow[i] == 0.0 }
+}
+
+// Says whether a log has a background, and two or more readings from the pour onward, with some
+// flow.
+pub spec fn has_enough_lines(log: Readings, poured_at: F64) -> Bool {
+  first = first_after(log.time, poured_at)
+  log.time.size - first >= 2
+    and not shows_no_flow(log, poured_at)
+    and has_wet_reading(log.flow, mean_flow(log, poured_at), first)
+}
+
+pub spec fn has_wet_reading(flow: [F64], mean: F64, end: Int) -> Bool {
+  any i in 0..min(end, flow.size) { flow[i] > 0.0 and flow[i] >= mean / 20.0 }
 }
 
 // How long a reading stands for: halfway to each neighbor, though the first after the pour reaches

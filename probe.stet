@@ -18,6 +18,10 @@ pub fn Probe.of(log: Readings, poured_at: F64, bed_volume: F64, weighed: F64) ->
   proved require log.is_usable()
 
   claim never fails :time_not_increasing(_) | :bad_dose(_) | :no_flow
+  claim if succeeds {
+    (result is not none) == measured.has_enough_lines(log, poured_at)
+  }
+
   claim if succeeds and result is some(probe) {
     measured.is_inlet_background(probe.background, log, poured_at)
       and probe.seen == measured.salt_after(log, poured_at, log.inlet, probe.background) / weighed

@@ -1,5 +1,6 @@
 // The technician's log, and what makes one fit to use.
 
+import ./measured
 import ./problem { Problem, Column, BadReading }
 
 // One entry in each array for each moment that was logged. Any units will do, if the flow is
@@ -48,6 +49,8 @@ pub fn Readings.without_inlet(self) -> Readings {
 // Says whether a line's inlet, outlet or flow reading is the logger's mark for a missing one. The
 // arrays may differ in size, since this is also asked while they're being checked.
 pub fn Readings.is_marked(self, index: Int, missing_mark: F64?) -> Bool {
+  claim result == measured.is_marked(self, index, missing_mark)
+
   mark = missing_mark else return false
   has_mark(@inlet, index, mark) or has_mark(@outlet, index, mark) or has_mark(@flow, index, mark)
 }
@@ -63,7 +66,13 @@ pub fn Readings.check(self, needs_inlet: Bool = true, mark: F64? = none) fails P
   claim if fails :time_not_increasing(index) { is_first_bad_time(@time, index) }
   claim succeeds or fails :time_not_increasing(_) | :wrong_size(_) | :bad_reading(_)
   claim if succeeds { @has_equal_sizes() }
-  claim succeeds == (@is_usable() and (@inlet.size == @time.size or not needs_inlet))
+  claim succeeds
+    == (measured.is_usable_where_unmarked(self, mark)
+      and if needs_inlet {
+        @inlet.size == @time.size
+      } else {
+        measured.is_usable_where_unmarked(@without_inlet(), mark)
+      })
 
   for i, time in @time {
     if not (time.is_finite() and (i == 0 or time > @time[i - 1])) { fail :time_not_increasing(i) }
@@ -78,6 +87,12 @@ pub fn Readings.check(self, needs_inlet: Bool = true, mark: F64? = none) fails P
 }
 
 fn Readings.check_column(self, column: Column, values: [F64], mark: F64?) fails Problem {
+  claim succeeds or fails :wrong_size(_) | :bad_reading(_)
+  claim succeeds
+    == (values.size == @time.size and every i in 0..values.size {
+      is_possible(column, values[i]) or measured.is_marked(self, i, mark)
+    })
+
   if values.size != @time.size { fail :wrong_size(column) }
   for index, value in values {
     if not (is_possible(column, value) or @is_marked(index, mark)) {

@@ -74,11 +74,28 @@ pub data Report {
 
 // Analyzes one pour of salt. It keeps nothing, and doesn't change the arrays.
 export fn analyze(log: Readings, settings: Settings) -> Report fails Problem {
+  // `judged` has the lines that the bed is judged by, and `lines` says where each is in the log.
+  // `probed` has those that the inlet probe's figures come from, which only differ with doses.
+  spec shown = believed_part(log, settings)
+  spec lines = measured.unmarked_lines(shown, settings.missing_mark, log.time.size)
+  spec judged = measured.unmarked(shown, settings.missing_mark)
+  spec probed = measured.unmarked(log, settings.missing_mark)
+  spec is_usable = measured.is_usable_where_unmarked(log, settings.missing_mark)
+    and measured.is_usable_where_unmarked(shown, settings.missing_mark)
+
   claim terminates
 
   // Timestamps that fail to increase are always refused, with the first bad index named.
   claim (fails :time_not_increasing(_)) == any i in 0..log.time.size { not advances(log.time, i) }
   claim if fails :time_not_increasing(index) { is_first_bad_time(log.time, index) }
+
+  // Each marked line is counted once, and a mark of 0 is refused.
+  claim if succeeds {
+    result.lines_left_out == range_list(0, log.time.size)
+      .count(i => measured.is_marked(shown, i, settings.missing_mark))
+  }
+
+  claim if settings.missing_mark is some(mark) and mark == 0.0 { fails }
 
   // No delay is negative, or gets a negative share.
   claim if succeeds {
@@ -110,7 +127,7 @@ export fn analyze(log: Readings, settings: Settings) -> Report fails Problem {
     every stretch: Stretch {
       if identical(stretch.bed_volume, settings.bed_volume)
           and measured.leaves_before_entering(
-            log, settings.poured_at, result.inlet_background, result.outlet_background, stretch,
+            judged, settings.poured_at, result.inlet_background, result.outlet_background, stretch,
           ) {
         result.verdict is not :too_close | :shortcut | :no_shortcut
           and every band in result.bands { band.share == 0.0 }
@@ -123,13 +140,13 @@ export fn analyze(log: Readings, settings: Settings) -> Report fails Problem {
     every stretch: Stretch, moment: F64 {
       if identical(stretch.bed_volume, settings.bed_volume)
           and measured.leaves_before_entering(
-            log.without_inlet(),
+            judged,
             settings.poured_at,
             0.0,
             result.outlet_background,
             stretch,
           )
-          and measured.is_over_by(log.without_inlet(), settings.poured_at, stretch, moment)
+          and measured.is_over_by(judged, settings.poured_at, stretch, moment)
           and doses.start_from(settings.doses, moment) {
         result.verdict is not :too_close | :shortcut | :no_shortcut
           and every band in result.bands { band.share == 0.0 }
@@ -140,63 +157,76 @@ export fn analyze(log: Readings, settings: Settings) -> Report fails Problem {
   // An impossible dose is always refused, and the first is named unless the log or a setting is
   // bad.
   claim (fails :bad_dose(_))
-    == (log.is_usable()
-      and settings.first_bad() is none
-      and any dose in settings.doses { not doses.is_possible(dose, log.time, settings.poured_at) })
+    == (is_usable and settings.first_bad() is none and any dose in settings.doses {
+      not doses.is_possible(dose, judged.time, settings.poured_at)
+    })
+
   claim if fails :bad_dose(index) {
-    doses.is_first_bad(settings.doses, log.time, settings.poured_at, index)
+    doses.is_first_bad(settings.doses, judged.time, settings.poured_at, index)
   }
 
   claim if succeeds {
-    every dose in settings.doses { doses.is_possible(dose, log.time, settings.poured_at) }
+    every dose in settings.doses { doses.is_possible(dose, judged.time, settings.poured_at) }
   }
 
   // A log is only told that no water flowed if its meter was read after the pour, and always
   // showed 0.
-  claim if fails :no_flow { measured.shows_no_flow(log, settings.poured_at) }
+  claim if fails :no_flow { measured.shows_no_flow(judged, settings.poured_at) }
 
-  // No report comes from a log with a missing or impossible reading.
-  claim if succeeds { log.is_usable() }
+  // No report comes from a log with a missing or impossible reading on a line that's used.
+  claim if succeeds { is_usable and judged.is_usable() and probed.is_usable() }
+
+  // Nor from one that has too few of those lines.
+  claim if succeeds { measured.has_enough_lines(judged, settings.poured_at) }
 
   // Nor, without doses, does one come from a log whose inlet is missing or shows no salt.
   claim if succeeds and settings.doses.is_empty() {
     log.inlet.size == log.time.size
-      and measured.salt_after(log, settings.poured_at, log.inlet, result.inlet_background) > 0.0
+      and measured.salt_after(judged, settings.poured_at, judged.inlet, result.inlet_background)
+        > 0.0
   }
 
   // Each end's background is the median of its own readings before the pour, while more than a
   // trickle flowed.
   claim if succeeds {
-    measured.is_inlet_background(result.inlet_background, log, settings.poured_at)
-      and measured.is_background(result.outlet_background, log, log.outlet, settings.poured_at)
+    measured.is_background(result.outlet_background, judged, judged.outlet, settings.poured_at)
+      and if measured.has_enough_lines(probed, settings.poured_at) {
+        measured.is_inlet_background(result.inlet_background, probed, settings.poured_at)
+      } else {
+        result.inlet_background == 0.0
+      }
   }
 
   // The recovery is the log's own, and so is the flow that the times are given at.
   claim if succeeds and settings.doses.is_empty() {
     result.recovery == measured.recovery(
-      log, settings.poured_at, result.inlet_background, result.outlet_background,
+      judged, settings.poured_at, result.inlet_background, result.outlet_background,
     )
   }
 
   claim if succeeds and not settings.doses.is_empty() {
     result.recovery
-      == measured.salt_after(log, settings.poured_at, log.outlet, result.outlet_background)
+      == measured.salt_after(judged, settings.poured_at, judged.outlet, result.outlet_background)
         / measured.weighed(settings.doses)
   }
 
-  // What the inlet probe saw is reported just when there's a probe and doses to compare it with.
+  // What the inlet probe saw is reported just when there's a probe with enough lines, and doses to
+  // compare it with.
   claim if succeeds {
-    (result.seen_at_inlet is none) == (settings.doses.is_empty() or log.inlet.is_empty())
+    (result.seen_at_inlet is none)
+      == (settings.doses.is_empty()
+        or log.inlet.is_empty()
+        or not measured.has_enough_lines(probed, settings.poured_at))
   }
 
   claim if succeeds and result.seen_at_inlet is some(seen) {
     seen
-      == measured.salt_after(log, settings.poured_at, log.inlet, result.inlet_background)
+      == measured.salt_after(probed, settings.poured_at, probed.inlet, result.inlet_background)
         / measured.weighed(settings.doses)
   }
 
   claim if succeeds {
-    result.mean_flow == measured.mean_flow(log, settings.poured_at)
+    result.mean_flow == measured.mean_flow(judged, settings.poured_at)
       and result.nominal_stay == settings.bed_volume / result.mean_flow
       and result.early_before == settings.thresholds.early_fraction * result.nominal_stay
   }
@@ -213,12 +243,17 @@ export fn analyze(log: Readings, settings: Settings) -> Report fails Problem {
 
   // No verdict comes from a log with a gap, and the report says where the first one ends.
   claim if succeeds and result.verdict is :shortcut | :no_shortcut {
-    every i in 0..log.time.size { not ends_gap(log, settings, result, i) }
+    every i in 0..judged.time.size { not ends_gap(judged, settings, result, i) }
   }
 
-  claim if succeeds and result.first_gap is some(index) { ends_gap(log, settings, result, index) }
-  claim if succeeds {
-    every i in 0..(result.first_gap else log.time.size) { not ends_gap(log, settings, result, i) }
+  claim if succeeds and result.first_gap is some(index) {
+    any i in 0..lines.size {
+      lines[i] == index and is_first_gap(judged, settings, result, i)
+    }
+  }
+
+  claim if succeeds and result.first_gap is none {
+    every i in 0..judged.time.size { not ends_gap(judged, settings, result, i) }
   }
 
   // Only the wrong amount of salt is named ahead of a gap.
@@ -230,7 +265,7 @@ export fn analyze(log: Readings, settings: Settings) -> Report fails Problem {
   claim if succeeds {
     (result.verdict is :too_close | :shortcut | :no_shortcut)
       == (is_within(result, settings.thresholds)
-        and has_entered(log, settings)
+        and has_entered(judged, settings)
         and not is_watered_down(result, settings.thresholds))
   }
 
@@ -263,7 +298,6 @@ export fn analyze(log: Readings, settings: Settings) -> Report fails Problem {
   kept = Unmarked.of(if is_weighed { log.without_inlet() } else { log }, settings.missing_mark)
   believed = kept.readings()
   doses.check(settings.doses, believed.time, settings.poured_at)
-  proof inlet_is_not_summed(log, believed)
   tracer = Tracer.of(believed, settings.poured_at, needs_inlet: not is_weighed)
   salt_in = if is_weighed { doses.total(settings.doses) } else { tracer.total.salt_in }
   recovery = tracer.total.salt_out / salt_in
@@ -282,13 +316,13 @@ export fn analyze(log: Readings, settings: Settings) -> Report fails Problem {
   }
 
   // This step keeps the proof of when there's a verdict short.
-  prove (entered >= settings.thresholds.min_recovery) == has_entered(log, settings)
+  prove (entered >= settings.thresholds.min_recovery) == has_entered(judged, settings)
 
   var outlet_lead = by_volume.outlet_lead(), inlet_background = tracer.inlet_background
   var seen_at_inlet: F64? = none
   if is_weighed and not log.inlet.is_empty() {
-    probed = Unmarked.of(log, settings.missing_mark)
-    if Probe.of(probed.readings(), settings.poured_at, settings.bed_volume, salt_in)
+    answered = Unmarked.of(log, settings.missing_mark)
+    if Probe.of(answered.readings(), settings.poured_at, settings.bed_volume, salt_in)
         is some(probe) {
       outlet_lead = probe.greater_lead(outlet_lead)
       inlet_background = probe.background
@@ -358,9 +392,75 @@ pub proof fn probe_changes_no_share(log: Readings, settings: Settings) {
   }
 }
 
+// The answer is the same whichever mark the logger uses. So the value of a marked reading never
+// counts as salt, flow or background.
+pub proof fn mark_changes_nothing(
+  log: Readings,
+  settings: Settings,
+  mark: F64,
+  other: Readings,
+  other_mark: F64,
+) {
+  require measured.differ_only_in_mark(log, mark, other, other_mark)
+
+  claim if analyze(log, Settings { ..settings, missing_mark: mark }) returns report
+      and analyze(other, Settings { ..settings, missing_mark: other_mark }) returns same {
+    identical(report, same)
+  }
+
+  marks.leaves_the_same(log, mark, other, other_mark)
+  marks.leaves_the_same(log.without_inlet(), mark, other.without_inlet(), other_mark)
+}
+
+// Without doses, or without inlet readings, a log gets the figures that it would if its marked
+// lines had never been written.
+pub proof fn marked_lines_were_never_written(log: Readings, settings: Settings, rest: Readings) {
+  require settings.doses.is_empty() or log.inlet.is_empty()
+  require identical(rest, measured.unmarked(log, settings.missing_mark))
+
+  claim if analyze(log, settings) returns report
+      and analyze(rest, Settings { ..settings, missing_mark: none }) returns plain {
+    identical(report, Report {
+      ..plain,
+      first_gap: report.first_gap,
+      lines_left_out: report.lines_left_out,
+    })
+  }
+
+  if measured.is_usable_where_unmarked(log, settings.missing_mark) {
+    prove identical(measured.unmarked(rest, none), rest) by { marks.leaves_all(rest, none) }
+    prove if log.inlet.is_empty() {
+      identical(log.without_inlet(), log) and identical(rest.without_inlet(), rest)
+    }
+  }
+}
+
+// An inlet probe that always answered has enough lines, so what it saw of the doses is reported.
+pub proof fn sound_probe_is_reported(log: Readings, settings: Settings) {
+  require every i in 0..log.inlet.size { not measured.is_mark(log.inlet, i, settings.missing_mark) }
+
+  claim if analyze(log, settings) returns report {
+    measured.has_enough_lines(measured.unmarked(log, settings.missing_mark), settings.poured_at)
+      and (report.seen_at_inlet is none) == (settings.doses.is_empty() or log.inlet.is_empty())
+  }
+
+  mark = settings.missing_mark
+  marks.has_same_lines(log, mark, log.without_inlet(), mark, log.time.size)
+  inlet_is_not_summed(measured.unmarked(log, mark), measured.unmarked(log.without_inlet(), mark))
+}
+
+spec fn believed_part(log: Readings, settings: Settings) -> Readings {
+  if settings.doses.size == 0 { log } else { log.without_inlet() }
+}
+
 spec fn ends_gap(log: Readings, settings: Settings, report: Report, index: Int) -> Bool {
   longest_step = settings.thresholds.max_gap * report.nominal_stay
   measured.ends_gap(log, settings.poured_at, report.outlet_background, longest_step, index)
+}
+
+spec fn is_first_gap(log: Readings, settings: Settings, report: Report, index: Int) -> Bool {
+  ends_gap(log, settings, report, index)
+    and every i in 0..index { not ends_gap(log, settings, report, i) }
 }
 
 spec fn is_within(report: Report, thresholds: Thresholds) -> Bool {

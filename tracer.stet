@@ -40,6 +40,11 @@ pub fn Tracer.of(log: Readings, poured_at: F64, needs_inlet: Bool = true) -> Tra
 
   claim never fails :time_not_increasing(_) | :bad_dose(_)
   claim if fails :no_flow { measured.shows_no_flow(log, poured_at) }
+  claim if succeeds { measured.has_enough_lines(log, poured_at) }
+  claim if fails :no_background | :too_few_readings | :no_flow {
+    not measured.has_enough_lines(log, poured_at)
+  }
+
   claim if succeeds {
     measured.is_inlet_background(result.inlet_background, log, poured_at)
       and measured.is_background(result.outlet_background, log, log.outlet, poured_at)
@@ -218,6 +223,7 @@ fn background(values: [F64], flow: [F64], mean_flow: F64) -> F64 fails Problem {
   require values.size == flow.size
 
   proved require every value in values { value.is_finite() }
+  claim succeeds == measured.has_wet_reading(flow, mean_flow, flow.size)
   claim if succeeds {
     measured.is_median(result, measured.wet_readings(values, flow, mean_flow, values.size))
   }
@@ -226,6 +232,7 @@ fn background(values: [F64], flow: [F64], mean_flow: F64) -> F64 fails Problem {
   for i, value in values {
     invariant identical(wet, measured.wet_readings(values, flow, mean_flow, i))
     invariant every x in wet { x.is_finite() }
+    invariant (wet.size > 0) == measured.has_wet_reading(flow, mean_flow, i)
 
     if flow[i] > 0.0 and flow[i] >= mean_flow / 20.0 { wet.push(value) }
   }

@@ -1,0 +1,60 @@
+part of marks
+
+proof fn times_rise(time: [F64], from: Int, to: Int) {
+  require 0 <= from < to < time.size, every i in 0..time.size { advances(time, i) }
+  decreases to - from
+
+  claim time[from] < time[to]
+
+  prove advances(time, to)
+
+  if from < to - 1 { times_rise(time, from, to - 1) }
+}
+
+proof fn leaves_usable(log: Readings, mark: F64?) {
+  require measured.is_usable_where_unmarked(log, mark)
+
+  claim measured.unmarked(log, mark).is_usable()
+
+  lines = measured.unmarked_lines(log, mark, log.time.size)
+  kept = measured.unmarked(log, mark)
+  prove every i in 0..lines.size { advances(kept.time, i) } by {
+    prove advances(log.time, lines[i])
+    if i > 0 { times_rise(log.time, lines[i - 1], lines[i]) }
+  }
+}
+
+pub proof fn leaves_all(log: Readings, mark: F64?) {
+  require log.has_equal_sizes()
+  require measured.unmarked_lines(log, mark, log.time.size).size == log.time.size
+
+  claim identical(measured.unmarked(log, mark), log)
+}
+
+pub proof fn has_same_lines(
+  log: Readings,
+  mark: F64?,
+  other: Readings,
+  other_mark: F64?,
+  end: Int,
+) {
+  require every i in 0..end {
+    measured.is_marked(log, i, mark) == measured.is_marked(other, i, other_mark)
+  }
+
+  decreases end
+
+  claim measured.unmarked_lines(log, mark, end) == measured.unmarked_lines(other, other_mark, end)
+
+  if end > 0 { has_same_lines(log, mark, other, other_mark, end - 1) }
+}
+
+pub proof fn leaves_the_same(log: Readings, mark: F64, other: Readings, other_mark: F64) {
+  require measured.differ_only_in_mark(log, mark, other, other_mark)
+
+  claim measured.unmarked_lines(log, mark, log.time.size)
+    == measured.unmarked_lines(other, other_mark, other.time.size)
+  claim identical(measured.unmarked(log, mark), measured.unmarked(other, other_mark))
+
+  has_same_lines(log, mark, other, other_mark, log.time.size)
+}
