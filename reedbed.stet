@@ -3,8 +3,6 @@
 // A panic would abort the C program, and its unsaved logs with it.
 must not panic
 
-part proofs/reedbed
-
 import ./curves { Curves }
 import ./deconvolve { Fit }
 import ./doses { Dose }
@@ -446,7 +444,6 @@ pub proof fn sound_probe_is_reported(log: Readings, settings: Settings) {
 
   mark = settings.missing_mark
   marks.has_same_lines(log, mark, log.without_inlet(), mark, log.time.size)
-  inlet_is_not_summed(measured.unmarked(log, mark), measured.unmarked(log.without_inlet(), mark))
 }
 
 spec fn believed_part(log: Readings, settings: Settings) -> Readings {

@@ -6,8 +6,6 @@ proof fn times_rise(time: [F64], from: Int, to: Int) {
 
   claim time[from] < time[to]
 
-  prove advances(time, to)
-
   if from < to - 1 { times_rise(time, from, to - 1) }
 }
 
@@ -19,7 +17,6 @@ proof fn leaves_usable(log: Readings, mark: F64?) {
   lines = measured.unmarked_lines(log, mark, log.time.size)
   kept = measured.unmarked(log, mark)
   prove every i in 0..lines.size { advances(kept.time, i) } by {
-    prove advances(log.time, lines[i])
     if i > 0 { times_rise(log.time, lines[i - 1], lines[i]) }
   }
 }
