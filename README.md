@@ -76,7 +76,8 @@ The early share is the part of the fit's salt that was out before half a bed vol
 Missing salt isn't counted as early, though up to 20% may be missing.
 
 The sample takes a few milliseconds. Five million readings over 1,000 bed volumes, the most flow
-that's accepted, take about 4 seconds and 200 MB, or 400 MB with a million doses.
+that's accepted, take about 4 seconds and 200 MB, or 400 MB with a million doses. If any lines are
+left out, the rest are copied, so it takes 450 MB, or 700 MB with a dose and an inlet probe.
 
 ## Weigh the salt
 Raw sewage swings the inlet's background, and a probe there misses a bucket that's tipped in between
@@ -170,9 +171,18 @@ is slower, as from a stagnant corner, is left out too, so a bed that's mixed lik
 ## What's proved
 For every call of `reedbed_analyze`:
 - Timestamps that aren't finite and increasing are always refused, with the first bad index named.
-  No other log gets that refusal.
-- No report comes from a log with a missing or impossible reading. Without doses, none comes from one
-  with no inlet readings, or no salt at its inlet.
+  No other log gets that refusal. Marked lines are no exception.
+- Two logs that differ only in which mark they use get exactly the same report, if both get one. So
+  the value of a marked reading never counts as salt, flow or background.
+- Without doses, or without inlet readings, a report has exactly the figures and verdict of one made
+  from the log without its marked lines, apart from the count and the index in `first_gap`.
+- `lines_left_out` counts each marked line once, though with doses it ignores the inlet's marks. A
+  mark of 0 is always refused.
+
+The rest is about the lines that are kept. With doses, those include any that are marked only in the
+inlet, though `inlet_background` and `seen_at_inlet` come from the lines that have no mark at all.
+- No report comes from a log with a short array or an impossible reading. Without doses, none comes
+  from one with no inlet readings, or no salt at its inlet.
 - An impossible dose is always refused, and the first is named unless a timestamp, a reading or a
   setting is bad. No other call gets that refusal.
 - A log is only told that no water flowed if it has two or more readings from the pour onward, and
@@ -189,19 +199,23 @@ For every call of `reedbed_analyze`:
   log, or of one in which only some of the salt leaves too soon. Those are only tested, and if
   under 20% leaves too soon, the rest can still get a verdict.
 - Each end's background is the median of its readings before the pour, without those at which the
-  flow was 0 or under a twentieth of the reported mean flow. An inlet with no readings has one of 0.
+  flow was 0 or under a twentieth of the reported mean flow. An inlet with no readings has one of 0,
+  and so does one with too few lines for `seen_at_inlet`. If lines were left out just for the inlet
+  probe, its trickle goes by the mean flow of its own lines.
 - The recovery is the log's salt out over its salt in, each above its background and weighed by the
   flow. The mean flow is the log's volume over its time, hours with no flow included, and the nominal
   stay and the limit for early water follow from it. measured.stet defines these sums. The proofs
   don't bound their rounding.
 - With doses, the recovery is the salt out over their total. `seen_at_inlet` is the inlet probe's salt
-  over that total, and is there just when there are both doses and inlet readings.
+  over that total, and is there just when there are both doses and inlet readings, unless the inlet's
+  marks leave it no background, or under two readings or no flow from the pour onward.
 - With doses, a report has exactly the same bands, early share, recovery and fitted recovery as one
-  made without the inlet readings. It has the same verdict too, unless the probe saw at least half of
-  the total and the outlet has a lead, which gives `poor_fit`.
+  made without the inlet readings, marked or not. It has the same verdict too, unless the probe saw at
+  least half of the total and the outlet has a lead, which gives `poor_fit`.
 - There's no verdict when the recovery is under your threshold, and that's the reason given.
 - A log with a gap gets no verdict, and that's the reason given unless the recovery is out of range.
-  The report names the reading that ends the first gap, and names none if there's no gap.
+  The report names the reading that ends the first gap, by its index in your arrays, and names none if
+  there's no gap.
 - There's a verdict or a close call just when the reported recovery, fitted recovery and misfit are
   all within your thresholds, the log has no gap and the reported `outlet_lead` isn't above 0, with
   two exceptions. An early share that's within its threshold gets neither, if the fit's early salt is
@@ -225,4 +239,6 @@ The proofs assume that Stet's own libraries work as they say.
   two curves can be too alike to tell, and swapped probes then still give `shortcut`. With doses, the
   inlet probe can only show a swap if it saw at least half of their total.
 - That what the outlet shows before any salt has entered doesn't change the fit's delays.
+- That a log with marks is refused in the same way whichever mark it uses, and that an impossible
+  reading is named by its index in your arrays.
 - Which of the other refusals is given, the messages, and the C callers.
