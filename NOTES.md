@@ -4,6 +4,10 @@
 - **With doses, should a mark in the inlet alone leave the whole line out?** The ticket says so, but
   that drops a good outlet reading, so the inlet probe would change the shares and the recovery. I
   keep rule 12. The line is only left out of the inlet probe's own figures, and isn't counted.
+- **Should a line with a marked probe keep its flow?** I leave the whole line out, as the ticket says.
+  But if a probe writes the mark whenever it's dry between batches, that deletes the hours with no
+  flow. A 200 h bed with a 25% shortcut can then be told that it has none. Keeping lines whose flow is 0
+  would mend that, and their readings already count as neither salt nor background.
 - **Should a marked line's timestamp still have to increase?** The ticket judges the log as if that
   line had never been written. I keep rule 4, so a bad timestamp is refused on any line.
 
@@ -79,7 +83,8 @@
 
 ### With a mark for missing readings
 - A line whose inlet, outlet or flow reading is the mark is left out, and counted once. The log is
-  judged as if it had never been written, apart from the two open questions above.
+  judged as if it had never been written, apart from its timestamp and, with doses, a mark that's only
+  in the inlet, as the open questions say.
 - A reading is the mark if it's exactly equal to it, or if both are NaN. A timestamp never is.
 - A mark of 0 or -0 is a setting that's out of range. Any other will do, even an infinite one.
 - An index in a refusal or in `first_gap` is into the caller's arrays, so it counts the lines left out.

@@ -132,6 +132,9 @@ number in the report's `lines_left_out`, and names the mark before the call:
 - **Timestamps still have to increase on every line.** The mark is never looked for among them.
 - **A run of marked lines can be a gap.** `first_gap`, and the index in a refusal, are into your own
   arrays, marked lines and all.
+- **A line's flow is left out with it, which can hide a shortcut with no warning.** If a probe writes
+  the mark whenever it's dry between batches, the hours with no flow vanish, and the bed seems to pass
+  far more water than it did. Check `mean_flow`, and replace such marks with any ordinary number.
 - **With doses, a mark in the inlet alone doesn't cost you the line,** since that probe is only a
   check. The line is left out of what the probe saw, and isn't counted. If that leaves the probe too
   little to go on, you get the report for one probe, with no `seen_at_inlet`.

@@ -546,3 +546,20 @@ test "the misfit is at most 1 when the outlet is so faint that its digits run ou
   bed_volume = F64(each(50..100)) / 100.0
   expect_sound(analyze(log.readings(), Settings { bed_volume, poured_at: 0.0 }))
 }
+
+test "marks from a probe that's dry between batches take the flow's pauses with them" {
+  // Salt that goes in with a single batch is overstated less than the outlet's, which gives it
+  // away.
+  (pour_hours, wanted) = each((1.0, Verdict.too_much_salt), (30.0, Verdict.no_shortcut))
+  routes = simulated.bed_with(200.0, 0.25, 0.3, 6)
+  log = Trial { routes, flow: :batches, pour_hours, hours: 800.0 }.run()
+  outlet =
+    List.filled_by(log.time.size, i => if log.flow[i] == 0.0 { 9999.0 } else { log.outlet[i] })
+  dry = Logged { ..log, outlet }
+  large_bed = Settings { ..settings, bed_volume: 200.0 }
+  expect analyze(dry.readings(), large_bed).verdict == :shortcut
+
+  // README.md warns of this, and it's an open question in NOTES.md.
+  report = analyze(dry.readings(), Settings { ..large_bed, missing_mark: 9999.0 })
+  expect report.verdict == wanted and (report.mean_flow - 4.0).abs() < 0.01
+}
