@@ -172,64 +172,78 @@ is slower, as from a stagnant corner, is left out too, so a bed that's mixed lik
 16% short. The bands keep the whole tail, noise and all.
 
 ## What's proved
-For every call of `reedbed_analyze`:
-- Timestamps that aren't finite and increasing are always refused, with the first bad index named.
-  No other log gets that refusal. Marked lines are no exception.
-- Two logs that differ only in which mark they use get exactly the same report, if both get one. So
-  the value of a marked reading never counts as salt, flow or background.
-- Without doses, or without inlet readings, a report has exactly the figures and verdict of one made
-  from the log without its marked lines, apart from the count and the index in `first_gap`.
-- `lines_left_out` counts each marked line once, though with doses it ignores the inlet's marks. A
-  mark of 0 is always refused.
+These hold for every call of `reedbed_analyze`. They say that a verdict follows your thresholds, and
+not that it's true of your bed, since finding the right delays is only tested. Apart from the rules on
+timestamps and marks, they're about the lines that aren't left out. They assume that Stet's own
+libraries work as they say.
 
-The rest is about the lines that are kept. With doses, those include any that are marked only in the
-inlet, though `inlet_background` and `seen_at_inlet` come from the lines that have no mark at all.
-- No report comes from a log with a short array or an impossible reading. Without doses, none comes
-  from one with no inlet readings, or no salt at its inlet.
-- An impossible dose is always refused, and the first is named unless a timestamp, a reading or a
-  setting is bad. No other call gets that refusal.
-- A log is only told that no water flowed if it has two or more readings from the pour onward, and
+**Refusals**
+- Timestamps that aren't finite and increasing are always refused, even on a marked line, and the
+  first bad index is named. No other log gets that refusal.
+- A short array, an impossible reading or a mark of 0 is always refused. Without doses, so is an inlet
+  that has no readings or shows no salt.
+- An impossible dose is always refused. The first one is named, unless a timestamp, a reading or a
+  setting is bad too. No other call gets that refusal.
+- You're only told that no water flowed if there are two or more readings from the pour onward, and
   each has a flow of 0.
-- The bands of delay start at zero, and run upward with no gap or overlap. Each has some width, if
-  the nominal stay is between 1e-50 and 1e50.
-- Each band's share is between 0 and 1, and so is the early share. That has all of each band that's
-  early, and nothing from one that's late. The part taken from the band at the limit is only tested.
-- Water never leaves before it enters. Without doses, if the outlet is back at its background for
-  good at least a tenth of a bed volume before the inlet leaves its own, every share is 0 and there's
-  no verdict. With doses, the same holds if that's so before the water of the reading that's nearest
-  to the first dose's start, whatever the inlet probe shows.
-  These proofs stop at readings that are exactly at the background, so they say nothing of a noisy
-  log, or of one in which only some of the salt leaves too soon. Those are only tested, and if
-  under 20% leaves too soon, the rest can still get a verdict.
-- Each end's background is the median of its readings before the pour, without those at which the
-  flow was 0 or under a twentieth of the reported mean flow. An inlet with no readings has one of 0,
-  and so does one with too few lines for `seen_at_inlet`. If lines were left out just for the inlet
-  probe, its trickle goes by the mean flow of its own lines.
-- The recovery is the log's salt out over its salt in, each above its background and weighed by the
-  flow. The mean flow is the log's volume over its time, hours with no flow included, and the nominal
-  stay and the limit for early water follow from it. measured.stet defines these sums. The proofs
-  don't bound their rounding.
-- With doses, the recovery is the salt out over their total. `seen_at_inlet` is the inlet probe's salt
-  over that total, and is there just when there are both doses and inlet readings, unless the inlet's
-  marks leave it no background, or under two readings or no flow from the pour onward.
-- With doses, a report has exactly the same bands, early share, recovery and fitted recovery as one
-  made without the inlet readings, marked or not. It has the same verdict too, unless the probe saw at
-  least half of the total and the outlet has a lead, which gives `poor_fit`.
-- There's no verdict when the recovery is under your threshold, and that's the reason given.
-- A log with a gap gets no verdict, and that's the reason given unless the recovery is out of range.
-  The report names the reading that ends the first gap, by its index in your arrays, and names none if
-  there's no gap.
-- There's a verdict or a close call just when the reported recovery, fitted recovery and misfit are
-  all within your thresholds, the log has no gap and the reported `outlet_lead` isn't above 0, with
-  two exceptions. An early share that's within its threshold gets neither, if the fit's early salt is
-  over that threshold as a part of the salt that really came out. Nor does a test in which the part
-  of the doses that went in before the flow stopped for good is under `min_recovery`.
-- Such a report is a close call just when its early share is inside your margin, so a share in there
-  never gets a verdict. A verdict agrees with that share and your threshold for it.
 - The call ends, and doesn't panic. Running out of memory still aborts the program, unless you make
   the call inside `reedbed_TRY`.
 
-The proofs assume that Stet's own libraries work as they say.
+**Verdicts**
+- There's no verdict when the recovery is under your threshold, and that's the reason given.
+- A log with a gap gets no verdict, and that's the reason given unless the recovery is out of range.
+  `first_gap` has the index, in your arrays, of the reading that ends the first gap, and is absent if
+  there's none. A gap is only what the table of verdicts says. Its limit goes by the mean flow, so a
+  step can hide a shortcut and be no gap, above all in a storm or in a log with many idle days.
+- You get a verdict or a close call just when all of these hold:
+  - The recovery, the fitted recovery and the misfit are within your thresholds.
+  - The log has no gap, and `outlet_lead` isn't above 0.
+  - At least `min_recovery` of any doses went in before the flow stopped for good.
+  - If the early share is within your threshold, it's still so as a part of the salt that really came
+    out, and not only of the fit's salt.
+- It's then a close call just when the early share is inside your margin. Otherwise it's `shortcut` if
+  that share is over your threshold, and `no_shortcut` if it isn't.
+
+**Delays**
+- The bands start at a delay of zero, and run upward with no gap or overlap. Each has some width, if
+  the nominal stay is between 1e-50 and 1e50.
+- Each band's share is between 0 and 1, and so is the early share. The early share has all of each
+  band that's early, and nothing from one that's late. How it splits the band at the limit is only tested.
+- Water never leaves before it enters, but only the plainest case is proved. If all of the outlet's
+  salt has passed a tenth of a bed volume before any goes in, every share is 0 and there's no verdict.
+  Salt goes in when the inlet leaves its background, or with doses, at the reading that's nearest to
+  the first dose's start. The proof needs the other readings to be exactly at the background, so a
+  noisy log is only tested. So is one in which just some of the salt leaves too soon, and if that's
+  under 20%, the rest can still get a verdict.
+
+**Figures**
+- Each end's background is the median of its readings before the pour, leaving out those at which the
+  flow was 0 or under a twentieth of the mean.
+- The recovery is the outlet's salt over the doses' total, or without doses, over the inlet's salt. A
+  probe's salt is what it read above its background, weighed by the flow.
+- The mean flow is the volume that flowed after the pour over the time that it took, hours with no
+  flow included. The nominal stay and the limit for early water follow from it.
+- measured.stet defines these sums. The proofs don't bound their rounding.
+
+**An inlet probe beside doses**
+- The probe never changes the bands, the early share, the recovery or the fitted recovery.
+- It can only change the verdict to `poor_fit`, and only if it saw at least half of the doses' total
+  and `outlet_lead` is above 0. That lead isn't proved right, and marks in the inlet can make it wrong.
+- `seen_at_inlet` is the probe's salt over the doses' total. It and `inlet_background` come from just
+  the lines that have no mark at all, by those lines' own mean flow.
+- `seen_at_inlet` is absent just when there are no doses or no inlet readings, or those lines are too
+  few. That's when they give no background, or have under two readings or no flow from the pour onward.
+  With doses, `inlet_background` is then 0.
+
+**Marks**
+- Two logs that differ only in which mark they use get exactly the same report. So the value of a
+  marked reading never counts as salt, flow or background.
+- Unless you give both doses and inlet readings, you get exactly the report of the log without its
+  marked lines, apart from `lines_left_out` and the index in `first_gap`.
+- `lines_left_out` counts each marked line once. With doses, it ignores the inlet's marks.
+
+Where a rule compares two calls, it's only proved if both get a report. A bad inlet reading, for
+example, still gets a log refused that would be accepted without its inlet.
 
 ## What's only tested
 - That the spread is the best fit, that its shares add up to 1 or are all 0, and that its delays are
@@ -240,7 +254,8 @@ The proofs assume that Stet's own libraries work as they say.
 - That a good log is accepted and gets a verdict. The proofs would allow it to be refused.
 - That swapped probes or mere noise get no verdict. If nearly all of the water takes a shortcut, the
   two curves can be too alike to tell, and swapped probes then still give `shortcut`. With doses, the
-  inlet probe can only show a swap if it saw at least half of their total.
+  inlet probe can only show a swap if it saw at least half of their total. Marks in the inlet can then
+  still hide a swap, or give a good log `poor_fit`. REVIEWS.md has both bugs.
 - That what the outlet shows before any salt has entered doesn't change the fit's delays.
 - That a log with marks is refused in the same way whichever mark it uses, and that an impossible
   reading is named by its index in your arrays.
