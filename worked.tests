@@ -646,3 +646,58 @@ fn with_lines_restored(report: Report, shortened: Logged) -> Report {
     lines_left_out: 205 - shortened.time.size,
   }
 }
+
+// The rest have a dose, and an inlet probe that sometimes fails to answer.
+
+fn expect_whole_dose_seen(report: Report) {
+  expect report.seen_at_inlet is some(seen) and is_about(seen, 1.0)
+  expect report.lines_left_out == 0
+}
+
+test "a mark in the inlet doesn't hide swapped probes" {
+  log = plain_log(0.0)
+  swapped = Logged { ..log, inlet: at(log.outlet, 1, 9999.0), outlet: log.inlet }
+  report = marked(swapped, 9999.0, [usual])
+  expect report.verdict == :poor_fit
+  expect_whole_dose_seen(report)
+}
+
+test "an inlet probe that stops answering doesn't cost a good test its verdict" {
+  log = plain_log()
+  outlet = at(at(log.outlet, 0, 7.02), 2, 6.99)
+  report =
+    marked(Logged { ..log, inlet: during(log.inlet, 4, 200, 9999.0), outlet }, 9999.0, [usual])
+  expect_plain(report)
+  expect_whole_dose_seen(report)
+}
+
+test "an inlet reading doesn't stand for the marked ones beside it" {
+  log = plain_log()
+  report = marked(Logged { ..log, inlet: during(log.inlet, 2, 40, 9999.0) }, 9999.0, [usual])
+  expect_plain(report)
+  expect_whole_dose_seen(report)
+}
+
+// A bed of 12 that's fed for three minutes every two hours, and logged every minute for 14 days.
+// Its inlet probe writes 9999 between batches.
+fn short_batches() -> Logged {
+  minutes = List.filled_by(240 + 14 * 1440, i => i - 240)
+  Logged {
+    time: minutes.map(minute => F64(minute) / 60.0),
+    inlet: minutes.map(minute => {
+      if minute.floor_mod(120) >= 3 { 9999.0 } else if minute == 1 { 155.0 } else { 5.0 }
+    }),
+    outlet: minutes.map(minute => {
+      if 120 <= minute < 240 { 16.0 } else if 600 <= minute < 1080 { 17.25 } else { 7.0 }
+    }),
+    flow: minutes.map(minute => if minute.floor_mod(120) < 3 { 40.0 } else { 0.0 }),
+  }
+}
+
+test "with a dose, an inlet that's marked between short batches doesn't get a log refused" {
+  doses = [dose_of(100.0, 0.01, 0.02)]
+  small_bed = Settings { ..settings, bed_volume: 12.0, doses, missing_mark: 9999.0 }
+  report = analyze(short_batches().readings(), small_bed)
+  expect_plain(report, 11.0)
+  expect_whole_dose_seen(report)
+}
