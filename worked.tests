@@ -701,3 +701,42 @@ test "with a dose, an inlet that's marked between short batches doesn't get a lo
   expect_plain(report, 11.0)
   expect_whole_dose_seen(report)
 }
+
+// Returns a noisy plain log, whose flow is either uneven or comes in batches.
+fn rough_log(edit rng: random.Rng) -> Logged {
+  plain = plain_log(20.0 * rng.float())
+  period = rng.between(1, 4)
+  Logged {
+    ..plain,
+    inlet: plain.inlet.map(value => value + 0.1 * rng.normal()),
+    outlet: plain.outlet.map(value => value + 0.1 * rng.normal()),
+    flow: List.filled_by(205, i => {
+      if (i - 5).floor_mod(period) == 0 { F64(period) * (0.5 + rng.float()) } else { 0.0 }
+    }),
+  }
+}
+
+test "with doses, a marked inlet reading counts as one that's at the background" (seed: u32) {
+  var rng = random.new(seed)
+  var log = rough_log(edit rng)
+  if rng.chance(0.5) { log = Logged { ..log, inlet: log.outlet, outlet: log.inlet } }
+  doses = [Dose { ..usual, amount: 100.0 * log.flow[5] }]
+
+  // The probe may stop for good too. It's always left enough to go on.
+  var lines = failing_lines(edit rng)
+  if rng.chance(0.5) { lines += List.filled_by(rng.below(205), i => 204 - i) }
+  spared = log.flow.find_where(flow => flow > 0.0) else panic("the log has some flow")
+  lines.retain(line => line != spared and line != 100 and line != 101)
+
+  var wet = List<F64>()
+  for i in 0..4 {
+    if log.flow[i] > 0.0 and not lines.has(i) { wet.push(log.inlet[i]) }
+  }
+
+  wet.sort()
+  level = (wet[(wet.size - 1) / 2] + wet[wet.size / 2]) / 2.0
+  failures = Failures { inlet: lines, outlet: [], flow: [] }
+  mark = each(9999.0, F64.nan())
+  expect marked(failures.written(log, mark), mark, doses)
+    == dosed(failures.written(log, level), doses)
+}
