@@ -1,9 +1,6 @@
 # Notes
 
 ## Open questions
-- **With doses, should a mark in the inlet alone leave the whole line out?** The ticket says so, but
-  that drops a good outlet reading, so the inlet probe would change the shares and the recovery. I
-  keep rule 12. The line is only left out of the inlet probe's own figures, and isn't counted.
 - **Should a line with a marked probe keep its flow?** I leave the whole line out, as the ticket says.
   But if a probe writes the mark whenever it's dry between batches, that deletes the hours with no
   flow. A 200 h bed with a 25% shortcut can then be told that it has none. Keeping lines whose flow is 0
@@ -27,6 +24,7 @@
 13. No salt leaves before its dose goes in.
 14. A marked reading never counts as salt, flow or background.
 15. My answer is the same whichever mark my logger uses.
+16. With doses, the inlet's marks never change which outlet readings are checked for a swap.
 
 ## Other rules
 - Shares are of the salt that came out, as the fit has it. So if a log stops with 20% still inside,
@@ -83,13 +81,13 @@
 
 ### With a mark for missing readings
 - A line whose inlet, outlet or flow reading is the mark is left out, and counted once. The log is
-  judged as if it had never been written, apart from its timestamp and, with doses, a mark that's only
-  in the inlet, as the open questions say.
+  judged as if it had never been written, apart from its timestamp.
 - A reading is the mark if it's exactly equal to it, or if both are NaN. A timestamp never is.
 - A mark of 0 or -0 is a setting that's out of range. Any other will do, even an infinite one.
 - An index in a refusal or in `first_gap` is into the caller's arrays, so it counts the lines left out.
 - Lines that are left out can make a gap, and a dose has to end by the last line that's kept.
 - A line's flow goes with it, even if only a probe was marked. So the mean flow, and with it what
   counts as a trickle, is that of the lines that are kept.
-- With doses, the inlet probe's figures come from the lines that have no mark at all. If those have no
-  background, too few readings or no flow, the report is the one for a log with no inlet readings.
+- With doses, a mark in the inlet alone costs just that reading, and never gets a log refused. If the
+  marks leave that probe no background, or under two readings with flow from the pour onward, the
+  report is the one for a log with no inlet readings.

@@ -135,9 +135,9 @@ number in the report's `lines_left_out`, and names the mark before the call:
 - **A line's flow is left out with it, which can hide a shortcut with no warning.** If a probe writes
   the mark whenever it's dry between batches, the hours with no flow vanish, and the bed seems to pass
   far more water than it did. Check `mean_flow`, and replace such marks with any ordinary number.
-- **With doses, a mark in the inlet alone doesn't cost you the line,** since that probe is only a
-  check. The line is left out of what the probe saw, and isn't counted. If that leaves the probe too
-  little to go on, you get the report for one probe, with no `seen_at_inlet`.
+- **With doses, a mark in the inlet alone costs just that reading,** since that probe is only a
+  check. It adds no salt and is no part of the background, and the line isn't counted as left out. If
+  the probe has too little left to go on, you get the report for one probe, with no `seen_at_inlet`.
 
 ## How accurate it is
 These figures come from tests on simulated beds. No log from a real bed has been tried.
@@ -228,12 +228,12 @@ libraries work as they say.
 **An inlet probe beside doses**
 - The probe never changes the bands, the early share, the recovery or the fitted recovery.
 - It can only change the verdict to `poor_fit`, and only if it saw at least half of the doses' total
-  and `outlet_lead` is above 0. That lead isn't proved right, and marks in the inlet can make it wrong.
-- `seen_at_inlet` is the probe's salt over the doses' total. It and `inlet_background` come from just
-  the lines that have no mark at all, by those lines' own mean flow.
-- `seen_at_inlet` is absent just when there are no doses or no inlet readings, or those lines are too
-  few. That's when they give no background, or have under two readings or no flow from the pour onward.
-  With doses, `inlet_background` is then 0.
+  and `outlet_lead` is above 0. That lead isn't proved right.
+- `seen_at_inlet` is the probe's salt over the doses' total. It and `inlet_background` come from the
+  probe's unmarked readings, each of which stands for the same water as the outlet's on its line.
+- `seen_at_inlet` is absent just when there are no doses or no inlet readings, or the marks leave too
+  few. That's when they leave no background, or cut the readings with flow from the pour onward to under
+  two. With doses, `inlet_background` is then 0.
 
 **Marks**
 - Two logs that differ only in which mark they use get exactly the same report. So the value of a
@@ -254,8 +254,9 @@ example, still gets a log refused that would be accepted without its inlet.
 - That a good log is accepted and gets a verdict. The proofs would allow it to be refused.
 - That swapped probes or mere noise get no verdict. If nearly all of the water takes a shortcut, the
   two curves can be too alike to tell, and swapped probes then still give `shortcut`. With doses, the
-  inlet probe can only show a swap if it saw at least half of their total. Marks in the inlet can then
-  still hide a swap, or give a good log `poor_fit`. REVIEWS.md has both bugs.
+  inlet probe can only show a swap if it saw at least half of their total.
+- That with doses, the inlet's marks never get a log refused, or change which outlet readings are
+  checked for a swap.
 - That what the outlet shows before any salt has entered doesn't change the fit's delays.
 - That a log with marks is refused in the same way whichever mark it uses, and that an impossible
   reading is named by its index in your arrays.

@@ -67,3 +67,22 @@ pub fn Unmarked.index_in_log(self, index: Size) -> Size {
 
   if @copied is some(lines) { lines.indexes[index] } else { index }
 }
+
+// Returns the inlet's reading on each line whose outlet and flow have no mark, or none where the
+// inlet has it.
+pub fn inlet_answers(log: Readings, mark: F64?) -> List<F64?> {
+  require log.inlet.size == log.time.size
+
+  claim identical(result, measured.inlet_answers(log, mark, log.time.size))
+
+  believed = log.without_inlet()
+  var answers = List<F64?>()
+  for i, value in log.inlet {
+    invariant identical(answers, measured.inlet_answers(log, mark, i))
+
+    if believed.is_marked(i, mark) { continue }
+    answers.push(if log.is_marked(i, mark) { none } else { some(value) })
+  }
+
+  answers
+}

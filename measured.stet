@@ -1,5 +1,5 @@
 // What the log says, for claims to compare a report with. Nothing here is built, and it has to
-// stay apart from the code in marks.stet, tracer.stet and doses.stet that it checks.
+// stay apart from the code in marks.stet, tracer.stet, doses.stet and probe.stet that it checks.
 
 import ./doses { Dose }
 import ./readings { Readings, advances }
@@ -196,6 +196,69 @@ pub spec fn recovery(
 ) -> F64 {
   salt_after(log, poured_at, log.outlet, outlet_background)
     / salt_after(log, poured_at, log.inlet, inlet_background)
+}
+
+// The inlet's reading on each line before `end` whose outlet and flow have no mark, or none where
+// the inlet has it.
+pub spec fn inlet_answers(log: Readings, mark: F64?, end: Int) -> [F64?] {
+  decreases end
+
+  claim result.size == unmarked_lines(log.without_inlet(), mark, end).size
+
+  if end <= 0 { return [] }
+  before = inlet_answers(log, mark, end - 1)
+  if is_mark(log.outlet, end - 1, mark) or is_mark(log.flow, end - 1, mark) { return before }
+  before + [if is_mark(log.inlet, end - 1, mark) { none } else { log.inlet.get(end - 1) }]
+}
+
+// The answers before an index, without any at which the flow was 0 or a trickle.
+pub spec fn wet_answers_before(probe: [F64?], flow: [F64], mean: F64, end: Int) -> [F64] {
+  decreases end
+
+  if not (0 < end <= min(probe.size, flow.size)) { return [] }
+  before = wet_answers_before(probe, flow, mean, end - 1)
+  value = probe[end - 1] else return before
+  if flow[end - 1] > 0.0 and flow[end - 1] >= mean / 20.0 { before + [value] } else { before }
+}
+
+pub spec fn wet_answers(probe: [F64?], log: Readings, poured_at: F64) -> [F64] {
+  wet_answers_before(probe, log.flow, mean_flow(log, poured_at), first_after(log.time, poured_at))
+}
+
+// Says whether a probe gave a background, and from the pour onward, answered on two of the lines
+// that have flow, or on all of them.
+pub spec fn has_enough_answers(probe: [F64?], log: Readings, poured_at: F64) -> Bool {
+  after = range_list(first_after(log.time, poured_at), log.time.size)
+  answered = after.count(i => has_flow(log, i) and is_answered(probe, i))
+  wet_answers(probe, log, poured_at).size > 0
+    and (answered >= 2 or answered == after.count(i => has_flow(log, i)))
+}
+
+pub spec fn has_flow(log: Readings, i: Int) -> Bool { 0 <= i < log.flow.size and log.flow[i] > 0.0 }
+
+pub spec fn is_answered(probe: [F64?], i: Int) -> Bool {
+  0 <= i < probe.size and probe[i] is not none
+}
+
+// The salt that a probe's answers in `first..end` show. Each stands for its own line's water.
+pub spec fn salt_in_answers(
+  probe: [F64?],
+  log: Readings,
+  background: F64,
+  first: Int,
+  end: Int,
+) -> F64 {
+  decreases end - first
+
+  if end <= first or not (0 < end <= probe.size) { return 0.0 }
+  before = salt_in_answers(probe, log, background, first, end - 1)
+  value = probe[end - 1] else return before
+  water = volume_at(log, first, end - 1)
+  if water == 0.0 { before } else { before + water * (value - background) }
+}
+
+pub spec fn salt_answered(probe: [F64?], log: Readings, poured_at: F64, background: F64) -> F64 {
+  salt_in_answers(probe, log, background, first_after(log.time, poured_at), log.time.size)
 }
 
 pub spec fn weighed(doses: [Dose]) -> F64 {

@@ -26,8 +26,7 @@ pub data Settings {
   doses: [Dose] = [],
   // What the logger writes in place of a reading that's missing, such as 9999 or NaN. Anything
   // but 0. A line with it in its inlet, outlet or flow is left out, though its timestamp has to
-  // increase. With doses, one that has it only in its inlet is just left out of the inlet probe's
-  // figures.
+  // increase. With doses, a mark in the inlet alone costs just that reading.
   missing_mark: F64? = none,
 }
 
@@ -63,7 +62,7 @@ pub data Report {
   // The spread of delays, from zero upward with no gaps.
   bands: List<Band>,
   // The salt that the inlet probe saw, as a part of the doses' total. It's absent unless there are
-  // both doses and inlet readings, or if the inlet's marks leave too few lines to tell.
+  // both doses and inlet readings, or if the inlet's marks leave too few of those to tell.
   seen_at_inlet: F64?,
   // How many lines were left out for having `missing_mark`. With doses, the inlet's marks don't
   // count.
@@ -73,11 +72,11 @@ pub data Report {
 // Analyzes one pour of salt. It keeps nothing, and doesn't change the arrays.
 export fn analyze(log: Readings, settings: Settings) -> Report fails Problem {
   // `judged` has the lines that the bed is judged by, and `lines` says where each is in the log.
-  // `probed` has those that the inlet probe's figures come from, which only differ with doses.
+  // `answers` has what the inlet probe read on them.
   spec shown = believed_part(log, settings)
   spec lines = measured.unmarked_lines(shown, settings.missing_mark, log.time.size)
   spec judged = measured.unmarked(shown, settings.missing_mark)
-  spec probed = measured.unmarked(log, settings.missing_mark)
+  spec answers = measured.inlet_answers(log, settings.missing_mark, log.time.size)
   spec is_usable = measured.is_usable_where_unmarked(log, settings.missing_mark)
     and measured.is_usable_where_unmarked(shown, settings.missing_mark)
 
@@ -172,7 +171,7 @@ export fn analyze(log: Readings, settings: Settings) -> Report fails Problem {
   claim if fails :no_flow { measured.shows_no_flow(judged, settings.poured_at) }
 
   // No report comes from a log with a missing or impossible reading on a line that's used.
-  claim if succeeds { is_usable and judged.is_usable() and probed.is_usable() }
+  claim if succeeds { is_usable and judged.is_usable() }
 
   // Nor from one that has too few of those lines.
   claim if succeeds { measured.has_enough_lines(judged, settings.poured_at) }
@@ -188,10 +187,13 @@ export fn analyze(log: Readings, settings: Settings) -> Report fails Problem {
   // trickle flowed.
   claim if succeeds {
     measured.is_background(result.outlet_background, judged, judged.outlet, settings.poured_at)
-      and if measured.has_enough_lines(probed, settings.poured_at) {
-        measured.is_inlet_background(result.inlet_background, probed, settings.poured_at)
+      and if result.seen_at_inlet is none {
+        measured.is_inlet_background(result.inlet_background, judged, settings.poured_at)
       } else {
-        result.inlet_background == 0.0
+        measured.is_median(
+          result.inlet_background,
+          measured.wet_answers(answers, judged, settings.poured_at),
+        )
       }
   }
 
@@ -208,18 +210,18 @@ export fn analyze(log: Readings, settings: Settings) -> Report fails Problem {
         / measured.weighed(settings.doses)
   }
 
-  // What the inlet probe saw is reported just when there's a probe with enough lines, and doses to
-  // compare it with.
+  // What the inlet probe saw is reported just when there's a probe with enough readings, and
+  // doses to compare it with.
   claim if succeeds {
     (result.seen_at_inlet is none)
       == (settings.doses.is_empty()
         or log.inlet.is_empty()
-        or not measured.has_enough_lines(probed, settings.poured_at))
+        or not measured.has_enough_answers(answers, judged, settings.poured_at))
   }
 
   claim if succeeds and result.seen_at_inlet is some(seen) {
     seen
-      == measured.salt_after(probed, settings.poured_at, probed.inlet, result.inlet_background)
+      == measured.salt_answered(answers, judged, settings.poured_at, result.inlet_background)
         / measured.weighed(settings.doses)
   }
 
@@ -305,11 +307,12 @@ export fn analyze(log: Readings, settings: Settings) -> Report fails Problem {
   }
 
   // `entered` is the part of the salt that's in the inlet curve.
-  var by_volume = Curves.of(tracer.parcels, settings.bed_volume), entered = 1.0
+  logged = Curves.of(tracer.parcels, settings.bed_volume)
+  var by_volume = logged, entered = 1.0
   if is_weighed {
     entering = doses.entering(settings.doses, believed)
     slugs = doses.slugs_of(entering, believed, settings.poured_at)
-    by_volume = by_volume.with_inlet(slugs, settings.bed_volume)
+    by_volume = logged.with_inlet(slugs, settings.bed_volume)
     entered = doses.total(entering) / salt_in
   }
 
@@ -319,10 +322,10 @@ export fn analyze(log: Readings, settings: Settings) -> Report fails Problem {
   var outlet_lead = by_volume.outlet_lead(), inlet_background = tracer.inlet_background
   var seen_at_inlet: F64? = none
   if is_weighed and not log.inlet.is_empty() {
-    answered = Unmarked.of(log, settings.missing_mark)
-    if Probe.of(answered.readings(), settings.poured_at, settings.bed_volume, salt_in)
-        is some(probe) {
-      outlet_lead = probe.greater_lead(outlet_lead)
+    answered = marks.inlet_answers(log, settings.missing_mark)
+    proof marks.answers_are_finite(log, settings.missing_mark, log.time.size)
+    if Probe.of(answered, believed, settings.poured_at, tracer.mean_flow, salt_in) is some(probe) {
+      outlet_lead = probe.greater_lead(outlet_lead, logged, settings.bed_volume)
       inlet_background = probe.background
       seen_at_inlet = probe.seen
     }
@@ -408,6 +411,7 @@ pub proof fn mark_changes_nothing(
 
   marks.leaves_the_same(log, mark, other, other_mark)
   marks.leaves_the_same(log.without_inlet(), mark, other.without_inlet(), other_mark)
+  marks.has_same_answers(log, mark, other, other_mark, log.time.size)
 }
 
 // Without doses, or without inlet readings, a log gets the figures that it would if its marked
@@ -433,17 +437,21 @@ pub proof fn marked_lines_were_never_written(log: Readings, settings: Settings, 
   }
 }
 
-// An inlet probe that always answered has enough lines, so what it saw of the doses is reported.
+// An inlet probe that always answered has enough readings, so what it saw of the doses is reported.
 pub proof fn sound_probe_is_reported(log: Readings, settings: Settings) {
   require every i in 0..log.inlet.size { not measured.is_mark(log.inlet, i, settings.missing_mark) }
 
   claim if analyze(log, settings) returns report {
-    measured.has_enough_lines(measured.unmarked(log, settings.missing_mark), settings.poured_at)
-      and (report.seen_at_inlet is none) == (settings.doses.is_empty() or log.inlet.is_empty())
+    (report.seen_at_inlet is none) == (settings.doses.is_empty() or log.inlet.is_empty())
   }
 
   mark = settings.missing_mark
-  marks.has_same_lines(log, mark, log.without_inlet(), mark, log.time.size)
+  answers = measured.inlet_answers(log, mark, log.time.size)
+  judged = measured.unmarked(log.without_inlet(), mark)
+  if log.has_equal_sizes() and not log.inlet.is_empty() {
+    marks.always_answers(log, mark, log.time.size)
+    probe.has_enough_answers(answers, judged, settings.poured_at)
+  }
 }
 
 spec fn believed_part(log: Readings, settings: Settings) -> Readings {

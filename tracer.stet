@@ -69,7 +69,10 @@ pub fn Tracer.of(log: Readings, poured_at: F64, needs_inlet: Bool = true) -> Tra
     measured.first_after(log.time, poured_at) > 0 and result.parcels.size > 0
   }
 
-  claim if succeeds { result.mean_flow == measured.mean_flow(log, poured_at) }
+  claim if succeeds {
+    result.mean_flow > 0.0 and identical(result.mean_flow, measured.mean_flow(log, poured_at))
+  }
+
   claim if succeeds {
     identical(
       result.total.salt_out / result.total.salt_in,
@@ -234,17 +237,28 @@ fn background(values: [F64], flow: [F64], mean_flow: F64) -> F64 fails Problem {
     invariant every x in wet { x.is_finite() }
     invariant (wet.size > 0) == measured.has_wet_reading(flow, mean_flow, i)
 
-    if flow[i] > 0.0 and flow[i] >= mean_flow / 20.0 { wet.push(value) }
+    if is_wet(flow[i], mean_flow) { wet.push(value) }
   }
 
   if wet.is_empty() { fail :no_background }
+  median(wet)
+}
 
-  spec unsorted = wet
-  wet.sort()
-  prove is_permutation(wet, unsorted)
-  prove every i in 1..wet.size { wet[i - 1] <= wet[i] }
-  prove wet.sorted((a, b) => a < b)
-  wet[(wet.size - 1) / 2] / 2.0 + wet[wet.size / 2] / 2.0
+// Says whether a flow is more than a trickle.
+pub fn is_wet(flow: F64, mean_flow: F64) -> Bool { flow > 0.0 and flow >= mean_flow / 20.0 }
+
+pub fn median(values: [F64]) -> F64 {
+  require values.size > 0
+
+  proved require every value in values { value.is_finite() }
+  claim measured.is_median(result, values)
+
+  var ordered = copy values
+  ordered.sort()
+  prove is_permutation(ordered, values)
+  prove every i in 1..ordered.size { ordered[i - 1] <= ordered[i] }
+  prove ordered.sorted((a, b) => a < b)
+  ordered[(ordered.size - 1) / 2] / 2.0 + ordered[ordered.size / 2] / 2.0
 }
 
 // Returns how long a reading stands for, which is halfway to each of its neighbors. The background

@@ -623,8 +623,8 @@ test "whichever the mark, the answer is that of deleting its lines by hand" (see
 
   expect marked(written, mark) == with_lines_restored(wanted, by_hand)
 
-  // With doses, the inlet's marks only take lines out of what its probe saw.
-  outlet_only = deleted(log, failures.outlet + failures.flow)
+  // With doses, the inlet's marks stay on their lines, and only change what its probe saw.
+  outlet_only = deleted(written, failures.outlet + failures.flow)
   alone = dosed(Logged { ..outlet_only, inlet: [] }, [usual])
   report = marked(written, mark, [usual])
   expect report == Report {
@@ -632,7 +632,7 @@ test "whichever the mark, the answer is that of deleting its lines by hand" (see
     verdict: report.verdict,
     outlet_lead: report.outlet_lead,
     inlet_background: wanted.inlet_background,
-    seen_at_inlet: dosed(by_hand, [usual]).seen_at_inlet,
+    seen_at_inlet: marked(outlet_only, mark, [usual]).seen_at_inlet,
   }
 
   expect report.verdict == alone.verdict or report.verdict == :poor_fit and report.outlet_lead > 0.0
@@ -726,7 +726,7 @@ test "with doses, a marked inlet reading counts as one that's at the background"
   var lines = failing_lines(edit rng)
   if rng.chance(0.5) { lines += List.filled_by(rng.below(205), i => 204 - i) }
   spared = log.flow.find_where(flow => flow > 0.0) else panic("the log has some flow")
-  lines.retain(line => line != spared and line != 100 and line != 101)
+  lines.retain(line => line != spared and line != 89 and line != 101)
 
   var wet = List<F64>()
   for i in 0..4 {

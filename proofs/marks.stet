@@ -55,3 +55,41 @@ pub proof fn leaves_the_same(log: Readings, mark: F64, other: Readings, other_ma
 
   has_same_lines(log, mark, other, other_mark, log.time.size)
 }
+
+pub proof fn has_same_answers(
+  log: Readings,
+  mark: F64,
+  other: Readings,
+  other_mark: F64,
+  end: Int,
+) {
+  require measured.differ_only_in_mark(log, mark, other, other_mark)
+  decreases end
+
+  claim identical(
+    measured.inlet_answers(log, mark, end),
+    measured.inlet_answers(other, other_mark, end),
+  )
+
+  if end > 0 { has_same_answers(log, mark, other, other_mark, end - 1) }
+}
+
+pub proof fn answers_are_finite(log: Readings, mark: F64?, end: Int) {
+  require measured.is_usable_where_unmarked(log, mark)
+  decreases end
+
+  claim every answer in measured.inlet_answers(log, mark, end) {
+    answer is none or answer is some(x) and x.is_finite()
+  }
+
+  if end > 0 { answers_are_finite(log, mark, end - 1) }
+}
+
+pub proof fn always_answers(log: Readings, mark: F64?, end: Int) {
+  require end <= log.inlet.size, every i in 0..end { not measured.is_mark(log.inlet, i, mark) }
+  decreases end
+
+  claim every answer in measured.inlet_answers(log, mark, end) { answer is not none }
+
+  if end > 0 { always_answers(log, mark, end - 1) }
+}
