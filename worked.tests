@@ -740,3 +740,46 @@ test "with doses, a marked inlet reading counts as one that's at the background"
   expect marked(failures.written(log, mark), mark, doses)
     == dosed(failures.written(log, level), doses)
 }
+
+// The rest have probes that write the mark while they're dry.
+
+// A bed of 200 that's fed one hour in four. Its outlet probe writes 9999 between batches, while the
+// meter reads `between`.
+fn long_batches(between: F64 = 0.0) -> Logged {
+  hours = List.filled_by(809, i => i - 8)
+  Logged {
+    time: hours.map(hour => F64(hour)),
+    inlet: hours.map(hour => if hour == 4 { 105.0 } else { 5.0 }),
+    outlet: hours.map(hour => {
+      if hour % 4 != 0 { return 9999.0 }
+      if 36 <= hour <= 72 { 8.8 } else if 164 <= hour <= 320 { 9.05 } else { 7.0 }
+    }),
+    flow: hours.map(hour => if hour % 4 == 0 { 4.0 } else { between }),
+  }
+}
+
+const large_bed = Settings { ..settings, bed_volume: 200.0, missing_mark: 9999.0 }
+
+test "a probe that writes the mark between batches doesn't pass a bad bed" {
+  log = long_batches(between: each(0.0, 0.04))
+  dry_inlet = List.filled_by(809, i => if i % 4 == 0 { log.inlet[i] } else { 9999.0 })
+  (inlet, doses): (List<F64>, List<Dose>) =
+    each((log.inlet, []), (dry_inlet, []), ([], [dose_of(400.0, 3.5, 4.5)]))
+
+  report = analyze(Logged { ..log, inlet }.readings(), Settings { ..large_bed, doses })
+  expect_plain(report, 204.0)
+  expect is_about(report.mean_flow, 1.0) and report.lines_left_out == 0
+}
+
+test "a mark during a batch still leaves its line out" {
+  var log = long_batches()
+  log.outlet[608] = 9999.0
+  report = analyze(log.readings(), large_bed)
+  expect_plain(report, 204.0)
+  expect report.lines_left_out == 1
+}
+
+test "nor does a probe that writes the mark between short batches get a good log refused" {
+  small_bed = Settings { ..settings, bed_volume: 12.0, missing_mark: 9999.0 }
+  expect_plain(analyze(short_batches().readings(), small_bed), 11.0)
+}
