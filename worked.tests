@@ -783,3 +783,39 @@ test "nor does a probe that writes the mark between short batches get a good log
   small_bed = Settings { ..settings, bed_volume: 12.0, missing_mark: 9999.0 }
   expect_plain(analyze(short_batches().readings(), small_bed), 11.0)
 }
+
+test "a mark while nothing flows gets the same answer as any number then" (seed: u32) {
+  var rng = random.new(seed)
+  var log = rough_log(edit rng)
+  doses: List<Dose> = if rng.chance(0.5) {
+    [Dose { ..usual, amount: 100.0 * log.flow[5] }]
+  } else {
+    []
+  }
+
+  // The bed may rest for a while too, and the instruments fail at other times as well.
+  mark = [9999.0, -9999.0, F64.nan()][rng.below(3)]
+  log.flow = during(log.flow, rng.between(-4, 200), rng.between(-4, 200), 0.0)
+  failures = Failures {
+    inlet: failing_lines(edit rng),
+    outlet: failing_lines(edit rng),
+    flow: failing_lines(edit rng),
+  }
+
+  var numbers = failures.written(log, mark)
+  var marks = copy numbers
+  for i in 0..205 {
+    if numbers.flow[i] != 0.0 { continue }
+    numbers.inlet[i] = 100.0 * rng.normal()
+    numbers.outlet[i] = 100.0 * rng.normal()
+    marks.inlet[i] = if rng.chance(0.7) { mark } else { numbers.inlet[i] }
+    marks.outlet[i] = if rng.chance(0.7) { mark } else { numbers.outlet[i] }
+  }
+
+  wanted = marked(numbers, mark, doses) catch problem {
+    expect marked(marks, mark, doses) fails refusal and refusal == problem
+    return
+  }
+
+  expect marked(marks, mark, doses) == wanted
+}
