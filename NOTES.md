@@ -1,12 +1,7 @@
 # Notes
 
 ## Open questions
-- **Should a line with a marked probe keep its flow?** I leave the whole line out, as the ticket says.
-  But if a probe writes the mark whenever it's dry between batches, that deletes the hours with no
-  flow. A 200 h bed with a 25% shortcut can then be told that it has none. Keeping lines whose flow is 0
-  would mend that, and their readings already count as neither salt nor background.
-- **Should a marked line's timestamp still have to increase?** The ticket judges the log as if that
-  line had never been written. I keep rule 4, so a bad timestamp is refused on any line.
+None.
 
 ## Rules that must always hold
 1. No delay gets a negative share.
@@ -25,6 +20,8 @@
 14. A marked reading never counts as salt, flow or background.
 15. My answer is the same whichever mark my logger uses.
 16. With doses, the inlet's marks never change which outlet readings are checked for a swap.
+17. A probe that writes the mark whenever nothing flows gets me the same answer as one that writes an
+    ordinary number then.
 
 ## Other rules
 - Shares are of the salt that came out, as the fit has it. So if a log stops with 20% still inside,
@@ -80,14 +77,18 @@
 - The sample caller says "expected four numbers" of a first reading that has neither three nor four.
 
 ### With a mark for missing readings
-- A line whose inlet, outlet or flow reading is the mark is left out, and counted once. The log is
-  judged as if it had never been written, apart from its timestamp.
+- A line with a marked probe is dry if its flow is 0 or a trickle. Here that's under a twentieth of the
+  mean flow after the pour, by the lines whose flow is possible and unmarked. With no such mean, it's just 0.
+- A dry line counts as one with a flow of 0, so an impossible reading from its other probe is refused.
+  With doses, only the outlet's mark makes a line dry (rule 12).
+- Any other line whose inlet, outlet or flow reading is the mark is left out, and counted once. The log
+  is judged as if it had never been written, except that its timestamp has to increase.
 - A reading is the mark if it's exactly equal to it, or if both are NaN. A timestamp never is.
 - A mark of 0 or -0 is a setting that's out of range. Any other will do, even an infinite one.
 - An index in a refusal or in `first_gap` is into the caller's arrays, so it counts the lines left out.
 - Lines that are left out can make a gap, and a dose has to end by the last line that's kept.
-- A line's flow goes with it, even if only a probe was marked. So the mean flow, and with it what
-  counts as a trickle, is that of the lines that are kept.
+- A line that's left out takes its flow with it, even if only a probe was marked. So the reported mean
+  flow, and with it the trickle that's no background, is that of the lines that are kept.
 - With doses, a mark in the inlet alone costs just that reading, and never gets a log refused. If the
   marks leave that probe no background, or under two readings with flow from the pour onward, the
   report is the one for a log with no inlet readings.

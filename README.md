@@ -132,9 +132,11 @@ number in the report's `lines_left_out`, and names the mark before the call:
 - **Timestamps still have to increase on every line.** The mark is never looked for among them.
 - **A run of marked lines can be a gap.** `first_gap`, and the index in a refusal, are into your own
   arrays, marked lines and all.
-- **A line's flow is left out with it, which can hide a shortcut with no warning.** If a probe writes
-  the mark whenever it's dry between batches, the hours with no flow vanish, and the bed seems to pass
-  far more water than it did. Check `mean_flow`, and replace such marks with any ordinary number.
+- **A probe may write the mark while it's dry.** If the flow on that line is 0 or a trickle, the line
+  is kept with a flow of 0, and isn't counted as left out. Here a trickle is under a twentieth of the
+  mean flow over the lines whose flow is possible and unmarked. At any greater flow the line is left
+  out, flow and all, so a meter that reads more than that between batches can still hide a shortcut.
+  Check `mean_flow` and `lines_left_out`.
 - **With doses, a mark in the inlet alone costs just that reading,** since that probe is only a
   check. It adds no salt and is no part of the background, and the line isn't counted as left out. If
   the probe has too little left to go on, you get the report for one probe, with no `seen_at_inlet`.
@@ -174,8 +176,8 @@ is slower, as from a stagnant corner, is left out too, so a bed that's mixed lik
 ## What's proved
 These hold for every call of `reedbed_analyze`. They say that a verdict follows your thresholds, and
 not that it's true of your bed, since finding the right delays is only tested. Apart from the rules on
-timestamps and marks, they're about the lines that aren't left out. They assume that Stet's own
-libraries work as they say.
+timestamps and marks, they're about the lines that aren't left out, with a flow of 0 on each dry one.
+They assume that Stet's own libraries work as they say.
 
 **Refusals**
 - Timestamps that aren't finite and increasing are always refused, even on a marked line, and the
@@ -238,9 +240,10 @@ libraries work as they say.
 **Marks**
 - Two logs that differ only in which mark they use get exactly the same report. So the value of a
   marked reading never counts as salt, flow or background.
-- Unless you give both doses and inlet readings, you get exactly the report of the log without its
-  marked lines, apart from `lines_left_out` and the index in `first_gap`.
-- `lines_left_out` counts each marked line once. With doses, it ignores the inlet's marks.
+- Unless you give both doses and inlet readings, you get exactly the report of the log with 0 for each
+  dry line's flow and marks, and without its other marked lines, apart from `lines_left_out` and the
+  index in `first_gap`.
+- `lines_left_out` counts each marked line once, unless it's dry. With doses, it ignores the inlet's marks.
 
 Where a rule compares two calls, it's only proved if both get a report. A bad inlet reading, for
 example, still gets a log refused that would be accepted without its inlet.
@@ -255,6 +258,7 @@ example, still gets a log refused that would be accepted without its inlet.
 - That swapped probes or mere noise get no verdict. If nearly all of the water takes a shortcut, the
   two curves can be too alike to tell, and swapped probes then still give `shortcut`. With doses, the
   inlet probe can only show a swap if it saw at least half of their total.
+- That a mark while nothing flows gets the same answer as any ordinary number then.
 - That with doses, the inlet's marks never get a log refused, or change which outlet readings are
   checked for a swap.
 - That what the outlet shows before any salt has entered doesn't change the fit's delays.

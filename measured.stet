@@ -1,5 +1,6 @@
 // What the log says, for claims to compare a report with. Nothing here is built, and it has to
-// stay apart from the code in marks.stet, tracer.stet, doses.stet and probe.stet that it checks.
+// stay apart from the code in dry.stet, marks.stet, tracer.stet, doses.stet and probe.stet that it
+// checks.
 
 import ./doses { Dose }
 import ./readings { Readings, advances }
@@ -12,6 +13,72 @@ pub spec fn is_mark(values: [F64], i: Int, missing_mark: F64?) -> Bool {
 
 pub spec fn is_marked(log: Readings, i: Int, mark: F64?) -> Bool {
   is_mark(log.inlet, i, mark) or is_mark(log.outlet, i, mark) or is_mark(log.flow, i, mark)
+}
+
+// Says whether a line's flow is possible and unmarked.
+pub spec fn is_metered(flow: [F64], i: Int, mark: F64?) -> Bool {
+  0 <= i < flow.size and flow[i].is_finite() and flow[i] >= 0.0 and not is_mark(flow, i, mark)
+}
+
+// A column's values on those lines, before `end`.
+pub spec fn metered(values: [F64], flow: [F64], mark: F64?, end: Int) -> [F64] {
+  decreases end
+
+  claim result.size <= max(end, 0)
+
+  if not (0 < end <= values.size) { return [] }
+  before = metered(values, flow, mark, end - 1)
+  if is_metered(flow, end - 1, mark) { before + [values[end - 1]] } else { before }
+}
+
+// A twentieth of the mean flow over those lines, or 0 if they have none.
+pub spec fn trickle_limit(log: Readings, mark: F64?, poured_at: F64) -> F64 {
+  opaque
+
+  time = metered(log.time, log.flow, mark, log.time.size)
+  flow = metered(log.flow, log.flow, mark, log.time.size)
+  mean = mean_flow(Readings { time, inlet: [], outlet: [], flow }, poured_at)
+  if first_after(time, poured_at) > 0 and mean > 0.0 and mean.is_finite() {
+    mean / 20.0
+  } else {
+    0.0
+  }
+}
+
+// Says whether a line has a marked probe, and a flow of 0 or a trickle.
+pub spec fn is_dry(log: Readings, i: Int, mark: F64?, poured_at: F64) -> Bool {
+  (is_mark(log.inlet, i, mark) or is_mark(log.outlet, i, mark))
+    and is_metered(log.flow, i, mark)
+    and log.flow.get(i) is some(flow)
+    and (flow == 0.0 or flow < trickle_limit(log, mark, poured_at))
+}
+
+spec fn dried_probe(probe: [F64], log: Readings, mark: F64?, poured_at: F64) -> [F64] {
+  List.filled_by(probe.size, i => {
+    if is_dry(log, i, mark, poured_at) and is_mark(probe, i, mark) { 0.0 } else { probe[i] }
+  })
+}
+
+// The log as it would be if each dry line had a flow of 0, and 0 in place of its marks.
+pub spec fn dried(log: Readings, mark: F64?, poured_at: F64) -> Readings {
+  opaque
+
+  claim identical(result.time, log.time)
+    and result.inlet.size == log.inlet.size
+    and result.outlet.size == log.outlet.size
+    and result.flow.size == log.flow.size
+
+  if mark is none or not log.has_equal_sizes() { return log }
+  Readings {
+    time: log.time,
+    inlet: dried_probe(log.inlet, log, mark, poured_at),
+    outlet: dried_probe(log.outlet, log, mark, poured_at),
+    flow: List.filled_by(log.flow.size, i => if is_dry(log, i, mark, poured_at) {
+      0.0
+    } else {
+      log.flow[i]
+    }),
+  }
 }
 
 // The indexes of the lines before `end` that have no mark.

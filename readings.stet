@@ -55,7 +55,7 @@ pub fn Readings.is_marked(self, index: Int, missing_mark: F64?) -> Bool {
   has_mark(@inlet, index, mark) or has_mark(@outlet, index, mark) or has_mark(@flow, index, mark)
 }
 
-fn has_mark(values: [F64], index: Int, mark: F64) -> Bool {
+pub fn has_mark(values: [F64], index: Int, mark: F64) -> Bool {
   values.get(index) is some(value) and (value == mark or value.is_nan() and mark.is_nan())
 }
 
@@ -102,6 +102,6 @@ fn Readings.check_column(self, column: Column, values: [F64], mark: F64?) fails 
 }
 
 // A concentration may be negative, since a probe's offset is removed with the background.
-fn is_possible(column: Column, value: F64) -> Bool {
+pub fn is_possible(column: Column, value: F64) -> Bool {
   value.is_finite() and (column != :flow or value >= 0.0)
 }

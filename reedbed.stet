@@ -6,6 +6,7 @@ must not panic
 import ./curves { Curves }
 import ./deconvolve { Fit }
 import ./doses { Dose }
+import ./dry { Dried }
 import ./marks { Unmarked }
 import ./measured { Stretch }
 import ./probe { Probe }
@@ -26,7 +27,8 @@ pub data Settings {
   doses: [Dose] = [],
   // What the logger writes in place of a reading that's missing, such as 9999 or NaN. Anything
   // but 0. A line with it in its inlet, outlet or flow is left out, though its timestamp has to
-  // increase. With doses, a mark in the inlet alone costs just that reading.
+  // increase. But if a probe has it while the flow is 0 or a trickle, the line is dry, and is kept
+  // with a flow of 0. With doses, a mark in the inlet alone costs just that reading.
   missing_mark: F64? = none,
 }
 
@@ -64,20 +66,22 @@ pub data Report {
   // The salt that the inlet probe saw, as a part of the doses' total. It's absent unless there are
   // both doses and inlet readings, or if the inlet's marks leave too few of those to tell.
   seen_at_inlet: F64?,
-  // How many lines were left out for having `missing_mark`. With doses, the inlet's marks don't
-  // count.
+  // How many lines were left out for having `missing_mark`. Dry lines don't count, and with doses,
+  // nor do the inlet's marks.
   lines_left_out: Size,
 }
 
 // Analyzes one pour of salt. It keeps nothing, and doesn't change the arrays.
 export fn analyze(log: Readings, settings: Settings) -> Report fails Problem {
+  // In `shown` and `whole`, each dry line is an ordinary one with a flow of 0.
   // `judged` has the lines that the bed is judged by, and `lines` says where each is in the log.
   // `answers` has what the inlet probe read on them.
   spec shown = believed_part(log, settings)
+  spec whole = if settings.doses.size == 0 { shown } else { Readings { ..shown, inlet: log.inlet } }
   spec lines = measured.unmarked_lines(shown, settings.missing_mark, log.time.size)
   spec judged = measured.unmarked(shown, settings.missing_mark)
-  spec answers = measured.inlet_answers(log, settings.missing_mark, log.time.size)
-  spec is_usable = measured.is_usable_where_unmarked(log, settings.missing_mark)
+  spec answers = measured.inlet_answers(whole, settings.missing_mark, log.time.size)
+  spec is_usable = measured.is_usable_where_unmarked(whole, settings.missing_mark)
     and measured.is_usable_where_unmarked(shown, settings.missing_mark)
 
   claim terminates
@@ -86,7 +90,7 @@ export fn analyze(log: Readings, settings: Settings) -> Report fails Problem {
   claim (fails :time_not_increasing(_)) == any i in 0..log.time.size { not advances(log.time, i) }
   claim if fails :time_not_increasing(index) { is_first_bad_time(log.time, index) }
 
-  // Each marked line is counted once, and a mark of 0 is refused.
+  // Each marked line that isn't dry is counted once, and a mark of 0 is refused.
   claim if succeeds {
     result.lines_left_out == range_list(0, log.time.size)
       .count(i => measured.is_marked(shown, i, settings.missing_mark))
@@ -289,13 +293,24 @@ export fn analyze(log: Readings, settings: Settings) -> Report fails Problem {
     has_little_early_salt(result, settings.thresholds)
   }
 
-  is_weighed = not settings.doses.is_empty()
-  log.check(needs_inlet: not is_weighed, mark: settings.missing_mark)
-  if settings.first_bad() is some(setting) { fail :bad_setting(setting) }
-
   // With doses, nothing that gives a share or the recovery is shown the inlet's readings, or even
   // its marks.
-  kept = Unmarked.of(if is_weighed { log.without_inlet() } else { log }, settings.missing_mark)
+  is_weighed = not settings.doses.is_empty()
+  dried = Dried.of(
+    if is_weighed { log.without_inlet() } else { log },
+    settings.missing_mark,
+    settings.poured_at,
+  )
+  all = if is_weighed {
+    Readings { ..dried.readings(), inlet: log.inlet }
+  } else {
+    dried.readings()
+  }
+
+  all.check(needs_inlet: not is_weighed, mark: settings.missing_mark)
+  if settings.first_bad() is some(setting) { fail :bad_setting(setting) }
+
+  kept = Unmarked.of(dried.readings(), settings.missing_mark)
   believed = kept.readings()
   doses.check(settings.doses, believed.time, settings.poured_at)
   tracer = Tracer.of(believed, settings.poured_at, needs_inlet: not is_weighed)
@@ -322,8 +337,8 @@ export fn analyze(log: Readings, settings: Settings) -> Report fails Problem {
   var outlet_lead = by_volume.outlet_lead(), inlet_background = tracer.inlet_background
   var seen_at_inlet: F64? = none
   if is_weighed and not log.inlet.is_empty() {
-    answered = marks.inlet_answers(log, settings.missing_mark)
-    proof marks.answers_are_finite(log, settings.missing_mark, log.time.size)
+    answered = marks.inlet_answers(all, settings.missing_mark)
+    proof marks.answers_are_finite(all, settings.missing_mark, log.time.size)
     if Probe.of(answered, believed, settings.poured_at, tracer.mean_flow, salt_in) is some(probe) {
       outlet_lead = probe.greater_lead(outlet_lead, logged, settings.bed_volume)
       inlet_background = probe.background
@@ -409,16 +424,41 @@ pub proof fn mark_changes_nothing(
     identical(report, same)
   }
 
-  marks.leaves_the_same(log, mark, other, other_mark)
-  marks.leaves_the_same(log.without_inlet(), mark, other.without_inlet(), other_mark)
-  marks.has_same_answers(log, mark, other, other_mark, log.time.size)
+  if mark == 0.0 or other_mark == 0.0 { return }
+
+  one = Settings { ..settings, missing_mark: mark }
+  two = Settings { ..settings, missing_mark: other_mark }
+  shown = believed_part(log, one)
+  other_shown = believed_part(other, two)
+  dry.dries_the_same(log, mark, other, other_mark, settings.poured_at)
+  dry.dries_the_same(
+    log.without_inlet(),
+    mark,
+    other.without_inlet(),
+    other_mark,
+    settings.poured_at,
+  )
+  marks.leaves_the_same(shown, mark, other_shown, other_mark)
+  marks.has_same_answers(
+    Readings { ..shown, inlet: log.inlet },
+    mark,
+    Readings { ..other_shown, inlet: other.inlet },
+    other_mark,
+    log.time.size,
+  )
 }
 
-// Without doses, or without inlet readings, a log gets the figures that it would if its marked
-// lines had never been written.
+// Without doses, or without inlet readings, a log gets the figures that it would if its dry lines
+// had a flow of 0 and no mark, and its other marked lines had never been written.
 pub proof fn marked_lines_were_never_written(log: Readings, settings: Settings, rest: Readings) {
   require settings.doses.is_empty() or log.inlet.is_empty()
-  require identical(rest, measured.unmarked(log, settings.missing_mark))
+  require identical(
+    rest,
+    measured.unmarked(
+      measured.dried(log, settings.missing_mark, settings.poured_at),
+      settings.missing_mark,
+    ),
+  )
 
   claim if analyze(log, settings) returns report
       and analyze(rest, Settings { ..settings, missing_mark: none }) returns plain {
@@ -429,7 +469,10 @@ pub proof fn marked_lines_were_never_written(log: Readings, settings: Settings, 
     })
   }
 
-  if measured.is_usable_where_unmarked(log, settings.missing_mark) {
+  if measured.is_usable_where_unmarked(
+    measured.dried(log, settings.missing_mark, settings.poured_at),
+    settings.missing_mark,
+  ) {
     prove identical(measured.unmarked(rest, none), rest) by { marks.leaves_all(rest, none) }
     prove if log.inlet.is_empty() {
       identical(log.without_inlet(), log) and identical(rest.without_inlet(), rest)
@@ -446,16 +489,19 @@ pub proof fn sound_probe_is_reported(log: Readings, settings: Settings) {
   }
 
   mark = settings.missing_mark
-  answers = measured.inlet_answers(log, mark, log.time.size)
-  judged = measured.unmarked(log.without_inlet(), mark)
+  shown = measured.dried(log.without_inlet(), mark, settings.poured_at)
+  whole = Readings { ..shown, inlet: log.inlet }
+  answers = measured.inlet_answers(whole, mark, log.time.size)
+  judged = measured.unmarked(shown, mark)
   if log.has_equal_sizes() and not log.inlet.is_empty() {
-    marks.always_answers(log, mark, log.time.size)
+    marks.always_answers(whole, mark, log.time.size)
     probe.has_enough_answers(answers, judged, settings.poured_at)
   }
 }
 
 spec fn believed_part(log: Readings, settings: Settings) -> Readings {
-  if settings.doses.size == 0 { log } else { log.without_inlet() }
+  believed = if settings.doses.size == 0 { log } else { log.without_inlet() }
+  measured.dried(believed, settings.missing_mark, settings.poured_at)
 }
 
 spec fn ends_gap(log: Readings, settings: Settings, report: Report, index: Int) -> Bool {

@@ -547,10 +547,8 @@ test "the misfit is at most 1 when the outlet is so faint that its digits run ou
   expect_sound(analyze(log.readings(), Settings { bed_volume, poured_at: 0.0 }))
 }
 
-test "marks from a probe that's dry between batches take the flow's pauses with them" {
-  // Salt that goes in with a single batch is overstated less than the outlet's, which gives it
-  // away.
-  (pour_hours, wanted) = each((1.0, Verdict.too_much_salt), (30.0, Verdict.no_shortcut))
+test "marks from a probe that's dry between batches keep the flow's pauses" {
+  pour_hours = each(1.0, 30.0)
   routes = simulated.bed_with(200.0, 0.25, 0.3, 6)
   log = Trial { routes, flow: :batches, pour_hours, hours: 800.0 }.run()
   outlet =
@@ -559,7 +557,6 @@ test "marks from a probe that's dry between batches take the flow's pauses with 
   large_bed = Settings { ..settings, bed_volume: 200.0 }
   expect analyze(dry.readings(), large_bed).verdict == :shortcut
 
-  // README.md warns of this, and it's an open question in NOTES.md.
   report = analyze(dry.readings(), Settings { ..large_bed, missing_mark: 9999.0 })
-  expect report.verdict == wanted and (report.mean_flow - 4.0).abs() < 0.01
+  expect report.verdict == :shortcut and (report.mean_flow - 1.0).abs() < 0.01
 }

@@ -99,6 +99,8 @@ pub fn Tracer.of(log: Readings, poured_at: F64, needs_inlet: Bool = true) -> Tra
   if log.flow[first..].all(flow => flow == 0.0) { fail :no_flow }
 
   mean_flow = mean_flow_from(log, first)
+  if not (mean_flow > 0.0 and mean_flow.is_finite()) { fail :out_of_range }
+
   has_inlet = not log.inlet.is_empty()
   inlet_background = if has_inlet {
     background(log.inlet[..first], log.flow[..first], mean_flow)
@@ -191,19 +193,14 @@ pub fn Tracer.first_gap(self, log: Readings, poured_at: F64, longest_step: F64) 
 }
 
 // Returns the mean flow over the readings from an index on, hours with no flow included.
-fn mean_flow_from(log: Readings, first: Int) -> F64 fails Problem {
-  require log.has_equal_sizes(), 0 < first <= log.time.size
+pub fn mean_flow_from(log: Readings, first: Int) -> F64 {
+  require log.flow.size == log.time.size, 0 < first <= log.time.size
 
-  claim succeeds or fails :out_of_range
-  claim if succeeds { measured.volume(log, first, log.time.size) != 0.0 }
-  claim if succeeds {
-    result > 0.0
-      and identical(
-        result,
-        measured.volume(log, first, log.time.size)
-          / measured.duration(log.time, first, log.time.size),
-      )
-  }
+  claim if result > 0.0 { measured.volume(log, first, log.time.size) != 0.0 }
+  claim identical(
+    result,
+    measured.volume(log, first, log.time.size) / measured.duration(log.time, first, log.time.size),
+  )
 
   var volume = 0.0, duration = 0.0
   for i in first..log.time.size {
@@ -215,9 +212,7 @@ fn mean_flow_from(log: Readings, first: Int) -> F64 fails Problem {
     if log.flow[i] * span != 0.0 { volume += log.flow[i] * span }
   }
 
-  mean = volume / duration
-  if not (mean > 0.0 and mean.is_finite()) { fail :out_of_range }
-  mean
+  volume / duration
 }
 
 // Returns the median, so that a stray spike doesn't move it. A reading with no flow or just a

@@ -819,3 +819,24 @@ test "a mark while nothing flows gets the same answer as any number then" (seed:
 
   expect marked(marks, mark, doses) == wanted
 }
+
+test "a dry line isn't left out, so its other probe's reading has to be possible" {
+  var log = long_batches()
+  log.inlet[9] = F64.nan()
+  doses: List<Dose> = each([], [dose_of(400.0, 3.5, 4.5)])
+  expect analyze(log.readings(), Settings { ..large_bed, doses }) fails :bad_reading(bad)
+    and bad == BadReading { column: :inlet, index: 9 }
+}
+
+test "with doses, a mark in the inlet alone doesn't dry up a trickle" {
+  plain = plain_log()
+  log = Logged {
+    ..plain,
+    inlet: during(plain.inlet, 20, 30, 9999.0),
+    flow: during(plain.flow, 20, 30, 0.04),
+  }
+
+  expect marked(log, 9999.0, [usual]).mean_flow
+    == dosed(Logged { ..log, inlet: [] }, [usual]).mean_flow
+  expect marked(log, 9999.0).mean_flow < marked(log, 9999.0, [usual]).mean_flow
+}
