@@ -840,3 +840,39 @@ test "with doses, a mark in the inlet alone doesn't dry up a trickle" {
     == dosed(Logged { ..log, inlet: [] }, [usual]).mean_flow
   expect marked(log, 9999.0).mean_flow < marked(log, 9999.0, [usual]).mean_flow
 }
+
+// The rest have a step in which much water flowed.
+
+// Returns the plain log, carried on with no flow until hour 500.
+fn rested() -> Logged {
+  log = plain_log()
+  Logged {
+    time: List.filled_by(505, i => F64(i - 4)),
+    inlet: log.inlet + List.filled(300, 5.0),
+    outlet: log.outlet + List.filled(300, 7.0),
+    flow: log.flow + List.filled(300, 0.0),
+  }
+}
+
+test "resting days don't excuse a hole in the log" {
+  whole = report_of(rested())
+  expect_plain(whole, 125.5)
+  expect whole.first_gap is none
+
+  report = report_of(rested().without(5.0, 14.0))
+  expect report.verdict == :gap_in_log and report.first_gap == 9
+}
+
+test "a short step is a gap if over a tenth of a bed volume flowed in it, by the caller's limit" {
+  (flow, max_gap, wanted) = each<(F64, F64, Size?)>(
+    (1.5, 0.1, none),
+    (2.0, 0.1, some(24)),
+    (2.0, 0.25, none),
+    (2.0, F64.infinity(), none),
+  )
+
+  log = Logged { ..plain_log(), flow: at(plain_log().flow, 23, flow) }
+  report = report_of(log.without(20.0, 22.0), Thresholds { max_gap })
+  expect report.first_gap == wanted
+  if wanted is none { expect_plain(report) } else { expect report.verdict == :gap_in_log }
+}
