@@ -242,3 +242,23 @@ test "a weighed dose needs no inlet probe, even if it's tipped in between two re
   expect (report.recovery - 1.0).abs() < if trial.flow == :storm { 0.01 } else { 0.002 }
   expect (report.mean_stay * report.mean_flow - 50.0).abs() < 1.01 * peak_flow * 0.25 / 2.0
 }
+
+test "no bed is judged if much water passed unlogged, however long it rests afterward" (seed: u32) {
+  var rng = random.new(seed)
+  routes = bed_with(50.0, 0.01 + 0.3 * rng.float(), 0.1 + 0.5 * rng.float(), rng.between(2, 30))
+  (flow, rate) = [(Flow.steady, 1.0), (Flow.storm, 3.5)][rng.below(2)]
+  var whole = Trial { routes, flow }.read_by(Logger { minutes_apart: 5, late: 2 })
+  for hour in 0..rng.below(2000) {
+    whole.time.push(200.0 + F64(hour))
+    whole.inlet.push(40.0)
+    whole.outlet.push(55.0)
+    whole.flow.push(0.0)
+  }
+
+  // From a tenth to half of a bed volume passes, all of it within any storm.
+  off_from = 3.5 + 8.0 * rng.float()
+  log = whole.without(off_from, off_from + (5.0 + 20.0 * rng.float()) / rate)
+  report = analyze(log.readings(), Settings { bed_volume: 50.0, poured_at: 0.0 })
+  expect report.verdict is not :too_close | :shortcut | :no_shortcut
+  expect report.first_gap == log.time.find_where(hour => hour > off_from)
+}
