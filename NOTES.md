@@ -22,6 +22,8 @@ None.
 16. With doses, the inlet's marks never change which outlet readings are checked for a swap.
 17. A probe that writes the mark whenever nothing flows gets me the same answer as one that writes an
     ordinary number then.
+18. I get no verdict when too much water passed between two readings before the tail, however long the
+    bed rests afterward.
 
 ## Other rules
 - Shares are of the salt that came out, as the fit has it. So if a log stops with 20% still inside,
@@ -39,6 +41,8 @@ None.
 - A reading stands for the time halfway to each neighbor, however far off that is. The first one after
   the pour reaches no further back than forward.
 - A long step is a gap whatever the flows at its ends, even if both are 0.
+- The water in the step across the pour is its time after the pour, at the mean of the flows at its
+  two ends, though one of those is from before the pour.
 - A log whose outlet shows no salt can have a gap, since that may be where all of the salt went.
 - A reading that isn't finite, or a negative flow, is refused by column and index, unless its line is
   left out. A negative concentration is accepted. Bad timestamps are named ahead of any other fault.

@@ -54,8 +54,9 @@ This prints `shortcut: 30% early`. reedbed.h describes every field and every ref
 - **Start logging before the pour.** Those readings give the background, which is taken to be steady.
 - **Log often enough to trace each peak.** The times needn't be even, but a log with a gap gets no
   verdict, and `first_gap` has the index of the reading that ends the first one. A step of up to a
-  tenth of the nominal stay is no gap, so a shortcut whose whole peak falls in one can still be
-  missed. So can salt that passed in a long step, after nine tenths of the salt that was logged.
+  tenth of the nominal stay, with up to a tenth of a bed volume of flow, is no gap. So a shortcut whose
+  whole peak falls in one can still be missed, and so can a storm or a batch that neither end shows.
+  So can salt that passed in a long step, after nine tenths of the salt that was logged.
 - **Pass a flow of exactly 0 whenever a probe may be dry.** A trickle, which is under a twentieth of
   the mean flow, is left out of the background too. But a dry probe is believed at any greater flow,
   and after the pour at any flow above 0.
@@ -66,7 +67,7 @@ This prints `shortcut: 30% early`. reedbed.h describes every field and every ref
 |-|-|
 | `too_little_salt` (no verdict) | Under 80% of the salt came out. That's of the doses' total, or with none, of what the inlet probe saw |
 | `too_much_salt` (no verdict) | Over 120% came out |
-| `gap_in_log` (no verdict) | Two neighboring readings are over a tenth of the nominal stay apart (`max_gap`), counting only time after the pour, and those before them hold under nine tenths of the outlet's salt |
+| `gap_in_log` (no verdict) | Two neighboring readings are over a tenth of the nominal stay apart, or over a tenth of a bed volume flowed between them at the mean of their two flows. `max_gap` sets both tenths, and only time after the pour counts. It's no gap unless the readings before those two hold under nine tenths of the outlet's salt |
 | `poor_fit` (no verdict) | The outlet's salt is ahead of the inlet's, as with swapped probes. Or under 80% of the doses went in before the flow stopped for good. Or the fit misses over half of the outlet curve, its own salt is outside 80 to 120%, or the early share is only 10% or less because the fit has more salt than came out |
 | `too_close` (no verdict) | The early share is over 7.5% and at most 12.5%, which is within a quarter (`margin`) of the 10% threshold. The report's figures are sound |
 | `shortcut` | It's over 12.5% |
@@ -195,8 +196,8 @@ They assume that Stet's own libraries work as they say.
 - There's no verdict when the recovery is under your threshold, and that's the reason given.
 - A log with a gap gets no verdict, and that's the reason given unless the recovery is out of range.
   `first_gap` has the index, in your arrays, of the reading that ends the first gap, and is absent if
-  there's none. A gap is only what the table of verdicts says. Its limit goes by the mean flow, so a
-  step can hide a shortcut and be no gap, above all in a storm or in a log with many idle days.
+  there's none. A gap is only what the table of verdicts says, so the water in a step is only known
+  by the flows at its ends.
 - You get a verdict or a close call just when all of these hold:
   - The recovery, the fitted recovery and the misfit are within your thresholds.
   - The log has no gap, and `outlet_lead` isn't above 0.

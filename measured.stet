@@ -358,20 +358,25 @@ pub spec fn mean_flow(log: Readings, poured_at: F64) -> F64 {
   volume(log, first, log.time.size) / duration(log.time, first, log.time.size)
 }
 
-// Says whether a reading is too long after the one before it, counting only time after the pour,
-// while the readings before those two hold under nine tenths of the outlet's salt, or it has none.
+// The most that may pass between two readings, by the clock and in water.
+pub data StepLimit { time: F64, volume: F64 }
+
+// Says whether too much time or water passed between a reading and the one before it, counting only
+// time after the pour, while the readings before those two hold under nine tenths of the outlet's
+// salt, or it has none.
 pub spec fn ends_gap(
   log: Readings,
   poured_at: F64,
   outlet_background: F64,
-  longest_step: F64,
+  limit: StepLimit,
   i: Int,
 ) -> Bool {
   first = first_after(log.time, poured_at)
-  if not (0 < i < log.time.size and i >= first) { return false }
+  if not (0 < i < min(log.time.size, log.flow.size) and i >= first) { return false }
   step = log.time[i] - (if i == first { poured_at } else { log.time[i - 1] })
   all = salt_after(log, poured_at, log.outlet, outlet_background)
-  step > longest_step
+  water = step * (log.flow[i - 1] / 2.0 + log.flow[i] / 2.0)
+  (step > limit.time or water > limit.volume)
     and not (all > 0.0 and salt(log, log.outlet, outlet_background, first, i - 1) / all >= 0.9)
 }
 

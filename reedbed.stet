@@ -8,7 +8,7 @@ import ./deconvolve { Fit }
 import ./doses { Dose }
 import ./dry { Dried }
 import ./marks { Unmarked }
-import ./measured { Stretch }
+import ./measured { StepLimit, Stretch }
 import ./probe { Probe }
 import ./problem { Problem, Setting }
 import ./readings { Readings, advances, is_first_bad_time }
@@ -353,8 +353,9 @@ export fn analyze(log: Readings, settings: Settings) -> Report fails Problem {
   bands = spread.bands_of(fit, nominal_stay)
   early_before = settings.thresholds.early_fraction * nominal_stay
   early_share = spread.share_before(bands, early_before)
-  first_gap =
-    tracer.first_gap(believed, settings.poured_at, settings.thresholds.max_gap * nominal_stay)
+  max_gap = settings.thresholds.max_gap
+  step_limit = StepLimit { time: max_gap * nominal_stay, volume: max_gap * settings.bed_volume }
+  first_gap = tracer.first_gap(believed, settings.poured_at, step_limit)
   evidence = Evidence {
     recovery,
     fitted_recovery,
@@ -505,8 +506,9 @@ spec fn believed_part(log: Readings, settings: Settings) -> Readings {
 }
 
 spec fn ends_gap(log: Readings, settings: Settings, report: Report, index: Int) -> Bool {
-  longest_step = settings.thresholds.max_gap * report.nominal_stay
-  measured.ends_gap(log, settings.poured_at, report.outlet_background, longest_step, index)
+  max_gap = settings.thresholds.max_gap
+  limit = StepLimit { time: max_gap * report.nominal_stay, volume: max_gap * settings.bed_volume }
+  measured.ends_gap(log, settings.poured_at, report.outlet_background, limit, index)
 }
 
 spec fn is_first_gap(log: Readings, settings: Settings, report: Report, index: Int) -> Bool {

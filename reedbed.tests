@@ -44,11 +44,11 @@ test "samples taken by hand, ever further apart, still show the shortcut" {
     log.flow.push(full.flow[i])
   }
 
-  // These get to be 6 hours apart, which is a gap by default.
+  // These get to be 6 hours apart, at a flow of up to 1.7, which is a gap by default.
   expect report_of(log).verdict == :gap_in_log
 
   report =
-    analyze(log.readings(), Settings { ..settings, thresholds: Thresholds { max_gap: 0.125 } })
+    analyze(log.readings(), Settings { ..settings, thresholds: Thresholds { max_gap: 0.21 } })
   expect log.time.size < 80 and report.verdict == :shortcut
   expect (report.early_share - true_share_before(routes, 25.0)).abs() < 0.01
 }

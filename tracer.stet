@@ -1,6 +1,6 @@
 // Turns a log into the water and the added salt that passed each end after the pour.
 
-import ./measured { Stretch }
+import ./measured { StepLimit, Stretch }
 import ./problem { Problem }
 import ./readings { Readings }
 
@@ -146,9 +146,9 @@ pub fn Tracer.of(log: Readings, poured_at: F64, needs_inlet: Bool = true) -> Tra
   Tracer { inlet_background, outlet_background, parcels, total, mean_flow }
 }
 
-// Returns the index of the reading that ends the log's first gap. The flows don't matter, since
-// batches may have passed unlogged.
-pub fn Tracer.first_gap(self, log: Readings, poured_at: F64, longest_step: F64) -> Size? {
+// Returns the index of the reading that ends the log's first gap. A long step is one even with no
+// flow at its ends, since batches may have passed unlogged.
+pub fn Tracer.first_gap(self, log: Readings, poured_at: F64, limit: StepLimit) -> Size? {
   proved require log.is_usable(), measured.first_after(log.time, poured_at) > 0
   proved require identical(
     @total.salt_out,
@@ -156,11 +156,11 @@ pub fn Tracer.first_gap(self, log: Readings, poured_at: F64, longest_step: F64) 
   )
 
   claim if result is some(index) {
-    measured.ends_gap(log, poured_at, @outlet_background, longest_step, index)
+    measured.ends_gap(log, poured_at, @outlet_background, limit, index)
   }
 
   claim every i in 0..(result else log.time.size) {
-    not measured.ends_gap(log, poured_at, @outlet_background, longest_step, i)
+    not measured.ends_gap(log, poured_at, @outlet_background, limit, i)
   }
 
   first = log.time.partition_point(time => time < poured_at)
@@ -174,12 +174,13 @@ pub fn Tracer.first_gap(self, log: Readings, poured_at: F64, longest_step: F64) 
       measured.salt(log, log.outlet, @outlet_background, first, i - 1),
     )
     invariant every j in 0..i {
-      not measured.ends_gap(log, poured_at, @outlet_background, longest_step, j)
+      not measured.ends_gap(log, poured_at, @outlet_background, limit, j)
     }
 
-    since = if i == first { poured_at } else { log.time[i - 1] }
+    step = log.time[i] - (if i == first { poured_at } else { log.time[i - 1] })
+    flowed = step * (log.flow[i - 1] / 2.0 + log.flow[i] / 2.0)
     is_in_tail = @total.salt_out > 0.0 and salt_before / @total.salt_out >= 0.9
-    if log.time[i] - since > longest_step and not is_in_tail { return i }
+    if (step > limit.time or flowed > limit.volume) and not is_in_tail { return i }
 
     if i > first {
       volume = log.flow[i - 1] * span_of(log.time, i - 1, first)

@@ -39,8 +39,9 @@ pub data Thresholds {
   max_recovery: F64 = 1.2,
   // The largest misfit that allows one. Above 0, and below 1.
   max_misfit: F64 = 0.5,
-  // Neighboring readings that are further apart than this part of the nominal stay are a gap, which
-  // allows none. Above 0, and infinity turns it off.
+  // Neighboring readings that are further apart than this part of the nominal stay, or than this
+  // part of the bed's volume in water, are a gap, which allows none. Above 0, and infinity turns it
+  // off.
   max_gap: F64 = 0.1,
   // An early share that's within this part of `max_early_share`, on either side of it, is too close
   // to call. At least 0, and below 1.

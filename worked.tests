@@ -874,5 +874,5 @@ test "a short step is a gap if over a tenth of a bed volume flowed in it, by the
   log = Logged { ..plain_log(), flow: at(plain_log().flow, 23, flow) }
   report = report_of(log.without(20.0, 22.0), Thresholds { max_gap })
   expect report.first_gap == wanted
-  if wanted is none { expect_plain(report) } else { expect report.verdict == :gap_in_log }
+  if wanted is none { expect_plain(report, 51.4) } else { expect report.verdict == :gap_in_log }
 }
