@@ -54,6 +54,8 @@ None.
   prints only the recovery, how many lines were left out if any were, what the inlet probe saw of any
   doses and where any gap ends, in that order, except that a close call gets its figures and chart.
 - The sample caller takes its first line for headings, unless that starts with two numbers.
+- An inlet curve is too gradual unless it has an edge, as README.md says. That goes by the bed's volume,
+  whatever `early_fraction` is. With doses it's their curve, and the inlet probe plays no part.
 - Delays are resolved to a fiftieth of the nominal stay, and past that stay to about 4% of the delay.
   Neighboring shares are lightly smoothed.
 - A band across the mean stay's limit counts in proportion. If half of the water is out before a pause,

@@ -60,6 +60,12 @@ This prints `shortcut: 30% early`. reedbed.h describes every field and every ref
 - **Pass a flow of exactly 0 whenever a probe may be dry.** A trickle, which is under a twentieth of
   the mean flow, is left out of the background too. But a dry probe is believed at any greater flow,
   and after the pour at any flow above 0.
+- **Start or stop the salt sharply.** A bucket or an even drip has an edge to time the water by, but
+  salt that comes through a large tank or an earlier bed may not, and gets no verdict. The height in
+  the table's rule is the inlet's mean rise, weighed by its salt. So a smooth rise and fall is too
+  gradual if it takes over about one and a quarter nominal stays, and just short of that, the early
+  share can be 2.5 points off. The rule only looks for one edge, so a stray spike, heavy noise or a
+  late burst at the inlet can still let a gradual pour through, to a wrong verdict.
 - **Use any units,** as long as the flow is in `bed_volume`'s unit for each unit of time.
   `bed_volume` is the water that the bed should hold, without its gravel.
 
@@ -69,6 +75,7 @@ This prints `shortcut: 30% early`. reedbed.h describes every field and every ref
 | `too_much_salt` (no verdict) | Over 120% came out |
 | `gap_in_log` (no verdict) | Two neighboring readings are over a tenth of the nominal stay apart, or over a tenth of a bed volume flowed between them at the mean of their two flows. `max_gap` sets both tenths, and only time after the pour counts. It's no gap unless the readings before those two hold under nine tenths of the outlet's salt |
 | `poor_fit` (no verdict) | The outlet's salt is ahead of the inlet's, as with swapped probes. Or under 80% of the doses went in before the flow stopped for good. Or the fit misses over half of the outlet curve, its own salt is outside 80 to 120%, or the early share is only 10% or less because the fit has more salt than came out |
+| `too_gradual` (no verdict) | The inlet curve never rises or falls by a third of its height within a tenth of a bed volume. A fall in the log's last bed volume doesn't count |
 | `too_close` (no verdict) | The early share is over 7.5% and at most 12.5%, which is within a quarter (`margin`) of the 10% threshold. The report's figures are sound |
 | `shortcut` | It's over 12.5% |
 | `no_shortcut` | It's 7.5% or less |
@@ -198,14 +205,14 @@ They assume that Stet's own libraries work as they say.
   `first_gap` has the index, in your arrays, of the reading that ends the first gap, and is absent if
   there's none. A gap is only what the table of verdicts says, so the water in a step is only known
   by the flows at its ends.
-- You get a verdict or a close call just when all of these hold:
+- You get a verdict, a close call or `too_gradual` just when all of these hold:
   - The recovery, the fitted recovery and the misfit are within your thresholds.
   - The log has no gap, and `outlet_lead` isn't above 0.
   - At least `min_recovery` of any doses went in before the flow stopped for good.
   - If the early share is within your threshold, it's still so as a part of the salt that really came
     out, and not only of the fit's salt.
-- It's then a close call just when the early share is inside your margin. Otherwise it's `shortcut` if
-  that share is over your threshold, and `no_shortcut` if it isn't.
+- Unless it's `too_gradual`, it's then a close call just when the early share is inside your margin.
+  Otherwise it's `shortcut` if that share is over your threshold, and `no_shortcut` if it isn't.
 
 **Delays**
 - The bands start at a delay of zero, and run upward with no gap or overlap. Each has some width, if
@@ -255,6 +262,7 @@ example, still gets a log refused that would be accepted without its inlet.
 - That each dose enters with the right water, so that its delays count from when it went in.
 - That the misfit, the fitted recovery, the outlet's lead and the mean stay are measured rightly.
 - That the same bed gets the same answer whatever the background and the flow, and the accuracy above.
+- Which pours are too gradual.
 - That a good log is accepted and gets a verdict. The proofs would allow it to be refused.
 - That swapped probes or mere noise get no verdict. If nearly all of the water takes a shortcut, the
   two curves can be too alike to tell, and swapped probes then still give `shortcut`. With doses, the

@@ -184,6 +184,26 @@ pub fn Curves.outlet_lead(self) -> F64 {
   lead
 }
 
+// Says whether the inlet curve has no edge to tell early water from late by. An edge is a rise or a
+// fall of a third of the curve's height within a tenth of a bed volume. Ask it of `shapes`, whose
+// blur keeps noise from passing for one.
+pub fn Curves.is_gradual(self) -> Bool {
+  span = steps_per_bed / 10
+  var sharpest = 0.0, amount = 0.0
+  for i, salt in @inlet {
+    rise = if i < span { salt } else { salt - @inlet[i - span] }
+
+    // The log's end cuts the curve off, so a fall in its last bed volume shows nothing.
+    sharpest = max(sharpest, if i < @inlet.size - steps_per_bed { rise.abs() } else { rise })
+    amount += salt.abs()
+  }
+
+  // This is the mean height, weighed by the salt. A lull in the flow can make an even drip's peak
+  // far higher than its ends.
+  height = math.dot(@inlet, @inlet) / amount
+  sharpest < height / 3.0
+}
+
 // Returns the curves blurred, and scaled so that no choice of units can overflow the fit. Both get
 // the same treatment, so what turns one into the other is unchanged. `has_entered` is false if the
 // inlet is known to have no salt.

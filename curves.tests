@@ -80,3 +80,22 @@ test "the water before the curves begin counts toward the limit" {
   from = each(-1.1, -1e300)
   expect curves.with_inlet([Slug { salt: 1.0, from, to: 0.0 }], 1.0) fails :log_too_long
 }
+
+fn is_gradual_with(start: List<F64>, level_points: Size, end: List<F64>) -> Bool {
+  inlet = start + List.filled(level_points, 90.0) + end
+  Curves { inlet, outlet: inlet }.is_gradual()
+}
+
+// Returns a straight climb from 0 to 90.
+fn ramp(points: Size) -> List<F64> { List.filled_by(points, i => 90.0 * F64(i) / F64(points)) }
+
+test "an edge is a change of a third of the height within a tenth of a bed volume" {
+  expect not is_gradual_with(ramp(15), 1000, [])
+  expect is_gradual_with(ramp(16), 1000, [])
+  expect not is_gradual_with([], 1000, [])
+}
+
+test "a fall is an edge too, if a bed volume follows it" {
+  expect not is_gradual_with(ramp(100), 1000, List.filled(51, 0.0))
+  expect is_gradual_with(ramp(100), 1000, List.filled(50, 0.0))
+}

@@ -2,11 +2,14 @@
 
 import math { pi }
 import random
+import ./curves { Curves }
+import ./doses { Dose, slugs_of }
 import ./reedbed { Report, Settings, analyze }
-import ./simulated { Logged }
+import ./simulated { Trial, Flow, Logged, Logger }
+import ./tracer { Tracer }
+import ./verdict { Thresholds }
 
 const settings = Settings { bed_volume: 50.0, poured_at: 0.0 }
-const too_gradual = "no verdict: the salt went in too gradually"
 
 // The inlet rises above its background for some hours from the pour. `through` is a bucket that
 // came through an earlier bed, which is a chain of stirred tanks.
@@ -55,7 +58,7 @@ fn report_of(log: Logged) -> Report { analyze(log.readings(), settings) }
 test "salt that arrives slowly and smoothly gets no verdict, and keeps its figures" {
   (bed, early_share) = each((bad_bed, 0.06), (good_bed, 0.15))
   report = report_of(log_of(:smooth(200.0), bed))
-  expect "{report.verdict}" == too_gradual
+  expect report.verdict == :too_gradual
   expect (report.early_share - early_share).abs() < 0.005
 }
 
@@ -90,4 +93,73 @@ test "no shape of pour gets a bed the wrong verdict" (seed: u32) {
   }
 
   expect report_of(log).verdict != if is_bad { :no_shortcut } else { :shortcut }
+}
+
+test "a smooth pour keeps its verdict up to about one and a quarter stays, and is then within 2.5 points" {
+  report = report_of(log_of(:smooth(60.0), bad_bed))
+  expect report.verdict == :shortcut and (report.early_share - 0.2).abs() < 0.025
+  expect report_of(log_of(:smooth(65.0), bad_bed)).verdict == :too_gradual
+}
+
+test "a gradual pour is named after a poor fit, and before a close call" {
+  log = log_of(:smooth(150.0), bad_bed)
+  report = report_of(log)
+  expect report.verdict == :too_gradual and 0.075 < report.early_share < 0.125
+
+  strict = Settings { ..settings, thresholds: Thresholds { max_misfit: 1e-9 } }
+  expect analyze(log.readings(), strict).verdict == :poor_fit
+}
+
+test "a log that ends while the inlet is still high has no edge there" {
+  expect report_of(log_of(:smooth(each(500.0, 600.0)), good_bed)).verdict == :too_gradual
+}
+
+test "with doses, it's their curve that has to have an edge, whatever the inlet probe shows" {
+  pour = Pour.smooth(200.0)
+  doses = List.filled_by(200, i => {
+    Dose { amount: pour.rise_at(F64(i) + 0.5), start: F64(i), end: F64(i + 1) }
+  })
+
+  sharp = log_of(:even(200.0), bad_bed)
+  smooth = log_of(pour, bad_bed)
+  expect analyze(Logged { ..smooth, inlet: sharp.inlet }.readings(), Settings {
+    ..settings,
+    doses,
+  }).verdict == :too_gradual
+
+  drip = [Dose { amount: 10_000.0, start: 0.0, end: 200.0 }]
+  expect analyze(Logged { ..sharp, inlet: smooth.inlet }.readings(), Settings {
+    ..settings,
+    doses: drip,
+  }).verdict == :shortcut
+}
+
+test "no even drip of up to four stays is too gradual, and nor are separate short doses" (
+  seed: u32,
+  flow: Flow,
+) {
+  var rng = random.new(seed)
+  bed_volume = 4.0 + 96.0 * rng.float().powi(2)
+  start = 24.0 * rng.float()
+  hours = 4.0 * bed_volume * rng.float()
+  var doses = List<Dose>()
+  if rng.chance(0.7) {
+    doses.push(Dose { amount: 1.0, start, end: start + hours })
+  } else {
+    for _ in 0..rng.between(1, 10) {
+      at = start + hours * rng.float()
+      doses.push(Dose {
+        amount: 0.1 + rng.float(),
+        start: at,
+        end: at + 0.05 * bed_volume * rng.float(),
+      })
+    }
+  }
+
+  // The outlet doesn't matter, so this trial only gives the flows.
+  trial = Trial { routes: [], flow, hours: 30.0 + 6.0 * bed_volume }
+  log = trial.read_by(Logger { minutes_apart: 5, late: 2 })
+  parcels = Tracer.of(log.readings(), 0.0, needs_inlet: false).parcels
+  slugs = slugs_of(doses, log.readings(), 0.0)
+  expect not Curves.of(parcels, bed_volume).with_inlet(slugs, bed_volume).shapes().is_gradual()
 }

@@ -265,9 +265,9 @@ export fn analyze(log: Readings, settings: Settings) -> Report fails Problem {
     (result.verdict is :gap_in_log) == (result.first_gap is not none)
   }
 
-  // Every other reason comes before a close call.
+  // Every other reason comes before a gradual pour or a close call.
   claim if succeeds {
-    (result.verdict is :too_close | :shortcut | :no_shortcut)
+    (result.verdict is :too_gradual | :too_close | :shortcut | :no_shortcut)
       == (is_within(result, settings.thresholds)
         and has_entered(judged, settings)
         and not is_watered_down(result, settings.thresholds))
@@ -346,7 +346,8 @@ export fn analyze(log: Readings, settings: Settings) -> Report fails Problem {
     }
   }
 
-  fit = Fit.of(by_volume.shapes(has_entered: entered > 0.0))
+  shapes = by_volume.shapes(has_entered: entered > 0.0)
+  fit = Fit.of(shapes)
   if not fit.recovery().is_finite() { fail :out_of_range }
   fitted_recovery = fit.recovery() * entered
 
@@ -364,6 +365,7 @@ export fn analyze(log: Readings, settings: Settings) -> Report fails Problem {
     early_share,
     first_gap,
     entered,
+    is_gradual: shapes.is_gradual(),
   }
 
   Report {

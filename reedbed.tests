@@ -480,6 +480,7 @@ test verdict_text {
   :too_much_salt   => "no verdict: more salt came out than went in"
   :gap_in_log      => "no verdict: the log has a gap"
   :poor_fit        => "no verdict: no spread of delays explains the outlet"
+  :too_gradual     => "no verdict: the salt went in too gradually"
   :too_close       => "no verdict: too close to call"
   :shortcut        => "the water has found a shortcut"
   :no_shortcut     => "no shortcut was found"

@@ -2,7 +2,8 @@
 
 part proofs/verdict
 
-// Only the last two are verdicts on the bed. The others say why there's none.
+// Only `shortcut` and `no_shortcut` are verdicts on the bed. The others say why there's none. New
+// ones go last, so that the numbers that C sees stay the same.
 pub type Verdict =
   | too_little_salt
   | too_much_salt
@@ -11,6 +12,7 @@ pub type Verdict =
   | too_close
   | shortcut
   | no_shortcut
+  | too_gradual
 
 Verdict is Shown {
   fn text(self) -> Text {
@@ -19,6 +21,7 @@ Verdict is Shown {
       :too_much_salt => "no verdict: more salt came out than went in"
       :gap_in_log => "no verdict: the log has a gap"
       :poor_fit => "no verdict: no spread of delays explains the outlet"
+      :too_gradual => "no verdict: the salt went in too gradually"
       :too_close => "no verdict: too close to call"
       :shortcut => "the water has found a shortcut"
       :no_shortcut => "no shortcut was found"
@@ -60,6 +63,8 @@ pub data Evidence {
   first_gap: Size? = none,
   // The part of the salt that any water took into the bed.
   entered: F64 = 1.0,
+  // Whether the inlet curve changes too gradually to tell early water from late.
+  is_gradual: Bool = false,
 }
 
 pub fn Thresholds.verdict(self, evidence: Evidence) -> Verdict {
@@ -67,6 +72,10 @@ pub fn Thresholds.verdict(self, evidence: Evidence) -> Verdict {
       and 0.0 <= @margin < 1.0
       and result is :shortcut | :no_shortcut {
     (result is :no_shortcut) == (evidence.early_share <= @max_early_share)
+  }
+
+  claim if result is :too_gradual | :too_close | :shortcut | :no_shortcut {
+    (result is :too_gradual) == evidence.is_gradual
   }
 
   proof products_rise(1.0 - @margin, 1.0, @max_early_share)
@@ -94,6 +103,9 @@ pub fn Thresholds.verdict(self, evidence: Evidence) -> Verdict {
   early_salt = evidence.early_share * evidence.fitted_recovery
   is_little = early_salt <= @max_early_share * evidence.recovery
   if evidence.early_share <= @max_early_share and not is_little { return :poor_fit }
+
+  // Many spreads then fit about equally well, so a small misfit doesn't show that this one's right.
+  if evidence.is_gradual { return :too_gradual }
 
   if evidence.early_share <= @max_early_share * (1.0 - @margin) { return :no_shortcut }
   if evidence.early_share <= @max_early_share * (1.0 + @margin) { :too_close } else { :shortcut }
