@@ -876,3 +876,29 @@ test "a short step is a gap if over a tenth of a bed volume flowed in it, by the
   expect report.first_gap == wanted
   if wanted is none { expect_plain(report, 51.4) } else { expect report.verdict == :gap_in_log }
 }
+
+// The rest have a bed volume that's far too large for the flow.
+
+const out_too_soon =
+  "the salt was out before a tenth of a bed volume flowed: are the units the same?"
+
+fn in_bed_of(bed_volume: F64, log: Logged, doses: [Dose] = []) -> Report {
+  analyze(log.readings(), Settings { ..settings, bed_volume, doses })
+}
+
+test "a bed volume in liters, with a flow in cubic meters, is refused" {
+  healthy = plain_log(0.0)
+  bed_volume = each(50_000.0, 2010.0)
+  expect in_bed_of(bed_volume, healthy) fails problem and "{problem}" == out_too_soon
+  expect in_bed_of(bed_volume, Logged { ..healthy, inlet: [] }, [usual]) fails refusal
+    and "{refusal}" == out_too_soon
+}
+
+test "a tenth of a bed volume is enough for a report" {
+  report = in_bed_of(each(2000.0, 2005.0), plain_log(0.0))
+  expect report.verdict == :shortcut and is_about(report.early_share, 1.0)
+}
+
+test "a log that stops before the salt is out isn't blamed on its units" {
+  expect report_of(plain_log(0.0).without(4.0, 200.0)).verdict == :too_little_salt
+}
