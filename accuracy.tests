@@ -262,3 +262,25 @@ test "no bed is judged if much water passed unlogged, however long it rests afte
   expect report.verdict is not :too_close | :shortcut | :no_shortcut
   expect report.first_gap == log.time.find_where(hour => hour > off_from)
 }
+
+test "no bed gets a report if its volume and its flow are a thousandfold apart in units" (
+  seed: u32,
+  flow: Flow,
+) {
+  var rng = random.new(seed)
+  volume = 10.0 + 40.0 * rng.float()
+  routes = bed_with(volume, 0.01 + 0.3 * rng.float(), 0.1 + 0.5 * rng.float(), rng.between(2, 30))
+  trial = Trial {
+    routes,
+    flow,
+    pour_hours: F64(rng.between(1, 10)),
+    hours: volume * (4.0 + 4.0 * rng.float()),
+  }
+
+  log = trial.read_by(Logger { minutes_apart: 15, late: 7 })
+  doses: List<Dose> = if rng.chance(0.5) { doses_of(trial) } else { [] }
+
+  bed_volume = volume * [1000.0, 0.001][rng.below(2)]
+  expect analyze(log.readings(), Settings { bed_volume, poured_at: 0.0, doses }) fails problem
+    and "{problem}".ends_with("are the units the same?")
+}
