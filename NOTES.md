@@ -62,7 +62,10 @@ None.
   the median delay is the start of that pause.
 - Delays are only fitted up to the longest at which half of the salt would be out by the log's end.
 - A log is refused if over 1,000 bed volumes flowed after the pour. That bounds the fit's memory,
-  and catches liters mixed with cubic meters.
+  and catches a flow in liters with a bed in cubic meters.
+- The other way round, a log is refused if its recovery reaches the minimum though under a tenth of a
+  bed volume flowed after the pour. That includes the time before the first reading, at that reading's
+  flow. Every other refusal comes first, and like any refusal, this one names no gap.
 
 ### With doses
 - The inlet curve is the doses added together. Each goes in evenly over its time, or all at once.

@@ -67,7 +67,10 @@ This prints `shortcut: 30% early`. reedbed.h describes every field and every ref
   share can be 2.5 points off. The rule only looks for one edge, so a stray spike, heavy noise or a
   late burst at the inlet can still let a gradual pour through, to a wrong verdict.
 - **Use any units,** as long as the flow is in `bed_volume`'s unit for each unit of time.
-  `bed_volume` is the water that the bed should hold, without its gravel.
+  `bed_volume` is the water that the bed should hold, without its gravel. A log is refused if over
+  1,000 bed volumes flowed after the pour, or if enough salt for a verdict was out though under a tenth
+  of one did. That catches liters mixed with cubic meters in a log of 1 to 100 stays, but a smaller
+  slip can still give the wrong verdict.
 
 | Verdict | When, with the default thresholds. The first that applies is given |
 |-|-|
@@ -196,6 +199,8 @@ They assume that Stet's own libraries work as they say.
   setting is bad too. No other call gets that refusal.
 - You're only told that no water flowed if there are two or more readings from the pour onward, and
   each has a flow of 0.
+- You get no report whose recovery reaches your minimum if under a tenth of a bed volume flowed after
+  the pour, and you're never told that the salt was out too soon if more did.
 - The call ends, and doesn't panic. Running out of memory still aborts the program, unless you make
   the call inside `reedbed_TRY`.
 

@@ -281,6 +281,6 @@ test "no bed gets a report if its volume and its flow are a thousandfold apart i
   doses: List<Dose> = if rng.chance(0.5) { doses_of(trial) } else { [] }
 
   bed_volume = volume * [1000.0, 0.001][rng.below(2)]
-  expect analyze(log.readings(), Settings { bed_volume, poured_at: 0.0, doses }) fails problem
-    and "{problem}".ends_with("are the units the same?")
+  expect analyze(log.readings(), Settings { bed_volume, poured_at: 0.0, doses }) fails :out_too_soon
+    | :log_too_long
 }

@@ -358,6 +358,18 @@ pub spec fn mean_flow(log: Readings, poured_at: F64) -> F64 {
   volume(log, first, log.time.size) / duration(log.time, first, log.time.size)
 }
 
+// The water of the readings from the pour onward, and any between the pour and the first of them.
+pub spec fn flowed_since(log: Readings, poured_at: F64) -> F64 {
+  first = first_after(log.time, poured_at)
+  logged = volume(log, first, log.time.size)
+  begins = nearest_until(log.time, first) - time_at(log.time, first, first)
+  if begins > poured_at and log.flow.get(first) is some(flow) {
+    logged + flow * (begins - poured_at)
+  } else {
+    logged
+  }
+}
+
 // The most that may pass between two readings, by the clock and in water.
 pub data StepLimit { time: F64, volume: F64 }
 

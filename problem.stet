@@ -44,6 +44,9 @@ pub type Problem =
   | unsettled
   // The first dose that breaks a rule in Dose's comments. It's named ahead of no_background.
   | bad_dose(Size)
+  // The recovery reached min_recovery though under a tenth of a bed volume flowed after the pour,
+  // which suggests a mix-up of units. Every other refusal is named ahead of it.
+  | out_too_soon
 
 pub data BadReading { column: Column, index: Size }
 
@@ -62,6 +65,8 @@ Problem is Shown {
       :out_of_range => "the numbers are too large or too small to work with"
       :unsettled => "the search for the best fit didn't settle"
       :bad_dose(index) => "the dose at index {index} is impossible"
+      :out_too_soon =>
+        "the salt was out before a tenth of a bed volume flowed: are the units the same?"
     }
   }
 }

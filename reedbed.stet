@@ -174,6 +174,16 @@ export fn analyze(log: Readings, settings: Settings) -> Report fails Problem {
   // showed 0.
   claim if fails :no_flow { measured.shows_no_flow(judged, settings.poured_at) }
 
+  // A log whose salt was out before a tenth of a bed volume flowed is refused, and no log with more
+  // flow is told so.
+  claim if succeeds and result.recovery >= settings.thresholds.min_recovery {
+    not (measured.flowed_since(judged, settings.poured_at) < settings.bed_volume / 10.0)
+  }
+
+  claim if fails :out_too_soon {
+    measured.flowed_since(judged, settings.poured_at) < settings.bed_volume / 10.0
+  }
+
   // No report comes from a log with a missing or impossible reading on a line that's used.
   claim if succeeds { is_usable and judged.is_usable() }
 
@@ -349,8 +359,14 @@ export fn analyze(log: Readings, settings: Settings) -> Report fails Problem {
   shapes = by_volume.shapes(has_entered: entered > 0.0)
   fit = Fit.of(shapes)
   if not fit.recovery().is_finite() { fail :out_of_range }
-  fitted_recovery = fit.recovery() * entered
 
+  // This comes after the fit, since every other refusal is named first.
+  if recovery >= settings.thresholds.min_recovery
+      and tracer.flowed_since(believed, settings.poured_at) < settings.bed_volume / 10.0 {
+    fail :out_too_soon
+  }
+
+  fitted_recovery = fit.recovery() * entered
   bands = spread.bands_of(fit, nominal_stay)
   early_before = settings.thresholds.early_fraction * nominal_stay
   early_share = spread.share_before(bands, early_before)

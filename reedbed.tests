@@ -501,6 +501,7 @@ test problem_text {
   :out_of_range               => "the numbers are too large or too small to work with"
   :unsettled                  => "the search for the best fit didn't settle"
   :bad_dose(1)                => "the dose at index 1 is impossible"
+  :out_too_soon               => "the salt was out before a tenth of a bed volume flowed: are the units the same?"
 }
 
 test "a healthy bed passes though its probes are dry, and its meter trickles, between batches" {

@@ -38,7 +38,7 @@ pub fn Tracer.of(log: Readings, poured_at: F64, needs_inlet: Bool = true) -> Tra
   require log.has_equal_sizes()
   proved require log.is_usable()
 
-  claim never fails :time_not_increasing(_) | :bad_dose(_)
+  claim never fails :time_not_increasing(_) | :bad_dose(_) | :out_too_soon
   claim if fails :no_flow { measured.shows_no_flow(log, poured_at) }
   claim if succeeds { measured.has_enough_lines(log, poured_at) }
   claim if fails :no_background | :too_few_readings | :no_flow {
@@ -48,6 +48,13 @@ pub fn Tracer.of(log: Readings, poured_at: F64, needs_inlet: Bool = true) -> Tra
   claim if succeeds {
     measured.is_inlet_background(result.inlet_background, log, poured_at)
       and measured.is_background(result.outlet_background, log, log.outlet, poured_at)
+  }
+
+  claim if succeeds {
+    identical(
+      result.total.volume,
+      measured.volume(log, measured.first_after(log.time, poured_at), log.time.size),
+    )
   }
 
   claim if succeeds and needs_inlet { result.total.salt_in > 0.0 }
@@ -191,6 +198,27 @@ pub fn Tracer.first_gap(self, log: Readings, poured_at: F64, limit: StepLimit) -
   }
 
   none
+}
+
+// Returns the volume that flowed after the pour. Until the time that the first reading stands for,
+// that's at the first reading's flow.
+pub fn Tracer.flowed_since(self, log: Readings, poured_at: F64) -> F64 {
+  spec start = measured.first_after(log.time, poured_at)
+
+  proved require log.is_usable(), 0 < start < log.time.size - 1
+  proved require identical(@total.volume, measured.volume(log, start, log.time.size))
+
+  claim identical(result, measured.flowed_since(log, poured_at))
+
+  first = log.time.partition_point(time => time < poured_at)
+  prove first == start
+
+  begins = log.time[first] / 2.0 + log.time[first + 1] / 2.0 - span_of(log.time, first, first)
+  if begins > poured_at {
+    @total.volume + log.flow[first] * (begins - poured_at)
+  } else {
+    @total.volume
+  }
 }
 
 // Returns the mean flow over the readings from an index on, hours with no flow included.

@@ -879,9 +879,6 @@ test "a short step is a gap if over a tenth of a bed volume flowed in it, by the
 
 // The rest have a bed volume that's far too large for the flow.
 
-const out_too_soon =
-  "the salt was out before a tenth of a bed volume flowed: are the units the same?"
-
 fn in_bed_of(bed_volume: F64, log: Logged, doses: [Dose] = []) -> Report {
   analyze(log.readings(), Settings { ..settings, bed_volume, doses })
 }
@@ -889,9 +886,8 @@ fn in_bed_of(bed_volume: F64, log: Logged, doses: [Dose] = []) -> Report {
 test "a bed volume in liters, with a flow in cubic meters, is refused" {
   healthy = plain_log(0.0)
   bed_volume = each(50_000.0, 2010.0)
-  expect in_bed_of(bed_volume, healthy) fails problem and "{problem}" == out_too_soon
-  expect in_bed_of(bed_volume, Logged { ..healthy, inlet: [] }, [usual]) fails refusal
-    and "{refusal}" == out_too_soon
+  expect in_bed_of(bed_volume, healthy) fails :out_too_soon
+  expect in_bed_of(bed_volume, Logged { ..healthy, inlet: [] }, [usual]) fails :out_too_soon
 }
 
 test "a tenth of a bed volume is enough for a report" {
@@ -901,4 +897,42 @@ test "a tenth of a bed volume is enough for a report" {
 
 test "a log that stops before the salt is out isn't blamed on its units" {
   expect report_of(plain_log(0.0).without(4.0, 200.0)).verdict == :too_little_salt
+}
+
+test "it's the caller's minimum that the recovery has to reach, and too much salt reaches it" {
+  log = Logged { ..plain_log(0.0), inlet: [] }
+  liters = Settings {
+    ..settings,
+    bed_volume: 50_000.0,
+    thresholds: Thresholds { min_recovery: 0.5 },
+  }
+
+  doses = [Dose { ..usual, amount: each(200.0, 10.0) }]
+  expect analyze(log.readings(), Settings { ..liters, doses }) fails :out_too_soon
+  expect analyze(log.readings(), Settings {
+    ..liters,
+    doses: [Dose { ..usual, amount: 201.0 }],
+  }).verdict == :too_little_salt
+}
+
+test "water that flowed before the first reading counts toward that tenth" {
+  // The readings after the pour stand for just 2.5 of this bed's 50.
+  log = Logged {
+    time: [-1.0, 40.0, 41.0, 42.0],
+    inlet: [],
+    outlet: [7.0, 7.0, 107.0, 7.0],
+    flow: List.filled(4, 1.0),
+  }
+
+  report = dosed(log, [usual])
+  expect report.verdict == :gap_in_log and report.first_gap == 1
+}
+
+test "every other refusal is named ahead of the units" {
+  log = plain_log(0.0)
+  expect in_bed_of(50_000.0, log, [usual, at_once(1.0, 201.0)]) fails :bad_dose(1)
+
+  // This inlet is too faint for the fit.
+  faint = at(List.filled(205, 0.0), 1, 1e-150)
+  expect in_bed_of(50_000.0, Logged { ..log, inlet: faint }) fails :out_of_range
 }

@@ -182,6 +182,12 @@ dist/report --missing=0 60 0 < examples/shortcut.csv > dist/output 2>&1 || statu
 test "$status" = 1
 echo 'missing_mark is out of range' | diff - dist/output
 
+# A bed volume in liters is refused, with a flow in cubic meters.
+status=0
+dist/report 60000 0 < examples/shortcut.csv > dist/output 2>&1 || status=$?
+test "$status" = 1
+echo 'the salt was out before a tenth of a bed volume flowed: are the units the same?' | diff - dist/output
+
 # README.md's line that names a mark in C works in its example.
 sed -n 's/^    \(settings.missing_mark.*\)/\1/p' README.md > dist/mark.c
 sed -e '/double outlet/s/7};/9999};/' -e '/reedbed_Settings/r dist/mark.c' dist/readme.c > dist/marked.c
