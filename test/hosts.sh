@@ -32,8 +32,9 @@ printf 'no verdict: too little salt was recovered\nsalt recovered: 26%%\nthe fir
   diff - dist/output
 
 # A close call's figures are sound, so they're printed, with the chart's 17 rows. In a bed of this
-# size, only half of the shortcut's water is early.
-dist/report 19 0 < examples/shortcut.csv > dist/output
+# size, only half of the shortcut's water is early. An hour's flow would be a gap in it, so each
+# reading is repeated on the half hour.
+awk -F, -v OFS=, 'NR > 1 { print; $1 += 0.5; print }' examples/shortcut.csv | dist/report 19 0 > dist/output
 head -4 dist/output > dist/figures
 diff - dist/figures <<END
 no verdict: too close to call
@@ -156,6 +157,18 @@ END
 sed '/^3[01],/d' examples/shortcut.csv | dist/report 60 0 > dist/output
 sed 3d dist/wanted | diff - dist/output
 
+# A single line that's left out is counted too.
+sed -E '/^30,/s/[^,]*(,[^,]*)$/9999\1/' examples/shortcut.csv | dist/report --missing=9999 60 0 > dist/output
+head -5 dist/output > dist/figures
+diff - dist/figures <<END
+the water has found a shortcut
+salt recovered: 101%
+lines left out: 1
+out within 23.4 h: 22%
+mean stay: 47.2 h, against a nominal 46.8 h
+END
+test "$(grep -c -e ' to .* h ' -e ' later ' dist/output)" = 17
+
 for mark in nan NaN -9999; do
   with_mark $mark < examples/shortcut.csv | dist/report --missing=$mark 60 0 | diff dist/wanted -
 done
@@ -181,6 +194,12 @@ status=0
 dist/report --missing=0 60 0 < examples/shortcut.csv > dist/output 2>&1 || status=$?
 test "$status" = 1
 echo 'missing_mark is out of range' | diff - dist/output
+
+# A gradual pour gets no figures that could be taken for a verdict.
+awk 'function rise(h) { return h > 0 && h < 240 ? 100 * sin(h * 3.14159265 / 240) ^ 2 : 0 }
+  BEGIN { for (h = -4; h <= 400; h++) print h "," 5 + rise(h) "," 7 + rise(h - 36) ",1" }' |
+  dist/report 60 0 > dist/output
+printf 'no verdict: the salt went in too gradually\nsalt recovered: 100%%\n' | diff - dist/output
 
 # A bed volume in liters is refused, with a flow in cubic meters.
 status=0

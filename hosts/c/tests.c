@@ -82,11 +82,14 @@ static void test_many_doses(const reedbed_Readings *log, double bed) {
   free(doses);
 }
 
-// Has each instrument of the longest log fail on one line in a thousand, and tries it with and without
-// a dose.
+// Has each instrument of the longest log fail on one line in a thousand, and its outlet be dry on
+// another, and tries it with and without a dose.
 static void test_many_marks(const reedbed_Readings *log, double *inlet, double *outlet, double *flow, double bed) {
   int64_t count = 0;
-  for (size_t i = 0; i + 2 < log->time.size; i += 1000, count++) inlet[i] = outlet[i + 1] = flow[i + 2] = NAN;
+  for (size_t i = 0; i + 3 < log->time.size; i += 1000, count++) {
+    inlet[i] = outlet[i + 1] = flow[i + 2] = outlet[i + 3] = NAN;
+    flow[i + 3] = 0;
+  }
 
   reedbed_Dose dose = {.amount = bed * sqrt(2 * M_PI), .start = 850, .end = 1100};
   for (size_t doses = 0; doses <= 1; doses++) {
