@@ -317,11 +317,16 @@ export fn analyze(log: Readings, settings: Settings) -> Report fails Problem {
     dried.readings()
   }
 
+  prove identical(dried.readings(), shown) and identical(all, whole)
   all.check(needs_inlet: not is_weighed, mark: settings.missing_mark)
   if settings.first_bad() is some(setting) { fail :bad_setting(setting) }
 
+  prove 0.0 < settings.thresholds.max_early_share < 1.0 and 0.0 <= settings.thresholds.margin < 1.0
+  prove 0.0 < settings.thresholds.early_fraction <= 1.0 and 0.0 < settings.thresholds.min_recovery
+  prove dried.readings().has_equal_sizes()
   kept = Unmarked.of(dried.readings(), settings.missing_mark)
   believed = kept.readings()
+  prove identical(believed, judged)
   doses.check(settings.doses, believed.time, settings.poured_at)
   tracer = Tracer.of(believed, settings.poured_at, needs_inlet: not is_weighed)
   salt_in = if is_weighed { doses.total(settings.doses) } else { tracer.total.salt_in }
@@ -333,6 +338,15 @@ export fn analyze(log: Readings, settings: Settings) -> Report fails Problem {
 
   // `entered` is the part of the salt that's in the inlet curve.
   logged = Curves.of(tracer.parcels, settings.bed_volume)
+  prove every stretch: Stretch {
+    if identical(stretch.bed_volume, settings.bed_volume)
+        and measured.leaves_before_entering(
+          judged, settings.poured_at, tracer.inlet_background, tracer.outlet_background, stretch,
+        ) {
+      logged.are_apart_at(stretch.start)
+    }
+  }
+
   var by_volume = logged, entered = 1.0
   if is_weighed {
     entering = doses.entering(settings.doses, believed)
@@ -358,6 +372,12 @@ export fn analyze(log: Readings, settings: Settings) -> Report fails Problem {
 
   shapes = by_volume.shapes(has_entered: entered > 0.0)
   fit = Fit.of(shapes)
+  prove every stretch: Stretch {
+    if by_volume.are_apart_at(stretch.start) {
+      every weight in fit.weights { weight == 0.0 }
+    }
+  }
+
   if not fit.recovery().is_finite() { fail :out_of_range }
 
   // This comes after the fit, since every other refusal is named first.
@@ -367,8 +387,10 @@ export fn analyze(log: Readings, settings: Settings) -> Report fails Problem {
   }
 
   fitted_recovery = fit.recovery() * entered
+  prove if every weight in fit.weights { weight == 0.0 } { not (fitted_recovery > 0.0) }
   bands = spread.bands_of(fit, nominal_stay)
   early_before = settings.thresholds.early_fraction * nominal_stay
+  prove not early_before.is_nan()
   early_share = spread.share_before(bands, early_before)
   max_gap = settings.thresholds.max_gap
   step_limit = StepLimit { time: max_gap * nominal_stay, volume: max_gap * settings.bed_volume }

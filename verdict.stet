@@ -74,6 +74,16 @@ pub fn Thresholds.verdict(self, evidence: Evidence) -> Verdict {
     (result is :no_shortcut) == (evidence.early_share <= @max_early_share)
   }
 
+  claim if 0.0 < @max_early_share < 1.0
+      and 0.0 <= @margin < 1.0
+      and not evidence.early_share.is_nan()
+      and result is :too_close | :shortcut | :no_shortcut {
+    (result is :too_close)
+      == (@max_early_share * (1.0 - @margin)
+        < evidence.early_share
+        <= @max_early_share * (1.0 + @margin))
+  }
+
   claim if result is :too_gradual | :too_close | :shortcut | :no_shortcut {
     (result is :too_gradual) == evidence.is_gradual
   }
