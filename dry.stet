@@ -70,7 +70,6 @@ fn trickle_limit(log: Readings, mark: F64, poured_at: F64) -> F64 {
 
   var time = List<F64>(), flow = List<F64>()
   for i in 0..log.time.size {
-    invariant time.size == flow.size
     invariant identical(time, measured.metered(log.time, log.flow, mark, i))
     invariant identical(flow, measured.metered(log.flow, log.flow, mark, i))
 

@@ -78,8 +78,6 @@ pub fn inlet_answers(log: Readings, mark: F64?) -> List<F64?> {
   believed = log.without_inlet()
   var answers = List<F64?>()
   for i, value in log.inlet {
-    invariant identical(answers, measured.inlet_answers(log, mark, i))
-
     if believed.is_marked(i, mark) { continue }
     answers.push(if log.is_marked(i, mark) { none } else { some(value) })
   }

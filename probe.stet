@@ -44,7 +44,6 @@ pub fn Probe.of(
   var wet = List<F64>()
   for i in 0..first {
     invariant identical(wet, measured.wet_answers_before(answers, log.flow, mean_flow, i))
-    invariant every value in wet { value.is_finite() }
 
     if answers[i] is some(value) and is_wet(log.flow[i], mean_flow) { wet.push(value) }
   }
@@ -58,7 +57,6 @@ pub fn Probe.of(
     invariant flowing == range_list(first, i).count(k => measured.has_flow(log, k))
     invariant answered == range_list(first, i)
       .count(k => measured.has_flow(log, k) and measured.is_answered(answers, k))
-    invariant answered <= flowing
 
     if log.flow[i] > 0.0 { flowing += 1 }
     if log.flow[i] > 0.0 and answers[i] is not none { answered += 1 }

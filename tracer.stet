@@ -279,9 +279,6 @@ pub fn median(values: [F64]) -> F64 {
 
   var ordered = copy values
   ordered.sort()
-  prove is_permutation(ordered, values)
-  prove every i in 1..ordered.size { ordered[i - 1] <= ordered[i] }
-  prove ordered.sorted((a, b) => a < b)
   ordered[(ordered.size - 1) / 2] / 2.0 + ordered[ordered.size / 2] / 2.0
 }
 

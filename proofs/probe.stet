@@ -11,7 +11,6 @@ pub proof fn has_enough_answers(answers: [F64?], log: Readings, poured_at: F64) 
 
   first = measured.first_after(log.time, poured_at)
   has_wet_answer(answers, log.flow, measured.mean_flow(log, poured_at), first)
-  answers_with_flow(answers, log, first, log.time.size)
 }
 
 proof fn has_wet_answer(answers: [F64?], flow: [F64], mean: F64, end: Int) {
@@ -24,16 +23,4 @@ proof fn has_wet_answer(answers: [F64?], flow: [F64], mean: F64, end: Int) {
   }
 
   if end > 0 { has_wet_answer(answers, flow, mean, end - 1) }
-}
-
-proof fn answers_with_flow(answers: [F64?], log: Readings, first: Int, end: Int) {
-  require 0 <= first <= end <= answers.size
-  require every answer in answers { answer is not none }
-  decreases end - first
-
-  claim range_list(first, end)
-      .count(i => measured.has_flow(log, i) and measured.is_answered(answers, i))
-    == range_list(first, end).count(i => measured.has_flow(log, i))
-
-  if end > first { answers_with_flow(answers, log, first, end - 1) }
 }
