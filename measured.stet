@@ -4,6 +4,7 @@
 
 import ./doses { Dose }
 import ./readings { Readings, advances }
+import ./tracer { StepLimit }
 
 pub spec fn is_mark(values: [F64], i: Int, missing_mark: F64?) -> Bool {
   missing_mark is some(mark)
@@ -369,9 +370,6 @@ pub spec fn flowed_since(log: Readings, poured_at: F64) -> F64 {
     logged
   }
 }
-
-// The most that may pass between two readings, by the clock and in water.
-pub data StepLimit { time: F64, volume: F64 }
 
 // Says whether too much time or water passed between a reading and the one before it, counting only
 // time after the pour, while the readings before those two hold under nine tenths of the outlet's

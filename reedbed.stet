@@ -8,12 +8,12 @@ import ./deconvolve { Fit }
 import ./doses { Dose }
 import ./dry { Dried }
 import ./marks { Unmarked }
-import ./measured { StepLimit, Stretch }
+import ./measured { Stretch }
 import ./probe { Probe }
 import ./problem { Problem, Setting }
 import ./readings { Readings, advances, is_first_bad_time }
 import ./spread { Band }
-import ./tracer { Tracer }
+import ./tracer { StepLimit, Tracer }
 import ./verdict { Evidence, Thresholds, Verdict }
 
 pub data Settings {
@@ -317,6 +317,7 @@ export fn analyze(log: Readings, settings: Settings) -> Report fails Problem {
     dried.readings()
   }
 
+  // This and the other steps keep the proofs of the claims within the search's limit.
   prove identical(dried.readings(), shown) and identical(all, whole)
   all.check(needs_inlet: not is_weighed, mark: settings.missing_mark)
   if settings.first_bad() is some(setting) { fail :bad_setting(setting) }
@@ -336,7 +337,6 @@ export fn analyze(log: Readings, settings: Settings) -> Report fails Problem {
     fail :out_of_range
   }
 
-  // `entered` is the part of the salt that's in the inlet curve.
   logged = Curves.of(tracer.parcels, settings.bed_volume)
   prove every stretch: Stretch {
     if identical(stretch.bed_volume, settings.bed_volume)
@@ -347,6 +347,7 @@ export fn analyze(log: Readings, settings: Settings) -> Report fails Problem {
     }
   }
 
+  // `entered` is the part of the salt that's in the inlet curve.
   var by_volume = logged, entered = 1.0
   if is_weighed {
     entering = doses.entering(settings.doses, believed)
@@ -467,10 +468,8 @@ pub proof fn mark_changes_nothing(
 
   if mark == 0.0 or other_mark == 0.0 { return }
 
-  one = Settings { ..settings, missing_mark: mark }
-  two = Settings { ..settings, missing_mark: other_mark }
-  shown = believed_part(log, one)
-  other_shown = believed_part(other, two)
+  shown = believed_part(log, Settings { ..settings, missing_mark: mark })
+  other_shown = believed_part(other, Settings { ..settings, missing_mark: other_mark })
   dry.dries_the_same(log, mark, other, other_mark, settings.poured_at)
   dry.dries_the_same(
     log.without_inlet(),
@@ -480,6 +479,7 @@ pub proof fn mark_changes_nothing(
     settings.poured_at,
   )
   marks.leaves_the_same(shown, mark, other_shown, other_mark)
+  prove log.inlet.size == other.inlet.size and log.time.size == other.time.size
   marks.has_same_answers(
     Readings { ..shown, inlet: log.inlet },
     mark,

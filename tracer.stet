@@ -1,6 +1,6 @@
 // Turns a log into the water and the added salt that passed each end after the pour.
 
-import ./measured { StepLimit, Stretch }
+import ./measured { Stretch }
 import ./problem { Problem }
 import ./readings { Readings }
 
@@ -152,6 +152,9 @@ pub fn Tracer.of(log: Readings, poured_at: F64, needs_inlet: Bool = true) -> Tra
   if needs_inlet and total.salt_in <= 0.0 { fail :no_salt_at_inlet }
   Tracer { inlet_background, outlet_background, parcels, total, mean_flow }
 }
+
+// The most that may pass between two readings, by the clock and in water.
+pub data StepLimit { time: F64, volume: F64 }
 
 // Returns the index of the reading that ends the log's first gap. A long step is one even with no
 // flow at its ends, since batches may have passed unlogged.

@@ -2,8 +2,8 @@
 
 part proofs/verdict
 
-// Only `shortcut` and `no_shortcut` are verdicts on the bed. The others say why there's none. New
-// ones go last, so that the numbers that C sees stay the same.
+// Only `shortcut` and `no_shortcut` are verdicts on the bed. The others say why there's none.
+// A new case goes last, so that the numbers that C sees stay the same.
 pub type Verdict =
   | too_little_salt
   | too_much_salt
