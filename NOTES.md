@@ -1,7 +1,11 @@
 # Notes
 
 ## Open questions
-None.
+- **Should the flow on a line that's left out count toward a gap?** If a probe writes the mark through a
+  short storm, the meter shows that too much water passed, as in rule 18. But the ticket goes by the
+  flows at a step's two ends, and leaves such lines out whole. I follow that, so it can be no gap.
+- **Which mean tells a dry line's trickle?** The ticket says "the mean over the lines whose flow is
+  possible and unmarked". I take it as every other mean flow here is taken: by time, from the pour onward.
 
 ## Rules that must always hold
 1. No delay gets a negative share.

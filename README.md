@@ -63,9 +63,10 @@ This prints `shortcut: 30% early`. reedbed.h describes every field and every ref
 - **Start or stop the salt sharply.** A bucket or an even drip has an edge to time the water by, but
   salt that comes through a large tank or an earlier bed may not, and gets no verdict. The height in
   the table's rule is the inlet's mean rise, weighed by its salt. So a smooth rise and fall is too
-  gradual if it takes over about one and a quarter nominal stays, and just short of that, the early
-  share can be 2.5 points off. The rule only looks for one edge, so a stray spike, heavy noise or a
-  late burst at the inlet can still let a gradual pour through, to a wrong verdict.
+  gradual if it takes over about one and a quarter nominal stays. Just short of that, the early share
+  can be 2.5 points off, or more if water comes out near the limit. The rule only looks for one edge,
+  so a stray spike at the inlet, a late burst or noise of 5% of its peak can still let a gradual pour
+  through, to a wrong verdict.
 - **Use any units,** as long as the flow is in `bed_volume`'s unit for each unit of time.
   `bed_volume` is the water that the bed should hold, without its gravel. A log is refused if over
   1,000 bed volumes flowed after the pour, or if enough salt for a verdict was out though under a tenth
@@ -87,8 +88,8 @@ The early share is the part of the fit's salt that was out before half a bed vol
 Missing salt isn't counted as early, though up to 20% may be missing.
 
 The sample takes a few milliseconds. Five million readings over 1,000 bed volumes, the most flow
-that's accepted, take about 4 seconds and 200 MB, or 400 MB with a million doses. If any lines are
-left out, the rest are copied, so it takes 450 MB, or 700 MB with a dose and an inlet probe.
+that's accepted, take about 4 seconds and 200 MB, or 400 MB with a million doses. Marks make the
+library copy the log, so with both dry lines and lines that are left out, it takes up to 600 MB.
 
 ## Weigh the salt
 Raw sewage swings the inlet's background, and a probe there misses a bucket that's tipped in between
@@ -127,9 +128,9 @@ In the C example, leave out `.inlet`, and add this before the call:
 
 ## Leave out missing readings
 If your logger writes a mark such as 9999, -9999 or NaN when an instrument fails to answer, name it.
-A line that has it as its inlet, outlet or flow is then left out, and the log is judged as if that
-line had never been written. The sample caller takes the mark first, as `--missing=9999` or
-`--missing=nan`:
+A line that has it as its inlet, outlet or flow is then left out, unless the probe was just dry, and
+the log is judged as if that line had never been written. The sample caller takes the mark first, as
+`--missing=9999` or `--missing=nan`:
 
     out/report --missing=9999 60 0 < log.csv
 
@@ -147,7 +148,7 @@ number in the report's `lines_left_out`, and names the mark before the call:
   is kept with a flow of 0, and isn't counted as left out. Here a trickle is under a twentieth of the
   mean flow over the lines whose flow is possible and unmarked. At any greater flow the line is left
   out, flow and all, so a meter that reads more than that between batches can still hide a shortcut.
-  Check `mean_flow` and `lines_left_out`.
+  Resting days lower that mean. Check `mean_flow` and `lines_left_out`.
 - **With doses, a mark in the inlet alone costs just that reading,** since that probe is only a
   check. It adds no salt and is no part of the background, and the line isn't counted as left out. If
   the probe has too little left to go on, you get the report for one probe, with no `seen_at_inlet`.
@@ -183,6 +184,24 @@ the delays up to three times the nominal stay or the median delay, whichever is 
 same noise and a steady flow, it's within 5% in logs of 4 to 24 nominal stays. But water that really
 is slower, as from a stagnant corner, is left out too, so a bed that's mixed like a single tank reads
 16% short. The bands keep the whole tail, noise and all.
+
+## What can still give the wrong verdict
+None of these gets a warning. REVIEWS.md has examples.
+- **A few marks over a shortcut's peak,** as from a probe that's over its range, can be too few to be a
+  gap and still hide it. That's so even if the meter shows a storm on those lines.
+- **A spike at the outlet** that isn't the mark is believed, and can give a healthy bed a shortcut.
+- **Salt that leaves before any enters** gets no share. If that's under 20% of it, as when a dose is
+  noted late, the rest can pass a bad bed.
+- **A `poured_at` that's too late** takes the first of the salt for background, and can give a healthy
+  bed a shortcut.
+- **A dose takes the flow of the nearest reading from the pour onward.** If the log is silent from the
+  dose until a batch, but too briefly for a gap, the water looks slow, which can hide a shortcut.
+- **Resting days lower the mean flow,** so a trickle before the pour may no longer count as one, and a
+  dry probe's readings become the background. End the log when the feeding does.
+- **Swapped probes with a dose** can give `shortcut` if the log stops before the inlet column has shown
+  half of the salt. Check `seen_at_inlet`.
+- **A dose that's noted too small, in a log that stops too soon,** can give a good recovery, and an early
+  share that's too high.
 
 ## What's proved
 These hold for every call of `reedbed_analyze`. They say that a verdict follows your thresholds, and
@@ -278,4 +297,5 @@ example, still gets a log refused that would be accepted without its inlet.
 - That what the outlet shows before any salt has entered doesn't change the fit's delays.
 - That a log with marks is refused in the same way whichever mark it uses, and that an impossible
   reading is named by its index in your arrays.
-- Which of the other refusals is given, the messages, and the C callers.
+- Which of the other refusals is given, that they all come before the one for salt that was out too soon,
+  that this one needs the recovery to reach your minimum, the messages, and the C callers.
