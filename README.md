@@ -186,7 +186,7 @@ is slower, as from a stagnant corner, is left out too, so a bed that's mixed lik
 16% short. The bands keep the whole tail, noise and all.
 
 ## What can still give the wrong verdict
-None of these gets a warning. REVIEWS.md has examples.
+None of these gets a warning.
 - **A few marks over a shortcut's peak,** as from a probe that's over its range, can be too few to be a
   gap and still hide it. That's so even if the meter shows a storm on those lines.
 - **A spike at the outlet** that isn't the mark is believed, and can give a healthy bed a shortcut.
