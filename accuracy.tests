@@ -3,16 +3,17 @@
 
 import random
 import ./doses { Dose }
-import ./reedbed { Report, Settings, analyze }
+import ./helpers { report_of }
+import ./reedbed { Report }
 import ./simulated { Trial, Flow, Logged, Logger, Route, bed_with, true_share_before }
 import ./verdict { Thresholds, Verdict }
 
 // A margin would hide errors near the threshold, which most of these tests are there to find.
 const no_margin = Thresholds { margin: 0.0 }
 
-fn report_of(trial: Trial, logger: Logger, bed_volume: F64) -> Report {
+fn report_by_logger(trial: Trial, logger: Logger, bed_volume: F64) -> Report {
   log = Trial { ..trial, hours: 5.0 * bed_volume + trial.pour_hours }.read_by(logger)
-  analyze(log.readings(), Settings { bed_volume, poured_at: 0.0, thresholds: no_margin })
+  report_of(log, thresholds: no_margin, bed_volume: bed_volume)
 }
 
 const peak_flow = 4.0
@@ -32,7 +33,7 @@ test "the early share's error, by the bed's size and where its shortcut comes ou
   )
   routes = bed_with(volume, 0.25, stay, tanks)
   trial = Trial { routes, flow: each(Flow.all), pour_hours: each(1.0, 30.0) }
-  report = report_of(trial, Logger { minutes_apart: 15, late: each(0, 7, 14) }, volume)
+  report = report_by_logger(trial, Logger { minutes_apart: 15, late: each(0, 7, 14) }, volume)
 
   expect report.verdict is :shortcut | :no_shortcut
   expect (report.early_share - true_share_before(routes, volume / 2.0)).abs() < tolerance
@@ -49,7 +50,7 @@ test "a bed that's a point and a half from the threshold gets the right verdict 
   expect (true_share_before(routes, 25.0) - truth).abs() < 0.001
 
   trial = Trial { routes, flow: each(Flow.all), pour_hours: each(1.0, 30.0) }
-  expect report_of(trial, Logger { minutes_apart: 15, late: each(0, 7, 14) }, 50.0).verdict
+  expect report_by_logger(trial, Logger { minutes_apart: 15, late: each(0, 7, 14) }, 50.0).verdict
     == wanted
 }
 
@@ -60,7 +61,7 @@ test "any bed's delays are right to within the water between two readings" (seed
   minutes_apart = rng.between(3, 10)
   trial = Trial { routes, flow, pour_hours: 1.0 + 10.0 * rng.float() }
   logger = Logger { minutes_apart, late: rng.below(minutes_apart) }
-  report = report_of(trial, logger, volume)
+  report = report_by_logger(trial, logger, volume)
 
   slack = peak_flow * F64(minutes_apart) / 60.0 + volume / 50.0
   expect report.early_share > true_share_before(routes, volume / 2.0 - slack) - 0.02
@@ -89,15 +90,20 @@ fn poured_water(trial: Trial, logger: Logger) -> F64 {
 test "a pour whose end falls between two readings, as a storm begins, gets no verdict" {
   trial = Trial { routes: bed_with(35.0, 0.25, 0.16, 6), flow: :storm, pour_hours: 3.14 }
   logger = Logger { minutes_apart: 10, late: 9 }
-  report = report_of(trial, logger, 35.0)
+  report = report_by_logger(trial, logger, 35.0)
   expect report.verdict == :too_much_salt
   expect (report.recovery * part_of_pour_seen(trial, logger) - 1.0).abs() < 0.001
 }
 
 test "a pour that's too quick for the logger gets no verdict" {
   trial = Trial { routes: bed_with(50.0, 0.25, 0.16, 6), pour_hours: 0.1 }
-  expect report_of(trial, Logger { minutes_apart: 15, late: 3 }, 50.0).verdict == :too_little_salt
-  expect report_of(trial, Logger { minutes_apart: 15, late: 10 }, 50.0) fails :no_salt_at_inlet
+  expect report_by_logger(trial, Logger { minutes_apart: 15, late: 3 }, 50.0).verdict
+    == :too_little_salt
+  expect report_by_logger(
+    trial,
+    Logger { minutes_apart: 15, late: 10 },
+    50.0,
+  ) fails :no_salt_at_inlet
 }
 
 test "the mean stay's error in a noisy log, by the log's length" {
@@ -105,7 +111,7 @@ test "the mean stay's error in a noisy log, by the log's length" {
   var worst = 0.0
   for seed in 0..40 {
     log = Trial { routes: bed_with(50.0, 0.25, 0.16, 6), hours, noise: 1.0, seed }.run()
-    report = analyze(log.readings(), Settings { bed_volume: 50.0, poured_at: 0.0 })
+    report = report_of(log)
     if report.verdict is :shortcut | :no_shortcut {
       worst = max(worst, (report.mean_stay / 50.0 - 1.0).abs())
     }
@@ -116,7 +122,7 @@ test "the mean stay's error in a noisy log, by the log's length" {
 
 test "a bed that's mixed like one tank has a long tail, so its mean stay is 16% short" {
   routes = [Route { part: 1.0, volume: 50.0, tanks: 1 }]
-  report = report_of(Trial { routes }, Logger { minutes_apart: 15, late: 7 }, 50.0)
+  report = report_by_logger(Trial { routes }, Logger { minutes_apart: 15, late: 7 }, 50.0)
   expect (report.mean_stay / 50.0 - 0.84).abs() < 0.005
 }
 
@@ -137,8 +143,7 @@ test "no bed with 11% of its water well before the limit is passed" (seed: u32) 
     log.outlet[i] + swing * (log.time[i] / 24.0 * 6.283 + phase).sin()
   })
 
-  settings = Settings { bed_volume: 50.0, poured_at: 0.0, thresholds: no_margin }
-  expect analyze(Logged { ..log, outlet }.readings(), settings).verdict != :no_shortcut
+  expect report_of(Logged { ..log, outlet }, thresholds: no_margin).verdict != :no_shortcut
 }
 
 test "any bed gets a verdict with its probes the right way round, and none with them swapped" (
@@ -146,7 +151,6 @@ test "any bed gets a verdict with its probes the right way round, and none with 
   flow: Flow,
 ) {
   var rng = random.new(seed)
-  settings = Settings { bed_volume: 12.0, poured_at: 0.0, thresholds: no_margin }
 
   // As little as a third of the bed is in use, and the pour lasts for up to 20 bed volumes.
   in_use = 4.0 + 8.0 * rng.float()
@@ -158,10 +162,11 @@ test "any bed gets a verdict with its probes the right way round, and none with 
   // The probes may be calibrated differently.
   gain = 0.88 + 0.24 * rng.float()
   log = Logged { ..read, outlet: read.outlet.map(value => value * gain) }
-  expect analyze(log.readings(), settings).verdict is :shortcut | :no_shortcut
+  expect report_of(log, thresholds: no_margin, bed_volume: 12.0).verdict is :shortcut | :no_shortcut
 
   swapped = Logged { ..log, inlet: log.outlet, outlet: log.inlet }
-  expect analyze(swapped.readings(), settings).verdict is not :shortcut | :no_shortcut
+  expect report_of(swapped, thresholds: no_margin, bed_volume: 12.0).verdict is not :shortcut
+    | :no_shortcut
 }
 
 test "no bed is judged if the logger was off for long while much of the salt was still inside" (
@@ -175,7 +180,7 @@ test "no bed is judged if the logger was off for long while much of the salt was
   // Even in a storm, much of the salt is still inside at hour 16.
   off_from = 1.5 + 14.5 * rng.float()
   log = whole.without(off_from, off_from + 6.5 + 20.0 * rng.float())
-  report = analyze(log.readings(), Settings { bed_volume: 50.0, poured_at: 0.0 })
+  report = report_of(log)
   expect report.verdict is not :shortcut | :no_shortcut
   expect report.first_gap == log.time.find_where(hour => hour > off_from)
 }
@@ -197,7 +202,7 @@ test "no bed near the threshold gets the wrong verdict, wherever its log stops" 
   }
 
   stopped = log.without(log.time[end], 100.0)
-  expect analyze(stopped.readings(), Settings { bed_volume: 50.0, poured_at: 0.0 }).verdict != wrong
+  expect report_of(stopped).verdict != wrong
 }
 
 test "any bed's mean stay is right to a tenth, however long its noisy log goes on" (
@@ -210,7 +215,7 @@ test "any bed's mean stay is right to a tenth, however long its noisy log goes o
   volume = 25.0 + 75.0 * rng.float()
   routes = bed_with(volume, 0.01 + 0.3 * rng.float(), 0.1 + 0.5 * rng.float(), rng.between(2, 30))
   log = Trial { routes, flow, hours: 300.0 + 900.0 * rng.float(), noise: 0.3, seed }.run()
-  report = analyze(log.readings(), Settings { bed_volume: 50.0, poured_at: 0.0 })
+  report = report_of(log)
   expect (report.mean_stay * report.mean_flow / volume - 1.0).abs() < 0.1
 }
 
@@ -233,8 +238,7 @@ test "a weighed dose needs no inlet probe, even if it's tipped in between two re
   trial = Trial { routes, flow: each(Flow.all), pour_hours, hours: 280.0 }
   log = Logged { ..trial.read_by(Logger { minutes_apart: 15, late: each(0, 7, 14) }), inlet: [] }
 
-  report =
-    analyze(log.readings(), Settings { bed_volume: 50.0, poured_at: 0.0, doses: doses_of(trial) })
+  report = report_of(log, doses_of(trial))
   expect report.verdict == wanted
   expect (report.early_share - true_share_before(routes, 25.0)).abs() < 0.003
 
@@ -258,7 +262,7 @@ test "no bed is judged if much water passed unlogged, however long it rests afte
   // From a tenth to half of a bed volume passes, all of it within any storm.
   off_from = 3.5 + 8.0 * rng.float()
   log = whole.without(off_from, off_from + (5.0 + 20.0 * rng.float()) / rate)
-  report = analyze(log.readings(), Settings { bed_volume: 50.0, poured_at: 0.0 })
+  report = report_of(log)
   expect report.verdict is not :too_close | :shortcut | :no_shortcut
   expect report.first_gap == log.time.find_where(hour => hour > off_from)
 }
@@ -281,6 +285,5 @@ test "no bed gets a report if its volume and its flow are a thousandfold apart i
   doses: List<Dose> = if rng.chance(0.5) { doses_of(trial) } else { [] }
 
   bed_volume = volume * [1000.0, 0.001][rng.below(2)]
-  expect analyze(log.readings(), Settings { bed_volume, poured_at: 0.0, doses }) fails :out_too_soon
-    | :log_too_long
+  expect report_of(log, doses, bed_volume: bed_volume) fails :out_too_soon | :log_too_long
 }

@@ -1,6 +1,5 @@
 import random
-
-fn dose_of(amount: F64, start: F64, end: F64) -> Dose { Dose { amount, start, end } }
+import ./helpers { dose_of }
 
 test "doses that overlap are added together, in order" {
   expect added_up([dose_of(4.0, 2.0, 6.0), dose_of(4.0, 2.0, 2.0), dose_of(8.0, 0.0, 4.0)]) == [

@@ -4,12 +4,10 @@ import math { pi }
 import random
 import ./curves { Curves }
 import ./doses { Dose, slugs_of }
-import ./reedbed { Report, Settings, analyze }
+import ./helpers { report_of }
 import ./simulated { Trial, Flow, Logged, Logger }
 import ./tracer { Tracer }
 import ./verdict { Thresholds }
-
-const settings = Settings { bed_volume: 50.0, poured_at: 0.0 }
 
 // The inlet rises above its background for some hours from the pour. `through` is a bucket that
 // came through an earlier bed, which is a chain of stirred tanks.
@@ -52,8 +50,6 @@ fn log_of(pour: Pour, bed: Bed) -> Logged {
     flow: List.filled(time.size, 1.0),
   }
 }
-
-fn report_of(log: Logged) -> Report { analyze(log.readings(), settings) }
 
 test "salt that arrives slowly and smoothly gets no verdict, and keeps its figures" {
   (bed, early_share) = each((bad_bed, 0.06), (good_bed, 0.15))
@@ -106,8 +102,8 @@ test "a gradual pour is named after a poor fit, and before a close call" {
   report = report_of(log)
   expect report.verdict == :too_gradual and 0.075 < report.early_share < 0.125
 
-  strict = Settings { ..settings, thresholds: Thresholds { max_misfit: 1e-9 } }
-  expect analyze(log.readings(), strict).verdict == :poor_fit
+  strict = Thresholds { max_misfit: 1e-9 }
+  expect report_of(log, thresholds: strict).verdict == :poor_fit
 }
 
 test "a log that ends while the inlet is still high has no edge there" {
@@ -122,16 +118,10 @@ test "with doses, it's their curve that has to have an edge, whatever the inlet 
 
   sharp = log_of(:even(200.0), bad_bed)
   smooth = log_of(pour, bad_bed)
-  expect analyze(Logged { ..smooth, inlet: sharp.inlet }.readings(), Settings {
-    ..settings,
-    doses,
-  }).verdict == :too_gradual
+  expect report_of(Logged { ..smooth, inlet: sharp.inlet }, doses).verdict == :too_gradual
 
   drip = [Dose { amount: 10_000.0, start: 0.0, end: 200.0 }]
-  expect analyze(Logged { ..sharp, inlet: smooth.inlet }.readings(), Settings {
-    ..settings,
-    doses: drip,
-  }).verdict == :shortcut
+  expect report_of(Logged { ..sharp, inlet: smooth.inlet }, drip).verdict == :shortcut
 }
 
 test "no even drip of up to four stays is too gradual, and nor are separate short doses" (

@@ -1,11 +1,8 @@
 import math
 import random
+import ./helpers { report_of }
 import ./problem { BadReading }
 import ./simulated { Trial, Flow, Logged, Route, healthy, with_shortcut, true_share_before }
-
-const settings = Settings { bed_volume: simulated.bed_volume, poured_at: 0.0 }
-
-fn report_of(logged: Logged) -> Report { analyze(logged.readings(), settings) }
 
 // Returns the most that the reported share out by any time differs from the true one.
 fn worst_error(report: Report, routes: [Route]) -> F64 {
@@ -47,8 +44,7 @@ test "samples taken by hand, ever further apart, still show the shortcut" {
   // These get to be 6 hours apart, at a flow of up to 1.7, which is a gap by default.
   expect report_of(log).verdict == :gap_in_log
 
-  report =
-    analyze(log.readings(), Settings { ..settings, thresholds: Thresholds { max_gap: 0.21 } })
+  report = report_of(log, thresholds: Thresholds { max_gap: 0.21 })
   expect log.time.size < 80 and report.verdict == :shortcut
   expect (report.early_share - true_share_before(routes, 25.0)).abs() < 0.01
 }
@@ -84,7 +80,7 @@ test "the units, the clock's zero and the backgrounds don't change the shares" {
   }
 
   usual = report_of(log)
-  report = analyze(other.readings(), Settings { bed_volume: 50_000.0, poured_at: 1.8e9 })
+  report = report_of(other, bed_volume: 50_000.0, poured_at: 1.8e9)
   expect (report.early_share - usual.early_share).abs() < 1e-6
   expect (report.mean_stay / 3600.0 - usual.mean_stay).abs() < 1e-4
 }
@@ -137,11 +133,10 @@ test "swapped probes get no verdict in a noisy log either" {
 
 test "swapped probes get no verdict when the salt is dripped in for three days" {
   log = Trial { routes: [Route { part: 1.0, volume: 8.0, tanks: 14 }], pour_hours: 72.0 }.run()
-  small_bed = Settings { ..settings, bed_volume: 8.0 }
-  expect analyze(log.readings(), small_bed).verdict == :no_shortcut
+  expect report_of(log, bed_volume: 8.0).verdict == :no_shortcut
 
   swapped = Logged { ..log, inlet: log.outlet, outlet: log.inlet }
-  expect analyze(swapped.readings(), small_bed).verdict == :poor_fit
+  expect report_of(swapped, bed_volume: 8.0).verdict == :poor_fit
 }
 
 test "a pipe straight across the bed is a shortcut, and isn't taken for swapped probes" {
@@ -190,7 +185,7 @@ test "noise alone gets no verdict" {
 test "the caller's thresholds are the ones that count" {
   log = Trial { routes: healthy }.run()
   thresholds = Thresholds { early_fraction: 0.8, max_early_share: 0.2, margin: 0.0 }
-  report = analyze(log.readings(), Settings { ..settings, thresholds })
+  report = report_of(log, thresholds: thresholds)
   expect report.verdict == :shortcut
   expect (report.early_share - true_share_before(healthy, 40.0)).abs() < 0.001
 }
@@ -206,7 +201,7 @@ test "the caller's limits on the recovery count, whether they're tighter or loos
   )
 
   scaled = Logged { ..log, outlet: log.outlet.map(value => value * kept) }
-  report = analyze(scaled.readings(), Settings { ..settings, thresholds })
+  report = report_of(scaled, thresholds: thresholds)
   expect report.verdict == wanted
   expect (report.recovery / kept - 1.0).abs() < 0.001
   expect (report.fitted_recovery / kept - 1.0).abs() < 0.001
@@ -230,7 +225,7 @@ test "the misfit is what no delay explains, and the caller's limit on it counts"
     flow: List.filled(200, 1.0),
   }
 
-  report = analyze(log.readings(), Settings { ..settings, thresholds: Thresholds { max_misfit } })
+  report = report_of(log, thresholds: Thresholds { max_misfit })
   unexplained = 2.0 * stray * stray
   expect (report.misfit - (unexplained / (1.0 + unexplained)).sqrt()).abs() < 0.005
   expect report.verdict == wanted
@@ -239,10 +234,10 @@ test "the misfit is what no delay explains, and the caller's limit on it counts"
 fn bell(hours: F64) -> F64 { (-hours * hours / 18.0).exp() }
 
 test "a setting that's out of range is named" {
-  log = Readings { time: [], inlet: [], outlet: [], flow: [] }
+  log = Logged { time: [], inlet: [], outlet: [], flow: [] }
   bad = each(0.0, -1.0, F64.nan())
-  expect analyze(log, Settings { ..settings, bed_volume: bad }) fails :bad_setting(:bed_volume)
-  expect analyze(log, Settings { ..settings, poured_at: F64.nan() }) fails :bad_setting(:poured_at)
+  expect report_of(log, bed_volume: bad) fails :bad_setting(:bed_volume)
+  expect report_of(log, poured_at: F64.nan()) fails :bad_setting(:poured_at)
 
   (thresholds, wanted) = each(
     (Thresholds { early_fraction: bad }, Setting.early_fraction),
@@ -260,28 +255,22 @@ test "a setting that's out of range is named" {
     (Thresholds { margin: F64.nan() }, Setting.margin),
   )
 
-  expect analyze(log, Settings { ..settings, thresholds }) fails :bad_setting(named)
-    and named == wanted
+  expect report_of(log, thresholds: thresholds) fails :bad_setting(named) and named == wanted
 }
 
 test "a setting that's only just out of range is named too" {
-  log = Readings { time: [], inlet: [], outlet: [], flow: [] }
-  (changed, wanted) = each(
-    (Settings { ..settings, bed_volume: F64.infinity() }, Setting.bed_volume),
-    (Settings { ..settings, poured_at: -F64.infinity() }, Setting.poured_at),
-    (
-      Settings { ..settings, thresholds: Thresholds { early_fraction: 1.001 } },
-      Setting.early_fraction,
-    ),
-    (
-      Settings { ..settings, thresholds: Thresholds { max_early_share: 1.0 } },
-      Setting.max_early_share,
-    ),
-    (Settings { ..settings, thresholds: Thresholds { min_recovery: 1.001 } }, Setting.min_recovery),
-    (Settings { ..settings, thresholds: Thresholds { max_recovery: 0.999 } }, Setting.max_recovery),
+  log = Logged { time: [], inlet: [], outlet: [], flow: [] }
+  expect report_of(log, bed_volume: F64.infinity()) fails :bad_setting(:bed_volume)
+  expect report_of(log, poured_at: -F64.infinity()) fails :bad_setting(:poured_at)
+
+  (thresholds, wanted) = each(
+    (Thresholds { early_fraction: 1.001 }, Setting.early_fraction),
+    (Thresholds { max_early_share: 1.0 }, Setting.max_early_share),
+    (Thresholds { min_recovery: 1.001 }, Setting.min_recovery),
+    (Thresholds { max_recovery: 0.999 }, Setting.max_recovery),
   )
 
-  expect analyze(log, changed) fails :bad_setting(named) and named == wanted
+  expect report_of(log, thresholds: thresholds) fails :bad_setting(named) and named == wanted
 }
 
 test "a threshold at the end of its range is accepted" {
@@ -305,10 +294,7 @@ test "a threshold at the end of its range is accepted" {
     },
   )
 
-  expect analyze(Trial { routes: healthy }.run().readings(), Settings {
-    ..settings,
-    thresholds,
-  }) succeeds
+  expect report_of(Trial { routes: healthy }.run(), thresholds: thresholds) succeeds
 }
 
 test "a log isn't refused for the size of its units" {
@@ -321,7 +307,7 @@ test "a log isn't refused for the size of its units" {
     flow: log.flow.map(flow => flow * volume / hour),
   }
 
-  report = analyze(other.readings(), Settings { ..settings, bed_volume: 50.0 * volume })
+  report = report_of(other, bed_volume: 50.0 * volume)
   expect report.verdict == :shortcut and (report.mean_stay / hour - 50.0).abs() < 0.1
 }
 
@@ -350,8 +336,8 @@ test "an impossible reading is named, however late in the log" {
 }
 
 test "timestamps are refused ahead of any other fault" {
-  log = Readings { time: [0.0, 1.0, 1.0, 0.0], inlet: [], outlet: [F64.nan()], flow: [] }
-  expect analyze(log, Settings { ..settings, bed_volume: 0.0 }) fails :time_not_increasing(2)
+  log = Logged { time: [0.0, 1.0, 1.0, 0.0], inlet: [], outlet: [F64.nan()], flow: [] }
+  expect report_of(log, bed_volume: 0.0) fails :time_not_increasing(2)
 }
 
 test "a flow in liters with a bed in cubic meters is refused" {
@@ -362,7 +348,7 @@ test "a flow in liters with a bed in cubic meters is refused" {
 // A bed passes most easily with no margin.
 fn can_pass(log: Logged) -> Bool {
   thresholds = Thresholds { margin: 0.0 }
-  analyze(log.readings(), Settings { ..settings, thresholds }).verdict == :no_shortcut
+  report_of(log, thresholds: thresholds).verdict == :no_shortcut
 }
 
 test "a swinging background in a long log doesn't hide a shortcut" {
@@ -438,7 +424,7 @@ test "a log of absurd numbers gets a sound report or a fitting refusal" (seed: u
 
     // The bed is sized to the flow, so that most logs get as far as the fit.
     bed_volume = math.sum(log.flow) * tick * (0.2 + 3.0 * rng.float())
-    report = analyze(log.readings(), Settings { bed_volume, poured_at: 0.0 }) catch problem {
+    report = report_of(log, bed_volume: bed_volume) catch problem {
       expect problem is not :unsettled
       continue
     }
@@ -465,7 +451,7 @@ test "absurd doses get a sound report or a fitting refusal" (seed: u32) {
     })
 
     bed_volume = math.sum(log.flow) * tick * (0.2 + 3.0 * rng.float())
-    report = analyze(log.readings(), Settings { bed_volume, poured_at: 0.0, doses }) catch problem {
+    report = report_of(log, doses, bed_volume: bed_volume) catch problem {
       expect problem is not :unsettled | :no_salt_at_inlet
       continue
     }
@@ -546,7 +532,7 @@ test "the misfit is at most 1 when the outlet is so faint that its digits run ou
   }
 
   bed_volume = F64(each(50..100)) / 100.0
-  expect_sound(analyze(log.readings(), Settings { bed_volume, poured_at: 0.0 }))
+  expect_sound(report_of(log, bed_volume: bed_volume))
 }
 
 test "marks from a probe that's dry between batches keep the flow's pauses" {
@@ -556,9 +542,8 @@ test "marks from a probe that's dry between batches keep the flow's pauses" {
   outlet =
     List.filled_by(log.time.size, i => if log.flow[i] == 0.0 { 9999.0 } else { log.outlet[i] })
   dry = Logged { ..log, outlet }
-  large_bed = Settings { ..settings, bed_volume: 200.0 }
-  expect analyze(dry.readings(), large_bed).verdict == :shortcut
+  expect report_of(dry, bed_volume: 200.0).verdict == :shortcut
 
-  report = analyze(dry.readings(), Settings { ..large_bed, missing_mark: 9999.0 })
+  report = report_of(dry, mark: 9999.0, bed_volume: 200.0)
   expect report.verdict == :shortcut and (report.mean_flow - 1.0).abs() < 0.01
 }

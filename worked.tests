@@ -2,17 +2,12 @@
 
 import random
 import ./doses { Dose }
+import ./helpers { at_once, dose_of, report_of }
 import ./problem { BadReading }
-import ./reedbed { Report, Settings, analyze }
+import ./reedbed { Report }
 import ./simulated { Logged }
 import ./spread
 import ./verdict { Thresholds, Verdict }
-
-const settings = Settings { bed_volume: 50.0, poured_at: 0.0 }
-
-fn report_of(log: Logged, thresholds: Thresholds = Thresholds {}) -> Report {
-  analyze(log.readings(), Settings { ..settings, thresholds })
-}
 
 // A reading every hour. `early` percent of the salt is out by hour 14, and the rest by hour 80.
 fn plain_log(early: F64 = 18.0) -> Logged {
@@ -49,7 +44,7 @@ test "a log that's missing the hours of its shortcut gets no verdict" {
 
 test "the caller's limit on gaps counts, and infinity turns it off" {
   thresholds = Thresholds { max_gap: each(0.25, F64.infinity()) }
-  report = report_of(plain_log().without(5.0, 14.0), thresholds)
+  report = report_of(plain_log().without(5.0, 14.0), thresholds: thresholds)
   expect report.verdict == :no_shortcut and report.first_gap is none
 }
 
@@ -65,8 +60,8 @@ test "the wrong amount of salt is named ahead of a gap, which is still reported"
 test "a gap is named ahead of a poor fit" {
   log = plain_log()
   strict = Thresholds { max_misfit: 1e-9 }
-  expect report_of(log, strict).verdict == :poor_fit
-  expect report_of(log.without(21.0, 25.0), strict).verdict == :gap_in_log
+  expect report_of(log, thresholds: strict).verdict == :poor_fit
+  expect report_of(log.without(21.0, 25.0), thresholds: strict).verdict == :gap_in_log
 }
 
 test "a step of just a tenth of the nominal stay is no gap, and a longer one is at any flow" {
@@ -106,7 +101,7 @@ test "only time after the pour counts toward a gap" {
     time: log.time.map(hour => if hour < 0.0 { 100.0 * hour } else { hour }),
   }
 
-  expect analyze(waited.readings(), Settings { ..settings, poured_at }).first_gap == wanted
+  expect report_of(waited, poured_at: poured_at).first_gap == wanted
 }
 
 test "a gap that hides all of the outlet's salt is named too" {
@@ -134,7 +129,7 @@ test "an early share that's inside the caller's margin is too close to call" {
     (31.0, Thresholds { max_early_share: 0.2, margin: 0.5 }, Verdict.shortcut),
   )
 
-  report = report_of(plain_log(early), thresholds)
+  report = report_of(plain_log(early), thresholds: thresholds)
   expect report.verdict == wanted and is_about(report.early_share, early / 100.0)
 }
 
@@ -178,7 +173,7 @@ test "a late rise at the outlet stays in the spread, and out of the mean stay" {
 }
 
 test "a bed that holds five times what it was said to keeps its mean stay" {
-  report = analyze(plain_log().readings(), Settings { ..settings, bed_volume: 10.0 })
+  report = report_of(plain_log(), bed_volume: 10.0)
   expect (report.mean_stay - 50.4).abs() < 1.0
 }
 
@@ -194,17 +189,9 @@ test "a whole log whose meter shows 0 from the pour onward has no flow" {
 
 // The rest have weighed doses.
 
-fn dose_of(amount: F64, start: F64, end: F64) -> Dose { Dose { amount, start, end } }
-
-fn at_once(amount: F64, hour: F64) -> Dose { dose_of(amount, hour, hour) }
-
 const usual = Dose { amount: 100.0, start: 0.5, end: 1.5 }
 
 fn one_probe() -> Logged { Logged { ..plain_log(), inlet: [] } }
-
-fn dosed(log: Logged, doses: [Dose]) -> Report {
-  analyze(log.readings(), Settings { ..settings, doses })
-}
 
 fn expect_plain(report: Report, mean_stay: F64 = 50.3) {
   expect report.verdict == :shortcut and is_about(report.early_share, 0.18)
@@ -214,7 +201,7 @@ fn expect_plain(report: Report, mean_stay: F64 = 50.3) {
 test "a weighed dose needs no inlet probe, however it's poured" {
   doses: List<Dose> =
     each([usual], [at_once(100.0, 1.0)], [dose_of(50.0, 1.0, 1.5), dose_of(50.0, 0.5, 1.0)])
-  report = dosed(one_probe(), doses)
+  report = report_of(one_probe(), doses)
   expect_plain(report)
   expect report.inlet_background == 0.0 and report.outlet_background == 7.0
   expect report.seen_at_inlet is none
@@ -227,7 +214,7 @@ test "both recoveries are parts of the doses' total" {
     (80.0, Verdict.too_much_salt, 1.25),
   )
 
-  report = dosed(one_probe(), [Dose { ..usual, amount }])
+  report = report_of(one_probe(), [Dose { ..usual, amount }])
   expect report.verdict == wanted and is_about(report.early_share, 0.18)
   expect is_about(report.recovery, recovery) and (report.fitted_recovery - recovery).abs() < 0.01
 }
@@ -235,14 +222,14 @@ test "both recoveries are parts of the doses' total" {
 test "a second dose's delays count from its own time" {
   log = one_probe()
   outlet = List.filled_by(205, i => log.outlet[i] + (log.outlet[max(i - 30, 0)] - 7.0) / 2.0)
-  expect_plain(dosed(Logged { ..log, outlet }, [at_once(100.0, 1.0), at_once(50.0, 31.0)]))
+  expect_plain(report_of(Logged { ..log, outlet }, [at_once(100.0, 1.0), at_once(50.0, 31.0)]))
 }
 
 test "salt that's poured before a batch enters with it" {
   log = one_probe()
   outlet = List.filled_by(205, i => log.outlet[max(i - 10, 0)])
   dose = each(at_once(100.0, 3.0), at_once(100.0, 9.5), dose_of(100.0, 0.0, 9.0))
-  expect_plain(dosed(Logged { ..log, outlet, flow: during(log.flow, 0, 9, 0.0) }, [dose]), 54.5)
+  expect_plain(report_of(Logged { ..log, outlet, flow: during(log.flow, 0, 9, 0.0) }, [dose]), 54.5)
 }
 
 // Returns the log with one probe, and no flow from hour 190 onward.
@@ -254,21 +241,21 @@ fn stopping() -> Logged {
 test "salt that no water follows isn't recovered, by the fit either" {
   (left, wanted, recovery) =
     each((30.0, Verdict.too_little_salt, 0.77), (10.0, Verdict.shortcut, 0.91))
-  report = dosed(stopping(), [usual, at_once(left, 195.0)])
+  report = report_of(stopping(), [usual, at_once(left, 195.0)])
   expect report.verdict == wanted and is_about(report.early_share, 0.18)
   expect is_about(report.recovery, recovery) and (report.fitted_recovery - recovery).abs() < 0.01
 }
 
 test "there's no verdict if too little salt entered, however much the outlet shows" {
   (left, wanted) = each((20.0, Verdict.shortcut), (21.0, Verdict.poor_fit))
-  report = dosed(stopping(), [Dose { ..usual, amount: 100.0 - left }, at_once(left, 195.0)])
+  report = report_of(stopping(), [Dose { ..usual, amount: 100.0 - left }, at_once(left, 195.0)])
   expect report.verdict == wanted and is_about(report.recovery, 1.0)
 }
 
 test "if no water follows any of the salt, there's a report with no share and no verdict" {
   (outlet, wanted) =
     each((List.filled(205, 7.0), Verdict.too_little_salt), (plain_log().outlet, Verdict.poor_fit))
-  report = dosed(Logged { ..stopping(), outlet }, [at_once(100.0, 195.0)])
+  report = report_of(Logged { ..stopping(), outlet }, [at_once(100.0, 195.0)])
   expect report.verdict == wanted and report.fitted_recovery == 0.0
   expect report.bands.all(band => band.share == 0.0)
 }
@@ -277,7 +264,7 @@ test "a slow dose is thinner while the flow is high" {
   log = one_probe()
   outlet = during(during(List.filled(205, 7.0), 41, 50, 13.0), 51, 80, 9.0)
   stormy = Logged { ..log, outlet, flow: during(log.flow, 11, 20, 3.0) }
-  report = dosed(stormy, [dose_of(120.0, 0.5, 20.5)])
+  report = report_of(stormy, [dose_of(120.0, 0.5, 20.5)])
   expect report.verdict == :no_shortcut and is_about(report.early_share, 0.0)
   expect is_about(report.recovery, 1.0) and (report.mean_stay - 54.6).abs() < 1.0
   expect report.misfit < 0.1
@@ -285,13 +272,13 @@ test "a slow dose is thinner while the flow is high" {
 
 test "delays count from a dose that went in before the first reading" {
   log = Logged { ..plain_log().without(0.0, 3.0), inlet: [] }
-  report = dosed(log, [at_once(100.0, 0.0)])
+  report = report_of(log, [at_once(100.0, 0.0)])
   expect_plain(report, 51.3)
   expect report.mean_flow == 1.0
 }
 
 test "no salt leaves before its dose goes in" {
-  report = dosed(one_probe(), [at_once(100.0, each(100.0, 200.0))])
+  report = report_of(one_probe(), [at_once(100.0, each(100.0, 200.0))])
   expect report.verdict == :poor_fit and report.bands.all(band => band.share == 0.0)
 }
 
@@ -299,18 +286,18 @@ test "a dose that's noted at the wrong time shifts every delay, and can change t
   // This bed's shortcut takes from 3.5 to 13.5 hours. Its log is moved 20 hours later here.
   log = one_probe()
   later = Logged { ..log, outlet: List.filled_by(205, i => log.outlet[max(i - 20, 0)]) }
-  expect_plain(dosed(later, [at_once(100.0, 21.0)]))
+  expect_plain(report_of(later, [at_once(100.0, 21.0)]))
 
-  too_early = dosed(later, [at_once(100.0, 0.0)])
+  too_early = report_of(later, [at_once(100.0, 0.0)])
   expect too_early.verdict == :no_shortcut and (too_early.mean_stay - 71.3).abs() < 1.0
 
   // The shortcut's salt is now out before the dose is in, so no delay accounts for it.
-  too_late = dosed(later, [at_once(100.0, 38.0)])
+  too_late = report_of(later, [at_once(100.0, 38.0)])
   expect too_late.verdict == :no_shortcut and is_about(too_late.fitted_recovery, 0.82)
 }
 
 test "a gap is still a gap with a dose" {
-  report = dosed(Logged { ..plain_log().without(5.0, 14.0), inlet: [] }, [usual])
+  report = report_of(Logged { ..plain_log().without(5.0, 14.0), inlet: [] }, [usual])
   expect report.verdict == :gap_in_log and report.first_gap == 9
 }
 
@@ -327,32 +314,30 @@ test "the first impossible dose is named" {
     dose_of(100.0, 1.0, 201.0),
   )
 
-  expect dosed(one_probe(), [usual, bad, bad]) fails :bad_dose(1)
+  expect report_of(one_probe(), [usual, bad, bad]) fails :bad_dose(1)
 }
 
 test "a bad dose is named after bad timestamps, readings and settings, and before the rest" {
   log = one_probe()
   doses = [usual, Dose { ..usual, amount: 0.0 }]
   repeated = Logged { ..log, time: during(log.time, 3, 3, 2.0) }
-  expect dosed(repeated, doses) fails :time_not_increasing(7)
-  expect dosed(Logged { ..log, inlet: [5.0] }, doses) fails :wrong_size(:inlet)
-  expect dosed(Logged { ..log, inlet: List.filled(205, F64.nan()) }, doses) fails :bad_reading(_)
-  expect analyze(log.readings(), Settings {
-    ..settings,
-    doses,
-    bed_volume: 0.0,
-  }) fails :bad_setting(_)
+  expect report_of(repeated, doses) fails :time_not_increasing(7)
+  expect report_of(Logged { ..log, inlet: [5.0] }, doses) fails :wrong_size(:inlet)
+  expect report_of(Logged { ..log, inlet: List.filled(205, F64.nan()) }, doses) fails :bad_reading(
+    _
+  )
+  expect report_of(log, doses, bed_volume: 0.0) fails :bad_setting(_)
 
-  expect dosed(Logged { ..log, flow: List.filled(205, 0.0) }, doses) fails :bad_dose(1)
-  expect dosed(Logged { time: [], inlet: [], outlet: [], flow: [] }, doses) fails :bad_dose(0)
+  expect report_of(Logged { ..log, flow: List.filled(205, 0.0) }, doses) fails :bad_dose(1)
+  expect report_of(Logged { time: [], inlet: [], outlet: [], flow: [] }, doses) fails :bad_dose(0)
 }
 
 test "doses whose total overflows are refused" {
-  expect dosed(one_probe(), [at_once(1e308, 1.0), at_once(1e308, 2.0)]) fails :out_of_range
+  expect report_of(one_probe(), [at_once(1e308, 1.0), at_once(1e308, 2.0)]) fails :out_of_range
 }
 
 test "without doses, the inlet readings are still needed" {
-  expect dosed(one_probe(), []) fails :wrong_size(:inlet)
+  expect report_of(one_probe(), []) fails :wrong_size(:inlet)
 }
 
 test "what the inlet probe saw is reported, and isn't believed over the dose" {
@@ -364,7 +349,7 @@ test "what the inlet probe saw is reported, and isn't believed over the dose" {
     (during(log.inlet, 1, 1, 0.0), -0.05),
   )
 
-  report = dosed(Logged { ..log, inlet }, [usual])
+  report = report_of(Logged { ..log, inlet }, [usual])
   expect_plain(report)
   expect report.seen_at_inlet is some(seen) and is_about(seen, wanted)
   expect report.inlet_background == 5.0
@@ -381,26 +366,28 @@ test "without doses, the inlet probe is still believed" {
 test "swapped probes get no verdict with a dose either" {
   log = plain_log()
   inlet = log.outlet.map(value => value - 2.0)
-  report = dosed(Logged { ..log, inlet, outlet: log.inlet.map(value => value + 2.0) }, [usual])
+  report = report_of(Logged { ..log, inlet, outlet: log.inlet.map(value => value + 2.0) }, [usual])
   expect report.verdict == :poor_fit and report.outlet_lead > 0.0
 }
 
 test "a probe that's behind the outlet only counts if it saw at least half of the dose" {
   (salt, wanted) = each((50.0, Verdict.poor_fit), (49.9, Verdict.shortcut))
   inlet = during(List.filled(205, 5.0), 150, 150, 5.0 + salt)
-  expect dosed(Logged { ..plain_log(), inlet }, [usual]).verdict == wanted
+  expect report_of(Logged { ..plain_log(), inlet }, [usual]).verdict == wanted
 }
 
 test "a probe that's ahead of the outlet doesn't excuse a dose that's behind it" {
   late = [at_once(100.0, 100.0)]
-  report = dosed(plain_log(), late)
+  report = report_of(plain_log(), late)
   expect report.verdict == :poor_fit and report.bands.all(band => band.share == 0.0)
-  expect report.outlet_lead == dosed(one_probe(), late).outlet_lead
+  expect report.outlet_lead == report_of(one_probe(), late).outlet_lead
 }
 
 test "an inlet whose salt overflows is refused with a dose too" {
   log = plain_log()
-  expect dosed(Logged { ..log, inlet: during(log.inlet, 1, 2, 1e308) }, [usual]) fails :out_of_range
+  expect report_of(Logged { ..log, inlet: during(log.inlet, 1, 2, 1e308) }, [
+    usual,
+  ]) fails :out_of_range
 }
 
 test "with doses, an inlet probe can only change its own figures and the lead" (seed: u32) {
@@ -410,8 +397,8 @@ test "with doses, an inlet probe can only change its own figures and the lead" (
   log = plain_log(20.0 * rng.float())
   inlet = log.inlet.map(value => value + swing * rng.normal())
 
-  report = dosed(Logged { ..log, inlet }, doses)
-  alone = dosed(Logged { ..log, inlet: [] }, doses)
+  report = report_of(Logged { ..log, inlet }, doses)
+  alone = report_of(Logged { ..log, inlet: [] }, doses)
   expect alone == Report {
     ..report,
     verdict: alone.verdict,
@@ -425,10 +412,6 @@ test "with doses, an inlet probe can only change its own figures and the lead" (
 
 // The rest have lines that the logger marked as missing.
 
-fn marked(log: Logged, missing_mark: F64?, doses: [Dose] = []) -> Report {
-  analyze(log.readings(), Settings { ..settings, doses, missing_mark })
-}
-
 fn at(column: [F64], hour: Int, value: F64) -> List<F64> { during(column, hour, hour, value) }
 
 fn with_two_marks() -> Logged {
@@ -437,11 +420,11 @@ fn with_two_marks() -> Logged {
 }
 
 test "marked outlet readings are left out, but only if that's the mark that's named" {
-  report = marked(with_two_marks(), 9999.0)
+  report = report_of(with_two_marks(), mark: 9999.0)
   expect_plain(report)
   expect report.lines_left_out == 2
 
-  believed = marked(with_two_marks(), each(none, some(9998.0)))
+  believed = report_of(with_two_marks(), mark: each(none, some(9998.0)))
   expect believed.verdict == :too_much_salt and believed.lines_left_out == 0
 }
 
@@ -454,15 +437,15 @@ test "a mark counts in any column, and a line counts once" {
     flow: at(at(plain.flow, 50, -9999.0), 100, -9999.0),
   }
 
-  report = marked(log, -9999.0)
+  report = report_of(log, mark: -9999.0)
   expect_plain(report)
   expect report.lines_left_out == 3
-  expect marked(log, none) fails :bad_reading(BadReading { column: :flow, index: 54 })
+  expect report_of(log, mark: none) fails :bad_reading(BadReading { column: :flow, index: 54 })
 }
 
 test "a log is judged as if its marked line had never been written" {
   log = plain_log()
-  report = marked(Logged { ..log, outlet: at(log.outlet, 5, 9999.0) }, 9999.0)
+  report = report_of(Logged { ..log, outlet: at(log.outlet, 5, 9999.0) }, mark: 9999.0)
   expect report.verdict == :shortcut
   expect is_about(report.early_share, 0.173) and is_about(report.recovery, 0.991)
   expect report == Report { ..report_of(log.without(5.0, 5.0)), lines_left_out: 1 }
@@ -470,74 +453,78 @@ test "a log is judged as if its marked line had never been written" {
 
 test "a marked reading is no background" {
   log = plain_log()
-  report = marked(Logged { ..log, outlet: during(log.outlet, -4, -2, 9999.0) }, 9999.0)
+  report = report_of(Logged { ..log, outlet: during(log.outlet, -4, -2, 9999.0) }, mark: 9999.0)
   expect_plain(report)
   expect report.outlet_background == 7.0 and report.lines_left_out == 3
 
   all_marked = Logged { ..log, outlet: during(log.outlet, -4, -1, 9999.0) }
-  expect marked(all_marked, 9999.0) fails :no_background
+  expect report_of(all_marked, mark: 9999.0) fails :no_background
 }
 
 test "a NaN is left out if it's the mark, and refused if it isn't" {
   log = Logged { ..plain_log(), outlet: at(plain_log().outlet, 60, F64.nan()) }
-  report = marked(log, F64.nan())
+  report = report_of(log, mark: F64.nan())
   expect_plain(report)
   expect report.lines_left_out == 1
-  expect marked(log, 9999.0) fails :bad_reading(BadReading { column: :outlet, index: 64 })
+  expect report_of(log, mark: 9999.0) fails :bad_reading(BadReading { column: :outlet, index: 64 })
 }
 
 test "a mark that no reading has changes nothing, even if a timestamp has it" {
-  report = marked(plain_log(), each(9999.0, 100.0, 5e-324, F64.infinity()))
+  report = report_of(plain_log(), mark: each(9999.0, 100.0, 5e-324, F64.infinity()))
   expect report == report_of(plain_log()) and report.lines_left_out == 0
 }
 
 test "a mark of 0 is out of range" {
-  expect marked(plain_log(), each(0.0, -0.0)) fails :bad_setting(:missing_mark)
+  expect report_of(plain_log(), mark: each(0.0, -0.0)) fails :bad_setting(:missing_mark)
 }
 
 test "marked lines are left out of a log with one probe too" {
-  report = marked(Logged { ..with_two_marks(), inlet: [] }, 9999.0, [usual])
+  report = report_of(Logged { ..with_two_marks(), inlet: [] }, [usual], mark: 9999.0)
   expect_plain(report)
   expect report.lines_left_out == 2
 }
 
 test "an impossible reading is named by the caller's index, unless its line is left out" {
   log = with_two_marks()
-  report = marked(Logged { ..log, inlet: at(log.inlet, 20, F64.nan()) }, 9999.0)
-  expect report == marked(log, 9999.0)
+  report = report_of(Logged { ..log, inlet: at(log.inlet, 20, F64.nan()) }, mark: 9999.0)
+  expect report == report_of(log, mark: 9999.0)
 
   backward = Logged { ..log, flow: at(at(log.flow, 20, -1.0), 70, -1.0) }
-  expect marked(backward, 9999.0) fails :bad_reading(BadReading { column: :flow, index: 74 })
+  expect report_of(backward, mark: 9999.0) fails :bad_reading(BadReading {
+    column: :flow,
+    index: 74,
+  })
 }
 
 test "marked lines can make a gap, whose end is named by the caller's index" {
   log = with_two_marks()
-  report = marked(Logged { ..log, outlet: during(log.outlet, 30, 34, 9999.0) }, 9999.0)
+  report = report_of(Logged { ..log, outlet: during(log.outlet, 30, 34, 9999.0) }, mark: 9999.0)
   expect report.verdict == :gap_in_log and report.first_gap == 39 and report.lines_left_out == 7
 }
 
 test "a bad timestamp is refused on a marked line too, and so is one that's behind it" {
   log = with_two_marks()
   (time, wanted) = each((19.0, 24), (F64.nan(), 24), (9999.0, 25))
-  expect marked(Logged { ..log, time: at(log.time, 20, time) }, 9999.0) fails :time_not_increasing(
-    index
-  ) and index == wanted
+  expect report_of(
+    Logged { ..log, time: at(log.time, 20, time) },
+    mark: 9999.0,
+  ) fails :time_not_increasing(index) and index == wanted
 }
 
 test "a short array is named, and not the marks ahead of it" {
   log = plain_log()
   short = Logged { ..log, inlet: at(log.inlet, 100, F64.nan()), flow: log.flow[..50] }
-  expect marked(short, F64.nan()) fails :wrong_size(:flow)
+  expect report_of(short, mark: F64.nan()) fails :wrong_size(:flow)
 }
 
 test "a log whose lines are all marked is refused as an empty one is" {
-  expect marked(plain_log(), 1.0) fails :no_background
+  expect report_of(plain_log(), mark: 1.0) fails :no_background
 }
 
 test "a dose has to end by the last line that's kept" {
   log = Logged { ..one_probe(), outlet: at(plain_log().outlet, 200, 9999.0) }
-  expect marked(log, 9999.0, [usual, at_once(1.0, 199.0)]) succeeds
-  expect marked(log, 9999.0, [usual, at_once(1.0, 199.5)]) fails :bad_dose(1)
+  expect report_of(log, [usual, at_once(1.0, 199.0)], mark: 9999.0) succeeds
+  expect report_of(log, [usual, at_once(1.0, 199.5)], mark: 9999.0) fails :bad_dose(1)
 }
 
 test "with doses, a mark in the inlet alone is no salt, and changes no share or recovery" {
@@ -545,16 +532,19 @@ test "with doses, a mark in the inlet alone is no salt, and changes no share or 
   log = plain_log()
   mark = each(9999.0, F64.nan())
   inlet = during(during(log.inlet, -4, -2, mark), 5, 14, mark)
-  report = marked(Logged { ..log, inlet }, mark, [usual])
+  report = report_of(Logged { ..log, inlet }, [usual], mark: mark)
   expect report
-    == Report { ..dosed(one_probe(), [usual]), inlet_background: 5.0, seen_at_inlet: 1.0 }
+    == Report { ..report_of(one_probe(), [usual]), inlet_background: 5.0, seen_at_inlet: 1.0 }
 }
 
 test "with doses, a mark in the inlet doesn't excuse an impossible reading beside it" {
   plain = plain_log()
   log = Logged { ..plain, inlet: at(plain.inlet, 60, 9999.0), flow: at(plain.flow, 60, -1.0) }
-  expect marked(log, 9999.0).lines_left_out == 1
-  expect marked(log, 9999.0, [usual]) fails :bad_reading(BadReading { column: :flow, index: 64 })
+  expect report_of(log, mark: 9999.0).lines_left_out == 1
+  expect report_of(log, [usual], mark: 9999.0) fails :bad_reading(BadReading {
+    column: :flow,
+    index: 64,
+  })
 }
 
 test "with doses, an inlet probe that's marked too often to tell anything is done without" {
@@ -562,9 +552,10 @@ test "with doses, an inlet probe that's marked too often to tell anything is don
   (from, to) = each((-4, 200), (-4, -1), (1, 200), (0, 198))
   plain = plain_log()
   log = Logged { ..plain, flow: during(plain.flow, 199, 200, 0.0) }
-  report = marked(Logged { ..log, inlet: during(log.inlet, from, to, 9999.0) }, 9999.0, [usual])
+  report =
+    report_of(Logged { ..log, inlet: during(log.inlet, from, to, 9999.0) }, [usual], mark: 9999.0)
   expect_plain(report)
-  expect report == dosed(Logged { ..log, inlet: [] }, [usual])
+  expect report == report_of(Logged { ..log, inlet: [] }, [usual])
 }
 
 // A log's marks, as the indexes of the lines on which each instrument failed to answer.
@@ -617,22 +608,22 @@ test "whichever the mark, the answer is that of deleting its lines by hand" (see
   written = failures.written(log, mark)
   by_hand = deleted(log, failures.inlet + failures.outlet + failures.flow)
   wanted = report_of(by_hand) catch problem {
-    expect marked(written, mark) fails refusal and refusal == problem
+    expect report_of(written, mark: mark) fails refusal and refusal == problem
     return
   }
 
-  expect marked(written, mark) == with_lines_restored(wanted, by_hand)
+  expect report_of(written, mark: mark) == with_lines_restored(wanted, by_hand)
 
   // With doses, the inlet's marks stay on their lines, and only change what its probe saw.
   outlet_only = deleted(written, failures.outlet + failures.flow)
-  alone = dosed(Logged { ..outlet_only, inlet: [] }, [usual])
-  report = marked(written, mark, [usual])
+  alone = report_of(Logged { ..outlet_only, inlet: [] }, [usual])
+  report = report_of(written, [usual], mark: mark)
   expect report == Report {
     ..with_lines_restored(alone, outlet_only),
     verdict: report.verdict,
     outlet_lead: report.outlet_lead,
     inlet_background: wanted.inlet_background,
-    seen_at_inlet: marked(outlet_only, mark, [usual]).seen_at_inlet,
+    seen_at_inlet: report_of(outlet_only, [usual], mark: mark).seen_at_inlet,
   }
 
   expect report.verdict == alone.verdict or report.verdict == :poor_fit and report.outlet_lead > 0.0
@@ -657,7 +648,7 @@ fn expect_whole_dose_seen(report: Report) {
 test "a mark in the inlet doesn't hide swapped probes" {
   log = plain_log(0.0)
   swapped = Logged { ..log, inlet: at(log.outlet, 1, 9999.0), outlet: log.inlet }
-  report = marked(swapped, 9999.0, [usual])
+  report = report_of(swapped, [usual], mark: 9999.0)
   expect report.verdict == :poor_fit
   expect_whole_dose_seen(report)
 }
@@ -665,15 +656,19 @@ test "a mark in the inlet doesn't hide swapped probes" {
 test "an inlet probe that stops answering doesn't cost a good test its verdict" {
   log = plain_log()
   outlet = at(at(log.outlet, 0, 7.02), 2, 6.99)
-  report =
-    marked(Logged { ..log, inlet: during(log.inlet, 4, 200, 9999.0), outlet }, 9999.0, [usual])
+  report = report_of(
+    Logged { ..log, inlet: during(log.inlet, 4, 200, 9999.0), outlet },
+    [usual],
+    mark: 9999.0,
+  )
   expect_plain(report)
   expect_whole_dose_seen(report)
 }
 
 test "an inlet reading doesn't stand for the marked ones beside it" {
   log = plain_log()
-  report = marked(Logged { ..log, inlet: during(log.inlet, 2, 40, 9999.0) }, 9999.0, [usual])
+  report =
+    report_of(Logged { ..log, inlet: during(log.inlet, 2, 40, 9999.0) }, [usual], mark: 9999.0)
   expect_plain(report)
   expect_whole_dose_seen(report)
 }
@@ -696,8 +691,7 @@ fn short_batches() -> Logged {
 
 test "with a dose, an inlet that's marked between short batches doesn't get a log refused" {
   doses = [dose_of(100.0, 0.01, 0.02)]
-  small_bed = Settings { ..settings, bed_volume: 12.0, doses, missing_mark: 9999.0 }
-  report = analyze(short_batches().readings(), small_bed)
+  report = report_of(short_batches(), doses, mark: 9999.0, bed_volume: 12.0)
   expect_plain(report, 11.0)
   expect_whole_dose_seen(report)
 }
@@ -737,8 +731,8 @@ test "with doses, a marked inlet reading counts as one that's at the background"
   level = (wet[(wet.size - 1) / 2] + wet[wet.size / 2]) / 2.0
   failures = Failures { inlet: lines, outlet: [], flow: [] }
   mark = each(9999.0, F64.nan())
-  expect marked(failures.written(log, mark), mark, doses)
-    == dosed(failures.written(log, level), doses)
+  expect report_of(failures.written(log, mark), doses, mark: mark)
+    == report_of(failures.written(log, level), doses)
 }
 
 // The rest have probes that write the mark while they're dry.
@@ -758,15 +752,13 @@ fn long_batches(between: F64 = 0.0) -> Logged {
   }
 }
 
-const large_bed = Settings { ..settings, bed_volume: 200.0, missing_mark: 9999.0 }
-
 test "a probe that writes the mark between batches doesn't pass a bad bed" {
   log = long_batches(between: each(0.0, 0.04))
   dry_inlet = List.filled_by(809, i => if i % 4 == 0 { log.inlet[i] } else { 9999.0 })
   (inlet, doses): (List<F64>, List<Dose>) =
     each((log.inlet, []), (dry_inlet, []), ([], [dose_of(400.0, 3.5, 4.5)]))
 
-  report = analyze(Logged { ..log, inlet }.readings(), Settings { ..large_bed, doses })
+  report = report_of(Logged { ..log, inlet }, doses, mark: 9999.0, bed_volume: 200.0)
   expect_plain(report, 204.0)
   expect is_about(report.mean_flow, 1.0) and report.lines_left_out == 0
 }
@@ -774,14 +766,13 @@ test "a probe that writes the mark between batches doesn't pass a bad bed" {
 test "a mark during a batch still leaves its line out" {
   var log = long_batches()
   log.outlet[608] = 9999.0
-  report = analyze(log.readings(), large_bed)
+  report = report_of(log, mark: 9999.0, bed_volume: 200.0)
   expect_plain(report, 204.0)
   expect report.lines_left_out == 1
 }
 
 test "nor does a probe that writes the mark between short batches get a good log refused" {
-  small_bed = Settings { ..settings, bed_volume: 12.0, missing_mark: 9999.0 }
-  expect_plain(analyze(short_batches().readings(), small_bed), 11.0)
+  expect_plain(report_of(short_batches(), mark: 9999.0, bed_volume: 12.0), 11.0)
 }
 
 test "a mark while nothing flows gets the same answer as any number then" (seed: u32) {
@@ -812,19 +803,19 @@ test "a mark while nothing flows gets the same answer as any number then" (seed:
     marks.outlet[i] = if rng.chance(0.7) { mark } else { numbers.outlet[i] }
   }
 
-  wanted = marked(numbers, mark, doses) catch problem {
-    expect marked(marks, mark, doses) fails refusal and refusal == problem
+  wanted = report_of(numbers, doses, mark: mark) catch problem {
+    expect report_of(marks, doses, mark: mark) fails refusal and refusal == problem
     return
   }
 
-  expect marked(marks, mark, doses) == wanted
+  expect report_of(marks, doses, mark: mark) == wanted
 }
 
 test "a dry line isn't left out, so its other probe's reading has to be possible" {
   var log = long_batches()
   log.inlet[9] = F64.nan()
   doses: List<Dose> = each([], [dose_of(400.0, 3.5, 4.5)])
-  expect analyze(log.readings(), Settings { ..large_bed, doses }) fails :bad_reading(bad)
+  expect report_of(log, doses, mark: 9999.0, bed_volume: 200.0) fails :bad_reading(bad)
     and bad == BadReading { column: :inlet, index: 9 }
 }
 
@@ -836,9 +827,9 @@ test "with doses, a mark in the inlet alone doesn't dry up a trickle" {
     flow: during(plain.flow, 20, 30, 0.04),
   }
 
-  expect marked(log, 9999.0, [usual]).mean_flow
-    == dosed(Logged { ..log, inlet: [] }, [usual]).mean_flow
-  expect marked(log, 9999.0).mean_flow < marked(log, 9999.0, [usual]).mean_flow
+  expect report_of(log, [usual], mark: 9999.0).mean_flow
+    == report_of(Logged { ..log, inlet: [] }, [usual]).mean_flow
+  expect report_of(log, mark: 9999.0).mean_flow < report_of(log, [usual], mark: 9999.0).mean_flow
 }
 
 // The rest have a step in which much water flowed.
@@ -872,26 +863,26 @@ test "a short step is a gap if over a tenth of a bed volume flowed in it, by the
   )
 
   log = Logged { ..plain_log(), flow: at(plain_log().flow, 23, flow) }
-  report = report_of(log.without(20.0, 22.0), Thresholds { max_gap })
+  report = report_of(log.without(20.0, 22.0), thresholds: Thresholds { max_gap })
   expect report.first_gap == wanted
   if wanted is none { expect_plain(report, 51.4) } else { expect report.verdict == :gap_in_log }
 }
 
 // The rest have a bed volume that's far too large for the flow.
 
-fn in_bed_of(bed_volume: F64, log: Logged, doses: [Dose] = []) -> Report {
-  analyze(log.readings(), Settings { ..settings, bed_volume, doses })
-}
-
 test "a bed volume in liters, with a flow in cubic meters, is refused" {
   healthy = plain_log(0.0)
   bed_volume = each(50_000.0, 2010.0)
-  expect in_bed_of(bed_volume, healthy) fails :out_too_soon
-  expect in_bed_of(bed_volume, Logged { ..healthy, inlet: [] }, [usual]) fails :out_too_soon
+  expect report_of(healthy, bed_volume: bed_volume) fails :out_too_soon
+  expect report_of(
+    Logged { ..healthy, inlet: [] },
+    [usual],
+    bed_volume: bed_volume,
+  ) fails :out_too_soon
 }
 
 test "a tenth of a bed volume is enough for a report" {
-  report = in_bed_of(each(2000.0, 2005.0), plain_log(0.0))
+  report = report_of(plain_log(0.0), bed_volume: each(2000.0, 2005.0))
   expect report.verdict == :shortcut and is_about(report.early_share, 1.0)
 }
 
@@ -901,18 +892,15 @@ test "a log that stops before the salt is out isn't blamed on its units" {
 
 test "it's the caller's minimum that the recovery has to reach, and too much salt reaches it" {
   log = Logged { ..plain_log(0.0), inlet: [] }
-  liters = Settings {
-    ..settings,
-    bed_volume: 50_000.0,
-    thresholds: Thresholds { min_recovery: 0.5 },
-  }
-
+  thresholds = Thresholds { min_recovery: 0.5 }
   doses = [Dose { ..usual, amount: each(200.0, 10.0) }]
-  expect analyze(log.readings(), Settings { ..liters, doses }) fails :out_too_soon
-  expect analyze(log.readings(), Settings {
-    ..liters,
-    doses: [Dose { ..usual, amount: 201.0 }],
-  }).verdict == :too_little_salt
+  expect report_of(log, doses, thresholds: thresholds, bed_volume: 50_000.0) fails :out_too_soon
+  expect report_of(
+    log,
+    [Dose { ..usual, amount: 201.0 }],
+    thresholds: thresholds,
+    bed_volume: 50_000.0,
+  ).verdict == :too_little_salt
 }
 
 test "water that flowed before the first reading counts toward that tenth" {
@@ -924,15 +912,15 @@ test "water that flowed before the first reading counts toward that tenth" {
     flow: List.filled(4, 1.0),
   }
 
-  report = dosed(log, [usual])
+  report = report_of(log, [usual])
   expect report.verdict == :gap_in_log and report.first_gap == 1
 }
 
 test "every other refusal is named ahead of the units" {
   log = plain_log(0.0)
-  expect in_bed_of(50_000.0, log, [usual, at_once(1.0, 201.0)]) fails :bad_dose(1)
+  expect report_of(log, [usual, at_once(1.0, 201.0)], bed_volume: 50_000.0) fails :bad_dose(1)
 
   // This inlet is too faint for the fit.
   faint = at(List.filled(205, 0.0), 1, 1e-150)
-  expect in_bed_of(50_000.0, Logged { ..log, inlet: faint }) fails :out_of_range
+  expect report_of(Logged { ..log, inlet: faint }, bed_volume: 50_000.0) fails :out_of_range
 }
