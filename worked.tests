@@ -3,32 +3,15 @@
 import random
 import ./doses { Dose }
 import ./helpers { at_once, dose_of, report_of }
+import ./plain {
+  Failures, at, delayed, dose_in, during, expect_plain, failing_lines, first_hour, hour_of,
+  is_about, last_hour, line_at, line_count, noisy_log, one_probe, plain_log, steady, usual,
+}
 import ./problem { BadReading }
 import ./reedbed { Report }
 import ./simulated { Logged }
 import ./spread
 import ./verdict { Thresholds, Verdict }
-
-// A reading every hour. `early` percent of the salt is out by hour 14, and the rest by hour 80.
-fn plain_log(early: F64 = 18.0) -> Logged {
-  time = List.filled_by(205, i => F64(i - 4))
-  Logged {
-    time,
-    inlet: time.map(hour => if hour == 1.0 { 105.0 } else { 5.0 }),
-    outlet: time.map(hour => {
-      if 5.0 <= hour <= 14.0 { return 7.0 + early / 10.0 }
-      if 41.0 <= hour <= 80.0 { 7.0 + (100.0 - early) / 40.0 } else { 7.0 }
-    }),
-    flow: List.filled(time.size, 1.0),
-  }
-}
-
-// Returns a column of the plain log, with another value from one hour to another, inclusive.
-fn during(column: [F64], from: Int, to: Int, value: F64) -> List<F64> {
-  List.filled_by(column.size, i => if from <= i - 4 <= to { value } else { column[i] })
-}
-
-fn is_about(share: F64, wanted: F64) -> Bool { (share - wanted).abs() < 0.005 }
 
 test "the plain log has a shortcut" {
   report = report_of(plain_log())
@@ -95,7 +78,7 @@ test "the tail begins once the readings before a step's two hold nine tenths of 
 
 test "only time after the pour counts toward a gap" {
   log = plain_log()
-  (poured_at, wanted) = each((-5.0, none), (-5.5, some(4)))
+  (poured_at, wanted) = each((-5.0, none), (-5.5, some(line_at(0))))
   waited = Logged {
     ..log,
     time: log.time.map(hour => if hour < 0.0 { 100.0 * hour } else { hour }),
@@ -142,9 +125,9 @@ fn dry_at(flow: F64) -> Logged {
   log = plain_log()
   Logged {
     ..log,
-    inlet: during(log.inlet, -4, -2, 0.0),
-    outlet: during(log.outlet, -4, -2, 0.0),
-    flow: during(log.flow, -4, -2, flow),
+    inlet: during(log.inlet, first_hour, -2, 0.0),
+    outlet: during(log.outlet, first_hour, -2, 0.0),
+    flow: during(log.flow, first_hour, -2, flow),
   }
 }
 
@@ -161,7 +144,10 @@ test "a twentieth of the mean flow is no trickle" {
 
 test "a log with only a trickle before the pour has no background" {
   log = plain_log()
-  expect report_of(Logged { ..log, flow: during(log.flow, -4, -1, 0.04) }) fails :no_background
+  expect report_of(Logged {
+    ..log,
+    flow: during(log.flow, first_hour, -1, 0.04),
+  }) fails :no_background
 }
 
 test "a late rise at the outlet stays in the spread, and out of the mean stay" {
@@ -184,19 +170,10 @@ test "a log that ends at the pour, or before it, has too few readings" {
 
 test "a whole log whose meter shows 0 from the pour onward has no flow" {
   log = plain_log()
-  expect report_of(Logged { ..log, flow: during(log.flow, 0, 200, 0.0) }) fails :no_flow
+  expect report_of(Logged { ..log, flow: during(log.flow, 0, last_hour, 0.0) }) fails :no_flow
 }
 
 // The rest have weighed doses.
-
-const usual = Dose { amount: 100.0, start: 0.5, end: 1.5 }
-
-fn one_probe() -> Logged { Logged { ..plain_log(), inlet: [] } }
-
-fn expect_plain(report: Report, mean_stay: F64 = 50.3) {
-  expect report.verdict == :shortcut and is_about(report.early_share, 0.18)
-  expect is_about(report.recovery, 1.0) and (report.mean_stay - mean_stay).abs() < 1.0
-}
 
 test "a weighed dose needs no inlet probe, however it's poured" {
   doses: List<Dose> =
@@ -221,13 +198,14 @@ test "both recoveries are parts of the doses' total" {
 
 test "a second dose's delays count from its own time" {
   log = one_probe()
-  outlet = List.filled_by(205, i => log.outlet[i] + (log.outlet[max(i - 30, 0)] - 7.0) / 2.0)
+  second = delayed(log.outlet, 30)
+  outlet = List.filled_by(line_count, i => log.outlet[i] + (second[i] - 7.0) / 2.0)
   expect_plain(report_of(Logged { ..log, outlet }, [at_once(100.0, 1.0), at_once(50.0, 31.0)]))
 }
 
 test "salt that's poured before a batch enters with it" {
   log = one_probe()
-  outlet = List.filled_by(205, i => log.outlet[max(i - 10, 0)])
+  outlet = delayed(log.outlet, 10)
   dose = each(at_once(100.0, 3.0), at_once(100.0, 9.5), dose_of(100.0, 0.0, 9.0))
   expect_plain(report_of(Logged { ..log, outlet, flow: during(log.flow, 0, 9, 0.0) }, [dose]), 54.5)
 }
@@ -235,7 +213,7 @@ test "salt that's poured before a batch enters with it" {
 // Returns the log with one probe, and no flow from hour 190 onward.
 fn stopping() -> Logged {
   log = one_probe()
-  Logged { ..log, flow: during(log.flow, 190, 200, 0.0) }
+  Logged { ..log, flow: during(log.flow, 190, last_hour, 0.0) }
 }
 
 test "salt that no water follows isn't recovered, by the fit either" {
@@ -254,7 +232,7 @@ test "there's no verdict if too little salt entered, however much the outlet sho
 
 test "if no water follows any of the salt, there's a report with no share and no verdict" {
   (outlet, wanted) =
-    each((List.filled(205, 7.0), Verdict.too_little_salt), (plain_log().outlet, Verdict.poor_fit))
+    each((steady(7.0), Verdict.too_little_salt), (plain_log().outlet, Verdict.poor_fit))
   report = report_of(Logged { ..stopping(), outlet }, [at_once(100.0, 195.0)])
   expect report.verdict == wanted and report.fitted_recovery == 0.0
   expect report.bands.all(band => band.share == 0.0)
@@ -262,7 +240,7 @@ test "if no water follows any of the salt, there's a report with no share and no
 
 test "a slow dose is thinner while the flow is high" {
   log = one_probe()
-  outlet = during(during(List.filled(205, 7.0), 41, 50, 13.0), 51, 80, 9.0)
+  outlet = during(during(steady(7.0), 41, 50, 13.0), 51, 80, 9.0)
   stormy = Logged { ..log, outlet, flow: during(log.flow, 11, 20, 3.0) }
   report = report_of(stormy, [dose_of(120.0, 0.5, 20.5)])
   expect report.verdict == :no_shortcut and is_about(report.early_share, 0.0)
@@ -285,7 +263,7 @@ test "no salt leaves before its dose goes in" {
 test "a dose that's noted at the wrong time shifts every delay, and can change the verdict" {
   // This bed's shortcut takes from 3.5 to 13.5 hours. Its log is moved 20 hours later here.
   log = one_probe()
-  later = Logged { ..log, outlet: List.filled_by(205, i => log.outlet[max(i - 20, 0)]) }
+  later = Logged { ..log, outlet: delayed(log.outlet, 20) }
   expect_plain(report_of(later, [at_once(100.0, 21.0)]))
 
   too_early = report_of(later, [at_once(100.0, 0.0)])
@@ -321,14 +299,12 @@ test "a bad dose is named after bad timestamps, readings and settings, and befor
   log = one_probe()
   doses = [usual, Dose { ..usual, amount: 0.0 }]
   repeated = Logged { ..log, time: during(log.time, 3, 3, 2.0) }
-  expect report_of(repeated, doses) fails :time_not_increasing(7)
+  expect report_of(repeated, doses) fails :time_not_increasing(index) and index == line_at(3)
   expect report_of(Logged { ..log, inlet: [5.0] }, doses) fails :wrong_size(:inlet)
-  expect report_of(Logged { ..log, inlet: List.filled(205, F64.nan()) }, doses) fails :bad_reading(
-    _
-  )
+  expect report_of(Logged { ..log, inlet: steady(F64.nan()) }, doses) fails :bad_reading(_)
   expect report_of(log, doses, bed_volume: 0.0) fails :bad_setting(_)
 
-  expect report_of(Logged { ..log, flow: List.filled(205, 0.0) }, doses) fails :bad_dose(1)
+  expect report_of(Logged { ..log, flow: steady(0.0) }, doses) fails :bad_dose(1)
   expect report_of(Logged { time: [], inlet: [], outlet: [], flow: [] }, doses) fails :bad_dose(0)
 }
 
@@ -345,7 +321,7 @@ test "what the inlet probe saw is reported, and isn't believed over the dose" {
   (inlet, wanted) = each(
     (log.inlet, 1.0),
     (during(log.inlet, 101, 160, 5.5), 1.3),
-    (List.filled(205, 5.0), 0.0),
+    (steady(5.0), 0.0),
     (during(log.inlet, 1, 1, 0.0), -0.05),
   )
 
@@ -360,7 +336,7 @@ test "without doses, the inlet probe is still believed" {
   report = report_of(Logged { ..log, inlet: during(log.inlet, 101, 160, 5.5) })
   expect report.verdict == :too_little_salt and is_about(report.recovery, 0.77)
   expect report.seen_at_inlet is none
-  expect report_of(Logged { ..log, inlet: List.filled(205, 5.0) }) fails :no_salt_at_inlet
+  expect report_of(Logged { ..log, inlet: steady(5.0) }) fails :no_salt_at_inlet
 }
 
 test "swapped probes get no verdict with a dose either" {
@@ -372,7 +348,7 @@ test "swapped probes get no verdict with a dose either" {
 
 test "a probe that's behind the outlet only counts if it saw at least half of the dose" {
   (salt, wanted) = each((50.0, Verdict.poor_fit), (49.9, Verdict.shortcut))
-  inlet = during(List.filled(205, 5.0), 150, 150, 5.0 + salt)
+  inlet = during(steady(5.0), 150, 150, 5.0 + salt)
   expect report_of(Logged { ..plain_log(), inlet }, [usual]).verdict == wanted
 }
 
@@ -412,8 +388,6 @@ test "with doses, an inlet probe can only change its own figures and the lead" (
 
 // The rest have lines that the logger marked as missing.
 
-fn at(column: [F64], hour: Int, value: F64) -> List<F64> { during(column, hour, hour, value) }
-
 fn with_two_marks() -> Logged {
   log = plain_log()
   Logged { ..log, outlet: at(at(log.outlet, 20, 9999.0), 60, 9999.0) }
@@ -429,18 +403,21 @@ test "marked outlet readings are left out, but only if that's the mark that's na
 }
 
 test "a mark counts in any column, and a line counts once" {
-  plain = plain_log()
+  base = plain_log()
   log = Logged {
-    ..plain,
-    inlet: at(plain.inlet, 30, -9999.0),
-    outlet: at(plain.outlet, 100, -9999.0),
-    flow: at(at(plain.flow, 50, -9999.0), 100, -9999.0),
+    ..base,
+    inlet: at(base.inlet, 30, -9999.0),
+    outlet: at(base.outlet, 100, -9999.0),
+    flow: at(at(base.flow, 50, -9999.0), 100, -9999.0),
   }
 
   report = report_of(log, mark: -9999.0)
   expect_plain(report)
   expect report.lines_left_out == 3
-  expect report_of(log, mark: none) fails :bad_reading(BadReading { column: :flow, index: 54 })
+  expect report_of(log, mark: none) fails :bad_reading(BadReading {
+    column: :flow,
+    index: line_at(50),
+  })
 }
 
 test "a log is judged as if its marked line had never been written" {
@@ -453,11 +430,12 @@ test "a log is judged as if its marked line had never been written" {
 
 test "a marked reading is no background" {
   log = plain_log()
-  report = report_of(Logged { ..log, outlet: during(log.outlet, -4, -2, 9999.0) }, mark: 9999.0)
+  report =
+    report_of(Logged { ..log, outlet: during(log.outlet, first_hour, -2, 9999.0) }, mark: 9999.0)
   expect_plain(report)
   expect report.outlet_background == 7.0 and report.lines_left_out == 3
 
-  all_marked = Logged { ..log, outlet: during(log.outlet, -4, -1, 9999.0) }
+  all_marked = Logged { ..log, outlet: during(log.outlet, first_hour, -1, 9999.0) }
   expect report_of(all_marked, mark: 9999.0) fails :no_background
 }
 
@@ -466,7 +444,10 @@ test "a NaN is left out if it's the mark, and refused if it isn't" {
   report = report_of(log, mark: F64.nan())
   expect_plain(report)
   expect report.lines_left_out == 1
-  expect report_of(log, mark: 9999.0) fails :bad_reading(BadReading { column: :outlet, index: 64 })
+  expect report_of(log, mark: 9999.0) fails :bad_reading(BadReading {
+    column: :outlet,
+    index: line_at(60),
+  })
 }
 
 test "a mark that no reading has changes nothing, even if a timestamp has it" {
@@ -492,7 +473,7 @@ test "an impossible reading is named by the caller's index, unless its line is l
   backward = Logged { ..log, flow: at(at(log.flow, 20, -1.0), 70, -1.0) }
   expect report_of(backward, mark: 9999.0) fails :bad_reading(BadReading {
     column: :flow,
-    index: 74,
+    index: line_at(70),
   })
 }
 
@@ -504,11 +485,11 @@ test "marked lines can make a gap, whose end is named by the caller's index" {
 
 test "a bad timestamp is refused on a marked line too, and so is one that's behind it" {
   log = with_two_marks()
-  (time, wanted) = each((19.0, 24), (F64.nan(), 24), (9999.0, 25))
+  (time, bad_hour) = each((19.0, 20), (F64.nan(), 20), (9999.0, 21))
   expect report_of(
     Logged { ..log, time: at(log.time, 20, time) },
     mark: 9999.0,
-  ) fails :time_not_increasing(index) and index == wanted
+  ) fails :time_not_increasing(index) and index == line_at(bad_hour)
 }
 
 test "a short array is named, and not the marks ahead of it" {
@@ -522,7 +503,7 @@ test "a log whose lines are all marked is refused as an empty one is" {
 }
 
 test "a dose has to end by the last line that's kept" {
-  log = Logged { ..one_probe(), outlet: at(plain_log().outlet, 200, 9999.0) }
+  log = Logged { ..one_probe(), outlet: at(plain_log().outlet, last_hour, 9999.0) }
   expect report_of(log, [usual, at_once(1.0, 199.0)], mark: 9999.0) succeeds
   expect report_of(log, [usual, at_once(1.0, 199.5)], mark: 9999.0) fails :bad_dose(1)
 }
@@ -531,78 +512,44 @@ test "with doses, a mark in the inlet alone is no salt, and changes no share or 
   // Leaving these lines out would lose the whole shortcut, and make a gap.
   log = plain_log()
   mark = each(9999.0, F64.nan())
-  inlet = during(during(log.inlet, -4, -2, mark), 5, 14, mark)
+  inlet = during(during(log.inlet, first_hour, -2, mark), 5, 14, mark)
   report = report_of(Logged { ..log, inlet }, [usual], mark: mark)
   expect report
     == Report { ..report_of(one_probe(), [usual]), inlet_background: 5.0, seen_at_inlet: 1.0 }
 }
 
 test "with doses, a mark in the inlet doesn't excuse an impossible reading beside it" {
-  plain = plain_log()
-  log = Logged { ..plain, inlet: at(plain.inlet, 60, 9999.0), flow: at(plain.flow, 60, -1.0) }
+  base = plain_log()
+  log = Logged { ..base, inlet: at(base.inlet, 60, 9999.0), flow: at(base.flow, 60, -1.0) }
   expect report_of(log, mark: 9999.0).lines_left_out == 1
   expect report_of(log, [usual], mark: 9999.0) fails :bad_reading(BadReading {
     column: :flow,
-    index: 64,
+    index: line_at(60),
   })
 }
 
 test "with doses, an inlet probe that's marked too often to tell anything is done without" {
   // These leave it no lines, no background, one reading from the pour onward, and two with no flow.
-  (from, to) = each((-4, 200), (-4, -1), (1, 200), (0, 198))
-  plain = plain_log()
-  log = Logged { ..plain, flow: during(plain.flow, 199, 200, 0.0) }
+  (from, to) = each((first_hour, last_hour), (first_hour, -1), (1, last_hour), (0, 198))
+  base = plain_log()
+  log = Logged { ..base, flow: during(base.flow, 199, last_hour, 0.0) }
   report =
     report_of(Logged { ..log, inlet: during(log.inlet, from, to, 9999.0) }, [usual], mark: 9999.0)
   expect_plain(report)
   expect report == report_of(Logged { ..log, inlet: [] }, [usual])
 }
 
-// A log's marks, as the indexes of the lines on which each instrument failed to answer.
-data Failures { inlet: List<Int>, outlet: List<Int>, flow: List<Int> }
-
-// Returns a few runs of lines, some of which are long enough to be a gap.
-fn failing_lines(edit rng: random.Rng) -> List<Int> {
-  var lines = List<Int>()
-  for _ in 0..rng.below(4) {
-    start = rng.below(if rng.chance(0.3) { 16 } else { 205 })
-    for line in start..(start + rng.between(1, 7)) { lines.push(line) }
-  }
-
-  lines
-}
-
-fn Failures.written(self, log: Logged, mark: F64) -> Logged {
-  Logged {
-    time: log.time,
-    inlet: List.filled_by(205, i => if @inlet.has(i) { mark } else { log.inlet[i] }),
-    outlet: List.filled_by(205, i => if @outlet.has(i) { mark } else { log.outlet[i] }),
-    flow: List.filled_by(205, i => if @flow.has(i) { mark } else { log.flow[i] }),
-  }
-}
-
 // What the technician used to do by hand.
 fn deleted(log: Logged, lines: [Int]) -> Logged {
   var rest = copy log
-  for line in lines { rest = rest.without(F64(line - 4), F64(line - 4)) }
+  for line in lines { rest = rest.without(F64(hour_of(line)), F64(hour_of(line))) }
   rest
 }
 
 test "whichever the mark, the answer is that of deleting its lines by hand" (seed: u32) {
   var rng = random.new(seed)
-  plain = plain_log(20.0 * rng.float())
-  log = Logged {
-    ..plain,
-    inlet: plain.inlet.map(value => value + 0.1 * rng.normal()),
-    outlet: plain.outlet.map(value => value + 0.1 * rng.normal()),
-    flow: plain.flow.map(flow => flow * (0.5 + rng.float())),
-  }
-
-  failures = Failures {
-    inlet: failing_lines(edit rng),
-    outlet: failing_lines(edit rng),
-    flow: failing_lines(edit rng),
-  }
+  log = noisy_log(edit rng)
+  failures = Failures.drawn(edit rng)
 
   mark = each(9999.0, -9999.0, F64.nan())
   written = failures.written(log, mark)
@@ -631,10 +578,13 @@ test "whichever the mark, the answer is that of deleting its lines by hand" (see
 
 // Gives the report of a shortened plain log the count and the index that go with the whole one.
 fn with_lines_restored(report: Report, shortened: Logged) -> Report {
+  whole = plain_log()
   Report {
     ..report,
-    first_gap: report.first_gap.map(index => shortened.time[index].to_int_clamped(-4, 200) + 4),
-    lines_left_out: 205 - shortened.time.size,
+    first_gap: report.first_gap.map(
+      index => whole.time.find(shortened.time[index]) else panic("no such hour")
+    ),
+    lines_left_out: line_count - shortened.time.size,
   }
 }
 
@@ -657,7 +607,7 @@ test "an inlet probe that stops answering doesn't cost a good test its verdict" 
   log = plain_log()
   outlet = at(at(log.outlet, 0, 7.02), 2, 6.99)
   report = report_of(
-    Logged { ..log, inlet: during(log.inlet, 4, 200, 9999.0), outlet },
+    Logged { ..log, inlet: during(log.inlet, 4, last_hour, 9999.0), outlet },
     [usual],
     mark: 9999.0,
   )
@@ -696,34 +646,24 @@ test "with a dose, an inlet that's marked between short batches doesn't get a lo
   expect_whole_dose_seen(report)
 }
 
-// Returns a noisy plain log, whose flow is either uneven or comes in batches.
-fn rough_log(edit rng: random.Rng) -> Logged {
-  plain = plain_log(20.0 * rng.float())
-  period = rng.between(1, 4)
-  Logged {
-    ..plain,
-    inlet: plain.inlet.map(value => value + 0.1 * rng.normal()),
-    outlet: plain.outlet.map(value => value + 0.1 * rng.normal()),
-    flow: List.filled_by(205, i => {
-      if (i - 5).floor_mod(period) == 0 { F64(period) * (0.5 + rng.float()) } else { 0.0 }
-    }),
-  }
-}
-
 test "with doses, a marked inlet reading counts as one that's at the background" (seed: u32) {
   var rng = random.new(seed)
-  var log = rough_log(edit rng)
+  period = rng.between(1, 4)
+  var log = noisy_log(edit rng, period)
   if rng.chance(0.5) { log = Logged { ..log, inlet: log.outlet, outlet: log.inlet } }
-  doses = [Dose { ..usual, amount: 100.0 * log.flow[5] }]
+  doses = [dose_in(log)]
 
   // The probe may stop for good too. It's always left enough to go on.
   var lines = failing_lines(edit rng)
-  if rng.chance(0.5) { lines += List.filled_by(rng.below(205), i => 204 - i) }
+  if rng.chance(0.5) {
+    lines += List.filled_by(rng.below(line_count), i => line_at(last_hour - i))
+  }
+
   spared = log.flow.find_where(flow => flow > 0.0) else panic("the log has some flow")
-  lines.retain(line => line != spared and line != 89 and line != 101)
+  lines.retain(line => line != spared and line != line_at(85) and line != line_at(97))
 
   var wet = List<F64>()
-  for i in 0..4 {
+  for i in 0..line_at(0) {
     if log.flow[i] > 0.0 and not lines.has(i) { wet.push(log.inlet[i]) }
   }
 
@@ -771,31 +711,25 @@ test "a mark during a batch still leaves its line out" {
   expect report.lines_left_out == 1
 }
 
-test "nor does a probe that writes the mark between short batches get a good log refused" {
+test "a probe that writes the mark between short batches doesn't get a good log refused" {
   expect_plain(report_of(short_batches(), mark: 9999.0, bed_volume: 12.0), 11.0)
 }
 
 test "a mark while nothing flows gets the same answer as any number then" (seed: u32) {
   var rng = random.new(seed)
-  var log = rough_log(edit rng)
-  doses: List<Dose> = if rng.chance(0.5) {
-    [Dose { ..usual, amount: 100.0 * log.flow[5] }]
-  } else {
-    []
-  }
+  period = rng.between(1, 4)
+  var log = noisy_log(edit rng, period)
+  doses: List<Dose> = if rng.chance(0.5) { [dose_in(log)] } else { [] }
 
   // The bed may rest for a while too, and the instruments fail at other times as well.
   mark = [9999.0, -9999.0, F64.nan()][rng.below(3)]
-  log.flow = during(log.flow, rng.between(-4, 200), rng.between(-4, 200), 0.0)
-  failures = Failures {
-    inlet: failing_lines(edit rng),
-    outlet: failing_lines(edit rng),
-    flow: failing_lines(edit rng),
-  }
+  log.flow =
+    during(log.flow, rng.between(first_hour, last_hour), rng.between(first_hour, last_hour), 0.0)
+  failures = Failures.drawn(edit rng)
 
   var numbers = failures.written(log, mark)
   var marks = copy numbers
-  for i in 0..205 {
+  for i in 0..line_count {
     if numbers.flow[i] != 0.0 { continue }
     numbers.inlet[i] = 100.0 * rng.normal()
     numbers.outlet[i] = 100.0 * rng.normal()
@@ -820,11 +754,11 @@ test "a dry line isn't left out, so its other probe's reading has to be possible
 }
 
 test "with doses, a mark in the inlet alone doesn't dry up a trickle" {
-  plain = plain_log()
+  base = plain_log()
   log = Logged {
-    ..plain,
-    inlet: during(plain.inlet, 20, 30, 9999.0),
-    flow: during(plain.flow, 20, 30, 0.04),
+    ..base,
+    inlet: during(base.inlet, 20, 30, 9999.0),
+    flow: during(base.flow, 20, 30, 0.04),
   }
 
   expect report_of(log, [usual], mark: 9999.0).mean_flow
@@ -838,7 +772,7 @@ test "with doses, a mark in the inlet alone doesn't dry up a trickle" {
 fn rested() -> Logged {
   log = plain_log()
   Logged {
-    time: List.filled_by(505, i => F64(i - 4)),
+    time: List.filled_by(line_count + 300, line => F64(hour_of(line))),
     inlet: log.inlet + List.filled(300, 5.0),
     outlet: log.outlet + List.filled(300, 7.0),
     flow: log.flow + List.filled(300, 0.0),
@@ -921,6 +855,6 @@ test "every other refusal is named ahead of the units" {
   expect report_of(log, [usual, at_once(1.0, 201.0)], bed_volume: 50_000.0) fails :bad_dose(1)
 
   // This inlet is too faint for the fit.
-  faint = at(List.filled(205, 0.0), 1, 1e-150)
+  faint = at(steady(0.0), 1, 1e-150)
   expect report_of(Logged { ..log, inlet: faint }, bed_volume: 50_000.0) fails :out_of_range
 }
