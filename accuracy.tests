@@ -5,7 +5,9 @@ import random
 import ./doses { Dose }
 import ./helpers { report_of }
 import ./reedbed { Report }
-import ./simulated { Trial, Flow, Logged, Logger, Route, bed_with, true_share_before }
+import ./simulated {
+  Trial, Flow, Logged, Logger, Route, bed_with, true_share_before, with_shortcut,
+}
 import ./verdict { Thresholds, Verdict }
 
 // A margin would hide errors near the threshold, which most of these tests are there to find.
@@ -96,7 +98,7 @@ test "a pour whose end falls between two readings, as a storm begins, gets no ve
 }
 
 test "a pour that's too quick for the logger gets no verdict" {
-  trial = Trial { routes: bed_with(50.0, 0.25, 0.16, 6), pour_hours: 0.1 }
+  trial = Trial { routes: with_shortcut(0.25), pour_hours: 0.1 }
   expect report_by_logger(trial, Logger { minutes_apart: 15, late: 3 }, 50.0).verdict
     == :too_little_salt
   expect report_by_logger(
@@ -110,7 +112,7 @@ test "the mean stay's error in a noisy log, by the log's length" {
   hours = each(200.0, 500.0, 1200.0)
   var worst = 0.0
   for seed in 0..40 {
-    log = Trial { routes: bed_with(50.0, 0.25, 0.16, 6), hours, noise: 1.0, seed }.run()
+    log = Trial { routes: with_shortcut(0.25), hours, noise: 1.0, seed }.run()
     report = report_of(log)
     if report.verdict is :shortcut | :no_shortcut {
       worst = max(worst, (report.mean_stay / 50.0 - 1.0).abs())
@@ -233,7 +235,7 @@ fn doses_of(trial: Trial) -> List<Dose> {
 
 test "a weighed dose needs no inlet probe, even if it's tipped in between two readings" {
   (part, wanted) = each((0.01, Verdict.no_shortcut), (0.25, Verdict.shortcut))
-  routes = bed_with(50.0, part, 0.16, 6)
+  routes = with_shortcut(part)
   pour_hours = each(5.0 / 60.0, 1.0, 30.0)
   trial = Trial { routes, flow: each(Flow.all), pour_hours, hours: 280.0 }
   log = Logged { ..trial.read_by(Logger { minutes_apart: 15, late: each(0, 7, 14) }), inlet: [] }

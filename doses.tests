@@ -48,7 +48,7 @@ test "only the salt that's poured before the flow stops for good enters" {
   expect entering([dose_of(1.0, 6.0, 6.0)], log_with([1.0, 1.0, 1.0, 0.0, 0.0])).is_empty()
 }
 
-// A slow model from the ticket's words, for a pour at 0 and times in whole hours. It returns the
+// A slow model of how doses enter, for a pour at 0 and times in whole hours. It returns the
 // salt that entered, and that salt times the volume that flowed after it did.
 fn by_quarter_hours(doses: [Dose], log: Readings) -> (F64, F64) {
   var waiting = 0.0, inside = 0.0, carried = 0.0

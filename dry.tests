@@ -35,7 +35,7 @@ test "a flow that's marked or impossible is no part of the mean, and its line is
     == [wanted, 20.0, 20.0, odd, 20.0, 20.0]
 }
 
-test "nor is a line dry because the mark is as small as a trickle" {
+test "a line isn't dry just because its flow's mark is as small as a trickle" {
   flow = [1.0, 1.0, 0.01, 1.0, 1.0, 1.0]
   expect flows_after_drying(flow, flow, 0.01) == flow
 }

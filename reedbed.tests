@@ -146,7 +146,7 @@ test "a pipe straight across the bed is a shortcut, and isn't taken for swapped 
   expect report.verdict == :shortcut and report.early_share > 0.99
 }
 
-test "nor is a first dose that has left before a second one enters" {
+test "a first pour that has left before a second one enters isn't taken for swapped probes" {
   log = Trial { routes: healthy, hours: 300.0 }.run()
   size = each(0.25, 1.0, 4.0)
   twice = Logged {
@@ -410,20 +410,24 @@ fn odd_column(edit rng: random.Rng, size: Size, least: F64) -> List<F64> {
   })
 }
 
+// Returns a short log, and a bed that's sized to its flow so that most get as far as the fit.
+fn absurd_log(edit rng: random.Rng, size: Size) -> (Logged, F64) {
+  tick = odd_column(edit rng, 1, 0.1)[0]
+  log = Logged {
+    time: List.filled_by(size, i => F64(i - 1) * tick),
+    inlet: odd_column(edit rng, size, -0.3),
+    outlet: odd_column(edit rng, size, -0.3),
+    flow: odd_column(edit rng, size, 0.0),
+  }
+
+  (log, math.sum(log.flow) * tick * (0.2 + 3.0 * rng.float()))
+}
+
 test "a log of absurd numbers gets a sound report or a fitting refusal" (seed: u32) {
   var rng = random.new(seed)
   for _ in 0..20 {
     size = rng.between(2, 12)
-    tick = odd_column(edit rng, 1, 0.1)[0]
-    log = Logged {
-      time: List.filled_by(size, i => F64(i - 1) * tick),
-      inlet: odd_column(edit rng, size, -0.3),
-      outlet: odd_column(edit rng, size, -0.3),
-      flow: odd_column(edit rng, size, 0.0),
-    }
-
-    // The bed is sized to the flow, so that most logs get as far as the fit.
-    bed_volume = math.sum(log.flow) * tick * (0.2 + 3.0 * rng.float())
+    (log, bed_volume) = absurd_log(edit rng, size)
     report = report_of(log, bed_volume: bed_volume) catch problem {
       expect problem is not :unsettled
       continue
@@ -437,20 +441,13 @@ test "absurd doses get a sound report or a fitting refusal" (seed: u32) {
   var rng = random.new(seed)
   for _ in 0..20 {
     size = rng.between(3, 12)
-    tick = odd_column(edit rng, 1, 0.1)[0]
-    log = Logged {
-      time: List.filled_by(size, i => F64(i - 1) * tick),
-      inlet: odd_column(edit rng, if rng.chance(0.5) { size } else { 0 }, -0.3),
-      outlet: odd_column(edit rng, size, -0.3),
-      flow: odd_column(edit rng, size, 0.0),
-    }
-
+    (both, bed_volume) = absurd_log(edit rng, size)
+    log = if rng.chance(0.5) { both } else { Logged { ..both, inlet: [] } }
     doses = odd_column(edit rng, rng.between(1, 4), 0.1).map(amount => {
       moments = odd_column(edit rng, 2, 0.0).map(part => min(part, 1.0) * log.time[size - 1])
       Dose { amount, start: min(moments[0], moments[1]), end: moments[1] }
     })
 
-    bed_volume = math.sum(log.flow) * tick * (0.2 + 3.0 * rng.float())
     report = report_of(log, doses, bed_volume: bed_volume) catch problem {
       expect problem is not :unsettled | :no_salt_at_inlet
       continue

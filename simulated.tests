@@ -23,12 +23,17 @@ pub data Trial {
 pub const bed_volume = 50.0
 pub const healthy: List<Route> = [Route { part: 1.0, volume: 50.0, tanks: 14 }]
 
-pub fn with_shortcut(part: F64) -> List<Route> {
+// A bed of any size, with a shortcut that carries `part` of the flow and takes `stay` of the
+// nominal stay on average. The more tanks it has, the sharper its peak.
+pub fn bed_with(volume: F64, part: F64, stay: F64, tanks: Size) -> List<Route> {
   [
-    Route { part, volume: 8.0 * part, tanks: 6 },
-    Route { part: 1.0 - part, volume: 50.0 - 8.0 * part, tanks: 14 },
+    Route { part, volume: volume * part * stay, tanks },
+    Route { part: 1.0 - part, volume: volume * (1.0 - part * stay), tanks: 14 },
   ]
 }
+
+// The usual bed, with a shortcut that takes about 8 hours.
+pub fn with_shortcut(part: F64) -> List<Route> { bed_with(bed_volume, part, 0.16, 6) }
 
 fn flow_at(flow: Flow, hour: F64) -> F64 {
   match flow {
@@ -118,15 +123,6 @@ pub fn true_share_before(routes: [Route], volume: F64) -> F64 {
   }
 
   share
-}
-
-// A bed of any size, with a shortcut that carries `part` of the flow and takes `stay` of the
-// nominal stay on average. The more tanks it has, the sharper its peak.
-pub fn bed_with(volume: F64, part: F64, stay: F64, tanks: Size) -> List<Route> {
-  [
-    Route { part, volume: volume * part * stay, tanks },
-    Route { part: 1.0 - part, volume: volume * (1.0 - part * stay), tanks: 14 },
-  ]
 }
 
 // A logger that reads the probes and the flow at single instants, and so can't tell when between
