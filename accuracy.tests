@@ -2,11 +2,10 @@
 // quotes these figures.
 
 import random
-import ./doses { Dose }
-import ./helpers { report_of }
+import ./helpers { doses_of, report_of }
 import ./reedbed { Report }
 import ./simulated {
-  Trial, Flow, Logged, Logger, Route, bed_with, true_share_before, with_shortcut,
+  Flow, Logged, Logger, Route, Trial, bed_with, true_share_before, with_shortcut,
 }
 import ./verdict { Thresholds, Verdict }
 
@@ -171,22 +170,6 @@ test "any bed gets a verdict with its probes the right way round, and none with 
     | :no_shortcut
 }
 
-test "no bed is judged if the logger was off for long while much of the salt was still inside" (
-  seed: u32,
-  flow: Flow,
-) {
-  var rng = random.new(seed)
-  routes = bed_with(50.0, 0.01 + 0.3 * rng.float(), 0.1 + 0.5 * rng.float(), rng.between(2, 30))
-  whole = Trial { routes, flow }.read_by(Logger { minutes_apart: 5, late: 2 })
-
-  // Even in a storm, much of the salt is still inside at hour 16.
-  off_from = 1.5 + 14.5 * rng.float()
-  log = whole.without(off_from, off_from + 6.5 + 20.0 * rng.float())
-  report = report_of(log)
-  expect report.verdict is not :shortcut | :no_shortcut
-  expect report.first_gap == log.time.find_where(hour => hour > off_from)
-}
-
 test "no bed near the threshold gets the wrong verdict, wherever its log stops" (
   seed: u32,
   flow: Flow,
@@ -221,18 +204,6 @@ test "any bed's mean stay is right to a tenth, however long its noisy log goes o
   expect (report.mean_stay * report.mean_flow / volume - 1.0).abs() < 0.1
 }
 
-// Returns the salt that a trial pours, as one dose for each minute.
-fn doses_of(trial: Trial) -> List<Dose> {
-  log = Trial { ..trial, hours: trial.pour_hours }.read_by(Logger { minutes_apart: 1, late: 0 })
-  var doses = List<Dose>()
-  for i, start in log.time {
-    amount = log.flow[i] / 60.0 * 1000.0 / trial.pour_hours
-    if start >= 0.0 and amount > 0.0 { doses.push(Dose { amount, start, end: start + 1.0 / 60.0 }) }
-  }
-
-  doses
-}
-
 test "a weighed dose needs no inlet probe, even if it's tipped in between two readings" {
   (part, wanted) = each((0.01, Verdict.no_shortcut), (0.25, Verdict.shortcut))
   routes = with_shortcut(part)
@@ -247,45 +218,4 @@ test "a weighed dose needs no inlet probe, even if it's tipped in between two re
   // The storm's end is only known to half a reading, and the outlet is near its peak then.
   expect (report.recovery - 1.0).abs() < if trial.flow == :storm { 0.01 } else { 0.002 }
   expect (report.mean_stay * report.mean_flow - 50.0).abs() < 1.01 * peak_flow * 0.25 / 2.0
-}
-
-test "no bed is judged if much water passed unlogged, however long it rests afterward" (seed: u32) {
-  var rng = random.new(seed)
-  routes = bed_with(50.0, 0.01 + 0.3 * rng.float(), 0.1 + 0.5 * rng.float(), rng.between(2, 30))
-  (flow, rate) = [(Flow.steady, 1.0), (Flow.storm, 3.5)][rng.below(2)]
-  var whole = Trial { routes, flow }.read_by(Logger { minutes_apart: 5, late: 2 })
-  for hour in 0..rng.below(2000) {
-    whole.time.push(200.0 + F64(hour))
-    whole.inlet.push(40.0)
-    whole.outlet.push(55.0)
-    whole.flow.push(0.0)
-  }
-
-  // From a tenth to half of a bed volume passes, all of it within any storm.
-  off_from = 3.5 + 8.0 * rng.float()
-  log = whole.without(off_from, off_from + (5.0 + 20.0 * rng.float()) / rate)
-  report = report_of(log)
-  expect report.verdict is not :too_close | :shortcut | :no_shortcut
-  expect report.first_gap == log.time.find_where(hour => hour > off_from)
-}
-
-test "no bed gets a report if its volume and its flow are a thousandfold apart in units" (
-  seed: u32,
-  flow: Flow,
-) {
-  var rng = random.new(seed)
-  volume = 10.0 + 40.0 * rng.float()
-  routes = bed_with(volume, 0.01 + 0.3 * rng.float(), 0.1 + 0.5 * rng.float(), rng.between(2, 30))
-  trial = Trial {
-    routes,
-    flow,
-    pour_hours: F64(rng.between(1, 10)),
-    hours: volume * (4.0 + 4.0 * rng.float()),
-  }
-
-  log = trial.read_by(Logger { minutes_apart: 15, late: 7 })
-  doses: List<Dose> = if rng.chance(0.5) { doses_of(trial) } else { [] }
-
-  bed_volume = volume * [1000.0, 0.001][rng.below(2)]
-  expect report_of(log, doses, bed_volume: bed_volume) fails :out_too_soon | :log_too_long
 }

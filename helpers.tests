@@ -2,7 +2,7 @@
 
 import ./doses { Dose }
 import ./reedbed { Report, Settings, analyze }
-import ./simulated { Logged }
+import ./simulated { Logged, Logger, Trial }
 import ./verdict { Thresholds }
 
 pub fn report_of(
@@ -19,3 +19,15 @@ pub fn report_of(
 pub fn dose_of(amount: F64, start: F64, end: F64) -> Dose { Dose { amount, start, end } }
 
 pub fn at_once(amount: F64, hour: F64) -> Dose { dose_of(amount, hour, hour) }
+
+// Returns the salt that a trial pours, as one dose for each minute.
+pub fn doses_of(trial: Trial) -> List<Dose> {
+  log = Trial { ..trial, hours: trial.pour_hours }.read_by(Logger { minutes_apart: 1, late: 0 })
+  var doses = List<Dose>()
+  for i, start in log.time {
+    amount = log.flow[i] / 60.0 * 1000.0 / trial.pour_hours
+    if start >= 0.0 and amount > 0.0 { doses.push(Dose { amount, start, end: start + 1.0 / 60.0 }) }
+  }
+
+  doses
+}

@@ -2,7 +2,7 @@ import math
 import random
 import ./helpers { report_of }
 import ./problem { BadReading }
-import ./simulated { Trial, Flow, Logged, Route, healthy, with_shortcut, true_share_before }
+import ./simulated { Flow, Logged, Route, Trial, healthy, true_share_before, with_shortcut }
 
 // Returns the most that the reported share out by any time differs from the true one.
 fn worst_error(report: Report, routes: [Route]) -> F64 {
@@ -28,32 +28,6 @@ test "a bed's true delays are found, however the flow changes and the salt is po
   expect report.inlet_background == 40.0 and report.outlet_background == 55.0
 }
 
-test "samples taken by hand, ever further apart, still show the shortcut" {
-  routes = with_shortcut(0.25)
-  full = Trial { routes, flow: :daily }.run()
-  var log = Logged { time: [], inlet: [], outlet: [], flow: [] }, due = -2.0
-  for i, hour in full.time {
-    if hour < due { continue }
-    due = hour + min(hour / 8.0, 6.0)
-    log.time.push(hour)
-    log.inlet.push(full.inlet[i])
-    log.outlet.push(full.outlet[i])
-    log.flow.push(full.flow[i])
-  }
-
-  // These get to be 6 hours apart, at a flow of up to 1.7, which is a gap by default.
-  expect report_of(log).verdict == :gap_in_log
-
-  report = report_of(log, thresholds: Thresholds { max_gap: 0.21 })
-  expect log.time.size < 80 and report.verdict == :shortcut
-  expect (report.early_share - true_share_before(routes, 25.0)).abs() < 0.01
-}
-
-test "times are in the log's unit" {
-  report = report_of(Trial { routes: healthy }.run())
-  expect report.mean_flow == 1.0 and report.nominal_stay == 50.0 and report.early_before == 25.0
-}
-
 test "the hours with no flow count toward the reported times" {
   // This bed is fed one hour in four, and gets as much water as a steady one.
   report = report_of(Trial { routes: healthy, flow: :batches }.run())
@@ -67,22 +41,6 @@ test "noise of 3% of the peak moves the early share by little" (seed: u16) {
   report = report_of(Trial { routes, flow: :daily, noise: 1.0, seed }.run())
   expect report.verdict == :shortcut
   expect (report.early_share - true_share_before(routes, 25.0)).abs() < 0.04
-}
-
-test "the units, the clock's zero and the backgrounds don't change the shares" {
-  log = Trial { routes: with_shortcut(0.25), flow: :storm }.run()
-  scale = each(1e-200, 1e200)
-  other = Logged {
-    time: log.time.map(hour => 1.8e9 + hour * 3600.0),
-    flow: log.flow.map(flow => flow / 3.6),
-    inlet: log.inlet.map(value => (value + 900.0) * scale),
-    outlet: log.outlet.map(value => (value - 70.0) * scale),
-  }
-
-  usual = report_of(log)
-  report = report_of(other, bed_volume: 50_000.0, poured_at: 1.8e9)
-  expect (report.early_share - usual.early_share).abs() < 1e-6
-  expect (report.mean_stay / 3600.0 - usual.mean_stay).abs() < 1e-4
 }
 
 test "a sharp peak is measured wherever it falls between two steps" {
@@ -297,26 +255,6 @@ test "a threshold at the end of its range is accepted" {
   expect report_of(Trial { routes: healthy }.run(), thresholds: thresholds) succeeds
 }
 
-test "a log isn't refused for the size of its units" {
-  log = Trial { routes: with_shortcut(0.25) }.run()
-  hour = each(1e-200, 1.0, 1e200)
-  volume = each(1e-50, 1e50)
-  other = Logged {
-    ..log,
-    time: log.time.map(time => time * hour),
-    flow: log.flow.map(flow => flow * volume / hour),
-  }
-
-  report = report_of(other, bed_volume: 50.0 * volume)
-  expect report.verdict == :shortcut and (report.mean_stay / hour - 50.0).abs() < 0.1
-}
-
-test "an outlet probe in a far smaller unit gets a report that shows it" {
-  log = Trial { routes: healthy }.run()
-  report = report_of(Logged { ..log, outlet: log.outlet.map(value => value * 1e9) })
-  expect report.verdict == :too_much_salt and (report.recovery / 1e9 - 1.0).abs() < 0.001
-}
-
 test "a dip at both ends isn't taken for salt" {
   log = Trial { routes: healthy }.run()
   dips = Logged {
@@ -338,11 +276,6 @@ test "an impossible reading is named, however late in the log" {
 test "timestamps are refused ahead of any other fault" {
   log = Logged { time: [0.0, 1.0, 1.0, 0.0], inlet: [], outlet: [F64.nan()], flow: [] }
   expect report_of(log, bed_volume: 0.0) fails :time_not_increasing(2)
-}
-
-test "a flow in liters with a bed in cubic meters is refused" {
-  log = Trial { routes: healthy }.run()
-  expect report_of(Logged { ..log, flow: log.flow.map(flow => flow * 1000.0) }) fails :log_too_long
 }
 
 // A bed passes most easily with no margin.

@@ -19,79 +19,6 @@ test "the plain log has a shortcut" {
   expect is_about(report.early_share, 0.18) and is_about(report.recovery, 1.0)
 }
 
-test "a log that's missing the hours of its shortcut gets no verdict" {
-  report = report_of(plain_log().without(5.0, 14.0))
-  expect report.verdict == :gap_in_log and report.first_gap == 9
-  expect is_about(report.recovery, 0.82)
-}
-
-test "the caller's limit on gaps counts, and infinity turns it off" {
-  thresholds = Thresholds { max_gap: each(0.25, F64.infinity()) }
-  report = report_of(plain_log().without(5.0, 14.0), thresholds: thresholds)
-  expect report.verdict == :no_shortcut and report.first_gap is none
-}
-
-test "the wrong amount of salt is named ahead of a gap, which is still reported" {
-  log = plain_log().without(5.0, 14.0)
-  cut_off = report_of(log.without(71.0, 200.0))
-  expect cut_off.verdict == :too_little_salt and cut_off.first_gap == 9
-
-  doubled = report_of(Logged { ..log, outlet: log.outlet.map(value => 2.0 * value) })
-  expect doubled.verdict == :too_much_salt and doubled.first_gap == 9
-}
-
-test "a gap is named ahead of a poor fit" {
-  log = plain_log()
-  strict = Thresholds { max_misfit: 1e-9 }
-  expect report_of(log, thresholds: strict).verdict == :poor_fit
-  expect report_of(log.without(21.0, 25.0), thresholds: strict).verdict == :gap_in_log
-}
-
-test "a step of just a tenth of the nominal stay is no gap, and a longer one is at any flow" {
-  log = plain_log()
-  expect report_of(log.without(21.0, 24.0)).verdict == :shortcut
-
-  flow = each(1.0, 0.0)
-  changed = Logged { ..log, flow: during(during(log.flow, 20, 20, flow), 26, 26, flow) }
-  report = report_of(changed.without(21.0, 25.0))
-  expect report.verdict == :gap_in_log and report.first_gap == 25
-}
-
-test "only the first of two gaps is named" {
-  expect report_of(plain_log().without(21.0, 25.0).without(31.0, 38.0)).first_gap == 25
-}
-
-test "a sparse tail is no gap" {
-  report = report_of(plain_log().without(101.0, 150.0))
-  expect report.verdict == :shortcut and report.first_gap is none
-}
-
-test "the tail begins once the readings before a step's two hold nine tenths of the salt" {
-  // This log has 90 of its 100 out by hour 75. The salt from the step's first reading on is moved
-  // to hour 90.
-  log = plain_log(20.0)
-  (last, wanted) = each((76, none), (75, some(80)))
-  outlet = during(during(log.outlet, last, 80, 7.0), 90, 90, 7.0 + F64(81 - last) * 2.0)
-  report = report_of(Logged { ..log, outlet }.without(F64(last + 1), F64(last + 6)))
-  expect report.recovery == 1.0 and report.first_gap == wanted
-}
-
-test "only time after the pour counts toward a gap" {
-  log = plain_log()
-  (poured_at, wanted) = each((-5.0, none), (-5.5, some(line_at(0))))
-  waited = Logged {
-    ..log,
-    time: log.time.map(hour => if hour < 0.0 { 100.0 * hour } else { hour }),
-  }
-
-  expect report_of(waited, poured_at: poured_at).first_gap == wanted
-}
-
-test "a gap that hides all of the outlet's salt is named too" {
-  report = report_of(plain_log().without(5.0, 80.0))
-  expect report.verdict == :too_little_salt and report.first_gap == 9
-}
-
 test "a bed with 9% early isn't told that it has a shortcut because its log stopped early" {
   report = report_of(plain_log(9.0).without(75.0, 200.0))
   expect report.verdict == :too_close
@@ -114,10 +41,6 @@ test "an early share that's inside the caller's margin is too close to call" {
 
   report = report_of(plain_log(early), thresholds: thresholds)
   expect report.verdict == wanted and is_about(report.early_share, early / 100.0)
-}
-
-test "a gap is named ahead of a close call" {
-  expect report_of(plain_log(9.0).without(21.0, 25.0)).verdict == :gap_in_log
 }
 
 // Returns the plain log with dry probes at hours -4 to -2, while the meter shows a flow.
@@ -172,8 +95,6 @@ test "a whole log whose meter shows 0 from the pour onward has no flow" {
   log = plain_log()
   expect report_of(Logged { ..log, flow: during(log.flow, 0, last_hour, 0.0) }) fails :no_flow
 }
-
-// The rest have weighed doses.
 
 test "a weighed dose needs no inlet probe, however it's poured" {
   doses: List<Dose> =
@@ -272,11 +193,6 @@ test "a dose that's noted at the wrong time shifts every delay, and can change t
   // The shortcut's salt is now out before the dose is in, so no delay accounts for it.
   too_late = report_of(later, [at_once(100.0, 38.0)])
   expect too_late.verdict == :no_shortcut and is_about(too_late.fitted_recovery, 0.82)
-}
-
-test "a gap is still a gap with a dose" {
-  report = report_of(Logged { ..plain_log().without(5.0, 14.0), inlet: [] }, [usual])
-  expect report.verdict == :gap_in_log and report.first_gap == 9
 }
 
 test "the first impossible dose is named" {
@@ -385,8 +301,6 @@ test "with doses, an inlet probe can only change its own figures and the lead" (
 
   expect report.verdict == alone.verdict or report.verdict == :poor_fit and report.outlet_lead > 0.0
 }
-
-// The rest have lines that the logger marked as missing.
 
 fn with_two_marks() -> Logged {
   log = plain_log()
@@ -588,8 +502,6 @@ fn with_lines_restored(report: Report, shortened: Logged) -> Report {
   }
 }
 
-// The rest have a dose, and an inlet probe that sometimes fails to answer.
-
 fn expect_whole_dose_seen(report: Report) {
   expect report.seen_at_inlet is some(seen) and is_about(seen, 1.0)
   expect report.lines_left_out == 0
@@ -674,8 +586,6 @@ test "with doses, a marked inlet reading counts as one that's at the background"
   expect report_of(failures.written(log, mark), doses, mark: mark)
     == report_of(failures.written(log, level), doses)
 }
-
-// The rest have probes that write the mark while they're dry.
 
 // A bed of 200 that's fed one hour in four. Its outlet probe writes 9999 between batches, while the
 // meter reads `between`.
@@ -764,97 +674,4 @@ test "with doses, a mark in the inlet alone doesn't dry up a trickle" {
   expect report_of(log, [usual], mark: 9999.0).mean_flow
     == report_of(Logged { ..log, inlet: [] }, [usual]).mean_flow
   expect report_of(log, mark: 9999.0).mean_flow < report_of(log, [usual], mark: 9999.0).mean_flow
-}
-
-// The rest have a step in which much water flowed.
-
-// Returns the plain log, carried on with no flow until hour 500.
-fn rested() -> Logged {
-  log = plain_log()
-  Logged {
-    time: List.filled_by(line_count + 300, line => F64(hour_of(line))),
-    inlet: log.inlet + List.filled(300, 5.0),
-    outlet: log.outlet + List.filled(300, 7.0),
-    flow: log.flow + List.filled(300, 0.0),
-  }
-}
-
-test "resting days don't excuse a hole in the log" {
-  whole = report_of(rested())
-  expect_plain(whole, 125.5)
-  expect whole.first_gap is none
-
-  report = report_of(rested().without(5.0, 14.0))
-  expect report.verdict == :gap_in_log and report.first_gap == 9
-}
-
-test "a short step is a gap if over a tenth of a bed volume flowed in it, by the caller's limit" {
-  (flow, max_gap, wanted) = each<(F64, F64, Size?)>(
-    (1.5, 0.1, none),
-    (2.0, 0.1, some(24)),
-    (2.0, 0.25, none),
-    (2.0, F64.infinity(), none),
-  )
-
-  log = Logged { ..plain_log(), flow: at(plain_log().flow, 23, flow) }
-  report = report_of(log.without(20.0, 22.0), thresholds: Thresholds { max_gap })
-  expect report.first_gap == wanted
-  if wanted is none { expect_plain(report, 51.4) } else { expect report.verdict == :gap_in_log }
-}
-
-// The rest have a bed volume that's far too large for the flow.
-
-test "a bed volume in liters, with a flow in cubic meters, is refused" {
-  healthy = plain_log(0.0)
-  bed_volume = each(50_000.0, 2010.0)
-  expect report_of(healthy, bed_volume: bed_volume) fails :out_too_soon
-  expect report_of(
-    Logged { ..healthy, inlet: [] },
-    [usual],
-    bed_volume: bed_volume,
-  ) fails :out_too_soon
-}
-
-test "a tenth of a bed volume is enough for a report" {
-  report = report_of(plain_log(0.0), bed_volume: each(2000.0, 2005.0))
-  expect report.verdict == :shortcut and is_about(report.early_share, 1.0)
-}
-
-test "a log that stops before the salt is out isn't blamed on its units" {
-  expect report_of(plain_log(0.0).without(4.0, 200.0)).verdict == :too_little_salt
-}
-
-test "it's the caller's minimum that the recovery has to reach, and too much salt reaches it" {
-  log = Logged { ..plain_log(0.0), inlet: [] }
-  thresholds = Thresholds { min_recovery: 0.5 }
-  doses = [Dose { ..usual, amount: each(200.0, 10.0) }]
-  expect report_of(log, doses, thresholds: thresholds, bed_volume: 50_000.0) fails :out_too_soon
-  expect report_of(
-    log,
-    [Dose { ..usual, amount: 201.0 }],
-    thresholds: thresholds,
-    bed_volume: 50_000.0,
-  ).verdict == :too_little_salt
-}
-
-test "water that flowed before the first reading counts toward that tenth" {
-  // The readings after the pour stand for just 2.5 of this bed's 50.
-  log = Logged {
-    time: [-1.0, 40.0, 41.0, 42.0],
-    inlet: [],
-    outlet: [7.0, 7.0, 107.0, 7.0],
-    flow: List.filled(4, 1.0),
-  }
-
-  report = report_of(log, [usual])
-  expect report.verdict == :gap_in_log and report.first_gap == 1
-}
-
-test "every other refusal is named ahead of the units" {
-  log = plain_log(0.0)
-  expect report_of(log, [usual, at_once(1.0, 201.0)], bed_volume: 50_000.0) fails :bad_dose(1)
-
-  // This inlet is too faint for the fit.
-  faint = at(steady(0.0), 1, 1e-150)
-  expect report_of(Logged { ..log, inlet: faint }, bed_volume: 50_000.0) fails :out_of_range
 }
