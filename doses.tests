@@ -1,5 +1,11 @@
 import random
-import ./helpers { dose_of }
+import ./helpers { at_once, dose_of, report_of }
+import ./plain {
+  delayed, during, expect_plain, is_about, last_hour, line_at, line_count, one_probe, plain_log,
+  steady, usual,
+}
+import ./simulated { Logged }
+import ./verdict { Verdict }
 
 test "doses that overlap are added together, in order" {
   expect added_up([dose_of(4.0, 2.0, 6.0), dose_of(4.0, 2.0, 2.0), dose_of(8.0, 0.0, 4.0)]) == [
@@ -96,4 +102,137 @@ test "any doses enter with the water that a slow model gives them" (seed: u32) {
 
   (wanted_salt, wanted_carried) = by_quarter_hours(doses, log)
   expect (salt - wanted_salt).abs() < 1e-9 and (carried - wanted_carried).abs() < 1e-9
+}
+
+// What the doses do to a report.
+
+test "a weighed dose needs no inlet probe, however it's poured" {
+  doses: List<Dose> =
+    each([usual], [at_once(100.0, 1.0)], [dose_of(50.0, 1.0, 1.5), dose_of(50.0, 0.5, 1.0)])
+  report = report_of(one_probe(), doses)
+  expect_plain(report)
+  expect report.inlet_background == 0.0 and report.outlet_background == 7.0
+  expect report.seen_at_inlet is none
+}
+
+test "both recoveries are parts of the doses' total" {
+  (amount, wanted, recovery) = each(
+    (110.0, Verdict.shortcut, 0.91),
+    (130.0, Verdict.too_little_salt, 0.77),
+    (80.0, Verdict.too_much_salt, 1.25),
+  )
+
+  report = report_of(one_probe(), [Dose { ..usual, amount }])
+  expect report.verdict == wanted and is_about(report.early_share, 0.18)
+  expect is_about(report.recovery, recovery) and (report.fitted_recovery - recovery).abs() < 0.01
+}
+
+test "a second dose's delays count from its own time" {
+  log = one_probe()
+  second = delayed(log.outlet, 30)
+  outlet = List.filled_by(line_count, i => log.outlet[i] + (second[i] - 7.0) / 2.0)
+  expect_plain(report_of(Logged { ..log, outlet }, [at_once(100.0, 1.0), at_once(50.0, 31.0)]))
+}
+
+test "salt that's poured before a batch enters with it" {
+  log = one_probe()
+  outlet = delayed(log.outlet, 10)
+  dose = each(at_once(100.0, 3.0), at_once(100.0, 9.5), dose_of(100.0, 0.0, 9.0))
+  expect_plain(report_of(Logged { ..log, outlet, flow: during(log.flow, 0, 9, 0.0) }, [dose]), 54.5)
+}
+
+// Returns the log with one probe, and no flow from hour 190 onward.
+fn stopping() -> Logged {
+  log = one_probe()
+  Logged { ..log, flow: during(log.flow, 190, last_hour, 0.0) }
+}
+
+test "salt that no water follows isn't recovered, by the fit either" {
+  (left, wanted, recovery) =
+    each((30.0, Verdict.too_little_salt, 0.77), (10.0, Verdict.shortcut, 0.91))
+  report = report_of(stopping(), [usual, at_once(left, 195.0)])
+  expect report.verdict == wanted and is_about(report.early_share, 0.18)
+  expect is_about(report.recovery, recovery) and (report.fitted_recovery - recovery).abs() < 0.01
+}
+
+test "there's no verdict if too little salt entered, however much the outlet shows" {
+  (left, wanted) = each((20.0, Verdict.shortcut), (21.0, Verdict.poor_fit))
+  report = report_of(stopping(), [Dose { ..usual, amount: 100.0 - left }, at_once(left, 195.0)])
+  expect report.verdict == wanted and is_about(report.recovery, 1.0)
+}
+
+test "if no water follows any of the salt, there's a report with no share and no verdict" {
+  (outlet, wanted) =
+    each((steady(7.0), Verdict.too_little_salt), (plain_log().outlet, Verdict.poor_fit))
+  report = report_of(Logged { ..stopping(), outlet }, [at_once(100.0, 195.0)])
+  expect report.verdict == wanted and report.fitted_recovery == 0.0
+  expect report.bands.all(band => band.share == 0.0)
+}
+
+test "a slow dose is thinner while the flow is high" {
+  log = one_probe()
+  outlet = during(during(steady(7.0), 41, 50, 13.0), 51, 80, 9.0)
+  stormy = Logged { ..log, outlet, flow: during(log.flow, 11, 20, 3.0) }
+  report = report_of(stormy, [dose_of(120.0, 0.5, 20.5)])
+  expect report.verdict == :no_shortcut and is_about(report.early_share, 0.0)
+  expect is_about(report.recovery, 1.0) and (report.mean_stay - 54.6).abs() < 1.0
+  expect report.misfit < 0.1
+}
+
+test "delays count from a dose that went in before the first reading" {
+  log = Logged { ..plain_log().without(0.0, 3.0), inlet: [] }
+  report = report_of(log, [at_once(100.0, 0.0)])
+  expect_plain(report, 51.3)
+  expect report.mean_flow == 1.0
+}
+
+test "a dose that's noted at the wrong time shifts every delay, and can change the verdict" {
+  // This bed's shortcut takes from 3.5 to 13.5 hours. Its log is moved 20 hours later here.
+  log = one_probe()
+  later = Logged { ..log, outlet: delayed(log.outlet, 20) }
+  expect_plain(report_of(later, [at_once(100.0, 21.0)]))
+
+  too_early = report_of(later, [at_once(100.0, 0.0)])
+  expect too_early.verdict == :no_shortcut and (too_early.mean_stay - 71.3).abs() < 1.0
+
+  // The shortcut's salt is now out before the dose is in, so no delay accounts for it.
+  too_late = report_of(later, [at_once(100.0, 38.0)])
+  expect too_late.verdict == :no_shortcut and is_about(too_late.fitted_recovery, 0.82)
+}
+
+test "doses whose total overflows are refused" {
+  expect report_of(one_probe(), [at_once(1e308, 1.0), at_once(1e308, 2.0)]) fails :out_of_range
+}
+
+test "without doses, the inlet readings are still needed" {
+  expect report_of(one_probe(), []) fails :wrong_size(:inlet)
+}
+
+test "the first impossible dose is named" {
+  odd = each(F64.nan(), F64.infinity(), -F64.infinity())
+  bad = each(
+    Dose { ..usual, amount: 0.0 },
+    Dose { ..usual, amount: -1.0 },
+    Dose { ..usual, amount: odd },
+    Dose { ..usual, start: odd },
+    Dose { ..usual, end: odd },
+    dose_of(100.0, -1.0, 1.0),
+    dose_of(100.0, 2.0, 1.0),
+    dose_of(100.0, 1.0, 201.0),
+  )
+
+  expect report_of(one_probe(), [usual, bad, bad]) fails :bad_dose(1)
+}
+
+test "a bad dose is named after bad timestamps, readings and settings, and before the rest" {
+  log = one_probe()
+  doses = [usual, Dose { ..usual, amount: 0.0 }]
+  repeated = Logged { ..log, time: during(log.time, 3, 3, 2.0) }
+  expect report_of(repeated, doses) fails :time_not_increasing(index) and index == line_at(3)
+  expect report_of(Logged { ..log, inlet: [5.0] }, doses) fails :wrong_size(:inlet)
+  expect report_of(Logged { ..log, inlet: steady(F64.nan()) }, doses) fails :bad_reading(_)
+  expect report_of(log, doses, bed_volume: 0.0) fails :bad_setting(_)
+
+  expect report_of(Logged { ..log, flow: steady(0.0) }, doses) fails :bad_dose(1)
+  expect report_of(Logged { time: [], inlet: [], outlet: [], flow: [] }, doses) fails :bad_dose(0)
 }

@@ -31,3 +31,19 @@ pub fn doses_of(trial: Trial) -> List<Dose> {
 
   doses
 }
+
+// A bed of 12 that's fed for three minutes every two hours, and logged every minute for 14 days.
+// Its inlet probe writes 9999 between batches.
+pub fn short_batches() -> Logged {
+  minutes = List.filled_by(240 + 14 * 1440, i => i - 240)
+  Logged {
+    time: minutes.map(minute => F64(minute) / 60.0),
+    inlet: minutes.map(minute => {
+      if minute.floor_mod(120) >= 3 { 9999.0 } else if minute == 1 { 155.0 } else { 5.0 }
+    }),
+    outlet: minutes.map(minute => {
+      if 120 <= minute < 240 { 16.0 } else if 600 <= minute < 1080 { 17.25 } else { 7.0 }
+    }),
+    flow: minutes.map(minute => if minute.floor_mod(120) < 3 { 40.0 } else { 0.0 }),
+  }
+}

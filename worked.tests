@@ -2,10 +2,10 @@
 
 import random
 import ./doses { Dose }
-import ./helpers { at_once, dose_of, report_of }
+import ./helpers { at_once, dose_of, report_of, short_batches }
 import ./plain {
-  Failures, at, delayed, dose_in, during, expect_plain, failing_lines, first_hour, hour_of,
-  is_about, last_hour, line_at, line_count, noisy_log, one_probe, plain_log, steady, usual,
+  Failures, at, dose_in, during, expect_plain, first_hour, hour_of, is_about, last_hour, line_at,
+  line_count, noisy_log, one_probe, plain_log, usual,
 }
 import ./problem { BadReading }
 import ./reedbed { Report }
@@ -96,210 +96,9 @@ test "a whole log whose meter shows 0 from the pour onward has no flow" {
   expect report_of(Logged { ..log, flow: during(log.flow, 0, last_hour, 0.0) }) fails :no_flow
 }
 
-test "a weighed dose needs no inlet probe, however it's poured" {
-  doses: List<Dose> =
-    each([usual], [at_once(100.0, 1.0)], [dose_of(50.0, 1.0, 1.5), dose_of(50.0, 0.5, 1.0)])
-  report = report_of(one_probe(), doses)
-  expect_plain(report)
-  expect report.inlet_background == 0.0 and report.outlet_background == 7.0
-  expect report.seen_at_inlet is none
-}
-
-test "both recoveries are parts of the doses' total" {
-  (amount, wanted, recovery) = each(
-    (110.0, Verdict.shortcut, 0.91),
-    (130.0, Verdict.too_little_salt, 0.77),
-    (80.0, Verdict.too_much_salt, 1.25),
-  )
-
-  report = report_of(one_probe(), [Dose { ..usual, amount }])
-  expect report.verdict == wanted and is_about(report.early_share, 0.18)
-  expect is_about(report.recovery, recovery) and (report.fitted_recovery - recovery).abs() < 0.01
-}
-
-test "a second dose's delays count from its own time" {
-  log = one_probe()
-  second = delayed(log.outlet, 30)
-  outlet = List.filled_by(line_count, i => log.outlet[i] + (second[i] - 7.0) / 2.0)
-  expect_plain(report_of(Logged { ..log, outlet }, [at_once(100.0, 1.0), at_once(50.0, 31.0)]))
-}
-
-test "salt that's poured before a batch enters with it" {
-  log = one_probe()
-  outlet = delayed(log.outlet, 10)
-  dose = each(at_once(100.0, 3.0), at_once(100.0, 9.5), dose_of(100.0, 0.0, 9.0))
-  expect_plain(report_of(Logged { ..log, outlet, flow: during(log.flow, 0, 9, 0.0) }, [dose]), 54.5)
-}
-
-// Returns the log with one probe, and no flow from hour 190 onward.
-fn stopping() -> Logged {
-  log = one_probe()
-  Logged { ..log, flow: during(log.flow, 190, last_hour, 0.0) }
-}
-
-test "salt that no water follows isn't recovered, by the fit either" {
-  (left, wanted, recovery) =
-    each((30.0, Verdict.too_little_salt, 0.77), (10.0, Verdict.shortcut, 0.91))
-  report = report_of(stopping(), [usual, at_once(left, 195.0)])
-  expect report.verdict == wanted and is_about(report.early_share, 0.18)
-  expect is_about(report.recovery, recovery) and (report.fitted_recovery - recovery).abs() < 0.01
-}
-
-test "there's no verdict if too little salt entered, however much the outlet shows" {
-  (left, wanted) = each((20.0, Verdict.shortcut), (21.0, Verdict.poor_fit))
-  report = report_of(stopping(), [Dose { ..usual, amount: 100.0 - left }, at_once(left, 195.0)])
-  expect report.verdict == wanted and is_about(report.recovery, 1.0)
-}
-
-test "if no water follows any of the salt, there's a report with no share and no verdict" {
-  (outlet, wanted) =
-    each((steady(7.0), Verdict.too_little_salt), (plain_log().outlet, Verdict.poor_fit))
-  report = report_of(Logged { ..stopping(), outlet }, [at_once(100.0, 195.0)])
-  expect report.verdict == wanted and report.fitted_recovery == 0.0
-  expect report.bands.all(band => band.share == 0.0)
-}
-
-test "a slow dose is thinner while the flow is high" {
-  log = one_probe()
-  outlet = during(during(steady(7.0), 41, 50, 13.0), 51, 80, 9.0)
-  stormy = Logged { ..log, outlet, flow: during(log.flow, 11, 20, 3.0) }
-  report = report_of(stormy, [dose_of(120.0, 0.5, 20.5)])
-  expect report.verdict == :no_shortcut and is_about(report.early_share, 0.0)
-  expect is_about(report.recovery, 1.0) and (report.mean_stay - 54.6).abs() < 1.0
-  expect report.misfit < 0.1
-}
-
-test "delays count from a dose that went in before the first reading" {
-  log = Logged { ..plain_log().without(0.0, 3.0), inlet: [] }
-  report = report_of(log, [at_once(100.0, 0.0)])
-  expect_plain(report, 51.3)
-  expect report.mean_flow == 1.0
-}
-
 test "no salt leaves before its dose goes in" {
   report = report_of(one_probe(), [at_once(100.0, each(100.0, 200.0))])
   expect report.verdict == :poor_fit and report.bands.all(band => band.share == 0.0)
-}
-
-test "a dose that's noted at the wrong time shifts every delay, and can change the verdict" {
-  // This bed's shortcut takes from 3.5 to 13.5 hours. Its log is moved 20 hours later here.
-  log = one_probe()
-  later = Logged { ..log, outlet: delayed(log.outlet, 20) }
-  expect_plain(report_of(later, [at_once(100.0, 21.0)]))
-
-  too_early = report_of(later, [at_once(100.0, 0.0)])
-  expect too_early.verdict == :no_shortcut and (too_early.mean_stay - 71.3).abs() < 1.0
-
-  // The shortcut's salt is now out before the dose is in, so no delay accounts for it.
-  too_late = report_of(later, [at_once(100.0, 38.0)])
-  expect too_late.verdict == :no_shortcut and is_about(too_late.fitted_recovery, 0.82)
-}
-
-test "the first impossible dose is named" {
-  odd = each(F64.nan(), F64.infinity(), -F64.infinity())
-  bad = each(
-    Dose { ..usual, amount: 0.0 },
-    Dose { ..usual, amount: -1.0 },
-    Dose { ..usual, amount: odd },
-    Dose { ..usual, start: odd },
-    Dose { ..usual, end: odd },
-    dose_of(100.0, -1.0, 1.0),
-    dose_of(100.0, 2.0, 1.0),
-    dose_of(100.0, 1.0, 201.0),
-  )
-
-  expect report_of(one_probe(), [usual, bad, bad]) fails :bad_dose(1)
-}
-
-test "a bad dose is named after bad timestamps, readings and settings, and before the rest" {
-  log = one_probe()
-  doses = [usual, Dose { ..usual, amount: 0.0 }]
-  repeated = Logged { ..log, time: during(log.time, 3, 3, 2.0) }
-  expect report_of(repeated, doses) fails :time_not_increasing(index) and index == line_at(3)
-  expect report_of(Logged { ..log, inlet: [5.0] }, doses) fails :wrong_size(:inlet)
-  expect report_of(Logged { ..log, inlet: steady(F64.nan()) }, doses) fails :bad_reading(_)
-  expect report_of(log, doses, bed_volume: 0.0) fails :bad_setting(_)
-
-  expect report_of(Logged { ..log, flow: steady(0.0) }, doses) fails :bad_dose(1)
-  expect report_of(Logged { time: [], inlet: [], outlet: [], flow: [] }, doses) fails :bad_dose(0)
-}
-
-test "doses whose total overflows are refused" {
-  expect report_of(one_probe(), [at_once(1e308, 1.0), at_once(1e308, 2.0)]) fails :out_of_range
-}
-
-test "without doses, the inlet readings are still needed" {
-  expect report_of(one_probe(), []) fails :wrong_size(:inlet)
-}
-
-test "what the inlet probe saw is reported, and isn't believed over the dose" {
-  log = plain_log()
-  (inlet, wanted) = each(
-    (log.inlet, 1.0),
-    (during(log.inlet, 101, 160, 5.5), 1.3),
-    (steady(5.0), 0.0),
-    (during(log.inlet, 1, 1, 0.0), -0.05),
-  )
-
-  report = report_of(Logged { ..log, inlet }, [usual])
-  expect_plain(report)
-  expect report.seen_at_inlet is some(seen) and is_about(seen, wanted)
-  expect report.inlet_background == 5.0
-}
-
-test "without doses, the inlet probe is still believed" {
-  log = plain_log()
-  report = report_of(Logged { ..log, inlet: during(log.inlet, 101, 160, 5.5) })
-  expect report.verdict == :too_little_salt and is_about(report.recovery, 0.77)
-  expect report.seen_at_inlet is none
-  expect report_of(Logged { ..log, inlet: steady(5.0) }) fails :no_salt_at_inlet
-}
-
-test "swapped probes get no verdict with a dose either" {
-  log = plain_log()
-  inlet = log.outlet.map(value => value - 2.0)
-  report = report_of(Logged { ..log, inlet, outlet: log.inlet.map(value => value + 2.0) }, [usual])
-  expect report.verdict == :poor_fit and report.outlet_lead > 0.0
-}
-
-test "a probe that's behind the outlet only counts if it saw at least half of the dose" {
-  (salt, wanted) = each((50.0, Verdict.poor_fit), (49.9, Verdict.shortcut))
-  inlet = during(steady(5.0), 150, 150, 5.0 + salt)
-  expect report_of(Logged { ..plain_log(), inlet }, [usual]).verdict == wanted
-}
-
-test "a probe that's ahead of the outlet doesn't excuse a dose that's behind it" {
-  late = [at_once(100.0, 100.0)]
-  report = report_of(plain_log(), late)
-  expect report.verdict == :poor_fit and report.bands.all(band => band.share == 0.0)
-  expect report.outlet_lead == report_of(one_probe(), late).outlet_lead
-}
-
-test "an inlet whose salt overflows is refused with a dose too" {
-  log = plain_log()
-  expect report_of(Logged { ..log, inlet: during(log.inlet, 1, 2, 1e308) }, [
-    usual,
-  ]) fails :out_of_range
-}
-
-test "with doses, an inlet probe can only change its own figures and the lead" (seed: u32) {
-  var rng = random.new(seed)
-  doses = [dose_of(70.0 + 70.0 * rng.float(), rng.float(), 1.0 + 3.0 * rng.float())]
-  swing = [0.0, 1e-200, 1.0, 10.0, 1e200][rng.below(5)]
-  log = plain_log(20.0 * rng.float())
-  inlet = log.inlet.map(value => value + swing * rng.normal())
-
-  report = report_of(Logged { ..log, inlet }, doses)
-  alone = report_of(Logged { ..log, inlet: [] }, doses)
-  expect alone == Report {
-    ..report,
-    verdict: alone.verdict,
-    outlet_lead: alone.outlet_lead,
-    inlet_background: 0.0,
-    seen_at_inlet: none,
-  }
-
-  expect report.verdict == alone.verdict or report.verdict == :poor_fit and report.outlet_lead > 0.0
 }
 
 fn with_two_marks() -> Logged {
@@ -422,37 +221,6 @@ test "a dose has to end by the last line that's kept" {
   expect report_of(log, [usual, at_once(1.0, 199.5)], mark: 9999.0) fails :bad_dose(1)
 }
 
-test "with doses, a mark in the inlet alone is no salt, and changes no share or recovery" {
-  // Leaving these lines out would lose the whole shortcut, and make a gap.
-  log = plain_log()
-  mark = each(9999.0, F64.nan())
-  inlet = during(during(log.inlet, first_hour, -2, mark), 5, 14, mark)
-  report = report_of(Logged { ..log, inlet }, [usual], mark: mark)
-  expect report
-    == Report { ..report_of(one_probe(), [usual]), inlet_background: 5.0, seen_at_inlet: 1.0 }
-}
-
-test "with doses, a mark in the inlet doesn't excuse an impossible reading beside it" {
-  base = plain_log()
-  log = Logged { ..base, inlet: at(base.inlet, 60, 9999.0), flow: at(base.flow, 60, -1.0) }
-  expect report_of(log, mark: 9999.0).lines_left_out == 1
-  expect report_of(log, [usual], mark: 9999.0) fails :bad_reading(BadReading {
-    column: :flow,
-    index: line_at(60),
-  })
-}
-
-test "with doses, an inlet probe that's marked too often to tell anything is done without" {
-  // These leave it no lines, no background, one reading from the pour onward, and two with no flow.
-  (from, to) = each((first_hour, last_hour), (first_hour, -1), (1, last_hour), (0, 198))
-  base = plain_log()
-  log = Logged { ..base, flow: during(base.flow, 199, last_hour, 0.0) }
-  report =
-    report_of(Logged { ..log, inlet: during(log.inlet, from, to, 9999.0) }, [usual], mark: 9999.0)
-  expect_plain(report)
-  expect report == report_of(Logged { ..log, inlet: [] }, [usual])
-}
-
 // What the technician used to do by hand.
 fn deleted(log: Logged, lines: [Int]) -> Logged {
   var rest = copy log
@@ -500,91 +268,6 @@ fn with_lines_restored(report: Report, shortened: Logged) -> Report {
     ),
     lines_left_out: line_count - shortened.time.size,
   }
-}
-
-fn expect_whole_dose_seen(report: Report) {
-  expect report.seen_at_inlet is some(seen) and is_about(seen, 1.0)
-  expect report.lines_left_out == 0
-}
-
-test "a mark in the inlet doesn't hide swapped probes" {
-  log = plain_log(0.0)
-  swapped = Logged { ..log, inlet: at(log.outlet, 1, 9999.0), outlet: log.inlet }
-  report = report_of(swapped, [usual], mark: 9999.0)
-  expect report.verdict == :poor_fit
-  expect_whole_dose_seen(report)
-}
-
-test "an inlet probe that stops answering doesn't cost a good test its verdict" {
-  log = plain_log()
-  outlet = at(at(log.outlet, 0, 7.02), 2, 6.99)
-  report = report_of(
-    Logged { ..log, inlet: during(log.inlet, 4, last_hour, 9999.0), outlet },
-    [usual],
-    mark: 9999.0,
-  )
-  expect_plain(report)
-  expect_whole_dose_seen(report)
-}
-
-test "an inlet reading doesn't stand for the marked ones beside it" {
-  log = plain_log()
-  report =
-    report_of(Logged { ..log, inlet: during(log.inlet, 2, 40, 9999.0) }, [usual], mark: 9999.0)
-  expect_plain(report)
-  expect_whole_dose_seen(report)
-}
-
-// A bed of 12 that's fed for three minutes every two hours, and logged every minute for 14 days.
-// Its inlet probe writes 9999 between batches.
-fn short_batches() -> Logged {
-  minutes = List.filled_by(240 + 14 * 1440, i => i - 240)
-  Logged {
-    time: minutes.map(minute => F64(minute) / 60.0),
-    inlet: minutes.map(minute => {
-      if minute.floor_mod(120) >= 3 { 9999.0 } else if minute == 1 { 155.0 } else { 5.0 }
-    }),
-    outlet: minutes.map(minute => {
-      if 120 <= minute < 240 { 16.0 } else if 600 <= minute < 1080 { 17.25 } else { 7.0 }
-    }),
-    flow: minutes.map(minute => if minute.floor_mod(120) < 3 { 40.0 } else { 0.0 }),
-  }
-}
-
-test "with a dose, an inlet that's marked between short batches doesn't get a log refused" {
-  doses = [dose_of(100.0, 0.01, 0.02)]
-  report = report_of(short_batches(), doses, mark: 9999.0, bed_volume: 12.0)
-  expect_plain(report, 11.0)
-  expect_whole_dose_seen(report)
-}
-
-test "with doses, a marked inlet reading counts as one that's at the background" (seed: u32) {
-  var rng = random.new(seed)
-  period = rng.between(1, 4)
-  var log = noisy_log(edit rng, period)
-  if rng.chance(0.5) { log = Logged { ..log, inlet: log.outlet, outlet: log.inlet } }
-  doses = [dose_in(log)]
-
-  // The probe may stop for good too. It's always left enough to go on.
-  var lines = failing_lines(edit rng)
-  if rng.chance(0.5) {
-    lines += List.filled_by(rng.below(line_count), i => line_at(last_hour - i))
-  }
-
-  spared = log.flow.find_where(flow => flow > 0.0) else panic("the log has some flow")
-  lines.retain(line => line != spared and line != line_at(85) and line != line_at(97))
-
-  var wet = List<F64>()
-  for i in 0..line_at(0) {
-    if log.flow[i] > 0.0 and not lines.has(i) { wet.push(log.inlet[i]) }
-  }
-
-  wet.sort()
-  level = (wet[(wet.size - 1) / 2] + wet[wet.size / 2]) / 2.0
-  failures = Failures { inlet: lines, outlet: [], flow: [] }
-  mark = each(9999.0, F64.nan())
-  expect report_of(failures.written(log, mark), doses, mark: mark)
-    == report_of(failures.written(log, level), doses)
 }
 
 // A bed of 200 that's fed one hour in four. Its outlet probe writes 9999 between batches, while the
@@ -661,17 +344,4 @@ test "a dry line isn't left out, so its other probe's reading has to be possible
   doses: List<Dose> = each([], [dose_of(400.0, 3.5, 4.5)])
   expect report_of(log, doses, mark: 9999.0, bed_volume: 200.0) fails :bad_reading(bad)
     and bad == BadReading { column: :inlet, index: 9 }
-}
-
-test "with doses, a mark in the inlet alone doesn't dry up a trickle" {
-  base = plain_log()
-  log = Logged {
-    ..base,
-    inlet: during(base.inlet, 20, 30, 9999.0),
-    flow: during(base.flow, 20, 30, 0.04),
-  }
-
-  expect report_of(log, [usual], mark: 9999.0).mean_flow
-    == report_of(Logged { ..log, inlet: [] }, [usual]).mean_flow
-  expect report_of(log, mark: 9999.0).mean_flow < report_of(log, [usual], mark: 9999.0).mean_flow
 }
