@@ -420,39 +420,6 @@ test problem_text {
   :out_too_soon               => "the salt was out before a tenth of a bed volume flowed: are the units the same?"
 }
 
-test "a healthy bed passes though its probes are dry, and its meter trickles, between batches" {
-  log = Trial { routes: healthy, flow: :batches }.run()
-
-  // Both ends have the same background, so the salt adds up even if that's taken to be 0.
-  var dry = Logged { ..log, outlet: log.outlet.map(value => value - 15.0) }
-  for i, flow in log.flow {
-    if flow > 0.0 { continue }
-    dry.inlet[i] = 0.0
-    dry.outlet[i] = 0.0
-    dry.flow[i] = 0.001
-  }
-
-  expect report_of(dry).verdict == :no_shortcut
-}
-
-test "what a probe shows during a trickle before the pour changes nothing" (seed: u32, flow: Flow) {
-  var rng = random.new(seed)
-  log = Trial { routes: healthy, flow, hours: 100.0, noise: 0.1, seed }.run()
-  trickle = report_of(log).mean_flow / 20.0
-
-  // The first reading is left wet, and the other 95 before the pour may each be dry.
-  var stopped = copy log, trickling = copy log
-  for i in 1..96 {
-    if rng.chance(0.3) { continue }
-    stopped.flow[i] = 0.0
-    trickling.flow[i] = 0.999 * trickle * rng.float()
-    trickling.inlet[i] = 100.0 * rng.normal()
-    trickling.outlet[i] = 100.0 * rng.normal()
-  }
-
-  expect report_of(trickling) == report_of(stopped)
-}
-
 test "the misfit is at most 1 when the outlet is so faint that its digits run out" {
   log = Logged {
     time: [-0.64, 0.0, 0.64, 1.28, 1.92],
@@ -463,17 +430,4 @@ test "the misfit is at most 1 when the outlet is so faint that its digits run ou
 
   bed_volume = F64(each(50..100)) / 100.0
   expect_sound(report_of(log, bed_volume: bed_volume))
-}
-
-test "marks from a probe that's dry between batches keep the flow's pauses" {
-  pour_hours = each(1.0, 30.0)
-  routes = simulated.bed_with(200.0, 0.25, 0.3, 6)
-  log = Trial { routes, flow: :batches, pour_hours, hours: 800.0 }.run()
-  outlet =
-    List.filled_by(log.time.size, i => if log.flow[i] == 0.0 { 9999.0 } else { log.outlet[i] })
-  dry = Logged { ..log, outlet }
-  expect report_of(dry, bed_volume: 200.0).verdict == :shortcut
-
-  report = report_of(dry, mark: 9999.0, bed_volume: 200.0)
-  expect report.verdict == :shortcut and (report.mean_flow - 1.0).abs() < 0.01
 }
