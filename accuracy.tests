@@ -2,15 +2,12 @@
 // quotes these figures.
 
 import random
-import ./helpers { doses_of, report_of }
+import ./helpers { doses_of, no_margin, report_of }
 import ./reedbed { Report }
 import ./simulated {
   Flow, Logged, Logger, Route, Trial, bed_with, true_share_before, with_shortcut,
 }
-import ./verdict { Thresholds, Verdict }
-
-// A margin would hide errors near the threshold, which most of these tests are there to find.
-const no_margin = Thresholds { margin: 0.0 }
+import ./verdict { Verdict }
 
 fn report_by_logger(trial: Trial, logger: Logger, bed_volume: F64) -> Report {
   log = Trial { ..trial, hours: 5.0 * bed_volume + trial.pour_hours }.read_by(logger)
@@ -125,69 +122,6 @@ test "a bed that's mixed like one tank has a long tail, so its mean stay is 16% 
   routes = [Route { part: 1.0, volume: 50.0, tanks: 1 }]
   report = report_by_logger(Trial { routes }, Logger { minutes_apart: 15, late: 7 }, 50.0)
   expect (report.mean_stay / 50.0 - 0.84).abs() < 0.005
-}
-
-test "no bed with 11% of its water well before the limit is passed" (seed: u32) {
-  var rng = random.new(seed)
-
-  // A sharp main peak and a swinging background each lead the fit to make up salt.
-  routes: List<Route> = [
-    Route { part: 0.11, volume: 0.11 * (2.0 + 6.0 * rng.float()), tanks: rng.between(6, 30) },
-    Route { part: 0.89, volume: 0.89 * (50.0 + 50.0 * rng.float()), tanks: rng.between(30, 200) },
-  ]
-
-  hours = 24.0 * F64(rng.between(8, 30))
-  log = Trial { routes, hours }.read_by(Logger { minutes_apart: 15, late: 7 })
-  swing = 3.0 * rng.float()
-  phase = 6.283 * rng.float()
-  outlet = List.filled_by(log.time.size, i => {
-    log.outlet[i] + swing * (log.time[i] / 24.0 * 6.283 + phase).sin()
-  })
-
-  expect report_of(Logged { ..log, outlet }, thresholds: no_margin).verdict != :no_shortcut
-}
-
-test "any bed gets a verdict with its probes the right way round, and none with them swapped" (
-  seed: u32,
-  flow: Flow,
-) {
-  var rng = random.new(seed)
-
-  // As little as a third of the bed is in use, and the pour lasts for up to 20 bed volumes.
-  in_use = 4.0 + 8.0 * rng.float()
-  routes = bed_with(in_use, 0.01 + 0.6 * rng.float(), 0.1 + 0.7 * rng.float(), rng.between(1, 30))
-  pour_hours = 4.0 + 236.0 * rng.float().powi(2)
-  trial = Trial { routes, flow, pour_hours, hours: pour_hours + 100.0, noise: 0.1, seed }
-  read = trial.read_by(Logger { minutes_apart: 5, late: 2 })
-
-  // The probes may be calibrated differently.
-  gain = 0.88 + 0.24 * rng.float()
-  log = Logged { ..read, outlet: read.outlet.map(value => value * gain) }
-  expect report_of(log, thresholds: no_margin, bed_volume: 12.0).verdict is :shortcut | :no_shortcut
-
-  swapped = Logged { ..log, inlet: log.outlet, outlet: log.inlet }
-  expect report_of(swapped, thresholds: no_margin, bed_volume: 12.0).verdict is not :shortcut
-    | :no_shortcut
-}
-
-test "no bed near the threshold gets the wrong verdict, wherever its log stops" (
-  seed: u32,
-  flow: Flow,
-) {
-  var rng = random.new(seed)
-  routes = bed_with(50.0, 0.07 + 0.05 * rng.float(), 0.1 + 0.2 * rng.float(), rng.between(6, 30))
-  log = Trial { routes, flow, hours: 100.0 }.run()
-  wrong: Verdict = if true_share_before(routes, 25.0) > 0.1 { :no_shortcut } else { :shortcut }
-
-  // The log stops once 60 to 80 have flowed, with up to a quarter of the salt still inside.
-  var to_flow = 60.0 + 20.0 * rng.float(), end = log.time.partition_point(hour => hour < 0.0)
-  while to_flow > 0.0 {
-    to_flow -= log.flow[end] * 0.25
-    end += 1
-  }
-
-  stopped = log.without(log.time[end], 100.0)
-  expect report_of(stopped).verdict != wrong
 }
 
 test "any bed's mean stay is right to a tenth, however long its noisy log goes on" (

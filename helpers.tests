@@ -2,7 +2,7 @@
 
 import ./doses { Dose }
 import ./reedbed { Report, Settings, analyze }
-import ./simulated { Logged, Logger, Trial }
+import ./simulated { Logged, Logger, Route, Trial, true_share_before }
 import ./verdict { Thresholds }
 
 pub fn report_of(
@@ -46,4 +46,18 @@ pub fn short_batches() -> Logged {
     }),
     flow: minutes.map(minute => if minute.floor_mod(120) < 3 { 40.0 } else { 0.0 }),
   }
+}
+
+// A margin would hide errors near the threshold, so the tests that look for those have none.
+pub const no_margin = Thresholds { margin: 0.0 }
+
+// Returns the most that the reported share out by any time differs from the true one.
+pub fn worst_error(report: Report, routes: [Route]) -> F64 {
+  var out = 0.0, worst = 0.0
+  for band in report.bands {
+    out += band.share
+    worst = max(worst, (out - true_share_before(routes, band.to * report.mean_flow)).abs())
+  }
+
+  worst
 }

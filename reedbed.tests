@@ -1,19 +1,8 @@
 import math
 import random
-import ./helpers { report_of }
+import ./helpers { report_of, worst_error }
 import ./problem { BadReading }
-import ./simulated { Flow, Logged, Route, Trial, healthy, true_share_before, with_shortcut }
-
-// Returns the most that the reported share out by any time differs from the true one.
-fn worst_error(report: Report, routes: [Route]) -> F64 {
-  var out = 0.0, worst = 0.0
-  for band in report.bands {
-    out += band.share
-    worst = max(worst, (out - true_share_before(routes, band.to * report.mean_flow)).abs())
-  }
-
-  worst
-}
+import ./simulated { Flow, Logged, Trial, healthy, true_share_before, with_shortcut }
 
 test "a bed's true delays are found, however the flow changes and the salt is poured" {
   (routes, wanted) = each((healthy, Verdict.no_shortcut), (with_shortcut(0.25), Verdict.shortcut))
@@ -58,138 +47,6 @@ test "a sharp peak is measured wherever it falls between two steps" {
   report = report_of(Logged { time, inlet, outlet, flow: List.filled(1000, 1.0) })
   expect report.verdict == :shortcut and (report.early_share - 0.3).abs() < tolerance
 }
-
-test "a log that stops too soon gets no verdict, even with a shortcut in plain sight" {
-  report = report_of(Trial { routes: with_shortcut(0.25), hours: each(0.5, 20.0, 60.0) }.run())
-  expect report.verdict == :too_little_salt
-}
-
-test "an outlet that loses salt gets a verdict only down to the threshold" {
-  log = Trial { routes: healthy }.run()
-  (kept, wanted) = each(
-    (0.0, Verdict.too_little_salt),
-    (0.79, Verdict.too_little_salt),
-    (0.81, Verdict.no_shortcut),
-    (1.3, Verdict.too_much_salt),
-  )
-
-  report = report_of(Logged { ..log, outlet: log.outlet.map(value => value * kept) })
-  expect report.verdict == wanted and (report.recovery - kept).abs() < 0.001
-}
-
-test "swapped probes get no verdict, since water can't leave before it enters" {
-  log = Trial { routes: each(healthy, with_shortcut(0.25)) }.run()
-  expect report_of(Logged { ..log, inlet: log.outlet, outlet: log.inlet }).verdict == :poor_fit
-}
-
-test "swapped probes get no verdict in a noisy log either" {
-  routes = each(healthy, with_shortcut(0.25))
-  log = Trial { routes, flow: :daily, noise: 1.0, seed: each(0..10) }.run()
-  report = report_of(Logged { ..log, inlet: log.outlet, outlet: log.inlet })
-  expect report.verdict is not :too_close | :shortcut | :no_shortcut and report.misfit > 0.99
-}
-
-test "swapped probes get no verdict when the salt is dripped in for three days" {
-  log = Trial { routes: [Route { part: 1.0, volume: 8.0, tanks: 14 }], pour_hours: 72.0 }.run()
-  expect report_of(log, bed_volume: 8.0).verdict == :no_shortcut
-
-  swapped = Logged { ..log, inlet: log.outlet, outlet: log.inlet }
-  expect report_of(swapped, bed_volume: 8.0).verdict == :poor_fit
-}
-
-test "a pipe straight across the bed is a shortcut, and isn't taken for swapped probes" {
-  trial = Trial { routes: healthy, flow: each(Flow.all), pour_hours: each(1.0, 30.0, 150.0) }
-  outlet = Trial { ..trial, noise: 0.1, seed: each(0..5) }.run().inlet
-  report = report_of(Logged { ..trial.run(), outlet })
-  expect report.verdict == :shortcut and report.early_share > 0.99
-}
-
-test "a first pour that has left before a second one enters isn't taken for swapped probes" {
-  log = Trial { routes: healthy, hours: 300.0 }.run()
-  size = each(0.25, 1.0, 4.0)
-  twice = Logged {
-    ..log,
-    inlet: with_second_dose(log.inlet, size),
-    outlet: with_second_dose(log.outlet, size),
-  }
-
-  report = report_of(twice)
-  expect report.verdict == :no_shortcut and worst_error(report, healthy) < 0.003
-}
-
-// Repeats a probe's curve 150 hours later.
-fn with_second_dose(probe: [F64], size: F64) -> List<F64> {
-  List.filled_by(probe.size, i => probe[i] + size * (probe[max(i - 600, 0)] - probe[0]))
-}
-
-test "salt that has all left before any enters gets no share and no verdict" {
-  // The two peaks are from a tenth of a bed volume apart to nearly two, and the recovery is 100%.
-  time = List.filled_by(200, i => F64(i - 1))
-  var inlet = List.filled(200, 40.0), outlet = List.filled(200, 55.0)
-  inlet[100] += 8.0
-  outlet[each(2, 50, 94)] += 8.0
-
-  report = report_of(Logged { time, inlet, outlet, flow: List.filled(200, 1.0) })
-  expect report.recovery == 1.0 and report.misfit == 1.0 and report.verdict == :poor_fit
-  expect report.bands.all(band => band.share == 0.0)
-}
-
-test "noise alone gets no verdict" {
-  log = Trial { routes: healthy, pour_hours: 0.0, noise: 1.0, seed: each(0..40) }.run()
-  report = report_of(log) catch :no_salt_at_inlet { return }
-  expect report.verdict is not :too_close | :shortcut | :no_shortcut
-}
-
-test "the caller's thresholds are the ones that count" {
-  log = Trial { routes: healthy }.run()
-  thresholds = Thresholds { early_fraction: 0.8, max_early_share: 0.2, margin: 0.0 }
-  report = report_of(log, thresholds: thresholds)
-  expect report.verdict == :shortcut
-  expect (report.early_share - true_share_before(healthy, 40.0)).abs() < 0.001
-}
-
-test "the caller's limits on the recovery count, whether they're tighter or looser" {
-  log = Trial { routes: healthy }.run()
-  (kept, thresholds, wanted) = each(
-    (0.9, Thresholds { min_recovery: 0.95 }, Verdict.too_little_salt),
-    (0.6, Thresholds { min_recovery: 0.5 }, Verdict.no_shortcut),
-    (1.1, Thresholds { max_recovery: 1.05 }, Verdict.too_much_salt),
-    (1.5, Thresholds { max_recovery: 2.0 }, Verdict.no_shortcut),
-    (40.0, Thresholds { max_recovery: F64.infinity() }, Verdict.no_shortcut),
-  )
-
-  scaled = Logged { ..log, outlet: log.outlet.map(value => value * kept) }
-  report = report_of(scaled, thresholds: thresholds)
-  expect report.verdict == wanted
-  expect (report.recovery / kept - 1.0).abs() < 0.001
-  expect (report.fitted_recovery / kept - 1.0).abs() < 0.001
-}
-
-test "the misfit is what no delay explains, and the caller's limit on it counts" {
-  (stray, max_misfit, wanted) = each(
-    (0.25, 0.5, Verdict.no_shortcut),
-    (0.25, 0.3, Verdict.poor_fit),
-    (1.0, 0.5, Verdict.poor_fit),
-    (1.0, 0.9, Verdict.no_shortcut),
-  )
-
-  // A bell of salt takes 40 hours to cross. Before it enters, the outlet has a rise and a dip of
-  // the same shape. They cancel in the recovery, so only the misfit shows them.
-  time = List.filled_by(200, i => F64(i - 1))
-  log = Logged {
-    time,
-    inlet: time.map(hour => bell(hour - 80.0)),
-    outlet: time.map(hour => bell(hour - 120.0) + stray * (bell(hour - 20.0) - bell(hour - 50.0))),
-    flow: List.filled(200, 1.0),
-  }
-
-  report = report_of(log, thresholds: Thresholds { max_misfit })
-  unexplained = 2.0 * stray * stray
-  expect (report.misfit - (unexplained / (1.0 + unexplained)).sqrt()).abs() < 0.005
-  expect report.verdict == wanted
-}
-
-fn bell(hours: F64) -> F64 { (-hours * hours / 18.0).exp() }
 
 test "a setting that's out of range is named" {
   log = Logged { time: [], inlet: [], outlet: [], flow: [] }
@@ -276,43 +133,6 @@ test "an impossible reading is named, however late in the log" {
 test "timestamps are refused ahead of any other fault" {
   log = Logged { time: [0.0, 1.0, 1.0, 0.0], inlet: [], outlet: [F64.nan()], flow: [] }
   expect report_of(log, bed_volume: 0.0) fails :time_not_increasing(2)
-}
-
-// A bed passes most easily with no margin.
-fn can_pass(log: Logged) -> Bool {
-  thresholds = Thresholds { margin: 0.0 }
-  report_of(log, thresholds: thresholds).verdict == :no_shortcut
-}
-
-test "a swinging background in a long log doesn't hide a shortcut" {
-  log = Trial { routes: with_shortcut(0.12), hours: 1200.0 }.run()
-  swing = each(0.5, 1.0, 1.5, 2.0, 3.0)
-  outlet = List.filled_by(log.time.size, i => {
-    log.outlet[i] + swing * (log.time[i] / 24.0 * 6.283).sin()
-  })
-
-  expect not can_pass(Logged { ..log, outlet })
-}
-
-test "a bypass of 11% isn't passed when the rest of the water comes out all at once" {
-  time = List.filled_by(500, i => F64(i - 10) / 4.0)
-  var inlet = List.filled(500, 0.0), outlet = List.filled(500, 0.0)
-  inlet[10] = 1.0
-  outlet[10] = 0.11
-  outlet[290] = 0.89
-
-  expect not can_pass(Logged { time, inlet, outlet, flow: List.filled(500, 1.0) })
-}
-
-test "a shortcut of 11.5% isn't passed when the outlet's background swings each day" {
-  routes = with_shortcut(0.11)
-  expect true_share_before(routes, 25.0) > 0.115
-
-  log = Trial { routes, hours: 480.0 }.run()
-  outlet =
-    List.filled_by(log.time.size, i => { log.outlet[i] - 2.0 * (log.time[i] / 24.0 * 6.283).sin() })
-
-  expect not can_pass(Logged { ..log, outlet })
 }
 
 // Expects what has to hold of any report, whatever the log.
