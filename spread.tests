@@ -1,3 +1,7 @@
+import ./helpers { report_of }
+import ./plain { during, is_about, plain_log }
+import ./simulated { Logged }
+
 const runs: List<Lags> = [
   Lags { first: 0, end: 1 },
   Lags { first: 1, end: 2 },
@@ -51,4 +55,19 @@ test "the median of two equal peaks is the end of the first" {
   ]
 
   expect median_delay(bands) == 2.0
+}
+
+// The mean stay of whole logs. accuracy.tests has its error in noisy ones.
+
+test "a late rise at the outlet stays in the spread, and out of the mean stay" {
+  log = plain_log()
+  report = report_of(Logged { ..log, outlet: during(log.outlet, 181, 195, 7.4) })
+  expect (report.mean_stay - 50.4).abs() < 1.0 and (report_of(log).mean_stay - 50.4).abs() < 1.0
+  expect is_about(report.recovery, 1.06)
+  expect is_about(1.0 - share_before(report.bands, 150.0), 0.057)
+}
+
+test "a bed that holds five times what it was said to keeps its mean stay" {
+  report = report_of(plain_log(), bed_volume: 10.0)
+  expect (report.mean_stay - 50.4).abs() < 1.0
 }

@@ -1,6 +1,7 @@
 import random
 import ./helpers { no_margin, report_of }
 import ./plain { is_about, plain_log }
+import ./reedbed { verdict_text }
 import ./simulated {
   Flow, Logged, Logger, Route, Trial, bed_with, healthy, true_share_before, with_shortcut,
 }
@@ -240,4 +241,16 @@ test "no bed with 11% of its water well before the limit is passed" (seed: u32) 
   })
 
   expect report_of(Logged { ..log, outlet }, thresholds: no_margin).verdict != :no_shortcut
+}
+
+// The technician reads these words, and may never see the verdict itself.
+test verdict_text {
+  :too_little_salt => "no verdict: too little salt was recovered"
+  :too_much_salt   => "no verdict: more salt came out than went in"
+  :gap_in_log      => "no verdict: the log has a gap"
+  :poor_fit        => "no verdict: no spread of delays explains the outlet"
+  :too_gradual     => "no verdict: the salt went in too gradually"
+  :too_close       => "no verdict: too close to call"
+  :shortcut        => "the water has found a shortcut"
+  :no_shortcut     => "no shortcut was found"
 }
