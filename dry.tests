@@ -1,8 +1,9 @@
 import random
 import ./doses { Dose }
-import ./helpers { dose_of, report_of, short_batches }
+import ./helpers { at_once, dose_of, report_of, short_batches }
 import ./plain {
-  Failures, dose_in, during, expect_plain, first_hour, is_about, last_hour, line_count, noisy_log,
+  Failures, at, dose_in, during, expect_plain, first_hour, is_about, last_hour, line_count,
+  noisy_log, one_probe, plain_log, usual,
 }
 import ./problem { BadReading }
 import ./simulated { Logged, Trial }
@@ -138,10 +139,51 @@ test "a mark while nothing flows gets the same answer as any number then" (seed:
   expect report_of(marks, doses, mark: mark) == wanted
 }
 
+test "the mean that tells a dry line's trickle is from the pour onward" {
+  (trickle, left_out) = each((0.5, 1), (0.04, 0))
+  log = plain_log()
+  flow = at(during(log.flow, first_hour, -1, 1000.0), 30, trickle)
+  report = report_of(Logged { ..log, outlet: at(log.outlet, 30, 9999.0), flow }, mark: 9999.0)
+  expect_plain(report)
+  expect report.first_gap is none and report.lines_left_out == left_out
+}
+
+test "a run of marks is no gap while nothing flows, and is one while water does" {
+  log = Logged { ..plain_log(), outlet: during(plain_log().outlet, 20, 30, 9999.0) }
+  dry = report_of(Logged { ..log, flow: during(log.flow, 20, 30, 0.0) }, mark: 9999.0)
+  expect_plain(dry, 43.7)
+  expect dry.first_gap is none and dry.lines_left_out == 0
+
+  wet = report_of(log, mark: 9999.0)
+  expect wet.verdict == :gap_in_log and wet.first_gap == 35 and wet.lines_left_out == 11
+}
+
+test "a dose may end on a last line that's dry, and not on one that's left out" {
+  log = Logged { ..one_probe(), outlet: at(plain_log().outlet, last_hour, 9999.0) }
+  doses = [usual, at_once(10.0, 200.0)]
+  report = report_of(Logged { ..log, flow: at(log.flow, last_hour, 0.0) }, doses, mark: 9999.0)
+  expect report.verdict == :shortcut
+  expect is_about(report.early_share, 0.18) and is_about(report.recovery, 0.91)
+  expect report_of(log, doses, mark: 9999.0) fails :bad_dose(1)
+}
+
 test "a dry line isn't left out, so its other probe's reading has to be possible" {
   var log = long_batches()
   log.inlet[9] = F64.nan()
   doses: List<Dose> = each([], [dose_of(400.0, 3.5, 4.5)])
   expect report_of(log, doses, mark: 9999.0, bed_volume: 200.0) fails :bad_reading(bad)
     and bad == BadReading { column: :inlet, index: 9 }
+}
+
+test "a mark of 0 is named ahead of an impossible reading beside it, even in a trickle" {
+  log = plain_log()
+  marked = Logged {
+    ..log,
+    inlet: at(log.inlet, 30, F64.nan()),
+    outlet: at(log.outlet, 30, 0.0),
+    flow: at(log.flow, 30, 0.04),
+  }
+
+  doses: List<Dose> = each([], [usual])
+  expect report_of(marked, doses, mark: 0.0) fails :bad_setting(:missing_mark)
 }

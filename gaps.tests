@@ -82,6 +82,25 @@ test "a short step is a gap if over a tenth of a bed volume flowed in it, by the
   if wanted is none { expect_plain(report, 51.4) } else { expect report.verdict == :gap_in_log }
 }
 
+test "the step across the pour has the flows at both of its ends, though one is from before it" {
+  log = plain_log()
+  just_within = Logged { ..log, flow: at(log.flow, -1, 9.0) }.without(0.0, 0.0)
+  report = report_of(just_within)
+  expect_plain(report)
+  expect report.first_gap is none
+
+  over = report_of(Logged { ..just_within, flow: at(just_within.flow, -1, 10.0) })
+  expect over.verdict == :gap_in_log and over.first_gap == 4
+}
+
+test "a line that's left out adds nothing to a step's water, even if it shows a storm" {
+  log = plain_log()
+  outlet = during(log.outlet, 20, 22, 9999.0)
+  report = report_of(Logged { ..log, outlet, flow: during(log.flow, 20, 22, 6.0) }, mark: 9999.0)
+  expect_plain(report)
+  expect report.first_gap is none and report.mean_flow == 1.0 and report.lines_left_out == 3
+}
+
 // Returns the plain log, carried on with no flow until hour 500.
 fn rested() -> Logged {
   log = plain_log()

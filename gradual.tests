@@ -97,6 +97,11 @@ test "a smooth pour keeps its verdict up to about one and a quarter stays, and i
   expect report_of(log_of(:smooth(65.0), bad_bed)).verdict == :too_gradual
 }
 
+test "a gap is named ahead of a gradual pour" {
+  report = report_of(log_of(:smooth(200.0), bad_bed).without(50.0, 60.0))
+  expect report.verdict == :gap_in_log and report.first_gap == 296
+}
+
 test "a gradual pour is named after a poor fit, and before a close call" {
   log = log_of(:smooth(150.0), bad_bed)
   report = report_of(log)
@@ -104,6 +109,18 @@ test "a gradual pour is named after a poor fit, and before a close call" {
 
   strict = Thresholds { max_misfit: 1e-9 }
   expect report_of(log, thresholds: strict).verdict == :poor_fit
+}
+
+test "one stray inlet reading doesn't pass for an edge" {
+  var log = log_of(:smooth(200.0), bad_bed)
+  stray = log.time.find(100.0) else panic("the log has that hour")
+  log.inlet[stray] = 305.0
+  expect report_of(log).verdict == :too_gradual
+}
+
+test "a pour is too gradual whatever the limit for early water" {
+  log = log_of(:smooth(200.0), bad_bed)
+  expect report_of(log, thresholds: Thresholds { early_fraction: 1.0 }).verdict == :too_gradual
 }
 
 test "a log that ends while the inlet is still high has no edge there" {
