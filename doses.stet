@@ -6,7 +6,7 @@ import ./measured { Stretch }
 import ./problem { Problem }
 import ./readings { Readings }
 import ./sums { Sums }
-import ./tracer { span_of }
+import ./timeline { Timeline, handover }
 
 // Salt that went in evenly from `start` to `end` on the log's clock, or all at once if they're the
 // same. It starts no earlier than the pour, and ends by the last reading.
@@ -98,9 +98,10 @@ pub spec fn enter_after(slugs: [Slug], stretch: Stretch) -> Bool {
 
 // Returns the water that the doses went in with. While nothing flows the volume stands still, so
 // that salt is at the front of the next water.
-pub fn slugs_of(doses: [Dose], log: Readings, poured_at: F64) -> List<Slug> {
-  require log.flow.size == log.time.size
-  proved require measured.first_after(log.time, poured_at) > 0
+pub fn slugs_of(doses: [Dose], timeline: Timeline) -> List<Slug> {
+  spec log = timeline.log
+  spec poured_at = timeline.poured_at
+
   proved require log.is_usable()
 
   claim every stretch: Stretch, moment: F64 {
@@ -111,17 +112,16 @@ pub fn slugs_of(doses: [Dose], log: Readings, poured_at: F64) -> List<Slug> {
     }
   }
 
-  first = log.time.partition_point(time => time < poured_at)
-  prove first == measured.first_after(log.time, poured_at)
+  first = timeline.first
   added = added_up(doses)
   var slugs = List<Slug>(), next: Size = 0, flowed = 0.0
-  for i in first..log.time.size {
+  for i in first..timeline.end() {
     invariant identical(flowed, measured.volume(log, first, i))
     invariant keep_behind(doses, log, poured_at, slugs)
 
-    span = span_of(log.time, i, first)
-    ends = handover(log.time, i)
-    begins = if i == first { ends - span } else { handover(log.time, i - 1) }
+    flow = timeline.log.flow[i]
+    begins = timeline.begins(i)
+    ends = handover(timeline.log.time, i)
     while added.get(next) is some(dose) and dose.start < ends {
       decreases added.size - next
 
@@ -130,12 +130,12 @@ pub fn slugs_of(doses: [Dose], log: Readings, poured_at: F64) -> List<Slug> {
       to = min(dose.end, ends)
       slug = Slug {
         salt: dose.salt_between(from, to),
-        from: flowed + log.flow[i] * (from - begins),
-        to: flowed + log.flow[i] * (to - begins),
+        from: flowed + flow * (from - begins),
+        to: flowed + flow * (to - begins),
       }
 
       prove if i > first { slug.from.is_nan() or slug.from >= flowed } by {
-        adds_no_less(flowed, log.flow[i], from, begins)
+        adds_no_less(flowed, flow, from, begins)
       }
 
       proof stays_behind(doses, log, poured_at, slugs, i, slug)
@@ -145,17 +145,11 @@ pub fn slugs_of(doses: [Dose], log: Readings, poured_at: F64) -> List<Slug> {
       next += 1
     }
 
-    if log.flow[i] * span != 0.0 { flowed += log.flow[i] * span }
+    water = timeline.water(i)
+    if water != 0.0 { flowed += water }
   }
 
   slugs
-}
-
-// Returns when the next reading becomes the nearest one, which is never for the last.
-fn handover(time: [F64], index: Int) -> F64 {
-  require 0 <= index < time.size
-
-  if index + 1 < time.size { time[index] / 2.0 + time[index + 1] / 2.0 } else { F64.infinity() }
 }
 
 // Returns the salt that went in between two moments, which are both within the dose's time.

@@ -26,10 +26,14 @@ test "a very brief dose keeps its salt, and takes none from a slow one around it
 // The readings from the pour at 0 onward stand for 2 to 4, 4 to 6, 6 to 8 and 8 to 9.
 fn log_with(flow: [F64]) -> Readings { Readings { time: times, inlet: [], outlet: [], flow } }
 
+fn timeline_of(log: Readings) -> Timeline {
+  Timeline.of(log, 0.0) else panic("the log begins before the pour")
+}
+
 const times = [-1.0, 3.0, 5.0, 7.0, 9.0]
 
 test "a dose goes in evenly over its time, whatever the flow does" {
-  expect slugs_of([dose_of(8.0, 3.0, 7.0)], log_with([9.0, 1.0, 3.0, 2.0, 1.0]), 0.0) == [
+  expect slugs_of([dose_of(8.0, 3.0, 7.0)], timeline_of(log_with([9.0, 1.0, 3.0, 2.0, 1.0]))) == [
     Slug { salt: 2.0, from: 1.0, to: 2.0 },
     Slug { salt: 4.0, from: 2.0, to: 8.0 },
     Slug { salt: 2.0, from: 8.0, to: 10.0 },
@@ -37,13 +41,13 @@ test "a dose goes in evenly over its time, whatever the flow does" {
 }
 
 test "a dose before the first reading has that reading's flow, and not one from before the pour" {
-  expect slugs_of([dose_of(8.0, 0.0, 0.5)], log_with([9.0, 2.0, 1.0, 1.0, 1.0]), 0.0)
+  expect slugs_of([dose_of(8.0, 0.0, 0.5)], timeline_of(log_with([9.0, 2.0, 1.0, 1.0, 1.0])))
     == [Slug { salt: 8.0, from: -4.0, to: -3.0 }]
 }
 
 test "salt that's poured while nothing flows is at the front of the next water" {
   moment = each(4.0, 5.0, 7.9, 8.0)
-  expect slugs_of([dose_of(8.0, moment, moment)], log_with([1.0, 1.0, 0.0, 0.0, 1.0]), 0.0)
+  expect slugs_of([dose_of(8.0, moment, moment)], timeline_of(log_with([1.0, 1.0, 0.0, 0.0, 1.0])))
     == [Slug { salt: 8.0, from: 2.0, to: 2.0 }]
 }
 
@@ -93,11 +97,11 @@ test "any doses enter with the water that a slow model gives them" (seed: u32) {
     dose_of(0.1 + rng.float(), start, min(start + length, last))
   })
 
-  var volume = 0.0, salt = 0.0, carried = 0.0
-  for i in 1..time.size { volume += flow[i] * span_of(time, i, 1) }
-  for slug in slugs_of(entering(doses, log), log, 0.0) {
+  timeline = timeline_of(log)
+  var salt = 0.0, carried = 0.0
+  for slug in slugs_of(entering(doses, log), timeline) {
     salt += slug.salt
-    carried += slug.salt * (volume - (slug.from + slug.to) / 2.0)
+    carried += slug.salt * (timeline.volume - (slug.from + slug.to) / 2.0)
   }
 
   (wanted_salt, wanted_carried) = by_quarter_hours(doses, log)

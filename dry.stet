@@ -5,7 +5,7 @@ part proofs/dry
 
 import ./measured
 import ./readings { Readings, has_mark, is_possible }
-import ./tracer { mean_flow_from }
+import ./timeline { Timeline }
 
 // A log whose dry lines have a flow of 0, and 0 in place of each mark. No figure depends on a
 // probe's reading at that flow, and 0 is never the mark. It's only copied if it has such lines.
@@ -62,7 +62,7 @@ fn is_metered(log: Readings, index: Size, mark: F64) -> Bool {
   is_possible(:flow, log.flow[index]) and not has_mark(log.flow, index, mark)
 }
 
-// Returns a twentieth of the mean flow over the metered lines, or 0 if they have no mean.
+// Returns the flow that a trickle is under, by the metered lines, or 0 if they have no mean flow.
 fn trickle_limit(log: Readings, mark: F64, poured_at: F64) -> F64 {
   require log.flow.size == log.time.size
 
@@ -78,9 +78,6 @@ fn trickle_limit(log: Readings, mark: F64, poured_at: F64) -> F64 {
     flow.push(log.flow[i])
   }
 
-  first = time.find_where(moment => not (moment < poured_at)) else time.size
-  if first == 0 { return 0.0 }
-
-  mean = mean_flow_from(Readings { time, inlet: [], outlet: [], flow }, first)
-  if mean > 0.0 and mean.is_finite() { mean / 20.0 } else { 0.0 }
+  timeline = Timeline.of(Readings { time, inlet: [], outlet: [], flow }, poured_at) else return 0.0
+  if timeline.has_mean_flow() { timeline.trickle_limit() } else { 0.0 }
 }

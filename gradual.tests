@@ -166,7 +166,10 @@ test "no even drip of up to four stays is too gradual, and nor are separate shor
   // The outlet doesn't matter, so this trial only gives the flows.
   trial = Trial { routes: [], flow, hours: 30.0 + 6.0 * bed_volume }
   log = trial.read_by(Logger { minutes_apart: 5, late: 2 })
-  parcels = Tracer.of(log.readings(), 0.0, needs_inlet: false).parcels
-  slugs = slugs_of(doses, log.readings(), 0.0)
-  expect not Curves.of(parcels, bed_volume).with_inlet(slugs, bed_volume).shapes().is_gradual()
+  tracer = Tracer.of(log.readings(), 0.0, needs_inlet: false)
+  slugs = slugs_of(doses, tracer.timeline)
+  expect not Curves.of(tracer.parcels, bed_volume)
+    .with_inlet(slugs, bed_volume)
+    .shapes()
+    .is_gradual()
 }

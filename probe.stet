@@ -8,7 +8,8 @@ import ./doses { Slug }
 import ./measured
 import ./problem { Problem }
 import ./readings { Readings }
-import ./tracer { is_wet, median, span_of }
+import ./timeline { Timeline }
+import ./tracer { median }
 
 // `seen` is a part of the doses' total, and `slugs` is that salt in the water that it came with.
 pub data Probe { background: F64, seen: F64, slugs: List<Slug> }
@@ -16,16 +17,13 @@ pub data Probe { background: F64, seen: F64, slugs: List<Slug> }
 // `answers` has the probe's reading on each of the log's lines, or none where it wrote the mark.
 // Returns none if those are too few to tell anything. The doses and the outlet don't need them, so
 // that's no reason to refuse the log.
-pub fn Probe.of(
-  answers: [F64?],
-  log: Readings,
-  poured_at: F64,
-  mean_flow: F64,
-  weighed: F64,
-) -> Probe? fails Problem {
-  require log.has_equal_sizes(), answers.size == log.time.size
-  proved require log.is_usable(), measured.first_after(log.time, poured_at) > 0
-  proved require identical(mean_flow, measured.mean_flow(log, poured_at))
+pub fn Probe.of(answers: [F64?], timeline: Timeline, weighed: F64) -> Probe? fails Problem {
+  require answers.size == timeline.end()
+
+  spec log = timeline.log
+  spec poured_at = timeline.poured_at
+
+  proved require log.is_usable()
   proved require every answer in answers { answer is none or answer is some(x) and x.is_finite() }
 
   claim succeeds or fails :out_of_range
@@ -38,14 +36,13 @@ pub fn Probe.of(
       and probe.seen == measured.salt_answered(answers, log, poured_at, probe.background) / weighed
   }
 
-  first = log.time.partition_point(time => time < poured_at)
-  prove first == measured.first_after(log.time, poured_at)
+  first = timeline.first
 
   var wet = List<F64>()
   for i in 0..first {
-    invariant identical(wet, measured.wet_answers_before(answers, log.flow, mean_flow, i))
+    invariant identical(wet, measured.wet_answers_before(answers, log.flow, timeline.mean_flow, i))
 
-    if answers[i] is some(value) and is_wet(log.flow[i], mean_flow) { wet.push(value) }
+    if answers[i] is some(value) and timeline.is_wet(i) { wet.push(value) }
   }
 
   if wet.is_empty() { return none }
@@ -53,22 +50,22 @@ pub fn Probe.of(
 
   // Only lines with flow count, since on the others a mark is as good as a number.
   var flowing: Size = 0, answered: Size = 0
-  for i in first..log.time.size {
+  for i in first..timeline.end() {
     invariant flowing == range_list(first, i).count(k => measured.has_flow(log, k))
     invariant answered == range_list(first, i)
       .count(k => measured.has_flow(log, k) and measured.is_answered(answers, k))
 
-    if log.flow[i] > 0.0 { flowing += 1 }
-    if log.flow[i] > 0.0 and answers[i] is not none { answered += 1 }
+    if timeline.log.flow[i] > 0.0 { flowing += 1 }
+    if timeline.log.flow[i] > 0.0 and answers[i] is not none { answered += 1 }
   }
 
   if answered < min(flowing, 2) { return none }
 
   var slugs = List<Slug>(), flowed = 0.0, salt = 0.0
-  for i in first..log.time.size {
+  for i in first..timeline.end() {
     invariant identical(salt, measured.salt_in_answers(answers, log, background, first, i))
 
-    volume = log.flow[i] * span_of(log.time, i, first)
+    volume = timeline.water(i)
     if volume == 0.0 { continue }
 
     if answers[i] is some(value) {

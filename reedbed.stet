@@ -332,7 +332,7 @@ export fn analyze(log: Readings, settings: Settings) -> Report fails Problem {
   tracer = Tracer.of(believed, settings.poured_at, needs_inlet: not is_weighed)
   salt_in = if is_weighed { doses.total(settings.doses) } else { tracer.total.salt_in }
   recovery = tracer.total.salt_out / salt_in
-  nominal_stay = settings.bed_volume / tracer.mean_flow
+  nominal_stay = settings.bed_volume / tracer.timeline.mean_flow
   if not (salt_in.is_finite() and recovery.is_finite() and 1e-300 <= nominal_stay <= 1e300) {
     fail :out_of_range
   }
@@ -351,7 +351,7 @@ export fn analyze(log: Readings, settings: Settings) -> Report fails Problem {
   var by_volume = logged, entered = 1.0
   if is_weighed {
     entering = doses.entering(settings.doses, believed)
-    slugs = doses.slugs_of(entering, believed, settings.poured_at)
+    slugs = doses.slugs_of(entering, tracer.timeline)
     by_volume = logged.with_inlet(slugs, settings.bed_volume)
     entered = doses.total(entering) / salt_in
   }
@@ -364,7 +364,7 @@ export fn analyze(log: Readings, settings: Settings) -> Report fails Problem {
   if is_weighed and not log.inlet.is_empty() {
     answered = marks.inlet_answers(all, settings.missing_mark)
     proof marks.answers_are_finite(all, settings.missing_mark, log.time.size)
-    if Probe.of(answered, believed, settings.poured_at, tracer.mean_flow, salt_in) is some(probe) {
+    if Probe.of(answered, tracer.timeline, salt_in) is some(probe) {
       outlet_lead = probe.greater_lead(outlet_lead, logged, settings.bed_volume)
       inlet_background = probe.background
       seen_at_inlet = probe.seen
@@ -383,7 +383,7 @@ export fn analyze(log: Readings, settings: Settings) -> Report fails Problem {
 
   // This comes after the fit, since every other refusal is named first.
   if recovery >= settings.thresholds.min_recovery
-      and tracer.flowed_since(believed, settings.poured_at) < settings.bed_volume / 10.0 {
+      and tracer.timeline.flowed_since_pour() < settings.bed_volume / 10.0 {
     fail :out_too_soon
   }
 
@@ -395,7 +395,7 @@ export fn analyze(log: Readings, settings: Settings) -> Report fails Problem {
   early_share = spread.share_before(bands, early_before)
   max_gap = settings.thresholds.max_gap
   step_limit = StepLimit { time: max_gap * nominal_stay, volume: max_gap * settings.bed_volume }
-  first_gap = tracer.first_gap(believed, settings.poured_at, step_limit)
+  first_gap = tracer.first_gap(step_limit)
   evidence = Evidence {
     recovery,
     fitted_recovery,
@@ -418,7 +418,7 @@ export fn analyze(log: Readings, settings: Settings) -> Report fails Problem {
     first_gap: first_gap.map(index => kept.index_in_log(index)),
     mean_stay: spread.mean_stay(bands, nominal_stay),
     nominal_stay,
-    mean_flow: tracer.mean_flow,
+    mean_flow: tracer.timeline.mean_flow,
     inlet_background,
     outlet_background: tracer.outlet_background,
     bands,

@@ -3,6 +3,7 @@
 import ./measured { Stretch }
 import ./problem { Problem }
 import ./readings { Readings }
+import ./timeline { Timeline }
 
 // The water that one reading stands for, and the amount of added salt in it at each end. Noise
 // makes some amounts negative. They're kept, since dropping them would turn noise into salt.
@@ -26,11 +27,11 @@ pub spec fn leave_before_entering(parcels: [Parcel], stretch: Stretch) -> Bool {
 }
 
 pub data Tracer {
+  timeline: Timeline,
   inlet_background: F64,
   outlet_background: F64,
   parcels: List<Parcel>,
   total: Parcel,
-  mean_flow: F64,
 }
 
 // If the inlet has no readings, its background and its salt are 0.
@@ -77,7 +78,9 @@ pub fn Tracer.of(log: Readings, poured_at: F64, needs_inlet: Bool = true) -> Tra
   }
 
   claim if succeeds {
-    result.mean_flow > 0.0 and identical(result.mean_flow, measured.mean_flow(log, poured_at))
+    result.timeline.mean_flow > 0.0
+      and identical(result.timeline.log, log)
+      and identical(result.timeline.poured_at, poured_at)
   }
 
   claim if succeeds {
@@ -97,25 +100,17 @@ pub fn Tracer.of(log: Readings, poured_at: F64, needs_inlet: Bool = true) -> Tra
     }
   }
 
-  first = log.time.partition_point(time => time < poured_at)
-  prove first == measured.first_after(log.time, poured_at)
-
   // The background depends on the mean flow, but the lack of one is named first.
+  timeline = Timeline.of(log, poured_at) else fail :no_background
+  first = timeline.first
   if log.flow[..first].all(flow => flow == 0.0) { fail :no_background }
   if log.time.size - first < 2 { fail :too_few_readings }
   if log.flow[first..].all(flow => flow == 0.0) { fail :no_flow }
-
-  mean_flow = mean_flow_from(log, first)
-  if not (mean_flow > 0.0 and mean_flow.is_finite()) { fail :out_of_range }
+  if not timeline.has_mean_flow() { fail :out_of_range }
 
   has_inlet = not log.inlet.is_empty()
-  inlet_background = if has_inlet {
-    background(log.inlet[..first], log.flow[..first], mean_flow)
-  } else {
-    0.0
-  }
-
-  outlet_background = background(log.outlet[..first], log.flow[..first], mean_flow)
+  inlet_background = if has_inlet { background(log.inlet, timeline) } else { 0.0 }
+  outlet_background = background(log.outlet, timeline)
 
   var parcels = List<Parcel>()
   var total = Parcel { volume: 0.0, salt_in: 0.0, salt_out: 0.0 }
@@ -132,7 +127,7 @@ pub fn Tracer.of(log: Readings, poured_at: F64, needs_inlet: Bool = true) -> Tra
       }
     }
 
-    volume = log.flow[i] * span_of(log.time, i, first)
+    volume = timeline.water(i)
     if volume == 0.0 { continue }
 
     salt_in = if has_inlet { volume * (log.inlet[i] - inlet_background) } else { 0.0 }
@@ -150,7 +145,7 @@ pub fn Tracer.of(log: Readings, poured_at: F64, needs_inlet: Bool = true) -> Tra
 
   if not (total.salt_in.is_finite() and total.salt_out.is_finite()) { fail :out_of_range }
   if needs_inlet and total.salt_in <= 0.0 { fail :no_salt_at_inlet }
-  Tracer { inlet_background, outlet_background, parcels, total, mean_flow }
+  Tracer { timeline, inlet_background, outlet_background, parcels, total }
 }
 
 // The most that may pass between two readings, by the clock and in water.
@@ -158,44 +153,46 @@ pub data StepLimit { time: F64, volume: F64 }
 
 // Returns the index of the reading that ends the log's first gap. A long step is one even with no
 // flow at its ends, since batches may have passed unlogged.
-pub fn Tracer.first_gap(self, log: Readings, poured_at: F64, limit: StepLimit) -> Size? {
-  proved require log.is_usable(), measured.first_after(log.time, poured_at) > 0
+pub fn Tracer.first_gap(self, limit: StepLimit) -> Size? {
+  proved require @timeline.log.is_usable()
   proved require identical(
     @total.salt_out,
-    measured.salt_after(log, poured_at, log.outlet, @outlet_background),
+    measured.salt_after(
+      @timeline.log, @timeline.poured_at, @timeline.log.outlet, @outlet_background,
+    ),
   )
 
   claim if result is some(index) {
-    measured.ends_gap(log, poured_at, @outlet_background, limit, index)
+    measured.ends_gap(@timeline.log, @timeline.poured_at, @outlet_background, limit, index)
   }
 
-  claim every i in 0..(result else log.time.size) {
-    not measured.ends_gap(log, poured_at, @outlet_background, limit, i)
+  claim every i in 0..(result else @timeline.log.time.size) {
+    not measured.ends_gap(@timeline.log, @timeline.poured_at, @outlet_background, limit, i)
   }
 
-  first = log.time.partition_point(time => time < poured_at)
-  prove first == measured.first_after(log.time, poured_at)
+  first = @timeline.first
 
   // The two readings around a gap stand for all of it, so their salt is a guess and isn't counted.
   var salt_before = 0.0
-  for i in first..log.time.size {
+  for i in first..@timeline.log.time.size {
     invariant identical(
       salt_before,
-      measured.salt(log, log.outlet, @outlet_background, first, i - 1),
+      measured.salt(@timeline.log, @timeline.log.outlet, @outlet_background, first, i - 1),
     )
     invariant every j in 0..i {
-      not measured.ends_gap(log, poured_at, @outlet_background, limit, j)
+      not measured.ends_gap(@timeline.log, @timeline.poured_at, @outlet_background, limit, j)
     }
 
-    step = log.time[i] - (if i == first { poured_at } else { log.time[i - 1] })
-    flowed = step * (log.flow[i - 1] / 2.0 + log.flow[i] / 2.0)
+    step = @timeline.log.time[i]
+      - (if i == first { @timeline.poured_at } else { @timeline.log.time[i - 1] })
+    flowed = step * (@timeline.log.flow[i - 1] / 2.0 + @timeline.log.flow[i] / 2.0)
     is_in_tail = @total.salt_out > 0.0 and salt_before / @total.salt_out >= 0.9
     if (step > limit.time or flowed > limit.volume) and not is_in_tail { return i }
 
     if i > first {
-      volume = log.flow[i - 1] * span_of(log.time, i - 1, first)
+      volume = @timeline.water(i - 1)
       if volume != 0.0 {
-        salt_before += volume * (log.outlet[i - 1] - @outlet_background)
+        salt_before += volume * (@timeline.log.outlet[i - 1] - @outlet_background)
       }
     }
   }
@@ -203,76 +200,31 @@ pub fn Tracer.first_gap(self, log: Readings, poured_at: F64, limit: StepLimit) -
   none
 }
 
-// Returns the volume that flowed after the pour. Until the time that the first reading stands for,
-// that's at the first reading's flow.
-pub fn Tracer.flowed_since(self, log: Readings, poured_at: F64) -> F64 {
-  spec start = measured.first_after(log.time, poured_at)
-
-  proved require log.is_usable(), 0 < start < log.time.size - 1
-  proved require identical(@total.volume, measured.volume(log, start, log.time.size))
-
-  claim identical(result, measured.flowed_since(log, poured_at))
-
-  first = log.time.partition_point(time => time < poured_at)
-  prove first == start
-
-  begins = log.time[first] / 2.0 + log.time[first + 1] / 2.0 - span_of(log.time, first, first)
-  if begins > poured_at {
-    @total.volume + log.flow[first] * (begins - poured_at)
-  } else {
-    @total.volume
-  }
-}
-
-// Returns the mean flow over the readings from an index on, hours with no flow included.
-pub fn mean_flow_from(log: Readings, first: Int) -> F64 {
-  require log.flow.size == log.time.size, 0 < first <= log.time.size
-
-  claim if result > 0.0 { measured.volume(log, first, log.time.size) != 0.0 }
-  claim identical(
-    result,
-    measured.volume(log, first, log.time.size) / measured.duration(log.time, first, log.time.size),
-  )
-
-  var volume = 0.0, duration = 0.0
-  for i in first..log.time.size {
-    invariant identical(duration, measured.duration(log.time, first, i))
-    invariant identical(volume, measured.volume(log, first, i))
-
-    span = span_of(log.time, i, first)
-    duration += span
-    if log.flow[i] * span != 0.0 { volume += log.flow[i] * span }
-  }
-
-  volume / duration
-}
-
 // Returns the median, so that a stray spike doesn't move it. A reading with no flow or just a
 // trickle is left out, since the probe may have been dry.
-fn background(values: [F64], flow: [F64], mean_flow: F64) -> F64 fails Problem {
-  require values.size == flow.size
+fn background(values: [F64], timeline: Timeline) -> F64 fails Problem {
+  require values.size == timeline.end()
+
+  spec flow = timeline.log.flow
 
   proved require every value in values { value.is_finite() }
-  claim succeeds == measured.has_wet_reading(flow, mean_flow, flow.size)
+  claim succeeds == measured.has_wet_reading(flow, timeline.mean_flow, timeline.first)
   claim if succeeds {
-    measured.is_median(result, measured.wet_readings(values, flow, mean_flow, values.size))
+    measured.is_background(result, timeline.log, values, timeline.poured_at)
   }
 
   var wet = List<F64>()
-  for i, value in values {
-    invariant identical(wet, measured.wet_readings(values, flow, mean_flow, i))
+  for i in 0..timeline.first {
+    invariant identical(wet, measured.wet_readings(values, flow, timeline.mean_flow, i))
     invariant every x in wet { x.is_finite() }
-    invariant (wet.size > 0) == measured.has_wet_reading(flow, mean_flow, i)
+    invariant (wet.size > 0) == measured.has_wet_reading(flow, timeline.mean_flow, i)
 
-    if is_wet(flow[i], mean_flow) { wet.push(value) }
+    if timeline.is_wet(i) { wet.push(values[i]) }
   }
 
   if wet.is_empty() { fail :no_background }
   median(wet)
 }
-
-// Says whether a flow is more than a trickle.
-pub fn is_wet(flow: F64, mean_flow: F64) -> Bool { flow > 0.0 and flow >= mean_flow / 20.0 }
 
 pub fn median(values: [F64]) -> F64 {
   require values.size > 0
@@ -283,16 +235,4 @@ pub fn median(values: [F64]) -> F64 {
   var ordered = copy values
   ordered.sort()
   ordered[(ordered.size - 1) / 2] / 2.0 + ordered[ordered.size / 2] / 2.0
-}
-
-// Returns how long a reading stands for, which is halfway to each of its neighbors. The background
-// may have been logged long before the pour, so the first reading after it reaches no further back
-// than forward.
-pub fn span_of(time: [F64], index: Int, first: Int) -> F64 {
-  require 0 < index < time.size
-
-  before = time[index] - time[index - 1]
-  after = if index + 1 < time.size { time[index + 1] - time[index] } else { 0.0 }
-  back = if index == first { min(before, after) } else { before }
-  (back + after) / 2.0
 }

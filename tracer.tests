@@ -8,7 +8,7 @@ const log = Readings {
 test "each end loses its own background, which a spike doesn't move" {
   tracer = Tracer.of(log, 3.0)
   expect tracer.inlet_background == 5.0 and tracer.outlet_background == 7.0
-  expect background([9.0, 1.0, 2.0, 4.0], [1.0; 4], 1.0) == 3.0
+  expect median([9.0, 1.0, 2.0, 4.0]) == 3.0
 }
 
 test "salt is weighed by the flow that carried it, and by how long that lasted" {
@@ -16,18 +16,20 @@ test "salt is weighed by the flow that carried it, and by how long that lasted" 
   expect tracer.parcels.map(p => (p.volume, p.salt_in, p.salt_out))
     == [(2.0, 20.0, 0.0), (6.0, 0.0, 6.0), (4.0, 0.0, 12.0), (1.0, 0.0, -1.0)]
   expect tracer.total == Parcel { volume: 13.0, salt_in: 20.0, salt_out: 17.0 }
-  expect tracer.mean_flow == 13.0 / 5.5
+  expect tracer.timeline.mean_flow == 13.0 / 5.5
 }
 
 test "a wait between the background and the pour adds no salt" {
   early = Readings { ..log, time: [-900.0, -899.0, -898.0, 3.0, 4.0, 6.0, 8.0] }
-  expect Tracer.of(early, 3.0) == Tracer.of(log, 3.0)
+  (waited, usual) = (Tracer.of(early, 3.0), Tracer.of(log, 3.0))
+  expect Tracer { ..waited, timeline: usual.timeline } == usual
+  expect waited.timeline.mean_flow == usual.timeline.mean_flow
 }
 
 test "a reading with no flow counts for nothing but its time" {
   tracer = Tracer.of(Readings { ..log, flow: [0.0, 0.0, 1.0, 2.0, 4.0, 0.0, 1.0] }, 3.0)
   expect tracer.inlet_background == 4.0 and tracer.total.salt_out == 5.0
-  expect tracer.mean_flow == 9.0 / 5.5
+  expect tracer.timeline.mean_flow == 9.0 / 5.5
 }
 
 test "a log with no background, no flow or no salt is refused" {

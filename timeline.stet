@@ -1,0 +1,113 @@
+// Says which of a log's readings come after the pour, and the time and the water that each of
+// those stands for.
+
+import ./measured
+import ./readings { Readings }
+
+// A flow that's under a twentieth of the mean is a trickle, in which a probe may be dry.
+const trickles_per_mean_flow = 20.0
+
+pub type Timeline {
+  pub readonly log: Readings,
+  pub readonly poured_at: F64,
+  // The index of the first reading from the pour onward.
+  pub readonly first: Size,
+  // The water that those readings stand for.
+  pub readonly volume: F64,
+  // That water over their time, hours with no flow included. It's NaN if they have no time.
+  pub readonly mean_flow: F64,
+} where log.flow.size == log.time.size and 0 < first <= log.time.size
+  claim @first == measured.first_after(@log.time, @poured_at)
+  claim identical(@volume, measured.volume(@log, @first, @log.time.size))
+  claim identical(@mean_flow, measured.mean_flow(@log, @poured_at))
+
+// Returns none if nothing was logged before the pour.
+pub fn Timeline.of(log: Readings, poured_at: F64) -> Timeline? {
+  require log.flow.size == log.time.size
+
+  claim (result is none) == (measured.first_after(log.time, poured_at) == 0)
+  claim if result is some(timeline) {
+    identical(timeline.log, log) and identical(timeline.poured_at, poured_at)
+  }
+
+  first = log.time.find_where(time => not (time < poured_at)) else log.time.size
+  if first == 0 { return none }
+
+  var volume = 0.0, duration = 0.0
+  for i in first..log.time.size {
+    invariant identical(duration, measured.duration(log.time, first, i))
+    invariant identical(volume, measured.volume(log, first, i))
+
+    duration += span_of(log.time, first, i)
+    water = water_of(log, first, i)
+    if water != 0.0 { volume += water }
+  }
+
+  Timeline { log, poured_at, first, volume, mean_flow: volume / duration }
+}
+
+// The readings from the pour onward are those in `first..end()`.
+pub fn Timeline.end(self) -> Size { @log.time.size }
+
+// Returns the water that one of them stands for.
+pub fn Timeline.water(self, index: Int) -> F64 {
+  require @first <= index < @end()
+
+  water_of(@log, @first, index)
+}
+
+// Returns when that water begins to flow.
+pub fn Timeline.begins(self, index: Int) -> F64 {
+  require @first <= index < @end()
+
+  if index > @first { return handover(@log.time, index - 1) }
+  handover(@log.time, index) - span_of(@log.time, @first, index)
+}
+
+// Returns the volume that flowed after the pour. Until the first reading's water begins, that's at
+// the first reading's flow.
+pub fn Timeline.flowed_since_pour(self) -> F64 {
+  require @first < @end()
+
+  claim identical(result, measured.flowed_since(@log, @poured_at))
+
+  begins = @begins(@first)
+  if begins > @poured_at { @volume + @log.flow[@first] * (begins - @poured_at) } else { @volume }
+}
+
+pub fn Timeline.has_mean_flow(self) -> Bool { @mean_flow > 0.0 and @mean_flow.is_finite() }
+
+// A flow that's under this is a trickle.
+pub fn Timeline.trickle_limit(self) -> F64 { @mean_flow / trickles_per_mean_flow }
+
+// Says whether a reading, which may be from before the pour, had more than a trickle.
+pub fn Timeline.is_wet(self, index: Int) -> Bool {
+  require 0 <= index < @end()
+
+  @log.flow[index] > 0.0 and @log.flow[index] >= @trickle_limit()
+}
+
+// Returns when the next reading becomes the nearest one, which is never for the last.
+pub fn handover(time: [F64], index: Int) -> F64 {
+  require 0 <= index < time.size
+
+  if index + 1 < time.size { time[index] / 2.0 + time[index + 1] / 2.0 } else { F64.infinity() }
+}
+
+fn water_of(log: Readings, first: Int, index: Int) -> F64 {
+  require 0 < index < log.time.size, log.flow.size == log.time.size
+
+  log.flow[index] * span_of(log.time, first, index)
+}
+
+// Returns how long a reading stands for, which is halfway to each of its neighbors. The background
+// may have been logged long before the pour, so the first reading after it reaches no further back
+// than forward.
+fn span_of(time: [F64], first: Int, index: Int) -> F64 {
+  require 0 < index < time.size
+
+  before = time[index] - time[index - 1]
+  after = if index + 1 < time.size { time[index + 1] - time[index] } else { 0.0 }
+  back = if index == first { min(before, after) } else { before }
+  (back + after) / 2.0
+}
