@@ -1,92 +1,122 @@
-// What the inlet probe saw of salt that was weighed. It's a check on the probes, and is kept out
-// of the fit.
+// What one probe saw: its background before the pour, and the salt above that afterward.
 
-part proofs/probe
-
-import ./curves { Curves }
-import ./doses { Slug }
 import ./measured
-import ./problem { Problem }
-import ./readings { Readings }
 import ./timeline { Timeline }
-import ./tracer { median }
 
-// `seen` is a part of the doses' total, and `slugs` is that salt in the water that it came with.
-pub data Probe { background: F64, seen: F64, slugs: List<Slug> }
+// What a probe read on each line. Beside doses, the inlet's has no answer where it wrote the mark.
+pub type Answers = whole([F64]) | patchy([F64?])
 
-// `answers` has the probe's reading on each of the log's lines, or none where it wrote the mark.
-// Returns none if those are too few to tell anything. The doses and the outlet don't need them, so
-// that's no reason to refuse the log.
-pub fn Probe.of(answers: [F64?], timeline: Timeline, weighed: F64) -> Probe? fails Problem {
-  require answers.size == timeline.end()
+pub fn Answers.size(self) -> Size {
+  match self {
+    :whole(values) => values.size
+    :patchy(values) => values.size
+  }
+}
 
-  spec log = timeline.log
-  spec poured_at = timeline.poured_at
+fn Answers.at(self, index: Int) -> F64? {
+  require 0 <= index < @size()
 
-  proved require log.is_usable()
-  proved require every answer in answers { answer is none or answer is some(x) and x.is_finite() }
+  match self {
+    :whole(values) => values[index]
+    :patchy(values) => values[index]
+  }
+}
 
-  claim succeeds or fails :out_of_range
-  claim if succeeds {
-    (result is not none) == measured.has_enough_answers(answers, log, poured_at)
+pub spec fn Answers.are_finite(self) -> Bool {
+  match self {
+    :whole(values) => every value in values { value.is_finite() }
+    :patchy(values) => every value in values { value is none or value is some(x) and x.is_finite() }
+  }
+}
+
+// These give measured.stet's figures for either kind of answers, on the lines before `end`.
+pub spec fn Answers.wet_before(self, timeline: Timeline, end: Int) -> [F64] {
+  match self {
+    :whole(values) => measured.wet_readings(values, timeline.log.flow, timeline.mean_flow, end)
+    :patchy(values) =>
+      measured.wet_answers_before(values, timeline.log.flow, timeline.mean_flow, end)
+  }
+}
+
+pub spec fn Answers.salt_before(self, timeline: Timeline, background: F64, end: Int) -> F64 {
+  match self {
+    :whole(values) => measured.salt(timeline.log, values, background, timeline.first, end)
+    :patchy(values) =>
+      measured.salt_in_answers(values, timeline.log, background, timeline.first, end)
+  }
+}
+
+pub data Probe { answers: Answers, timeline: Timeline, background: F64 }
+  where answers.size() == timeline.end()
+
+// Returns none if the probe has no background. That's the median of its readings before the pour,
+// so that a stray spike doesn't move it. Any with no flow or just a trickle are left out, since the
+// probe may have been dry.
+pub fn Probe.of(answers: Answers, timeline: Timeline) -> Probe? {
+  require answers.size() == timeline.end()
+
+  proved require answers.are_finite()
+
+  claim (result is none) == (answers.wet_before(timeline, timeline.first).size == 0)
+  claim if answers is :whole(_) {
+    (result is not none)
+      == measured.has_wet_reading(timeline.log.flow, timeline.mean_flow, timeline.first)
   }
 
-  claim if succeeds and result is some(probe) {
-    measured.is_median(probe.background, measured.wet_answers(answers, log, poured_at))
-      and probe.seen == measured.salt_answered(answers, log, poured_at, probe.background) / weighed
+  claim if result is some(probe) {
+    identical(probe.answers, answers)
+      and identical(probe.timeline, timeline)
+      and measured.is_median(probe.background, answers.wet_before(timeline, timeline.first))
   }
-
-  first = timeline.first
 
   var wet = List<F64>()
-  for i in 0..first {
-    invariant identical(wet, measured.wet_answers_before(answers, log.flow, timeline.mean_flow, i))
+  for i in 0..timeline.first {
+    invariant identical(wet, answers.wet_before(timeline, i))
+    invariant every x in wet { x.is_finite() }
+    invariant if answers is :whole(_) {
+      (wet.size > 0) == measured.has_wet_reading(timeline.log.flow, timeline.mean_flow, i)
+    }
 
-    if answers[i] is some(value) and timeline.is_wet(i) { wet.push(value) }
+    if answers.at(i) is some(value) and timeline.is_wet(i) { wet.push(value) }
   }
 
   if wet.is_empty() { return none }
-  background = median(wet)
-
-  // Only lines with flow count, since on the others a mark is as good as a number.
-  var flowing: Size = 0, answered: Size = 0
-  for i in first..timeline.end() {
-    invariant flowing == range_list(first, i).count(k => measured.has_flow(log, k))
-    invariant answered == range_list(first, i)
-      .count(k => measured.has_flow(log, k) and measured.is_answered(answers, k))
-
-    if timeline.log.flow[i] > 0.0 { flowing += 1 }
-    if timeline.log.flow[i] > 0.0 and answers[i] is not none { answered += 1 }
-  }
-
-  if answered < min(flowing, 2) { return none }
-
-  var slugs = List<Slug>(), flowed = 0.0, salt = 0.0
-  for i in first..timeline.end() {
-    invariant identical(salt, measured.salt_in_answers(answers, log, background, first, i))
-
-    volume = timeline.water(i)
-    if volume == 0.0 { continue }
-
-    if answers[i] is some(value) {
-      slug = Slug { salt: volume * (value - background), from: flowed, to: flowed + volume }
-      slugs.push(slug)
-      salt += slug.salt
-    }
-
-    flowed += volume
-  }
-
-  seen = salt / weighed
-  if not seen.is_finite() { fail :out_of_range }
-  Probe { background, seen, slugs }
+  Probe { answers, timeline, background: median(wet) }
 }
 
-// Returns the outlet's lead, given the one over the doses. Swapped probes show in the probe's
-// curve, but that's only noise if it missed most of the salt. The outlet's curve is the one in
-// `logged`, which the probe's marks can't change.
-pub fn Probe.greater_lead(self, over_doses: F64, logged: Curves, bed_volume: F64) -> F64
-    fails Problem {
-  if not (@seen >= 0.5) { return over_doses }
-  max(over_doses, logged.with_inlet(@slugs, bed_volume).outlet_lead())
+// Returns the salt above the background in one reading's water, or none if it has no water or no
+// answer. Noise makes some amounts negative. They're kept, since dropping them would turn noise
+// into salt.
+pub fn Probe.salt_at(self, index: Int) -> F64? {
+  require @timeline.first <= index < @timeline.end()
+
+  water = @timeline.water(index)
+  if water == 0.0 { return none }
+  value = try @answers.at(index)
+  water * (value - @background)
+}
+
+// Returns all of the salt that passed the probe after the pour.
+pub fn Probe.salt(self) -> F64 {
+  claim identical(result, @answers.salt_before(@timeline, @background, @timeline.end()))
+
+  var total = 0.0
+  for i in @timeline.first..@timeline.end() {
+    invariant identical(total, @answers.salt_before(@timeline, @background, i))
+
+    if @salt_at(i) is some(salt) { total += salt }
+  }
+
+  total
+}
+
+fn median(values: [F64]) -> F64 {
+  require values.size > 0
+
+  proved require every value in values { value.is_finite() }
+  claim measured.is_median(result, values)
+
+  var ordered = copy values
+  ordered.sort()
+  ordered[(ordered.size - 1) / 2] / 2.0 + ordered[ordered.size / 2] / 2.0
 }

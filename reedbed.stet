@@ -7,9 +7,9 @@ import ./curves { Curves }
 import ./deconvolve { Fit }
 import ./doses { Dose }
 import ./dry { Dried }
+import ./inlet_check { InletCheck }
 import ./marks { Unmarked }
 import ./measured { Stretch }
-import ./probe { Probe }
 import ./problem { Problem, Setting }
 import ./readings { Readings, advances, is_first_bad_time }
 import ./spread { Band }
@@ -341,7 +341,11 @@ export fn analyze(log: Readings, settings: Settings) -> Report fails Problem {
   prove every stretch: Stretch {
     if identical(stretch.bed_volume, settings.bed_volume)
         and measured.leaves_before_entering(
-          judged, settings.poured_at, tracer.inlet_background, tracer.outlet_background, stretch,
+          judged,
+          settings.poured_at,
+          tracer.inlet_background(),
+          tracer.outlet.background,
+          stretch,
         ) {
       logged.are_apart_at(stretch.start)
     }
@@ -359,15 +363,15 @@ export fn analyze(log: Readings, settings: Settings) -> Report fails Problem {
   // This step keeps the proof of when there's a verdict short.
   prove (entered >= settings.thresholds.min_recovery) == has_entered(judged, settings)
 
-  var outlet_lead = by_volume.outlet_lead(), inlet_background = tracer.inlet_background
+  var outlet_lead = by_volume.outlet_lead(), inlet_background = tracer.inlet_background()
   var seen_at_inlet: F64? = none
   if is_weighed and not log.inlet.is_empty() {
     answered = marks.inlet_answers(all, settings.missing_mark)
     proof marks.answers_are_finite(all, settings.missing_mark, log.time.size)
-    if Probe.of(answered, tracer.timeline, salt_in) is some(probe) {
-      outlet_lead = probe.greater_lead(outlet_lead, logged, settings.bed_volume)
-      inlet_background = probe.background
-      seen_at_inlet = probe.seen
+    if InletCheck.of(answered, tracer.timeline, salt_in) is some(check) {
+      outlet_lead = check.greater_lead(outlet_lead, logged, settings.bed_volume)
+      inlet_background = check.background
+      seen_at_inlet = check.seen
     }
   }
 
@@ -420,7 +424,7 @@ export fn analyze(log: Readings, settings: Settings) -> Report fails Problem {
     nominal_stay,
     mean_flow: tracer.timeline.mean_flow,
     inlet_background,
-    outlet_background: tracer.outlet_background,
+    outlet_background: tracer.outlet.background,
     bands,
     seen_at_inlet,
     lines_left_out: log.time.size - believed.time.size,
@@ -536,7 +540,7 @@ pub proof fn sound_probe_is_reported(log: Readings, settings: Settings) {
   judged = measured.unmarked(shown, mark)
   if log.has_equal_sizes() and not log.inlet.is_empty() {
     marks.always_answers(whole, mark, log.time.size)
-    probe.has_enough_answers(answers, judged, settings.poured_at)
+    inlet_check.has_enough_answers(answers, judged, settings.poured_at)
   }
 }
 

@@ -1,6 +1,7 @@
 // Turns a log into the water and the added salt that passed each end after the pour.
 
 import ./measured { Stretch }
+import ./probe { Probe }
 import ./problem { Problem }
 import ./readings { Readings }
 import ./timeline { Timeline }
@@ -28,11 +29,13 @@ pub spec fn leave_before_entering(parcels: [Parcel], stretch: Stretch) -> Bool {
 
 pub data Tracer {
   timeline: Timeline,
-  inlet_background: F64,
-  outlet_background: F64,
+  inlet: Probe?,
+  outlet: Probe,
   parcels: List<Parcel>,
   total: Parcel,
 }
+
+pub fn Tracer.inlet_background(self) -> F64 { @inlet?.background else 0.0 }
 
 // If the inlet has no readings, its background and its salt are 0.
 pub fn Tracer.of(log: Readings, poured_at: F64, needs_inlet: Bool = true) -> Tracer fails Problem {
@@ -47,8 +50,8 @@ pub fn Tracer.of(log: Readings, poured_at: F64, needs_inlet: Bool = true) -> Tra
   }
 
   claim if succeeds {
-    measured.is_inlet_background(result.inlet_background, log, poured_at)
-      and measured.is_background(result.outlet_background, log, log.outlet, poured_at)
+    measured.is_inlet_background(result.inlet_background(), log, poured_at)
+      and measured.is_background(result.outlet.background, log, log.outlet, poured_at)
   }
 
   claim if succeeds {
@@ -62,14 +65,14 @@ pub fn Tracer.of(log: Readings, poured_at: F64, needs_inlet: Bool = true) -> Tra
   claim if succeeds {
     identical(
       result.total.salt_in,
-      measured.salt_after(log, poured_at, log.inlet, result.inlet_background),
+      measured.salt_after(log, poured_at, log.inlet, result.inlet_background()),
     )
   }
 
   claim if succeeds {
     identical(
       result.total.salt_out,
-      measured.salt_after(log, poured_at, log.outlet, result.outlet_background),
+      measured.salt_after(log, poured_at, log.outlet, result.outlet.background),
     )
   }
 
@@ -86,14 +89,18 @@ pub fn Tracer.of(log: Readings, poured_at: F64, needs_inlet: Bool = true) -> Tra
   claim if succeeds {
     identical(
       result.total.salt_out / result.total.salt_in,
-      measured.recovery(log, poured_at, result.inlet_background, result.outlet_background),
+      measured.recovery(log, poured_at, result.inlet_background(), result.outlet.background),
     )
   }
 
   claim if succeeds {
     every stretch: Stretch {
       if measured.leaves_before_entering(
-        log, poured_at, result.inlet_background, result.outlet_background, stretch,
+        log,
+        poured_at,
+        result.inlet_background(),
+        result.outlet.background,
+        stretch,
       ) {
         leave_before_entering(result.parcels, stretch)
       }
@@ -108,9 +115,10 @@ pub fn Tracer.of(log: Readings, poured_at: F64, needs_inlet: Bool = true) -> Tra
   if log.flow[first..].all(flow => flow == 0.0) { fail :no_flow }
   if not timeline.has_mean_flow() { fail :out_of_range }
 
-  has_inlet = not log.inlet.is_empty()
-  inlet_background = if has_inlet { background(log.inlet, timeline) } else { 0.0 }
-  outlet_background = background(log.outlet, timeline)
+  outlet = Probe.of(:whole(log.outlet), timeline) else fail :no_background
+  inlet = if log.inlet.is_empty() { none } else { Probe.of(:whole(log.inlet), timeline) }
+  spec inlet_background = inlet?.background else 0.0
+  spec outlet_background = outlet.background
 
   var parcels = List<Parcel>()
   var total = Parcel { volume: 0.0, salt_in: 0.0, salt_out: 0.0 }
@@ -130,10 +138,8 @@ pub fn Tracer.of(log: Readings, poured_at: F64, needs_inlet: Bool = true) -> Tra
     volume = timeline.water(i)
     if volume == 0.0 { continue }
 
-    salt_in = if has_inlet { volume * (log.inlet[i] - inlet_background) } else { 0.0 }
-    salt_out = volume * (log.outlet[i] - outlet_background)
-    prove if not has_inlet or log.inlet[i] == inlet_background { not is_salt(salt_in) }
-    prove if log.outlet[i] == outlet_background { not is_salt(salt_out) }
+    salt_in = if inlet is some(probe) { probe.salt_at(i) else 0.0 } else { 0.0 }
+    salt_out = outlet.salt_at(i) else 0.0
     spec before = parcels
     parcels.push(Parcel { volume, salt_in, salt_out })
     prove identical(parcels[..parcels.size - 1], before)
@@ -145,7 +151,7 @@ pub fn Tracer.of(log: Readings, poured_at: F64, needs_inlet: Bool = true) -> Tra
 
   if not (total.salt_in.is_finite() and total.salt_out.is_finite()) { fail :out_of_range }
   if needs_inlet and total.salt_in <= 0.0 { fail :no_salt_at_inlet }
-  Tracer { timeline, inlet_background, outlet_background, parcels, total }
+  Tracer { timeline, inlet, outlet, parcels, total }
 }
 
 // The most that may pass between two readings, by the clock and in water.
@@ -158,16 +164,16 @@ pub fn Tracer.first_gap(self, limit: StepLimit) -> Size? {
   proved require identical(
     @total.salt_out,
     measured.salt_after(
-      @timeline.log, @timeline.poured_at, @timeline.log.outlet, @outlet_background,
+      @timeline.log, @timeline.poured_at, @timeline.log.outlet, @outlet.background,
     ),
   )
 
   claim if result is some(index) {
-    measured.ends_gap(@timeline.log, @timeline.poured_at, @outlet_background, limit, index)
+    measured.ends_gap(@timeline.log, @timeline.poured_at, @outlet.background, limit, index)
   }
 
   claim every i in 0..(result else @timeline.log.time.size) {
-    not measured.ends_gap(@timeline.log, @timeline.poured_at, @outlet_background, limit, i)
+    not measured.ends_gap(@timeline.log, @timeline.poured_at, @outlet.background, limit, i)
   }
 
   first = @timeline.first
@@ -177,10 +183,10 @@ pub fn Tracer.first_gap(self, limit: StepLimit) -> Size? {
   for i in first..@timeline.log.time.size {
     invariant identical(
       salt_before,
-      measured.salt(@timeline.log, @timeline.log.outlet, @outlet_background, first, i - 1),
+      measured.salt(@timeline.log, @timeline.log.outlet, @outlet.background, first, i - 1),
     )
     invariant every j in 0..i {
-      not measured.ends_gap(@timeline.log, @timeline.poured_at, @outlet_background, limit, j)
+      not measured.ends_gap(@timeline.log, @timeline.poured_at, @outlet.background, limit, j)
     }
 
     step = @timeline.log.time[i]
@@ -189,50 +195,8 @@ pub fn Tracer.first_gap(self, limit: StepLimit) -> Size? {
     is_in_tail = @total.salt_out > 0.0 and salt_before / @total.salt_out >= 0.9
     if (step > limit.time or flowed > limit.volume) and not is_in_tail { return i }
 
-    if i > first {
-      volume = @timeline.water(i - 1)
-      if volume != 0.0 {
-        salt_before += volume * (@timeline.log.outlet[i - 1] - @outlet_background)
-      }
-    }
+    if i > first and @outlet.salt_at(i - 1) is some(salt) { salt_before += salt }
   }
 
   none
-}
-
-// Returns the median, so that a stray spike doesn't move it. A reading with no flow or just a
-// trickle is left out, since the probe may have been dry.
-fn background(values: [F64], timeline: Timeline) -> F64 fails Problem {
-  require values.size == timeline.end()
-
-  spec flow = timeline.log.flow
-
-  proved require every value in values { value.is_finite() }
-  claim succeeds == measured.has_wet_reading(flow, timeline.mean_flow, timeline.first)
-  claim if succeeds {
-    measured.is_background(result, timeline.log, values, timeline.poured_at)
-  }
-
-  var wet = List<F64>()
-  for i in 0..timeline.first {
-    invariant identical(wet, measured.wet_readings(values, flow, timeline.mean_flow, i))
-    invariant every x in wet { x.is_finite() }
-    invariant (wet.size > 0) == measured.has_wet_reading(flow, timeline.mean_flow, i)
-
-    if timeline.is_wet(i) { wet.push(values[i]) }
-  }
-
-  if wet.is_empty() { fail :no_background }
-  median(wet)
-}
-
-pub fn median(values: [F64]) -> F64 {
-  require values.size > 0
-
-  proved require every value in values { value.is_finite() }
-  claim measured.is_median(result, values)
-
-  var ordered = copy values
-  ordered.sort()
-  ordered[(ordered.size - 1) / 2] / 2.0 + ordered[ordered.size / 2] / 2.0
 }

@@ -7,8 +7,14 @@ const log = Readings {
 
 test "each end loses its own background, which a spike doesn't move" {
   tracer = Tracer.of(log, 3.0)
-  expect tracer.inlet_background == 5.0 and tracer.outlet_background == 7.0
-  expect median([9.0, 1.0, 2.0, 4.0]) == 3.0
+  expect tracer.inlet_background() == 5.0 and tracer.outlet.background == 7.0
+
+  even = Tracer.of(
+    Readings { ..log, outlet: [9.0, 1.0, 2.0, 4.0, 8.0, 8.0, 8.0] },
+    4.0,
+    needs_inlet: false,
+  )
+  expect even.outlet.background == 3.0
 }
 
 test "salt is weighed by the flow that carried it, and by how long that lasted" {
@@ -22,13 +28,14 @@ test "salt is weighed by the flow that carried it, and by how long that lasted" 
 test "a wait between the background and the pour adds no salt" {
   early = Readings { ..log, time: [-900.0, -899.0, -898.0, 3.0, 4.0, 6.0, 8.0] }
   (waited, usual) = (Tracer.of(early, 3.0), Tracer.of(log, 3.0))
-  expect Tracer { ..waited, timeline: usual.timeline } == usual
+  expect waited.parcels == usual.parcels and waited.total == usual.total
+  expect waited.inlet_background() == 5.0 and waited.outlet.background == 7.0
   expect waited.timeline.mean_flow == usual.timeline.mean_flow
 }
 
 test "a reading with no flow counts for nothing but its time" {
   tracer = Tracer.of(Readings { ..log, flow: [0.0, 0.0, 1.0, 2.0, 4.0, 0.0, 1.0] }, 3.0)
-  expect tracer.inlet_background == 4.0 and tracer.total.salt_out == 5.0
+  expect tracer.inlet_background() == 4.0 and tracer.total.salt_out == 5.0
   expect tracer.timeline.mean_flow == 9.0 / 5.5
 }
 

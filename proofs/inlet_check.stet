@@ -1,4 +1,4 @@
-part of probe
+part of inlet_check
 
 // A probe that answered on every line has enough answers, if the log has enough lines.
 pub proof fn has_enough_answers(answers: [F64?], log: Readings, poured_at: F64) {

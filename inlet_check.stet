@@ -1,0 +1,79 @@
+// What the inlet probe saw of salt that was weighed. It's a check on the probes, and is kept out
+// of the fit.
+
+part proofs/inlet_check
+
+import ./curves { Curves }
+import ./doses { Slug }
+import ./measured
+import ./probe { Probe }
+import ./problem { Problem }
+import ./readings { Readings }
+import ./timeline { Timeline }
+
+// `seen` is a part of the doses' total, and `slugs` is that salt in the water that it came with.
+pub data InletCheck { background: F64, seen: F64, slugs: List<Slug> }
+
+// `answers` has the probe's reading on each of the log's lines, or none where it wrote the mark.
+// Returns none if those are too few to tell anything. The doses and the outlet don't need them, so
+// that's no reason to refuse the log.
+pub fn InletCheck.of(answers: [F64?], timeline: Timeline, weighed: F64) -> InletCheck?
+    fails Problem {
+  require answers.size == timeline.end()
+
+  spec log = timeline.log
+  spec poured_at = timeline.poured_at
+
+  proved require log.is_usable()
+  proved require every answer in answers { answer is none or answer is some(x) and x.is_finite() }
+
+  claim succeeds or fails :out_of_range
+  claim if succeeds {
+    (result is not none) == measured.has_enough_answers(answers, log, poured_at)
+  }
+
+  claim if succeeds and result is some(check) {
+    measured.is_median(check.background, measured.wet_answers(answers, log, poured_at))
+      and check.seen == measured.salt_answered(answers, log, poured_at, check.background) / weighed
+  }
+
+  first = timeline.first
+
+  probe = try Probe.of(:patchy(answers), timeline)
+
+  // Only lines with flow count, since on the others a mark is as good as a number.
+  var flowing: Size = 0, answered: Size = 0
+  for i in first..timeline.end() {
+    invariant flowing == range_list(first, i).count(k => measured.has_flow(log, k))
+    invariant answered == range_list(first, i)
+      .count(k => measured.has_flow(log, k) and measured.is_answered(answers, k))
+
+    if timeline.log.flow[i] > 0.0 { flowing += 1 }
+    if timeline.log.flow[i] > 0.0 and answers[i] is not none { answered += 1 }
+  }
+
+  if answered < min(flowing, 2) { return none }
+
+  var slugs = List<Slug>(), flowed = 0.0
+  for i in first..timeline.end() {
+    water = timeline.water(i)
+    if probe.salt_at(i) is some(salt) {
+      slugs.push(Slug { salt, from: flowed, to: flowed + water })
+    }
+
+    flowed += water
+  }
+
+  seen = probe.salt() / weighed
+  if not seen.is_finite() { fail :out_of_range }
+  InletCheck { background: probe.background, seen, slugs }
+}
+
+// Returns the outlet's lead, given the one over the doses. Swapped probes show in the probe's
+// curve, but that's only noise if it missed most of the salt. The outlet's curve is the one in
+// `logged`, which the probe's marks can't change.
+pub fn InletCheck.greater_lead(self, over_doses: F64, logged: Curves, bed_volume: F64) -> F64
+    fails Problem {
+  if not (@seen >= 0.5) { return over_doses }
+  max(over_doses, logged.with_inlet(@slugs, bed_volume).outlet_lead())
+}
