@@ -6,14 +6,32 @@
 part proofs/curves
 
 import math
-import ./doses { Slug }
 import ./measured { Stretch }
 import ./problem { Problem, max_bed_volumes }
-import ./tracer { Parcel, is_salt, volume_of }
 
 // The curves have this many points for each bed volume of flow.
 pub const steps_per_bed = 50
 pub const max_points = max_bed_volumes * steps_per_bed + 2
+
+// Salt that's even across the water between two volumes. They count from where the first reading
+// after the pour begins, so they're negative for salt that went in before that.
+pub data Slug { salt: F64, from: F64, to: F64 }
+
+// A NaN doesn't count, since a slug that has one is refused.
+pub spec fn enter_after(slugs: [Slug], stretch: Stretch) -> Bool {
+  every slug in slugs { slug.from.is_nan() or stretch.ends_by(slug.from) }
+}
+
+// A NaN doesn't count, since curves that have one are refused.
+pub spec fn is_salt(amount: F64) -> Bool { amount < 0.0 or amount > 0.0 }
+
+pub spec fn has_no_salt_after(curve: [F64], point: Int) -> Bool {
+  every i in 0..curve.size { i <= point or not is_salt(curve[i]) }
+}
+
+pub spec fn has_no_salt_before(curve: [F64], point: Int) -> Bool {
+  every i in 0..curve.size { i >= point or not is_salt(curve[i]) }
+}
 
 // The salt that passed each end, at even steps of volume from the pour.
 pub data Curves { inlet: List<F64>, outlet: List<F64> } where inlet.size == outlet.size
@@ -28,56 +46,33 @@ pub spec fn Curves.leave_before_entering(self, point: Int) -> Bool {
 // Says whether the outlet's salt is all up to a point, and the inlet's is all at least four later.
 // That leaves room for the blur.
 pub spec fn Curves.are_apart_at(self, point: Int) -> Bool {
-  every i in 0..@inlet.size {
-    (i <= point or not is_salt(@outlet[i])) and (i >= point + 4 or not is_salt(@inlet[i]))
-  }
+  has_no_salt_after(@outlet, point) and has_no_salt_before(@inlet, point + 4)
 }
 
-pub fn Curves.of(parcels: [Parcel], bed_volume: F64) -> Curves fails Problem {
-  claim succeeds or fails :log_too_long
-  claim if succeeds {
-    result.inlet.size <= max_points and (result.inlet.size > 0) == (parcels.size > 0)
-  }
-
-  claim if succeeds {
-    every stretch: Stretch {
-      if identical(stretch.bed_volume, bed_volume)
-          and tracer.leave_before_entering(parcels, stretch) {
-        result.are_apart_at(stretch.start)
-      }
+// The shorter curve is carried on with no salt.
+pub fn Curves.of(take inlet: List<F64>, take outlet: List<F64>) -> Curves {
+  claim result.inlet.size == max((old inlet).size, (old outlet).size)
+  claim every point: u16 {
+    if has_no_salt_after(old outlet, point) and has_no_salt_before(old inlet, point + 4) {
+      result.are_apart_at(point)
     }
   }
 
-  var curves = Curves { inlet: [], outlet: [] }, flowed = 0.0, from = 0.0
-  for k, parcel in parcels {
-    invariant identical(flowed, volume_of(parcels[..k]))
-    invariant k == 0 and from == 0.0 or identical(from, flowed / bed_volume * 50.0)
-    invariant every stretch: Stretch {
-      if identical(stretch.bed_volume, bed_volume)
-          and tracer.leave_before_entering(parcels[..k], stretch) {
-        curves.are_apart_at(stretch.start)
-      }
-    }
-
-    flowed += parcel.volume
-    to = position_of(flowed, bed_volume)
-    curves.spread(parcel, from, to)
-    from = to
-  }
-
-  curves
+  inlet.grow_to(outlet.size, 0.0)
+  outlet.grow_to(inlet.size, 0.0)
+  Curves { inlet, outlet }
 }
 
-// Returns the curves with weighed salt in place of the inlet's. If some went in before they begin,
-// they begin that much earlier.
-pub fn Curves.with_inlet(self, slugs: [Slug], bed_volume: F64) -> Curves fails Problem {
+// Returns the curves of an inlet that's given as slugs. If some went in before the outlet's curve
+// begins, both begin that much earlier.
+pub fn Curves.of_slugs(slugs: [Slug], outlet: [F64], bed_volume: F64) -> Curves fails Problem {
   claim succeeds or fails :log_too_long
-  claim if succeeds { @inlet.size <= result.inlet.size <= max_points }
+  claim if succeeds { outlet.size <= result.inlet.size <= max_points }
   claim if succeeds {
     every stretch: Stretch {
       if identical(stretch.bed_volume, bed_volume)
-          and @are_apart_at(stretch.start)
-          and doses.enter_after(slugs, stretch) {
+          and has_no_salt_after(outlet, stretch.start)
+          and enter_after(slugs, stretch) {
         result.are_apart_at(stretch.start)
       }
     }
@@ -86,7 +81,7 @@ pub fn Curves.with_inlet(self, slugs: [Slug], bed_volume: F64) -> Curves fails P
   var earliest = 0.0
   for slug in slugs {
     invariant every stretch: Stretch {
-      if identical(stretch.bed_volume, bed_volume) and doses.enter_after(slugs, stretch) {
+      if identical(stretch.bed_volume, bed_volume) and enter_after(slugs, stretch) {
         earliest == 0.0 or earliest.is_nan()
       }
     }
@@ -95,54 +90,95 @@ pub fn Curves.with_inlet(self, slugs: [Slug], bed_volume: F64) -> Curves fails P
   }
 
   shift = point_before((-earliest).ceil())
-  if shift + @outlet.size > max_points { fail :log_too_long }
+  if shift + outlet.size > max_points { fail :log_too_long }
 
-  outlet = List.filled(shift, 0.0) + copy @outlet
-  var curves = Curves { inlet: List.filled(outlet.size, 0.0), outlet }
+  var inlet = List<F64>()
   for slug in slugs {
-    invariant @inlet.size <= curves.inlet.size <= max_points
+    invariant inlet.size <= max_points
     invariant every stretch: Stretch {
-      if identical(stretch.bed_volume, bed_volume)
-          and @are_apart_at(stretch.start)
-          and doses.enter_after(slugs, stretch) {
-        curves.are_apart_at(stretch.start)
+      if identical(stretch.bed_volume, bed_volume) and enter_after(slugs, stretch) {
+        has_no_salt_before(inlet, stretch.start + 4)
       }
     }
 
-    curves.spread(
-      Parcel { volume: slug.to - slug.from, salt_in: slug.salt, salt_out: 0.0 },
-      position_of(slug.from, bed_volume) + F64(shift),
-      position_of(slug.to, bed_volume) + F64(shift),
-    )
+    from = position_of(slug.from, bed_volume) + F64(shift)
+    spread(edit inlet, slug.salt, from, position_of(slug.to, bed_volume) + F64(shift))
   }
 
-  curves
+  Curves.of(inlet, List.filled(shift, 0.0) + copy outlet)
+}
+
+// Adds a slug to one end's curve, which grows to hold it.
+pub inline fn add_slug(edit curve: List<F64>, slug: Slug, bed_volume: F64) fails Problem {
+  claim succeeds or fails :log_too_long
+  claim if succeeds { 0 < curve.size <= max((old curve).size, max_points) }
+  claim if succeeds {
+    every stretch: Stretch {
+      if identical(stretch.bed_volume, bed_volume)
+          and has_no_salt_after(old curve, stretch.start)
+          and (not is_salt(slug.salt) or stretch.starts_after(slug.to)) {
+        has_no_salt_after(curve, stretch.start)
+      }
+    }
+  }
+
+  claim if succeeds {
+    every stretch: Stretch {
+      if identical(stretch.bed_volume, bed_volume)
+          and has_no_salt_before(old curve, stretch.start + 4)
+          and (not is_salt(slug.salt) or stretch.ends_by(slug.from)) {
+        has_no_salt_before(curve, stretch.start + 4)
+      }
+    }
+  }
+
+  spread(
+    edit curve,
+    slug.salt,
+    position_of(slug.from, bed_volume),
+    position_of(slug.to, bed_volume),
+  )
 }
 
 fn position_of(flowed: F64, bed_volume: F64) -> F64 { flowed / bed_volume * F64(steps_per_bed) }
 
-// Adds a parcel that lies between two positions. Each piece of it is split between the points on
-// either side, so that the salt's amount and its center both stay as they were.
-fn Curves.spread(edit self, parcel: Parcel, from: F64, to: F64) fails Problem {
-  claim if succeeds and point_before(from) returns start and point_before(to) returns end {
-    stay_apart(old self, self, parcel, start, end + 1)
+// Adds salt that lies between two positions.
+inline fn spread(edit curve: List<F64>, salt: F64, from: F64, to: F64) fails Problem {
+  claim succeeds or fails :log_too_long
+  claim if succeeds { 0 < curve.size <= max((old curve).size, max_points) }
+  claim if succeeds { keeps_to_its_side(old curve, curve, salt, from, to) }
+
+  // In a long log nearly all of it is within the curve's last step, which is quick to test for.
+  step = curve.size - 2
+  if step >= 0 and F64(step) <= from <= to < F64(step + 1) {
+    add_piece(edit curve, step, salt, 1.0, (from + to) / 2.0)
+    return
   }
 
   first = point_before(from)
   last = point_before(to)
-  @inlet.grow_to(last + 2, 0.0)
-  @outlet.grow_to(last + 2, 0.0)
+  curve.grow_to(last + 2, 0.0)
 
   for point in first..=last {
-    invariant stay_apart(old self, self, parcel, first, last + 1)
+    invariant gains_salt_only_in(old curve, curve, salt, first, last + 1)
 
     low = max(from, F64(point))
     high = min(to, F64(point + 1))
     piece = if first == last { 1.0 } else { (high - low) / (to - from) }
-    ahead = piece * ((low + high) / 2.0 - F64(point))
-    @add(point, parcel, piece - ahead)
-    @add(point + 1, parcel, ahead)
+    add_piece(edit curve, point, salt, piece, (low + high) / 2.0)
   }
+}
+
+// Splits a piece of some salt between the points on either side of its center, so that its amount
+// and that center both stay as they were.
+fn add_piece(edit curve: List<F64>, point: Size, salt: F64, piece: F64, center: F64) {
+  require point + 1 < curve.size
+
+  claim gains_salt_only_in(old curve, curve, salt, point, point + 1)
+
+  ahead = piece * (center - F64(point))
+  curve[point] += (piece - ahead) * salt
+  curve[point + 1] += ahead * salt
 }
 
 fn point_before(position: F64) -> Size fails Problem {
@@ -153,15 +189,6 @@ fn point_before(position: F64) -> Size fails Problem {
   }
 
   position.floor().to_int(0, max_bed_volumes * steps_per_bed) else fail :log_too_long
-}
-
-fn Curves.add(edit self, point: Size, parcel: Parcel, part: F64) {
-  require point < @inlet.size
-
-  claim stay_apart(old self, self, parcel, point, point)
-
-  @inlet[point] += part * parcel.salt_in
-  @outlet[point] += part * parcel.salt_out
 }
 
 // Returns how far the outlet's salt is ahead of the inlet's. That's the part of it that has left

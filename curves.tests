@@ -3,39 +3,46 @@ import math
 // In this bed, one unit of volume is one step.
 const bed = 50.0
 
-test "a parcel is shared among the points that it lies across" {
-  curves = Curves.of([Parcel { volume: 2.0, salt_in: 8.0, salt_out: -4.0 }], bed)
-  expect curves.inlet == [2.0, 4.0, 2.0, 0.0] and curves.outlet == [-1.0, -2.0, -1.0, 0.0]
+fn curve_of(slugs: [Slug], bed_volume: F64 = bed) -> List<F64> {
+  var curve = List<F64>()
+  for slug in slugs { add_slug(edit curve, slug, bed_volume) }
+  curve
 }
 
-test "a parcel too small to move the position still brings its salt" {
-  parcels = [
-    Parcel { volume: 1.0, salt_in: 0.0, salt_out: 0.0 },
-    Parcel { volume: 1e-30, salt_in: 3.0, salt_out: 0.0 },
-  ]
+test "a slug is shared among the points that it lies across" {
+  expect curve_of([Slug { salt: 8.0, from: 0.0, to: 2.0 }]) == [2.0, 4.0, 2.0, 0.0]
+  expect curve_of([Slug { salt: -4.0, from: 0.0, to: 2.0 }]) == [-1.0, -2.0, -1.0, 0.0]
+}
 
-  expect Curves.of(parcels, bed).inlet == [0.0, 3.0, 0.0]
+test "a slug too small to move the position still brings its salt" {
+  slugs = [Slug { salt: 0.0, from: 0.0, to: 1.0 }, Slug { salt: 3.0, from: 1.0, to: 1.0 + 1e-30 }]
+  expect curve_of(slugs) == [0.0, 3.0, 0.0]
 }
 
 test "the salt keeps its amount and its center" (pieces: List<(u8, u8)>) {
-  var parcels = List<Parcel>(), flowed = 0.0, salt = 0.0, moment = 0.0
+  var slugs = List<Slug>(), flowed = 0.0, salt = 0.0, moment = 0.0
   for (size, amount) in pieces {
     volume = F64(size) / 37.0
-    parcels.push(Parcel { volume, salt_in: F64(amount), salt_out: 0.0 })
+    slugs.push(Slug { salt: F64(amount), from: flowed, to: flowed + volume })
     salt += F64(amount)
     moment += F64(amount) * (flowed + volume / 2.0)
     flowed += volume
   }
 
-  inlet = Curves.of(parcels, bed).inlet
-  expect (math.sum(inlet) - salt).abs() < 1e-6
-  expect (math.dot(inlet, List.filled_by(inlet.size, i => F64(i))) - moment).abs() < 1e-4
+  curve = curve_of(slugs)
+  expect (math.sum(curve) - salt).abs() < 1e-6
+  expect (math.dot(curve, List.filled_by(curve.size, i => F64(i))) - moment).abs() < 1e-4
 }
 
 test "a log may be as long as the limit, and no longer" {
-  parcel = Parcel { volume: 1000.0, salt_in: 1.0, salt_out: 1.0 }
-  expect Curves.of([parcel], 1.0).inlet.size == 50_002
-  expect Curves.of([parcel], each(0.999, 1e-308)) fails :log_too_long
+  slug = Slug { salt: 1.0, from: 0.0, to: 1000.0 }
+  expect curve_of([slug], 1.0).size == 50_002
+  expect curve_of([slug], each(0.999, 1e-308)) fails :log_too_long
+}
+
+test "the shorter curve is carried on with no salt" {
+  expect Curves.of([1.0], [2.0, 3.0]) == Curves { inlet: [1.0, 0.0], outlet: [2.0, 3.0] }
+  expect Curves.of([2.0, 3.0], [1.0]) == Curves { inlet: [2.0, 3.0], outlet: [1.0, 0.0] }
 }
 
 test "shapes are blurred forward, and scaled alike" {
@@ -61,24 +68,24 @@ test "an outlet with no salt has no lead" {
   expect Curves { inlet: [0.0, 1.0], outlet: [each(0.0, -1.0), 0.0] }.outlet_lead() == 0.0
 }
 
-test "weighed salt takes the place of the inlet's, and leaves the outlet alone" {
-  curves = Curves { inlet: [9.0, 9.0, 9.0, 9.0], outlet: [0.0, 0.0, 1.0, 2.0] }
+test "slugs make up the inlet's curve, and leave the outlet's alone" {
+  outlet: List<F64> = [0.0, 0.0, 1.0, 2.0]
   slugs = [Slug { salt: 4.0, from: 0.25, to: 0.25 }, Slug { salt: 2.0, from: 1.0, to: 2.0 }]
-  expect curves.with_inlet(slugs, bed) == Curves { ..curves, inlet: [3.0, 2.0, 1.0, 0.0] }
+  expect Curves.of_slugs(slugs, outlet, bed) == Curves { inlet: [3.0, 2.0, 1.0, 0.0], outlet }
 }
 
 test "salt that went in before the curves begin moves their start back" {
-  curves = Curves { inlet: [9.0, 9.0], outlet: [1.0, 2.0] }
-  expect curves.with_inlet([Slug { salt: 4.0, from: -1.5, to: -1.5 }], bed)
+  expect Curves.of_slugs([Slug { salt: 4.0, from: -1.5, to: -1.5 }], [1.0, 2.0], bed)
     == Curves { inlet: [2.0, 2.0, 0.0, 0.0], outlet: [0.0, 0.0, 1.0, 2.0] }
 }
 
 test "the water before the curves begin counts toward the limit" {
-  curves = Curves.of([Parcel { volume: 999.0, salt_in: 0.0, salt_out: 1.0 }], 1.0)
-  expect curves.with_inlet([Slug { salt: 1.0, from: -1.0, to: 0.0 }], 1.0).inlet.size == 50_002
+  outlet = curve_of([Slug { salt: 1.0, from: 0.0, to: 999.0 }], 1.0)
+  expect Curves.of_slugs([Slug { salt: 1.0, from: -1.0, to: 0.0 }], outlet, 1.0).inlet.size
+    == 50_002
 
   from = each(-1.1, -1e300)
-  expect curves.with_inlet([Slug { salt: 1.0, from, to: 0.0 }], 1.0) fails :log_too_long
+  expect Curves.of_slugs([Slug { salt: 1.0, from, to: 0.0 }], outlet, 1.0) fails :log_too_long
 }
 
 fn is_gradual_with(start: List<F64>, level_points: Size, end: List<F64>) -> Bool {

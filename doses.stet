@@ -2,6 +2,7 @@
 
 part proofs/doses
 
+import ./curves { Slug, enter_after }
 import ./measured { Stretch }
 import ./problem { Problem }
 import ./readings { Readings }
@@ -85,15 +86,6 @@ pub fn entering(doses: [Dose], log: Readings) -> List<Dose> {
   }
 
   kept
-}
-
-// Salt that's even across the water between two volumes. They count from where the first reading
-// after the pour begins, so they're negative for salt that went in before that.
-pub data Slug { salt: F64, from: F64, to: F64 }
-
-// A NaN doesn't count, since a slug that has one is refused.
-pub spec fn enter_after(slugs: [Slug], stretch: Stretch) -> Bool {
-  every slug in slugs { slug.from.is_nan() or stretch.ends_by(slug.from) }
 }
 
 // Returns the water that the doses went in with. While nothing flows the volume stands still, so

@@ -168,8 +168,7 @@ test "no even drip of up to four stays is too gradual, and nor are separate shor
   log = trial.read_by(Logger { minutes_apart: 5, late: 2 })
   tracer = Tracer.of(log.readings(), 0.0, needs_inlet: false)
   slugs = slugs_of(doses, tracer.timeline)
-  expect not Curves.of(tracer.parcels, bed_volume)
-    .with_inlet(slugs, bed_volume)
+  expect not Curves.of_slugs(slugs, tracer.outlet.curve(bed_volume), bed_volume)
     .shapes()
     .is_gradual()
 }

@@ -4,15 +4,14 @@
 part proofs/inlet_check
 
 import ./curves { Curves }
-import ./doses { Slug }
 import ./measured
 import ./probe { Probe }
 import ./problem { Problem }
 import ./readings { Readings }
 import ./timeline { Timeline }
 
-// `seen` is a part of the doses' total, and `slugs` is that salt in the water that it came with.
-pub data InletCheck { background: F64, seen: F64, slugs: List<Slug> }
+// `seen` is the probe's salt, as a part of the doses' total.
+pub data InletCheck { probe: Probe, seen: F64 }
 
 // `answers` has the probe's reading on each of the log's lines, or none where it wrote the mark.
 // Returns none if those are too few to tell anything. The doses and the outlet don't need them, so
@@ -33,8 +32,9 @@ pub fn InletCheck.of(answers: [F64?], timeline: Timeline, weighed: F64) -> Inlet
   }
 
   claim if succeeds and result is some(check) {
-    measured.is_median(check.background, measured.wet_answers(answers, log, poured_at))
-      and check.seen == measured.salt_answered(answers, log, poured_at, check.background) / weighed
+    measured.is_median(check.probe.background, measured.wet_answers(answers, log, poured_at))
+      and check.seen
+        == measured.salt_answered(answers, log, poured_at, check.probe.background) / weighed
   }
 
   first = timeline.first
@@ -54,26 +54,15 @@ pub fn InletCheck.of(answers: [F64?], timeline: Timeline, weighed: F64) -> Inlet
 
   if answered < min(flowing, 2) { return none }
 
-  var slugs = List<Slug>(), flowed = 0.0
-  for i in first..timeline.end() {
-    water = timeline.water(i)
-    if probe.salt_at(i) is some(salt) {
-      slugs.push(Slug { salt, from: flowed, to: flowed + water })
-    }
-
-    flowed += water
-  }
-
   seen = probe.salt() / weighed
   if not seen.is_finite() { fail :out_of_range }
-  InletCheck { background: probe.background, seen, slugs }
+  InletCheck { probe, seen }
 }
 
 // Returns the outlet's lead, given the one over the doses. Swapped probes show in the probe's
-// curve, but that's only noise if it missed most of the salt. The outlet's curve is the one in
-// `logged`, which the probe's marks can't change.
-pub fn InletCheck.greater_lead(self, over_doses: F64, logged: Curves, bed_volume: F64) -> F64
+// curve, but that's only noise if it missed most of the salt.
+pub fn InletCheck.greater_lead(self, over_doses: F64, outlet: [F64], bed_volume: F64) -> F64
     fails Problem {
   if not (@seen >= 0.5) { return over_doses }
-  max(over_doses, logged.with_inlet(@slugs, bed_volume).outlet_lead())
+  max(over_doses, Curves.of(@probe.curve(bed_volume), outlet).outlet_lead())
 }

@@ -1,6 +1,8 @@
 // What one probe saw: its background before the pour, and the salt above that afterward.
 
-import ./measured
+import ./curves { Slug, has_no_salt_after, has_no_salt_before, max_points }
+import ./measured { Stretch }
+import ./problem { Problem }
 import ./timeline { Timeline }
 
 // What a probe read on each line. Beside doses, the inlet's has no answer where it wrote the mark.
@@ -108,6 +110,73 @@ pub fn Probe.salt(self) -> F64 {
   }
 
   total
+}
+
+// Says whether the probe was back at its background for good before a stretch.
+pub spec fn Probe.is_over_before(self, stretch: Stretch) -> Bool {
+  every i in @timeline.first..@timeline.end() {
+    @answers.at(i) == @background
+      or stretch.starts_after(measured.volume(@timeline.log, @timeline.first, i + 1))
+  }
+}
+
+// Says whether it didn't leave its background until after one.
+pub spec fn Probe.begins_after(self, stretch: Stretch) -> Bool {
+  every i in @timeline.first..@timeline.end() {
+    @answers.at(i) == @background
+      or stretch.ends_by(measured.volume(@timeline.log, @timeline.first, i))
+  }
+}
+
+// Returns that salt at even steps of volume from the pour.
+pub fn Probe.curve(self, bed_volume: F64) -> List<F64> fails Problem {
+  claim succeeds or fails :log_too_long
+  claim if succeeds { result.size <= max_points }
+  claim if succeeds and @answers is :whole(_) and @timeline.volume != 0.0 { result.size > 0 }
+  claim if succeeds {
+    every stretch: Stretch {
+      if identical(stretch.bed_volume, bed_volume) and @is_over_before(stretch) {
+        has_no_salt_after(result, stretch.start)
+      }
+    }
+  }
+
+  claim if succeeds {
+    every stretch: Stretch {
+      if identical(stretch.bed_volume, bed_volume) and @begins_after(stretch) {
+        has_no_salt_before(result, stretch.start + 4)
+      }
+    }
+  }
+
+  var curve = List<F64>(), flowed = 0.0
+  for i in @timeline.first..@timeline.end() {
+    invariant identical(flowed, measured.volume(@timeline.log, @timeline.first, i))
+    invariant curve.size <= max_points
+    invariant if @answers is :whole(_) and flowed != 0.0 { curve.size > 0 }
+    invariant every stretch: Stretch {
+      if identical(stretch.bed_volume, bed_volume) and @is_over_before(stretch) {
+        has_no_salt_after(curve, stretch.start)
+      }
+    }
+
+    invariant every stretch: Stretch {
+      if identical(stretch.bed_volume, bed_volume) and @begins_after(stretch) {
+        has_no_salt_before(curve, stretch.start + 4)
+      }
+    }
+
+    water = @timeline.water(i)
+    if water == 0.0 { continue }
+
+    if @salt_at(i) is some(salt) {
+      curves.add_slug(edit curve, Slug { salt, from: flowed, to: flowed + water }, bed_volume)
+    }
+
+    flowed += water
+  }
+
+  curve
 }
 
 fn median(values: [F64]) -> F64 {

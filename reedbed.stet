@@ -330,34 +330,21 @@ export fn analyze(log: Readings, settings: Settings) -> Report fails Problem {
   prove identical(believed, judged)
   doses.check(settings.doses, believed.time, settings.poured_at)
   tracer = Tracer.of(believed, settings.poured_at, needs_inlet: not is_weighed)
-  salt_in = if is_weighed { doses.total(settings.doses) } else { tracer.total.salt_in }
-  recovery = tracer.total.salt_out / salt_in
+  salt_in = if is_weighed { doses.total(settings.doses) } else { tracer.salt_in }
+  recovery = tracer.salt_out / salt_in
   nominal_stay = settings.bed_volume / tracer.timeline.mean_flow
   if not (salt_in.is_finite() and recovery.is_finite() and 1e-300 <= nominal_stay <= 1e300) {
     fail :out_of_range
   }
 
-  logged = Curves.of(tracer.parcels, settings.bed_volume)
-  prove every stretch: Stretch {
-    if identical(stretch.bed_volume, settings.bed_volume)
-        and measured.leaves_before_entering(
-          judged,
-          settings.poured_at,
-          tracer.inlet_background(),
-          tracer.outlet.background,
-          stretch,
-        ) {
-      logged.are_apart_at(stretch.start)
-    }
-  }
-
   // `entered` is the part of the salt that's in the inlet curve.
-  var by_volume = logged, entered = 1.0
-  if is_weighed {
+  outlet = tracer.outlet.curve(settings.bed_volume)
+  (by_volume, entered) = if tracer.inlet is some(inlet) {
+    (Curves.of(inlet.curve(settings.bed_volume), outlet), 1.0)
+  } else {
     entering = doses.entering(settings.doses, believed)
     slugs = doses.slugs_of(entering, tracer.timeline)
-    by_volume = logged.with_inlet(slugs, settings.bed_volume)
-    entered = doses.total(entering) / salt_in
+    (Curves.of_slugs(slugs, outlet, settings.bed_volume), doses.total(entering) / salt_in)
   }
 
   // This step keeps the proof of when there's a verdict short.
@@ -369,8 +356,8 @@ export fn analyze(log: Readings, settings: Settings) -> Report fails Problem {
     answered = marks.inlet_answers(all, settings.missing_mark)
     proof marks.answers_are_finite(all, settings.missing_mark, log.time.size)
     if InletCheck.of(answered, tracer.timeline, salt_in) is some(check) {
-      outlet_lead = check.greater_lead(outlet_lead, logged, settings.bed_volume)
-      inlet_background = check.background
+      outlet_lead = check.greater_lead(outlet_lead, outlet, settings.bed_volume)
+      inlet_background = check.probe.background
       seen_at_inlet = check.seen
     }
   }

@@ -1,39 +1,12 @@
-// Turns a log into the water and the added salt that passed each end after the pour.
+// Works out how much added salt passed each end after the pour.
 
-import ./measured { Stretch }
+import ./measured
 import ./probe { Probe }
 import ./problem { Problem }
 import ./readings { Readings }
 import ./timeline { Timeline }
 
-// The water that one reading stands for, and the amount of added salt in it at each end. Noise
-// makes some amounts negative. They're kept, since dropping them would turn noise into salt.
-pub data Parcel { volume: F64, salt_in: F64, salt_out: F64 }
-
-pub spec fn volume_of(parcels: [Parcel]) -> F64 {
-  last = parcels.last() else return 0.0
-  volume_of(parcels[..parcels.size - 1]) + last.volume
-}
-
-// A NaN doesn't count, since curves that have one are refused.
-pub spec fn is_salt(amount: F64) -> Bool { amount < 0.0 or amount > 0.0 }
-
-// Says whether the outlet's salt is all before a stretch, and the inlet's is all after it.
-pub spec fn leave_before_entering(parcels: [Parcel], stretch: Stretch) -> Bool {
-  last = parcels.last() else return true
-  before = parcels[..parcels.size - 1]
-  leave_before_entering(before, stretch)
-    and (not is_salt(last.salt_out) or stretch.starts_after(volume_of(parcels)))
-    and (not is_salt(last.salt_in) or stretch.ends_by(volume_of(before)))
-}
-
-pub data Tracer {
-  timeline: Timeline,
-  inlet: Probe?,
-  outlet: Probe,
-  parcels: List<Parcel>,
-  total: Parcel,
-}
+pub data Tracer { timeline: Timeline, inlet: Probe?, outlet: Probe, salt_in: F64, salt_out: F64 }
 
 pub fn Tracer.inlet_background(self) -> F64 { @inlet?.background else 0.0 }
 
@@ -54,30 +27,19 @@ pub fn Tracer.of(log: Readings, poured_at: F64, needs_inlet: Bool = true) -> Tra
       and measured.is_background(result.outlet.background, log, log.outlet, poured_at)
   }
 
+  claim if succeeds and needs_inlet { result.salt_in > 0.0 }
   claim if succeeds {
     identical(
-      result.total.volume,
-      measured.volume(log, measured.first_after(log.time, poured_at), log.time.size),
-    )
-  }
-
-  claim if succeeds and needs_inlet { result.total.salt_in > 0.0 }
-  claim if succeeds {
-    identical(
-      result.total.salt_in,
+      result.salt_in,
       measured.salt_after(log, poured_at, log.inlet, result.inlet_background()),
     )
   }
 
   claim if succeeds {
     identical(
-      result.total.salt_out,
+      result.salt_out,
       measured.salt_after(log, poured_at, log.outlet, result.outlet.background),
     )
-  }
-
-  claim if succeeds {
-    measured.first_after(log.time, poured_at) > 0 and result.parcels.size > 0
   }
 
   claim if succeeds {
@@ -88,23 +50,9 @@ pub fn Tracer.of(log: Readings, poured_at: F64, needs_inlet: Bool = true) -> Tra
 
   claim if succeeds {
     identical(
-      result.total.salt_out / result.total.salt_in,
+      result.salt_out / result.salt_in,
       measured.recovery(log, poured_at, result.inlet_background(), result.outlet.background),
     )
-  }
-
-  claim if succeeds {
-    every stretch: Stretch {
-      if measured.leaves_before_entering(
-        log,
-        poured_at,
-        result.inlet_background(),
-        result.outlet.background,
-        stretch,
-      ) {
-        leave_before_entering(result.parcels, stretch)
-      }
-    }
   }
 
   // The background depends on the mean flow, but the lack of one is named first.
@@ -117,41 +65,11 @@ pub fn Tracer.of(log: Readings, poured_at: F64, needs_inlet: Bool = true) -> Tra
 
   outlet = Probe.of(:whole(log.outlet), timeline) else fail :no_background
   inlet = if log.inlet.is_empty() { none } else { Probe.of(:whole(log.inlet), timeline) }
-  spec inlet_background = inlet?.background else 0.0
-  spec outlet_background = outlet.background
-
-  var parcels = List<Parcel>()
-  var total = Parcel { volume: 0.0, salt_in: 0.0, salt_out: 0.0 }
-  for i in first..log.time.size {
-    invariant identical(total.volume, measured.volume(log, first, i))
-    invariant identical(total.salt_in, measured.salt(log, log.inlet, inlet_background, first, i))
-    invariant identical(total.salt_out, measured.salt(log, log.outlet, outlet_background, first, i))
-    invariant identical(total.volume, volume_of(parcels))
-    invariant every stretch: Stretch {
-      if measured.leaves_before_entering(
-        log, poured_at, inlet_background, outlet_background, stretch,
-      ) {
-        leave_before_entering(parcels, stretch)
-      }
-    }
-
-    volume = timeline.water(i)
-    if volume == 0.0 { continue }
-
-    salt_in = if inlet is some(probe) { probe.salt_at(i) else 0.0 } else { 0.0 }
-    salt_out = outlet.salt_at(i) else 0.0
-    spec before = parcels
-    parcels.push(Parcel { volume, salt_in, salt_out })
-    prove identical(parcels[..parcels.size - 1], before)
-    prove identical(volume_of(parcels), measured.volume(log, first, i + 1))
-    total.volume += volume
-    total.salt_in += salt_in
-    total.salt_out += salt_out
-  }
-
-  if not (total.salt_in.is_finite() and total.salt_out.is_finite()) { fail :out_of_range }
-  if needs_inlet and total.salt_in <= 0.0 { fail :no_salt_at_inlet }
-  Tracer { timeline, inlet, outlet, parcels, total }
+  salt_in = if inlet is some(probe) { probe.salt() } else { 0.0 }
+  salt_out = outlet.salt()
+  if not (salt_in.is_finite() and salt_out.is_finite()) { fail :out_of_range }
+  if needs_inlet and salt_in <= 0.0 { fail :no_salt_at_inlet }
+  Tracer { timeline, inlet, outlet, salt_in, salt_out }
 }
 
 // The most that may pass between two readings, by the clock and in water.
@@ -162,7 +80,7 @@ pub data StepLimit { time: F64, volume: F64 }
 pub fn Tracer.first_gap(self, limit: StepLimit) -> Size? {
   proved require @timeline.log.is_usable()
   proved require identical(
-    @total.salt_out,
+    @salt_out,
     measured.salt_after(
       @timeline.log, @timeline.poured_at, @timeline.log.outlet, @outlet.background,
     ),
@@ -192,7 +110,7 @@ pub fn Tracer.first_gap(self, limit: StepLimit) -> Size? {
     step = @timeline.log.time[i]
       - (if i == first { @timeline.poured_at } else { @timeline.log.time[i - 1] })
     flowed = step * (@timeline.log.flow[i - 1] / 2.0 + @timeline.log.flow[i] / 2.0)
-    is_in_tail = @total.salt_out > 0.0 and salt_before / @total.salt_out >= 0.9
+    is_in_tail = @salt_out > 0.0 and salt_before / @salt_out >= 0.9
     if (step > limit.time or flowed > limit.volume) and not is_in_tail { return i }
 
     if i > first and @outlet.salt_at(i - 1) is some(salt) { salt_before += salt }

@@ -17,25 +17,39 @@ test "each end loses its own background, which a spike doesn't move" {
   expect even.outlet.background == 3.0
 }
 
+// Returns the water of each reading from the pour onward, and the salt in it at each end.
+fn pieces_of(tracer: Tracer) -> List<(F64, F64, F64)> {
+  inlet = tracer.inlet else panic("the log has an inlet")
+  var pieces = List<(F64, F64, F64)>()
+  for i in tracer.timeline.first..tracer.timeline.end() {
+    if inlet.salt_at(i) is some(salt_in) and tracer.outlet.salt_at(i) is some(salt_out) {
+      pieces.push((tracer.timeline.water(i), salt_in, salt_out))
+    }
+  }
+
+  pieces
+}
+
 test "salt is weighed by the flow that carried it, and by how long that lasted" {
   tracer = Tracer.of(log, 3.0)
-  expect tracer.parcels.map(p => (p.volume, p.salt_in, p.salt_out))
+  expect pieces_of(tracer)
     == [(2.0, 20.0, 0.0), (6.0, 0.0, 6.0), (4.0, 0.0, 12.0), (1.0, 0.0, -1.0)]
-  expect tracer.total == Parcel { volume: 13.0, salt_in: 20.0, salt_out: 17.0 }
+  expect tracer.timeline.volume == 13.0 and tracer.salt_in == 20.0 and tracer.salt_out == 17.0
   expect tracer.timeline.mean_flow == 13.0 / 5.5
 }
 
 test "a wait between the background and the pour adds no salt" {
   early = Readings { ..log, time: [-900.0, -899.0, -898.0, 3.0, 4.0, 6.0, 8.0] }
   (waited, usual) = (Tracer.of(early, 3.0), Tracer.of(log, 3.0))
-  expect waited.parcels == usual.parcels and waited.total == usual.total
+  expect pieces_of(waited) == pieces_of(usual) and waited.timeline.volume == usual.timeline.volume
+  expect waited.salt_in == usual.salt_in and waited.salt_out == usual.salt_out
   expect waited.inlet_background() == 5.0 and waited.outlet.background == 7.0
   expect waited.timeline.mean_flow == usual.timeline.mean_flow
 }
 
 test "a reading with no flow counts for nothing but its time" {
   tracer = Tracer.of(Readings { ..log, flow: [0.0, 0.0, 1.0, 2.0, 4.0, 0.0, 1.0] }, 3.0)
-  expect tracer.inlet_background() == 4.0 and tracer.total.salt_out == 5.0
+  expect tracer.inlet_background() == 4.0 and tracer.salt_out == 5.0
   expect tracer.timeline.mean_flow == 9.0 / 5.5
 }
 
