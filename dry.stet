@@ -1,5 +1,4 @@
-// Rewrites the lines on which a probe wrote the mark because it was dry. Leaving those out would
-// take the hours with no flow with them.
+// Finds the lines on which a probe wrote the mark because it was dry.
 
 part proofs/dry
 
@@ -7,51 +6,22 @@ import ./measured
 import ./readings { Readings, has_mark, is_possible }
 import ./timeline { Timeline }
 
-// A log whose dry lines have a flow of 0, and 0 in place of each mark. No figure depends on a
-// probe's reading at that flow, and 0 is never the mark. It's only copied if it has such lines.
-pub type Dried { log: Readings, copied: Columns? }
+// Says of each line whether it has a marked probe, and a flow of 0 or a trickle. None is dry if the
+// arrays differ in size or the mark is 0, since those are refused.
+pub fn lines(log: Readings, mark: F64, poured_at: F64) -> List<Bool> {
+  claim result.size == log.time.size
+  claim every i in 0..log.time.size {
+    result[i]
+      == (log.has_equal_sizes() and mark != 0.0 and measured.is_dry(log, i, mark, poured_at))
+  }
 
-type Columns { inlet: List<F64>, outlet: List<F64>, flow: List<F64> }
-
-// The log needn't have been checked, since what's asked of a line depends on whether it's dry.
-pub fn Dried.of(log: Readings, missing_mark: F64?, poured_at: F64) -> Dried {
-  claim identical(result.readings(), measured.dried(log, missing_mark, poured_at))
-
-  as_written = Dried { log, copied: none }
-  mark = missing_mark else return as_written
-  if not log.has_equal_sizes() { return as_written }
+  if not log.has_equal_sizes() or mark == 0.0 { return List.filled(log.time.size, false) }
 
   trickle = trickle_limit(log, mark, poured_at)
-  is_dry = List.filled_by(log.time.size, i => {
+  List.filled_by(log.time.size, i => {
     (has_mark(log.inlet, i, mark) or has_mark(log.outlet, i, mark))
       and is_metered(log, i, mark)
       and (log.flow[i] == 0.0 or log.flow[i] < trickle)
-  })
-
-  prove every i in 0..log.time.size { is_dry[i] == measured.is_dry(log, i, mark, poured_at) }
-  if not is_dry.has(true) { return as_written }
-
-  copied = Columns {
-    inlet: without_marks(log.inlet, is_dry, mark),
-    outlet: without_marks(log.outlet, is_dry, mark),
-    flow: List.filled_by(log.flow.size, i => if is_dry[i] { 0.0 } else { log.flow[i] }),
-  }
-
-  Dried { log, copied }
-}
-
-pub fn Dried.readings(self) -> Readings {
-  columns = @copied else return @log
-  Readings { time: @log.time, inlet: columns.inlet, outlet: columns.outlet, flow: columns.flow }
-}
-
-fn without_marks(probe: [F64], is_dry: [Bool], mark: F64) -> List<F64> {
-  require probe.size <= is_dry.size
-
-  List.filled_by(probe.size, i => if is_dry[i] and has_mark(probe, i, mark) {
-    0.0
-  } else {
-    probe[i]
   })
 }
 

@@ -1,12 +1,20 @@
-// Leaves out the lines of a log that its logger marked as missing.
+// Decides what the logger's marks make of each line of a log, and gives the lines that are kept.
 
 part proofs/marks
 
+import ./dry
 import ./measured
-import ./readings { Readings, advances }
+import ./problem { Problem }
+import ./readings { Fate, Readings, advances, has_mark, is_first_bad_time }
 
-// The lines of a log that have no mark. They're only copied if some others do.
-pub type Unmarked { log: Readings, copied: Lines? }
+// A log that has been checked, and sifted for marks. It's only copied if some line has one.
+pub type Sifted {
+  log: Readings,
+  copied: Lines?,
+  // Beside doses, the inlet's reading on each line that's kept, or none where it has the mark.
+  // Without doses there are no answers, and the lines that are kept have the inlet's readings.
+  pub readonly answers: List<F64?>,
+}
 
 // `indexes` says where each line is in the log.
 type Lines {
@@ -18,69 +26,119 @@ type Lines {
 }
   claim @indexes.size == @time.size
 
-pub fn Unmarked.of(log: Readings, mark: F64?) -> Unmarked {
-  require log.has_equal_sizes()
+// Fails with the log's first fault.
+pub fn Sifted.of(log: Readings, mark: F64?, poured_at: F64, has_doses: Bool) -> Sifted
+    fails Problem {
+  spec dried = measured.dried_for(log, mark, poured_at, has_doses)
+  spec indexes = measured.unmarked_lines(dried, mark, log.time.size)
 
-  proved require measured.is_usable_where_unmarked(log, mark)
+  claim (fails :time_not_increasing(_)) == any i in 0..log.time.size { not advances(log.time, i) }
+  claim if fails :time_not_increasing(index) { is_first_bad_time(log.time, index) }
+  claim succeeds or fails :time_not_increasing(_) | :wrong_size(_) | :bad_reading(_)
+  claim succeeds
+    == (measured.is_usable(log, mark, poured_at, has_doses)
+      and (has_doses or log.inlet.size == log.time.size))
 
-  spec lines = measured.unmarked_lines(log, mark, log.time.size)
-
-  claim identical(result.readings(), measured.unmarked(log, mark))
-  claim result.readings().is_usable() and result.readings().time.size == lines.size
-  claim every i in 0..lines.size { result.index_in_log(i) == lines[i] }
-
-  proof leaves_usable(log, mark)
-  prove if lines.size == log.time.size { identical(measured.unmarked(log, mark), log) } by {
-    leaves_all(log, mark)
+  claim if succeeds { identical(result.kept(), measured.unmarked(dried, mark)) }
+  claim if succeeds {
+    result.kept().is_usable() and result.kept().time.size == indexes.size
   }
 
-  if mark is none { return Unmarked { log, copied: none } }
-
-  var indexes = List<Size>()
-  for i in 0..log.time.size {
-    invariant indexes == measured.unmarked_lines(log, mark, i)
-
-    if not log.is_marked(i, mark) { indexes.push(i) }
+  claim if succeeds {
+    every i in 0..indexes.size { result.index_in_log(i) == indexes[i] }
   }
 
-  if indexes.size == log.time.size { return Unmarked { log, copied: none } }
-
-  copied = Lines {
-    time: indexes.map(i => log.time[i]),
-    inlet: if log.inlet.is_empty() { [] } else { indexes.map(i => log.inlet[i]) },
-    outlet: indexes.map(i => log.outlet[i]),
-    flow: indexes.map(i => log.flow[i]),
-    indexes,
+  claim if succeeds {
+    if has_doses and not log.inlet.is_empty() {
+      identical(result.answers, measured.answers_beside_doses(log, mark, poured_at))
+    } else {
+      result.answers.size == 0
+    }
   }
 
-  Unmarked { log, copied }
+  claim if succeeds {
+    every value in result.answers { value is none or value is some(x) and x.is_finite() }
+  }
+
+  // Beside doses the inlet is only a check, so it's set aside. Its marks decide no line's fate, and
+  // nothing that gives a share or the recovery is shown its readings.
+  (rest, aside): (Readings, [F64]) = if has_doses {
+    (log.without_inlet(), log.inlet)
+  } else {
+    (log, [])
+  }
+
+  fates = fates_of(rest, mark, poured_at)
+  log.check(needs_inlet: not has_doses, mark: mark, fates: fates)
+  proof leaves_usable(dried, mark)
+
+  copied: Lines? = if fates.all(fate => fate is :kept) { none } else { Lines.of(rest, mark, fates) }
+  Sifted { log: rest, copied, answers: answers_of(aside, mark, fates) }
 }
 
-pub fn Unmarked.readings(self) -> Readings {
+// Returns the lines that the bed is judged by.
+pub fn Sifted.kept(self) -> Readings {
   lines = @copied else return @log
   Readings { time: lines.time, inlet: lines.inlet, outlet: lines.outlet, flow: lines.flow }
 }
 
-// Returns where one of these lines is in the whole log.
-pub fn Unmarked.index_in_log(self, index: Size) -> Size {
-  proved require index < @readings().time.size
+// Returns where one of those lines is in the whole log.
+pub fn Sifted.index_in_log(self, index: Size) -> Size {
+  proved require index < @kept().time.size
 
   if @copied is some(lines) { lines.indexes[index] } else { index }
 }
 
-// Returns the inlet's reading on each line whose outlet and flow have no mark, or none where the
-// inlet has it.
-pub fn inlet_answers(log: Readings, mark: F64?) -> List<F64?> {
-  require log.inlet.size == log.time.size
+pub fn Sifted.lines_left_out(self) -> Int { @log.time.size - @kept().time.size }
 
-  claim identical(result, measured.inlet_answers(log, mark, log.time.size))
+// The log needn't have been checked, since what's asked of a line depends on its fate.
+fn fates_of(log: Readings, missing_mark: F64?, poured_at: F64) -> List<Fate> {
+  claim are_fates_of(result, log, missing_mark, poured_at)
 
-  believed = log.without_inlet()
+  mark = missing_mark else return List.filled(log.time.size, Fate.kept)
+  is_dry = dry.lines(log, mark, poured_at)
+  List.filled_by(log.time.size, i => {
+    if is_dry[i] { Fate.dry } else if log.is_marked(i, mark) { :left_out } else { :kept }
+  })
+}
+
+// A dry line gets a flow of 0, and 0 in place of each mark. No figure depends on a probe's reading
+// at that flow.
+fn Lines.of(log: Readings, mark: F64?, fates: [Fate]) -> Lines {
+  require log.has_equal_sizes(), fates.size == log.time.size
+
+  var indexes = List<Size>()
+  for i, fate in fates {
+    if fate is not :left_out { indexes.push(i) }
+  }
+
+  Lines {
+    time: indexes.map(i => log.time[i]),
+    inlet: if log.inlet.is_empty() {
+      []
+    } else {
+      indexes.map(i => answer(log.inlet, i, mark) else 0.0)
+    },
+    outlet: indexes.map(i => answer(log.outlet, i, mark) else 0.0),
+    flow: indexes.map(i => if fates[i] is :dry { 0.0 } else { log.flow[i] }),
+    indexes,
+  }
+}
+
+fn answers_of(probe: [F64], mark: F64?, fates: [Fate]) -> List<F64?> {
+  require probe.size <= fates.size
+
   var answers = List<F64?>()
-  for i, value in log.inlet {
-    if believed.is_marked(i, mark) { continue }
-    answers.push(if log.is_marked(i, mark) { none } else { some(value) })
+  for i in 0..probe.size {
+    if fates[i] is not :left_out { answers.push(answer(probe, i, mark)) }
   }
 
   answers
+}
+
+// Returns a probe's reading, unless that's the mark.
+fn answer(probe: [F64], index: Size, mark: F64?) -> F64? {
+  require index < probe.size
+
+  if has_mark(probe, index, mark) { none } else { probe[index] }
 }

@@ -11,9 +11,10 @@ import ./simulated { Logged }
 const time = [0.0, 1.0, 2.0, 3.0, 4.0]
 const ones = [1.0; 5]
 
+// Returns the times of the lines that aren't left out, whether or not the rest are possible.
 fn times_kept(outlet: [F64], mark: F64?) -> List<F64> {
-  unmarked = Unmarked.of(Readings { time, inlet: ones, outlet, flow: ones }, mark)
-  copy unmarked.readings().time
+  log = Readings { time, inlet: ones, outlet, flow: ones }
+  Lines.of(log, mark, fates_of(log, mark, 0.0)).time
 }
 
 test "a mark in any column takes its whole line out, and the rest know where they were" {
@@ -25,11 +26,11 @@ test "a mark in any column takes its whole line out, and the rest know where the
     flow: [30.0, 31.0, 32.0, mark, 34.0],
   }
 
-  unmarked = Unmarked.of(log, mark)
-  kept = unmarked.readings()
+  sifted = Sifted.of(log, mark, 0.0, has_doses: false)
+  kept = sifted.kept()
   expect kept.time == [1.0, 4.0] and kept.inlet == [11.0, 14.0]
   expect kept.outlet == [21.0, 24.0] and kept.flow == [31.0, 34.0]
-  expect unmarked.index_in_log(0) == 1 and unmarked.index_in_log(1) == 4
+  expect sifted.index_in_log(0) == 1 and sifted.index_in_log(1) == 4
 }
 
 test "only a reading that's exactly the mark is one" {
@@ -48,8 +49,8 @@ test "a timestamp is never the mark" { expect times_kept(ones, 3.0) == time }
 
 test "an inlet with no readings stays empty" {
   log = Readings { time, inlet: [], outlet: [1.0, 9.0, 1.0, 1.0, 1.0], flow: ones }
-  unmarked = Unmarked.of(log, 9.0)
-  expect unmarked.readings().inlet.is_empty() and unmarked.readings().time.size == 4
+  sifted = Sifted.of(log, 9.0, 0.0, has_doses: true)
+  expect sifted.kept().inlet.is_empty() and sifted.kept().time.size == 4
 }
 
 // What marks do to a report. dry.tests and inlet_check.tests have the lines that stay in spite of

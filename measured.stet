@@ -1,6 +1,5 @@
 // What the log says, for claims to compare a report with. Nothing here is built, and it has to
-// stay apart from the code in dry.stet, marks.stet, tracer.stet, doses.stet and probe.stet that it
-// checks.
+// stay apart from the code that it checks.
 
 import ./doses { Dose }
 import ./readings { Readings, advances }
@@ -82,6 +81,11 @@ pub spec fn dried(log: Readings, mark: F64?, poured_at: F64) -> Readings {
   }
 }
 
+// The same for the columns that a bed is judged by, which don't include the inlet beside doses.
+pub spec fn dried_for(log: Readings, mark: F64?, poured_at: F64, has_doses: Bool) -> Readings {
+  dried(if has_doses { log.without_inlet() } else { log }, mark, poured_at)
+}
+
 // The indexes of the lines before `end` that have no mark.
 pub spec fn unmarked_lines(log: Readings, mark: F64?, end: Int) -> [Int] {
   decreases end
@@ -147,6 +151,13 @@ pub spec fn is_usable_where_unmarked(log: Readings, mark: F64?) -> Bool {
     and every i in 0..log.flow.size {
       is_marked(log, i, mark) or log.flow[i].is_finite() and log.flow[i] >= 0.0
     }
+}
+
+// Says whether that's so of the dried log, and beside doses, with the inlet put back too.
+pub spec fn is_usable(log: Readings, mark: F64?, poured_at: F64, has_doses: Bool) -> Bool {
+  rest = dried_for(log, mark, poured_at, has_doses)
+  is_usable_where_unmarked(rest, mark)
+    and (not has_doses or is_usable_where_unmarked(Readings { ..rest, inlet: log.inlet }, mark))
 }
 
 // The index of the first reading that isn't from before the pour.
@@ -277,6 +288,12 @@ pub spec fn inlet_answers(log: Readings, mark: F64?, end: Int) -> [F64?] {
   before = inlet_answers(log, mark, end - 1)
   if is_mark(log.outlet, end - 1, mark) or is_mark(log.flow, end - 1, mark) { return before }
   before + [if is_mark(log.inlet, end - 1, mark) { none } else { log.inlet.get(end - 1) }]
+}
+
+// The inlet's answers on the lines that are kept beside doses.
+pub spec fn answers_beside_doses(log: Readings, mark: F64?, poured_at: F64) -> [F64?] {
+  rest = dried_for(log, mark, poured_at, has_doses: true)
+  inlet_answers(Readings { ..rest, inlet: log.inlet }, mark, log.time.size)
 }
 
 // The answers before an index, without any at which the flow was 0 or a trickle.

@@ -46,58 +46,67 @@ pub fn Readings.without_inlet(self) -> Readings {
   Readings { ..self, inlet: [] }
 }
 
-// Says whether a line's inlet, outlet or flow reading is the logger's mark for a missing one. The
-// arrays may differ in size, since this is also asked while they're being checked.
-pub fn Readings.is_marked(self, index: Int, missing_mark: F64?) -> Bool {
-  claim result == measured.is_marked(self, index, missing_mark)
+// What becomes of a line. A dry one is kept with a flow of 0, since leaving it out would take the
+// hours with no flow with it.
+pub type Fate = kept | dry | left_out
 
-  mark = missing_mark else return false
+// Says whether a line's inlet, outlet or flow reading is the logger's mark for a missing one. The
+// arrays may differ in size, since this is asked before they're checked.
+pub fn Readings.is_marked(self, index: Int, mark: F64?) -> Bool {
+  claim result == measured.is_marked(self, index, mark)
+
   has_mark(@inlet, index, mark) or has_mark(@outlet, index, mark) or has_mark(@flow, index, mark)
 }
 
-pub fn has_mark(values: [F64], index: Int, mark: F64) -> Bool {
+pub fn has_mark(values: [F64], index: Int, missing_mark: F64?) -> Bool {
+  claim result == measured.is_mark(values, index, missing_mark)
+
+  mark = missing_mark else return false
   values.get(index) is some(value) and (value == mark or value.is_nan() and mark.is_nan())
 }
 
+// Says whether each of a column's readings is possible, or the mark, or on a line that's left out.
+pub spec fn is_sound(column: Column, values: [F64], mark: F64?, fates: [Fate]) -> Bool {
+  every i in 0..values.size {
+    is_possible(column, values[i])
+      or measured.is_mark(values, i, mark)
+      or i < fates.size and fates[i] is :left_out
+  }
+}
+
 // Fails with the log's first fault. The timestamps are looked at before anything else, and on every
-// line. Nothing else is asked of a line that will be left out.
-pub fn Readings.check(self, needs_inlet: Bool = true, mark: F64? = none) fails Problem {
+// line. Nothing else is asked of a mark, or of a line that will be left out.
+pub fn Readings.check(self, needs_inlet: Bool = true, mark: F64? = none, fates: [Fate] = [])
+    fails Problem {
   claim (fails :time_not_increasing(_)) == any i in 0..@time.size { not advances(@time, i) }
   claim if fails :time_not_increasing(index) { is_first_bad_time(@time, index) }
   claim succeeds or fails :time_not_increasing(_) | :wrong_size(_) | :bad_reading(_)
-  claim if succeeds { @has_equal_sizes() }
   claim succeeds
-    == (measured.is_usable_where_unmarked(self, mark)
-      and if needs_inlet {
-        @inlet.size == @time.size
-      } else {
-        measured.is_usable_where_unmarked(@without_inlet(), mark)
-      })
+    == (@has_equal_sizes()
+      and (@inlet.size == @time.size or not needs_inlet)
+      and is_sound(:inlet, @inlet, mark, fates)
+      and is_sound(:outlet, @outlet, mark, fates)
+      and is_sound(:flow, @flow, mark, fates)
+      and every i in 0..@time.size { advances(@time, i) })
 
   for i, time in @time {
     if not (time.is_finite() and (i == 0 or time > @time[i - 1])) { fail :time_not_increasing(i) }
   }
 
-  if needs_inlet or not @inlet.is_empty() { @check_column(:inlet, @inlet, mark) }
-
-  // If the inlet isn't needed, a mark there leaves the line's other readings in use.
-  believed = if needs_inlet { self } else { @without_inlet() }
-  believed.check_column(:outlet, @outlet, mark)
-  believed.check_column(:flow, @flow, mark)
+  if needs_inlet or not @inlet.is_empty() { @check_column(:inlet, @inlet, mark, fates) }
+  @check_column(:outlet, @outlet, mark, fates)
+  @check_column(:flow, @flow, mark, fates)
 }
 
-fn Readings.check_column(self, column: Column, values: [F64], mark: F64?) fails Problem {
+fn Readings.check_column(self, column: Column, values: [F64], mark: F64?, fates: [Fate])
+    fails Problem {
   claim succeeds or fails :wrong_size(_) | :bad_reading(_)
-  claim succeeds
-    == (values.size == @time.size and every i in 0..values.size {
-      is_possible(column, values[i]) or measured.is_marked(self, i, mark)
-    })
+  claim succeeds == (values.size == @time.size and is_sound(column, values, mark, fates))
 
   if values.size != @time.size { fail :wrong_size(column) }
   for index, value in values {
-    if not (is_possible(column, value) or @is_marked(index, mark)) {
-      fail :bad_reading(BadReading { column, index })
-    }
+    if is_possible(column, value) or has_mark(values, index, mark) { continue }
+    if fates.get(index) is not some(:left_out) { fail :bad_reading(BadReading { column, index }) }
   }
 }
 

@@ -6,9 +6,9 @@ must not panic
 import ./curves { Curves }
 import ./deconvolve { Fit }
 import ./doses { Dose }
-import ./dry { Dried }
+import ./dry
 import ./inlet_check { InletCheck }
-import ./marks { Unmarked }
+import ./marks { Sifted }
 import ./measured { Stretch }
 import ./problem { Problem, Setting }
 import ./readings { Readings, advances, is_first_bad_time }
@@ -73,16 +73,15 @@ pub data Report {
 
 // Analyzes one pour of salt. It keeps nothing, and doesn't change the arrays.
 export fn analyze(log: Readings, settings: Settings) -> Report fails Problem {
-  // In `shown` and `whole`, each dry line is an ordinary one with a flow of 0.
-  // `judged` has the lines that the bed is judged by, and `lines` says where each is in the log.
-  // `answers` has what the inlet probe read on them.
-  spec shown = believed_part(log, settings)
-  spec whole = if settings.doses.size == 0 { shown } else { Readings { ..shown, inlet: log.inlet } }
-  spec lines = measured.unmarked_lines(shown, settings.missing_mark, log.time.size)
-  spec judged = measured.unmarked(shown, settings.missing_mark)
-  spec answers = measured.inlet_answers(whole, settings.missing_mark, log.time.size)
-  spec is_usable = measured.is_usable_where_unmarked(whole, settings.missing_mark)
-    and measured.is_usable_where_unmarked(shown, settings.missing_mark)
+  // In `dried`, each dry line is an ordinary one with a flow of 0. `kept` has its lines that aren't
+  // left out, and `indexes` says where each is in the log. Beside doses those have no inlet, and
+  // `answers` has what that probe read on them.
+  spec mark = settings.missing_mark
+  spec dried = measured.dried_for(log, mark, settings.poured_at, settings.doses.size > 0)
+  spec kept = measured.unmarked(dried, mark)
+  spec indexes = measured.unmarked_lines(dried, mark, log.time.size)
+  spec answers = measured.answers_beside_doses(log, mark, settings.poured_at)
+  spec is_usable = measured.is_usable(log, mark, settings.poured_at, settings.doses.size > 0)
 
   claim terminates
 
@@ -92,11 +91,11 @@ export fn analyze(log: Readings, settings: Settings) -> Report fails Problem {
 
   // Each marked line that isn't dry is counted once, and a mark of 0 is refused.
   claim if succeeds {
-    result.lines_left_out == range_list(0, log.time.size)
-      .count(i => measured.is_marked(shown, i, settings.missing_mark))
+    result.lines_left_out
+      == range_list(0, log.time.size).count(i => measured.is_marked(dried, i, mark))
   }
 
-  claim if settings.missing_mark is some(mark) and mark == 0.0 { fails }
+  claim if mark is some(value) and value == 0.0 { fails }
 
   // No delay is negative, or gets a negative share.
   claim if succeeds {
@@ -128,7 +127,7 @@ export fn analyze(log: Readings, settings: Settings) -> Report fails Problem {
     every stretch: Stretch {
       if identical(stretch.bed_volume, settings.bed_volume)
           and measured.leaves_before_entering(
-            judged, settings.poured_at, result.inlet_background, result.outlet_background, stretch,
+            kept, settings.poured_at, result.inlet_background, result.outlet_background, stretch,
           ) {
         result.verdict is not :too_close | :shortcut | :no_shortcut
           and every band in result.bands { band.share == 0.0 }
@@ -141,13 +140,13 @@ export fn analyze(log: Readings, settings: Settings) -> Report fails Problem {
     every stretch: Stretch, moment: F64 {
       if identical(stretch.bed_volume, settings.bed_volume)
           and measured.leaves_before_entering(
-            judged,
+            kept,
             settings.poured_at,
             0.0,
             result.outlet_background,
             stretch,
           )
-          and measured.is_over_by(judged, settings.poured_at, stretch, moment)
+          and measured.is_over_by(kept, settings.poured_at, stretch, moment)
           and doses.start_from(settings.doses, moment) {
         result.verdict is not :too_close | :shortcut | :no_shortcut
           and every band in result.bands { band.share == 0.0 }
@@ -158,55 +157,54 @@ export fn analyze(log: Readings, settings: Settings) -> Report fails Problem {
   // An impossible dose is always refused, and the first is named unless the log or a setting is
   // bad.
   claim (fails :bad_dose(_))
-    == (is_usable and settings.first_bad() is none and any dose in settings.doses {
-      not doses.is_possible(dose, judged.time, settings.poured_at)
-    })
+    == (is_usable
+      and settings.first_bad() is none
+      and any dose in settings.doses { not doses.is_possible(dose, kept.time, settings.poured_at) })
 
   claim if fails :bad_dose(index) {
-    doses.is_first_bad(settings.doses, judged.time, settings.poured_at, index)
+    doses.is_first_bad(settings.doses, kept.time, settings.poured_at, index)
   }
 
   claim if succeeds {
-    every dose in settings.doses { doses.is_possible(dose, judged.time, settings.poured_at) }
+    every dose in settings.doses { doses.is_possible(dose, kept.time, settings.poured_at) }
   }
 
   // A log is only told that no water flowed if its meter was read after the pour, and always
   // showed 0.
-  claim if fails :no_flow { measured.shows_no_flow(judged, settings.poured_at) }
+  claim if fails :no_flow { measured.shows_no_flow(kept, settings.poured_at) }
 
   // A log whose salt was out before a tenth of a bed volume flowed is refused, and no log with more
   // flow is told so.
   claim if succeeds and result.recovery >= settings.thresholds.min_recovery {
-    not (measured.flowed_since(judged, settings.poured_at) < settings.bed_volume / 10.0)
+    not (measured.flowed_since(kept, settings.poured_at) < settings.bed_volume / 10.0)
   }
 
   claim if fails :out_too_soon {
-    measured.flowed_since(judged, settings.poured_at) < settings.bed_volume / 10.0
+    measured.flowed_since(kept, settings.poured_at) < settings.bed_volume / 10.0
   }
 
   // No report comes from a log with a missing or impossible reading on a line that's used.
-  claim if succeeds { is_usable and judged.is_usable() }
+  claim if succeeds { is_usable and kept.is_usable() }
 
   // Nor from one that has too few of those lines.
-  claim if succeeds { measured.has_enough_lines(judged, settings.poured_at) }
+  claim if succeeds { measured.has_enough_lines(kept, settings.poured_at) }
 
   // Nor, without doses, does one come from a log whose inlet is missing or shows no salt.
   claim if succeeds and settings.doses.is_empty() {
     log.inlet.size == log.time.size
-      and measured.salt_after(judged, settings.poured_at, judged.inlet, result.inlet_background)
-        > 0.0
+      and measured.salt_after(kept, settings.poured_at, kept.inlet, result.inlet_background) > 0.0
   }
 
   // Each end's background is the median of its own readings before the pour, while more than a
   // trickle flowed.
   claim if succeeds {
-    measured.is_background(result.outlet_background, judged, judged.outlet, settings.poured_at)
+    measured.is_background(result.outlet_background, kept, kept.outlet, settings.poured_at)
       and if result.seen_at_inlet is none {
-        measured.is_inlet_background(result.inlet_background, judged, settings.poured_at)
+        measured.is_inlet_background(result.inlet_background, kept, settings.poured_at)
       } else {
         measured.is_median(
           result.inlet_background,
-          measured.wet_answers(answers, judged, settings.poured_at),
+          measured.wet_answers(answers, kept, settings.poured_at),
         )
       }
   }
@@ -214,13 +212,13 @@ export fn analyze(log: Readings, settings: Settings) -> Report fails Problem {
   // The recovery is the log's own, and so is the flow that the times are given at.
   claim if succeeds and settings.doses.is_empty() {
     result.recovery == measured.recovery(
-      judged, settings.poured_at, result.inlet_background, result.outlet_background,
+      kept, settings.poured_at, result.inlet_background, result.outlet_background,
     )
   }
 
   claim if succeeds and not settings.doses.is_empty() {
     result.recovery
-      == measured.salt_after(judged, settings.poured_at, judged.outlet, result.outlet_background)
+      == measured.salt_after(kept, settings.poured_at, kept.outlet, result.outlet_background)
         / measured.weighed(settings.doses)
   }
 
@@ -230,17 +228,17 @@ export fn analyze(log: Readings, settings: Settings) -> Report fails Problem {
     (result.seen_at_inlet is none)
       == (settings.doses.is_empty()
         or log.inlet.is_empty()
-        or not measured.has_enough_answers(answers, judged, settings.poured_at))
+        or not measured.has_enough_answers(answers, kept, settings.poured_at))
   }
 
   claim if succeeds and result.seen_at_inlet is some(seen) {
     seen
-      == measured.salt_answered(answers, judged, settings.poured_at, result.inlet_background)
+      == measured.salt_answered(answers, kept, settings.poured_at, result.inlet_background)
         / measured.weighed(settings.doses)
   }
 
   claim if succeeds {
-    result.mean_flow == measured.mean_flow(judged, settings.poured_at)
+    result.mean_flow == measured.mean_flow(kept, settings.poured_at)
       and result.nominal_stay == settings.bed_volume / result.mean_flow
       and result.early_before == settings.thresholds.early_fraction * result.nominal_stay
   }
@@ -257,17 +255,17 @@ export fn analyze(log: Readings, settings: Settings) -> Report fails Problem {
 
   // No verdict comes from a log with a gap, and the report says where the first one ends.
   claim if succeeds and result.verdict is :shortcut | :no_shortcut {
-    every i in 0..judged.time.size { not ends_gap(judged, settings, result, i) }
+    every i in 0..kept.time.size { not ends_gap(kept, settings, result, i) }
   }
 
   claim if succeeds and result.first_gap is some(index) {
-    any i in 0..lines.size {
-      lines[i] == index and is_first_gap(judged, settings, result, i)
+    any i in 0..indexes.size {
+      indexes[i] == index and is_first_gap(kept, settings, result, i)
     }
   }
 
   claim if succeeds and result.first_gap is none {
-    every i in 0..judged.time.size { not ends_gap(judged, settings, result, i) }
+    every i in 0..kept.time.size { not ends_gap(kept, settings, result, i) }
   }
 
   // Only the wrong amount of salt is named ahead of a gap.
@@ -279,7 +277,7 @@ export fn analyze(log: Readings, settings: Settings) -> Report fails Problem {
   claim if succeeds {
     (result.verdict is :too_gradual | :too_close | :shortcut | :no_shortcut)
       == (is_within(result, settings.thresholds)
-        and has_entered(judged, settings)
+        and has_entered(kept, settings)
         and not is_watered_down(result, settings.thresholds))
   }
 
@@ -303,33 +301,14 @@ export fn analyze(log: Readings, settings: Settings) -> Report fails Problem {
     has_little_early_salt(result, settings.thresholds)
   }
 
-  // With doses, nothing that gives a share or the recovery is shown the inlet's readings, or even
-  // its marks.
   is_weighed = not settings.doses.is_empty()
-  dried = Dried.of(
-    if is_weighed { log.without_inlet() } else { log },
-    settings.missing_mark,
-    settings.poured_at,
-  )
-  all = if is_weighed {
-    Readings { ..dried.readings(), inlet: log.inlet }
-  } else {
-    dried.readings()
-  }
-
-  // This and the other steps keep the proofs of the claims within the search's limit.
-  prove identical(dried.readings(), shown) and identical(all, whole)
-  all.check(needs_inlet: not is_weighed, mark: settings.missing_mark)
+  sifted = Sifted.of(log, settings.missing_mark, settings.poured_at, has_doses: is_weighed)
   if settings.first_bad() is some(setting) { fail :bad_setting(setting) }
 
   prove 0.0 < settings.thresholds.max_early_share < 1.0 and 0.0 <= settings.thresholds.margin < 1.0
   prove 0.0 < settings.thresholds.early_fraction <= 1.0 and 0.0 < settings.thresholds.min_recovery
-  prove dried.readings().has_equal_sizes()
-  kept = Unmarked.of(dried.readings(), settings.missing_mark)
-  believed = kept.readings()
-  prove identical(believed, judged)
-  doses.check(settings.doses, believed.time, settings.poured_at)
-  tracer = Tracer.of(believed, settings.poured_at, needs_inlet: not is_weighed)
+  doses.check(settings.doses, sifted.kept().time, settings.poured_at)
+  tracer = Tracer.of(sifted.kept(), settings.poured_at, needs_inlet: not is_weighed)
   salt_in = if is_weighed { doses.total(settings.doses) } else { tracer.salt_in }
   recovery = tracer.salt_out / salt_in
   nominal_stay = settings.bed_volume / tracer.timeline.mean_flow
@@ -342,20 +321,18 @@ export fn analyze(log: Readings, settings: Settings) -> Report fails Problem {
   (by_volume, entered) = if tracer.inlet is some(inlet) {
     (Curves.of(inlet.curve(settings.bed_volume), outlet), 1.0)
   } else {
-    entering = doses.entering(settings.doses, believed)
+    entering = doses.entering(settings.doses, sifted.kept())
     slugs = doses.slugs_of(entering, tracer.timeline)
     (Curves.of_slugs(slugs, outlet, settings.bed_volume), doses.total(entering) / salt_in)
   }
 
   // This step keeps the proof of when there's a verdict short.
-  prove (entered >= settings.thresholds.min_recovery) == has_entered(judged, settings)
+  prove (entered >= settings.thresholds.min_recovery) == has_entered(kept, settings)
 
   var outlet_lead = by_volume.outlet_lead(), inlet_background = tracer.inlet_background()
   var seen_at_inlet: F64? = none
-  if is_weighed and not log.inlet.is_empty() {
-    answered = marks.inlet_answers(all, settings.missing_mark)
-    proof marks.answers_are_finite(all, settings.missing_mark, log.time.size)
-    if InletCheck.of(answered, tracer.timeline, salt_in) is some(check) {
+  if not sifted.answers.is_empty() {
+    if InletCheck.of(sifted.answers, tracer.timeline, salt_in) is some(check) {
       outlet_lead = check.greater_lead(outlet_lead, outlet, settings.bed_volume)
       inlet_background = check.probe.background
       seen_at_inlet = check.seen
@@ -406,7 +383,7 @@ export fn analyze(log: Readings, settings: Settings) -> Report fails Problem {
     fitted_recovery,
     misfit: fit.misfit,
     outlet_lead,
-    first_gap: first_gap.map(index => kept.index_in_log(index)),
+    first_gap: first_gap.map(index => sifted.index_in_log(index)),
     mean_stay: spread.mean_stay(bands, nominal_stay),
     nominal_stay,
     mean_flow: tracer.timeline.mean_flow,
@@ -414,7 +391,7 @@ export fn analyze(log: Readings, settings: Settings) -> Report fails Problem {
     outlet_background: tracer.outlet.background,
     bands,
     seen_at_inlet,
-    lines_left_out: log.time.size - believed.time.size,
+    lines_left_out: sifted.lines_left_out(),
   }
 }
 
@@ -459,8 +436,8 @@ pub proof fn mark_changes_nothing(
 
   if mark == 0.0 or other_mark == 0.0 { return }
 
-  shown = believed_part(log, Settings { ..settings, missing_mark: mark })
-  other_shown = believed_part(other, Settings { ..settings, missing_mark: other_mark })
+  dried = measured.dried_for(log, mark, settings.poured_at, settings.doses.size > 0)
+  other_dried = measured.dried_for(other, other_mark, settings.poured_at, settings.doses.size > 0)
   dry.dries_the_same(log, mark, other, other_mark, settings.poured_at)
   dry.dries_the_same(
     log.without_inlet(),
@@ -469,12 +446,12 @@ pub proof fn mark_changes_nothing(
     other_mark,
     settings.poured_at,
   )
-  marks.leaves_the_same(shown, mark, other_shown, other_mark)
+  marks.leaves_the_same(dried, mark, other_dried, other_mark)
   prove log.inlet.size == other.inlet.size and log.time.size == other.time.size
   marks.has_same_answers(
-    Readings { ..shown, inlet: log.inlet },
+    Readings { ..dried, inlet: log.inlet },
     mark,
-    Readings { ..other_shown, inlet: other.inlet },
+    Readings { ..other_dried, inlet: other.inlet },
     other_mark,
     log.time.size,
   )
@@ -521,19 +498,13 @@ pub proof fn sound_probe_is_reported(log: Readings, settings: Settings) {
   }
 
   mark = settings.missing_mark
-  shown = measured.dried(log.without_inlet(), mark, settings.poured_at)
-  whole = Readings { ..shown, inlet: log.inlet }
-  answers = measured.inlet_answers(whole, mark, log.time.size)
-  judged = measured.unmarked(shown, mark)
+  dried = measured.dried(log.without_inlet(), mark, settings.poured_at)
+  answers = measured.answers_beside_doses(log, mark, settings.poured_at)
+  kept = measured.unmarked(dried, mark)
   if log.has_equal_sizes() and not log.inlet.is_empty() {
-    marks.always_answers(whole, mark, log.time.size)
-    inlet_check.has_enough_answers(answers, judged, settings.poured_at)
+    marks.always_answers(Readings { ..dried, inlet: log.inlet }, mark, log.time.size)
+    inlet_check.has_enough_answers(answers, kept, settings.poured_at)
   }
-}
-
-spec fn believed_part(log: Readings, settings: Settings) -> Readings {
-  believed = if settings.doses.size == 0 { log } else { log.without_inlet() }
-  measured.dried(believed, settings.missing_mark, settings.poured_at)
 }
 
 spec fn ends_gap(log: Readings, settings: Settings, report: Report, index: Int) -> Bool {

@@ -1,5 +1,15 @@
 part of marks
 
+// Says whether a line is left out just if it's still marked in the dried log, and is otherwise dry
+// just if it was marked before.
+spec fn are_fates_of(fates: [Fate], log: Readings, mark: F64?, poured_at: F64) -> Bool {
+  dried = measured.dried(log, mark, poured_at)
+  fates.size == log.time.size and every i in 0..fates.size {
+    (fates[i] is :left_out) == measured.is_marked(dried, i, mark)
+      and (fates[i] is :kept) != measured.is_marked(log, i, mark)
+  }
+}
+
 proof fn times_rise(time: [F64], from: Int, to: Int) {
   require 0 <= from < to < time.size, every i in 0..time.size { advances(time, i) }
   decreases to - from
