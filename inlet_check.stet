@@ -10,6 +10,9 @@ import ./problem { Problem }
 import ./readings { Readings }
 import ./timeline { Timeline }
 
+// A probe that saw less of the doses than this shows only noise, so it can't show a swap.
+const min_seen = 0.5
+
 // `seen` is the probe's salt, as a part of the doses' total.
 pub data InletCheck { probe: Probe, seen: F64 }
 
@@ -63,6 +66,6 @@ pub fn InletCheck.of(answers: [F64?], timeline: Timeline, weighed: F64) -> Inlet
 // curve, but that's only noise if it missed most of the salt.
 pub fn InletCheck.greater_lead(self, over_doses: F64, outlet: [F64], bed_volume: F64) -> F64
     fails Problem {
-  if not (@seen >= 0.5) { return over_doses }
+  if not (@seen >= min_seen) { return over_doses }
   max(over_doses, Curves.of(@probe.curve(bed_volume), outlet).outlet_lead())
 }

@@ -71,6 +71,9 @@ pub data Report {
   lines_left_out: Size,
 }
 
+// No bed lets its salt out before a tenth of its volume has flowed, unless the units are mixed up.
+const too_soon_parts_per_bed = 10.0
+
 // Analyzes one pour of salt. It keeps nothing, and doesn't change the arrays.
 export fn analyze(log: Readings, settings: Settings) -> Report fails Problem {
   // In `dried`, each dry line is an ordinary one with a flow of 0. `kept` has its lines that aren't
@@ -351,7 +354,7 @@ export fn analyze(log: Readings, settings: Settings) -> Report fails Problem {
 
   // This comes after the fit, since every other refusal is named first.
   if recovery >= settings.thresholds.min_recovery
-      and tracer.timeline.flowed_since_pour() < settings.bed_volume / 10.0 {
+      and tracer.timeline.flowed_since_pour() < settings.bed_volume / too_soon_parts_per_bed {
     fail :out_too_soon
   }
 

@@ -72,6 +72,9 @@ pub fn Tracer.of(log: Readings, poured_at: F64, needs_inlet: Bool = true) -> Tra
   Tracer { timeline, inlet, outlet, salt_in, salt_out }
 }
 
+// A log is in its tail once this part of the outlet's salt is out, and can't have a gap after that.
+const out_before_tail = 0.9
+
 // The most that may pass between two readings, by the clock and in water.
 pub data StepLimit { time: F64, volume: F64 }
 
@@ -110,11 +113,14 @@ pub fn Tracer.first_gap(self, limit: StepLimit) -> Size? {
     step = @timeline.log.time[i]
       - (if i == first { @timeline.poured_at } else { @timeline.log.time[i - 1] })
     flowed = step * (@timeline.log.flow[i - 1] / 2.0 + @timeline.log.flow[i] / 2.0)
-    is_in_tail = @salt_out > 0.0 and salt_before / @salt_out >= 0.9
-    if (step > limit.time or flowed > limit.volume) and not is_in_tail { return i }
+    if (step > limit.time or flowed > limit.volume) and not @is_in_tail(salt_before) { return i }
 
     if i > first and @outlet.salt_at(i - 1) is some(salt) { salt_before += salt }
   }
 
   none
+}
+
+fn Tracer.is_in_tail(self, salt_before: F64) -> Bool {
+  @salt_out > 0.0 and salt_before / @salt_out >= out_before_tail
 }
