@@ -166,7 +166,7 @@ test "no even drip of up to four stays is too gradual, and nor are separate shor
   // The outlet doesn't matter, so this trial only gives the flows.
   trial = Trial { routes: [], flow, hours: 30.0 + 6.0 * bed_volume }
   log = trial.read_by(Logger { minutes_apart: 5, late: 2 })
-  tracer = Tracer.of(log.readings(), 0.0, needs_inlet: false)
+  tracer = Tracer.of(log.readings(), 0.0, doses)
   slugs = slugs_of(doses, tracer.timeline)
   expect not Curves.of_slugs(slugs, tracer.outlet.curve(bed_volume), bed_volume)
     .shapes()

@@ -2,8 +2,8 @@
 // stay apart from the code that it checks.
 
 import ./doses { Dose }
+import ./gaps { StepLimit }
 import ./readings { Readings, advances }
-import ./tracer { StepLimit }
 
 pub spec fn is_mark(values: [F64], i: Int, missing_mark: F64?) -> Bool {
   missing_mark is some(mark)

@@ -3,17 +3,16 @@
 // A panic would abort the C program, and its unsaved logs with it.
 must not panic
 
-import ./curves { Curves }
-import ./deconvolve { Fit }
 import ./doses { Dose }
 import ./dry
+import ./gaps { StepLimit }
 import ./inlet_check { InletCheck }
 import ./marks { Sifted }
 import ./measured { Stretch }
 import ./problem { Problem, Setting }
 import ./readings { Readings, advances, is_first_bad_time }
-import ./spread { Band }
-import ./tracer { StepLimit, Tracer }
+import ./spread { Band, Delays }
+import ./tracer { Tracer }
 import ./verdict { Evidence, Thresholds, Verdict }
 
 pub data Settings {
@@ -70,9 +69,6 @@ pub data Report {
   // nor do the inlet's marks.
   lines_left_out: Size,
 }
-
-// No bed lets its salt out before a tenth of its volume has flowed, unless the units are mixed up.
-const too_soon_parts_per_bed = 10.0
 
 // Analyzes one pour of salt. It keeps nothing, and doesn't change the arrays.
 export fn analyze(log: Readings, settings: Settings) -> Report fails Problem {
@@ -304,99 +300,93 @@ export fn analyze(log: Readings, settings: Settings) -> Report fails Problem {
     has_little_early_salt(result, settings.thresholds)
   }
 
-  is_weighed = not settings.doses.is_empty()
-  sifted = Sifted.of(log, settings.missing_mark, settings.poured_at, has_doses: is_weighed)
-  if settings.first_bad() is some(setting) { fail :bad_setting(setting) }
+  has_doses = not settings.doses.is_empty()
+  sifted = Sifted.of(log, settings.missing_mark, settings.poured_at, has_doses)
+  settings.check(sifted.kept())
 
-  prove 0.0 < settings.thresholds.max_early_share < 1.0 and 0.0 <= settings.thresholds.margin < 1.0
-  prove 0.0 < settings.thresholds.early_fraction <= 1.0 and 0.0 < settings.thresholds.min_recovery
-  doses.check(settings.doses, sifted.kept().time, settings.poured_at)
-  tracer = Tracer.of(sifted.kept(), settings.poured_at, needs_inlet: not is_weighed)
-  salt_in = if is_weighed { doses.total(settings.doses) } else { tracer.salt_in }
-  recovery = tracer.salt_out / salt_in
-  nominal_stay = settings.bed_volume / tracer.timeline.mean_flow
-  if not (salt_in.is_finite() and recovery.is_finite() and 1e-300 <= nominal_stay <= 1e300) {
-    fail :out_of_range
-  }
-
-  // `entered` is the part of the salt that's in the inlet curve.
-  outlet = tracer.outlet.curve(settings.bed_volume)
-  (by_volume, entered) = if tracer.inlet is some(inlet) {
-    (Curves.of(inlet.curve(settings.bed_volume), outlet), 1.0)
-  } else {
-    entering = doses.entering(settings.doses, sifted.kept())
-    slugs = doses.slugs_of(entering, tracer.timeline)
-    (Curves.of_slugs(slugs, outlet, settings.bed_volume), doses.total(entering) / salt_in)
-  }
-
-  // This step keeps the proof of when there's a verdict short.
-  prove (entered >= settings.thresholds.min_recovery) == has_entered(kept, settings)
-
-  var outlet_lead = by_volume.outlet_lead(), inlet_background = tracer.inlet_background()
-  var seen_at_inlet: F64? = none
-  if not sifted.answers.is_empty() {
-    if InletCheck.of(sifted.answers, tracer.timeline, salt_in) is some(check) {
-      outlet_lead = check.greater_lead(outlet_lead, outlet, settings.bed_volume)
-      inlet_background = check.probe.background
-      seen_at_inlet = check.seen
-    }
-  }
-
-  shapes = by_volume.shapes(has_entered: entered > 0.0)
-  fit = Fit.of(shapes)
-  prove every stretch: Stretch {
-    if by_volume.are_apart_at(stretch.start) {
-      every weight in fit.weights { weight == 0.0 }
-    }
-  }
-
-  if not fit.recovery().is_finite() { fail :out_of_range }
+  tracer = Tracer.of(sifted.kept(), settings.poured_at, settings.doses)
+  nominal_stay = tracer.timeline.nominal_stay(settings.bed_volume)
+  layout = tracer.laid_out(settings.bed_volume)
+  check = InletCheck.of(sifted.answers, tracer, layout.logged_outlet, settings.bed_volume)
+  delays = Delays.of(layout.curves, layout.entered, nominal_stay)
 
   // This comes after the fit, since every other refusal is named first.
-  if recovery >= settings.thresholds.min_recovery
-      and tracer.timeline.flowed_since_pour() < settings.bed_volume / too_soon_parts_per_bed {
-    fail :out_too_soon
-  }
+  if is_out_too_soon(tracer, settings) { fail :out_too_soon }
 
-  fitted_recovery = fit.recovery() * entered
-  prove if every weight in fit.weights { weight == 0.0 } { not (fitted_recovery > 0.0) }
-  bands = spread.bands_of(fit, nominal_stay)
   early_before = settings.thresholds.early_fraction * nominal_stay
-  prove not early_before.is_nan()
-  early_share = spread.share_before(bands, early_before)
-  max_gap = settings.thresholds.max_gap
-  step_limit = StepLimit { time: max_gap * nominal_stay, volume: max_gap * settings.bed_volume }
-  first_gap = tracer.first_gap(step_limit)
   evidence = Evidence {
-    recovery,
-    fitted_recovery,
-    misfit: fit.misfit,
-    outlet_lead,
-    early_share,
-    first_gap,
-    entered,
-    is_gradual: shapes.is_gradual(),
+    recovery: tracer.recovery(),
+    fitted_recovery: delays.fitted_recovery,
+    misfit: delays.misfit,
+    outlet_lead: inlet_check.greater_lead(layout.curves, check),
+    early_share: spread.share_before(delays.bands, early_before),
+    first_gap: gaps.first(tracer.outlet, tracer.salt_out, settings.step_limit(nominal_stay)),
+    entered: layout.entered,
+    is_gradual: delays.is_gradual,
   }
 
   Report {
     verdict: settings.thresholds.verdict(evidence),
-    early_share,
+    early_share: evidence.early_share,
     early_before,
-    recovery,
-    fitted_recovery,
-    misfit: fit.misfit,
-    outlet_lead,
-    first_gap: first_gap.map(index => sifted.index_in_log(index)),
-    mean_stay: spread.mean_stay(bands, nominal_stay),
+    recovery: evidence.recovery,
+    fitted_recovery: evidence.fitted_recovery,
+    misfit: evidence.misfit,
+    outlet_lead: evidence.outlet_lead,
+    first_gap: evidence.first_gap.map(index => sifted.index_in_log(index)),
+    mean_stay: spread.mean_stay(delays.bands, nominal_stay),
     nominal_stay,
     mean_flow: tracer.timeline.mean_flow,
-    inlet_background,
+    inlet_background: check?.background else tracer.inlet_background(),
     outlet_background: tracer.outlet.background,
-    bands,
-    seen_at_inlet,
+    bands: delays.bands,
+    seen_at_inlet: check?.seen,
     lines_left_out: sifted.lines_left_out(),
   }
 }
+
+// Fails with the first setting or dose that's impossible.
+fn Settings.check(self, kept: Readings) fails Problem {
+  proved require kept.is_usable()
+
+  if @first_bad() is some(setting) { fail :bad_setting(setting) }
+  doses.check(@doses, kept.time, @poured_at)
+}
+
+// These aren't conditions on the types, because breaking one of those would abort a C caller.
+fn Settings.first_bad(self) -> Setting? {
+  if not (@bed_volume > 0.0 and @bed_volume.is_finite()) { return :bed_volume }
+  if not @poured_at.is_finite() { return :poured_at }
+  if not (0.0 < @thresholds.early_fraction <= 1.0) { return :early_fraction }
+  if not (0.0 < @thresholds.max_early_share < 1.0) { return :max_early_share }
+  if not (0.0 < @thresholds.min_recovery <= 1.0) { return :min_recovery }
+  if not (@thresholds.max_recovery >= 1.0) { return :max_recovery }
+  if not (0.0 < @thresholds.max_misfit < 1.0) { return :max_misfit }
+  if not (@thresholds.max_gap > 0.0) { return :max_gap }
+  if not (0.0 <= @thresholds.margin < 1.0) { return :margin }
+  if @missing_mark is some(mark) and mark == 0.0 { return :missing_mark }
+  none
+}
+
+fn Settings.step_limit(self, nominal_stay: F64) -> StepLimit {
+  StepLimit { time: @thresholds.max_gap * nominal_stay, volume: @thresholds.max_gap * @bed_volume }
+}
+
+// No bed lets its salt out before a tenth of its volume has flowed, unless the units are mixed up.
+const too_soon_parts_per_bed = 10.0
+
+fn is_out_too_soon(tracer: Tracer, settings: Settings) -> Bool {
+  require tracer.timeline.first < tracer.timeline.end()
+
+  tracer.recovery() >= settings.thresholds.min_recovery
+    and tracer.timeline.flowed_since_pour() < settings.bed_volume / too_soon_parts_per_bed
+}
+
+// Returns a refusal in words.
+export fn problem_text(reason: Problem) -> Text { "{reason}" }
+
+// Returns a verdict, or the reason that there's none, in words.
+export fn verdict_text(outcome: Verdict) -> Text { "{outcome}" }
 
 // With doses, what the inlet probe shows never changes a share or the recovery, and nor does
 // leaving it out. It only changes the verdict by showing that the outlet is ahead of it.
@@ -551,24 +541,3 @@ spec fn has_little_early_salt(report: Report, thresholds: Thresholds) -> Bool {
 spec fn is_watered_down(report: Report, thresholds: Thresholds) -> Bool {
   report.early_share <= thresholds.max_early_share and not has_little_early_salt(report, thresholds)
 }
-
-// These aren't conditions on the types, because breaking one of those would abort a C caller.
-fn Settings.first_bad(self) -> Setting? {
-  if not (@bed_volume > 0.0 and @bed_volume.is_finite()) { return :bed_volume }
-  if not @poured_at.is_finite() { return :poured_at }
-  if not (0.0 < @thresholds.early_fraction <= 1.0) { return :early_fraction }
-  if not (0.0 < @thresholds.max_early_share < 1.0) { return :max_early_share }
-  if not (0.0 < @thresholds.min_recovery <= 1.0) { return :min_recovery }
-  if not (@thresholds.max_recovery >= 1.0) { return :max_recovery }
-  if not (0.0 < @thresholds.max_misfit < 1.0) { return :max_misfit }
-  if not (@thresholds.max_gap > 0.0) { return :max_gap }
-  if not (0.0 <= @thresholds.margin < 1.0) { return :margin }
-  if @missing_mark is some(mark) and mark == 0.0 { return :missing_mark }
-  none
-}
-
-// Returns a refusal in words.
-export fn problem_text(reason: Problem) -> Text { "{reason}" }
-
-// Returns a verdict, or the reason that there's none, in words.
-export fn verdict_text(outcome: Verdict) -> Text { "{outcome}" }

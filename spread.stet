@@ -2,8 +2,9 @@
 
 part proofs/spread
 
-import ./curves { steps_per_bed, max_points }
+import ./curves { Curves, steps_per_bed, max_points }
 import ./deconvolve { Fit, Lags, are_gapless }
+import ./problem { Problem }
 
 // The share of the water that stays for between `from` and `to`, at the mean flow. Later bands are
 // wider, so divide a share by its band's width before you plot it.
@@ -30,9 +31,49 @@ pub spec fn share_begun(bands: [Band], time: F64) -> F64 {
   if last.to <= time or last.from < time { before + last.share } else { before }
 }
 
+// The delays that best turn the inlet's curve into the outlet's, and how far to trust them. Report
+// and Evidence describe each figure.
+pub data Delays { bands: List<Band>, fitted_recovery: F64, misfit: F64, is_gradual: Bool }
+
+// `entered` is the part of the salt that's in the inlet's curve.
+pub fn Delays.of(curves: Curves, entered: F64, nominal_stay: F64) -> Delays fails Problem {
+  proved require 0 < curves.inlet.size <= max_points, 1e-300 <= nominal_stay <= 1e300
+
+  claim succeeds or fails :out_of_range | :unsettled
+  claim if succeeds { run_from_zero(result.bands) }
+  claim if succeeds {
+    every band in result.bands {
+      band.from >= 0.0 and band.to >= 0.0 and band.to.is_finite() and 0.0 <= band.share <= 1.0
+    }
+  }
+
+  claim if succeeds and 1e-50 <= nominal_stay <= 1e50 {
+    every band in result.bands { band.from < band.to }
+  }
+
+  claim if succeeds {
+    every point: u16 {
+      if curves.are_apart_at(point) {
+        not (result.fitted_recovery > 0.0) and every band in result.bands { band.share == 0.0 }
+      }
+    }
+  }
+
+  shapes = curves.shapes(has_entered: entered > 0.0)
+  fit = Fit.of(shapes)
+  if not fit.recovery().is_finite() { fail :out_of_range }
+
+  Delays {
+    bands: bands_of(fit, nominal_stay),
+    fitted_recovery: fit.recovery() * entered,
+    misfit: fit.misfit,
+    is_gradual: shapes.is_gradual(),
+  }
+}
+
 // Returns shares that add up to 1, or are all 0 if the fit found no salt at the outlet.
 // `nominal_stay` is how long one bed volume takes to flow.
-pub fn bands_of(fit: Fit, nominal_stay: F64) -> List<Band> {
+fn bands_of(fit: Fit, nominal_stay: F64) -> List<Band> {
   proved require fit.recovery().is_finite(), 1e-300 <= nominal_stay <= 1e300
   proved require fit.runs.size > 0,
     are_gapless(fit.runs),

@@ -2,6 +2,7 @@
 // those stands for.
 
 import ./measured
+import ./problem { Problem }
 import ./readings { Readings }
 
 // A flow that's under a twentieth of the mean is a trickle, in which a probe may be dry.
@@ -76,6 +77,13 @@ pub fn Timeline.flowed_since_pour(self) -> F64 {
 }
 
 pub fn Timeline.has_mean_flow(self) -> Bool { @mean_flow > 0.0 and @mean_flow.is_finite() }
+
+// Returns how long one bed volume takes to flow.
+pub fn Timeline.nominal_stay(self, bed_volume: F64) -> F64 fails Problem {
+  stay = bed_volume / @mean_flow
+  if not (1e-300 <= stay <= 1e300) { fail :out_of_range }
+  stay
+}
 
 // A flow that's under this is a trickle.
 pub fn Timeline.trickle_limit(self) -> F64 { @mean_flow / trickles_per_mean_flow }

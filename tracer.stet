@@ -1,18 +1,21 @@
-// Works out how much added salt passed each end after the pour.
+// Works out how much added salt passed each end after the pour, and lays it out as curves.
 
-import ./measured
+import ./curves { Curves, max_points }
+import ./doses { Dose }
+import ./measured { Stretch }
 import ./probe { Probe }
 import ./problem { Problem }
 import ./readings { Readings }
 import ./timeline { Timeline }
 
-pub data Tracer { timeline: Timeline, inlet: Probe?, outlet: Probe, salt_in: F64, salt_out: F64 }
+// What tells how much salt went in, and when.
+pub type Source = inlet(Probe) | weighed([Dose])
 
-pub fn Tracer.inlet_background(self) -> F64 { @inlet?.background else 0.0 }
+pub data Tracer { timeline: Timeline, source: Source, outlet: Probe, salt_in: F64, salt_out: F64 }
 
-// If the inlet has no readings, its background and its salt are 0.
-pub fn Tracer.of(log: Readings, poured_at: F64, needs_inlet: Bool = true) -> Tracer fails Problem {
-  require log.has_equal_sizes()
+// With doses, the inlet's readings aren't looked at.
+pub fn Tracer.of(log: Readings, poured_at: F64, weighed: [Dose] = []) -> Tracer fails Problem {
+  require log.has_equal_sizes(), not weighed.is_empty() or log.inlet.size == log.time.size
   proved require log.is_usable()
 
   claim never fails :time_not_increasing(_) | :bad_dose(_) | :out_too_soon
@@ -23,104 +26,123 @@ pub fn Tracer.of(log: Readings, poured_at: F64, needs_inlet: Bool = true) -> Tra
   }
 
   claim if succeeds {
-    measured.is_inlet_background(result.inlet_background(), log, poured_at)
-      and measured.is_background(result.outlet.background, log, log.outlet, poured_at)
-  }
-
-  claim if succeeds and needs_inlet { result.salt_in > 0.0 }
-  claim if succeeds {
-    identical(
-      result.salt_in,
-      measured.salt_after(log, poured_at, log.inlet, result.inlet_background()),
-    )
-  }
-
-  claim if succeeds {
-    identical(
-      result.salt_out,
-      measured.salt_after(log, poured_at, log.outlet, result.outlet.background),
-    )
-  }
-
-  claim if succeeds {
-    result.timeline.mean_flow > 0.0
-      and identical(result.timeline.log, log)
+    identical(result.timeline.log, log)
       and identical(result.timeline.poured_at, poured_at)
+      and result.timeline.mean_flow > 0.0
+      and result.timeline.volume != 0.0
   }
 
   claim if succeeds {
-    identical(
-      result.salt_out / result.salt_in,
-      measured.recovery(log, poured_at, result.inlet_background(), result.outlet.background),
-    )
+    result.is_measured(result.outlet, log.outlet, result.salt_out)
   }
 
-  // The background depends on the mean flow, but the lack of one is named first.
-  timeline = Timeline.of(log, poured_at) else fail :no_background
-  first = timeline.first
-  if log.flow[..first].all(flow => flow == 0.0) { fail :no_background }
-  if log.time.size - first < 2 { fail :too_few_readings }
-  if log.flow[first..].all(flow => flow == 0.0) { fail :no_flow }
-  if not timeline.has_mean_flow() { fail :out_of_range }
-
-  outlet = Probe.of(:whole(log.outlet), timeline) else fail :no_background
-  inlet = if log.inlet.is_empty() { none } else { Probe.of(:whole(log.inlet), timeline) }
-  salt_in = if inlet is some(probe) { probe.salt() } else { 0.0 }
-  salt_out = outlet.salt()
-  if not (salt_in.is_finite() and salt_out.is_finite()) { fail :out_of_range }
-  if needs_inlet and salt_in <= 0.0 { fail :no_salt_at_inlet }
-  Tracer { timeline, inlet, outlet, salt_in, salt_out }
-}
-
-// A log is in its tail once this part of the outlet's salt is out, and can't have a gap after that.
-const out_before_tail = 0.9
-
-// The most that may pass between two readings, by the clock and in water.
-pub data StepLimit { time: F64, volume: F64 }
-
-// Returns the index of the reading that ends the log's first gap. A long step is one even with no
-// flow at its ends, since batches may have passed unlogged.
-pub fn Tracer.first_gap(self, limit: StepLimit) -> Size? {
-  proved require @timeline.log.is_usable()
-  proved require identical(
-    @salt_out,
-    measured.salt_after(
-      @timeline.log, @timeline.poured_at, @timeline.log.outlet, @outlet.background,
-    ),
-  )
-
-  claim if result is some(index) {
-    measured.ends_gap(@timeline.log, @timeline.poured_at, @outlet.background, limit, index)
-  }
-
-  claim every i in 0..(result else @timeline.log.time.size) {
-    not measured.ends_gap(@timeline.log, @timeline.poured_at, @outlet.background, limit, i)
-  }
-
-  first = @timeline.first
-
-  // The two readings around a gap stand for all of it, so their salt is a guess and isn't counted.
-  var salt_before = 0.0
-  for i in first..@timeline.log.time.size {
-    invariant identical(
-      salt_before,
-      measured.salt(@timeline.log, @timeline.log.outlet, @outlet.background, first, i - 1),
-    )
-    invariant every j in 0..i {
-      not measured.ends_gap(@timeline.log, @timeline.poured_at, @outlet.background, limit, j)
+  claim if succeeds {
+    match result.source {
+      :inlet(inlet) => weighed.is_empty() and result.is_measured(inlet, log.inlet, result.salt_in)
+      :weighed(given) => not weighed.is_empty()
+        and identical(given, weighed)
+        and identical(result.salt_in, measured.weighed(weighed))
     }
-
-    step = @timeline.log.time[i]
-      - (if i == first { @timeline.poured_at } else { @timeline.log.time[i - 1] })
-    flowed = step * (@timeline.log.flow[i - 1] / 2.0 + @timeline.log.flow[i] / 2.0)
-    if (step > limit.time or flowed > limit.volume) and not @is_in_tail(salt_before) { return i }
-
-    if i > first and @outlet.salt_at(i - 1) is some(salt) { salt_before += salt }
   }
 
-  none
+  claim if succeeds { result.salt_in > 0.0 and result.recovery().is_finite() }
+
+  timeline = checked_timeline(log, poured_at)
+  outlet = Probe.of(:whole(log.outlet), timeline) else fail :no_background
+  source: Source = if weighed.is_empty() {
+    :inlet(Probe.of(:whole(log.inlet), timeline) else fail :no_background)
+  } else {
+    :weighed(weighed)
+  }
+
+  tracer = Tracer { timeline, source, outlet, salt_in: source.salt(), salt_out: outlet.salt() }
+  if not (tracer.salt_in.is_finite() and tracer.salt_out.is_finite()) { fail :out_of_range }
+  if tracer.salt_in <= 0.0 { fail :no_salt_at_inlet }
+  if not tracer.recovery().is_finite() { fail :out_of_range }
+  tracer
 }
 
-fn Tracer.is_in_tail(self, salt_before: F64) -> Bool {
-  @salt_out > 0.0 and salt_before / @salt_out >= out_before_tail
+// Says whether a probe has a column's readings, and measured.stet's background and salt for them.
+pub spec fn Tracer.is_measured(self, probe: Probe, column: [F64], salt: F64) -> Bool {
+  Timeline { log, poured_at, .. } = @timeline
+  identical(probe.timeline, @timeline)
+    and identical(probe.answers, :whole(column))
+    and measured.is_background(probe.background, log, column, poured_at)
+    and identical(salt, measured.salt_after(log, poured_at, column, probe.background))
+}
+
+// A background depends on the mean flow, but the lack of one is named first.
+fn checked_timeline(log: Readings, poured_at: F64) -> Timeline fails Problem {
+  require log.flow.size == log.time.size
+
+  timeline = Timeline.of(log, poured_at) else fail :no_background
+  if log.flow[..timeline.first].all(flow => flow == 0.0) { fail :no_background }
+  if timeline.end() - timeline.first < 2 { fail :too_few_readings }
+  if log.flow[timeline.first..].all(flow => flow == 0.0) { fail :no_flow }
+  if not timeline.has_mean_flow() { fail :out_of_range }
+  timeline
+}
+
+fn Source.salt(self) -> F64 {
+  match self {
+    :inlet(probe) => probe.salt()
+    :weighed(weighed) => doses.total(weighed)
+  }
+}
+
+// Returns 0 if there are doses.
+pub fn Tracer.inlet_background(self) -> F64 {
+  if @source is :inlet(probe) { probe.background } else { 0.0 }
+}
+
+pub fn Tracer.recovery(self) -> F64 { @salt_out / @salt_in }
+
+pub data Layout {
+  curves: Curves,
+  // The outlet's curve from the first reading after the pour, though `curves` may begin earlier.
+  logged_outlet: List<F64>,
+  // The part of the salt that any water took into the bed, and so is in the inlet's curve.
+  entered: F64,
+}
+
+pub fn Tracer.laid_out(self, bed_volume: F64) -> Layout fails Problem {
+  spec log = @timeline.log
+
+  proved require log.is_usable(), bed_volume > 0.0, @timeline.volume != 0.0
+  proved require @outlet.answers is :whole(_)
+  proved require if @source is :weighed(weighed) {
+    every dose in weighed { dose.start <= dose.end }
+  }
+
+  claim succeeds or fails :log_too_long
+  claim if succeeds { 0 < result.curves.inlet.size <= max_points }
+  claim if succeeds {
+    match @source {
+      :inlet(_) => result.entered == 1.0
+      :weighed(weighed) => identical(
+        result.entered,
+        measured.poured_before(weighed, measured.flow_stops(log)) / @salt_in,
+      )
+    }
+  }
+
+  logged_outlet = @outlet.curve(bed_volume)
+  match @source {
+    :inlet(probe) => {
+      Layout {
+        curves: Curves.of(probe.curve(bed_volume), logged_outlet),
+        logged_outlet,
+        entered: 1.0,
+      }
+    }
+    :weighed(weighed) => {
+      entering = doses.entering(weighed, @timeline.log)
+      slugs = doses.slugs_of(entering, @timeline)
+      Layout {
+        curves: Curves.of_slugs(slugs, logged_outlet, bed_volume),
+        logged_outlet,
+        entered: doses.total(entering) / @salt_in,
+      }
+    }
+  }
 }

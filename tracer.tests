@@ -1,3 +1,5 @@
+import ./helpers { at_once }
+
 const log = Readings {
   time: [0.0, 1.0, 2.0, 3.0, 4.0, 6.0, 8.0],
   inlet: [5.0, 90.0, 4.0, 15.0, 5.0, 5.0, 5.0],
@@ -9,17 +11,13 @@ test "each end loses its own background, which a spike doesn't move" {
   tracer = Tracer.of(log, 3.0)
   expect tracer.inlet_background() == 5.0 and tracer.outlet.background == 7.0
 
-  even = Tracer.of(
-    Readings { ..log, outlet: [9.0, 1.0, 2.0, 4.0, 8.0, 8.0, 8.0] },
-    4.0,
-    needs_inlet: false,
-  )
-  expect even.outlet.background == 3.0
+  even = Readings { ..log, outlet: [9.0, 1.0, 2.0, 4.0, 8.0, 8.0, 8.0] }
+  expect Tracer.of(even, 4.0, [at_once(1.0, 4.0)]).outlet.background == 3.0
 }
 
 // Returns the water of each reading from the pour onward, and the salt in it at each end.
 fn pieces_of(tracer: Tracer) -> List<(F64, F64, F64)> {
-  inlet = tracer.inlet else panic("the log has an inlet")
+  :inlet(inlet) = tracer.source else panic("the log has an inlet")
   var pieces = List<(F64, F64, F64)>()
   for i in tracer.timeline.first..tracer.timeline.end() {
     if inlet.salt_at(i) is some(salt_in) and tracer.outlet.salt_at(i) is some(salt_out) {
