@@ -108,6 +108,7 @@ fn Lines.of(log: Readings, mark: F64?, fates: [Fate]) -> Lines {
   require log.has_equal_sizes(), fates.size == log.time.size
 
   var indexes = List<Size>()
+  indexes.reserve(fates.size)
   for i, fate in fates {
     if fate is not :left_out { indexes.push(i) }
   }

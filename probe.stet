@@ -54,7 +54,7 @@ pub data Probe { answers: Answers, timeline: Timeline, background: F64 }
 // Returns none if the probe has no background. That's the median of its readings before the pour,
 // so that a stray spike doesn't move it. Any with no flow or just a trickle are left out, since the
 // probe may have been dry.
-pub fn Probe.of(answers: Answers, timeline: Timeline) -> Probe? {
+pub fn Probe.of(take answers: Answers, take timeline: Timeline) -> Probe? {
   require answers.size() == timeline.end()
 
   proved require answers.are_finite()

@@ -62,8 +62,10 @@ pub fn has_mark(values: [F64], index: Int, missing_mark: F64?) -> Bool {
   claim result == measured.is_mark(values, index, missing_mark)
 
   mark = missing_mark else return false
-  values.get(index) is some(value) and (value == mark or value.is_nan() and mark.is_nan())
+  values.get(index) is some(value) and is_mark(value, mark)
 }
+
+pub fn is_mark(value: F64, mark: F64) -> Bool { value == mark or value.is_nan() and mark.is_nan() }
 
 // Says whether each of a column's readings is possible, or the mark, or on a line that's left out.
 pub spec fn is_sound(column: Column, values: [F64], mark: F64?, fates: [Fate]) -> Bool {

@@ -13,11 +13,16 @@ pub type Timeline {
   pub readonly poured_at: F64,
   // The index of the first reading from the pour onward.
   pub readonly first: Size,
-  // The water that those readings stand for.
+  // The water that each of those readings stands for, and all of it together. Copies of a timeline
+  // share the list.
+  waters: Frozen<List<F64>>,
   pub readonly volume: F64,
   // That water over their time, hours with no flow included. It's NaN if they have no time.
   pub readonly mean_flow: F64,
-} where log.flow.size == log.time.size and 0 < first <= log.time.size
+} where log.flow.size == log.time.size and first > 0 and first + waters.size == log.time.size
+  claim every i in @first..@log.time.size {
+    identical(@waters[i - @first], measured.volume_at(@log, @first, i))
+  }
   claim @first == measured.first_after(@log.time, @poured_at)
   claim identical(@volume, measured.volume(@log, @first, @log.time.size))
   claim identical(@mean_flow, measured.mean_flow(@log, @poured_at))
@@ -34,17 +39,27 @@ pub fn Timeline.of(log: Readings, poured_at: F64) -> Timeline? {
   first = log.time.find_where(time => not (time < poured_at)) else log.time.size
   if first == 0 { return none }
 
+  waters = List.filled_by(log.time.size - first, k => {
+    log.flow[first + k] * span_of(log.time, first, first + k)
+  })
+
   var volume = 0.0, duration = 0.0
   for i in first..log.time.size {
     invariant identical(duration, measured.duration(log.time, first, i))
     invariant identical(volume, measured.volume(log, first, i))
 
     duration += span_of(log.time, first, i)
-    water = water_of(log, first, i)
-    if water != 0.0 { volume += water }
+    if waters[i - first] != 0.0 { volume += waters[i - first] }
   }
 
-  Timeline { log, poured_at, first, volume, mean_flow: volume / duration }
+  Timeline {
+    log,
+    poured_at,
+    first,
+    waters: Frozen.of(waters),
+    volume,
+    mean_flow: volume / duration,
+  }
 }
 
 // The readings from the pour onward are those in `first..end()`.
@@ -54,7 +69,9 @@ pub fn Timeline.end(self) -> Size { @log.time.size }
 pub fn Timeline.water(self, index: Int) -> F64 {
   require @first <= index < @end()
 
-  water_of(@log, @first, index)
+  claim identical(result, measured.volume_at(@log, @first, index))
+
+  @waters[index - @first]
 }
 
 // Returns when that water begins to flow.
@@ -100,12 +117,6 @@ pub fn handover(time: [F64], index: Int) -> F64 {
   require 0 <= index < time.size
 
   if index + 1 < time.size { time[index] / 2.0 + time[index + 1] / 2.0 } else { F64.infinity() }
-}
-
-fn water_of(log: Readings, first: Int, index: Int) -> F64 {
-  require 0 < index < log.time.size, log.flow.size == log.time.size
-
-  log.flow[index] * span_of(log.time, first, index)
 }
 
 // Returns how long a reading stands for, which is halfway to each of its neighbors. The background

@@ -1,5 +1,14 @@
 part of dry
 
+proof fn meters_all(values: [F64], flow: [F64], mark: F64, end: Int) {
+  require 0 <= end <= values.size, every i in 0..end { measured.is_metered(flow, i, mark) }
+  decreases end
+
+  claim identical(measured.metered(values, flow, mark, end), values[..end])
+
+  if end > 0 { meters_all(values, flow, mark, end - 1) }
+}
+
 proof fn meters_the_same(log: Readings, mark: F64, other: Readings, other_mark: F64, end: Int) {
   require measured.differ_only_in_mark(log, mark, other, other_mark)
   decreases end
