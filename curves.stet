@@ -92,6 +92,10 @@ pub fn Curves.of_slugs(slugs: [Slug], outlet: [F64], bed_volume: F64) -> Curves 
   shift = point_before((-earliest).ceil())
   if shift + outlet.size > max_points { fail :log_too_long }
 
+  prove every stretch: Stretch {
+    if identical(stretch.bed_volume, bed_volume) and enter_after(slugs, stretch) { shift == 0 }
+  }
+
   var inlet = List<F64>()
   for slug in slugs {
     invariant inlet.size <= max_points
@@ -102,6 +106,12 @@ pub fn Curves.of_slugs(slugs: [Slug], outlet: [F64], bed_volume: F64) -> Curves 
     }
 
     from = position_of(slug.from, bed_volume) + F64(shift)
+    prove every stretch: Stretch {
+      if identical(stretch.bed_volume, bed_volume) and enter_after(slugs, stretch) {
+        from.is_nan() or from >= F64(stretch.start) + 4.0
+      }
+    }
+
     spread(edit inlet, slug.salt, from, position_of(slug.to, bed_volume) + F64(shift))
   }
 
@@ -146,7 +156,9 @@ fn position_of(flowed: F64, bed_volume: F64) -> F64 { flowed / bed_volume * F64(
 inline fn spread(edit curve: List<F64>, salt: F64, from: F64, to: F64) fails Problem {
   claim succeeds or fails :log_too_long
   claim if succeeds { 0 < curve.size <= max((old curve).size, max_points) }
-  claim if succeeds { keeps_to_its_side(old curve, curve, salt, from, to) }
+  claim if succeeds {
+    not from.is_nan() and keeps_to_its_side(old curve, curve, salt, from, to)
+  }
 
   // In a long log nearly all of it is within the curve's last step, which is quick to test for.
   step = curve.size - 2

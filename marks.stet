@@ -52,7 +52,7 @@ pub fn Sifted.of(log: Readings, mark: F64?, poured_at: F64, has_doses: Bool) -> 
     if has_doses and not log.inlet.is_empty() {
       identical(result.answers, measured.answers_beside_doses(log, mark, poured_at))
     } else {
-      result.answers.size == 0
+      identical(result.answers, [])
     }
   }
 
@@ -70,16 +70,30 @@ pub fn Sifted.of(log: Readings, mark: F64?, poured_at: F64, has_doses: Bool) -> 
 
   fates = fates_of(rest, mark, poured_at)
   log.check(needs_inlet: not has_doses, mark: mark, fates: fates)
-  proof leaves_usable(dried, mark)
 
-  copied: Lines? = if fates.all(fate => fate is :kept) { none } else { Lines.of(rest, mark, fates) }
-  Sifted { log: rest, copied, answers: answers_of(aside, mark, fates) }
+  prove identical(dried, measured.dried(rest, mark, poured_at))
+  prove measured.is_usable_where_unmarked(dried, mark)
+  proof leaves_usable(dried, mark)
+  prove if aside.size > 0 {
+    are_answers_of(answers_by(fates, aside, mark, aside.size), log, mark, poured_at)
+  } by {
+    answers_beside_doses(log, mark, poured_at, fates)
+  }
+
+  answers = answers_of(aside, mark, fates)
+  if fates.all(fate => fate is :kept) {
+    proof keeps_all(rest, mark, poured_at, fates)
+    return Sifted { log: rest, copied: none, answers }
+  }
+
+  lines = Lines.of(rest, mark, fates)
+  proof keeps_dried(lines.readings(), rest, mark, poured_at, fates)
+  Sifted { log: rest, copied: lines, answers }
 }
 
 // Returns the lines that the bed is judged by.
 pub fn Sifted.kept(self) -> Readings {
-  lines = @copied else return @log
-  Readings { time: lines.time, inlet: lines.inlet, outlet: lines.outlet, flow: lines.flow }
+  if @copied is some(lines) { lines.readings() } else { @log }
 }
 
 // Returns where one of those lines is in the whole log.
@@ -107,9 +121,14 @@ fn fates_of(log: Readings, missing_mark: F64?, poured_at: F64) -> List<Fate> {
 fn Lines.of(log: Readings, mark: F64?, fates: [Fate]) -> Lines {
   require log.has_equal_sizes(), fates.size == log.time.size
 
+  claim result.indexes == kept_indexes(fates, fates.size)
+  claim has_kept_lines(result.readings(), log, mark, fates)
+
   var indexes = List<Size>()
   indexes.reserve(fates.size)
   for i, fate in fates {
+    invariant indexes == kept_indexes(fates, i)
+
     if fate is not :left_out { indexes.push(i) }
   }
 
@@ -126,11 +145,19 @@ fn Lines.of(log: Readings, mark: F64?, fates: [Fate]) -> Lines {
   }
 }
 
+fn Lines.readings(self) -> Readings {
+  Readings { time: @time, inlet: @inlet, outlet: @outlet, flow: @flow }
+}
+
 fn answers_of(probe: [F64], mark: F64?, fates: [Fate]) -> List<F64?> {
   require probe.size <= fates.size
 
+  claim identical(result, answers_by(fates, probe, mark, probe.size))
+
   var answers = List<F64?>()
   for i in 0..probe.size {
+    invariant identical(answers, answers_by(fates, probe, mark, i))
+
     if fates[i] is not :left_out { answers.push(answer(probe, i, mark)) }
   }
 

@@ -303,10 +303,13 @@ export fn analyze(log: Readings, settings: Settings) -> Report fails Problem {
   has_doses = not settings.doses.is_empty()
   sifted = Sifted.of(log, settings.missing_mark, settings.poured_at, has_doses)
   settings.check(sifted.kept())
+  prove 0.0 < settings.thresholds.max_early_share < 1.0 and 0.0 <= settings.thresholds.margin < 1.0
+  prove 0.0 < settings.thresholds.early_fraction <= 1.0 and 0.0 < settings.thresholds.min_recovery
 
   tracer = Tracer.of(sifted.kept(), settings.poured_at, settings.doses)
   nominal_stay = tracer.timeline.nominal_stay(settings.bed_volume)
   layout = tracer.laid_out(settings.bed_volume)
+  prove (layout.entered >= settings.thresholds.min_recovery) == has_entered(kept, settings)
   check = InletCheck.of(sifted.answers, tracer, layout.logged_outlet, settings.bed_volume)
   delays = Delays.of(layout.curves, layout.entered, nominal_stay)
 
@@ -314,6 +317,7 @@ export fn analyze(log: Readings, settings: Settings) -> Report fails Problem {
   if is_out_too_soon(tracer, settings) { fail :out_too_soon }
 
   early_before = settings.thresholds.early_fraction * nominal_stay
+  prove not early_before.is_nan()
   evidence = Evidence {
     recovery: tracer.recovery(),
     fitted_recovery: delays.fitted_recovery,
@@ -323,6 +327,10 @@ export fn analyze(log: Readings, settings: Settings) -> Report fails Problem {
     first_gap: gaps.first(tracer.outlet, tracer.salt_out, settings.step_limit(nominal_stay)),
     entered: layout.entered,
     is_gradual: delays.is_gradual,
+  }
+
+  prove if evidence.first_gap is some(i) {
+    i < indexes.size and sifted.index_in_log(i) == indexes[i]
   }
 
   Report {
@@ -471,14 +479,21 @@ pub proof fn marked_lines_were_never_written(log: Readings, settings: Settings, 
     })
   }
 
-  if measured.is_usable_where_unmarked(
-    measured.dried(log, settings.missing_mark, settings.poured_at),
-    settings.missing_mark,
-  ) {
+  spec has_doses = settings.doses.size > 0
+  dried = measured.dried_for(log, settings.missing_mark, settings.poured_at, has_doses)
+  prove if log.inlet.is_empty() {
+    identical(log.without_inlet(), log) and identical(rest.without_inlet(), rest)
+  }
+
+  prove identical(rest, measured.unmarked(dried, settings.missing_mark))
+  if rest.has_equal_sizes() {
+    prove identical(measured.dried_for(rest, none, settings.poured_at, has_doses), rest)
     prove identical(measured.unmarked(rest, none), rest) by { marks.leaves_all(rest, none) }
-    prove if log.inlet.is_empty() {
-      identical(log.without_inlet(), log) and identical(rest.without_inlet(), rest)
-    }
+  }
+
+  prove if Sifted.of(log, settings.missing_mark, settings.poured_at, has_doses) returns sifted
+      and Sifted.of(rest, none, settings.poured_at, has_doses) returns plain {
+    identical(sifted.kept(), plain.kept()) and identical(sifted.answers, plain.answers)
   }
 }
 

@@ -107,9 +107,11 @@ pub data Layout {
 
 pub fn Tracer.laid_out(self, bed_volume: F64) -> Layout fails Problem {
   spec log = @timeline.log
+  spec poured_at = @timeline.poured_at
 
   proved require log.is_usable(), bed_volume > 0.0, @timeline.volume != 0.0
-  proved require @outlet.answers is :whole(_)
+  proved require @is_measured(@outlet, log.outlet, @salt_out)
+  proved require if @source is :inlet(inlet) { @is_measured(inlet, log.inlet, @salt_in) }
   proved require if @source is :weighed(weighed) {
     every dose in weighed { dose.start <= dose.end }
   }
@@ -123,6 +125,45 @@ pub fn Tracer.laid_out(self, bed_volume: F64) -> Layout fails Problem {
         result.entered,
         measured.poured_before(weighed, measured.flow_stops(log)) / @salt_in,
       )
+    }
+  }
+
+  // The curves keep apart any salt that left before the rest entered.
+  claim if succeeds and @source is :inlet(inlet) {
+    every stretch: Stretch {
+      if identical(stretch.bed_volume, bed_volume)
+          and measured.leaves_before_entering(
+            log, poured_at, inlet.background, @outlet.background, stretch,
+          ) {
+        result.curves.are_apart_at(stretch.start)
+      }
+    }
+  }
+
+  claim if succeeds and @source is :weighed(weighed) {
+    every stretch: Stretch, moment: F64 {
+      if identical(stretch.bed_volume, bed_volume)
+          and measured.leaves_before_entering(log, poured_at, 0.0, @outlet.background, stretch)
+          and measured.is_over_by(log, poured_at, stretch, moment)
+          and doses.start_from(weighed, moment) {
+        result.curves.are_apart_at(stretch.start)
+      }
+    }
+  }
+
+  prove every stretch: Stretch, level: F64 {
+    if measured.leaves_before_entering(log, poured_at, level, @outlet.background, stretch) {
+      @outlet.is_over_before(stretch)
+    }
+  }
+
+  prove if @source is :inlet(inlet) {
+    every stretch: Stretch {
+      if measured.leaves_before_entering(
+        log, poured_at, inlet.background, @outlet.background, stretch,
+      ) {
+        inlet.begins_after(stretch)
+      }
     }
   }
 

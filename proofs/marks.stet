@@ -10,6 +10,133 @@ spec fn are_fates_of(fates: [Fate], log: Readings, mark: F64?, poured_at: F64) -
   }
 }
 
+// The indexes of the lines before `end` that aren't left out.
+spec fn kept_indexes(fates: [Fate], end: Int) -> [Int] {
+  decreases end
+
+  claim every i in result {
+    0 <= i < end and i < fates.size and fates[i] is not :left_out
+  }
+
+  if not (0 < end <= fates.size) { return [] }
+  before = kept_indexes(fates, end - 1)
+  if fates[end - 1] is :left_out { before } else { before + [end - 1] }
+}
+
+// Says whether one column has another's readings on those lines, with 0 in place of each mark.
+spec fn is_kept_probe(kept: [F64], probe: [F64], indexes: [Int], mark: F64?) -> Bool {
+  if probe.size == 0 { return kept.size == 0 }
+  kept.size == indexes.size and every k in 0..indexes.size {
+    0 <= indexes[k] < probe.size
+      and identical(
+        kept[k],
+        if measured.is_mark(probe, indexes[k], mark) { 0.0 } else { probe[indexes[k]] },
+      )
+  }
+}
+
+// Says whether one log has those lines of another, with a flow of 0 on each dry one.
+spec fn has_kept_lines(kept: Readings, log: Readings, mark: F64?, fates: [Fate]) -> Bool {
+  indexes = kept_indexes(fates, fates.size)
+  log.time.size == fates.size
+    and log.flow.size == fates.size
+    and kept.time.size == indexes.size
+    and kept.flow.size == indexes.size
+    and is_kept_probe(kept.inlet, log.inlet, indexes, mark)
+    and is_kept_probe(kept.outlet, log.outlet, indexes, mark)
+    and every k in 0..indexes.size {
+      identical(kept.time[k], log.time[indexes[k]])
+        and identical(
+          kept.flow[k],
+          if fates[indexes[k]] is :dry { 0.0 } else { log.flow[indexes[k]] },
+        )
+    }
+}
+
+spec fn answers_by(fates: [Fate], probe: [F64], mark: F64?, end: Int) -> [F64?] {
+  decreases end
+
+  if not (0 < end <= min(probe.size, fates.size)) { return [] }
+  before = answers_by(fates, probe, mark, end - 1)
+  if fates[end - 1] is :left_out { return before }
+  before + [if measured.is_mark(probe, end - 1, mark) { none } else { probe.get(end - 1) }]
+}
+
+proof fn keeps_unmarked(fates: [Fate], dried: Readings, mark: F64?, end: Int) {
+  require 0 <= end <= fates.size
+  require every i in 0..end {
+    (fates[i] is :left_out) == measured.is_marked(dried, i, mark)
+  }
+
+  decreases end
+
+  claim kept_indexes(fates, end) == measured.unmarked_lines(dried, mark, end)
+
+  if end > 0 { keeps_unmarked(fates, dried, mark, end - 1) }
+}
+
+proof fn keeps_dried(kept: Readings, log: Readings, mark: F64?, poured_at: F64, fates: [Fate]) {
+  require log.has_equal_sizes(), are_fates_of(fates, log, mark, poured_at)
+  require has_kept_lines(kept, log, mark, fates)
+
+  spec dried = measured.dried(log, mark, poured_at)
+
+  claim kept_indexes(fates, fates.size) == measured.unmarked_lines(dried, mark, log.time.size)
+  claim identical(kept, measured.unmarked(dried, mark))
+
+  keeps_unmarked(fates, dried, mark, fates.size)
+  wanted = measured.unmarked(dried, mark)
+  prove identical(kept.time, wanted.time)
+  prove identical(kept.inlet, wanted.inlet)
+  prove identical(kept.outlet, wanted.outlet)
+  prove identical(kept.flow, wanted.flow)
+}
+
+proof fn keeps_all(log: Readings, mark: F64?, poured_at: F64, fates: [Fate]) {
+  require log.has_equal_sizes(), are_fates_of(fates, log, mark, poured_at)
+  require every fate in fates { fate is :kept }
+
+  spec dried = measured.dried(log, mark, poured_at)
+
+  claim measured.unmarked_lines(dried, mark, log.time.size).size == log.time.size
+  claim identical(measured.unmarked(dried, mark), log)
+
+  prove every i in 0..log.time.size { fates[i] is :kept and not measured.is_marked(dried, i, mark) }
+  prove every i in 0..log.time.size { not measured.is_dry(log, i, mark, poured_at) }
+  prove identical(dried, log)
+  leaves_all(dried, mark)
+}
+
+proof fn answers_unmarked(fates: [Fate], log: Readings, mark: F64?, end: Int) {
+  require 0 <= end <= min(fates.size, log.inlet.size)
+  require every i in 0..end {
+    (fates[i] is :left_out)
+      == (measured.is_mark(log.outlet, i, mark) or measured.is_mark(log.flow, i, mark))
+  }
+
+  decreases end
+
+  claim identical(answers_by(fates, log.inlet, mark, end), measured.inlet_answers(log, mark, end))
+
+  if end > 0 { answers_unmarked(fates, log, mark, end - 1) }
+}
+
+spec fn are_answers_of(answers: [F64?], log: Readings, mark: F64?, poured_at: F64) -> Bool {
+  identical(answers, measured.answers_beside_doses(log, mark, poured_at))
+    and every value in answers { value is none or value is some(x) and x.is_finite() }
+}
+
+proof fn answers_beside_doses(log: Readings, mark: F64?, poured_at: F64, fates: [Fate]) {
+  require log.inlet.size == log.time.size, measured.is_usable(log, mark, poured_at, true)
+  require are_fates_of(fates, log.without_inlet(), mark, poured_at)
+
+  claim are_answers_of(answers_by(fates, log.inlet, mark, log.time.size), log, mark, poured_at)
+
+  with_inlet = Readings { ..measured.dried_for(log, mark, poured_at, true), inlet: log.inlet }
+  answers_unmarked(fates, with_inlet, mark, log.time.size)
+  answers_are_finite(with_inlet, mark, log.time.size)
+}
+
 proof fn times_rise(time: [F64], from: Int, to: Int) {
   require 0 <= from < to < time.size, every i in 0..time.size { advances(time, i) }
   decreases to - from
@@ -84,7 +211,7 @@ pub proof fn has_same_answers(
   if end > 0 { has_same_answers(log, mark, other, other_mark, end - 1) }
 }
 
-pub proof fn answers_are_finite(log: Readings, mark: F64?, end: Int) {
+proof fn answers_are_finite(log: Readings, mark: F64?, end: Int) {
   require measured.is_usable_where_unmarked(log, mark)
   decreases end
 
