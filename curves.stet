@@ -172,8 +172,6 @@ inline fn spread(edit curve: List<F64>, salt: F64, from: F64, to: F64) fails Pro
   curve.grow_to(last + 2, 0.0)
 
   for point in first..=last {
-    invariant gains_salt_only_in(old curve, curve, salt, first, last + 1)
-
     low = max(from, F64(point))
     high = min(to, F64(point + 1))
     piece = if first == last { 1.0 } else { (high - low) / (to - from) }

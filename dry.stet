@@ -36,7 +36,6 @@ fn trickle_limit(log: Readings, mark: F64, poured_at: F64) -> F64 {
   // Most logs are metered throughout, and needn't be copied.
   if log.flow.all(flow => is_metered(flow, mark)) {
     proof meters_all(log.time, log.flow, mark, log.time.size)
-    proof meters_all(log.flow, log.flow, mark, log.time.size)
     return trickle_limit_over(log.time, log.flow, poured_at)
   }
 

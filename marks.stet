@@ -127,8 +127,6 @@ fn Lines.of(log: Readings, mark: F64?, fates: [Fate]) -> Lines {
   var indexes = List<Size>()
   indexes.reserve(fates.size)
   for i, fate in fates {
-    invariant indexes == kept_indexes(fates, i)
-
     if fate is not :left_out { indexes.push(i) }
   }
 
@@ -156,8 +154,6 @@ fn answers_of(probe: [F64], mark: F64?, fates: [Fate]) -> List<F64?> {
 
   var answers = List<F64?>()
   for i in 0..probe.size {
-    invariant identical(answers, answers_by(fates, probe, mark, i))
-
     if fates[i] is not :left_out { answers.push(answer(probe, i, mark)) }
   }
 

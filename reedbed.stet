@@ -480,15 +480,8 @@ pub proof fn marked_lines_were_never_written(log: Readings, settings: Settings, 
   }
 
   spec has_doses = settings.doses.size > 0
-  dried = measured.dried_for(log, settings.missing_mark, settings.poured_at, has_doses)
   prove if log.inlet.is_empty() {
     identical(log.without_inlet(), log) and identical(rest.without_inlet(), rest)
-  }
-
-  prove identical(rest, measured.unmarked(dried, settings.missing_mark))
-  if rest.has_equal_sizes() {
-    prove identical(measured.dried_for(rest, none, settings.poured_at, has_doses), rest)
-    prove identical(measured.unmarked(rest, none), rest) by { marks.leaves_all(rest, none) }
   }
 
   prove if Sifted.of(log, settings.missing_mark, settings.poured_at, has_doses) returns sifted

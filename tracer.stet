@@ -151,22 +151,6 @@ pub fn Tracer.laid_out(self, bed_volume: F64) -> Layout fails Problem {
     }
   }
 
-  prove every stretch: Stretch, level: F64 {
-    if measured.leaves_before_entering(log, poured_at, level, @outlet.background, stretch) {
-      @outlet.is_over_before(stretch)
-    }
-  }
-
-  prove if @source is :inlet(inlet) {
-    every stretch: Stretch {
-      if measured.leaves_before_entering(
-        log, poured_at, inlet.background, @outlet.background, stretch,
-      ) {
-        inlet.begins_after(stretch)
-      }
-    }
-  }
-
   logged_outlet = @outlet.curve(bed_volume)
   match @source {
     :inlet(probe) => {

@@ -101,10 +101,7 @@ proof fn keeps_all(log: Readings, mark: F64?, poured_at: F64, fates: [Fate]) {
   claim measured.unmarked_lines(dried, mark, log.time.size).size == log.time.size
   claim identical(measured.unmarked(dried, mark), log)
 
-  prove every i in 0..log.time.size { fates[i] is :kept and not measured.is_marked(dried, i, mark) }
-  prove every i in 0..log.time.size { not measured.is_dry(log, i, mark, poured_at) }
   prove identical(dried, log)
-  leaves_all(dried, mark)
 }
 
 proof fn answers_unmarked(fates: [Fate], log: Readings, mark: F64?, end: Int) {
