@@ -303,8 +303,6 @@ export fn analyze(log: Readings, settings: Settings) -> Report fails Problem {
   has_doses = not settings.doses.is_empty()
   sifted = Sifted.of(log, settings.missing_mark, settings.poured_at, has_doses)
   settings.check(sifted.kept())
-  prove 0.0 < settings.thresholds.max_early_share < 1.0 and 0.0 <= settings.thresholds.margin < 1.0
-  prove 0.0 < settings.thresholds.early_fraction <= 1.0 and 0.0 < settings.thresholds.min_recovery
 
   tracer = Tracer.of(sifted.kept(), settings.poured_at, settings.doses)
   nominal_stay = tracer.timeline.nominal_stay(settings.bed_volume)
@@ -356,6 +354,15 @@ export fn analyze(log: Readings, settings: Settings) -> Report fails Problem {
 // Fails with the first setting or dose that's impossible.
 fn Settings.check(self, kept: Readings) fails Problem {
   proved require kept.is_usable()
+
+  // Spelling these out keeps the proofs of `analyze` short.
+  claim if succeeds {
+    0.0 < @thresholds.max_early_share < 1.0 and 0.0 <= @thresholds.margin < 1.0
+  }
+
+  claim if succeeds {
+    0.0 < @thresholds.early_fraction <= 1.0 and 0.0 < @thresholds.min_recovery
+  }
 
   if @first_bad() is some(setting) { fail :bad_setting(setting) }
   doses.check(@doses, kept.time, @poured_at)
@@ -479,7 +486,7 @@ pub proof fn marked_lines_were_never_written(log: Readings, settings: Settings, 
     })
   }
 
-  spec has_doses = settings.doses.size > 0
+  has_doses = not settings.doses.is_empty()
   prove if log.inlet.is_empty() {
     identical(log.without_inlet(), log) and identical(rest.without_inlet(), rest)
   }

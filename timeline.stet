@@ -26,6 +26,7 @@ pub type Timeline {
   claim @first == measured.first_after(@log.time, @poured_at)
   claim identical(@volume, measured.volume(@log, @first, @log.time.size))
   claim identical(@mean_flow, measured.mean_flow(@log, @poured_at))
+  claim if @mean_flow > 0.0 { @volume != 0.0 }
 
 // Returns none if nothing was logged before the pour.
 pub fn Timeline.of(log: Readings, poured_at: F64) -> Timeline? {

@@ -29,7 +29,6 @@ pub fn Tracer.of(log: Readings, poured_at: F64, weighed: [Dose] = []) -> Tracer 
     identical(result.timeline.log, log)
       and identical(result.timeline.poured_at, poured_at)
       and result.timeline.mean_flow > 0.0
-      and result.timeline.volume != 0.0
   }
 
   claim if succeeds {
@@ -109,7 +108,7 @@ pub fn Tracer.laid_out(self, bed_volume: F64) -> Layout fails Problem {
   spec log = @timeline.log
   spec poured_at = @timeline.poured_at
 
-  proved require log.is_usable(), bed_volume > 0.0, @timeline.volume != 0.0
+  proved require log.is_usable(), bed_volume > 0.0, @timeline.mean_flow > 0.0
   proved require @is_measured(@outlet, log.outlet, @salt_out)
   proved require if @source is :inlet(inlet) { @is_measured(inlet, log.inlet, @salt_in) }
   proved require if @source is :weighed(weighed) {

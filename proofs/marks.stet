@@ -155,13 +155,6 @@ proof fn leaves_usable(log: Readings, mark: F64?) {
   }
 }
 
-pub proof fn leaves_all(log: Readings, mark: F64?) {
-  require log.has_equal_sizes()
-  require measured.unmarked_lines(log, mark, log.time.size).size == log.time.size
-
-  claim identical(measured.unmarked(log, mark), log)
-}
-
 pub proof fn has_same_lines(
   log: Readings,
   mark: F64?,
