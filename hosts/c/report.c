@@ -9,10 +9,13 @@
 
 enum { TIME, INLET, OUTLET, FLOW, COLUMNS };
 
+// A log with three columns has no inlet. That takes doses, and then the first reading settles it.
+typedef enum { UNSETTLED, THREE_COLUMNS, FOUR_COLUMNS } Layout;
+
 typedef struct {
   double *columns[COLUMNS];
   size_t size, capacity;
-  bool needs_inlet, lacks_inlet;
+  Layout layout;
 } Log;
 
 static bool append(Log *log, const double row[COLUMNS]) {
@@ -29,25 +32,37 @@ static bool append(Log *log, const double row[COLUMNS]) {
   return true;
 }
 
+static bool is_blank(const char *line) {
+  return line[strspn(line, " \t\r\n")] == '\0';
+}
+
+static bool starts_with_two_numbers(const char *line) {
+  double first, second;
+  return sscanf(line, "%lf ,%lf", &first, &second) == 2;
+}
+
+// Returns false unless the line has just the layout's numbers.
+static bool parse_row(const char *line, Layout layout, double row[COLUMNS]) {
+  char extra;
+  if (layout == THREE_COLUMNS) return sscanf(line, "%lf ,%lf ,%lf %c", &row[TIME], &row[OUTLET], &row[FLOW], &extra) == 3;
+  return sscanf(line, "%lf ,%lf ,%lf ,%lf %c", &row[TIME], &row[INLET], &row[OUTLET], &row[FLOW], &extra) == 4;
+}
+
+static const char *what_was_expected(Layout layout) {
+  return layout == THREE_COLUMNS ? "expected three numbers" : "expected four numbers";
+}
+
 // Adds the reading on a line, if it has one. Returns what's wrong, or NULL.
 static const char *read_line(Log *log, const char *line, size_t size, bool is_first) {
-  const char *malformed = log->lacks_inlet ? "expected three numbers" : "expected four numbers";
-  if (strlen(line) != size) return malformed;  // A zero byte would hide the rest of the line.
+  if (strlen(line) != size) return what_was_expected(log->layout);  // A zero byte would hide the rest of the line.
   if (is_first && strncmp(line, "\xEF\xBB\xBF", 3) == 0) line += 3;  // A spreadsheet's byte order mark.
-  if (line[strspn(line, " \t\r\n")] == '\0') return NULL;
+
+  bool is_headings = is_first && !starts_with_two_numbers(line);
+  if (is_headings || is_blank(line)) return NULL;
 
   double row[COLUMNS] = {0};
-  char extra;
-  if (!log->needs_inlet && (log->size == 0 || log->lacks_inlet)) {
-    bool has_three = sscanf(line, "%lf ,%lf ,%lf %c", &row[TIME], &row[OUTLET], &row[FLOW], &extra) == 3;
-    if (log->size == 0) log->lacks_inlet = has_three;  // The first reading settles it.
-    if (log->lacks_inlet && !has_three) return malformed;
-  }
-  if (!log->lacks_inlet) {
-    int count = sscanf(line, "%lf ,%lf ,%lf ,%lf %c", &row[TIME], &row[INLET], &row[OUTLET], &row[FLOW], &extra);
-    if (is_first && count < 2) return NULL;  // These are headings.
-    if (count != COLUMNS) return malformed;
-  }
+  if (log->layout == UNSETTLED) log->layout = parse_row(line, THREE_COLUMNS, row) ? THREE_COLUMNS : FOUR_COLUMNS;
+  if (!parse_row(line, log->layout, row)) return what_was_expected(log->layout);
   return append(log, row) ? NULL : "out of memory";
 }
 
@@ -132,7 +147,7 @@ static void print_report(const reedbed_Report *report) {
 static int analyze(const Log *log, const reedbed_Settings *settings) {
   reedbed_Readings readings = {
     .time = {log->columns[TIME], log->size},
-    .inlet = {log->columns[INLET], log->lacks_inlet ? 0 : log->size},
+    .inlet = {log->columns[INLET], log->layout == THREE_COLUMNS ? 0 : log->size},
     .outlet = {log->columns[OUTLET], log->size},
     .flow = {log->columns[FLOW], log->size},
   };
@@ -178,7 +193,7 @@ int main(int argc, char **argv) {
     return 2;
   }
 
-  Log log = {.needs_inlet = count == 0};
+  Log log = {.layout = count == 0 ? FOUR_COLUMNS : UNSETTLED};
   int status = read_log(&log) ? analyze(&log, &settings) : 1;
   for (int c = 0; c < COLUMNS; c++) free(log.columns[c]);
   free(doses);
