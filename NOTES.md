@@ -50,8 +50,9 @@ These are the ones that neither SPEC.md nor README.md gives.
 - The fitted recovery is a part of the same salt as the recovery.
 - The margin doesn't apply to the early share of the measured salt, which is held to the threshold
   itself. So a bed that's reported at 7% passes even if that's 8% of the measured salt.
-- Whether a pour is too gradual goes by the bed's volume, whatever `early_fraction` is. With doses it's
-  asked of their curve, and the inlet probe plays no part.
+- Whether a pour is too gradual goes by the bed's volume, whatever `early_fraction` is. The curve's height
+  is its mean rise, weighed by its salt, and a fall in the log's last bed volume is no edge. With doses
+  it's asked of their curve, and the inlet probe plays no part.
 - Delays are resolved to a fiftieth of the nominal stay, and past that stay to about 4% of the delay.
   Neighboring shares are lightly smoothed.
 - Delays are only fitted up to the longest at which half of the salt would be out by the log's end.
@@ -60,7 +61,7 @@ These are the ones that neither SPEC.md nor README.md gives.
 - A report with no verdict still has its figures, for finding what went wrong.
 
 ### With doses
-- The inlet curve is the doses added together.
+- The inlet curve is the doses added together, so scaling all of their amounts alike changes no share.
 - A moment that's halfway between two readings has the later one's flow.
 - Water that flows between a dose and the time that the first reading stands for counts toward the
   delays and the 1,000 bed volumes. It adds nothing to the mean flow or to the outlet's salt.
@@ -69,11 +70,15 @@ These are the ones that neither SPEC.md nor README.md gives.
 - Any inlet readings are checked as without doses, so a total that overflows is refused, but they needn't
   show salt. What the probe saw can be below 0.
 - If the probe saw at least half of the total, the outlet's lead is the greater of its two leads.
+- The probe has too little to go on if its marks leave it no background, or cut its readings with flow
+  from the pour onward to under two. `inlet_background` is then 0, as it is with no inlet readings.
 
 ### With a mark for missing readings
-- Any mark but 0 or -0 will do, even an infinite one.
-- The mean that tells a dry line's trickle is by time, from the pour onward. With no such mean, only a
-  flow of 0 is dry.
+- Any mark but 0 or -0 will do, even an infinite one. A reading is the mark if it's exactly equal to it,
+  or if both are NaN. A timestamp never is, and has to increase even on a line that's left out.
+- An index in a refusal is into the caller's arrays, so it counts the lines that are left out.
+- The mean that tells a dry line's trickle is by time, from the pour onward, over the lines whose flow is
+  possible and unmarked. With no such mean, only a flow of 0 is dry.
 - A dry line isn't left out, so an impossible reading from its other probe is refused. With doses, only
   the outlet's mark makes a line dry (rule 11).
 - A dose has to end by the last line that's kept.
