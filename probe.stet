@@ -170,6 +170,9 @@ pub fn Probe.curve(self, bed_volume: F64) -> List<F64> fails Problem {
     if water == 0.0 { continue }
 
     if @salt_at(i) is some(salt) {
+      // These steps keep the proofs of the invariants short.
+      prove identical(flowed + water, measured.volume(@timeline.log, @timeline.first, i + 1))
+      prove if @answers.at(i) == @background { not curves.is_salt(salt) }
       curves.add_slug(edit curve, Slug { salt, from: flowed, to: flowed + water }, bed_volume)
     }
 
